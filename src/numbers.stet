@@ -1,0 +1,100 @@
+// Clause numbers, such as 4, 4.2, 12A and 4.2(b)(iii).
+
+const max_parts = 12
+const max_digits = 6
+const max_label_size = 6
+const digits = ascii_set_where(c => c.is_digit())
+const letters_and_digits = ascii_set_where(c => c.is_digit() or c.is_letter())
+
+// Numbers are in the contract's order when their keys are, and two with the same key are the same
+// number, as 4.2 and 4.02 are. A clause's key begins the key of each of its sub-clauses.
+pub type Number {
+  pub readonly parts: List<Text>,  // as written: "4", ".2" and "(b)"
+  pub readonly key: Text,
+}
+
+pub Number is Shown {
+  fn text(self) -> Text { @parts.join("") }
+}
+
+// Returns none if there are too many parts.
+fn from_parts(take parts: List<Text>) -> Number? {
+  if parts.size > max_parts { return none }
+  key = parts.map(part => "{part_key(part)} ").join("")
+  Number { parts, key }
+}
+
+fn part_key(part: Str) -> Text {
+  label = part.trim_prefix(".").trim_prefix("(").trim_suffix(")")
+  opening = if part.starts_with("(") { "(" } else { "" }
+  digit_count = label.bytes.skip(0, digits)
+  if digit_count > 0 {
+    return "{opening}{"0".repeat(max_digits - digit_count)}{label}"
+  }
+
+  // Roman numerals below 40 are already in alphabetical order, apart from those that end in ix.
+  if label.strip_suffix("ix") is some(tens) { "({tens}viii~" } else { "({label}" }
+}
+
+// The letters and digits that a text begins with.
+fn first_label(text: Str) -> Str { text[..text.bytes.skip(0, letters_and_digits)] }
+
+// Digits, and up to two letters after them.
+fn is_numeral(label: Str) -> Bool {
+  digit_count = label.bytes.skip(0, digits)
+  letters = label.bytes[digit_count..]
+  1 <= digit_count <= max_digits and letters.size <= 2 and letters.all(c => c.is_letter())
+}
+
+// Letters of one case, so that the caption in "clause 4(Fees)" isn't taken for a part.
+fn is_lettering(label: Str) -> Bool {
+  1 <= label.size <= max_label_size
+    and (label.bytes.all(c => c is 'a'..='z') or label.bytes.all(c => c is 'A'..='Z'))
+}
+
+// The part, such as ".2" or "(b)", that a text begins with.
+fn first_part(text: Str) -> Str? {
+  if text.strip_prefix(".") is some(rest) {
+    label = first_label(rest)
+    return if is_numeral(label) { text[..label.size + 1] } else { none }
+  }
+
+  rest = try text.strip_prefix("(")
+  label = first_label(rest)
+  is_part = (is_numeral(label) or is_lettering(label)) and rest[label.size..].starts_with(")")
+  if is_part { text[..label.size + 2] } else { none }
+}
+
+// Reads the number that a text begins with.
+pub fn scan(text: Str) -> Number? {
+  first = first_label(text)
+  if not is_numeral(first) { return none }
+  var parts: List<Text> = [first], rest = text[first.size..]
+  while parts.size <= max_parts and first_part(rest) is some(part) {
+    parts.push(part)
+    rest = rest[part.size..]
+  }
+
+  from_parts(parts)
+}
+
+// Reads a text that's a number and nothing else.
+pub fn parse(text: Str) -> Number? {
+  number = try scan(text)
+  if number.text() == text { number } else { none }
+}
+
+// Whether `other` is this clause, or one of its sub-clauses at any depth.
+pub fn Number.covers(self, other: Number) -> Bool { other.key.starts_with(@key) }
+
+pub fn Number.parent(self) -> Number? {
+  if @parts.size <= 1 { none } else { from_parts(copy @parts[..@parts.size - 1]) }
+}
+
+// The number that this clause gets when `from`, which covers it, is renumbered as `to`. It's none
+// if that would have too many parts.
+pub fn Number.moved(self, from: Number, to: Number) -> Number? {
+  require from.covers(self)
+
+  from_parts(to.parts + @parts[from.parts.size..])
+}

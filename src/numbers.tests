@@ -1,0 +1,42 @@
+fn number(text: Str) -> Number { parse(text) else panic("not a number") }
+
+test "a number reads back as it was written" {
+  text = each("4", "4.2", "4.02", "12A", "4.2(b)", "4(b)(iii)(A)(2)", "999999.1")
+  expect number(text).text() == text
+}
+
+test "anything else isn't a number" {
+  expect parse(each("", "a", "4.", ".4", "4..2", "4()", "4(a", "(a)", "4 ", "1234567", "4é"))
+    is none
+  expect parse("1" + ".1".repeat(11)) is not none
+  expect parse("1" + ".1".repeat(12)) is none
+}
+
+test "a number in a sentence ends before a full stop or a caption" {
+  expect scan("4.2. Then")?.text() == "4.2"
+  expect scan("4(Fees)")?.text() == "4"
+  expect scan("4(b), and")?.text() == "4(b)"
+  expect scan("30days") is none
+}
+
+test "numbers sort in the order of a contract" {
+  in_order = "1 1(a) 1(a)(i) 1(a)(iv) 1(a)(viii) 1(a)(ix) 1(a)(x) 1(b) 1.2 1.10 1A 2 2(9) 2(10) 10"
+  keys = in_order.words().map(text => number(text).key)
+  for i in 1..keys.size { expect keys[i - 1] < keys[i] }
+  expect number("4.02").key == number("4.2").key
+}
+
+test "a clause covers its sub-clauses, and not a number that only begins the same" {
+  for text in ["4", "4.1", "4(a)", "4.1(a)"] { expect number("4").covers(number(text)) }
+  for text in ["41", "4A", "5", "14"] { expect not number("4").covers(number(text)) }
+  expect not number("4.1").covers(number("4.10"))
+  expect not number("4(i)").covers(number("4(ii)"))
+}
+
+test "a sub-clause moves with its parent" {
+  expect number("4.02(a)").moved(number("4.2"), number("7"))?.text() == "7(a)"
+  expect number("4.2(a)").parent()?.text() == "4.2"
+  expect number("4").parent() is none
+}
+
+test "no text makes the reader panic" (text: Text) { _ = scan("4" + text) }
