@@ -1,0 +1,46 @@
+import ./samples { contract, delete, move, put }
+
+// Each clause as its id, its number and its text.
+fn listing(edited: Contract) -> List<Text> {
+  edited.clauses.map(clause => "#{Int(clause.id)} {clause.number} {clause.text}")
+}
+
+test "clauses are kept in order, and one that's reworded keeps its id" {
+  after = apply(contract(["10 Law", "2 Fees", "2.1 Pay"]), [put("2", "Charges"), put("1", "Terms")])
+  expect listing(after) == ["#4 1 Terms", "#2 2 Charges", "#3 2.1 Pay", "#1 10 Law"]
+}
+
+test "sub-clauses are moved and deleted with their parent" {
+  before = contract(["1 Fees", "1.1 Pay", "1.1(a) Now", "2 Term", "10 Law"])
+  expect listing(apply(before, [delete("1")])) == ["#4 2 Term", "#5 10 Law"]
+  expect listing(apply(before, [move("1.1", "3")]))
+    == ["#1 1 Fees", "#4 2 Term", "#2 3 Pay", "#3 3(a) Now", "#5 10 Law"]
+}
+
+test "two clauses swap by way of a free number" {
+  after = apply(contract(["1 Fees", "2 Law"]), [move("1", "9"), move("2", "1"), move("9", "2")])
+  expect listing(after) == ["#2 1 Law", "#1 2 Fees"]
+}
+
+test "a deleted clause's id isn't used again" {
+  expect listing(apply(contract(["1 Fees"]), [delete("1"), put("1", "Law")])) == ["#2 1 Law"]
+}
+
+test "a step can't name a missing clause, or move one onto another" {
+  before = contract(["1 Fees", "1.1 Pay", "2.1 Law"])
+  expect apply(before, [delete("3")]) fails Refusal { code: :missing, .. }
+  expect apply(before, [move("3", "4")]) fails Refusal { code: :missing, .. }
+  expect apply(before, [move("1", "2")]) fails Refusal { code: :taken, .. }
+  expect apply(before, [move("1", "3" + ".1".repeat(11))]) fails Refusal { code: :too_large, .. }
+}
+
+test "a contract and an edit have limits" {
+  full = apply(Contract {}, List.filled_by(max_clauses, i => put("1.{i}", "x")))
+  expect apply(full, [put("2", "x")]) fails Refusal { code: :too_large, .. }
+
+  shuffle = List.filled_by(21, i => move("{i + 1}", "{i + 2}"))
+  expect apply(full, shuffle) fails Refusal { code: :too_large, .. }
+
+  longest = apply(Contract {}, [put("1", "x".repeat(max_contract_size))])
+  expect apply(longest, [put("2", "x")]) fails Refusal { code: :too_large, .. }
+}

@@ -1,0 +1,16 @@
+// Short ways for tests to write contracts and edits.
+import ./edits { Contract, Step }
+import ./numbers { Number }
+
+pub fn number(text: Str) -> Number { numbers.parse(text) else panic("not a number") }
+
+pub fn put(at: Str, text: Str) -> Step { :put(number(at), text) }
+
+pub fn delete(at: Str) -> Step { :delete(number(at)) }
+
+pub fn move(from: Str, to: Str) -> Step { :move(number(from), number(to)) }
+
+// Each line is a clause's number and its text.
+pub fn contract(lines: [Str]) -> Contract {
+  edits.apply(Contract {}, lines.map(line => put(line.cut(' ').0, line.cut(' ').1 else "")))
+}
