@@ -1,5 +1,6 @@
 // These tests run the real main on a simulated network, disk and clock.
-import server/scenarios { power_loss, start, write_bytes }
+import tasks
+import server/scenarios { close, power_loss, start, write_bytes }
 
 with scenarios
 
@@ -12,11 +13,49 @@ fn send(connection: Str, lines: Str) -> Text {
   write_bytes(connection, "{lines}\n", 10s).bytes().utf8_lossy().trim_end()
 }
 
-test "a confirmed clause survives a power failure" {
+fn publish(connection: Str, version: Int, steps: [Str]) -> Text {
+  send(connection, "EDIT msa {version}\n{steps.join("\n")}\nCOMMIT")
+}
+
+test "a confirmed edit survives a power failure" {
   with_server(() => {
-    expect send("before", "PUT msa 1 Pay now.") == "OK added"
+    expect publish("nina", 0, ["PUT 2 Pay now.", "PUT 1 Fees", "PUT 3 Law"]) == "OK 1"
+    expect publish("nina", 1, ["MOVE 2 1.1", "DELETE 3"]) == "OK 2"
     power_loss()
     start([])
-    expect send("after", "PUT msa 1 Pay later.") == "OK replaced"
+    expect send("ann", "READ msa") == "OK 2 2\n1 Fees\n1.1 Pay now."
+  })
+}
+
+test "an edit that's refused, aborted or cut off changes nothing" {
+  with_server(() => {
+    expect publish("nina", 0, ["PUT 1 Fees", "DELETE 2"]) == "ERR missing there's no clause 2"
+    expect send("nina", "EDIT msa\nPUT 1 Fees\nCOMMIT").starts_with("ERR bad")
+    expect send("nina", "EDIT msa 0\n\nPUT 1 Fees\nABORT\n") == "OK aborted"
+    expect send("nina", "EDIT msa 0\nPUT 1 Fees") == ""
+    close("nina")
+    expect send("ann", "READ msa") == "ERR missing there's no contract msa"
+  })
+}
+
+test "of two edits to the same version, only one is taken" {
+  with_server(() => {
+    replies =
+      simulate(only: [], () => tasks.map(["nina", "omar"], who => publish(who, 0, ["PUT 1 x"])))
+    expect replies.sorted() == ["ERR stale msa is at version 1", "OK 1"]
+  })
+}
+
+test "a line that isn't a command closes the connection" {
+  with_server(() => {
+    reply = write_bytes("nina", "HELLO\nREAD msa\n", 1s)
+    expect reply.bytes() == "ERR unknown there's no such command\n" and reply.is_closed()
+  })
+}
+
+test "an edit with too many steps closes the connection" {
+  with_server(() => {
+    reply = write_bytes("nina", "EDIT msa 0\n{"PUT 1 x\n".repeat(20_001)}COMMIT\n", 1s)
+    expect reply.bytes() == "ERR too-large the line or the edit is too long\n" and reply.is_closed()
   })
 }

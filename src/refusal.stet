@@ -12,3 +12,5 @@ pub type Code =
 pub data Refusal { code: Code, detail: Text }
 
 pub fn Refusal.new(code: Code, detail: Str) -> Refusal { Refusal { code, detail } }
+
+pub fn Refusal.reply(self) -> Text { "ERR {@code.name.replace("_", "-")} {@detail}" }

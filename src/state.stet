@@ -1,11 +1,16 @@
-// What the broker saves.
+// What the broker saves, and the rules that every change to it has to follow.
 import server/saved_state
 import server/store
+import ./clauses { Clause, ClauseId }
+import ./edits { Contract }
+import ./numbers
 
-data SavedClause { text: Text }
+data SavedContract { version: Int, ids_used: Int }
+data SavedClause { number: Text, text: Text }
 
 pub type State {
-  clauses: store.Table<(Text, Text), SavedClause> = store.Table(),  // by contract and number
+  contracts: store.Table<Text, SavedContract> = store.Table(),
+  clauses: store.Table<(Text, ClauseId), SavedClause> = store.Table(),  // by contract
 }
 
 pub State is store.Tables
@@ -13,12 +18,46 @@ pub State is store.Tables
 pub const database = saved_state.Database<State>.new()
 
 pub State is saved_state.Stored {
-  fn rules(_before: State, _after: State, edit _tx: saved_state.Tx) {}
+  // This runs after every change, and nothing is saved if a rule is broken.
+  fn rules(before: State, after: State, edit tx: saved_state.Tx) {
+    is_versioned = after.clauses.all_changes(
+      before.clauses,
+      (key, _, _) => after.version(key.0) == before.version(key.0) + 1,
+    )
+    tx.guard_rule("a clause only changes along with its contract's version", is_versioned)
+  }
 }
 
-// Sets a clause's text, and returns false if it had none before.
-pub fn State.put(edit self, contract: Str, number: Str, text: Str) -> Bool {
-  existed = @clauses.has((contract, number))
-  @clauses.put((contract, number), SavedClause { text })
-  existed
+// ## Contracts
+
+// How many edits a contract has had. One that doesn't exist yet is at version 0.
+pub fn State.version(self, name: Str) -> Int { @contracts.get(name)?.version else 0 }
+
+pub fn State.contract(self, name: Str) -> Contract {
+  saved = @contracts.get(name) else return Contract {}
+  var found = List<Clause>()
+  for row in @clauses.all().under(name) {
+    number = numbers.parse(row.value().number) else panic("only numbers are saved as numbers")
+    found.push(Clause { id: row.key().1, number, text: row.value().text })
+  }
+
+  found.sort_by(clause => clause.number.key[..])
+  Contract { clauses: found, ids_used: saved.ids_used }
+}
+
+// Saves a contract as its next version, and returns that.
+pub fn State.save_contract(edit self, name: Str, contract: Contract) -> Int {
+  kept = Set.of(contract.clauses.map(clause => clause.id))
+  for key in @clauses.all().under(name).keys() {
+    if not kept.has(key.1) { @clauses.remove(key) }
+  }
+
+  for clause in contract.clauses {
+    row = SavedClause { number: clause.number.text(), text: clause.text }
+    if @clauses.get((name, clause.id)) != row { @clauses.put((name, clause.id), row) }
+  }
+
+  version = @version(name) + 1
+  @contracts.put(name, SavedContract { version, ids_used: contract.ids_used })
+  version
 }

@@ -1,28 +1,85 @@
 // Handles one connection. A write gets its reply only once it's safely on disk.
+import error
 import net
 import server/listener
 import server/rules
-import ./state { database }
+import ./commands
+import ./protocol { Request }
+import ./refusal { Refusal }
+import ./state { State, database }
 
-const max_line_size = 33 << 10
+const max_line_size = protocol.max_clause_size + 1024
+const max_edit_size = 4 << 20
+const max_edit_steps = 20_000
 
-pub const options: listener.Options = listener.Options { shutdown_timeout: 4s }
+pub const options: listener.Options = listener.Options {
+  idle_timeout: 10m,
+  read_timeout: 10m,  // A person may be typing an edit's steps.
+  shutdown_timeout: 4s,
+}
 
 pub fn handle_connection(edit connection: listener.Connection) {
   loop {
     connection.mark_idle()  // A shutdown doesn't wait for a connection that is between requests.
-    words = connection.read_line(max_line_size).utf8_lossy().words().map(word => copy word)
-    ["PUT", contract, number, ..] = words else return connection.send("ERR unknown\n")
-    text = words[3..].join(" ")
-    existed = database.change(
-      rules.no_caller(),
-      (state, _) => state.put(contract, number, text),
-    ) catch e {
-      Log.line("can't save a change: {e}")
-      return connection.send("ERR down\n")
+    line = connection.read_line(max_line_size)
+    if line.trim().is_empty() { continue }
+
+    // All of an edit is read before any of it is judged, so that it gets one reply.
+    body = if protocol.begins_edit(line) { read_steps(edit connection) } else { some([]) }
+    steps = body else {
+      connection.send("OK aborted\n")
+      continue
     }
 
-    connection.send(if existed { "OK replaced\n" } else { "OK added\n" })
+    reply = respond(protocol.parse(line, steps)) catch e {
+      match e {
+        // The client may be speaking another protocol, so its later lines mustn't run as commands.
+        Refusal(refusal) if refusal.code is :unknown => {
+          return connection.send("{refusal.reply()}\n")
+        }
+        Refusal(refusal) => refusal.reply()
+        error.Error(failure) => report_unsaved(failure)
+      }
+    }
+
+    connection.send("{reply}\n")
+  }
+}
+
+// Reads the lines of an edit up to its COMMIT, or returns none if it ends with ABORT.
+fn read_steps(edit connection: listener.Connection) -> List<List<u8>>? {
+  var steps = List<List<u8>>(), size = 0
+  loop {
+    line = connection.read_line(max_line_size)
+    if line.trim() == "COMMIT" { return steps }
+    if line.trim() == "ABORT" { return none }
+    if line.trim().is_empty() { continue }
+    size += line.size
+    if size > max_edit_size or steps.size >= max_edit_steps { fail listener.EndReason.too_long }
+    steps.push(line)
+  }
+}
+
+fn respond(request: Request) -> Text {
+  match request {
+    :read(contract) => commands.read(database.state(), contract)
+    :publish(contract, version, steps) => {
+      change(state => commands.publish(edit state, contract, version, steps))
+    }
+  }
+}
+
+// Runs a command on a draft of the State, and waits until its edits are on disk.
+fn change(command: pure fn(edit State) -> Text fails Refusal uses nothing) -> Text {
+  database.change(rules.no_caller(), (state, _) => command(edit state))
+}
+
+fn report_unsaved(failure: error.Error) -> Text {
+  Log.line("can't save a change: {failure}")
+  if failure.had_no_effect() {
+    "ERR down nothing was saved"
+  } else {
+    "ERR down it may have been saved"
   }
 }
 
@@ -30,7 +87,7 @@ pub fn handle_connection(edit connection: listener.Connection) {
 pub fn send_goodbye(socket: net.Conn, reason: listener.EndReason) {
   match reason {
     :full => _ = Net.write(socket, "ERR busy the broker has no room for this connection\n")
-    :too_long => _ = Net.write(socket, "ERR too-large the line is too long\n")
+    :too_long => _ = Net.write(socket, "ERR too-large the line or the edit is too long\n")
     :draining | :idle | :stopped(_) | :closed | :aborted => {}
   }
 }
