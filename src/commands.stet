@@ -1,5 +1,6 @@
 // Carries out requests, and returns their replies. A command that's refused doesn't undo its edits
 // to the State, since that's a draft which is then discarded.
+import ./access { Negotiator }
 import ./edits { Contract, Step }
 import ./refusal { Refusal }
 import ./state { State }
@@ -23,7 +24,8 @@ pub fn read(state: State, name: Str) -> Text fails Refusal {
 
 // A number may name another clause in another version, so an edit says which it was written for.
 // That also makes it safe to send again.
-pub fn publish(edit state: State, name: Str, base: Int, steps: [Step]) -> Text fails Refusal {
+pub fn publish(edit state: State, _author: Negotiator, name: Str, base: Int, steps: [Step]) -> Text
+    fails Refusal {
   if base != state.version(name) {
     fail Refusal(:stale, "{name} is at version {state.version(name)}")
   }

@@ -1,4 +1,4 @@
-// broker --listen HOST:PORT [--data DIR]
+// TOKENS=name:token,… NEGOTIATORS=name,… broker --listen HOST:PORT [--data DIR]
 //
 // A contract broker that tells each lawyer when an edit affects their clauses. README.md describes
 // the protocol.
@@ -8,6 +8,7 @@ import system
 import tasks
 import server/listener
 import server/saved_state
+import ./access { People }
 import ./state { database }
 import ./talk
 
@@ -16,13 +17,13 @@ data Options is cli.Cli {
   data: cli.File?,      // the folder that holds the contracts (data by default)
 }
 
-fn run_listener(address: net.Address) {
+fn run_listener(address: net.Address, people: People) {
   has_listened = listener.serve(
     address.host,
     address.port,
     talk.options,
     port => Console.line("listening on {address.line_with_port(port)}"),
-    connection => talk.handle_connection(edit connection),
+    connection => talk.handle_connection(edit connection, people),
     talk.send_goodbye,
   )
   if not has_listened { tasks.quit(1) }
@@ -33,8 +34,9 @@ fn run_listener(address: net.Address) {
 fn main() {
   system.private_file_modes()  // so that this machine's other users can't read the contracts
   options = cli.read<Options>("broker")
+  people = access.people_from_env()
   data: Path = options.data?.path() else "data"
   with saved_state.Store = database.open_in(data, saved_state.Options {}) {
-    database.upkeep().run(() => run_listener(options.listen))
+    database.upkeep().run(() => run_listener(options.listen, people))
   }
 }

@@ -4,8 +4,27 @@ import server/scenarios { close, power_loss, start, write_bytes }
 
 with scenarios
 
+// Nina and Omar are negotiators, and Ann and Bob are lawyers.
+const everyone = ["nina", "omar", "ann", "bob"]
+
+fn token(name: Str) -> Text { "{name}-0123456789abcdef" }
+
+fn log_in(connection: Str, name: Str) {
+  expect send(connection, "LOGIN {token(name)}") == "OK {name}"
+}
+
+// Gives each person a connection under their own name.
+fn log_everyone_in() {
+  for name in everyone { log_in(name, name) }
+}
+
 fn with_server(scenario: fn()) {
-  scenarios.run(main, settings: ["--listen", "127.0.0.1:8090"], scenario)
+  tokens = "TOKENS={everyone.map(name => "{name}:{token(name)}").join(",")}"
+  settings: List<Str> = ["--listen", "127.0.0.1:8090", tokens, "NEGOTIATORS=nina,omar"]
+  scenarios.run(main, settings: settings, () => {
+    log_everyone_in()
+    scenario()
+  })
 }
 
 // Sends lines on the named connection, which stays open, and returns what arrives.
@@ -23,7 +42,8 @@ test "a confirmed edit survives a power failure" {
     expect publish("nina", 1, ["MOVE 2 1.1", "DELETE 3"]) == "OK 2"
     power_loss()
     start([])
-    expect send("ann", "READ msa") == "OK 2 2\n1 Fees\n1.1 Pay now."
+    log_in("later", "ann")
+    expect send("later", "READ msa") == "OK 2 2\n1 Fees\n1.1 Pay now."
   })
 }
 
@@ -57,5 +77,21 @@ test "an edit with too many steps closes the connection" {
   with_server(() => {
     reply = write_bytes("nina", "EDIT msa 0\n{"PUT 1 x\n".repeat(20_001)}COMMIT\n", 1s)
     expect reply.bytes() == "ERR too-large the line or the edit is too long\n" and reply.is_closed()
+  })
+}
+
+test "a client without a token is told nothing, and is cut off" {
+  with_server(() => {
+    expect publish("nina", 0, ["PUT 1 Secret"]) == "OK 1"
+    reply = write_bytes("stranger", "{each("READ msa", "LOGIN", "LOGIN guess")}\nREAD msa\n", 1s)
+    expect reply.bytes().utf8_lossy().lines() is [only] and only.starts_with("ERR denied")
+    expect reply.is_closed()
+  })
+}
+
+test "a lawyer can't edit" {
+  with_server(() => {
+    expect publish("ann", 0, ["PUT 1 Fees"]) == "ERR denied only a negotiator may edit"
+    expect send("ann", "READ msa") == "ERR missing there's no contract msa"
   })
 }

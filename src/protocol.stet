@@ -9,6 +9,12 @@ const max_name_size = 64
 
 pub type Request = read(contract: Text) | publish(contract: Text, version: Int, steps: List<Step>)
 
+// A connection's first line has to be this. Returns the token.
+pub fn parse_login(line: [u8]) -> Text fails Refusal {
+  if line.utf8()?.words().list() is some(["LOGIN", token]) { return token }
+  fail Refusal(:denied, "begin with LOGIN and your token")
+}
+
 // Whether this line begins an edit, whose steps follow on lines of their own.
 pub fn begins_edit(line: [u8]) -> Bool { line.words().first() == "EDIT" }
 

@@ -3,22 +3,33 @@ import error
 import net
 import server/listener
 import server/rules
+import ./access { People, User }
 import ./commands
 import ./protocol { Request }
 import ./refusal { Refusal }
 import ./state { State, database }
 
+const max_login_size = 1024
 const max_line_size = protocol.max_clause_size + 1024
 const max_edit_size = 4 << 20
 const max_edit_steps = 20_000
 
-pub const options: listener.Options = listener.Options {
-  idle_timeout: 10m,
-  read_timeout: 10m,  // A person may be typing an edit's steps.
-  shutdown_timeout: 4s,
+pub const options: listener.Options = listener.Options { shutdown_timeout: 4s }
+
+pub fn handle_connection(edit connection: listener.Connection, people: People) {
+  connection.mark_idle()
+  line = connection.read_line(max_login_size)
+  user = people.sign_in(connection.socket, protocol.parse_login(line)) catch refusal {
+    return connection.send("{refusal.reply()}\n")
+  }
+
+  connection.send("OK {user.name}\n")
+  connection.idle_timeout = forever  // A lawyer may only listen. TCP keepalive drops a dead one.
+  connection.read_timeout = 10m      // A person may be typing an edit's steps.
+  serve(edit connection, user)
 }
 
-pub fn handle_connection(edit connection: listener.Connection) {
+fn serve(edit connection: listener.Connection, user: User) {
   loop {
     connection.mark_idle()  // A shutdown doesn't wait for a connection that is between requests.
     line = connection.read_line(max_line_size)
@@ -31,7 +42,7 @@ pub fn handle_connection(edit connection: listener.Connection) {
       continue
     }
 
-    reply = respond(protocol.parse(line, steps)) catch e {
+    reply = respond(user, protocol.parse(line, steps)) catch e {
       match e {
         // The client may be speaking another protocol, so its later lines mustn't run as commands.
         Refusal(refusal) if refusal.code is :unknown => {
@@ -60,11 +71,11 @@ fn read_steps(edit connection: listener.Connection) -> List<List<u8>>? {
   }
 }
 
-fn respond(request: Request) -> Text {
+fn respond(user: User, request: Request) -> Text {
   match request {
     :read(contract) => commands.read(database.state(), contract)
     :publish(contract, version, steps) => {
-      change(state => commands.publish(edit state, contract, version, steps))
+      change(state => commands.publish(edit state, user.as_negotiator(), contract, version, steps))
     }
   }
 }
