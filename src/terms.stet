@@ -1,0 +1,143 @@
+// Finds where terms are defined, and where they're used.
+import unicode
+import ./overlaps { Match }
+import ./tokens { Token }
+
+const max_term_tokens = 16
+
+const defining_phrases: List<Text> = [
+  ":",
+  "means",
+  "mean",
+  "shall mean",
+  "includes",
+  "shall include",
+  "refers to",
+  "is defined",
+  "has the meaning",
+  "have the meaning",
+  "shall have the meaning",
+  "has the same meaning",
+]
+
+const pronouns: List<Text> = ["It", "That", "This", "Which"]
+
+// ## Definitions
+
+// Returns the terms that a clause defines.
+pub fn defined_in(text: Str) -> List<Text> {
+  words = tokens.split(text)
+  var found = List<Text>(), open_parentheses = 0
+  if unquoted_term(text, words) is some(term) { found.push(term) }
+  for at, word in words {
+    if word.text == "(" { open_parentheses += 1 }
+    if word.text == ")" and open_parentheses > 0 { open_parentheses -= 1 }
+    size = quoted_size(words[at..]) else continue
+    term = text[words[at + 1].start..words[at + size].end]
+    is_label = open_parentheses > 0 and tokens.is_capitalized(term)  // as in (the "Supplier")
+    if is_label or begins_definition(words[at + size + 2..]) { found.push(term) }
+  }
+
+  Set.of(found).keys()
+}
+
+// If these tokens begin with a short phrase in quotation marks, returns how many are inside them.
+fn quoted_size(words: [Token]) -> Size? {
+  [opening, first, ..] = words else return none
+  if opening.text is not "\"" | "“" or opening.end != first.start { return none }
+  size = try words[1..].first_items(max_term_tokens + 1).find_where(word => word.text is "\"" | "”")
+  if size > 0 and words[size].end == words[size + 1].start { size } else { none }
+}
+
+// Whether these are the words that follow a term in its definition, perhaps after one other name
+// for it, as in `"Fee" or "Charge" means`.
+fn begins_definition(words: [Token]) -> Bool {
+  if words.first()?.text is some("or" | "and") and quoted_size(words[1..]) is some(size) {
+    return begins_with_defining_phrase(words[size + 3..])
+  }
+
+  begins_with_defining_phrase(words)
+}
+
+fn begins_with_defining_phrase(words: [Token]) -> Bool {
+  opening = words.first_items(4).map(word => "{word.text} ").join("").replace("meanings", "meaning")
+  defining_phrases.any(phrase => opening.starts_with("{phrase} "))
+}
+
+// The term in a clause that begins like `Business Day means`.
+fn unquoted_term(text: Str, words: [Token]) -> Text? {
+  size = try words.first_items(max_term_tokens + 1).find_where(word => word.text == "means")
+  if size == 0 or pronouns.has(words[0].text) or words.get(size + 1)?.text == "of" { return none }
+  is_title = tokens.is_capitalized(words[size - 1].text)
+    and words[..size].all(word => tokens.is_capitalized(word.text) or word.text is "of" | "-")
+  if is_title { text[..words[size - 1].end] } else { none }
+}
+
+// ## Uses
+
+// A way of writing a term.
+data Spelling { term: Size, length: Size }
+
+// The keys are tokens with a space after each.
+pub type Glossary { spellings: Map<Text, Spelling> = Map(), beginnings: Set<Text> = Set() }
+
+// Adds terms, and numbers them from `first`. A spelling that's already here keeps its term, and a
+// term as it's defined comes before another's plural.
+pub fn Glossary.add(edit self, terms: [Text], first: Size = 0) {
+  for at, term in terms { @add_spelling(term, first + at) }
+  for at, term in terms {
+    for spelling in other_spellings(term) { @add_spelling(spelling, first + at) }
+  }
+}
+
+pub fn Glossary.new() -> Glossary { Glossary {} }
+
+fn Glossary.add_spelling(edit self, spelling: Str, term: Size) {
+  var key = ""
+  for token in tokens.split(spelling) {
+    key.add("{token.text} ")
+    @beginnings.add(key)
+  }
+
+  if not @spellings.has(key) {
+    @spellings[key] = Spelling { term, length: spelling.char_count() }
+  }
+}
+
+// A term's plural or singular, and how each is written to begin a sentence or in capitals.
+fn other_spellings(term: Str) -> List<Text> {
+  var forms: List<Text> = [term]
+  for (singular, plural) in [("", "s"), ("s", "ses"), ("x", "xes"), ("h", "hes"), ("y", "ies")] {
+    if term.strip_suffix(singular) is some(stem) { forms.push(stem + plural) }
+    if term.strip_suffix(plural) is some(stem) and stem != "" { forms.push(stem + singular) }
+  }
+
+  if term.cut_text(" of ") is (head, some(rest)) { forms.push("{head}s of {rest}") }
+  forms + forms.map(form => capitalize(form)) + forms.map(form => unicode.upper(form))
+}
+
+fn capitalize(text: Str) -> Text {
+  first = unicode.first_graphemes(text, 1)
+  unicode.upper(first) + text[first.size..]
+}
+
+// Returns the numbers of the terms that a text uses, each once.
+pub fn Glossary.used_in(self, text: Str) -> List<Size> {
+  words = tokens.split(text)
+  var found = List<Match>(), key = ""
+  for start in 0..words.size {
+    key.clear()
+    for end in start + 1..=words.size {
+      key.add(words[end - 1].text)
+      key.push(' ')
+      if not @beginnings.has(key) { break }
+      if @spellings.get(key) is some(it) {
+        found.push(Match { term: it.term, start, end, length: it.length })
+      }
+    }
+  }
+
+  var used = overlaps.keep_longest(found, words.size).map(it => it.term).sorted()
+  used.dedup()
+  used
+}

@@ -1,0 +1,66 @@
+fn uses(terms: [Text], text: Str) -> List<Text> {
+  var glossary = Glossary()
+  glossary.add(terms)
+  glossary.used_in(text).map(at => terms[at])
+}
+
+test "the usual ways to define a term" {
+  text = each(
+    `"Business Day" means a weekday.`,
+    `In this Agreement “Business Day” shall mean a weekday.`,
+    `"Business Day" has the meaning given in clause 4.`,
+    `"Business Day": a weekday.`,
+    `Work is done on weekdays (each a "Business Day").`,
+    `Business Day means a weekday.`,
+  )
+  expect defined_in(text) == ["Business Day"]
+}
+
+test "a clause may define several terms" {
+  expect defined_in(`"Fee" or "Charge" means money, and "day" means a weekday.`)
+    == ["Fee", "Charge", "day"]
+  expect defined_in(`We two (each a "Party", and together the "Parties")`) == ["Party", "Parties"]
+}
+
+test "a quotation isn't a definition" {
+  text = each(
+    `Goods are marked "Fragile" and sold (if at all) "As Is".`,
+    `It's sold (as people say, "as is").`,
+    `This means war.`,
+    `Any means of transport will do.`,
+    `"" means nothing.`,
+  )
+  expect defined_in(text) == []
+}
+
+test "a term is matched as whole words, in its own case" {
+  expect uses(["Fee"], "Feedback on the fee, or on a Coffee") == []
+  expect uses(["Fee"], "(the Fee).") == ["Fee"]
+}
+
+test "a term may be plural, singular, possessive or in capitals" {
+  expect uses(["Party"], each("both Parties", "a Party’s", "NO PARTY IS LIABLE")) == ["Party"]
+  expect uses(["Services"], "each Service") == ["Services"]
+  expect uses(["Statement of Work"], "all Statements of Work") == ["Statement of Work"]
+  expect uses(["day"], "Days are long") == ["day"]
+  expect uses(["Service", "Services"], "the Services") == ["Services"]
+}
+
+test "the longest term wins, wherever it starts" {
+  terms: List<Text> = ["Sales", "Net Sales", "Sales Price Index", "Net"]
+  expect uses(terms, "the Net Sales") == ["Net Sales"]
+  expect uses(terms, "the Net Sales Price Index") == ["Sales Price Index", "Net"]
+  expect uses(terms, "Net Sales and Sales") == ["Sales", "Net Sales"]
+  expect uses(terms, "the Sales Price") == ["Sales"]
+}
+
+test "of two terms that are as long, the one that starts first wins" {
+  expect uses(["Tax Due", "Net Tax"], "Net Tax Due") == ["Net Tax"]
+}
+
+test "a term that's defined is found in a text that's just that term" (picks: List<u8>) {
+  pieces: List<Str> = ["\"", "“", "”", "Fee", "é", "s", " means", " ", "(", ")", " or ", "-"]
+  for term in defined_in(picks.map(pick => pieces[Int(pick) % pieces.size]).join("")) {
+    expect uses([term], term) == [term]
+  }
+}
