@@ -26,11 +26,20 @@ pub fn keep_longest(found: [Match], token_count: Size) -> List<Match> {
   for done, next in longest_first {
     invariant is_taken.size == token_count
     invariant every it in kept { longest_first[..done].has(it) }
-    invariant every it in kept { every at in it.start..it.end { is_taken[at] } }
-    invariant every at in 0..token_count {
-      if is_taken[at] { any it in kept { it.start <= at < it.end } }
+    invariant every it in kept {
+      every at in it.start..it.end { is_taken[at] }
     }
-    invariant every i in 0..kept.size { every j in 0..i { not overlap(kept[i], kept[j]) } }
+
+    invariant every at in 0..token_count {
+      if is_taken[at] {
+        any it in kept { it.start <= at < it.end }
+      }
+    }
+
+    invariant every i in 0..kept.size {
+      every j in 0..i { not overlap(kept[i], kept[j]) }
+    }
+
     invariant every it in longest_first[..done] {
       any winner in kept { overlap(winner, it) and winner.length >= it.length }
     }
@@ -51,7 +60,10 @@ fn try_to_take(edit is_taken: List<Bool>, it: Match) -> Bool {
     is_taken[at] == ((old is_taken)[at] or (result and it.start <= at < it.end))
   }
 
-  for at in it.start..it.end { if is_taken[at] { return false } }
+  for at in it.start..it.end {
+    if is_taken[at] { return false }
+  }
+
   for at in it.start..it.end { is_taken[at] = true }
   true
 }
