@@ -91,6 +91,12 @@ pub fn Number.parent(self) -> Number? {
   if @parts.size <= 1 { none } else { from_parts(copy @parts[..@parts.size - 1]) }
 }
 
+// Its parent, that one's parent, and so on.
+pub fn Number.ancestors(self) -> List<Number> {
+  parent = @parent() else return []
+  [parent] + parent.ancestors()
+}
+
 // The number that this clause gets when `from`, which covers it, is renumbered as `to`. It's none
 // if that would have too many parts.
 pub fn Number.moved(self, from: Number, to: Number) -> Number? {

@@ -37,6 +37,7 @@ test "a sub-clause moves with its parent" {
   expect number("4.02(a)").moved(number("4.2"), number("7"))?.text() == "7(a)"
   expect number("4.2(a)").parent()?.text() == "4.2"
   expect number("4").parent() is none
+  expect number("4.2(a)").ancestors() == [number("4.2"), number("4")]
 }
 
 test "no text makes the reader panic" (text: Text) { _ = scan("4" + text) }

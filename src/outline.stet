@@ -1,0 +1,149 @@
+// Works out what each clause of one version of a contract relies on. Clauses are named here by
+// their positions.
+import ./citations { Citation }
+import ./clauses { Clause, Span, find, span_of }
+import ./numbers { Number }
+import ./refusal { Refusal }
+import ./terms { Glossary }
+
+const max_dependencies = 1_000_000
+
+// How a clause relies on others. It `continues` the lead-ins above it, such as "The Buyer shall:".
+pub type Reason = cites(Text) | uses_term(Text) | continues
+
+pub Reason is Shown {
+  fn text(self) -> Text {
+    match self {
+      :cites(number) => "cites {number}"
+      :uses_term(term) => "uses \"{term}\""
+      :continues => "continues its lead-in"
+    }
+  }
+}
+
+// `item` is the "(b)" of a citation of 4.2(b), where that's written inside the text of 4.2.
+pub data Link { reason: Reason, targets: List<Size>, item: Text = "" }
+
+pub data Reading {
+  wording: Text,         // the clause's text without the numbers that it cites
+  links: List<Link>,     // its citations as they're written, then its terms, then its lead-ins
+  broken: List<Number>,  // the numbers that it cites and that no clause has
+}
+
+pub data Outline {
+  clauses: List<Clause>,
+  readings: List<Reading>,  // one for each clause
+  terms: List<Text>,
+  glossary: Glossary,
+}
+
+// What's needed to read a clause.
+data Reader {
+  clauses: [Clause],
+  terms: List<Text>,
+  definers: List<List<Size>>,  // for each term
+  glossary: Glossary,
+  items: Set<(Size, Text)>,  // each label, such as "(b)", that's inside a clause's text
+  dependencies: Int = 0,
+}
+
+pub fn of(clauses: [Clause]) -> Outline fails Refusal {
+  var definers = Map<Text, List<Size>>(), items = Set<(Size, Text)>(), glossary = Glossary()
+  for at, clause in clauses {
+    for term in terms.defined_in(clause.text) { definers.get_or_insert(term, []).push(at) }
+    for label in item_labels(clause.text) { items.add((at, label)) }
+  }
+
+  glossary.add(definers.keys())
+  var reader = Reader {
+    clauses,
+    terms: definers.keys(),
+    definers: definers.values(),
+    glossary,
+    items,
+  }
+
+  var readings = List<Reading>()
+  for at in 0..clauses.size { readings.push(reader.read(at)) }
+  Outline { clauses: copy clauses, readings, terms: reader.terms, glossary: reader.glossary }
+}
+
+// For each clause, those that it relies on directly.
+pub fn Outline.edges(self) -> List<List<Size>> {
+  @readings.map(reading => reading.links.flat_map(link => link.targets))
+}
+
+pub fn wording(text: Str) -> Text { without_numbers(text, citations.find(text)) }
+
+// A clause's text can't have a control character, so one marks where each number was.
+fn without_numbers(text: Str, cited: [Citation]) -> Text {
+  var kept = "", at = 0
+  for citation in cited {
+    kept.add("{text[at..citation.start]}\n")
+    at = citation.end
+  }
+
+  kept + text[at..]
+}
+
+fn item_labels(text: Str) -> List<Text> {
+  labels = text.words().filter(word => word.starts_with("(") and word.ends_with(")"))
+  labels.flat_map(word => word.split(')').map(label => "{label})"))
+}
+
+fn is_lead_in(text: Str) -> Bool { text.chars.last() is some(':' | '-' | '–' | '—') }
+
+fn Reader.read(edit self, at: Size) -> Reading {
+  clause = @clauses[at]
+  cited = citations.find(clause.text)
+  var links = List<Link>(), broken = List<Number>()
+  for citation in cited {
+    (span, item) = @locate(citation.number)
+    if span.is_empty() { broken.push(citation.number) }
+    if citation.range_start is some(first) {
+      (other_end, _) = @locate(first)
+      range = Span { start: min(span.start, other_end.start), end: max(span.end, other_end.end) }
+      links.push(@link(:cites("{first} to {citation.number}"), [range], item))
+    } else {
+      links.push(@link(:cites("{citation.number}"), [span], item))
+    }
+  }
+
+  for term in @glossary.used_in(clause.text) {
+    others = @definers[term].filter(definer => definer != at)
+    spans = others.map(definer => span_of(@clauses, @clauses[definer].number))
+    links.push(@link(:uses_term(@terms[term]), spans))
+  }
+
+  links.push(@link(:continues, @lead_ins(clause.number)))
+  Reading { wording: without_numbers(clause.text, cited), links, broken }
+}
+
+fn Reader.link(edit self, take reason: Reason, spans: [Span], item: Str = "") -> Link {
+  @dependencies += spans.sum(span => span.end - span.start)
+  if @dependencies > max_dependencies {
+    fail Refusal(:too_large, "a contract may have {max_dependencies} direct dependencies")
+  }
+
+  Link { reason, targets: spans.flat_map(span => span.positions()), item }
+}
+
+// The clauses that a number stands for. If it's an item inside a clause's text, that's the clause,
+// and the item is returned too.
+fn Reader.locate(self, number: Number) -> (Span, Text) {
+  span = span_of(@clauses, number)
+  if not span.is_empty() { return (span, "") }
+  for parent in number.ancestors() {
+    at = find(@clauses, parent) else continue
+    labels = number.parts[parent.parts.size..]
+    if not labels.all(label => @items.has((at, label))) { break }
+    return (Span { start: at, end: at + 1 }, labels.join(""))
+  }
+
+  (span, "")
+}
+
+fn Reader.lead_ins(self, number: Number) -> List<Span> {
+  above = number.ancestors().filter_map(parent => find(@clauses, parent))
+  above.filter(at => is_lead_in(@clauses[at].text)).map(at => Span { start: at, end: at + 1 })
+}

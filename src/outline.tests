@@ -1,0 +1,55 @@
+import ./samples { contract }
+
+// What the last of these clauses relies on, as "reason: numbers".
+fn links_of_last(lines: [Str]) -> List<Text> {
+  read = of(contract(lines).clauses)
+  links = read.readings[lines.size - 1].links.filter(link => not link.targets.is_empty())
+  links.map(link => {
+    "{link.reason}: {link.targets.map(at => "{read.clauses[at].number}").join(" ")}{link.item}"
+  })
+}
+
+fn broken_in_last(lines: [Str]) -> List<Text> {
+  of(contract(lines).clauses).readings[lines.size - 1].broken.map(number => number.text())
+}
+
+test "a citation covers a clause's sub-clauses, even if it has no heading" {
+  expect links_of_last(["1 Fees", "1.1 Pay.", "2.1 Stay.", "10 See clause 1 and clause 2."])
+    == ["cites 1: 1 1.1", "cites 2: 2.1"]
+}
+
+test "a range covers what's between its ends" {
+  expect links_of_last(["1 A", "2 B", "3 C", "4 D", "4.1 E", "5 See clauses 2 to 4."])
+    == ["cites 2: 2", "cites 2 to 4: 2 3 4 4.1"]
+
+  lines: List<Str> = ["1 A", "2 B", "9 See clauses 3 to 1."]
+  expect links_of_last(lines) == ["cites 3 to 1: 1 2"] and broken_in_last(lines) == ["3"]
+}
+
+test "a citation may name an item inside a clause's text" {
+  lines: List<Str> = ["1 Pay (a) fees and (b) tax.", "2 See clause 1(b), (c) or 1.1."]
+  expect links_of_last(lines) == ["cites 1(b): 1(b)"]
+  expect broken_in_last(lines) == ["1(c)", "1.1"]
+}
+
+test "a term leads to each of its definitions, with their sub-clauses" {
+  expect links_of_last([`1 "Fee" means:`, "1(a) rent.", `2 "Fee" includes tax.`, "3 Pay the Fee."])
+    == [`uses "Fee": 1 1(a) 2`]
+  expect links_of_last([`1 "Fee" means rent.`]) == []
+}
+
+test "a sub-clause relies on a lead-in, and not on a heading or its neighbors" {
+  expect links_of_last(["1 Duties", "1.1 You shall not:", "1.1(a) lie; or", "1.1(b) steal."])
+    == ["continues its lead-in: 1.1"]
+}
+
+test "wording leaves out the numbers that are cited, and no others" {
+  expect wording("Pay 5 under clause 4.") == wording("Pay 5 under clause 7.1(a).")
+  expect wording("Pay 5 under clause 4.") != wording("Pay 6 under clause 4.")
+}
+
+test "a contract has a limit on its dependencies" {
+  lines = List.filled_by(1_001, i => "1.{i} See clause 1.")
+  _ = of(contract(lines[..1_000].map(line => line[..])).clauses)
+  expect of(contract(lines.map(line => line[..])).clauses) fails Refusal { code: :too_large, .. }
+}
