@@ -54,11 +54,13 @@ pub fn of(clauses: [Clause]) -> Outline fails Refusal {
     for label in item_labels(clause.text) { items.add((at, label)) }
   }
 
-  glossary.add(definers.keys())
+  // Two terms may share a plural, and which one gets it mustn't depend on the clauses' order.
+  names = definers.keys().sorted()
+  glossary.add(names)
   var reader = Reader {
     clauses,
-    terms: definers.keys(),
-    definers: definers.values(),
+    terms: names,
+    definers: names.map(name => definers[name]),
     glossary,
     items,
   }

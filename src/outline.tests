@@ -53,3 +53,8 @@ test "a contract has a limit on its dependencies" {
   _ = of(contract(lines[..1_000].map(line => line[..])).clauses)
   expect of(contract(lines.map(line => line[..])).clauses) fails Refusal { code: :too_large, .. }
 }
+
+test "a spelling that two terms share goes to the same one, whatever their order" {
+  expect links_of_last([`1 "fee" means tax.`, `2 "Fee" means rent.`, "3 Pay Fees."])
+    == [`uses "Fee": 2`]
+}

@@ -1,6 +1,8 @@
 // Short ways for tests to write contracts and edits.
+import ./changes { Comparison }
 import ./edits { Contract, Step }
 import ./numbers { Number }
+import ./outline
 
 pub fn number(text: Str) -> Number { numbers.parse(text) else panic("not a number") }
 
@@ -13,4 +15,8 @@ pub fn move(from: Str, to: Str) -> Step { :move(number(from), number(to)) }
 // Each line is a clause's number and its text.
 pub fn contract(lines: [Str]) -> Contract {
   edits.apply(Contract {}, lines.map(line => put(line.cut(' ').0, line.cut(' ').1 else "")))
+}
+
+pub fn compare(before: Contract, steps: [Step]) -> Comparison {
+  changes.compare(outline.of(before.clauses), outline.of(edits.apply(before, steps).clauses))
 }

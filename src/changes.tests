@@ -1,0 +1,78 @@
+import ./edits { Step }
+import ./samples { contract, delete, move, put }
+
+// What these steps change and break.
+fn summary(lines: [Str], steps: [Step]) -> List<Text> {
+  found = samples.compare(contract(lines), steps)
+  changed = found.changes.map(change => match change {
+    :added(at) => "added {found.after.clauses[at].number}"
+    :removed(at) => "removed {found.before.clauses[at].number}"
+    :altered(_, at, repointings) => {
+      "altered {found.after.clauses[at].number}{repointings.map(it => ": {it.reason}").join("")}"
+    }
+  })
+
+  changed + found.breakages.map(it => "broken {found.after.clauses[it.at].number}: {it.reason}")
+}
+
+const sample: List<Str> = ["1 Pay.", "2 Deliver.", "3 See clause 2."]
+
+test "a clause that's added, removed or reworded has changed, and one that's restated hasn't" {
+  expect summary(sample, [
+    delete("1"),
+    put("2", "Ship."),
+    put("3", "See clause 2."),
+    put("4", "Law."),
+  ]) == ["altered 2", "added 4", "removed 1"]
+}
+
+test "renumbering with the references kept up isn't a change" {
+  expect summary(sample, [move("2", "7.1"), move("3", "2"), put("2", "See clause 7.1.")]) == []
+}
+
+test "a reference that's left behind by renumbering has changed, though its words haven't" {
+  expect summary(sample, [move("2", "4"), move("1", "2")]) == ["altered 3: cites 2"]
+  expect summary(sample, [move("2", "4"), move("1", "2"), put("3", "Read clause 2.")])
+    == ["altered 3: cites 2"]
+}
+
+test "a reference that's pointed elsewhere has changed" {
+  expect summary(sample, [put("3", "See clause 1.")]) == ["altered 3: cites 1"]
+  expect summary(
+    ["1 A", "2 B", "3 Clause 1 beats clause 2."],
+    [put("3", "Clause 2 beats clause 1.")],
+  ) == ["altered 3: cites 2: cites 1"]
+  expect summary(
+    ["1 Pay (a) rent or (b) tax.", "2 See clause 1(a)."],
+    [put("2", "See clause 1(b).")],
+  ) == ["altered 2: cites 1(b)"]
+}
+
+test "moving a clause into a cited clause or range changes the citation" {
+  lines: List<Str> = ["1 A", "3 C", "5 E", "8 See clause 1.", "9 See clauses 1 to 3."]
+  expect summary(lines, [move("5", "2")]) == ["altered 9: cites 1 to 3"]
+  expect summary(lines, [move("5", "1.1")])
+    == ["altered 8: cites 1", "altered 9: cites 1: cites 1 to 3"]
+}
+
+test "moving a clause to another lead-in changes it, and to another heading doesn't" {
+  steps = [move("1(a)", "2(a)")]
+  expect summary(["1 You may:", "1(a) sublet.", "2 You may not:"], steps)
+    == ["altered 2(a): continues its lead-in"]
+  expect summary(["1 Rights", "1(a) You may sublet.", "2 General"], steps) == []
+}
+
+test "a citation is reported when it breaks, and not while it stays broken" {
+  expect summary(sample, [delete("2")]) == ["removed 2", "broken 3: cites 2"]
+  expect summary(sample, [move("2", "4")]) == ["altered 3: cites 2", "broken 3: cites 2"]
+  expect summary(["1 See clause 7."], [put("1", "Read clause 7, and clause 8, yes clause 8.")])
+    == ["altered 1", "broken 1: cites 8"]
+  expect summary(["1 See clause 7."], [move("1", "2")]) == []
+}
+
+test "a term's uses break when it loses its last definition" {
+  lines: List<Str> = [`1 "Fee" means rent.`, `2 "Late Fee" means a fine.`, "3 Pay the Late Fee."]
+  expect summary(lines, [delete("2")]) == ["removed 2", `broken 3: uses "Late Fee"`]
+  expect summary(lines, [put("1", `"Rent" means rent.`)]) == ["altered 1"]
+  expect summary(lines, [put("2", `"Late Fees" means fines.`)]) == ["altered 2"]
+}
