@@ -1,6 +1,7 @@
 // Applies a negotiator's edit to a contract.
 import ./clauses { Clause, ClauseId, Span, find, span_of }
 import ./numbers { Number }
+import ./outline
 import ./refusal { Refusal }
 
 const max_clauses = 5_000
@@ -14,11 +15,11 @@ pub data Contract { clauses: List<Clause> = [], ids_used: Int = 0 }
 
 // Returns the contract after these steps, each of which sees the result of those before it.
 pub fn apply(before: Contract, steps: [Step]) -> Contract fails Refusal {
-  var contract = before, moved = 0
+  var contract = before, moved = 0, written = Set<ClauseId>()
   for step in steps {
     match step {
-      :put(number, text) => contract.put(number, text)
-      :delete(number) => _ = contract.remove(number)
+      :put(number, text) => written.add(contract.put(number, text))
+      :delete(number) => written.extend(contract.remove(number).map(clause => clause.id))
       :move(from, to) => moved += contract.move(from, to)
     }
 
@@ -31,7 +32,43 @@ pub fn apply(before: Contract, steps: [Step]) -> Contract fails Refusal {
     fail Refusal(:too_large, "a contract may have {max_contract_size} bytes of text")
   }
 
+  contract.follow_texts(before, written)
   contract
+}
+
+// A negotiator may renumber without MOVE, by putting each text under its new number. So where
+// wording that was written over or deleted turns up in a clause that was put, the id follows it.
+fn Contract.follow_texts(edit self, before: Contract, written: Set<ClauseId>) {
+  old_ids = ids_by_wording(before.clauses, written)
+  var renamed = Map<ClauseId, ClauseId>()
+  for wording, ids in ids_by_wording(@clauses, written) {
+    originals = old_ids.get(wording) else continue
+
+    // Several clauses may say "Not used.", and they can only be paired if there are as many as
+    // before.
+    if originals.size != ids.size { continue }
+    have_stayed = Set.of(ids) == Set.of(originals)
+    for at, id in ids {
+      renamed[id] = if have_stayed { id } else { originals[at] }
+    }
+  }
+
+  claimed = Set.of(renamed.values())
+  for at in 0..@clauses.size {
+    id = @clauses[at].id
+    @clauses[at].id = renamed.get(id) else if claimed.has(id) { @new_id() } else { id }
+  }
+}
+
+fn ids_by_wording(version: [Clause], among: Set<ClauseId>) -> Map<Text, List<ClauseId>> {
+  var found = Map<Text, List<ClauseId>>()
+  for clause in version {
+    if among.has(clause.id) {
+      found.get_or_insert(outline.wording(clause.text), []).push(clause.id)
+    }
+  }
+
+  found
 }
 
 fn Contract.new_id(edit self) -> ClauseId {
@@ -39,10 +76,10 @@ fn Contract.new_id(edit self) -> ClauseId {
   ClauseId(@ids_used)
 }
 
-fn Contract.put(edit self, number: Number, text: Str) {
+fn Contract.put(edit self, number: Number, text: Str) -> ClauseId {
   if find(@clauses, number) is some(at) {
     @clauses[at].text = text
-    return
+    return @clauses[at].id
   }
 
   if @clauses.size >= max_clauses {
@@ -51,6 +88,7 @@ fn Contract.put(edit self, number: Number, text: Str) {
 
   id = @new_id()
   @clauses.insert(span_of(@clauses, number).start, Clause { id, number, text })
+  id
 }
 
 fn Contract.remove(edit self, number: Number) -> List<Clause> {

@@ -26,6 +26,31 @@ test "a deleted clause's id isn't used again" {
   expect listing(apply(contract(["1 Fees"]), [delete("1"), put("1", "Law")])) == ["#2 1 Law"]
 }
 
+test "a text that's put under another number keeps its id" {
+  before = contract(["1 Fees", "2 See clause 1."])
+  expect listing(apply(before, [put("1", "Law"), put("2", "Fees"), put("3", "See clause 2.")]))
+    == ["#4 1 Law", "#1 2 Fees", "#2 3 See clause 2."]
+  expect listing(apply(before, [delete("1"), put("5", "Fees")]))
+    == ["#2 2 See clause 1.", "#1 5 Fees"]
+}
+
+test "a copy of a text doesn't take its id" {
+  expect listing(apply(contract(["2 Fees"]), [put("1", "Fees")])) == ["#2 1 Fees", "#1 2 Fees"]
+  expect listing(apply(contract(["2 Fees"]), [put("1", "Fees"), put("2", "Fees")]))
+    == ["#2 1 Fees", "#1 2 Fees"]
+}
+
+test "clauses with the same wording keep their order, unless they're moved" {
+  before = contract(["1 See clause 8.", "2 See clause 9."])
+  expect listing(apply(before, [delete("1"), put("2", "See clause 8."), put("3", "See clause 9.")]))
+    == ["#1 2 See clause 8.", "#2 3 See clause 9."]
+  expect listing(apply(before, [
+    move("1", "3"),
+    put("2", "See clause 7."),
+    put("3", "See clause 6."),
+  ])) == ["#2 2 See clause 7.", "#1 3 See clause 6."]
+}
+
 test "a step can't name a missing clause, or move one onto another" {
   before = contract(["1 Fees", "1.1 Pay", "2.1 Law"])
   expect apply(before, [delete("3")]) fails Refusal { code: :missing, .. }
