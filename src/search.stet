@@ -6,8 +6,8 @@ data Arrival { from: Size, distance: Size }
 
 pub type Search {
   arrivals: List<Arrival?>,  // none for a node that wasn't reached
-  edges: ProofOnly<List<List<Size>>>,
-  starts: ProofOnly<List<Size>>,
+  pub readonly edges: ProofOnly<List<List<Size>>>,
+  pub readonly starts: ProofOnly<List<Size>>,
 }
   claim @arrivals.size == @edges.size
   claim are_reached(@arrivals, @starts)
@@ -139,7 +139,7 @@ pub proof fn misses_nothing(search: Search, way: [Size]) {
 }
 
 // An edge leads to each of these nodes from the next.
-spec fn is_way_back(edges: [List<Size>], way: [Size]) -> Bool {
+pub spec fn is_way_back(edges: [List<Size>], way: [Size]) -> Bool {
   way.size > 0
     and every node in way { node < edges.size }
     and every i in 1..way.size { edges[way[i]].has(way[i - 1]) }
