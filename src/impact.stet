@@ -1,0 +1,102 @@
+// Works out what an edit means for one lawyer. It looks at both versions, since an edit can cut the
+// very chain that led to their clause, as when it deletes a definition.
+import ./chains
+import ./changes { Breakage, Change, Comparison }
+import ./clauses { Clause, ClauseId, span_of }
+import ./outline { Outline }
+import ./search
+
+// The positions of the clauses that lead from a change to a lawyer's clause, in the new version or
+// else in the old one.
+pub data Chain { is_old: Bool, clauses: List<Size> }
+
+// `change` is a position in the comparison's changes.
+pub data Finding { change: Size, chains: List<Chain> }
+
+pub data Impact {
+  findings: List<Finding>,
+  breakages: List<Breakage>,
+  renumbered: List<(Size, Size)>,  // their clauses that have a new number, by old and new position
+  unwatched: List<Size>,           // the old positions of the watched clauses that were removed
+}
+
+pub fn Impact.changes_meaning(self) -> Bool { not (@findings.is_empty() and @breakages.is_empty()) }
+
+pub fn Impact.is_empty(self) -> Bool { not @changes_meaning() and @renumbered.is_empty() }
+
+// One version as a graph. `changes` has the number of the change to each clause that has one.
+data Graph { edges: List<List<Size>>, changes: Map<Size, Size> }
+
+// What every lawyer's impact is worked out from.
+pub type Tracer { comparison: read Comparison, before: Graph, after: Graph }
+
+pub fn Tracer.new(comparison: Comparison) -> Tracer {
+  Tracer {
+    comparison,
+    before: graph_of(comparison.before, comparison.changes.map(change => change.before())),
+    after: graph_of(comparison.after, comparison.changes.map(change => change.after())),
+  }
+}
+
+fn graph_of(version: Outline, changed: [Size?]) -> Graph {
+  var numbers = Map<Size, Size>()
+  for number, position in changed {
+    if position is some(at) { numbers[at] = number }
+  }
+
+  Graph { edges: version.edges(), changes: numbers }
+}
+
+pub fn Tracer.impact(self, watched: Set<ClauseId>) -> Impact {
+  old_clauses = @comparison.before.clauses
+  mine_before = covered(old_clauses, watched)
+  mine_after = covered(@comparison.after.clauses, watched)
+  relied_on = search.run(@after.edges, mine_after)
+  Impact {
+    findings: @findings(mine_before, mine_after),
+    breakages: @comparison.breakages.filter(breakage => relied_on.has_reached(breakage.at)),
+    renumbered: @renumbered(Set.of(mine_before), Set.of(mine_after)),
+    unwatched: mine_before.filter(at => {
+      watched.has(old_clauses[at].id) and @comparison.new_positions[at] is none
+    }),
+  }
+}
+
+// The positions of the watched clauses and their sub-clauses.
+fn covered(version: [Clause], watched: Set<ClauseId>) -> List<Size> {
+  tops = version.filter(clause => watched.has(clause.id))
+  Set.of(tops.flat_map(clause => span_of(version, clause.number).positions())).keys()
+}
+
+fn Tracer.findings(self, mine_before: [Size], mine_after: [Size]) -> List<Finding> {
+  var by_change = Map<Size, List<Chain>>(), shown = Set<ClauseId>()
+  for chain in take chains.connect(@after.edges, @after.changes.keys(), mine_after) {
+    shown.add(@comparison.after.clauses[chain[chain.size - 1]].id)
+    change = @after.changes[chain[0]]
+    by_change.get_or_insert(change, []).push(Chain { is_old: false, clauses: chain })
+  }
+
+  // Most chains are in both versions, so an old one is only kept if it says something more.
+  for chain in take chains.connect(@before.edges, @before.changes.keys(), mine_before) {
+    is_another_clause = shown.add(@comparison.before.clauses[chain[chain.size - 1]].id)
+    change = @before.changes[chain[0]]
+    if is_another_clause or not by_change.has(change) {
+      by_change.get_or_insert(change, []).push(Chain { is_old: true, clauses: chain })
+    }
+  }
+
+  by_change.map((change, found) => Finding { change, chains: found }).sorted_by(it => it.change)
+}
+
+fn Tracer.renumbered(self, mine_before: Set<Size>, mine_after: Set<Size>) -> List<(Size, Size)> {
+  var found = List<(Size, Size)>()
+  for before, clause in @comparison.before.clauses {
+    after = @comparison.new_positions[before] else continue
+    is_mine = mine_before.has(before) or mine_after.has(after)
+    if is_mine and clause.number != @comparison.after.clauses[after].number {
+      found.push((before, after))
+    }
+  }
+
+  found
+}
