@@ -1,7 +1,10 @@
 // Carries out requests, and returns their replies. A command that's refused doesn't undo its edits
 // to the State, since that's a draft which is then discarded.
-import ./access { Negotiator }
+import ./access { Negotiator, User }
+import ./clauses { Clause }
 import ./edits { Contract, Step }
+import ./numbers { Number }
+import ./redline
 import ./refusal { Refusal }
 import ./state { State }
 
@@ -16,6 +19,15 @@ fn existing_contract(state: State, name: Str) -> Contract {
   if state.version(name) == 0 { fail Refusal(:missing, "there's no contract {name}") }
   state.contract(name)
 }
+
+fn existing_clause(state: State, name: Str, number: Number) -> Clause {
+  contract = existing_contract(state, name)
+  at = clauses.find(contract.clauses, number)
+    else fail Refusal(:missing, "there's no clause {number}")
+  contract.clauses[at]
+}
+
+// ## Contracts
 
 pub fn read(state: State, name: Str) -> Text fails Refusal {
   lines = existing_contract(state, name).clauses.map(clause => "{clause.number} {clause.text}")
@@ -32,4 +44,30 @@ pub fn publish(edit state: State, _author: Negotiator, name: Str, base: Int, ste
 
   after = edits.apply(state.contract(name), steps)
   "OK {state.save_contract(name, after)}"
+}
+
+// ## Watches
+
+// The reply quotes the clause, in case an edit has just given that number to another.
+pub fn watch(edit state: State, user: User, name: Str, number: Number) -> Text fails Refusal {
+  clause = existing_clause(state, name, number)
+  state.watch(name, user.name, clause.id)
+  "OK {state.version(name)} {redline.opening_words(clause.text)}"
+}
+
+pub fn unwatch(edit state: State, user: User, name: Str, number: Number) -> Text fails Refusal {
+  clause = existing_clause(state, name, number)
+  if not state.watched_by(name, user.name).has(clause.id) {
+    fail Refusal(:missing, "you have no watch on clause {number}")
+  }
+
+  state.unwatch(name, user.name, clause.id)
+  "OK"
+}
+
+pub fn list_watches(state: State, user: User, name: Str) -> Text fails Refusal {
+  ids = state.watched_by(name, user.name)
+  watched = existing_contract(state, name).clauses.filter(clause => ids.has(clause.id))
+  lines = watched.map(clause => "{clause.number} {redline.opening_words(clause.text)}")
+  listing("OK {state.version(name)}", lines)
 }

@@ -95,3 +95,16 @@ test "a lawyer can't edit" {
     expect send("ann", "READ msa") == "ERR missing there's no contract msa"
   })
 }
+
+test "a watch follows its clause through renumbering, and ends with it" {
+  with_server(() => {
+    expect publish("nina", 0, ["PUT 1 Fees", "PUT 2 Law", "PUT 3 Term"]) == "OK 1"
+    expect send("ann", "WATCH msa 1\nWATCH msa 1\nWATCH msa 2") == "OK 1 Fees\nOK 1 Fees\nOK 1 Law"
+    expect publish("nina", 1, ["MOVE 1 4", "DELETE 2", "PUT 2 Notices"]) == "OK 2"
+    expect send("ann", "WATCHES msa") == "OK 2 1\n4 Fees"
+    expect send("ann", "WATCH msa 1") == "ERR missing there's no clause 1"
+
+    expect send("bob", "UNWATCH msa 4") == "ERR missing you have no watch on clause 4"
+    expect send("ann", "UNWATCH msa 4\nWATCHES msa") == "OK\nOK 2 0"
+  })
+}

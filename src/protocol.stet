@@ -7,7 +7,12 @@ import ./refusal { Refusal }
 pub const max_clause_size = 32 << 10
 const max_name_size = 64
 
-pub type Request = read(contract: Text) | publish(contract: Text, version: Int, steps: List<Step>)
+pub type Request =
+  | read(contract: Text)
+  | publish(contract: Text, version: Int, steps: List<Step>)
+  | watch(contract: Text, number: Number)
+  | unwatch(contract: Text, number: Number)
+  | list_watches(contract: Text)
 
 // A connection's first line has to be this. Returns the token.
 pub fn parse_login(line: [u8]) -> Text fails Refusal {
@@ -25,7 +30,12 @@ pub fn parse(line: [u8], body: [List<u8>]) -> Request fails Refusal {
     ["EDIT", contract, version] => {
       :publish(parse_name(contract), parse_count(version), parse_steps(body))
     }
-    ["READ" | "EDIT", ..] => fail Refusal(:bad, "that's the wrong number of arguments")
+    ["WATCH", contract, number] => :watch(parse_name(contract), parse_number(number))
+    ["UNWATCH", contract, number] => :unwatch(parse_name(contract), parse_number(number))
+    ["WATCHES", contract] => :list_watches(parse_name(contract))
+    ["READ" | "EDIT" | "WATCH" | "UNWATCH" | "WATCHES", ..] => {
+      fail Refusal(:bad, "that's the wrong number of arguments")
+    }
     else => fail Refusal(:unknown, "there's no such command")
   }
 }

@@ -7,10 +7,12 @@ import ./numbers
 
 data SavedContract { version: Int, ids_used: Int }
 data SavedClause { number: Text, text: Text }
+data Watch {}
 
 pub type State {
   contracts: store.Table<Text, SavedContract> = store.Table(),
   clauses: store.Table<(Text, ClauseId), SavedClause> = store.Table(),  // by contract
+  watches: store.Table<(Text, Text, ClauseId), Watch> = store.Table(),  // by contract and lawyer
 }
 
 pub State is store.Tables
@@ -45,11 +47,15 @@ pub fn State.contract(self, name: Str) -> Contract {
   Contract { clauses: found, ids_used: saved.ids_used }
 }
 
-// Saves a contract as its next version, and returns that.
+// Saves a contract as its next version, and returns that. A watch ends with its clause.
 pub fn State.save_contract(edit self, name: Str, contract: Contract) -> Int {
   kept = Set.of(contract.clauses.map(clause => clause.id))
   for key in @clauses.all().under(name).keys() {
     if not kept.has(key.1) { @clauses.remove(key) }
+  }
+
+  for key in @watches.all().under(name).keys() {
+    if not kept.has(key.2) { @watches.remove(key) }
   }
 
   for clause in contract.clauses {
@@ -60,4 +66,18 @@ pub fn State.save_contract(edit self, name: Str, contract: Contract) -> Int {
   version = @version(name) + 1
   @contracts.put(name, SavedContract { version, ids_used: contract.ids_used })
   version
+}
+
+// ## Watches
+
+pub fn State.watch(edit self, contract: Str, lawyer: Str, clause: ClauseId) {
+  @watches.put((contract, lawyer, clause), Watch {})
+}
+
+pub fn State.unwatch(edit self, contract: Str, lawyer: Str, clause: ClauseId) {
+  @watches.remove((contract, lawyer, clause))
+}
+
+pub fn State.watched_by(self, contract: Str, lawyer: Str) -> Set<ClauseId> {
+  Set.of(@watches.all().under((contract, lawyer)).keys().map(key => key.2))
 }

@@ -77,6 +77,10 @@ fn respond(user: User, request: Request) -> Text {
     :publish(contract, version, steps) => {
       change(state => commands.publish(edit state, user.as_negotiator(), contract, version, steps))
     }
+    :watch(contract, number) => change(state => commands.watch(edit state, user, contract, number))
+    :unwatch(contract, number) =>
+      change(state => commands.unwatch(edit state, user, contract, number))
+    :list_watches(contract) => commands.list_watches(database.state(), user, contract)
   }
 }
 
