@@ -1,9 +1,13 @@
 // Carries out requests, and returns their replies. A command that's refused doesn't undo its edits
 // to the State, since that's a draft which is then discarded.
 import ./access { Negotiator, User }
+import ./changes { Comparison }
 import ./clauses { Clause }
 import ./edits { Contract, Step }
+import ./impact { Tracer }
+import ./notices
 import ./numbers { Number }
+import ./outline
 import ./redline
 import ./refusal { Refusal }
 import ./state { State }
@@ -36,14 +40,31 @@ pub fn read(state: State, name: Str) -> Text fails Refusal {
 
 // A number may name another clause in another version, so an edit says which it was written for.
 // That also makes it safe to send again.
-pub fn publish(edit state: State, _author: Negotiator, name: Str, base: Int, steps: [Step]) -> Text
+pub fn publish(edit state: State, author: Negotiator, name: Str, base: Int, steps: [Step]) -> Text
     fails Refusal {
   if base != state.version(name) {
     fail Refusal(:stale, "{name} is at version {state.version(name)}")
   }
 
-  after = edits.apply(state.contract(name), steps)
-  "OK {state.save_contract(name, after)}"
+  before = state.contract(name)
+  after = edits.apply(before, steps)
+  comparison = changes.compare(outline.of(before.clauses), outline.of(after.clauses))
+
+  // This comes first, since saving the contract ends the watches on the clauses that have gone.
+  notify(edit state, name, comparison, "{name} {base + 1} {author.name}")
+  version = state.save_contract(name, after)
+  listing("OK {version}", comparison.breakages.map(it => notices.broken_line(comparison.after, it)))
+}
+
+fn notify(edit state: State, name: Str, comparison: Comparison, source: Str) {
+  tracer = Tracer(comparison)
+  var writer = notices.Writer(comparison)
+  for lawyer in state.watchers(name) {
+    found = tracer.impact(state.watched_by(name, lawyer))
+    if found.is_empty() { continue }
+    kind = if found.changes_meaning() { "affected" } else { "renumbered" }
+    state.inboxes.add(lawyer, "{kind} {source}", writer.body(found))
+  }
 }
 
 // ## Watches
@@ -70,4 +91,11 @@ pub fn list_watches(state: State, user: User, name: Str) -> Text fails Refusal {
   watched = existing_contract(state, name).clauses.filter(clause => ids.has(clause.id))
   lines = watched.map(clause => "{clause.number} {redline.opening_words(clause.text)}")
   listing("OK {state.version(name)}", lines)
+}
+
+// ## Notices
+
+pub fn acknowledge(edit state: State, user: User, notice: Int) -> Text fails Refusal {
+  state.inboxes.acknowledge(user.name, notice)
+  "OK"
 }

@@ -38,8 +38,8 @@ fn publish(connection: Str, version: Int, steps: [Str]) -> Text {
 
 test "a confirmed edit survives a power failure" {
   with_server(() => {
-    expect publish("nina", 0, ["PUT 2 Pay now.", "PUT 1 Fees", "PUT 3 Law"]) == "OK 1"
-    expect publish("nina", 1, ["MOVE 2 1.1", "DELETE 3"]) == "OK 2"
+    expect publish("nina", 0, ["PUT 2 Pay now.", "PUT 1 Fees", "PUT 3 Law"]) == "OK 1 0"
+    expect publish("nina", 1, ["MOVE 2 1.1", "DELETE 3"]) == "OK 2 0"
     power_loss()
     start([])
     log_in("later", "ann")
@@ -62,7 +62,7 @@ test "of two edits to the same version, only one is taken" {
   with_server(() => {
     replies =
       simulate(only: [], () => tasks.map(["nina", "omar"], who => publish(who, 0, ["PUT 1 x"])))
-    expect replies.sorted() == ["ERR stale msa is at version 1", "OK 1"]
+    expect replies.sorted() == ["ERR stale msa is at version 1", "OK 1 0"]
   })
 }
 
@@ -82,7 +82,7 @@ test "an edit with too many steps closes the connection" {
 
 test "a client without a token is told nothing, and is cut off" {
   with_server(() => {
-    expect publish("nina", 0, ["PUT 1 Secret"]) == "OK 1"
+    expect publish("nina", 0, ["PUT 1 Secret"]) == "OK 1 0"
     reply = write_bytes("stranger", "{each("READ msa", "LOGIN", "LOGIN guess")}\nREAD msa\n", 1s)
     expect reply.bytes().utf8_lossy().lines() is [only] and only.starts_with("ERR denied")
     expect reply.is_closed()
@@ -98,13 +98,99 @@ test "a lawyer can't edit" {
 
 test "a watch follows its clause through renumbering, and ends with it" {
   with_server(() => {
-    expect publish("nina", 0, ["PUT 1 Fees", "PUT 2 Law", "PUT 3 Term"]) == "OK 1"
+    expect publish("nina", 0, ["PUT 1 Fees", "PUT 2 Law", "PUT 3 Term"]) == "OK 1 0"
     expect send("ann", "WATCH msa 1\nWATCH msa 1\nWATCH msa 2") == "OK 1 Fees\nOK 1 Fees\nOK 1 Law"
-    expect publish("nina", 1, ["MOVE 1 4", "DELETE 2", "PUT 2 Notices"]) == "OK 2"
+    expect publish("nina", 1, ["MOVE 1 4", "DELETE 2", "PUT 2 Notices"]) == "OK 2 0"
     expect send("ann", "WATCHES msa") == "OK 2 1\n4 Fees"
     expect send("ann", "WATCH msa 1") == "ERR missing there's no clause 1"
 
     expect send("bob", "UNWATCH msa 4") == "ERR missing you have no watch on clause 4"
     expect send("ann", "UNWATCH msa 4\nWATCHES msa") == "OK\nOK 2 0"
+  })
+}
+
+// ## Notices
+
+fn receive(connection: Str) -> Text { send(connection, "") }
+
+// Ann watches clause 3, which relies on 1 by way of 2. Bob watches clause 4, which stands alone.
+fn with_watchers(scenario: fn()) {
+  with_server(() => {
+    steps: List<Str> = [
+      `PUT 1 "Day" means a weekday.`,
+      "PUT 2 Pay in 5 Days.",
+      "PUT 3 See clause 2.",
+      "PUT 4 Law",
+    ]
+    expect publish("nina", 0, steps) == "OK 1 0"
+    expect send("ann", "WATCH msa 3\nLISTEN") == "OK 1 See clause 2.\nOK"
+    expect send("bob", "WATCH msa 4\nLISTEN") == "OK 1 Law\nOK"
+    scenario()
+  })
+}
+
+const redefinition = `PUT 1 "Day" means a holiday.`
+const redefinition_notice = """
+  NOTICE 1 affected msa 2 nina
+  CHANGED 1 "Day" means a [-weekday-]\{+holiday+}.
+  CHAIN 1 > 2 uses "Day" > 3 cites 2
+  END
+  """
+
+test "an edit reaches the lawyer whose clause depends on it, and no other" {
+  with_watchers(() => {
+    expect publish("nina", 1, [redefinition]) == "OK 2 0"
+    expect receive("ann") == redefinition_notice
+    expect receive("ann") == "" and receive("bob") == ""
+  })
+}
+
+test "an edit that reaches a lawyer by several ways, and round a circle, gives one notice" {
+  with_watchers(() => {
+    expect publish("nina", 1, ["PUT 2 Pay in 5 Days, subject to clauses 1 to 3."]) == "OK 2 0"
+    expect receive("ann").starts_with("NOTICE 1 affected msa 2 nina")
+    expect send("ann", "WATCH msa 2").starts_with("OK")
+    expect publish("omar", 2, [redefinition]) == "OK 3 0"
+    expect receive("ann").lines() == [
+      "NOTICE 2 affected msa 3 omar",
+      `CHANGED 1 "Day" means a [-weekday-]{+holiday+}.`,
+      "CHAIN 1 > 2 cites 1",
+      "CHAIN 1 > 2 cites 1 > 3 cites 2",
+      "END",
+    ]
+  })
+}
+
+test "renumbering is only reported as that, and only to those whose clause has a new number" {
+  with_watchers(() => {
+    expect publish("nina", 1, ["MOVE 2 7", "MOVE 4 2", "PUT 3 See clause 7."]) == "OK 2 0"
+    expect receive("ann") == ""
+    expect receive("bob") == "NOTICE 1 renumbered msa 2 nina\nRENUMBERED 4 2\nEND"
+  })
+}
+
+test "a broken reference is reported to the negotiator and to the lawyer, once" {
+  with_watchers(() => {
+    expect publish("nina", 1, ["DELETE 2"]) == "OK 2 1\nBROKEN 3 cites 2"
+    expect receive("ann").ends_with("OLD-CHAIN 2 > 3 cites 2\nBROKEN 3 cites 2\nEND")
+    expect publish("nina", 2, ["PUT 5 Notices"]) == "OK 3 0"
+    expect receive("ann") == "" and receive("bob") == ""
+  })
+}
+
+test "a notice waits for a lawyer who's away, until it's acknowledged" {
+  with_watchers(() => {
+    close("ann")
+    expect publish("nina", 1, [redefinition]) == "OK 2 0"
+    power_loss()
+    start([])
+    for connection in ["office", "home"] {
+      log_in(connection, "ann")
+      expect send(connection, "LISTEN") == "OK\n{redefinition_notice}"
+    }
+
+    expect send("home", "ACK 1\nACK 1\nACK 2") == "OK\nOK\nERR missing you have no notice 2 yet"
+    log_in("train", "ann")
+    expect send("train", "LISTEN") == "OK"
   })
 }

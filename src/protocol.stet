@@ -13,6 +13,8 @@ pub type Request =
   | watch(contract: Text, number: Number)
   | unwatch(contract: Text, number: Number)
   | list_watches(contract: Text)
+  | listen
+  | acknowledge(notice: Int)
 
 // A connection's first line has to be this. Returns the token.
 pub fn parse_login(line: [u8]) -> Text fails Refusal {
@@ -33,7 +35,9 @@ pub fn parse(line: [u8], body: [List<u8>]) -> Request fails Refusal {
     ["WATCH", contract, number] => :watch(parse_name(contract), parse_number(number))
     ["UNWATCH", contract, number] => :unwatch(parse_name(contract), parse_number(number))
     ["WATCHES", contract] => :list_watches(parse_name(contract))
-    ["READ" | "EDIT" | "WATCH" | "UNWATCH" | "WATCHES", ..] => {
+    ["LISTEN"] => :listen
+    ["ACK", notice] => :acknowledge(parse_count(notice))
+    ["READ" | "EDIT" | "WATCH" | "UNWATCH" | "WATCHES" | "LISTEN" | "ACK", ..] => {
       fail Refusal(:bad, "that's the wrong number of arguments")
     }
     else => fail Refusal(:unknown, "there's no such command")

@@ -3,6 +3,7 @@ import server/saved_state
 import server/store
 import ./clauses { Clause, ClauseId }
 import ./edits { Contract }
+import ./inboxes { Inboxes }
 import ./numbers
 
 data SavedContract { version: Int, ids_used: Int }
@@ -13,6 +14,7 @@ pub type State {
   contracts: store.Table<Text, SavedContract> = store.Table(),
   clauses: store.Table<(Text, ClauseId), SavedClause> = store.Table(),  // by contract
   watches: store.Table<(Text, Text, ClauseId), Watch> = store.Table(),  // by contract and lawyer
+  pub inboxes: Inboxes = Inboxes(),
 }
 
 pub State is store.Tables
@@ -27,6 +29,9 @@ pub State is saved_state.Stored {
       (key, _, _) => after.version(key.0) == before.version(key.0) + 1,
     )
     tx.guard_rule("a clause only changes along with its contract's version", is_versioned)
+
+    is_told_once = after.inboxes.has_at_most_one_more(before.inboxes)
+    tx.guard_rule("an edit gives a lawyer at most one notice", is_told_once)
   }
 }
 
@@ -80,4 +85,9 @@ pub fn State.unwatch(edit self, contract: Str, lawyer: Str, clause: ClauseId) {
 
 pub fn State.watched_by(self, contract: Str, lawyer: Str) -> Set<ClauseId> {
   Set.of(@watches.all().under((contract, lawyer)).keys().map(key => key.2))
+}
+
+// Each lawyer who watches any of a contract.
+pub fn State.watchers(self, contract: Str) -> Set<Text> {
+  Set.of(@watches.all().under(contract).keys().map(key => key.1))
 }

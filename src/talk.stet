@@ -1,4 +1,5 @@
-// Handles one connection. A write gets its reply only once it's safely on disk.
+// Handles one connection. A write gets its reply, and a notice is sent, only once it's safely on
+// disk.
 import error
 import net
 import server/listener
@@ -16,6 +17,9 @@ const max_edit_steps = 20_000
 
 pub const options: listener.Options = listener.Options { shutdown_timeout: 4s }
 
+// `sent` is the last notice that was sent on this connection.
+data Session { user: User, is_listening: Bool = false, sent: Int = 0 }
+
 pub fn handle_connection(edit connection: listener.Connection, people: People) {
   connection.mark_idle()
   line = connection.read_line(max_login_size)
@@ -30,9 +34,9 @@ pub fn handle_connection(edit connection: listener.Connection, people: People) {
 }
 
 fn serve(edit connection: listener.Connection, user: User) {
+  var session = Session { user }
   loop {
-    connection.mark_idle()  // A shutdown doesn't wait for a connection that is between requests.
-    line = connection.read_line(max_line_size)
+    line = next_line(edit connection, edit session)
     if line.trim().is_empty() { continue }
 
     // All of an edit is read before any of it is judged, so that it gets one reply.
@@ -42,7 +46,7 @@ fn serve(edit connection: listener.Connection, user: User) {
       continue
     }
 
-    reply = respond(user, protocol.parse(line, steps)) catch e {
+    reply = respond(edit session, protocol.parse(line, steps)) catch e {
       match e {
         // The client may be speaking another protocol, so its later lines mustn't run as commands.
         Refusal(refusal) if refusal.code is :unknown => {
@@ -54,6 +58,28 @@ fn serve(edit connection: listener.Connection, user: User) {
     }
 
     connection.send("{reply}\n")
+  }
+}
+
+// Waits for a request to begin. Notices are only sent here, so that none lands inside a reply.
+fn next_line(edit connection: listener.Connection, edit session: Session) -> List<u8> {
+  connection.mark_idle()  // A shutdown doesn't wait for a connection that is between requests.
+  if not session.is_listening { return connection.read_line(max_line_size) }
+
+  lawyer = session.user.name
+  loop {
+    while database.state().inboxes.next(lawyer, session.sent) is some((number, lines)) {
+      connection.send(lines)
+      connection.mark_idle()
+      session.sent = number
+    }
+
+    news = database.watch(state => state.inboxes.has_next(lawyer, session.sent)) catch failure {
+      Log.line("can't wait for notices: {failure}")
+      fail listener.EndReason.aborted
+    }
+
+    return connection.read_line_or(max_line_size, news.key, () => news.is_due()) else continue
   }
 }
 
@@ -71,7 +97,8 @@ fn read_steps(edit connection: listener.Connection) -> List<List<u8>>? {
   }
 }
 
-fn respond(user: User, request: Request) -> Text {
+fn respond(edit session: Session, request: Request) -> Text {
+  user = session.user
   match request {
     :read(contract) => commands.read(database.state(), contract)
     :publish(contract, version, steps) => {
@@ -81,6 +108,11 @@ fn respond(user: User, request: Request) -> Text {
     :unwatch(contract, number) =>
       change(state => commands.unwatch(edit state, user, contract, number))
     :list_watches(contract) => commands.list_watches(database.state(), user, contract)
+    :acknowledge(notice) => change(state => commands.acknowledge(edit state, user, notice))
+    :listen => {
+      session.is_listening = true
+      "OK"
+    }
   }
 }
 

@@ -1,0 +1,69 @@
+// Each lawyer's notices, which are numbered from 1 and kept until they're acknowledged.
+import server/store
+import ./refusal { Refusal }
+
+data Counter { last: Int }
+
+// `heading` is what follows the number on a notice's first line.
+data Notice { heading: Text, body: Text }
+
+pub type Inboxes {
+  counters: store.Table<Text, Counter> = store.Table(),
+  notices: store.Table<(Text, Int), Notice> = store.Table(),  // by lawyer and number
+}
+
+pub Inboxes is store.Tables
+
+pub fn Inboxes.new() -> Inboxes { Inboxes {} }
+
+// The number of a lawyer's latest notice, or 0 if they've had none.
+fn Inboxes.last(self, lawyer: Str) -> Int { @counters.get(lawyer)?.last else 0 }
+
+pub fn Inboxes.add(edit self, lawyer: Str, take heading: Text, take body: Text) {
+  last = @last(lawyer) + 1
+  @counters.put(lawyer, Counter { last })
+  @notices.insert((lawyer, last), Notice { heading, body })
+}
+
+pub fn Inboxes.has_next(self, lawyer: Str, sent: Int) -> Bool {
+  // Notices are acknowledged in order, so if any is waiting, the latest is.
+  @last(lawyer) > sent and @notices.has((lawyer, @last(lawyer)))
+}
+
+// The first notice that's waiting with a number above `sent`, as its number and its lines.
+pub fn Inboxes.next(self, lawyer: Str, sent: Int) -> (Int, Text)? {
+  row = try @notices.all().under(lawyer).after((lawyer, sent)).first()
+  number = row.key().1
+  (number, "NOTICE {number} {row.value().heading}\n{row.value().body}END\n")
+}
+
+// Forgets the notices up to this one.
+pub fn Inboxes.acknowledge(edit self, lawyer: Str, number: Int) fails Refusal {
+  if number > @last(lawyer) { fail Refusal(:missing, "you have no notice {number} yet") }
+  for key in @notices.all().under(lawyer).through((lawyer, number)).keys() { @notices.remove(key) }
+}
+
+// Whether one change has given each lawyer at most one notice, and has rewritten none.
+pub fn Inboxes.has_at_most_one_more(self, before: Inboxes) -> Bool {
+  @notices.all_changes(before.notices, (key, _, notice) => {
+    notice is none or (key.1 == before.last(key.0) + 1 and key.1 == @last(key.0))
+  })
+}
+
+test "acknowledging leaves later notices, and other people's" {
+  var inboxes = Inboxes()
+  for lawyer in ["ann", "ann", "ann b"] { inboxes.add(lawyer, "heading", "body\n") }
+  inboxes.acknowledge("ann", 1)
+  expect inboxes.next("ann", 0) == (2, "NOTICE 2 heading\nbody\nEND\n")
+  expect inboxes.next("ann", 2) is none
+  expect inboxes.next("ann b", 0) is some((1, _))
+  expect inboxes.acknowledge("ann", 3) fails Refusal { code: :missing, .. }
+}
+
+test "a second notice in one change breaks the rule" {
+  var inboxes = Inboxes()
+  inboxes.add("ann", "first", "")
+  expect inboxes.has_at_most_one_more(Inboxes())
+  inboxes.add("ann", "second", "")
+  expect not inboxes.has_at_most_one_more(Inboxes())
+}
