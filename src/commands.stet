@@ -46,12 +46,16 @@ pub fn publish(edit state: State, author: Negotiator, name: Str, base: Int, step
     fail Refusal(:stale, "{name} is at version {state.version(name)}")
   }
 
+  save_edit(edit state, author.name, name, steps)
+}
+
+fn save_edit(edit state: State, author: Str, name: Str, steps: [Step]) -> Text {
   before = state.contract(name)
   after = edits.apply(before, steps)
   comparison = changes.compare(outline.of(before.clauses), outline.of(after.clauses))
 
   // This comes first, since saving the contract ends the watches on the clauses that have gone.
-  notify(edit state, name, comparison, "{name} {base + 1} {author.name}")
+  notify(edit state, name, comparison, "{name} {state.version(name) + 1} {author}")
   version = state.save_contract(name, after)
   listing("OK {version}", comparison.breakages.map(it => notices.broken_line(comparison.after, it)))
 }

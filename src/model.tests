@@ -1,0 +1,110 @@
+// A slow, plain model of the brief, for random contracts. It never reads a clause's text: it keeps
+// what each clause is made of, and writes the text from that.
+import random { Rng }
+
+const term_names: List<Text> = ["Net", "Net Sales", "Sales Price Index", "Index"]
+const phrases: List<Text> = ["none", "Net", "Net Sales", "Net Sales Price Index", "Index or Net"]
+
+// What a clause says, apart from the numbers that it cites.
+pub data Words { days: Int, defines: Text?, phrase: Text, is_lead_in: Bool }
+
+// `id` is written in the text too, so that no two clauses read the same.
+pub data Item { id: Int, number: Text, words: Words, cites: List<Text> }
+pub data Draft { items: List<Item> = [] }
+
+pub fn any_number(edit rng: Rng) -> Text {
+  "{rng.below(5) + 1}{["", "", ".1", ".2"].map(it => copy it)[rng.below(4)]}"
+}
+
+pub fn any_item(edit rng: Rng, id: Int, number: Str) -> Item {
+  words = Words {
+    days: rng.below(2),
+    defines: term_names.get(rng.below(10)),
+    phrase: phrases.get(rng.below(8)) else "none",
+    is_lead_in: rng.below(4) == 0,
+  }
+
+  var cites = List<Text>()
+  while rng.below(5) < 2 { cites.push(any_number(edit rng)) }
+  Item { id, number, words, cites }
+}
+
+pub fn Item.text(self) -> Text {
+  definition = if @words.defines is some(term) { "\"{term}\" means this, " } else { "" }
+  cited = @cites.map(number => ", see clause {number} too").join("")
+  ending = if @words.is_lead_in { ":" } else { "." }
+  "{definition}item {@id} takes {@words.days} days for {@words.phrase}{cited}{ending}"
+}
+
+pub fn is_within(number: Str, outer: Str) -> Bool {
+  number == outer or number.starts_with("{outer}.")
+}
+
+pub fn Draft.with_id(self, id: Int) -> Item? { @items.first_where(item => item.id == id) }
+
+pub fn Draft.numbered(self, number: Str) -> Item? {
+  @items.first_where(item => item.number == number)
+}
+
+pub fn Draft.under(self, number: Str) -> Set<Int> {
+  Set.of(@items.filter(item => is_within(item.number, number)).map(item => item.id))
+}
+
+// Strikes out the longest defined term first, and then the next longest in what's left.
+fn Draft.terms_used(self, item: Item) -> List<Text> {
+  var text = item.text(), used = List<Text>()
+  for term in @items.filter_map(it => it.words.defines).sorted_by(it => -it.size) {
+    if text.contains(term) { used.push(term) }
+    text = text.replace(term, "_")
+  }
+
+  used
+}
+
+fn Draft.lead_ins(self, item: Item) -> Set<Int> {
+  above = @items.filter(it => it.id != item.id and is_within(item.number, it.number))
+  Set.of(above.filter(it => it.words.is_lead_in).map(it => it.id))
+}
+
+fn Draft.definitions(self, item: Item, term: Str) -> Set<Int> {
+  definers = @items.filter(it => it.id != item.id and it.words.defines == term)
+  Set.of(definers.flat_map(it => @under(it.number).keys()))
+}
+
+pub fn Draft.relied_on_directly(self, item: Item) -> Set<Int> {
+  var ids = @lead_ins(item)
+  for number in item.cites { ids.add_all(@under(number)) }
+  for term in @terms_used(item) { ids.add_all(@definitions(item, term)) }
+  ids
+}
+
+// A watched clause, its sub-clauses and all that they rely on.
+pub fn Draft.relied_on(self, watched: Int) -> Set<Int> {
+  var ids = @under((@with_id(watched) else return Set()).number)
+  for _ in @items {
+    for item in @items {
+      if ids.has(item.id) { ids.add_all(@relied_on_directly(item)) }
+    }
+  }
+
+  ids
+}
+
+pub fn Draft.dangling(self, item: Item) -> List<Text> {
+  item.cites.filter(number => @under(number).is_empty())
+}
+
+// What a clause says and what it points at, with no number but those that point at nothing.
+data Meaning { words: Words, references: List<Set<Int>>, dangling: List<Text> }
+
+fn Draft.meaning(self, id: Int) -> Meaning? {
+  item = try @with_id(id)
+  references = item.cites.map(number => @under(number))
+    + @terms_used(item).map(term => @definitions(item, term))
+    + [@lead_ins(item)]
+  Meaning { words: item.words, references, dangling: @dangling(item) }
+}
+
+pub fn has_changed(id: Int, before: Draft, after: Draft) -> Bool {
+  before.meaning(id) != after.meaning(id)
+}
