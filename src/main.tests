@@ -1,6 +1,8 @@
 // These tests run the real main on a simulated network, disk and clock.
 import tasks
-import server/scenarios { close, power_loss, start, write_bytes }
+import server/scenarios {
+  close, checkpoint, power_loss, send_sigterm, set_disk_fault, start, write_bytes,
+}
 
 with scenarios
 
@@ -192,5 +194,73 @@ test "a notice waits for a lawyer who's away, until it's acknowledged" {
     expect send("home", "ACK 1\nACK 1\nACK 2") == "OK\nOK\nERR missing you have no notice 2 yet"
     log_in("train", "ann")
     expect send("train", "LISTEN") == "OK"
+  })
+}
+
+// ## Races and failures
+
+test "clients that act at once give a lawyer each edit once, in order" {
+  with_watchers(() => {
+    simulate(only: [], () => {
+      _ = tasks.map(["nina", "omar", "bob"], who => {
+        if who == "bob" {
+          expect send(who, "WATCH msa 1").starts_with("OK")
+        } else {
+          for version in 1..=2 {
+            _ = publish(who, version, ["PUT 2 Pay {who} in {version} Days."])
+          }
+        }
+      })
+    })
+
+    headings = receive("ann").lines().filter(line => line.starts_with("NOTICE"))
+    expect headings.map(line => copy line.cut_last(' ').0)
+      == ["NOTICE 1 affected msa 2", "NOTICE 2 affected msa 3"]
+    expect send("bob", "WATCHES msa").starts_with("OK 3 2\n")
+  })
+}
+
+// This runs many times, with a crash, a power loss or a bad disk at each write and sync in turn.
+test "whatever fails, an edit and its notice are saved together, and a retry adds no other" {
+  with_watchers(() => {
+    reply = simulate(() => publish("nina", 1, [redefinition]))
+
+    log_in("lawyer", "ann")
+    was_saved = send("lawyer", "READ msa").starts_with("OK 2 4\n")
+    expect was_saved or reply != "OK 2 0"
+    expect send("lawyer", "LISTEN") == if was_saved { "OK\n{redefinition_notice}" } else { "OK" }
+
+    log_in("negotiator", "nina")
+    retried = publish("negotiator", 1, [redefinition])
+    expect retried == if was_saved { "ERR stale msa is at version 2" } else { "OK 2 0" }
+    expect receive("lawyer") == if was_saved { "" } else { redefinition_notice }
+  })
+}
+
+test "nobody hears of an edit that couldn't be saved" {
+  with_watchers(() => {
+    set_disk_fault(:full)
+    expect publish("nina", 1, [redefinition]) == "ERR down nothing was saved"
+    expect receive("ann") == ""
+  })
+}
+
+test "a lawyer who stops reading holds nobody up, and misses nothing" {
+  with_watchers(() => {
+    for version in 1..=8 {
+      expect publish("nina", version, ["PUT 2 {"{version}".repeat(30_000)}"])
+        == "OK {version + 1} 0"
+    }
+
+    expect receive("ann").lines().count(line => line == "END") == 8
+  })
+}
+
+test "a shutdown doesn't wait for lawyers who are listening" {
+  with_watchers(() => {
+    since = checkpoint()
+    send_sigterm()
+    expect since.exit_codes() == [0]
+    expect checkpoint().at - since.at < 1000
   })
 }
