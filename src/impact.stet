@@ -1,6 +1,6 @@
 // Works out what an edit means for one lawyer. It looks at both versions, since an edit can cut the
 // very chain that led to their clause, as when it deletes a definition.
-import ./chains
+import ./chains { Spread }
 import ./changes { Breakage, Change, Comparison }
 import ./clauses { Clause, ClauseId, span_of }
 import ./outline { Outline }
@@ -25,7 +25,7 @@ pub fn Impact.changes_meaning(self) -> Bool { not (@findings.is_empty() and @bre
 pub fn Impact.is_empty(self) -> Bool { not @changes_meaning() and @renumbered.is_empty() }
 
 // One version as a graph. `changes` has the number of the change to each clause that has one.
-data Graph { edges: List<List<Size>>, changes: Map<Size, Size> }
+data Graph { spread: Spread, changes: Map<Size, Size> }
 
 // What every lawyer's impact is worked out from.
 pub type Tracer { comparison: read Comparison, before: Graph, after: Graph }
@@ -44,17 +44,16 @@ fn graph_of(version: Outline, changed: [Size?]) -> Graph {
     if position is some(at) { numbers[at] = number }
   }
 
-  Graph { edges: version.edges(), changes: numbers }
+  Graph { spread: Spread(version.edges(), numbers.keys()), changes: numbers }
 }
 
 pub fn Tracer.impact(self, watched: Set<ClauseId>) -> Impact {
   old_clauses = @comparison.before.clauses
   mine_before = covered(old_clauses, watched)
   mine_after = covered(@comparison.after.clauses, watched)
-  relied_on = search.run(@after.edges, mine_after)
   Impact {
     findings: @findings(mine_before, mine_after),
-    breakages: @comparison.breakages.filter(breakage => relied_on.has_reached(breakage.at)),
+    breakages: @breakages(mine_after),
     renumbered: @renumbered(Set.of(mine_before), Set.of(mine_after)),
     unwatched: mine_before.filter(at => {
       watched.has(old_clauses[at].id) and @comparison.new_positions[at] is none
@@ -70,14 +69,14 @@ fn covered(version: [Clause], watched: Set<ClauseId>) -> List<Size> {
 
 fn Tracer.findings(self, mine_before: [Size], mine_after: [Size]) -> List<Finding> {
   var by_change = Map<Size, List<Chain>>(), shown = Set<ClauseId>()
-  for chain in take chains.connect(@after.edges, @after.changes.keys(), mine_after) {
+  for chain in take @after.spread.connect(mine_after) {
     shown.add(@comparison.after.clauses[chain[chain.size - 1]].id)
     change = @after.changes[chain[0]]
     by_change.get_or_insert(change, []).push(Chain { is_old: false, clauses: chain })
   }
 
   // Most chains are in both versions, so an old one is only kept if it says something more.
-  for chain in take chains.connect(@before.edges, @before.changes.keys(), mine_before) {
+  for chain in take @before.spread.connect(mine_before) {
     is_another_clause = shown.add(@comparison.before.clauses[chain[chain.size - 1]].id)
     change = @before.changes[chain[0]]
     if is_another_clause or not by_change.has(change) {
@@ -86,6 +85,12 @@ fn Tracer.findings(self, mine_before: [Size], mine_after: [Size]) -> List<Findin
   }
 
   by_change.map((change, found) => Finding { change, chains: found }).sorted_by(it => it.change)
+}
+
+fn Tracer.breakages(self, mine: [Size]) -> List<Breakage> {
+  if @comparison.breakages.is_empty() { return [] }
+  relied_on = search.run(@after.spread.edges, mine)
+  @comparison.breakages.filter(breakage => relied_on.has_reached(breakage.at))
 }
 
 fn Tracer.renumbered(self, mine_before: Set<Size>, mine_after: Set<Size>) -> List<(Size, Size)> {

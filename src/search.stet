@@ -22,14 +22,7 @@ pub fn reversed(edges: [List<Size>]) -> List<List<Size>> {
     every to in targets { to < edges.size }
   }
 
-  claim result.size == edges.size
-  claim every from in 0..edges.size {
-    every to in edges[from] { result[to].has(from) }
-  }
-
-  claim every to in 0..edges.size {
-    every from in result[to] { from < edges.size and edges[from].has(to) }
-  }
+  claim are_opposite(edges, result)
 
   var turned = List.filled(edges.size, List<Size>())
   for from, targets in edges {
@@ -143,6 +136,16 @@ pub spec fn is_way_back(edges: [List<Size>], way: [Size]) -> Bool {
   way.size > 0
     and every node in way { node < edges.size }
     and every i in 1..way.size { edges[way[i]].has(way[i - 1]) }
+}
+
+pub spec fn are_opposite(edges: [List<Size>], turned: [List<Size>]) -> Bool {
+  turned.size == edges.size
+    and every from in 0..edges.size {
+      every to in edges[from] { to < edges.size and turned[to].has(from) }
+    }
+    and every to in 0..edges.size {
+      every from in turned[to] { from < edges.size and edges[from].has(to) }
+    }
 }
 
 spec fn are_reached(arrivals: [Arrival?], nodes: [Size]) -> Bool {
