@@ -93,8 +93,9 @@ pub fn Number.parent(self) -> Number? {
 
 // Its parent, that one's parent, and so on.
 pub fn Number.ancestors(self) -> List<Number> {
-  parent = @parent() else return []
-  [parent] + parent.ancestors()
+  var found = List<Number>()
+  while (found.last() else self).parent() is some(parent) { found.push(parent) }
+  found
 }
 
 // The number that this clause gets when `from`, which covers it, is renumbered as `to`. It's none
