@@ -8,6 +8,10 @@ import ./refusal { Refusal }
 // For all of an edit's notices together, since they're saved in one change to the store.
 const max_total_size = 48 << 20
 
+// A chain leaves out a longer start than this if an earlier one has shown it. Otherwise the notice
+// for a one-word edit could grow with the square of the contract's length.
+const max_repeated_steps = 20
+
 pub type Writer {
   comparison: read Comparison,
   room: Int,
@@ -25,7 +29,8 @@ pub fn Writer.body(edit self, found: Impact) -> Text fails Refusal {
   var body = ""
   for finding in found.findings {
     @add(edit body, @description(finding.change))
-    for chain in finding.chains { @add(edit body, chain_line(@comparison, chain)) }
+    var shown = Set<(Bool, Size)>()
+    for chain in finding.chains { @add(edit body, chain_line(@comparison, chain, edit shown)) }
   }
 
   for breakage in found.breakages { @add(edit body, broken_line(after, breakage)) }
@@ -89,15 +94,23 @@ fn outline_line(version: Outline, at: Size) -> Text {
   "{version.clauses[at].number} {redline.opening_words(version.clauses[at].text)}"
 }
 
-fn chain_line(comparison: Comparison, chain: Chain) -> Text {
+// `shown` has the clauses in the earlier chains from the same change, and whether those were old.
+fn chain_line(comparison: Comparison, chain: Chain, edit shown: Set<(Bool, Size)>) -> Text {
   version = if chain.is_old { comparison.before } else { comparison.after }
-  var line =
-    "{if chain.is_old { "OLD-CHAIN" } else { "CHAIN" }} {version.clauses[chain.clauses[0]].number}"
-  for step in 1..chain.clauses.size {
+  keyword = if chain.is_old { "OLD-CHAIN" } else { "CHAIN" }
+  var line = "{keyword} {version.clauses[chain.clauses[0]].number}", first_step = 1
+  latest_shown = chain.clauses.find_last_where(at => shown.has((chain.is_old, at)))
+  if latest_shown is some(step) and step > max_repeated_steps {
+    line.add(" > …")
+    first_step = step
+  }
+
+  for step in first_step..chain.clauses.size {
     at = chain.clauses[step]
     link = version.readings[at].links.first_where(it => it.targets.has(chain.clauses[step - 1]))
       else panic("each step of a chain is a link")
     line.add(" > {version.clauses[at].number} {link.reason}")
+    shown.add((chain.is_old, at))
   }
 
   line

@@ -53,3 +53,15 @@ test "a notice is never cut short" {
   expect notice(sample, [delete("3")], room: 52).size == 3
   expect notice(sample, [delete("3")], room: 51) fails Refusal { code: :too_large, .. }
 }
+
+test "the long start that two chains share is only spelled out once" {
+  lines = List.filled_by(30, i => "{i + 1} See clause {i}.")
+    + ["40.1 See clause 30.", "40.2 See clause 40.1.", "40 Mine"]
+  before = contract(lines.map(line => line[..]))
+  comparison = samples.compare(before, [put("1", "Pay.")])
+  var writer = Writer(comparison)
+  body = writer.body(Tracer(comparison).impact(Set.of([before.clauses[30].id])))
+  expect body.lines() is [_, first, second]
+    and first.count(" > ") == 30
+    and second == "CHAIN 1 > … > 40.1 cites 30 > 40.2 cites 40.1"
+}
