@@ -1,0 +1,146 @@
+#!/usr/bin/env python3
+"""Runs the built broker on the largest contracts that it allows, and kills it along the way."""
+import os
+import socket
+import subprocess
+import time
+
+PORT = int(os.environ["PORT"])
+LAWYERS = [f"lawyer{i}" for i in range(100)]
+CLAUSES = 5000
+FILLER = "The parties shall act in good faith and keep proper records of all that they do. "
+
+
+def token(name):
+    return f"{name}-0123456789abcdef"
+
+
+def start():
+    tokens = ",".join(f"{name}:{token(name)}" for name in ["nina"] + LAWYERS)
+    server = subprocess.Popen(
+        [os.environ["PROGRAM"], "--listen", f"127.0.0.1:{PORT}"],
+        env={**os.environ, "TOKENS": tokens, "NEGOTIATORS": "nina"},
+        stdout=subprocess.PIPE,
+    )
+    assert server.stdout.readline().startswith(b"listening"), "the broker didn't start"
+    return server
+
+
+class Client:
+    def __init__(self, name):
+        self.socket = socket.create_connection(("127.0.0.1", PORT), timeout=60)
+        self.lines = self.socket.makefile(encoding="utf-8")
+        assert self.ask(f"LOGIN {token(name)}") == f"OK {name}"
+
+    def line(self):
+        line = self.lines.readline()
+        assert line, "the broker closed the connection"
+        return line.rstrip("\n")
+
+    def ask(self, request):
+        self.socket.sendall(f"{request}\n".encode())
+        return self.line()
+
+    def edit(self, contract, version, steps, expected=None):
+        began = time.monotonic()
+        reply = self.ask("\n".join([f"EDIT {contract} {version}", *steps, "COMMIT"]))
+        print(f"{contract}, {len(steps)} steps: {reply} in {time.monotonic() - began:.2f} s")
+        assert reply.startswith(expected or f"OK {version + 1} 0"), reply
+
+    def notice(self):
+        return list(iter(self.line, "END"))
+
+
+def chained(first):
+    """Steps that put 5,000 clauses of 2 MB in all, each of which cites the one before."""
+    steps = [f'PUT {first} "Business Day" means a weekday.', f"PUT {first + 1} Pay in a Business Day."]
+    return steps + [f"PUT {first + i} {FILLER * 4}{i} is subject to clause {first + i - 1}. {FILLER[:60]}"
+                    for i in range(2, CLAUSES)]
+
+
+def longest_chain(nina):
+    nina.edit("chain", 0, chained(1))
+    lawyers = [Client(name) for name in LAWYERS]
+    for lawyer in lawyers:
+        assert lawyer.ask(f"WATCH chain {CLAUSES}").startswith("OK 1 ")
+        assert lawyer.ask("LISTEN") == "OK"
+
+    nina.edit("chain", 1, ['PUT 1 "Business Day" means a holiday.'])
+    for lawyer in lawyers:
+        heading, words, chain = lawyer.notice()
+        assert heading == "NOTICE 1 affected chain 2 nina"
+        assert words == 'CHANGED 1 "Business Day" means a [-weekday-]{+holiday+}.'
+        assert chain.count(" > ") == CLAUSES - 1
+        assert lawyer.ask("ACK 1") == "OK"
+
+    nina.edit("chain", 2, ["DELETE 1"] + [step.replace("weekday", "holiday") for step in chained(2)])
+    for lawyer in lawyers:
+        assert lawyer.notice() == ["NOTICE 2 renumbered chain 3 nina", "RENUMBERED 5000 5001"]
+
+
+def densest_texts(nina):
+    """Contracts of 2 MB in the largest clauses, made of nothing but terms or references."""
+    nested = " ".join(f'"{" ".join("A" * size)}" means x.' for size in range(1, 17))
+    for name, first, text in [
+        ("terms", nested, lambda i: "A " * 16000),
+        ("citations", "x", lambda i: "clauses " + "1," * 15000 + "1"),
+        ("definitions", "x", lambda i: "(" + " ".join(f'"T{i}x{j}"' for j in range(2900)) + ")"),
+    ]:
+        nina.edit(name, 0, [f"PUT 1 {first}"] + [f"PUT {i} {text(i)}" for i in range(2, 66)])
+        lawyer = Client(LAWYERS[0])
+        assert lawyer.ask(f"WATCH {name} 2").startswith("OK")
+        nina.edit(name, 1, [f"PUT 1 {first} More."])
+
+
+def most_dependencies(nina):
+    nina.edit("web", 0, [f"PUT 1.{i} Item {i} follows clause 1." for i in range(1000)])
+    for name in LAWYERS:
+        assert Client(name).ask("WATCH web 1.7").startswith("OK")
+    nina.edit("web", 1, ["PUT 1.5 Item five follows clause 1."])
+    nina.edit("web", 2, ["PUT 2 See clause 1."], "ERR too-large")
+
+
+def longest_notice(nina):
+    """One lawyer watches all of a chain of 5,000."""
+    steps = [f"PUT 1.{i} Item {i} follows clause 1.{i - 1}." for i in range(2, CLAUSES)]
+    nina.edit("whole", 0, ["PUT 1 All", "PUT 1.1 Start."] + steps)
+    lawyer = Client(LAWYERS[1])
+    assert lawyer.ask("WATCH whole 1").startswith("OK")
+    nina.edit("whole", 1, ["PUT 1.1 Begin."])
+    assert lawyer.ask("ACK 3") == "OK" and lawyer.ask("LISTEN") == "OK"
+    assert sum(line.startswith("CHAIN") for line in lawyer.notice()) == CLAUSES - 1
+
+
+def largest_notices(nina):
+    """Every lawyer watches 2 MB of new text, which has to be published in parts."""
+    nina.edit("bulk", 0, ["PUT 1 All"])
+    for name in LAWYERS:
+        assert Client(name).ask("WATCH bulk 1").startswith("OK")
+    steps = [f"PUT 1.{i} {i} {FILLER * 390}" for i in range(64)]
+    nina.edit("bulk", 1, steps, "ERR too-large")
+    nina.edit("bulk", 1, steps[:15])
+
+
+def main():
+    server = start()
+    try:
+        nina = Client("nina")
+        for check in [longest_chain, densest_texts, most_dependencies, longest_notice, largest_notices]:
+            check(nina)
+
+        server.kill()
+        server.wait()
+        server = start()
+        lawyer = Client(LAWYERS[0])
+        assert lawyer.ask("READ chain") == f"OK 3 {CLAUSES}"
+        assert [lawyer.line() for _ in range(CLAUSES)][0] == '2 "Business Day" means a holiday.'
+        assert lawyer.ask("LISTEN") == "OK"
+        assert lawyer.notice()[0] == "NOTICE 2 renumbered chain 3 nina"
+
+        server.terminate()
+        assert server.wait(30) == 0, "the broker didn't stop cleanly"
+    finally:
+        server.kill()
+
+
+main()
