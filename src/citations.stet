@@ -7,6 +7,12 @@ const keywords: List<Text> = [
 ]
 
 const statutes: List<Text> = ["Act", "Code", "Directive", "GDPR", "Regulation", "Regulations"]
+
+const units: List<Text> = [
+  "%", "percent", "per", "hour", "day", "week", "month", "year", "business", "calendar", "working",
+]
+
+const max_unit_size = 16
 const max_caption_size = 100
 const max_title_size = 200
 
@@ -40,8 +46,7 @@ pub fn find(text: Str) -> List<Citation> {
   for token in tokens.split(text) {
     word = token.text.lower_ascii()
     if not keywords.has(word.trim_suffix("s")) { continue }
-    is_plural = word.ends_with("s") or text[..token.start].ends_with("§")
-    list = read_list(text, text.bytes.skip(token.end, " "), is_plural)
+    list = read_list(text, text.bytes.skip(token.end, " "))
     end = list.last()?.end else continue
     if not names_a_statute(text[skip_caption(text, end)..]) { found.append(list) }
   }
@@ -67,9 +72,9 @@ fn read_sibling(text: Str, start: Size, previous: Number) -> Citation? {
 }
 
 // Reads the numbers that follow a keyword.
-fn read_list(text: Str, start: Size, is_plural: Bool) -> List<Citation> {
+fn read_list(text: Str, start: Size) -> List<Citation> {
   var latest = read_number(text, start) else return []
-  var list = List<Citation>(), has_had_conjunction = false
+  var list = List<Citation>()
   loop {
     list.push(latest)
     at = skip_caption(text, latest.end)
@@ -78,13 +83,14 @@ fn read_list(text: Str, start: Size, is_plural: Bool) -> List<Citation> {
     previous = latest.number
     latest = read_number(text, next) else read_sibling(text, next, previous) else return list
     if joiner is :range { latest.range_start = previous }
-
-    // The 30 isn't a clause in "cut the time in clause 4 to 30 days", or in "under clauses 4 and 5,
-    // 30 days' notice is due".
-    expects_more = is_plural and not (has_had_conjunction and joiner is :comma)
-    if latest.number.parts.size == 1 and not expects_more { return list }
-    if joiner is :conjunction { has_had_conjunction = true }
+    if is_quantity(text[latest.end..]) { return list }
   }
+}
+
+// Whether the words after a number make it an amount, as in "cut the time in clause 4 to 30 days".
+fn is_quantity(rest: Str) -> Bool {
+  next = tokens.split(rest.first_bytes(max_unit_size)).first() else return false
+  units.has(next.text.lower_ascii().trim_suffix("s")) or rest.starts_with(",000")
 }
 
 // Steps over the " (Fees)" of "clause 4 (Fees)".

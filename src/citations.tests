@@ -17,6 +17,7 @@ test "other numbers aren't references" {
 test "lists and ranges" {
   expect cited("clauses 3, 5, and 7 to 9") == "3 5 7 ..9"
   expect cited("§§ 3–5 and/or 8") == "3 ..5 8"
+  expect cited("clause 4, 5 or 6 applies") == "4 5 6"
   expect cited("clause 4.1 or 4.2, and section 6") == "4.1 4.2 6"
   expect cited("clause 4.2(a), (c) to (e)") == "4.2(a) 4.2(c) ..4.2(e)"
 }
@@ -31,6 +32,7 @@ test "a caption doesn't end a list, or hide a reference" {
 test "a quantity after a reference isn't part of it" {
   expect cited("cut the time in clause 4 to 30 days") == "4"
   expect cited("under clauses 4 and 5, 30 days' notice is due") == "4 5"
+  expect cited("raise the rate in clause 4.1 to 2.5%, or the cap in clause 5 to 10,000") == "4.1 5"
 }
 
 test "a section of a statute isn't one of ours" {
