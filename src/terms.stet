@@ -34,7 +34,9 @@ pub fn defined_in(text: Str) -> List<Text> {
     if word.text == ")" and open_parentheses > 0 { open_parentheses -= 1 }
     size = quoted_size(words[at..]) else continue
     term = text[words[at + 1].start..words[at + size].end]
-    is_label = open_parentheses > 0 and tokens.is_capitalized(term)  // as in (the "Supplier")
+
+    // A name in parentheses, as in (the "Supplier"), or at a clause's start needs no "means".
+    is_label = (open_parentheses > 0 or at == 0) and tokens.is_capitalized(term)
     if is_label or begins_definition(words[at + size + 2..]) { found.push(term) }
   }
 
@@ -44,9 +46,21 @@ pub fn defined_in(text: Str) -> List<Text> {
 // If these tokens begin with a short phrase in quotation marks, returns how many are inside them.
 fn quoted_size(words: [Token]) -> Size? {
   [opening, first, ..] = words else return none
-  if opening.text is not "\"" | "“" or opening.end != first.start { return none }
-  size = try words[1..].first_items(max_term_tokens + 1).find_where(word => word.text is "\"" | "”")
-  if size > 0 and words[size].end == words[size + 1].start { size } else { none }
+  is_double = opening.text is "\"" | "“"
+  if not (is_double or opening.text is "'" | "‘") or opening.end != first.start { return none }
+  for at in 1..min(words.size, max_term_tokens + 2) {
+    is_closing = if is_double { words[at].text is "\"" | "”" } else { is_single_quote(words[at..]) }
+    if is_closing {
+      return if at > 1 and words[at - 1].end == words[at].start { at - 1 } else { none }
+    }
+  }
+
+  none
+}
+
+// Whether these tokens begin with a closing quotation mark, and not the apostrophe of "Buyer's".
+fn is_single_quote(words: [Token]) -> Bool {
+  words[0].text is "'" | "’" and words.get(1)?.text != "s"
 }
 
 // Whether these are the words that follow a term in its definition, perhaps after one other name

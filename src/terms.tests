@@ -11,6 +11,8 @@ test "the usual ways to define a term" {
     `"Business Day" has the meaning given in clause 4.`,
     `"Business Day": a weekday.`,
     `Work is done on weekdays (each a "Business Day").`,
+    `A ‘Business Day’ means a weekday.`,
+    `"Business Day", in relation to a party, means a weekday.`,
     `Business Day means a weekday.`,
   )
   expect defined_in(text) == ["Business Day"]
@@ -20,6 +22,7 @@ test "a clause may define several terms" {
   expect defined_in(`"Fee" or "Charge" means money, and "day" means a weekday.`)
     == ["Fee", "Charge", "day"]
   expect defined_in(`We two (each a "Party", and together the "Parties")`) == ["Party", "Parties"]
+  expect defined_in(`The Buyer's tools (the 'Buyer's Kit' or 'Kit')`) == ["Buyer's Kit", "Kit"]
 }
 
 test "a quotation isn't a definition" {
