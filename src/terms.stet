@@ -20,6 +20,7 @@ const defining_phrases: List<Text> = [
   "has the same meaning",
 ]
 
+const punctuation = ascii_set(",.: ")  // which some styles put inside the quotation marks
 const pronouns: List<Text> = ["It", "That", "This", "Which"]
 
 // ## Definitions
@@ -33,7 +34,8 @@ pub fn defined_in(text: Str) -> List<Text> {
     if word.text == "(" { open_parentheses += 1 }
     if word.text == ")" and open_parentheses > 0 { open_parentheses -= 1 }
     size = quoted_size(words[at..]) else continue
-    term = text[words[at + 1].start..words[at + size].end]
+    term = text[words[at + 1].start..words[at + size].end].trim_chars(punctuation)
+    if term.is_empty() { continue }
 
     // A name in parentheses, as in (the "Supplier"), or at a clause's start needs no "means".
     is_label = (open_parentheses > 0 or at == 0) and tokens.is_capitalized(term)

@@ -22,6 +22,7 @@ test "a clause may define several terms" {
   expect defined_in(`"Fee" or "Charge" means money, and "day" means a weekday.`)
     == ["Fee", "Charge", "day"]
   expect defined_in(`We two (each a "Party", and together the "Parties")`) == ["Party", "Parties"]
+  expect defined_in(`We two (each a "Party," and the "Parties.")`) == ["Party", "Parties"]
   expect defined_in(`The Buyer's tools (the 'Buyer's Kit' or 'Kit')`) == ["Buyer's Kit", "Kit"]
 }
 
