@@ -16,3 +16,21 @@ SPEC.md is a short brief. These are the readings that the program takes, for the
 5. If an edit breaks a reference that my clause relies on, I'm told, and I'm not told again while it stays broken.
 6. An edit is saved whole, along with its notices, or not at all. A notice is kept until I acknowledge it.
 7. Only a negotiator can change a contract, and never on top of a version that they haven't seen.
+
+## Other rules
+- A clause is the unit of change. If one holds several definitions, an edit to any reaches the users of them all, so give each definition a sub-clause.
+- A term that's defined twice relies on both definitions, and on their sub-clauses.
+- Of two overlapping terms with as many characters, the one that starts first wins. A term as it's defined beats another's plural.
+- A capitalized phrase that was never defined isn't a broken reference.
+- A reference to 4.2(b) is good if "(b)" is written inside 4.2's text, and it then relies on all of that text.
+- A number followed by a unit, as in "clause 4 to 30 days", ends a list of references.
+- Moving a clause into or out of a cited clause or range changes the citing clause's meaning. Reordering within it doesn't.
+- Text that an edit deletes or writes over, and puts unchanged under another number, is the same clause renumbered, whatever numbers it cites. To renumber and reword a clause in one edit and keep its watches, use MOVE.
+- A reference that ends up at another clause has changed, even if that clause reads the same.
+- When an edit changes several clauses, a notice has a chain for each change and for each affected clause, and not for every pair. A change is shown once.
+- Changed words are shown with eight words on each side.
+- A watch needs a clause with exactly that number. A negotiator may watch too, and is told of their own edits.
+- In a clause's text, each run of white space becomes one space, accents are composed, and invisible characters are refused.
+- 4.02 and 4.2 are the same number. A number has up to 12 parts, and one edit may move clauses 100,000 times.
+- A contract's name is up to 64 of a-z, 0-9, "-", "_" and ".". A contract can be emptied, but not removed.
+- The connection is closed after a failed LOGIN, an unknown command, or a line or an edit that's too long. Blank lines after LOGIN are ignored. A client that has signed in may stay silent forever, except for ten minutes at most inside an edit.

@@ -1,3 +1,90 @@
 # Clauses Changed From Afar
 
-A contract broker that tells each lawyer when their clause is affected by an edit to a definition, or to another clause that it relies on.
+A contract broker. Negotiators publish edits over TCP, and lawyers watch the clauses that they're responsible for. The broker follows defined terms and numbered references through any number of steps, and sends each affected lawyer the changed words, the chain that leads to their clause, and any newly broken references.
+
+## Running it
+
+    stet build
+    TOKENS=nina:nina-0123456789abcdef,ann:ann-0123456789abcdef NEGOTIATORS=nina \
+      tmp/main --listen 127.0.0.1:7400
+
+TOKENS has a `name:token` for each person, and real tokens should be random. NEGOTIATORS names those who may edit. Everything is saved in ./data, or the folder that `--data` names. There's no encryption, so beyond one machine put it behind a TLS tunnel.
+
+Connect with any line client, such as `nc 127.0.0.1 7400`. Nina publishes a contract:
+
+    LOGIN nina-0123456789abcdef
+    EDIT msa 0
+    PUT 1.1 "Business Day" means any day but a Sunday.
+    PUT 4.2 Invoices are due in 10 Business Days.
+    PUT 9.1 The Supplier may terminate if clause 4 is breached.
+    COMMIT
+
+Ann, on another connection, watches her clause:
+
+    LOGIN ann-0123456789abcdef
+    WATCH msa 9.1
+    LISTEN
+
+Nina changes one word:
+
+    EDIT msa 1
+    PUT 1.1 "Business Day" means any day but a holiday.
+    COMMIT
+
+And Ann is sent:
+
+    NOTICE 1 affected msa 2 nina
+    CHANGED 1.1 "Business Day" means any day but a [-Sunday-]{+holiday+}.
+    CHAIN 1.1 > 4.2 uses "Business Day" > 9.1 cites 4
+    END
+
+## Requests
+A request is a line of UTF-8, and gets `OK …` or `ERR code detail`.
+
+| Request | Reply | |
+|-|-|-|
+| `LOGIN token` | `OK name` | It has to come first. |
+| `READ contract` | `OK version n`, and n clauses | |
+| `EDIT contract version`, steps, `COMMIT` | `OK version n`, and n `BROKEN` lines | A new contract is at version 0. `ABORT` in place of `COMMIT` drops the edit. |
+| `WATCH contract number` | `OK version opening-words` | It covers sub-clauses, and follows the clause when it's renumbered. |
+| `UNWATCH contract number` | `OK` | |
+| `WATCHES contract` | `OK version n`, and n clauses | |
+| `LISTEN` | `OK` | Unacknowledged notices follow, and then new ones, between replies. |
+| `ACK n` | `OK` | It forgets your notices up to n. Send it before `LISTEN` to skip those you've seen. |
+
+An edit's steps are `PUT number text`, `DELETE number` and `MOVE from to`, each on its own line. They run in order, all or none, and get one reply. `DELETE` and `MOVE` take sub-clauses along. The broker never rewrites a reference, so when you renumber, `PUT` the citing clauses in the same edit.
+
+The codes are `bad`, `denied`, `missing`, `taken`, `stale` (the contract is at another version), `too-large`, `busy`, `down` (the save failed) and `unknown`. After `down` or no reply, it's safe to send an edit again: if it was saved, you get `stale`.
+
+## Notices
+A notice runs from `NOTICE n kind contract version author` to `END`. Its kind is `affected`, or `renumbered` if no meaning has changed.
+
+| Line | Says |
+|-|-|
+| `CHANGED`, `ADDED` or `REMOVED number words` | A clause that yours relies on, or your own, with `[-old-]{+new+}` words. The text's own brackets, braces and backslashes get a backslash. |
+| `REPOINTED reference`, then `LOST` and `GAINED number words` | A reference in that clause now points at other text. |
+| `CHAIN number > number how > …` | How that change leads to your clause. A lone `…` stands for the start of an earlier chain. |
+| `OLD-CHAIN …` | The same for a chain that the edit cut, by the old numbers. |
+| `BROKEN number reference` | That clause newly cites a number that isn't there, or uses a term that has lost its definition. |
+| `RENUMBERED old new` | A clause of yours has a new number. |
+| `UNWATCHED number` | A clause that you watched was removed. |
+
+## What it finds in the text
+- **Definitions:** `"Fee" means …` and the like, `(the "Supplier")`, and a clause that begins `"Fee" …` or `Fee means …`. A term has up to 16 words and marks.
+- **Uses of a term:** whole words in the same case, or its plural, singular, possessive or capitals. The longest term wins.
+- **References:** clause, section, article, paragraph or §, and a number such as 4, 12A or 4.2(b)(iii), with lists and ranges: `clauses 3, 5 and 7 to 9`. A reference covers sub-clauses. `section 1159 of the Companies Act` is left alone.
+- **Lead-ins:** a sub-clause relies on a clause above it that ends in a colon or a dash.
+
+It doesn't follow "the previous clause", "Article IV", "Schedule 2" or references to other contracts.
+
+## Limits
+A contract may have 5,000 clauses, 2 MiB of text and a million direct dependencies, and a clause 32 KiB. An edit may have 20,000 steps, 4 MiB of text and 48 MiB of notices. An edit to a full-sized contract with 100 watchers takes about a quarter of a second, and the densest text that we tried took under 3 seconds. Other writes wait meanwhile. Contracts and unacknowledged notices are kept in memory as well as on disk, and when that's full, edits get `down`.
+
+## What's proved, and what's tested
+Proved:
+- Given which clauses changed and which rely directly on which, every change that leads to a lawyer's clause by any number of steps gets a chain, and so does every clause of theirs that's affected. Each chain is real. The search ends, even where references go in a circle.
+- Of the matches of terms that were found in a clause, those that are kept don't overlap, and one is only passed over for an overlapping one that's at least as long.
+
+Checked on every save: an edit gives a lawyer at most one notice, no notice is rewritten, and a clause only changes along with its contract's version.
+
+Only tested: finding terms and references in the text, deciding what has changed or broken, that renumbering isn't a change of meaning, turning chains into notices, sign-in, and that edits and notices survive crashes together. Random edits are compared with a plain model, races and disk faults are simulated, and test/largest.py runs the largest inputs through the built program.
