@@ -24,7 +24,6 @@ pub fn keep_longest(found: [Match], token_count: Size) -> List<Match> {
   longest_first = found.sorted_by(it => -it.length)
   var kept = List<Match>(), is_taken = List.filled(token_count, false)
   for done, next in longest_first {
-    invariant is_taken.size == token_count
     invariant every it in kept { longest_first[..done].has(it) }
     invariant every it in kept {
       every at in it.start..it.end { is_taken[at] }

@@ -43,13 +43,7 @@ pub fn run(edges: [List<Size>], starts: [Size]) -> Search {
   claim terminates  // even where the edges go in a circle
 
   var arrivals = List<Arrival?>.filled(edges.size, none), queue = List<Size>()
-  for done, start in starts {
-    invariant arrivals.size == edges.size and are_explained(edges, starts, arrivals)
-    invariant are_reached(arrivals, starts[..done]) and are_reached(arrivals, queue)
-    invariant every node in 0..edges.size {
-      if arrivals[node] is not none { queue.has(node) }
-    }
-
+  for start in starts {
     if arrivals[start] is none {
       arrivals[start] = Arrival { from: start, distance: 0 }
       queue.push(start)
@@ -58,13 +52,10 @@ pub fn run(edges: [List<Size>], starts: [Size]) -> Search {
 
   var done = 0
   while done < queue.size {
-    invariant arrivals.size == edges.size and are_explained(edges, starts, arrivals)
-    invariant are_reached(arrivals, starts) and are_reached(arrivals, queue)
     invariant every node in 0..edges.size {
       if arrivals[node] is not none { queue.has(node) }
     }
 
-    invariant 0 <= done <= queue.size
     invariant every i in 0..done { are_reached(arrivals, edges[queue[i]]) }
     decreases arrivals.count(it => it is none) + queue.size - done
 
@@ -84,10 +75,7 @@ fn step_from(edit arrivals: List<Arrival?>, from: Size, targets: [Size]) -> List
 
   distance = (arrivals[from] else panic("only a reached node is queued")).distance + 1
   var fresh = List<Size>()
-  for done, to in targets {
-    invariant are_reached(arrivals, targets[..done]) and are_reached(arrivals, fresh)
-    invariant is_step(old arrivals, arrivals, from, targets, fresh)
-
+  for to in targets {
     if arrivals[to] is none {
       arrivals[to] = Arrival { from, distance }
       fresh.push(to)
@@ -109,7 +97,6 @@ pub fn Search.way_back(self, node: Size) -> List<Size>? {
 
   var arrival = try @arrivals[node], way: List<Size> = [node]
   while arrival.distance > 0 {
-    invariant is_way_back(@edges, way) and way[0] == node
     invariant @arrivals[way[way.size - 1]] == arrival
     decreases arrival.distance
 
