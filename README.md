@@ -87,4 +87,4 @@ Proved:
 
 Checked on every save: an edit gives a lawyer at most one notice, no notice is rewritten, and a clause only changes along with its contract's version.
 
-Only tested: finding terms and references in the text, deciding what has changed or broken, that renumbering isn't a change of meaning, turning chains into notices, sign-in, and that edits and notices survive crashes together. Random edits are compared with a plain model, races and disk faults are simulated, and test/largest.py runs the largest inputs through the built program.
+Only tested: finding terms and references in the text, which clauses a watch covers, deciding what has changed or broken, that renumbering isn't a change of meaning, turning chains into notices, sign-in, and that edits and notices survive crashes together. Random edits are compared with a plain model, races and disk faults are simulated, and test/largest.py runs the largest inputs through the built program.
