@@ -1,12 +1,7 @@
 # Notes
 
 ## Open questions
-SPEC.md is a short brief. These are the readings that the program takes, for the owner to confirm.
-- **Is a lawyer told of a plain renumbering at all?** Only if one of their own clauses got a new number. The notice is then of the kind `renumbered`, and names no change.
-- **Is a lead-in a reference?** Here it is. A sub-clause relies on the words above it that end in a colon or a dash, such as "The Supplier shall not:". So moving it out from under them is a change of meaning.
-- **Which newly broken references does a lawyer hear of?** Those in their own clauses, and in any clause that those rely on. The negotiator who made the edit is told of them all.
-- **What does "once" mean when a connection drops?** An edit makes one numbered notice for a lawyer. Until they acknowledge it, each new connection is sent it again, under the same number.
-- **Who may see what?** Everyone with a token may read and watch every contract, so parties that mustn't see each other's contracts need a broker each.
+None.
 
 ## Rules that must always hold
 1. If my clause depends on an edit, through any number of steps, I'm told, with the changed words and a chain that really leads to my clause.
@@ -18,6 +13,11 @@ SPEC.md is a short brief. These are the readings that the program takes, for the
 7. Only a negotiator can change a contract, and never on top of a version that they haven't seen.
 
 ## Other rules
+- A lawyer is only told of a plain renumbering if one of their own clauses got a new number. The notice is then of the kind `renumbered`, and names no change.
+- A lead-in is a reference. A sub-clause relies on the words above it that end in a colon or a dash, such as "The Supplier shall not:". So moving it out from under them is a change of meaning.
+- A lawyer hears of newly broken references in their own clauses, and in any clause that those rely on. The negotiator who made the edit is told of them all.
+- An edit makes one numbered notice for a lawyer. Until they acknowledge it, each new connection is sent it again, under the same number.
+- Everyone with a token may read and watch every contract, so parties that mustn't see each other's contracts need a broker each.
 - A clause is the unit of change. If one holds several definitions, an edit to any reaches the users of them all, so give each definition a sub-clause.
 - A term that's defined twice relies on both definitions, and on their sub-clauses.
 - Of two overlapping terms with as many characters, the one that starts first wins. A term as it's defined beats another's plural.
