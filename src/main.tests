@@ -197,6 +197,62 @@ test "a notice waits for a lawyer who's away, until it's acknowledged" {
   })
 }
 
+// Each line is a clause's number and its text.
+fn puts(lines: [Str]) -> Text { lines.map(line => "PUT {line}").join("\n") }
+
+// Publishes these clauses, and has Ann watch some of them and listen.
+fn with_contract(lines: [Str], watched: [Str], scenario: fn()) {
+  with_server(() => {
+    expect publish("nina", 0, [puts(lines)]) == "OK 1 0"
+    for number in watched {
+      expect send("ann", "WATCH msa {number}").starts_with("OK 1 ")
+    }
+
+    expect send("ann", "LISTEN") == "OK"
+    scenario()
+  })
+}
+
+// ## Clauses that read the same
+
+test "a watch follows its clause when a section with the same lead-in is inserted" {
+  lines: List<Str> = [
+    "3 Support.",
+    "3.1 The Supplier shall:",
+    "3.1(a) answer calls.",
+    "4 Security.",
+    "4.1 The Supplier shall:",
+    "4.1(a) encrypt data.",
+  ]
+  renumbered: List<Str> = [
+    "3 Audit.",
+    "3.1 The Supplier shall:",
+    "3.1(a) keep books.",
+    "4 Support.",
+    "4.1 The Supplier shall:",
+    "4.1(a) answer calls.",
+    "5 Security.",
+    "5.1 The Supplier shall:",
+    "5.1(a) encrypt data.",
+  ]
+  deletions = each("DELETE 3\nDELETE 4\n", "")
+  with_contract(lines, ["4.1"], () => {
+    expect publish("nina", 1, [deletions + puts(renumbered)]) == "OK 2 0"
+    expect receive("ann").lines()
+      == ["NOTICE 1 renumbered msa 2 nina", "RENUMBERED 4.1 5.1", "RENUMBERED 4.1(a) 5.1(a)", "END"]
+    expect send("ann", "WATCHES msa") == "OK 2 1\n5.1 The Supplier shall:"
+  })
+}
+
+test "swapping two sections that hold the same text changes no meaning" {
+  lines: List<Str> = ["3 Term.", "3.1 Not used.", "4 Pay.", "4.1 Not used.", "9 See clause 4."]
+  swapped: List<Str> = ["3 Pay.", "3.1 Not used.", "4 Term.", "4.1 Not used.", "9 See clause 3."]
+  with_contract(lines, ["9"], () => {
+    expect publish("nina", 1, [puts(swapped)]) == "OK 2 0"
+    expect receive("ann") == ""
+  })
+}
+
 // ## Races and failures
 
 test "clients that act at once give a lawyer each edit once, in order" {
