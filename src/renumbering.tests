@@ -1,0 +1,112 @@
+// Renumbers random contracts in which many clauses read the same, and expects every clause to stay
+// the clause that it was.
+import random { Rng }
+import ./clauses
+import ./edits { Step }
+import ./samples { contract, delete, move, number, put }
+
+const old_sections = 4
+const all_sections = 6
+
+// `path` is a clause's place in its section, and `cites` is another clause's position in the list.
+data Drawn { section: Int, path: List<Int>, words: Text, cites: Int? = none }
+
+// A section's number, and the number of the first sub-clause at each level of it.
+data Place { top: Int, first: Int }
+
+// A negotiator may delete everything first, write over the old numbers, send only the numbers whose
+// text differs, or move whole sections and write over what's in them.
+type Method = afresh | over | differences | moves
+
+// Only the headings differ from each other.
+fn any_clauses(edit rng: Rng) -> List<Drawn> {
+  texts: List<Text> = ["Not used.", "The Supplier shall:", "See"]
+  var drawn = List<Drawn>()
+  for section in 0..all_sections {
+    drawn.push(Drawn { section, path: [], words: "Heading {section}." })
+    for child in 0..rng.below(4) {
+      drawn.push(Drawn { section, path: [child], words: texts[rng.below(3)] })
+      for item in 0..rng.below(3) {
+        drawn.push(Drawn { section, path: [child, item], words: texts[rng.below(3)] })
+      }
+    }
+  }
+
+  old_count = drawn.count(it => it.section < old_sections)
+  for edit clause in drawn {
+    if clause.words == "See" { clause.cites = rng.below(old_count) }
+  }
+
+  drawn
+}
+
+fn any_places(edit rng: Rng) -> List<Place> {
+  var places = List<Place>()
+  for top in 1..=all_sections { places.push(Place { top, first: rng.between(1, 2) }) }
+  rng.shuffle(edit places)
+  places
+}
+
+fn Drawn.number(self, places: [Place]) -> Text {
+  place = places[@section]
+  "{place.top}{@path.map(at => ".{place.first + at}").join("")}"
+}
+
+fn Drawn.text(self, drawn: [Drawn], places: [Place]) -> Text {
+  if @cites is some(at) { "See clause {drawn[at].number(places)}." } else { @words }
+}
+
+fn renumbering(drawn: [Drawn], from: [Place], to: [Place], method: Method) -> List<Step> {
+  var steps = List<Step>(), current = copy from
+  for section in 0..old_sections {
+    if method is :afresh { steps.push(delete("{from[section].top}")) }
+    if method is :moves { steps.push(move("{from[section].top}", "{section + 100}")) }
+  }
+
+  if method is :moves {
+    for section in 0..old_sections {
+      steps.push(move("{section + 100}", "{to[section].top}"))
+      current[section].top = to[section].top
+    }
+  }
+
+  standing = drawn.filter(it => it.section < old_sections and method is not :afresh)
+  for clause in reverse standing {
+    is_reused = drawn.any(it => it.number(to) == clause.number(current))
+    if not is_reused { steps.push(delete(clause.number(current))) }
+  }
+
+  for clause in drawn {
+    is_there = clause.cites is none
+      and standing.any(it => it.number(current) == clause.number(to) and it.words == clause.words)
+    if method is :differences and is_there { continue }
+    steps.push(put(clause.number(to), clause.text(drawn, to)))
+  }
+
+  steps
+}
+
+test "renumbering keeps every watch and every meaning, though clauses read the same" (
+  seed: u64,
+  method: Method,
+) {
+  var rng = random.new(seed)
+  drawn = any_clauses(edit rng)
+  from = any_places(edit rng)
+  to = any_places(edit rng)
+  kept = drawn.filter(it => it.section < old_sections)
+  lines = kept.map(it => "{it.number(from)} {it.text(drawn, from)}")
+  before = contract(lines.map(line => line[..]))
+  found = samples.compare(before, renumbering(drawn, from, to, method))
+
+  // A watch is on an id, so it goes wherever that does.
+  for clause in kept {
+    was = clauses.find(before.clauses, number(clause.number(from))) else panic("it was put")
+    expect found.new_positions[was].map(at => found.after.clauses[at].number.text())
+      == clause.number(to)
+  }
+
+  expect found.changes.all(change => change is :added(_)) and found.breakages.is_empty()
+  expect found.changes.size == drawn.size - kept.size
+  expect Set.of(found.after.clauses.map(clause => clause.id)).size == drawn.size
+}
