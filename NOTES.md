@@ -1,13 +1,13 @@
 # Notes
 
 ## Open questions
-None.
+- **Can a sub-clause be renumbered without being put?** Here it can, if it reads the same as another. When two headings are swapped, the "Not used." under each goes with its heading, whether or not the edit puts it again.
 
 ## Rules that must always hold
 1. If my clause depends on an edit, through any number of steps, I'm told, with the changed words and a chain that really leads to my clause.
 2. I get one notice for an edit, however many ways it reaches my clauses, and even if the references go in a circle.
 3. Where defined terms overlap, the longest wins.
-4. Renumbering that leaves every reference pointing at the same text is never reported as a change of meaning.
+4. Renumbering that leaves every reference pointing at the same text is never reported as a change of meaning, and ends no watch. README.md gives the limit for clauses that read the same.
 5. If an edit breaks a reference that my clause relies on, I'm told, and I'm not told again while it stays broken.
 6. An edit is saved whole, along with its notices, or not at all. A notice is kept until I acknowledge it.
 7. Only a negotiator can change a contract, and never on top of a version that they haven't seen.
@@ -25,7 +25,8 @@ None.
 - A reference to 4.2(b) is good if "(b)" is written inside 4.2's text, and it then relies on all of that text.
 - A number followed by a unit, as in "clause 4 to 30 days", ends a list of references.
 - Moving a clause into or out of a cited clause or range changes the citing clause's meaning. Reordering within it doesn't.
-- Text that an edit deletes or writes over, and puts unchanged under another number, is the same clause renumbered, whatever numbers it cites. To renumber and reword a clause in one edit and keep its watches, use MOVE.
+- Text that an edit deletes or writes over, and puts unchanged under another number, is the same clause renumbered, whatever clause numbers it cites. To renumber and reword a clause in one edit and keep its watches, use MOVE.
+- A clause's parent is the nearest clause that it's a sub-clause of. The clauses that have none count as having the same parent. A clause that MOVE took away from its parent isn't paired by parent.
 - A reference that ends up at another clause has changed, even if that clause reads the same.
 - When an edit changes several clauses, a notice has a chain for each change and for each affected clause, and not for every pair. A change is shown once.
 - Changed words are shown with eight words on each side.

@@ -54,6 +54,8 @@ A request is a line of UTF-8, and gets `OK …` or `ERR code detail`.
 
 An edit's steps are `PUT number text`, `DELETE number` and `MOVE from to`, each on its own line. They run in order, all or none, and get one reply. `DELETE` and `MOVE` take sub-clauses along. The broker never rewrites a reference, so when you renumber, `PUT` the citing clauses in the same edit.
 
+You can also renumber by putting the old texts under their new numbers. Clauses that read the same, apart from the clause numbers that they cite, are then told apart by their parent: those under the same parent as before, wherever it has gone, are the same clauses, in order, if it has as many of them as before. Any that are left are paired in order, if as many are left as before. That has a limit. If you reorder such clauses under one parent, change how many it has, or both renumber and reword the parent, the broker may not know which is which, and may report a change or end a watch. Use `MOVE` for those.
+
 The codes are `bad`, `denied`, `missing`, `taken`, `stale` (the contract is at another version), `too-large`, `busy`, `down` (the save failed) and `unknown`. After `down` or no reply, it's safe to send an edit again: if it was saved, you get `stale`.
 
 ## Notices
@@ -87,4 +89,4 @@ Proved:
 
 Checked on every save: an edit gives a lawyer at most one notice, no notice is rewritten, and a clause only changes along with its contract's version.
 
-Only tested: finding terms and references in the text, which clauses a watch covers, deciding what has changed or broken, that renumbering isn't a change of meaning, turning chains into notices, sign-in, and that edits and notices survive crashes together. Random edits are compared with a plain model, races and disk faults are simulated, and test/largest.py runs the largest inputs through the built program.
+Only tested: finding terms and references in the text, which clauses a watch covers, deciding what has changed or broken, that renumbering isn't a change of meaning and ends no watch, turning chains into notices, sign-in, and that edits and notices survive crashes together. Random edits are compared with a plain model, races and disk faults are simulated, and test/largest.py runs the largest inputs through the built program.

@@ -25,3 +25,20 @@ pub fn find(clauses: [Clause], number: Number) -> Size? {
   at = span_of(clauses, number).start
   if clauses.get(at)?.number.key == number.key { at } else { none }
 }
+
+// A clause's parent is the nearest of the clauses that it's a sub-clause of.
+pub data Place { id: ClauseId, parent: ClauseId? }
+
+pub fn places(version: [Clause]) -> List<Place> {
+  var found = List<Place>(), above = List<Size>()
+  for at, clause in version {
+    while above.last() is some(it) and not version[it].number.covers(clause.number) {
+      _ = above.pop()
+    }
+
+    found.push(Place { id: clause.id, parent: above.last().map(it => version[it].id) })
+    above.push(at)
+  }
+
+  found
+}

@@ -1,7 +1,7 @@
 // Applies a negotiator's edit to a contract.
 import ./clauses { Clause, ClauseId, Span, find, span_of }
 import ./numbers { Number }
-import ./outline
+import ./pairing { Edited }
 import ./refusal { Refusal }
 
 const max_clauses = 5_000
@@ -15,12 +15,12 @@ pub data Contract { clauses: List<Clause> = [], ids_used: Int = 0 }
 
 // Returns the contract after these steps, each of which sees the result of those before it.
 pub fn apply(before: Contract, steps: [Step]) -> Contract fails Refusal {
-  var contract = before, moved = 0, written = Set<ClauseId>()
+  var contract = before, moved = 0, edited = Edited {}
   for step in steps {
     match step {
-      :put(number, text) => written.add(contract.put(number, text))
-      :delete(number) => written.extend(contract.remove(number).map(clause => clause.id))
-      :move(from, to) => moved += contract.move(from, to)
+      :put(number, text) => edited.written.add(contract.put(number, text))
+      :delete(number) => edited.written.extend(contract.remove(number).map(clause => clause.id))
+      :move(from, to) => moved += contract.move(from, to, edit edited.moved)
     }
 
     if moved > max_clauses_moved {
@@ -32,43 +32,16 @@ pub fn apply(before: Contract, steps: [Step]) -> Contract fails Refusal {
     fail Refusal(:too_large, "a contract may have {max_contract_size} bytes of text")
   }
 
-  contract.follow_texts(before, written)
+  contract.follow_texts(before, edited)
   contract
 }
 
-// A negotiator may renumber without MOVE, by putting each text under its new number. So where
-// wording that was written over or deleted turns up in a clause that was put, the id follows it.
-fn Contract.follow_texts(edit self, before: Contract, written: Set<ClauseId>) {
-  old_ids = ids_by_wording(before.clauses, written)
-  var renamed = Map<ClauseId, ClauseId>()
-  for wording, ids in ids_by_wording(@clauses, written) {
-    originals = old_ids.get(wording) else continue
-
-    // Several clauses may say "Not used.", and they can only be paired if there are as many as
-    // before.
-    if originals.size != ids.size { continue }
-    have_stayed = Set.of(ids) == Set.of(originals)
-    for at, id in ids {
-      renamed[id] = if have_stayed { id } else { originals[at] }
-    }
-  }
-
-  claimed = Set.of(renamed.values())
+// Where wording that was written over or deleted turns up under another number, the id follows it.
+fn Contract.follow_texts(edit self, before: Contract, edited: Edited) {
+  paired = pairing.of(before.clauses, @clauses, edited)
   for at in 0..@clauses.size {
-    id = @clauses[at].id
-    @clauses[at].id = renamed.get(id) else if claimed.has(id) { @new_id() } else { id }
+    @clauses[at].id = paired.id_for(@clauses[at].id) else @new_id()
   }
-}
-
-fn ids_by_wording(version: [Clause], among: Set<ClauseId>) -> Map<Text, List<ClauseId>> {
-  var found = Map<Text, List<ClauseId>>()
-  for clause in version {
-    if among.has(clause.id) {
-      found.get_or_insert(outline.wording(clause.text), []).push(clause.id)
-    }
-  }
-
-  found
 }
 
 fn Contract.new_id(edit self) -> ClauseId {
@@ -99,8 +72,8 @@ fn Contract.remove(edit self, number: Number) -> List<Clause> {
   removed
 }
 
-// Returns how many clauses it moved.
-fn Contract.move(edit self, from: Number, to: Number) -> Size {
+// Returns how many clauses it moved, and adds those that didn't move with a parent to `tops`.
+fn Contract.move(edit self, from: Number, to: Number, edit tops: Set<ClauseId>) -> Size {
   var moving = @remove(from)
   place = span_of(@clauses, to)
   if not place.is_empty() { fail Refusal(:taken, "there's already a clause {to}") }
@@ -109,6 +82,7 @@ fn Contract.move(edit self, from: Number, to: Number) -> Size {
       else fail Refusal(:too_large, "clause {clause.number} would be nested too deeply")
   }
 
+  tops.extend(clauses.places(moving).filter(it => it.parent is none).map(it => it.id))
   count = moving.size
   later = @clauses.split_off(place.start)
   @clauses.append(moving)

@@ -51,6 +51,70 @@ test "clauses with the same wording keep their order, unless they're moved" {
   ])) == ["#2 2 See clause 7.", "#1 3 See clause 6."]
 }
 
+const twins: List<Str> = ["1 Term", "1.1 Not used.", "2 Pay", "2.1 Not used."]
+
+test "clauses that read the same follow their parents, even if they aren't put again" {
+  expect listing(apply(contract(twins), [put("1", "Pay"), put("2", "Term")]))
+    == ["#3 1 Pay", "#4 1.1 Not used.", "#1 2 Term", "#2 2.1 Not used."]
+  expect listing(apply(contract(twins), [delete("2"), put("1", "Pay")]))
+    == ["#3 1 Pay", "#4 1.1 Not used."]
+}
+
+test "a parent that's reworded in place is still the parent" {
+  steps = [delete("1.1"), put("1", "Length"), put("1.2", "Not used."), put("3", "Not used.")]
+  expect listing(apply(contract(twins[..2]), steps))
+    == ["#1 1 Length", "#2 1.2 Not used.", "#4 3 Not used."]
+}
+
+test "clauses that their parents don't tell apart are paired in order, or else keep their numbers" {
+  steps = [put("2.1", "Now."), put("1.1", "A year."), put("3.1", "Not used."), put("4", "Law")]
+  expect listing(apply(contract(twins), steps + [put("4.1", "Not used.")])).last_items(3)
+    == ["#2 3.1 Not used.", "#6 4 Law", "#4 4.1 Not used."]
+  expect listing(apply(contract(twins[..2]), [put("1.1", "Not used."), put("1.2", "Not used.")]))
+    == ["#1 1 Term", "#2 1.1 Not used.", "#3 1.2 Not used."]
+}
+
+test "a clause that's moved to another parent isn't taken for the one that was there" {
+  swap = [move("1.1", "9"), move("2.1", "1.1"), move("9", "2.1")]
+  expect listing(apply(contract(twins), swap + [put("1.1", "Not used."), put("2.1", "Not used.")]))
+    == ["#1 1 Term", "#4 1.1 Not used.", "#3 2 Pay", "#2 2.1 Not used."]
+
+  steps = [move("1.1", "3"), put("3", "Not used."), put("1.1", "Not used.")]
+  expect listing(apply(contract(twins[..2]), steps))
+    == ["#1 1 Term", "#3 1.1 Not used.", "#2 3 Not used."]
+}
+
+test "a text may be put past a clause that only differs in the number that it cites" {
+  before = contract(["1 Term", "1.1 See clause 8.", "1.2 See clause 9."])
+  expect listing(apply(before, [delete("1.1"), put("1.3", "See clause 8.")]))
+    == ["#1 1 Term", "#3 1.2 See clause 9.", "#2 1.3 See clause 8."]
+}
+
+test "no edit gives two clauses one id, however many read the same" (picks: List<(u8, u8, u8)>) {
+  spots: List<Str> = ["1", "1.1", "1.1.1", "1.2", "2", "2.1", "2.1.1", "3"]
+  texts: List<Str> = ["Not used.", "See clause 1.", "See clause 2.", "Pay"]
+  var before = contract(twins), steps = List<Step>()
+  for (kind, first, second) in picks {
+    at = spots[Int(first) % spots.size]
+    steps.push(match kind % 4 {
+      0 => delete(at)
+      1 => move(at, spots[Int(second) % spots.size])
+      else => put(at, texts[Int(second) % texts.size])
+    })
+
+    after = apply(before, steps) catch _ {
+      _ = steps.pop()  // It names a missing clause, or moves one onto another.
+      continue
+    }
+
+    expect Set.of(after.clauses.map(clause => clause.id)).size == after.clauses.size
+    if steps.size == 6 {
+      before = after
+      steps.clear()
+    }
+  }
+}
+
 test "a step can't name a missing clause, or move one onto another" {
   before = contract(["1 Fees", "1.1 Pay", "2.1 Law"])
   expect apply(before, [delete("3")]) fails Refusal { code: :missing, .. }

@@ -1,6 +1,6 @@
 // Clause numbers, such as 4, 4.2, 12A and 4.2(b)(iii).
 
-const max_parts = 12
+pub const max_parts = 12
 const max_digits = 6
 const max_label_size = 6
 const digits = ascii_set_where(c => c.is_digit())
