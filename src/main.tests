@@ -253,6 +253,77 @@ test "swapping two sections that hold the same text changes no meaning" {
   })
 }
 
+// ## References to other documents
+
+test "a schedule's paragraph isn't our clause, and its number is part of the wording" {
+  lines: List<Str> = ["2 The term is one year.", "9 Pay the rates in paragraph 2 of Schedule 1."]
+  with_contract(lines, ["9"], () => {
+    expect publish("nina", 1, ["PUT 2 The term is two years."]) == "OK 2 0"
+    expect receive("ann") == ""
+
+    careless: List<Str> = ["MOVE 2 3", "PUT 9 Pay the rates in paragraph 3 of Schedule 1."]
+    expect publish("nina", 2, careless) == "OK 3 0"
+    expect receive("ann").lines() == [
+      "NOTICE 1 affected msa 3 nina",
+      `CHANGED 9 Pay the rates in paragraph [-2-]{+3+} of Schedule 1.`,
+      "CHAIN 9",
+      "END",
+    ]
+
+    expect publish("nina", 3, ["DELETE 3"]) == "OK 4 0"
+    expect receive("ann") == ""
+  })
+}
+
+test "another agreement, the GDPR and the United States Code aren't this contract" {
+  lines: List<Str> = [
+    "4 Pay in 30 days.",
+    "9 Clause 4 of the Escrow Agreement applies, as do Article 28 GDPR and 11 U.S.C. § 365(n).",
+  ]
+  with_contract(lines, ["9"], () => {
+    expect publish("nina", 1, ["PUT 4 Pay in 60 days."]) == "OK 2 0"
+    expect receive("ann") == ""
+  })
+}
+
+fn chains_sent_to_ann() -> List<Text> {
+  receive("ann").lines().filter(line => line.contains("CHAIN ")).map(line => copy line)
+}
+
+test "a whole list may be to a schedule, while the reference before it is ours" {
+  lines: List<Str> = [
+    "2 The term is one year.",
+    "4 Pay in 30 days.",
+    "9 See clause 4 and paragraphs 2 and 7 (Rates) of Part B of Schedule 1.",
+  ]
+  with_contract(lines, ["9"], () => {
+    expect publish("nina", 1, ["PUT 2 The term is two years."]) == "OK 2 0"
+    expect receive("ann") == ""
+    expect publish("nina", 2, ["PUT 4 Pay in 60 days."]) == "OK 3 0"
+    expect chains_sent_to_ann() == ["CHAIN 4 > 9 cites 4"]
+  })
+}
+
+test "a reference that's followed by any other words is still to this contract" {
+  lines: List<Str> = [
+    "4 Pay in 30 days.",
+    "5 See clause 4 of this Services Agreement.",
+    "6 See clause 4 of the Agreement.",
+    "7 Give notice under clause 4 of the Force Majeure Event.",
+  ]
+  with_contract(lines, ["5", "6", "7"], () => {
+    expect publish("nina", 1, ["PUT 4 Pay in 60 days."]) == "OK 2 0"
+    expect receive("ann").lines() == [
+      "NOTICE 1 affected msa 2 nina",
+      `CHANGED 4 Pay in [-30-]{+60+} days.`,
+      "CHAIN 4 > 5 cites 4",
+      "CHAIN 4 > 6 cites 4",
+      "CHAIN 4 > 7 cites 4",
+      "END",
+    ]
+  })
+}
+
 // ## Races and failures
 
 test "clients that act at once give a lawyer each edit once, in order" {
