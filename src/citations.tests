@@ -42,6 +42,83 @@ test "a section of a statute isn't one of ours" {
   expect cited("clause 3 of this Agreement, or clause 4 of the Agreement and the Act") == "3 4"
 }
 
+// The numbers after a keyword, and what they cite if they're ours.
+const lists: List<(Str, Str)> = [
+  ("2", "2"),
+  ("2.1(a) and (b)", "2.1(a) 2.1(b)"),
+  ("2 to 5", "2 ..5"),
+  ("2 (Rates), 3 and 7 (Tax)", "2 3 7"),
+  ("2(Rates) or 7", "2 7"),
+  ("2 (Rates (Europe)) (as amended)", "2"),
+]
+
+const other_documents: List<Str> = [
+  "of Schedule 1",
+  "of Annex A",
+  "of the Appendix",
+  "of Exhibit C",
+  "of Attachment 2",
+  "of Part B of Schedule 1",
+  "of part 2 (Fees) of the Schedule",
+  "of the Escrow Agreement",
+  "of the Main Works Contract",
+  "of the Non-Disclosure Agreement",
+  "of the Shareholders’ Agreement",
+  "of the Sale and Purchase Agreement",
+  "of the Contract Hire Agreement",
+  "GDPR",
+  "UK GDPR",
+  "of the UK GDPR",
+  "of the Companies Act 2006",
+]
+
+const this_contract: List<Str> = [
+  "above",
+  "of this Agreement",
+  "of this Services Agreement",
+  "of the Agreement",
+  "of the Contract",
+  "of this Schedule",
+  "of Part B",
+  "of Part B of this Agreement",
+  "of Scheduled Maintenance",
+  "of the Force Majeure Event",
+  "of the Total Contract Price",
+  "of the Breach of Contract",
+  "of the Agreement and Escrow Agreement",
+  "of the Event. Each Agreement",
+  "of the Event and the Escrow Agreement",
+  "of the escrow Agreement",
+  "and Schedule 1",
+  "and the GDPR",
+  "UK law",
+  "and 11 U.S.C. § 365",
+]
+
+test "the words after a list say whether all of it is ours, and affect no other reference" {
+  for (list, ours) in lists {
+    for ending in other_documents + this_contract {
+      expected = if this_contract.has(ending) { "8 {ours} 9" } else { "8 9" }
+      for next in [". See", " and", ", or", " (Law) applies, as does"] {
+        text = "Under clause 8 and paragraphs {list} {ending}{next} clause 9."
+        expect (text, cited(text)) == (text, expected)
+      }
+    }
+  }
+}
+
+test "a § is ours unless it directly follows the name of a United States code" {
+  (list, ours) = each(lists)
+  sign = each("§", "§ ", "§§ ")
+  code = each("11 U.S.C. ", "48 C.F.R. ", "11 U.S.C.")
+  expect cited("Under clause 8, {code}{sign}{list} and § 9") == "8 9"
+  expect cited("Under {code} as amended, {sign}{list}") == ours
+}
+
+test "a reference inside the caption of another document's clause is still ours" {
+  expect cited("paragraph 2 (as varied by clause 4) of Schedule 1") == "4"
+}
+
 test "each citation is where it says, in order" (picks: List<u8>) {
   pieces: List<Str> = [
     "clauses ", "§", "4", ".2", "(a)", " (é)", " and ", ", ", "-", " (", ")", " ",

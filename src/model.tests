@@ -5,8 +5,17 @@ import random { Rng }
 const term_names: List<Text> = ["Net", "Net Sales", "Sales Price Index", "Index"]
 const phrases: List<Text> = ["none", "Net", "Net Sales", "Net Sales Price Index", "Index or Net"]
 
-// What a clause says, apart from the numbers that it cites.
-pub data Words { days: Int, defines: Text?, phrase: Text, is_lead_in: Bool }
+const other_documents: List<Text> = [
+  "paragraph # of Schedule 1",
+  "clause # of the Escrow Agreement",
+  "Article # GDPR",
+  "11 U.S.C. § #",
+  "section # of the Companies Act",
+]
+
+// What a clause says, apart from the numbers of this contract that it cites. `elsewhere` is a
+// reference to another document, which is only words.
+pub data Words { days: Int, defines: Text?, phrase: Text, elsewhere: Text, is_lead_in: Bool }
 
 // `id` is written in the text too, so that no two clauses read the same.
 pub data Item { id: Int, number: Text, words: Words, cites: List<Text> }
@@ -16,11 +25,17 @@ pub fn any_number(edit rng: Rng) -> Text {
   "{rng.below(5) + 1}{["", "", ".1", ".2"].map(it => copy it)[rng.below(4)]}"
 }
 
+pub fn any_other_document(edit rng: Rng) -> Text {
+  cited = any_number(edit rng)
+  other_documents.get(rng.below(10))?.replace("#", cited) else "no other document"
+}
+
 pub fn any_item(edit rng: Rng, id: Int, number: Str) -> Item {
   words = Words {
     days: rng.below(2),
     defines: term_names.get(rng.below(10)),
     phrase: phrases.get(rng.below(8)) else "none",
+    elsewhere: any_other_document(edit rng),
     is_lead_in: rng.below(4) == 0,
   }
 
@@ -33,7 +48,8 @@ pub fn Item.text(self) -> Text {
   definition = if @words.defines is some(term) { "\"{term}\" means this, " } else { "" }
   cited = @cites.map(number => ", see clause {number} too").join("")
   ending = if @words.is_lead_in { ":" } else { "." }
-  "{definition}item {@id} takes {@words.days} days for {@words.phrase}{cited}{ending}"
+  duty = "item {@id} takes {@words.days} days for {@words.phrase}"
+  "{definition}{duty} under {@words.elsewhere}{cited}{ending}"
 }
 
 pub fn is_within(number: Str, outer: Str) -> Bool {
