@@ -2,6 +2,7 @@
 
 ## Open questions
 - **Can a sub-clause be renumbered without being put?** Here it can, if it reads the same as another. When two headings are swapped, the "Not used." under each goes with its heading, whether or not the edit puts it again.
+- **Whose is a reference inside the caption of another document's clause?** Here it's judged by itself, so that no lawyer misses a change. "Paragraph 2 (as varied by clause 4) of Schedule 1" relies on our clause 4, but "paragraph 2 (except paragraph 2.1) of Schedule 1" relies on our 2.1 too.
 
 ## Rules that must always hold
 1. If my clause depends on an edit, through any number of steps, I'm told, with the changed words and a chain that really leads to my clause.
@@ -11,6 +12,7 @@
 5. If an edit breaks a reference that my clause relies on, I'm told, and I'm not told again while it stays broken.
 6. An edit is saved whole, along with its notices, or not at all. A notice is kept until I acknowledge it.
 7. Only a negotiator can change a contract, and never on top of a version that they haven't seen.
+8. A reference to another document never gives a chain or a BROKEN line, and a change to its number is never taken for renumbering.
 
 ## Other rules
 - A lawyer is only told of a plain renumbering if one of their own clauses got a new number. The notice is then of the kind `renumbered`, and names no change.
@@ -23,7 +25,9 @@
 - Of two overlapping terms with as many characters, the one that starts first wins. A term as it's defined beats another's plural.
 - A capitalized phrase that was never defined isn't a broken reference.
 - A reference to 4.2(b) is good if "(b)" is written inside 4.2's text, and it then relies on all of that text.
-- A number followed by a unit, as in "clause 4 to 30 days", ends a list of references.
+- A number followed by a unit, as in "clause 4 to 30 days", or by a code, as in "clause 4 and 11 U.S.C.", ends a list of references.
+- A caption is up to 100 bytes in parentheses, which may be nested. A number may have several.
+- The names of other documents count only as README.md capitalizes them, so "of schedule 1" is this contract. A title may have "and", "of" or "&" in it, but not just before its last word. It runs to the last capitalized word, so "the Total Contract Price" isn't one.
 - Moving a clause into or out of a cited clause or range changes the citing clause's meaning. Reordering within it doesn't.
 - Text that an edit deletes or writes over, and puts unchanged under another number, is the same clause renumbered, whatever clause numbers it cites. To renumber and reword a clause in one edit and keep its watches, use MOVE.
 - A clause's parent is the nearest clause that it's a sub-clause of. The clauses that have none count as having the same parent. A clause that MOVE took away from its parent isn't paired by parent.

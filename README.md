@@ -74,10 +74,18 @@ A notice runs from `NOTICE n kind contract version author` to `END`. Its kind is
 ## What it finds in the text
 - **Definitions:** `"Fee" means …` and the like, `(the "Supplier")`, and a clause that begins `"Fee" …` or `Fee means …`. A term has up to 16 words and marks.
 - **Uses of a term:** whole words in the same case, or its plural, singular, possessive or capitals. The longest term wins.
-- **References:** clause, section, article, paragraph or §, and a number such as 4, 12A or 4.2(b)(iii), with lists and ranges: `clauses 3, 5 and 7 to 9`. A reference covers sub-clauses. `section 1159 of the Companies Act` is left alone.
+- **References:** clause, section, article, paragraph or §, and a number such as 4, 12A or 4.2(b)(iii), with lists and ranges: `clauses 3, 5 and 7 to 9`. A reference covers sub-clauses.
 - **Lead-ins:** a sub-clause relies on a clause above it that ends in a colon or a dash.
 
-It doesn't follow "the previous clause", "Article IV", "Schedule 2" or references to other contracts.
+It doesn't follow "the previous clause", "Article IV" or "Schedule 2".
+
+A reference, with its whole list or range and any captions, is to **another document** when:
+- "of" follows it, and then Schedule, Annex, Appendix, Exhibit or Attachment, perhaps after "the" or a part: `paragraphs 2 and 7 (Rates) of Part B of Schedule 1`
+- "of the" follows it, and then a title of two or more capitalized words that ends in Agreement or Contract: `clause 4 of the Escrow Agreement`
+- "GDPR" or "UK GDPR" follows it directly, or "U.S.C." or "C.F.R." comes directly before its §
+- it names a statute: `section 1159 of the Companies Act`
+
+Such a reference relies on no clause and is never broken. Its number is part of the wording, so changing it changes the clause. Every other reference is to this contract. So a contract has to call itself "this …" or "the Agreement": `clause 4 of this Services Agreement` is followed, and `clause 4 of the Services Agreement` isn't.
 
 ## Limits
 A contract may have 5,000 clauses, 2 MiB of text and a million direct dependencies, and a clause 32 KiB. An edit may have 20,000 steps, 4 MiB of text and 48 MiB of notices. An edit to a full-sized contract with 100 watchers takes about a quarter of a second, and the densest text that we tried took under 3 seconds. Other writes wait meanwhile. Contracts and unacknowledged notices are kept in memory as well as on disk, and when that's full, edits get `down`.

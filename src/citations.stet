@@ -6,13 +6,17 @@ const keywords: List<Text> = [
   "§", "article", "clause", "paragraph", "section", "subclause", "subparagraph", "subsection",
 ]
 
+const attachments: List<Text> = ["Annex", "Appendix", "Attachment", "Exhibit", "Schedule"]
+const codes: List<Text> = ["C.F.R.", "U.S.C."]
 const statutes: List<Text> = ["Act", "Code", "Directive", "GDPR", "Regulation", "Regulations"]
 
 const units: List<Text> = [
   "%", "percent", "per", "hour", "day", "week", "month", "year", "business", "calendar", "working",
 ]
 
-const max_unit_size = 16
+const closing_marks = ascii_set(",.;:)")
+
+const max_word_size = 16
 const max_caption_size = 100
 const max_title_size = 200
 
@@ -48,12 +52,12 @@ pub fn find(text: Str) -> List<Citation> {
     if not keywords.has(word.trim_suffix("s")) { continue }
     list = read_list(text, text.bytes.skip(token.end, " "))
     end = list.last()?.end else continue
-    if not names_a_statute(text[skip_caption(text, end)..]) { found.append(list) }
+    if word == "§" and ends_in_a_code(text[..token.start]) { continue }
+    if not names_another_document(text[skip_captions(text, end)..]) { found.append(list) }
   }
 
-  // A caption in the middle of a list may begin a list of its own, which may run on into the first.
+  // A caption in the middle of a list may have a list of its own.
   found.sort_by(citation => citation.start)
-  found.dedup_by(citation => citation.start)
   found
 }
 
@@ -77,30 +81,94 @@ fn read_list(text: Str, start: Size) -> List<Citation> {
   var list = List<Citation>()
   loop {
     list.push(latest)
-    at = skip_caption(text, latest.end)
+    at = skip_captions(text, latest.end)
     (spelling, joiner) = joiners.first_where(it => text[at..].starts_with(it.0)) else return list
     next = at + spelling.size
     previous = latest.number
     latest = read_number(text, next) else read_sibling(text, next, previous) else return list
     if joiner is :range { latest.range_start = previous }
-    if is_quantity(text[latest.end..]) { return list }
+    if is_quantity(text[latest.end..]) or begins_with_a_code(text[latest.end..]) { return list }
   }
 }
 
 // Whether the words after a number make it an amount, as in "cut the time in clause 4 to 30 days".
 fn is_quantity(rest: Str) -> Bool {
-  next = tokens.split(rest.first_bytes(max_unit_size)).first() else return false
+  next = tokens.split(rest.first_bytes(max_word_size)).first() else return false
   units.has(next.text.lower_ascii().trim_suffix("s")) or rest.starts_with(",000")
 }
 
-// Steps over the " (Fees)" of "clause 4 (Fees)".
-fn skip_caption(text: Str, at: Size) -> Size {
-  rest = text[at..].first_bytes(max_caption_size).strip_prefix(" (") else return at
-  (caption, after) = rest.cut(')')
-  if after is none { at } else { at + caption.size + 3 }
+// Steps over the " (Fees)" of "clause 4 (Fees)", and any more like it.
+fn skip_captions(text: Str, start: Size) -> Size {
+  var at = start
+  while caption_size(text[at..]) is some(size) { at += size }
+  at
 }
 
-// Whether the words after a number are like " of the Companies Act".
+fn caption_size(rest: Str) -> Size? {
+  if not rest.trim_prefix(" ").starts_with("(") { return none }
+  var depth = 0
+  for at, byte in rest.first_bytes(max_caption_size).bytes {
+    if byte == '(' { depth += 1 }
+    if byte == ')' { depth -= 1 }
+    if byte == ')' and depth == 0 { return at + 1 }
+  }
+
+  none
+}
+
+// ## Other documents
+
+// Whether the words before a § end like "11 U.S.C. ". The § may be the second of two.
+fn ends_in_a_code(before: Str) -> Bool {
+  codes.any(code => before.trim_suffix("§").trim_end().ends_with(code))
+}
+
+// Whether the words after a number make it the title of a code, as in "clause 4 and 11 U.S.C.".
+fn begins_with_a_code(rest: Str) -> Bool { codes.any(code => rest.trim_start().starts_with(code)) }
+
+// Whether the words after a list of numbers say that they're another document's.
+fn names_another_document(rest: Str) -> Bool {
+  begins_with_word(rest.trim_start().trim_prefix("UK "), "GDPR")
+    or names_an_attachment(rest)
+    or names_another_agreement(rest)
+    or names_a_statute(rest)
+}
+
+fn begins_with_word(text: Str, word: Str) -> Bool {
+  text.starts_with(word) and tokens.split(text.first_bytes(max_word_size)).first()?.text == word
+}
+
+// Whether they're like " of Schedule 1" or " of Part B of the Annex".
+fn names_an_attachment(rest: Str) -> Bool {
+  name = skip_part(rest).strip_prefix(" of ") else return false
+  attachments.any(word => begins_with_word(name.trim_prefix("the "), word))
+}
+
+fn skip_part(rest: Str) -> Str {
+  part = rest.strip_prefix(" of Part ") else rest.strip_prefix(" of part ") else return rest
+  part[skip_captions(part, part.bytes.find_or_end(' '))..]
+}
+
+// Whether they're like " of the Escrow Agreement", and not " of the Agreement" or " of the Total
+// Contract Price".
+fn names_another_agreement(rest: Str) -> Bool {
+  title = rest.strip_prefix(" of the ") else return false
+  words = title.first_bytes(max_title_size).split(' ').list()
+  for at, word in words {
+    is_closed = word.trim_end_chars(closing_marks) != word
+    is_last = is_closed or not tokens.is_capitalized(words.get(at + 1) else "")
+    if is_last and (begins_with_word(word, "Agreement") or begins_with_word(word, "Contract")) {
+      return at > 0 and tokens.is_capitalized(words[at - 1])
+    }
+
+    is_in_title = tokens.is_capitalized(word) or (at > 0 and word is "and" | "of" | "&")
+    if is_closed or not is_in_title { return false }
+  }
+
+  false
+}
+
+// Whether they're like " of the Companies Act".
 fn names_a_statute(rest: Str) -> Bool {
   title = rest.strip_prefix(" of ") else return false
   for token in tokens.split(title.trim_prefix("the ").first_bytes(max_title_size)) {
