@@ -324,6 +324,44 @@ test "a reference that's followed by any other words is still to this contract" 
   })
 }
 
+// ## Apostrophes and hyphens
+
+test "a term is the same with either apostrophe" {
+  lines: List<Str> = [
+    `1.1 "Employer’s Requirements" means the March drawings.`,
+    "9 Build to the Employer's Requirements.",
+  ]
+  with_contract(lines, ["9"], () => {
+    curly = `PUT 1.1 "Employer’s Requirements" means the June drawings.`
+    expect publish("nina", 1, [curly]) == "OK 2 0"
+    expect chains_sent_to_ann() == [`CHAIN 1.1 > 9 uses "Employer’s Requirements"`]
+    expect send("ann", "READ msa") == "OK 2 2\n{curly.trim_prefix("PUT ")}\n{lines[1]}"
+
+    expect publish("nina", 2, [curly.replace("’", "'")]) == "OK 3 0"
+    expect receive("ann").lines() is [_, changed, chain, "END"]
+      and changed.starts_with("CHANGED 1.1 ")
+      and chain == `CHAIN 1.1 > 9 uses "Employer's Requirements"`
+
+    broken = `BROKEN 9 uses "Employer's Requirements"`
+    expect publish("nina", 3, ["DELETE 1.1"]) == "OK 4 1\n{broken}"
+    expect receive("ann").ends_with("\n{broken}\nEND")
+  })
+}
+
+test "the longest term wins, though it's typed with another hyphen" {
+  lines: List<Str> = [
+    `1.1 "Claim" means any demand.`,
+    `1.2 "Third-Party Claim" means a demand by an outsider.`,
+    "9 Defend each Third\u{2011}Party Claim.",
+  ]
+  with_contract(lines, ["9"], () => {
+    expect publish("nina", 1, [`PUT 1.1 "Claim" means any written demand.`]) == "OK 2 0"
+    expect receive("ann") == ""
+    expect publish("nina", 2, [`PUT 1.2 "Third-Party Claim" means a suit.`]) == "OK 3 0"
+    expect chains_sent_to_ann() == [`CHAIN 1.2 > 9 uses "Third-Party Claim"`]
+  })
+}
+
 // ## Races and failures
 
 test "clients that act at once give a lawyer each edit once, in order" {
