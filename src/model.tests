@@ -2,8 +2,16 @@
 // what each clause is made of, and writes the text from that.
 import random { Rng }
 
-const term_names: List<Text> = ["Net", "Net Sales", "Sales Price Index", "Index"]
-const phrases: List<Text> = ["none", "Net", "Net Sales", "Net Sales Price Index", "Index or Net"]
+const term_names: List<Text> = ["Net", "Net Sales", "Sales Price Index", "Index", "Net's Sub-Index"]
+
+const phrases: List<Text> = [
+  "none",
+  "Net",
+  "Net Sales",
+  "Net Sales Price Index",
+  "Index or Net",
+  "Net's Sub-Index",
+]
 
 const other_documents: List<Text> = [
   "paragraph # of Schedule 1",
@@ -25,6 +33,26 @@ pub fn any_number(edit rng: Rng) -> Text {
   "{rng.below(5) + 1}{["", "", ".1", ".2"].map(it => copy it)[rng.below(4)]}"
 }
 
+// Types each apostrophe and hyphen in any of the ways that there are.
+pub fn retyped(edit rng: Rng, text: Str) -> Text {
+  var typed = ""
+  for c in text.chars {
+    ways = match c {
+      '\'' => "'’"
+      '-' => "-\u{2010}\u{2011}"
+      else => "{c}"
+    }
+
+    typed.push_char(rng.choice(ways.char_list()) else panic("there's always a way"))
+  }
+
+  typed
+}
+
+fn plain(text: Str) -> Text {
+  text.replace("’", "'").replace("\u{2010}", "-").replace("\u{2011}", "-")
+}
+
 pub fn any_other_document(edit rng: Rng) -> Text {
   cited = any_number(edit rng)
   other_documents.get(rng.below(10))?.replace("#", cited) else "no other document"
@@ -33,8 +61,8 @@ pub fn any_other_document(edit rng: Rng) -> Text {
 pub fn any_item(edit rng: Rng, id: Int, number: Str) -> Item {
   words = Words {
     days: rng.below(2),
-    defines: term_names.get(rng.below(10)),
-    phrase: phrases.get(rng.below(8)) else "none",
+    defines: term_names.get(rng.below(10)).map(term => retyped(edit rng, term)),
+    phrase: phrases.get(rng.below(8)).map(phrase => retyped(edit rng, phrase)) else "none",
     elsewhere: any_other_document(edit rng),
     is_lead_in: rng.below(4) == 0,
   }
@@ -52,6 +80,8 @@ pub fn Item.text(self) -> Text {
   "{definition}{duty} under {@words.elsewhere}{cited}{ending}"
 }
 
+fn Item.term(self) -> Text? { @words.defines.map(term => plain(term)) }
+
 pub fn is_within(number: Str, outer: Str) -> Bool {
   number == outer or number.starts_with("{outer}.")
 }
@@ -68,8 +98,8 @@ pub fn Draft.under(self, number: Str) -> Set<Int> {
 
 // Strikes out the longest defined term first, and then the next longest in what's left.
 fn Draft.terms_used(self, item: Item) -> List<Text> {
-  var text = item.text(), used = List<Text>()
-  for term in @items.filter_map(it => it.words.defines).sorted_by(it => -it.size) {
+  var text = plain(item.text()), used = List<Text>()
+  for term in @items.filter_map(it => it.term()).sorted_by(it => -it.size) {
     if text.contains(term) { used.push(term) }
     text = text.replace(term, "_")
   }
@@ -83,7 +113,7 @@ fn Draft.lead_ins(self, item: Item) -> Set<Int> {
 }
 
 fn Draft.definitions(self, item: Item, term: Str) -> Set<Int> {
-  definers = @items.filter(it => it.id != item.id and it.words.defines == term)
+  definers = @items.filter(it => it.id != item.id and it.term() == term)
   Set.of(definers.flat_map(it => @under(it.number).keys()))
 }
 
