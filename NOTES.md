@@ -13,6 +13,7 @@
 6. An edit is saved whole, along with its notices, or not at all. A notice is kept until I acknowledge it.
 7. Only a negotiator can change a contract, and never on top of a version that they haven't seen.
 8. A reference to another document never gives a chain or a BROKEN line, and a change to its number is never taken for renumbering.
+9. Which apostrophe or hyphen a term is typed with never decides who relies on it.
 
 ## Other rules
 - A lawyer is only told of a plain renumbering if one of their own clauses got a new number. The notice is then of the kind `renumbered`, and names no change.
@@ -21,7 +22,8 @@
 - An edit makes one numbered notice for a lawyer. Until they acknowledge it, each new connection is sent it again, under the same number.
 - Everyone with a token may read and watch every contract, so parties that mustn't see each other's contracts need a broker each.
 - A clause is the unit of change. If one holds several definitions, an edit to any reaches the users of them all, so give each definition a sub-clause.
-- A term that's defined twice relies on both definitions, and on their sub-clauses.
+- A term that's defined twice relies on both definitions, and on their sub-clauses. If they write it with different marks, a chain names it as the one that it comes from does, and other lines as the first does.
+- Either apostrophe may be a single quotation mark, but one that's joined to the word before it opens no quotation.
 - Of two overlapping terms with as many characters, the one that starts first wins. A term as it's defined beats another's plural.
 - A capitalized phrase that was never defined isn't a broken reference.
 - A reference to 4.2(b) is good if "(b)" is written inside 4.2's text, and it then relies on all of that text.

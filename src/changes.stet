@@ -84,7 +84,7 @@ fn Comparison.repointings(self, before: Reading, after: Reading) -> List<Repoint
   old_targets = before.links.map(link => target(link, at => @new_positions[at]))
   var by_reason = Map<Reason, Size>(), cited_before = Set<Target>()
   for at, link in before.links {
-    by_reason[link.reason] = at
+    by_reason[link.reason.key()] = at
     if link.reason is :cites(_) { cited_before.add(old_targets[at]) }
   }
 
@@ -97,7 +97,12 @@ fn Comparison.repointings(self, before: Reading, after: Reading) -> List<Repoint
     // gone astray if it kept its number, and points at something that wasn't cited before.
     is_citation = link.reason is :cites(_)
     if is_citation and not has_same_wording and cited_before.has(now) { continue }
-    partner = if is_citation and has_same_wording { some(at) } else { by_reason.get(link.reason) }
+    partner = if is_citation and has_same_wording {
+      some(at)
+    } else {
+      by_reason.get(link.reason.key())
+    }
+
     was = old_targets[partner else continue]
     if was == now { continue }
     found.add(Repointing {
@@ -114,7 +119,7 @@ fn Comparison.repointings(self, before: Reading, after: Reading) -> List<Repoint
 fn target(link: Link, surviving: fn(Size) -> Size?) -> Target {
   var kept = link.targets.filter_map(at => surviving(at)).sorted()
   kept.dedup()
-  name: Reason? = if kept.is_empty() { link.reason } else { none }
+  name: Reason? = if kept.is_empty() { link.reason.key() } else { none }
   Target { clauses: kept, item: link.item, name }
 }
 
@@ -140,7 +145,8 @@ fn Comparison.broken_citations(self) -> List<Breakage> {
   found
 }
 
-// The uses of terms that were defined before, and aren't now.
+// The uses of terms that were defined before, and aren't now. A term that's still defined with
+// other marks has kept all its spellings in the glossary, so none of its uses counts.
 fn Comparison.broken_terms(self) -> List<Breakage> {
   lost = Set.of(@before.terms).difference(Set.of(@after.terms)).keys()
   if lost.is_empty() { return [] }

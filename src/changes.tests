@@ -76,3 +76,11 @@ test "a term's uses break when it loses its last definition" {
   expect summary(lines, [put("1", `"Rent" means rent.`)]) == ["altered 1"]
   expect summary(lines, [put("2", `"Late Fees" means fines.`)]) == ["altered 2"]
 }
+
+test "swapping one mark for another changes the words, and breaks nothing" {
+  lines: List<Str> = [`1 "Buyer’s Kit" means tools.`, "2 Mind the Buyer’s Kit."]
+  expect summary(lines, [put("1", `"Buyer's Kit" means tools.`)]) == ["altered 1"]
+  expect summary(lines, [put("2", "Mind the Buyer's Kit.")]) == ["altered 2"]
+  expect summary(lines, [delete("1"), put("3", `"Buyer's Kit" means saws.`)])
+    == ["added 3", "removed 1"]
+}

@@ -107,9 +107,7 @@ fn chain_line(comparison: Comparison, chain: Chain, edit shown: Set<(Bool, Size)
 
   for step in first_step..chain.clauses.size {
     at = chain.clauses[step]
-    link = version.readings[at].links.first_where(it => it.targets.has(chain.clauses[step - 1]))
-      else panic("each step of a chain is a link")
-    line.add(" > {version.clauses[at].number} {link.reason}")
+    line.add(" > {version.clauses[at].number} {version.reason(at, chain.clauses[step - 1])}")
     shown.add((chain.is_old, at))
   }
 

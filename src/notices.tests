@@ -26,6 +26,19 @@ test "a deleted definition is shown, with what it broke" {
   ]
 }
 
+test "a term that's defined twice, with different marks, is named as each definition writes it" {
+  lines: List<Str> = [
+    `1 "Buyer’s Kit" means tools.`,
+    `2 "Buyer's Kit" includes:`,
+    "2(a) spares.",
+    "3 Mind the Buyer’s Kit.",
+  ]
+  expect notice(lines, [put("1", `"Buyer’s Kit" means saws.`)])[1..]
+    == [`CHAIN 1 > 3 uses "Buyer’s Kit"`]
+  expect notice(lines, [put("2(a)", "oil.")])[1..] == [`CHAIN 2(a) > 3 uses "Buyer's Kit"`]
+  expect notice(lines, [delete("1")])[1..] == [`OLD-CHAIN 1 > 3 uses "Buyer’s Kit"`]
+}
+
 test "a new, longer term takes over words that haven't changed" {
   expect notice(
     [`1 "Day" means a weekday.`, "3 Pay by Quarter Day."],

@@ -5,6 +5,7 @@ import ./clauses { Clause, Span, find, span_of }
 import ./numbers { Number }
 import ./refusal { Refusal }
 import ./terms { Glossary }
+import ./tokens
 
 const max_dependencies = 1_000_000
 
@@ -21,6 +22,11 @@ pub Reason is Shown {
   }
 }
 
+// Two reasons are the same if their keys are, however a term's marks are typed.
+pub fn Reason.key(self) -> Reason {
+  if self is :uses_term(term) { :uses_term(tokens.with_plain_marks(term)) } else { self }
+}
+
 // `item` is the "(b)" of a citation of 4.2(b), where that's written inside the text of 4.2.
 pub data Link { reason: Reason, targets: List<Size>, item: Text = "" }
 
@@ -30,10 +36,14 @@ pub data Reading {
   broken: List<Number>,  // the numbers that it cites and that no clause has
 }
 
+// A clause that defines a term, and how it writes it.
+pub data Definition { at: Size, name: Text }
+
 pub data Outline {
   clauses: List<Clause>,
-  readings: List<Reading>,  // one for each clause
-  terms: List<Text>,
+  readings: List<Reading>,                   // one for each clause
+  terms: List<Text>,                         // as each is first defined
+  definitions: Map<Text, List<Definition>>,  // by the term with plain marks
   glossary: Glossary,
 }
 
@@ -48,31 +58,54 @@ data Reader {
 }
 
 pub fn of(clauses: [Clause]) -> Outline fails Refusal {
-  var definers = Map<Text, List<Size>>(), items = Set<(Size, Text)>(), glossary = Glossary()
+  var definitions = Map<Text, List<Definition>>(), items = Set<(Size, Text)>()
   for at, clause in clauses {
-    for term in terms.defined_in(clause.text) { definers.get_or_insert(term, []).push(at) }
+    for name in terms.defined_in(clause.text) {
+      edit known = definitions.get_or_insert(tokens.with_plain_marks(name), [])
+      if known.last()?.at != at { known.push(Definition { at, name }) }
+    }
+
     for label in item_labels(clause.text) { items.add((at, label)) }
   }
 
   // Two terms may share a plural, and which one gets it mustn't depend on the clauses' order.
-  names = definers.keys().sorted()
+  keys = definitions.keys().sorted()
+  names = keys.map(key => definitions[key][0].name)
+  var glossary = Glossary()
   glossary.add(names)
   var reader = Reader {
     clauses,
     terms: names,
-    definers: names.map(name => definers[name]),
+    definers: keys.map(key => definitions[key].map(it => it.at)),
     glossary,
     items,
   }
 
   var readings = List<Reading>()
   for at in 0..clauses.size { readings.push(reader.read(at)) }
-  Outline { clauses: copy clauses, readings, terms: reader.terms, glossary: reader.glossary }
+  Outline {
+    clauses: copy clauses,
+    readings,
+    terms: reader.terms,
+    definitions,
+    glossary: reader.glossary,
+  }
 }
 
 // For each clause, those that it relies on directly.
 pub fn Outline.edges(self) -> List<List<Size>> {
   @readings.map(reading => reading.links.flat_map(link => link.targets))
+}
+
+// How a clause relies on one that it links to. A term is named as the definition there writes it.
+pub fn Outline.reason(self, at: Size, target: Size) -> Reason {
+  link = @readings[at].links.first_where(it => it.targets.has(target))
+    else panic("the clause links to the target")
+  :uses_term(term) = link.reason.key() else return link.reason
+  number = @clauses[target].number
+  definition = @definitions[term].last_where(it => @clauses[it.at].number.covers(number))
+    else panic("a term links to its definitions and their sub-clauses")
+  :uses_term(definition.name)
 }
 
 pub fn wording(text: Str) -> Text { without_numbers(text, citations.find(text)) }

@@ -33,6 +33,7 @@ pub fn defined_in(text: Str) -> List<Text> {
   for at, word in words {
     if word.text == "(" { open_parentheses += 1 }
     if word.text == ")" and open_parentheses > 0 { open_parentheses -= 1 }
+    if is_apostrophe(words, at) { continue }
     size = quoted_size(words[at..]) else continue
     term = text[words[at + 1].start..words[at + size].end].trim_chars(punctuation)
     if term.is_empty() { continue }
@@ -43,6 +44,12 @@ pub fn defined_in(text: Str) -> List<Text> {
   }
 
   Set.of(found).keys()
+}
+
+// Whether this token is joined to the word before it, as in "O'Brien", and so opens no quotation.
+fn is_apostrophe(words: [Token], at: Size) -> Bool {
+  previous = words.get(at - 1) else return false
+  words[at].text == "'" and previous.end == words[at].start and tokens.is_word(previous.text)
 }
 
 // If these tokens begin with a short phrase in quotation marks, returns how many are inside them.
@@ -61,9 +68,7 @@ fn quoted_size(words: [Token]) -> Size? {
 }
 
 // Whether these tokens begin with a closing quotation mark, and not the apostrophe of "Buyer's".
-fn is_single_quote(words: [Token]) -> Bool {
-  words[0].text is "'" | "’" and words.get(1)?.text != "s"
-}
+fn is_single_quote(words: [Token]) -> Bool { words[0].text == "'" and words.get(1)?.text != "s" }
 
 // Whether these are the words that follow a term in its definition, perhaps after one other name
 // for it, as in `"Fee" or "Charge" means`.

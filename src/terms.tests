@@ -33,6 +33,8 @@ test "a quotation isn't a definition" {
     `This means war.`,
     `Any means of transport will do.`,
     `"" means nothing.`,
+    `Pay us (for O'Brien Works and Owners' Risk).`,
+    `Pay us (for O’Brien Works and Owners’ Risk).`,
   )
   expect defined_in(text) == []
 }

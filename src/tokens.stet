@@ -1,10 +1,25 @@
 // Splits a clause's text into words and single marks.
 import unicode
 
-// `start` and `end` are byte offsets in the clause's text.
+// `start` and `end` are byte offsets in the clause's text. In `text`, an apostrophe or a hyphen is
+// always the plain one, so that nothing that reads tokens can tell how it was typed.
 pub data Token { text: Str, start: Size, end: Size }
 
 fn is_word_char(c: Char) -> Bool { unicode.is_letter(c) or unicode.is_digit(c) }
+
+table plain_mark(token: Str) -> Str {
+  "’"                      => "'"
+  "\u{2010}" or "\u{2011}" => "-"
+  else                     => token
+}
+
+// A text with plain apostrophes and hyphens.
+pub fn with_plain_marks(text: Str) -> Text {
+  if text.bytes.is_ascii() { return text }
+  var plain = ""
+  for (at, c) in unicode.char_indices(text) { plain.add(plain_mark(text[at..at + c.utf8_size()])) }
+  plain
+}
 
 pub fn split(text: Str) -> List<Token> {
   var found = List<Token>(), start = 0
@@ -13,14 +28,19 @@ pub fn split(text: Str) -> List<Token> {
     (word, _) = unicode.split_prefix_where(rest, is_word_char)
     first = rest.chars.first() else panic("some text is left")
     end = start + if word.is_empty() { first.utf8_size() } else { word.size }
-    if first != ' ' { found.push(Token { text: text[start..end], start, end }) }
+    if first != ' ' {
+      found.push(Token { text: plain_mark(text[start..end]), start, end })
+    }
+
     start = end
   }
 
   found
 }
 
+pub fn is_word(token: Str) -> Bool { token.chars.first() is some(c) and is_word_char(c) }
+
 pub fn is_capitalized(word: Str) -> Bool { word.chars.first() is some(c) and unicode.is_upper(c) }
 
 expect split("The Café’s fee: £1.50").map(token => token.text)
-  == ["The", "Café", "’", "s", "fee", ":", "£", "1", ".", "50"]
+  == ["The", "Café", "'", "s", "fee", ":", "£", "1", ".", "50"]
