@@ -103,8 +103,10 @@ pub fn Outline.reason(self, at: Size, target: Size) -> Reason {
     else panic("the clause links to the target")
   :uses_term(term) = link.reason.key() else return link.reason
   number = @clauses[target].number
-  definition = @definitions[term].last_where(it => @clauses[it.at].number.covers(number))
-    else panic("a term links to its definitions and their sub-clauses")
+  up_to_target = @definitions[term].partition_point(it => it.at <= target)
+  definition = @definitions[term][..up_to_target].last_where(
+    it => @clauses[it.at].number.covers(number)
+  ) else panic("a term links to its definitions and their sub-clauses")
   :uses_term(definition.name)
 }
 

@@ -21,7 +21,7 @@ pub fn Pairing.id_for(self, id: ClauseId) -> ClauseId? {
 data Alike { before: List<Place> = [], after: List<Place> = [] }
 
 pub fn of(before: [Clause], after: [Clause], edited: Edited) -> Pairing {
-  groups = group_by_wording(before, after, edited.written)
+  groups = groups_in_question(before, after, edited.written)
 
   // Parents may read the same too, so each round goes by where the last one took them to be, and
   // settles one more level.
@@ -43,43 +43,56 @@ pub fn of(before: [Clause], after: [Clause], edited: Edited) -> Pairing {
 
 // ## Which clauses may have been renumbered
 
-fn group_by_wording(before: [Clause], after: [Clause], written: Set<ClauseId>) -> List<Alike> {
-  new_places = places(after)
-  in_question = written.union(left_standing(before, after, new_places, written))
+fn groups_in_question(before: [Clause], after: [Clause], written: Set<ClauseId>) -> List<Alike> {
+  var wordings = Map<Text, Text>()  // by text, since they're slow to find
+  shifting = group_by_wording(before, after, written, edit wordings).flat_map(it => it.shifting())
+  standing = left_standing(before, after, Set.of(shifting))
+  group_by_wording(before, after, written.union(standing), edit wordings)
+}
+
+fn group_by_wording(
+  before: [Clause],
+  after: [Clause],
+  among: Set<ClauseId>,
+  edit wordings: Map<Text, Text>,
+) -> List<Alike> {
   var groups = Map<Text, Alike>()
   for at, place in places(before) {
-    if not in_question.has(place.id) { continue }
-    groups.get_or_insert(outline.wording(before[at].text), Alike {}).before.push(place)
+    if not among.has(place.id) { continue }
+    groups.get_or_insert(wording(before[at].text, edit wordings), Alike {}).before.push(place)
   }
 
-  for at, place in new_places {
-    if not in_question.has(place.id) { continue }
-    groups.get_or_insert(outline.wording(after[at].text), Alike {}).after.push(place)
+  for at, place in places(after) {
+    if not among.has(place.id) { continue }
+    groups.get_or_insert(wording(after[at].text, edit wordings), Alike {}).after.push(place)
   }
 
   groups.values()
 }
 
+fn wording(text: Str, edit known: Map<Text, Text>) -> Text {
+  known.get_or_insert_by(text, () => outline.wording(text))
+}
+
+// The clauses among which this wording may have been renumbered.
+fn Alike.shifting(self) -> List<ClauseId> {
+  ids = Set.of((@before + @after).map(it => it.id))
+  if @before.is_empty() or @after.is_empty() or ids.size == 1 { [] } else { ids.keys() }
+}
+
 // A negotiator needn't put a text where it already stands. So a sub-clause may have been renumbered
-// without being written, if a clause above it was written, or one with its very text.
-fn left_standing(
-  before: [Clause],
-  after: [Clause],
-  new_places: [Place],
-  written: Set<ClauseId>,
-) -> Set<ClauseId> {
-  var texts = Set<Text>(), under_written = Set<ClauseId>(), twins = Set<ClauseId>()
-  for clause in before {
-    if written.has(clause.id) { texts.add(clause.text) }
-  }
-
-  for at, place in new_places {
+// without being written, if its parent may have been, or a clause with its very text.
+fn left_standing(before: [Clause], after: [Clause], shifting: Set<ClauseId>) -> Set<ClauseId> {
+  texts = Set.of(before.filter(clause => shifting.has(clause.id)).map(clause => copy clause.text))
+  var found = Set<ClauseId>()
+  for at, place in places(after) {
     parent = place.parent else continue
-    if written.has(parent) or under_written.has(parent) { under_written.add(place.id) }
-    if texts.has(after[at].text) { twins.add(place.id) }
+    if shifting.has(parent) or found.has(parent) or texts.has(after[at].text) {
+      found.add(place.id)
+    }
   }
 
-  under_written.union(twins)
+  found
 }
 
 // ## Pairing the clauses that read the same
