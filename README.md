@@ -88,7 +88,7 @@ A reference, with its whole list or range and any captions, is to **another docu
 Such a reference relies on no clause and is never broken. Its number is part of the wording, so changing it changes the clause. Every other reference is to this contract. So a contract has to call itself "this …" or "the Agreement": `clause 4 of this Services Agreement` is followed, and `clause 4 of the Services Agreement` isn't.
 
 ## Limits
-A contract may have 5,000 clauses, 2 MiB of text and a million direct dependencies, and a clause 32 KiB. An edit may have 20,000 steps, 4 MiB of text and 48 MiB of notices. An edit to a full-sized contract with 100 watchers takes about a quarter of a second, and the densest text that we tried took under 3 seconds. Other writes wait meanwhile. Contracts and unacknowledged notices are kept in memory as well as on disk, and when that's full, edits get `down`.
+A contract may have 5,000 clauses, 2 MiB of text and a million direct dependencies, and a clause 32 KiB. An edit may have 20,000 steps, 4 MiB of text and 48 MiB of notices. An edit to a full-sized contract with 100 watchers takes about a quarter of a second, and the densest text that we tried took about 3 seconds. Other writes wait meanwhile. Contracts and unacknowledged notices are kept in memory as well as on disk, and when that's full, edits get `down`.
 
 ## What's proved, and what's tested
 Proved:
@@ -97,4 +97,4 @@ Proved:
 
 Checked on every save: an edit gives a lawyer at most one notice, no notice is rewritten, and a clause only changes along with its contract's version.
 
-Only tested: finding terms and references in the text, which clauses a watch covers, deciding what has changed or broken, that renumbering isn't a change of meaning and ends no watch, turning chains into notices, sign-in, and that edits and notices survive crashes together. Random edits are compared with a plain model, races and disk faults are simulated, and test/largest.py runs the largest inputs through the built program.
+Only tested: finding terms and references in the text, which references are to other documents, which clauses a watch covers, deciding what has changed or broken, that renumbering isn't a change of meaning and ends no watch, turning chains into notices, sign-in, and that edits and notices survive crashes together. Random edits are compared with a plain model, random contracts are renumbered and have their marks retyped, races and disk faults are simulated, and test/largest.py runs the largest inputs through the built program.

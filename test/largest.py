@@ -84,6 +84,8 @@ def densest_texts(nina):
     for name, first, text in [
         ("terms", nested, lambda i: "A " * 16000),
         ("citations", "x", lambda i: "clauses " + "1," * 15000 + "1"),
+        ("documents", "x", lambda i: "§9 (a) of the A A A A A A Agreement " * 860),
+        ("marks", '"A’s-B" means x.', lambda i: "A's\u2011B " * 4000),
         ("definitions", "x", lambda i: "(" + " ".join(f'"T{i}x{j}"' for j in range(2900)) + ")"),
     ]:
         nina.edit(name, 0, [f"PUT 1 {first}"] + [f"PUT {i} {text(i)}" for i in range(2, 66)])
@@ -121,11 +123,25 @@ def largest_notices(nina):
     nina.edit("bulk", 1, steps[:15])
 
 
+def most_twins(nina):
+    """Sections that are 12 deep, and differ only in their headings, all move down by one."""
+    def sections(first):
+        return [f"PUT {first + i}{'.1' * depth} {FILLER * 5 if depth else f'Heading {i}.'}"
+                for i in range(CLAUSES // 12 - 1) for depth in range(12)]
+
+    nina.edit("twins", 0, sections(1))
+    lawyer = Client(LAWYERS[2])
+    assert lawyer.ask(f"WATCH twins 7{'.1' * 11}").startswith("OK")
+    nina.edit("twins", 1, [step.replace("Heading", "New") for step in sections(1)[:12]] + sections(2))
+    assert lawyer.ask("WATCHES twins") == "OK 2 1" and lawyer.line().startswith(f"8{'.1' * 11} ")
+
+
 def main():
     server = start()
     try:
         nina = Client("nina")
-        for check in [longest_chain, densest_texts, most_dependencies, longest_notice, largest_notices]:
+        for check in [longest_chain, densest_texts, most_dependencies, longest_notice, largest_notices,
+                      most_twins]:
             check(nina)
 
         server.kill()
