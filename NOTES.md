@@ -26,7 +26,7 @@
 - Either apostrophe may be a single quotation mark, but one that's joined to the word before it opens no quotation.
 - Of two overlapping terms with as many characters, the one that starts first wins. A term as it's defined beats another's plural.
 - A capitalized phrase that was never defined isn't a broken reference.
-- A reference to 4.2(b) is good if "(b)" is written inside 4.2's text, and it then relies on all of that text.
+- A reference to 4.2(b) is good if "(b)" is written inside 4.2's text, other than joined to a word or a number as in "7(b)". It then relies on all of that text.
 - A number followed by a unit, as in "clause 4 to 30 days", or by a code, as in "clause 4 and 11 U.S.C.", ends a list of references.
 - A caption is up to 100 bytes in parentheses, which may be nested. A number may have several.
 - The names of other documents count only as README.md capitalizes them, so "of schedule 1" is this contract. A title may have "and", "of" or "&" in it, but not just before its last word. It runs to the last capitalized word, so "the Total Contract Price" isn't one.

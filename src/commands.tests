@@ -133,7 +133,7 @@ test "renumbering a whole contract changes no meaning, by MOVE or by PUT" (seed:
   for top in 1..=5 { second.move("{top}", "{top + 10}", keeps_references: true) }
   for at, top in order { second.move("{at + 11}", "{top}", keeps_references: true) }
   if rng.below(2) == 0 {
-    gone = first.draft.items.map(it => it.number.cut('.').0)
+    gone = first.draft.items.map(it => it.number[..1])
     second.steps = Set.of(gone.map(top => copy top)).map(top => delete(top))
       + second.draft.items.map(item => put(item.number, item.text()))
   }

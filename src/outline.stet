@@ -123,9 +123,19 @@ fn without_numbers(text: Str, cited: [Citation]) -> Text {
   kept + text[at..]
 }
 
+// The labels such as "(b)" in a text, but not one that's joined to a word or a number, as those in
+// "day(s)" and "4(b)(i)" are.
 fn item_labels(text: Str) -> List<Text> {
-  labels = text.words().filter(word => word.starts_with("(") and word.ends_with(")"))
-  labels.flat_map(word => word.split(')').map(label => "{label})"))
+  var found = List<Text>(), is_joined = false
+  for at, piece in text.split('(').list() {
+    (label, rest) = piece.cut(')')
+    if at > 0 and rest is not none and not is_joined { found.push("({label})") }
+    if rest != "" {
+      is_joined = piece.chars.last() is some(c) and tokens.is_word_char(c)
+    }
+  }
+
+  found
 }
 
 fn is_lead_in(text: Str) -> Bool { text.chars.last() is some(':' | '-' | '–' | '—') }

@@ -32,6 +32,15 @@ test "a citation may name an item inside a clause's text" {
   expect broken_in_last(lines) == ["1(c)", "1.1"]
 }
 
+test "an item's label counts wherever it's written, unless it's joined to a word or a number" {
+  label = each("(b)", "you—(b)", "pay:(a)(b)", "rent;(b) tax", "(b), or", "((b) tax)", "(b)tax")
+  expect links_of_last(["1 {label}", "2 See clause 1(b)."]) == ["cites 1(b): 1(b)"]
+  expect broken_in_last([
+    "1 {each("Plan(b)", "See 7(b)", "See 7(a)(b)", "b) or (b")}",
+    "2 See clause 1(b).",
+  ]) == ["1(b)"]
+}
+
 test "a term leads to each of its definitions, with their sub-clauses" {
   expect links_of_last([`1 "Fee" means:`, "1(a) rent.", `2 "Fee" includes tax.`, "3 Pay the Fee."])
     == [`uses "Fee": 1 1(a) 2`]

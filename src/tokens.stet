@@ -5,7 +5,7 @@ import unicode
 // always the plain one, so that nothing that reads tokens can tell how it was typed.
 pub data Token { text: Str, start: Size, end: Size }
 
-fn is_word_char(c: Char) -> Bool { unicode.is_letter(c) or unicode.is_digit(c) }
+pub fn is_word_char(c: Char) -> Bool { unicode.is_letter(c) or unicode.is_digit(c) }
 
 table plain_mark(token: Str) -> Str {
   "’"                      => "'"
