@@ -30,12 +30,13 @@
 - A number followed by a unit, as in "clause 4 to 30 days", or by a code, as in "clause 4 and 11 U.S.C.", ends a list of references.
 - A caption is up to 100 bytes in parentheses, which may be nested. A number may have several.
 - The names of other documents count only as README.md capitalizes them, so "of schedule 1" is this contract. A title may have "and", "of" or "&" in it, but not just before its last word. It runs to the last capitalized word, so "the Total Contract Price" isn't one.
-- Moving a clause into or out of a cited clause or range changes the citing clause's meaning. Reordering within it doesn't.
+- Moving a clause into or out of a cited clause or range changes the citing clause's meaning. Reordering within it doesn't, unless an end of the range then names an item of another clause. An end that names an item takes in all of the text that holds it.
 - Text that an edit deletes or writes over, and puts unchanged under another number, is the same clause renumbered, whatever clause numbers it cites. To renumber and reword a clause in one edit and keep its watches, use MOVE.
 - A clause's parent is the nearest clause that it's a sub-clause of. The clauses that have none count as having the same parent. A clause that MOVE took away from its parent isn't paired by parent.
 - A reference that ends up at another clause has changed, even if that clause reads the same.
 - When an edit changes several clauses, a notice has a chain for each change and for each affected clause, and not for every pair. A change is shown once.
 - Changed words are shown with eight words on each side.
+- A clause that an edit moves into or out of a watched one counts as the lawyer's for all of that edit.
 - A watch needs a clause with exactly that number. A negotiator may watch too, and is told of their own edits.
 - In a clause's text, each run of white space becomes one space, accents are composed, and invisible characters are refused.
 - 4.02 and 4.2 are the same number. A number has up to 12 parts, and one edit may move clauses 100,000 times.

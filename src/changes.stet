@@ -41,7 +41,7 @@ pub data Comparison {
 
 // What a reference points at. It leaves out the clauses that were added or removed, since each of
 // those is a change of its own. If no others are left, all that there is to go by is its `name`.
-data Target { clauses: List<Size>, item: Text, name: Reason? }
+data Target { clauses: List<Size>, item: (Size?, Text)?, name: Reason? }
 
 pub fn compare(take before: Outline, take after: Outline) -> Comparison {
   new_positions = positions_in(after.clauses, before.clauses)
@@ -97,6 +97,9 @@ fn Comparison.repointings(self, before: Reading, after: Reading) -> List<Repoint
     // gone astray if it kept its number, and points at something that wasn't cited before.
     is_citation = link.reason is :cites(_)
     if is_citation and not has_same_wording and cited_before.has(now) { continue }
+
+    // A range is compared as a whole, so it doesn't matter which of its clauses comes first.
+    if has_same_wording and link.starts_range and before.links[at].starts_range { continue }
     partner = if is_citation and has_same_wording {
       some(at)
     } else {
@@ -120,7 +123,7 @@ fn target(link: Link, surviving: fn(Size) -> Size?) -> Target {
   var kept = link.targets.filter_map(at => surviving(at)).sorted()
   kept.dedup()
   name: Reason? = if kept.is_empty() { link.reason.key() } else { none }
-  Target { clauses: kept, item: link.item, name }
+  Target { clauses: kept, item: link.item.map(it => (surviving(it.holder), it.label)), name }
 }
 
 fn difference(these: [Size], those: [Size]) -> List<Size> {

@@ -51,8 +51,23 @@ test "a reference that's pointed elsewhere has changed" {
 test "moving a clause into a cited clause or range changes the citation" {
   lines: List<Str> = ["1 A", "3 C", "5 E", "8 See clause 1.", "9 See clauses 1 to 3."]
   expect summary(lines, [move("5", "2")]) == ["altered 9: cites 1 to 3"]
-  expect summary(lines, [move("5", "1.1")])
-    == ["altered 8: cites 1", "altered 9: cites 1: cites 1 to 3"]
+  expect summary(lines, [move("5", "1.1")]) == ["altered 8: cites 1", "altered 9: cites 1 to 3"]
+}
+
+test "reordering the clauses within a range doesn't change it, even at its ends" {
+  lines: List<Str> = ["1 A", "2 B", "3 C", "9 See clauses 1 to 3."]
+  end = each("1", "3")
+  expect summary(lines, [move(end, "7"), move("2", end), move("7", "2")]) == []
+  expect summary(lines, [put("9", "See clauses 2 to 3.")]) == ["altered 9: cites 2 to 3"]
+}
+
+test "a range has changed if an end names an item of another clause" {
+  lines: List<Str> = ["1 A (a) a", "2 B (a) b", "3 C (a) c", "9 See clauses 1(a) to 3(a)."]
+  expect summary(lines, [move("1", "7"), move("2", "1"), move("7", "2")])
+    == ["altered 9: cites 1(a)"]
+  expect summary(lines, [move("3", "7"), move("2", "3"), move("7", "2")])
+    == ["altered 9: cites 1(a) to 3(a)"]
+  expect summary(lines, [put("9", "See clauses 1 to 3(a).")]) == ["altered 9: cites 1"]
 }
 
 test "moving a clause to another lead-in changes it, and to another heading doesn't" {

@@ -22,7 +22,13 @@ const max_title_size = 200
 
 // `start` and `end` are where the number is written. If it's the end of a range, `range_start` is
 // the other end.
-pub data Citation { number: Number, start: Size, end: Size, range_start: Number? = none }
+pub data Citation {
+  number: Number,
+  start: Size,
+  end: Size,
+  range_start: Number? = none,
+  starts_range: Bool = false,
+}
 
 type Joiner = comma | conjunction | range
 
@@ -86,8 +92,11 @@ fn read_list(text: Str, start: Size) -> List<Citation> {
     next = at + spelling.size
     previous = latest.number
     latest = read_number(text, next) else read_sibling(text, next, previous) else return list
-    if joiner is :range { latest.range_start = previous }
     if is_quantity(text[latest.end..]) or begins_with_a_code(text[latest.end..]) { return list }
+    if joiner is :range {
+      list[list.size - 1].starts_range = true
+      latest.range_start = previous
+    }
   }
 }
 

@@ -1,6 +1,6 @@
 // Makes random edits to a contract, and compares the notices with what the model expects.
 import random { Rng }
-import ./model { Draft }
+import ./model { Draft, Reference }
 import ./samples { delete, move, number, put }
 
 // An edit as it's being made up.
@@ -18,7 +18,12 @@ fn Editing.move(edit self, from: Str, to: Str, keeps_references: Bool) {
   for edit item in @draft.items { item.number = moved(item.number, from, to) }
   if not keeps_references { return }
   for item in copy @draft.items {
-    @put(model.Item { ..item, cites: item.cites.map(cited => moved(cited, from, to)) })
+    cites = item.cites.map(cited => Reference {
+      first: moved(cited.first, from, to),
+      last: cited.last.map(last => moved(last, from, to)),
+    })
+
+    @put(model.Item { ..item, cites })
   }
 }
 
@@ -38,7 +43,7 @@ fn Editing.add_any_step(edit self, edit rng: Rng, new_id: Int) {
   }
 }
 
-fn check_chain(line: Str, before: Draft, after: Draft, watched: Int) {
+fn check_chain(line: Str, before: Draft, after: Draft, mine: Set<Int>) {
   (kind, rest) = line.cut(' ')
   draft = if kind == "OLD-CHAIN" { before } else { after }
   steps = (rest else "").split_text(" > ").map(step => step.cut(' ').0)
@@ -48,18 +53,17 @@ fn check_chain(line: Str, before: Draft, after: Draft, watched: Int) {
     expect draft.relied_on_directly(items[i]).has(items[i - 1].id)
   }
 
-  expect draft.with_id(watched) is some(mine)
-    and model.is_within(items[items.size - 1].number, mine.number)
+  expect mine.has(items[items.size - 1].id)
 }
 
 fn check_notice(lines: [Str], before: Draft, after: Draft, watched: Int) {
-  relied_on = after.relied_on(watched)
-  either = before.relied_on(watched).union(relied_on)
+  mine = before.covered(watched).union(after.covered(watched))
+  relied_on = after.relied_on(mine)
+  either = before.relied_on(mine).union(relied_on)
   is_affected = either.any(id => model.has_changed(id, before, after))
-  expect is_affected == (lines.first() is some(heading) and heading.contains(" affected "))
   expect is_affected == lines.any(line => line.contains("CHAIN "))
   for line in lines {
-    if line.contains("CHAIN ") { check_chain(line, before, after, watched) }
+    if line.contains("CHAIN ") { check_chain(line, before, after, mine) }
   }
 
   // Every clause with new words is shown.
@@ -84,6 +88,8 @@ fn check_notice(lines: [Str], before: Draft, after: Draft, watched: Int) {
 
   reported = lines.filter(line => line.starts_with("BROKEN") and line.contains(" cites "))
   expect reported.map(line => copy line).sorted() == broken.keys().sorted()
+  expect (is_affected or not broken.is_empty())
+    == (lines.first() is some(heading) and heading.contains(" affected "))
 }
 
 test "lawyers are told just what the model expects" (seed: u64) {
@@ -120,9 +126,14 @@ test "renumbering a whole contract changes no meaning, by MOVE or by PUT" (seed:
     first.put(model.any_item(edit rng, id, at))
   }
 
+  // Shuffling the sections would change what's in a range that runs from one to another.
   for item in copy first.draft.items {
     dangling = first.draft.dangling(item)
-    first.put(model.Item { ..item, cites: item.cites.filter(cited => not dangling.has(cited)) })
+    cites = item.cites.filter(cited => {
+      cited.numbers().all(it => not dangling.has(it) and it[0] == cited.first[0])
+    })
+
+    first.put(model.Item { ..item, cites })
   }
 
   _ = save_edit(edit saved, "nina", "msa", first.steps)

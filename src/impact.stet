@@ -49,22 +49,37 @@ fn graph_of(version: Outline, changed: [Size?]) -> Graph {
 
 pub fn Tracer.impact(self, watched: Set<ClauseId>) -> Impact {
   old_clauses = @comparison.before.clauses
-  mine_before = covered(old_clauses, watched)
-  mine_after = covered(@comparison.after.clauses, watched)
+  new_clauses = @comparison.after.clauses
+
+  // A clause that moves into or out of a watch may be changed by the same edit, in a way that only
+  // shows in the version where the watch doesn't cover it.
+  mine = covered(old_clauses, watched).union(covered(new_clauses, watched))
+  mine_before = positions_of(old_clauses, mine)
+  mine_after = positions_of(new_clauses, mine)
   Impact {
     findings: @findings(mine_before, mine_after),
     breakages: @breakages(mine_after),
-    renumbered: @renumbered(Set.of(mine_before), Set.of(mine_after)),
+    renumbered: @renumbered(mine_before),
     unwatched: mine_before.filter(at => {
       watched.has(old_clauses[at].id) and @comparison.new_positions[at] is none
     }),
   }
 }
 
-// The positions of the watched clauses and their sub-clauses.
-fn covered(version: [Clause], watched: Set<ClauseId>) -> List<Size> {
+// The watched clauses and their sub-clauses.
+fn covered(version: [Clause], watched: Set<ClauseId>) -> Set<ClauseId> {
   tops = version.filter(clause => watched.has(clause.id))
-  Set.of(tops.flat_map(clause => span_of(version, clause.number).positions())).keys()
+  positions = tops.flat_map(clause => span_of(version, clause.number).positions())
+  Set.of(positions.map(at => version[at].id))
+}
+
+fn positions_of(version: [Clause], ids: Set<ClauseId>) -> List<Size> {
+  var found = List<Size>()
+  for at, clause in version {
+    if ids.has(clause.id) { found.push(at) }
+  }
+
+  found
 }
 
 fn Tracer.findings(self, mine_before: [Size], mine_after: [Size]) -> List<Finding> {
@@ -93,12 +108,11 @@ fn Tracer.breakages(self, mine: [Size]) -> List<Breakage> {
   @comparison.breakages.filter(breakage => relied_on.has_reached(breakage.at))
 }
 
-fn Tracer.renumbered(self, mine_before: Set<Size>, mine_after: Set<Size>) -> List<(Size, Size)> {
+fn Tracer.renumbered(self, mine_before: [Size]) -> List<(Size, Size)> {
   var found = List<(Size, Size)>()
-  for before, clause in @comparison.before.clauses {
+  for before in mine_before {
     after = @comparison.new_positions[before] else continue
-    is_mine = mine_before.has(before) or mine_after.has(after)
-    if is_mine and clause.number != @comparison.after.clauses[after].number {
+    if @comparison.before.clauses[before].number != @comparison.after.clauses[after].number {
       found.push((before, after))
     }
   }

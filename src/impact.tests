@@ -36,3 +36,10 @@ test "a clause that moves into or out of a watch is only renumbered" {
 }
 
 test "a watch ends with its clause" { expect impact_on(["3", "4"], [delete("3")]).unwatched == [2] }
+
+test "a clause that moves into or out of a watch counts as the lawyer's in both versions" {
+  joins = impact_on(["4"], [move("2", "4.1"), delete("1")])
+  expect joins.findings.map(it => it.chains) == [[Chain { is_old: true, clauses: [0, 1] }]]
+  leaves = impact_on(["3"], [move("3.1", "5"), put("2.1", "Or sooner.")])
+  expect leaves.findings.map(it => it.chains) == [[Chain { is_old: false, clauses: [2, 5] }]]
+}

@@ -37,8 +37,15 @@ pub data Words {
   is_lead_in: Bool,
 }
 
+// A reference to one number, or a range that runs from it to the `last`.
+pub data Reference { first: Text, last: Text? }
+
+pub fn Reference.numbers(self) -> List<Text> {
+  if @last is some(last) { [@first, last] } else { [@first] }
+}
+
 // `id` is written in the text too, so that no two clauses read the same.
-pub data Item { id: Int, number: Text, words: Words, cites: List<Text> }
+pub data Item { id: Int, number: Text, words: Words, cites: List<Reference> }
 pub data Draft { items: List<Item> = [] }
 
 pub fn any_number(edit rng: Rng) -> Text {
@@ -87,14 +94,19 @@ pub fn any_item(edit rng: Rng, id: Int, number: Str) -> Item {
     is_lead_in: rng.below(4) == 0,
   }
 
-  var cites = List<Text>()
-  while rng.below(5) < 2 { cites.push(any_cited_number(edit rng)) }
+  var cites = List<Reference>()
+  while rng.below(5) < 2 {
+    first = any_cited_number(edit rng)
+    last: Text? = if rng.below(3) == 0 { any_cited_number(edit rng) } else { none }
+    cites.push(Reference { first, last })
+  }
+
   Item { id, number, words, cites }
 }
 
 pub fn Item.text(self) -> Text {
   definition = if @words.defines is some(term) { "\"{term}\" means this, " } else { "" }
-  cited = @cites.map(number => ", see clause {number} too").join("")
+  cited = @cites.map(it => ", see clause {it.numbers().join(" to ")} too").join("")
   ending = if @words.is_lead_in { ":" } else { "." }
   duty = "item {@id} takes {@words.days} days for {@words.phrase}"
   items = @words.labels.map(label => "{@words.separator}{label} work").join("")
@@ -117,18 +129,46 @@ pub fn Draft.under(self, number: Str) -> Set<Int> {
   Set.of(@items.filter(item => is_within(item.number, number)).map(item => item.id))
 }
 
-// The clauses that a reference points at. If it names an item inside one, `item` is its label.
-data Referent { ids: Set<Int>, item: Text = "" }
+// The clauses that a reference points at. For each of its numbers that names an item, `items` has
+// the clause that holds it, and its label.
+data Referent { ids: Set<Int>, items: List<(Int, Text)?> = [none] }
 
 fn Draft.referent(self, number: Str) -> Referent {
   ids = @under(number)
   if not ids.is_empty() { return Referent { ids } }
   above = @items.filter(it => is_within(number, it.number))
   holder = above.max_by(it => it.number.size) else return Referent { ids }
-  var unmatched = copy number[holder.number.size..]
+  item = copy number[holder.number.size..]
+  var unmatched = copy item
   for label in holder.words.labels { unmatched = unmatched.replace(label, "") }
   if unmatched != "" { return Referent { ids } }
-  Referent { ids: Set.of([holder.id]), item: number[holder.number.size..] }
+  Referent { ids: Set.of([holder.id]), items: [(holder.id, item)] }
+}
+
+// Numbers are in the contract's order when these are: 1, 1(a), 1(b), 1.1, 2.
+fn rank(number: Str) -> List<Int> {
+  parts = number.replace("(a)", ".-2").replace("(b)", ".-1")
+  parts.split('.').map(part => part.to_int() else panic("a part is a number"))
+}
+
+// A range has what its ends point at, and everything between them. An end that names an item is
+// where the clause that holds it is.
+fn Draft.range(self, first: Str, last: Str) -> Referent {
+  var ids = Set<Int>(), items = List<(Int, Text)?>(), ends = List<List<Int>>()
+  for number in [first, last] {
+    end = @referent(number)
+    ids.add_all(end.ids)
+    items.extend(end.items)
+    ends.push(rank(number.trim_suffix(end.items[0]?.1 else "")))
+  }
+
+  ends.sort()
+  ids.extend(@items.filter(it => ends[0] <= rank(it.number) <= ends[1]).map(it => it.id))
+  Referent { ids, items }
+}
+
+fn Draft.pointed_at(self, cited: Reference) -> Referent {
+  if cited.last is some(last) { @range(cited.first, last) } else { @referent(cited.first) }
 }
 
 // Strikes out the longest defined term first, and then the next longest in what's left.
@@ -154,37 +194,46 @@ fn Draft.definitions(self, item: Item, term: Str) -> Set<Int> {
 
 pub fn Draft.relied_on_directly(self, item: Item) -> Set<Int> {
   var ids = @lead_ins(item)
-  for number in item.cites { ids.add_all(@referent(number).ids) }
+  for cited in item.cites { ids.add_all(@pointed_at(cited).ids) }
   for term in @terms_used(item) { ids.add_all(@definitions(item, term)) }
   ids
 }
 
-// A watched clause, its sub-clauses and all that they rely on.
-pub fn Draft.relied_on(self, watched: Int) -> Set<Int> {
-  var ids = @under((@with_id(watched) else return Set()).number)
-  for _ in @items {
-    for item in @items {
-      if ids.has(item.id) { ids.add_all(@relied_on_directly(item)) }
-    }
+// A watched clause and its sub-clauses.
+pub fn Draft.covered(self, watched: Int) -> Set<Int> {
+  @under((@with_id(watched) else return Set()).number)
+}
+
+// Those of these clauses that are in this draft, and all that they rely on.
+pub fn Draft.relied_on(self, mine: Set<Int>) -> Set<Int> {
+  var ids = Set<Int>(), waiting = mine.keys()
+  while waiting.pop() is some(id) {
+    item = @with_id(id) else continue
+    if ids.add(id) { waiting.append(@relied_on_directly(item).keys()) }
   }
 
   ids
 }
 
 pub fn Draft.dangling(self, item: Item) -> List<Text> {
-  item.cites.filter(number => @referent(number).ids.is_empty())
+  item.cites.flat_map(it => it.numbers()).filter(number => @referent(number).ids.is_empty())
 }
 
-// What a clause says and what it points at, with no number but those that point at nothing.
-data Meaning { words: Words, cited: List<Referent>, implied: List<Set<Int>>, dangling: List<Text> }
+// What a clause says and what it points at, with no reference but those that point at nothing.
+data Meaning {
+  words: Words,
+  cited: List<Referent>,
+  implied: List<Set<Int>>,
+  empty: List<Reference>,
+}
 
 fn Draft.meaning(self, id: Int) -> Meaning? {
   item = try @with_id(id)
   Meaning {
     words: item.words,
-    cited: item.cites.map(number => @referent(number)),
+    cited: item.cites.map(it => @pointed_at(it)),
     implied: @terms_used(item).map(term => @definitions(item, term)) + [@lead_ins(item)],
-    dangling: @dangling(item),
+    empty: item.cites.filter(it => @pointed_at(it).ids.is_empty()),
   }
 }
 

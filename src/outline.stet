@@ -27,8 +27,17 @@ pub fn Reason.key(self) -> Reason {
   if self is :uses_term(term) { :uses_term(tokens.with_plain_marks(term)) } else { self }
 }
 
-// `item` is the "(b)" of a citation of 4.2(b), where that's written inside the text of 4.2.
-pub data Link { reason: Reason, targets: List<Size>, item: Text = "" }
+// The "(b)" of a citation of 4.2(b), where that's written inside the text of its holder, 4.2.
+pub data Item { holder: Size, label: Text }
+
+// A link `starts_range` if it's the 2 of "clauses 2 to 4", and names no item. A later link has the
+// whole range.
+pub data Link {
+  reason: Reason,
+  targets: List<Size>,
+  item: Item? = none,
+  starts_range: Bool = false,
+}
 
 pub data Reading {
   wording: Text,         // the clause's text without the numbers that it cites
@@ -152,7 +161,8 @@ fn Reader.read(edit self, at: Size) -> Reading {
       range = Span { start: min(span.start, other_end.start), end: max(span.end, other_end.end) }
       links.push(@link(:cites("{first} to {citation.number}"), [range], item))
     } else {
-      links.push(@link(:cites("{citation.number}"), [span], item))
+      link = @link(:cites("{citation.number}"), [span], item)
+      links.push(Link { ..link, starts_range: citation.starts_range and item is none })
     }
   }
 
@@ -166,7 +176,7 @@ fn Reader.read(edit self, at: Size) -> Reading {
   Reading { wording: without_numbers(clause.text, cited), links, broken }
 }
 
-fn Reader.link(edit self, take reason: Reason, spans: [Span], item: Str = "") -> Link {
+fn Reader.link(edit self, take reason: Reason, spans: [Span], take item: Item? = none) -> Link {
   @dependencies += spans.sum(span => span.end - span.start)
   if @dependencies > max_dependencies {
     fail Refusal(:too_large, "a contract may have {max_dependencies} direct dependencies")
@@ -177,17 +187,17 @@ fn Reader.link(edit self, take reason: Reason, spans: [Span], item: Str = "") ->
 
 // The clauses that a number stands for. If it's an item inside a clause's text, that's the clause,
 // and the item is returned too.
-fn Reader.locate(self, number: Number) -> (Span, Text) {
+fn Reader.locate(self, number: Number) -> (Span, Item?) {
   span = span_of(@clauses, number)
-  if not span.is_empty() { return (span, "") }
+  if not span.is_empty() { return (span, none) }
   for parent in number.ancestors() {
     at = find(@clauses, parent) else continue
     labels = number.parts[parent.parts.size..]
     if not labels.all(label => @items.has((at, label))) { break }
-    return (Span { start: at, end: at + 1 }, labels.join(""))
+    return (Span { start: at, end: at + 1 }, Item { holder: at, label: labels.join("") })
   }
 
-  (span, "")
+  (span, none)
 }
 
 fn Reader.lead_ins(self, number: Number) -> List<Span> {

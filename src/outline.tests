@@ -5,7 +5,7 @@ fn links_of_last(lines: [Str]) -> List<Text> {
   read = of(contract(lines).clauses)
   links = read.readings[lines.size - 1].links.filter(link => not link.targets.is_empty())
   links.map(link => {
-    "{link.reason}: {link.targets.map(at => "{read.clauses[at].number}").join(" ")}{link.item}"
+    "{link.reason}: {link.targets.map(at => "{read.clauses[at].number}").join(" ")}{link.item?.label else ""}"
   })
 }
 
