@@ -1,6 +1,6 @@
 // Makes random edits to a contract, and compares the notices with what the model expects.
 import random { Rng }
-import ./model { Draft, Reference }
+import ./model { Draft, Edit, Reference }
 import ./samples { delete, move, number, put }
 
 // An edit as it's being made up.
@@ -43,58 +43,79 @@ fn Editing.add_any_step(edit self, edit rng: Rng, new_id: Int) {
   }
 }
 
-fn check_chain(line: Str, before: Draft, after: Draft, mine: Set<Int>) {
+// Returns the id of the clause that the chain leads to.
+fn check_chain(line: Str, made: Edit) -> Int {
   (kind, rest) = line.cut(' ')
-  draft = if kind == "OLD-CHAIN" { before } else { after }
-  steps = (rest else "").split_text(" > ").map(step => step.cut(' ').0)
-  items = steps.map(step => draft.numbered(step) else panic("no such clause"))
-  expect model.has_changed(items[0].id, before, after)
+  draft = if kind == "OLD-CHAIN" { made.before } else { made.after }
+  steps = (rest else "").split_text(" > ").map(step => step.cut(' '))
+  items = steps.map(step => draft.numbered(step.0) else panic("no such clause"))
+  expect made.changed.has(items[0].id)
   for i in 1..items.size {
-    expect draft.relied_on_directly(items[i]).has(items[i - 1].id)
+    reason = model.plain(steps[i].1 else "")
+    expect draft.reasons(items[i]).get(reason) is some(ids) and ids.has(items[i - 1].id)
   }
 
-  expect mine.has(items[items.size - 1].id)
+  items[items.size - 1].id
 }
 
-fn check_notice(lines: [Str], before: Draft, after: Draft, watched: Int) {
-  mine = before.covered(watched).union(after.covered(watched))
-  relied_on = after.relied_on(mine)
-  either = before.relied_on(mine).union(relied_on)
-  is_affected = either.any(id => model.has_changed(id, before, after))
-  expect is_affected == lines.any(line => line.contains("CHAIN "))
-  for line in lines {
-    if line.contains("CHAIN ") { check_chain(line, before, after, mine) }
+// Every change that I rely on is shown once, and chains lead to just my clauses that are affected.
+fn check_changes(lines: [Str], made: Edit, mine: Set<Int>) {
+  ends = lines.filter(line => line.contains("CHAIN ")).map(line => check_chain(line, made))
+  expect Set.of(ends) == mine.filter(id => made.reach(id).has_any(made.changed))
+  for id in Set.of(mine.keys().flat_map(id => made.reach(id).keys())) {
+    heading = made.heading(id) else continue
+    expect lines.count(line => line.starts_with(heading)) == 1
+    at = lines.find_where(line => line.starts_with(heading)) else panic("it was counted")
+    expect lines[at..].first_where(line => line.contains("CHAIN ")) is some(chain)
+      and starts_at(chain, made) == id
   }
-
-  // Every clause with new words is shown.
-  for id in either {
-    if before.with_id(id)?.words == after.with_id(id)?.words { continue }
-    start = match (before.with_id(id), after.with_id(id)) {
-      (some(item), none) => "REMOVED {item.number} "
-      (none, some(item)) => "ADDED {item.number} "
-      (_, item) => "CHANGED {item?.number else ""} "
-    }
-
-    expect lines.count(line => line.starts_with(start)) == 1
-  }
-
-  var broken = Set<Text>()
-  for item in after.items.filter(it => relied_on.has(it.id)) {
-    known = if before.with_id(item.id) is some(was) { before.dangling(was) } else { [] }
-    for cited in after.dangling(item) {
-      if not known.has(cited) { broken.add("BROKEN {item.number} cites {cited}") }
-    }
-  }
-
-  reported = lines.filter(line => line.starts_with("BROKEN") and line.contains(" cites "))
-  expect reported.map(line => copy line).sorted() == broken.keys().sorted()
-  expect (is_affected or not broken.is_empty())
-    == (lines.first() is some(heading) and heading.contains(" affected "))
 }
+
+fn starts_at(chain: Str, made: Edit) -> Int? {
+  [kind, first, ..] = chain.words().list() else return none
+  (if kind == "OLD-CHAIN" { made.before } else { made.after }).numbered(first)?.id
+}
+
+fn lines_of_kind(lines: [Str], kind: Str) -> List<Text> {
+  lines.filter(line => line.starts_with("{kind} ")).map(line => model.plain(line)).sorted()
+}
+
+fn broken_lines(made: Edit, among: Set<Int>) -> List<Text> {
+  items = made.after.items.filter(item => among.has(item.id))
+  items.flat_map(item => made.broken_lines(item).keys()).sorted()
+}
+
+fn check_notice(lines: [Str], made: Edit, watched: Set<Int>) {
+  mine = made.before.covered(watched).union(made.after.covered(watched))
+  check_changes(lines, made, mine)
+
+  relied_on = Set.of(mine.keys().flat_map(id => made.new_reach.get(id)?.keys() else []))
+  broken = broken_lines(made, relied_on)
+  expect lines_of_kind(lines, "BROKEN") == broken
+
+  var renumbered = List<Text>(), unwatched = List<Text>()
+  for was in made.before.items.filter(it => mine.has(it.id)) {
+    match made.after.with_id(was.id) {
+      some(now) => if now.number != was.number {
+        renumbered.push("RENUMBERED {was.number} {now.number}")
+      }
+      none => if watched.has(was.id) { unwatched.push("UNWATCHED {was.number}") }
+    }
+  }
+
+  expect lines_of_kind(lines, "RENUMBERED") == renumbered.sorted()
+  expect lines_of_kind(lines, "UNWATCHED") == unwatched.sorted()
+
+  is_affected = not broken.is_empty() or mine.any(id => made.reach(id).has_any(made.changed))
+  kind = if is_affected { "affected" } else if renumbered.is_empty() { "" } else { "renumbered" }
+  expect (lines.first()?.words().get(2) else "") == kind
+}
+
+data Lawyer { watched: Set<Int> = Set(), sent: Int = 0 }
 
 test "lawyers are told just what the model expects" (seed: u64) {
   var rng = random.new(seed), saved = State.new(), before = Draft {}, next_id = 0
-  var sent = Map<Int, Int>()  // Each clause has a lawyer, who's named by its id.
+  var lawyers = Map<Text, Lawyer>()
   for _ in 0..20 {
     var editing = Editing { draft: before }
     for _ in 0..=rng.below(3) {
@@ -102,19 +123,27 @@ test "lawyers are told just what the model expects" (seed: u64) {
       editing.add_any_step(edit rng, next_id)
     }
 
-    _ = save_edit(edit saved, "nina", "msa", editing.steps)
-    for id in sent.keys() {
-      (last, notice) = saved.inboxes.next("{id}", sent[id]) else (sent[id], "")
-      check_notice(notice.lines(), before, editing.draft, id)
-      expect saved.inboxes.next("{id}", last) is none
-      sent[id] = last
+    made = Edit(before, editing.draft)
+    reply = save_edit(edit saved, "nina", "msa", editing.steps)
+    expect lines_of_kind(reply.lines(), "BROKEN")
+      == broken_lines(made, Set.of(made.new_reach.keys()))
+    for name in lawyers.keys() {
+      edit lawyer = lawyers[name]
+      (last, notice) = saved.inboxes.next(name, lawyer.sent) else (lawyer.sent, "")
+      check_notice(notice.lines(), made, lawyer.watched)
+      expect saved.inboxes.next(name, last) is none
+      lawyer.sent = last
     }
 
+    // Each clause has a lawyer of its own, and another who watches a third of the contract.
     before = editing.draft
     for item in before.items {
-      if sent.has(item.id) { continue }
-      saved.watch("msa", "{item.id}", existing_clause(saved, "msa", number(item.number)).id)
-      sent[item.id] = 0
+      if lawyers.has("{item.id}") { continue }
+      id = existing_clause(saved, "msa", number(item.number)).id
+      for name in ["{item.id}", "team {item.id % 3}"] {
+        saved.watch("msa", name, id)
+        lawyers.get_or_insert(name, Lawyer {}).watched.add(item.id)
+      }
     }
   }
 }

@@ -74,7 +74,7 @@ pub fn retyped(edit rng: Rng, text: Str) -> Text {
   typed
 }
 
-fn plain(text: Str) -> Text {
+pub fn plain(text: Str) -> Text {
   text.replace("’", "'").replace("\u{2010}", "-").replace("\u{2011}", "-")
 }
 
@@ -171,10 +171,12 @@ fn Draft.pointed_at(self, cited: Reference) -> Referent {
   if cited.last is some(last) { @range(cited.first, last) } else { @referent(cited.first) }
 }
 
-// Strikes out the longest defined term first, and then the next longest in what's left.
-fn Draft.terms_used(self, item: Item) -> List<Text> {
-  var text = plain(item.text()), used = List<Text>()
-  for term in @items.filter_map(it => it.term()).sorted_by(it => -it.size) {
+fn Draft.terms(self) -> List<Text> { @items.filter_map(it => it.term()) }
+
+// Strikes out the longest term first, and then the next longest in what's left.
+fn Item.terms_used(self, terms: [Text]) -> List<Text> {
+  var text = plain(@text()), used = List<Text>()
+  for term in terms.sorted_by(it => -it.size) {
     if text.contains(term) { used.push(term) }
     text = text.replace(term, "_")
   }
@@ -192,27 +194,39 @@ fn Draft.definitions(self, item: Item, term: Str) -> Set<Int> {
   Set.of(definers.flat_map(it => @under(it.number).keys()))
 }
 
-pub fn Draft.relied_on_directly(self, item: Item) -> Set<Int> {
-  var ids = @lead_ins(item)
-  for cited in item.cites { ids.add_all(@pointed_at(cited).ids) }
-  for term in @terms_used(item) { ids.add_all(@definitions(item, term)) }
-  ids
-}
-
-// A watched clause and its sub-clauses.
-pub fn Draft.covered(self, watched: Int) -> Set<Int> {
-  @under((@with_id(watched) else return Set()).number)
-}
-
-// Those of these clauses that are in this draft, and all that they rely on.
-pub fn Draft.relied_on(self, mine: Set<Int>) -> Set<Int> {
-  var ids = Set<Int>(), waiting = mine.keys()
-  while waiting.pop() is some(id) {
-    item = @with_id(id) else continue
-    if ids.add(id) { waiting.append(@relied_on_directly(item).keys()) }
+// The clauses that one relies on directly, by the words that a chain would give as the reason.
+pub fn Draft.reasons(self, item: Item) -> Map<Text, Set<Int>> {
+  var found = Map<Text, Set<Int>>()
+  found["continues its lead-in"] = @lead_ins(item)
+  for term in item.terms_used(@terms()) { found["uses \"{term}\""] = @definitions(item, term) }
+  for cited in item.cites {
+    found["cites {cited.first}"] = @referent(cited.first).ids
+    found["cites {cited.numbers().join(" to ")}"] = @pointed_at(cited).ids
   }
 
-  ids
+  found
+}
+
+// The watched clauses and their sub-clauses.
+pub fn Draft.covered(self, watched: Set<Int>) -> Set<Int> {
+  Set.of(@items.filter(it => watched.has(it.id)).flat_map(it => @under(it.number).keys()))
+}
+
+// For each clause, itself and all that it relies on by any number of steps.
+fn Draft.reach(self) -> Map<Int, Set<Int>> {
+  var reach = Map.of(@items, item => (item.id, Set.of([item.id])))
+  for item in @items {
+    for _, ids in @reasons(item) { reach[item.id].add_all(ids) }
+  }
+
+  for between in @items {
+    further = copy reach[between.id]
+    for item in @items {
+      if reach[item.id].has(between.id) { reach[item.id].add_all(further) }
+    }
+  }
+
+  reach
 }
 
 pub fn Draft.dangling(self, item: Item) -> List<Text> {
@@ -232,11 +246,59 @@ fn Draft.meaning(self, id: Int) -> Meaning? {
   Meaning {
     words: item.words,
     cited: item.cites.map(it => @pointed_at(it)),
-    implied: @terms_used(item).map(term => @definitions(item, term)) + [@lead_ins(item)],
+    implied: item.terms_used(@terms()).map(term => @definitions(item, term)) + [@lead_ins(item)],
     empty: item.cites.filter(it => @pointed_at(it).ids.is_empty()),
   }
 }
 
-pub fn has_changed(id: Int, before: Draft, after: Draft) -> Bool {
-  before.meaning(id) != after.meaning(id)
+// ## Edits
+
+pub data Edit {
+  before: Draft,
+  after: Draft,
+  changed: Set<Int>,
+  old_reach: Map<Int, Set<Int>>,
+  new_reach: Map<Int, Set<Int>>,
+}
+
+pub fn Edit.new(before: Draft, after: Draft) -> Edit {
+  ids = Set.of((before.items + after.items).map(it => it.id))
+  changed = ids.filter(id => before.meaning(id) != after.meaning(id))
+  Edit { before, after, changed, old_reach: before.reach(), new_reach: after.reach() }
+}
+
+// All that a clause relies on, in either version.
+pub fn Edit.reach(self, id: Int) -> Set<Int> {
+  (@old_reach.get(id) else Set<Int>()).union(@new_reach.get(id) else Set<Int>())
+}
+
+// How the line that shows a clause's change begins. It's none if the clause hasn't changed, or if
+// that may only be because others were added or removed, which have lines of their own.
+pub fn Edit.heading(self, id: Int) -> Text? {
+  was = @before.with_id(id) else return "ADDED {(try @after.with_id(id)).number} "
+  now = @after.with_id(id) else return "REMOVED {was.number} "
+  if not @changed.has(id) { return none }
+  old_cited = was.cites.map(it => @surviving(@before.pointed_at(it).ids))
+  new_cited = now.cites.map(it => @surviving(@after.pointed_at(it).ids))
+  new_reasons = @after.reasons(now)
+  is_repointed = @before.reasons(was).any((reason, ids) => {
+    not reason.starts_with("cites ")
+      and new_reasons.get(reason) is some(new_ids)
+      and @surviving(ids) != @surviving(new_ids)
+  })
+  has_changed = was.words != now.words or old_cited != new_cited or is_repointed
+  if has_changed { "CHANGED {now.number} " } else { none }
+}
+
+fn Edit.surviving(self, ids: Set<Int>) -> Set<Int> {
+  ids.filter(id => @old_reach.has(id) and @new_reach.has(id))
+}
+
+// The lines for a clause's newly broken references.
+pub fn Edit.broken_lines(self, item: Item) -> Set<Text> {
+  known = if @before.with_id(item.id) is some(was) { @before.dangling(was) } else { [] }
+  numbers = @after.dangling(item).filter(it => not known.has(it))
+  terms = item.terms_used(@before.terms() + @after.terms()).filter(it => not @after.terms().has(it))
+  reasons = numbers.map(it => "cites {it}") + terms.map(it => "uses \"{it}\"")
+  Set.of(reasons.map(reason => "BROKEN {item.number} {reason}"))
 }
