@@ -30,6 +30,9 @@ pub fn find(clauses: [Clause], number: Number) -> Size? {
 pub data Place { id: ClauseId, parent: ClauseId? }
 
 pub fn places(version: [Clause]) -> List<Place> {
+  claim result.size == version.size
+    and every at in 0..version.size { result[at].id == version[at].id }
+
   var found = List<Place>(), above = List<Size>()
   for at, clause in version {
     while above.last() is some(it) and not version[it].number.covers(clause.number) {

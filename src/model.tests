@@ -286,6 +286,7 @@ pub fn Edit.heading(self, id: Int) -> Text? {
       and new_reasons.get(reason) is some(new_ids)
       and @surviving(ids) != @surviving(new_ids)
   })
+
   has_changed = was.words != now.words or old_cited != new_cited or is_repointed
   if has_changed { "CHANGED {now.number} " } else { none }
 }

@@ -1,5 +1,7 @@
 // Decides which clause is which after an edit. A negotiator may renumber without MOVE, by putting
 // each text under its new number, and a clause's id then has to follow its wording.
+part proofs/pairing
+
 import ./clauses { Clause, ClauseId, Place, places }
 import ./numbers
 import ./outline
@@ -9,7 +11,17 @@ pub data Edited { written: Set<ClauseId> = Set(), moved: Set<ClauseId> = Set() }
 
 // `originals` takes the id that the edit's steps left on a clause to that of the old clause that it
 // is. `claimed` has those old ids.
-pub type Pairing { originals: Map<ClauseId, ClauseId> = Map(), claimed: Set<ClauseId> = Set() }
+pub type Pairing {
+  pub readonly originals: Map<ClauseId, ClauseId> = Map(),
+  claimed: Set<ClauseId> = Set(),
+}
+  claim every _, original in @originals { @claimed.has(original) }
+  claim every id in @claimed {
+    any _, original in @originals { original == id }
+  }
+  claim every id, original in @originals {
+    every other, its_original in @originals { id == other or original != its_original }
+  }
 
 // The id that a clause should have. It's none if its own has gone to another, and it needs a new
 // one.
@@ -17,35 +29,94 @@ pub fn Pairing.id_for(self, id: ClauseId) -> ClauseId? {
   @originals.get(id) else if @claimed.has(id) { none } else { id }
 }
 
+// No two clauses are taken for the same one.
+pub proof fn is_one_to_one(pairing: Pairing, a: ClauseId, b: ClauseId) {
+  claim a == b or pairing.id_for(a) is none or pairing.id_for(a) != pairing.id_for(b)
+}
+
 // The clauses that have one wording, such as "Not used.", in each version.
 data Alike { before: List<Place> = [], after: List<Place> = [] }
+type Groups = Map<Text, Alike>  // by wording
 
 pub fn of(before: [Clause], after: [Clause], edited: Edited) -> Pairing {
+  // A clause is only taken for an old one that reads the same.
+  claim every id, original in result.originals { read_the_same(before, original, after, id) }
+
+  // A text that's put under another number is the same clause, if no other reads like it.
+  claim every was in before {
+    every now in after {
+      if edited.written.has(was.id)
+          and edited.written.has(now.id)
+          and are_only_match(before, was, after, now) {
+        result.id_for(now.id) == was.id
+      }
+    }
+  }
+
+  // If nothing was put or deleted, every clause keeps its id.
+  claim if edited.written.is_empty() { result.originals.is_empty() }
+
   groups = groups_in_question(before, after, edited.written)
 
   // Parents may read the same too, so each round goes by where the last one took them to be, and
   // settles one more level.
-  var pairing = Pairing {}
-  for _ in 0..=numbers.max_parts {
-    var next = Pairing {}
-    for alike in groups {
-      next.keep_moved(alike, edited.moved)
-      next.pair_by_parent(alike, edited.moved, parents: pairing)
-      next.pair_the_rest(alike, edited.written)
-    }
+  var pairing = pair_groups(groups, edited, parents: Pairing {})
+  for _ in 0..numbers.max_parts {
+    invariant is_within(pairing, groups) and has_settled_all(pairing, groups, edited.written)
 
+    next = pair_groups(groups, edited, parents: pairing)
     if next == pairing { break }
     pairing = next
+  }
+
+  prove every was in before {
+    every now in after {
+      if edited.written.has(was.id)
+          and edited.written.has(now.id)
+          and are_only_match(before, was, after, now) {
+        pairing.id_for(now.id) == was.id
+      }
+    }
+  } by {
+    only_match_is_paired(pairing, groups, edited.written, before, was, after, now)
   }
 
   pairing
 }
 
+// Whether the old clause and the new one have the same text, apart from the numbers that they cite.
+pub spec fn read_the_same(
+  before: [Clause],
+  original: ClauseId,
+  after: [Clause],
+  id: ClauseId,
+) -> Bool {
+  any was in before {
+    was.id == original and reads(after, id, outline.wording(was.text))
+  }
+}
+
+// Whether these two have the same wording, and no other clause has that, or the id of either.
+pub spec fn are_only_match(before: [Clause], was: Clause, after: [Clause], now: Clause) -> Bool {
+  words = outline.wording(was.text)
+  every it in before { (it.id == was.id) == (outline.wording(it.text) == words) }
+    and every it in after { (it.id == now.id) == (outline.wording(it.text) == words) }
+}
+
+spec fn reads(version: [Clause], id: ClauseId, words: Str) -> Bool {
+  any clause in version { clause.id == id and outline.wording(clause.text) == words }
+}
+
 // ## Which clauses may have been renumbered
 
-fn groups_in_question(before: [Clause], after: [Clause], written: Set<ClauseId>) -> List<Alike> {
-  var wordings = Map<Text, Text>()  // by text, since they're slow to find
-  shifting = group_by_wording(before, after, written, edit wordings).flat_map(it => it.shifting())
+fn groups_in_question(before: [Clause], after: [Clause], written: Set<ClauseId>) -> Groups {
+  claim are_by_wording(result, before, after)
+  claim has_each(result, before, after, written)
+  claim if written.is_empty() { result.is_empty() }
+
+  var wordings = Wordings {}
+  shifting =
+    group_by_wording(before, after, written, edit wordings).values().flat_map(it => it.shifting())
   standing = left_standing(before, after, Set.of(shifting))
   group_by_wording(before, after, written.union(standing), edit wordings)
 }
@@ -54,24 +125,38 @@ fn group_by_wording(
   before: [Clause],
   after: [Clause],
   among: Set<ClauseId>,
-  edit wordings: Map<Text, Text>,
-) -> List<Alike> {
-  var groups = Map<Text, Alike>()
+  edit wordings: Wordings,
+) -> Groups {
+  claim are_by_wording(result, before, after)
+  claim has_each(result, before, after, among)
+  claim if among.is_empty() { result.is_empty() }
+
+  var groups = Groups()
   for at, place in places(before) {
+    invariant are_by_wording(groups, before, after) and has_each(groups, before[..at], [], among)
+
     if not among.has(place.id) { continue }
-    groups.get_or_insert(wording(before[at].text, edit wordings), Alike {}).before.push(place)
+    groups.get_or_insert(wordings.of(before[at].text), Alike {}).before.push(place)
   }
 
   for at, place in places(after) {
+    invariant are_by_wording(groups, before, after) and has_each(groups, before, after[..at], among)
+
     if not among.has(place.id) { continue }
-    groups.get_or_insert(wording(after[at].text, edit wordings), Alike {}).after.push(place)
+    groups.get_or_insert(wordings.of(after[at].text), Alike {}).after.push(place)
   }
 
-  groups.values()
+  groups
 }
 
-fn wording(text: Str, edit known: Map<Text, Text>) -> Text {
-  known.get_or_insert_by(text, () => outline.wording(text))
+// The wording of each text so far, since they're slow to find.
+type Wordings { known: Map<Text, Text> = Map() }
+  claim every text, words in @known { words == outline.wording(text) }
+
+fn Wordings.of(edit self, text: Str) -> Text {
+  claim result == outline.wording(text)
+
+  @known.get_or_insert_by(text, () => outline.wording(text))
 }
 
 // The clauses among which this wording may have been renumbered.
@@ -83,6 +168,8 @@ fn Alike.shifting(self) -> List<ClauseId> {
 // A negotiator needn't put a text where it already stands. So a sub-clause may have been renumbered
 // without being written, if its parent may have been, or a clause with its very text.
 fn left_standing(before: [Clause], after: [Clause], shifting: Set<ClauseId>) -> Set<ClauseId> {
+  claim if shifting.is_empty() { result.is_empty() }
+
   texts = Set.of(before.filter(clause => shifting.has(clause.id)).map(clause => copy clause.text))
   var found = Set<ClauseId>()
   for at, place in places(after) {
@@ -97,8 +184,28 @@ fn left_standing(before: [Clause], after: [Clause], shifting: Set<ClauseId>) -> 
 
 // ## Pairing the clauses that read the same
 
+fn pair_groups(groups: Groups, edited: Edited, parents: Pairing) -> Pairing {
+  claim is_within(result, groups) and has_settled_all(result, groups, edited.written)
+
+  var pairing = Pairing {}
+  for _, alike in groups {
+    invariant is_within(pairing, groups)
+    invariant every words, it in groups {
+      _rest.has(words) or pairing.has_settled(it, edited.written)
+    }
+
+    pairing.keep_moved(alike, edited.moved)
+    pairing.pair_by_parent(alike, edited.moved, parents)
+    pairing.pair_the_rest(alike, edited.written)
+  }
+
+  pairing
+}
+
 // If the same clauses have this wording as before, MOVE has already said which is which.
 fn Pairing.keep_moved(edit self, alike: Alike, moved: Set<ClauseId>) {
+  claim @adds_to(old self, alike)
+
   ids = Set.of(alike.after.map(it => it.id))
   if ids != Set.of(alike.before.map(it => it.id)) { return }
   stayed = ids.intersection(moved).keys()
@@ -107,43 +214,73 @@ fn Pairing.keep_moved(edit self, alike: Alike, moved: Set<ClauseId>) {
 
 // The clauses with none above them count as having the same parent.
 fn Pairing.pair_by_parent(edit self, alike: Alike, moved: Set<ClauseId>, parents: Pairing) {
+  claim @adds_to(old self, alike)
+
   var families = Map<ClauseId?, Alike>()
   for place in alike.before {
+    invariant every _, family in families { family.is_part_of(alike) }
+
     if not moved.has(place.id) {
       families.get_or_insert(place.parent, Alike {}).before.push(place)
     }
   }
 
   for place in alike.after {
+    invariant every _, family in families { family.is_part_of(alike) }
+
     if moved.has(place.id) { continue }
     parent = if place.parent is some(id) { some(parents.id_for(id) else continue) } else { none }
     families.get_or_insert(parent, Alike {}).after.push(place)
   }
 
   for _, family in families {
+    invariant @adds_to(old self, alike)
+
     @pair(family.before.map(it => it.id), family.after.map(it => it.id))
   }
 }
 
 // A clause that wasn't written keeps its id, unless it has been paired in one of the versions.
 fn Pairing.pair_the_rest(edit self, alike: Alike, written: Set<ClauseId>) {
-  originals = alike.before
-    .map(it => it.id)
-    .filter(id => not @claimed.has(id) and (written.has(id) or @originals.has(id)))
-  ids = alike.after
-    .map(it => it.id)
-    .filter(id => not @originals.has(id) and (written.has(id) or @claimed.has(id)))
+  claim @adds_to(old self, alike) and @has_settled(alike, written)
+
+  originals = alike.before.map(it => it.id).filter(id => written.has(id) or @originals.has(id))
+  ids = alike.after.map(it => it.id).filter(id => written.has(id) or @claimed.has(id))
   @pair(originals, ids)
 }
 
-// Clauses that read the same can only be paired if there are as many as before. They're paired in
-// order, unless they're the very same clauses.
-fn Pairing.pair(edit self, originals: [ClauseId], ids: [ClauseId]) {
-  if originals.size != ids.size { return }
-  have_stayed = Set.of(ids) == Set.of(originals)
-  for at, id in ids {
-    @originals[id] = if have_stayed { id } else { originals[at] }
+// Pairs those of these clauses that aren't paired yet, if there are as many as before. They're
+// paired in order, unless they're the very same clauses.
+fn Pairing.pair(edit self, before: [ClauseId], after: [ClauseId]) {
+  claim every id, original in old @originals { @originals.get(id) == original }
+  claim every id, original in @originals {
+    (old @originals).has(id) or (before.has(original) and after.has(id))
   }
 
-  @claimed.extend(originals)
+  claim if before.size > 0
+      and after.size > 0
+      and before.all(id => id == before[0])
+      and after.all(id => id == after[0]) {
+    @claimed.has(before[0]) or @originals.has(after[0])
+  }
+
+  free = Set.of(before.filter(id => not @claimed.has(id)))
+  unpaired = Set.of(after.filter(id => not @originals.has(id)))
+  if free.size != unpaired.size { return }
+  ids = unpaired.keys()
+  originals = if free == unpaired { unpaired.keys() } else { free.keys() }
+  for at, id in ids {
+    invariant every i in at..ids.size {
+      not @claimed.has(originals[i]) and not @originals.has(ids[i])
+    }
+
+    @add(id, originals[at])
+  }
+}
+
+fn Pairing.add(edit self, id: ClauseId, original: ClauseId) {
+  proved require not @claimed.has(original) and not @originals.has(id)
+
+  @originals[id] = original
+  @claimed.add(original)
 }
