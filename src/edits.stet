@@ -13,10 +13,42 @@ pub type Step = put(number: Number, text: Text) | delete(Number) | move(from: Nu
 
 pub data Contract { clauses: List<Clause> = [], ids_used: Int = 0 }
 
+// No two clauses have the same id, and the next new one won't either.
+pub spec fn Contract.has_sound_ids(self) -> Bool {
+  every clause in @clauses { Int(clause.id) <= @ids_used } and every i in 0..@clauses.size {
+    every j in 0..i { @clauses[i].id != @clauses[j].id }
+  }
+}
+
+// Each id is that of an earlier clause, or else has never been used.
+pub spec fn Contract.follows(self, earlier: Contract) -> Bool {
+  @ids_used >= earlier.ids_used and every clause in @clauses {
+    Int(clause.id) > earlier.ids_used or earlier.clauses.any(it => it.id == clause.id)
+  }
+}
+
+pub spec fn Contract.keeps_all_of(self, earlier: Contract) -> Bool {
+  every was in earlier.clauses { @clauses.any(it => it.id == was.id and it.text == was.text) }
+}
+
 // Returns the contract after these steps, each of which sees the result of those before it.
 pub fn apply(before: Contract, steps: [Step]) -> Contract fails Refusal {
+  claim if succeeds and before.has_sound_ids() { result.has_sound_ids() }
+
+  // The id of a clause that was removed earlier never comes back.
+  claim if succeeds { result.follows(before) }
+
+  // MOVE alone loses no clause and changes no text, so it ends no watch.
+  claim if succeeds and steps.all(step => step is :move(_, _)) { result.keeps_all_of(before) }
+
   var contract = before, moved = 0, edited = Edited {}
   for step in steps {
+    invariant if before.has_sound_ids() { contract.has_sound_ids() }
+    invariant contract.follows(before)
+    invariant if steps.all(it => it is :move(_, _)) {
+      contract.keeps_all_of(before) and edited.written.is_empty()
+    }
+
     match step {
       :put(number, text) => edited.written.add(contract.put(number, text))
       :delete(number) => edited.written.extend(contract.remove(number).map(clause => clause.id))
@@ -38,8 +70,32 @@ pub fn apply(before: Contract, steps: [Step]) -> Contract fails Refusal {
 
 // Where wording that was written over or deleted turns up under another number, the id follows it.
 fn Contract.follow_texts(edit self, before: Contract, edited: Edited) {
+  proved require @follows(before)
+
+  claim if before.has_sound_ids() and (old self).has_sound_ids() { @has_sound_ids() }
+  claim @follows(before)
+  claim if edited.written.is_empty() { @keeps_all_of(old self) }
+
   paired = pairing.of(before.clauses, @clauses, edited)
+  spec was = self
   for at in 0..@clauses.size {
+    invariant @clauses.size == was.clauses.size and @ids_used >= was.ids_used
+    invariant every i in 0..@clauses.size { @clauses[i].text == was.clauses[i].text }
+    invariant every i in at..@clauses.size { @clauses[i].id == was.clauses[i].id }
+    invariant every i in 0..at {
+      if paired.id_for(was.clauses[i].id) is some(id) {
+        @clauses[i].id == id
+      } else {
+        was.ids_used < Int(@clauses[i].id) <= @ids_used
+      }
+    }
+
+    invariant if before.has_sound_ids() and was.has_sound_ids() {
+      every i in 0..at {
+        every j in 0..i { @clauses[i].id != @clauses[j].id }
+      }
+    }
+
     @clauses[at].id = paired.id_for(@clauses[at].id) else @new_id()
   }
 }
@@ -50,6 +106,9 @@ fn Contract.new_id(edit self) -> ClauseId {
 }
 
 fn Contract.put(edit self, number: Number, text: Str) -> ClauseId {
+  claim if succeeds and (old self).has_sound_ids() { @has_sound_ids() }
+  claim if succeeds { @follows(old self) }
+
   if find(@clauses, number) is some(at) {
     @clauses[at].text = text
     return @clauses[at].id
@@ -65,6 +124,9 @@ fn Contract.put(edit self, number: Number, text: Str) -> ClauseId {
 }
 
 fn Contract.remove(edit self, number: Number) -> List<Clause> {
+  claim if succeeds and (old self).has_sound_ids() { @has_sound_ids() }
+  claim if succeeds { @follows(old self) }
+
   Span { start, end } = span_of(@clauses, number)
   if start == end { fail Refusal(:missing, "there's no clause {number}") }
   removed = copy @clauses[start..end]
@@ -74,6 +136,9 @@ fn Contract.remove(edit self, number: Number) -> List<Clause> {
 
 // Returns how many clauses it moved, and adds those that didn't move with a parent to `tops`.
 fn Contract.move(edit self, from: Number, to: Number, edit tops: Set<ClauseId>) -> Size {
+  claim if succeeds and (old self).has_sound_ids() { @has_sound_ids() }
+  claim if succeeds { @follows(old self) and @keeps_all_of(old self) }
+
   var moving = @remove(from)
   place = span_of(@clauses, to)
   if not place.is_empty() { fail Refusal(:taken, "there's already a clause {to}") }
