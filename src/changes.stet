@@ -1,5 +1,7 @@
 // Compares two versions of a contract. A clause's number is no part of its meaning: what counts is
 // its wording, and which clauses its references point at.
+part meaning, proofs/changes
+
 import ./clauses { Clause }
 import ./outline { Link, Outline, Reading, Reason }
 
@@ -30,20 +32,39 @@ pub fn Change.after(self) -> Size? {
 // A reference that's newly broken, in the clause at this position of the new version.
 pub data Breakage { at: Size, reason: Reason }
 
-pub data Comparison {
-  before: Outline,
-  after: Outline,
-  new_positions: List<Size?>,  // for each old clause, or none if it was removed
-  old_positions: List<Size?>,  // for each new clause, or none if it was added
-  changes: List<Change> = [],
-  breakages: List<Breakage> = [],
+pub type Comparison {
+  pub readonly before: Outline,
+  pub readonly after: Outline,
+  pub readonly new_positions: List<Size?>,  // for each old clause, or none if it was removed
+  pub readonly old_positions: List<Size?>,  // for each new clause, or none if it was added
+  pub readonly changes: List<Change> = [],
+  pub readonly breakages: List<Breakage> = [],
 }
+  claim are_positions(@new_positions, @after.clauses, @before.clauses)
+  claim are_positions(@old_positions, @before.clauses, @after.clauses)
 
 // What a reference points at. It leaves out the clauses that were added or removed, since each of
 // those is a change of its own. If no others are left, all that there is to go by is its `name`.
 data Target { clauses: List<Size>, item: (Size?, Text)?, name: Reason? }
 
 pub fn compare(take before: Outline, take after: Outline) -> Comparison {
+  claim identical(result.before, old before) and identical(result.after, old after)
+
+  // Renumbering that leaves every reference pointing at the same text changes and breaks nothing.
+  claim if result.is_only_renumbering() {
+    result.changes.is_empty() and result.breakages.is_empty()
+  }
+
+  // Whatever else an edit does, no clause is reported without cause, and none is missed.
+  claim result.changes.all(change => result.has_cause(change))
+  claim result.are_all_listed(result.changes)
+
+  // A citation is reported when it breaks, and not while it stays broken.
+  claim result.has_broken_citations(result.breakages, result.after.clauses.size)
+  claim result.breakages.all(
+    it => it.reason is :uses_term(_) or result.is_newly_broken_citation(it)
+  )
+
   new_positions = positions_in(after.clauses, before.clauses)
   old_positions = positions_in(before.clauses, after.clauses)
   var comparison = Comparison { before, after, new_positions, old_positions }
@@ -53,6 +74,8 @@ pub fn compare(take before: Outline, take after: Outline) -> Comparison {
 }
 
 fn positions_in(version: [Clause], wanted: [Clause]) -> List<Size?> {
+  claim are_positions(result, version, wanted)
+
   positions = Map.of_pairs(List.filled_by(version.size, at => (version[at].id, Size(at))))
   wanted.map(clause => positions.get(clause.id))
 }
@@ -60,8 +83,16 @@ fn positions_in(version: [Clause], wanted: [Clause]) -> List<Size?> {
 // ## Changes of meaning
 
 fn Comparison.find_changes(self) -> List<Change> {
+  claim result.all(change => @has_cause(change))
+  claim @are_all_listed(result)
+
   var found = List<Change>()
   for after, reading in @after.readings {
+    invariant found.all(change => @has_cause(change))
+    invariant every at in 0..after {
+      not @has_new_meaning(at) or found.any(it => it.after() == at)
+    }
+
     before = @old_positions[after] else {
       found.push(:added(after))
       continue
@@ -74,6 +105,15 @@ fn Comparison.find_changes(self) -> List<Change> {
   }
 
   for before, after in @new_positions {
+    invariant found.all(change => @has_cause(change))
+    invariant every at in 0..@old_positions.size {
+      not @has_new_meaning(at) or found.any(it => it.after() == at)
+    }
+
+    invariant every at in 0..before {
+      @new_positions[at] is not none or found.any(it => it.before() == at)
+    }
+
     if after is none { found.push(:removed(before)) }
   }
 
@@ -81,9 +121,17 @@ fn Comparison.find_changes(self) -> List<Change> {
 }
 
 fn Comparison.repointings(self, before: Reading, after: Reading) -> List<Repointing> {
-  old_targets = before.links.map(link => target(link, at => @new_positions[at]))
+  claim if @means_the_same(before, after) { result.is_empty() }
+  claim if before.wording == after.wording and @is_repointed(before, after) {
+    not result.is_empty()
+  }
+
+  old_targets = before.links.map(link => @old_target(link))
   var by_reason = Map<Reason, Size>(), cited_before = Set<Target>()
   for at, link in before.links {
+    invariant every key, i in by_reason { i < at and before.links[i].reason.key() == key }
+    invariant every i in 0..at { by_reason.has(before.links[i].reason.key()) }
+
     by_reason[link.reason.key()] = at
     if link.reason is :cites(_) { cited_before.add(old_targets[at]) }
   }
@@ -91,22 +139,24 @@ fn Comparison.repointings(self, before: Reading, after: Reading) -> List<Repoint
   has_same_wording = before.wording == after.wording
   var found = Set<Repointing>()
   for at, link in after.links {
-    now = target(link, it => if @old_positions[it] is none { none } else { it })
+    invariant if @means_the_same(before, after) { found.is_empty() }
+    invariant if has_same_wording and found.is_empty() {
+      every j in 0..at { not @is_repointed_at(before, j, after.links[j]) }
+    }
+
+    now = @new_target(link)
 
     // With the same wording, the citations pair up in order. Otherwise one is only known to have
     // gone astray if it kept its number, and points at something that wasn't cited before.
     is_citation = link.reason is :cites(_)
     if is_citation and not has_same_wording and cited_before.has(now) { continue }
+    is_in_order = is_citation and has_same_wording
+    partner = if is_in_order { at } else { by_reason.get(link.reason.key()) else continue }
 
     // A range is compared as a whole, so it doesn't matter which of its clauses comes first.
-    if has_same_wording and link.starts_range and before.links[at].starts_range { continue }
-    partner = if is_citation and has_same_wording {
-      some(at)
-    } else {
-      by_reason.get(link.reason.key())
-    }
-
-    was = old_targets[partner else continue]
+    if is_in_order and link.starts_range and before.links[partner].starts_range { continue }
+    was = old_targets[partner]
+    proof compares_targets(self, before.links[partner], was, link, now)
     if was == now { continue }
     found.add(Repointing {
       reason: link.reason,
@@ -116,6 +166,18 @@ fn Comparison.repointings(self, before: Reading, after: Reading) -> List<Repoint
   }
 
   found.keys()
+}
+
+fn Comparison.old_target(self, link: Link) -> Target {
+  claim @is_old_target(link, result)
+
+  target(link, at => @new_positions[at])
+}
+
+fn Comparison.new_target(self, link: Link) -> Target {
+  claim @is_new_target(link, result)
+
+  target(link, at => if @old_positions[at] is none { none } else { at })
 }
 
 // `surviving` gives the new position of a clause that's in both versions.
@@ -133,14 +195,32 @@ fn difference(these: [Size], those: [Size]) -> List<Size> {
 // ## Broken references
 
 fn Comparison.broken_citations(self) -> List<Breakage> {
+  claim result.all(it => @is_newly_broken_citation(it))
+  claim @has_broken_citations(result, @after.readings.size)
+
   var found = List<Breakage>()
   for at, reading in @after.readings {
+    invariant found.all(it => @is_newly_broken_citation(it))
+    invariant @has_broken_citations(found, at)
+
     var known = Set<Text>()
     if @old_positions[at] is some(before) {
       known.extend(@before.readings[before].broken.map(number => number.key))
     }
 
-    for number in reading.broken {
+    for i, number in reading.broken {
+      invariant found.all(it => @is_newly_broken_citation(it))
+      invariant @has_broken_citations(found, at)
+      invariant every key: Text {
+        if @was_broken(at, key) { known.has(key) }
+      }
+
+      invariant every key in known {
+        @was_broken(at, key) or found.any(it => @reports(it, at, key))
+      }
+
+      invariant every earlier in reading.broken[..i] { known.has(earlier.key) }
+
       if known.add(number.key) { found.push(Breakage { at, reason: :cites(number.text()) }) }
     }
   }
@@ -151,6 +231,9 @@ fn Comparison.broken_citations(self) -> List<Breakage> {
 // The uses of terms that were defined before, and aren't now. A term that's still defined with
 // other marks has kept all its spellings in the glossary, so none of its uses counts.
 fn Comparison.broken_terms(self) -> List<Breakage> {
+  claim if @before.terms.all(term => @after.terms.has(term)) { result.is_empty() }
+  claim result.all(it => it.reason is :uses_term(_))
+
   lost = Set.of(@before.terms).difference(Set.of(@after.terms)).keys()
   if lost.is_empty() { return [] }
   first_lost = @after.terms.size

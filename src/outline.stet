@@ -48,13 +48,14 @@ pub data Reading {
 // A clause that defines a term, and how it writes it.
 pub data Definition { at: Size, name: Text }
 
-pub data Outline {
-  clauses: List<Clause>,
-  readings: List<Reading>,                   // one for each clause
-  terms: List<Text>,                         // as each is first defined
+pub type Outline {
+  pub readonly clauses: List<Clause>,
+  pub readonly readings: List<Reading>,
+  pub readonly terms: List<Text>,            // as each is first defined
   definitions: Map<Text, List<Definition>>,  // by the term with plain marks
-  glossary: Glossary,
+  pub readonly glossary: Glossary,
 }
+  claim @readings.size == @clauses.size
 
 // What's needed to read a clause.
 data Reader {
@@ -67,6 +68,11 @@ data Reader {
 }
 
 pub fn of(clauses: [Clause]) -> Outline fails Refusal {
+  claim if succeeds { result.clauses == clauses }
+  claim if succeeds {
+    every at, clause in clauses { result.readings[at].wording == wording(clause.text) }
+  }
+
   var definitions = Map<Text, List<Definition>>(), items = Set<(Size, Text)>()
   for at, clause in clauses {
     for name in terms.defined_in(clause.text) {
@@ -150,6 +156,11 @@ fn item_labels(text: Str) -> List<Text> {
 fn is_lead_in(text: Str) -> Bool { text.chars.last() is some(':' | '-' | '–' | '—') }
 
 fn Reader.read(edit self, at: Size) -> Reading {
+  claim @clauses == old @clauses
+  claim if succeeds {
+    at < @clauses.size and result.wording == wording(@clauses[at].text)
+  }
+
   clause = @clauses[at]
   cited = citations.find(clause.text)
   var links = List<Link>(), broken = List<Number>()
