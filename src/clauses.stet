@@ -13,11 +13,47 @@ pub fn Span.is_empty(self) -> Bool { @start == @end }
 
 pub fn Span.positions(self) -> List<Size> { List.filled_by(@end - @start, i => Size(@start + i)) }
 
+pub fn are_in_order(clauses: [Clause]) -> Bool {
+  every i in 1..clauses.size { clauses[i - 1].number.key <= clauses[i].number.key }
+}
+
 // Where a clause and its sub-clauses are. If there are none, it's where they would go.
 pub fn span_of(clauses: [Clause], number: Number) -> Span {
+  claim result.end <= clauses.size
+  claim if are_in_order(clauses) {
+    every at, clause in clauses {
+      number.covers(clause.number) == (result.start <= at < result.end)
+    }
+  }
+
+  prove if are_in_order(clauses) {
+    every j in 0..clauses.size {
+      every i in 0..j { clauses[i].number.key <= clauses[j].number.key }
+    }
+  }
+
+  prove every a in clauses {
+    every b in clauses {
+      if number.covers(b.number) {
+        number.key <= b.number.key
+          and (not (number.key <= a.number.key <= b.number.key) or number.covers(a.number))
+      }
+    }
+  } by {
+    prefixes_are_together(number.key, a.number.key, b.number.key)
+  }
+
   start = clauses.partition_point(clause => clause.number.key < number.key)
   count = clauses[start..].partition_point(clause => number.covers(clause.number))
   Span { start, end: start + count }
+}
+
+// The keys that begin with a prefix come straight after it, with no others among them.
+proof fn prefixes_are_together(prefix: Str, a: Str, b: Str) {
+  require b.starts_with(prefix)
+
+  claim prefix <= b
+  claim if prefix <= a <= b { a.starts_with(prefix) }
 }
 
 // The position of the clause that has exactly this number.

@@ -108,6 +108,7 @@ test "no edit gives two clauses one id, however many read the same" (picks: List
     }
 
     expect Set.of(after.clauses.map(clause => clause.id)).size == after.clauses.size
+    expect clauses.are_in_order(after.clauses)
     if steps.size == 6 {
       before = after
       steps.clear()

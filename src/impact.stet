@@ -2,7 +2,7 @@
 // very chain that led to their clause, as when it deletes a definition.
 import ./chains { Spread }
 import ./changes { Breakage, Change, Comparison }
-import ./clauses { Clause, ClauseId, span_of }
+import ./clauses { Clause, ClauseId, are_in_order, span_of }
 import ./outline { Outline }
 import ./search
 
@@ -66,11 +66,34 @@ pub fn Tracer.impact(self, watched: Set<ClauseId>) -> Impact {
   }
 }
 
+// Whether a clause is watched, or is a sub-clause of one that is.
+pub spec fn covers(version: [Clause], watched: Set<ClauseId>, id: ClauseId) -> Bool {
+  any clause in version {
+    clause.id == id and version.any(top => watched.has(top.id) and top.number.covers(clause.number))
+  }
+}
+
 // The watched clauses and their sub-clauses.
 fn covered(version: [Clause], watched: Set<ClauseId>) -> Set<ClauseId> {
-  tops = version.filter(clause => watched.has(clause.id))
-  positions = tops.flat_map(clause => span_of(version, clause.number).positions())
-  Set.of(positions.map(at => version[at].id))
+  proved require are_in_order(version)
+
+  claim every id: ClauseId { result.has(id) == covers(version, watched, id) }
+
+  var ids = Set<ClauseId>()
+  for done, top in version {
+    invariant every id in ids { covers(version, watched, id) }
+    invariant every earlier in version[..done] {
+      every clause in version {
+        not (watched.has(earlier.id) and earlier.number.covers(clause.number)) or ids.has(clause.id)
+      }
+    }
+
+    if not watched.has(top.id) { continue }
+    span = span_of(version, top.number)
+    ids.extend(version[span.start..span.end].map(clause => clause.id))
+  }
+
+  ids
 }
 
 fn positions_of(version: [Clause], ids: Set<ClauseId>) -> List<Size> {

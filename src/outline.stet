@@ -1,7 +1,7 @@
 // Works out what each clause of one version of a contract relies on. Clauses are named here by
 // their positions.
 import ./citations { Citation }
-import ./clauses { Clause, Span, find, span_of }
+import ./clauses { Clause, Span, are_in_order, find, span_of }
 import ./numbers { Number }
 import ./refusal { Refusal }
 import ./terms { Glossary }
@@ -55,7 +55,7 @@ pub type Outline {
   definitions: Map<Text, List<Definition>>,  // by the term with plain marks
   pub readonly glossary: Glossary,
 }
-  claim @readings.size == @clauses.size
+  claim @readings.size == @clauses.size and are_in_order(@clauses)
 
 // What's needed to read a clause.
 data Reader {
@@ -68,6 +68,8 @@ data Reader {
 }
 
 pub fn of(clauses: [Clause]) -> Outline fails Refusal {
+  require are_in_order(clauses)
+
   claim if succeeds { result.clauses == clauses }
   claim if succeeds {
     every at, clause in clauses { result.readings[at].wording == wording(clause.text) }
