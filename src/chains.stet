@@ -4,7 +4,7 @@ import ./search { Search, is_way_back }
 
 // In a chain, the first clause has changed, each relies on the one before, and the last is the
 // lawyer's.
-spec fn is_chain(edges: [List<Size>], changed: [Size], mine: [Size], chain: [Size]) -> Bool {
+pub spec fn is_chain(edges: [List<Size>], changed: [Size], mine: [Size], chain: [Size]) -> Bool {
   is_way_back(edges, chain) and changed.has(chain[0]) and mine.has(chain[chain.size - 1])
 }
 

@@ -29,6 +29,10 @@ pub fn Change.after(self) -> Size? {
   }
 }
 
+pub fn Change.position(self, is_old: Bool) -> Size? {
+  if is_old { @before() } else { @after() }
+}
+
 // A reference that's newly broken, in the clause at this position of the new version.
 pub data Breakage { at: Size, reason: Reason }
 
@@ -42,6 +46,10 @@ pub type Comparison {
 }
   claim are_positions(@new_positions, @after.clauses, @before.clauses)
   claim are_positions(@old_positions, @before.clauses, @after.clauses)
+
+pub fn Comparison.version(self, is_old: Bool) -> read Outline {
+  if is_old { @before } else { @after }
+}
 
 // What a reference points at. It leaves out the clauses that were added or removed, since each of
 // those is a change of its own. If no others are left, all that there is to go by is its `name`.

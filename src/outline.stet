@@ -109,8 +109,17 @@ pub fn of(clauses: [Clause]) -> Outline fails Refusal {
   }
 }
 
+pub spec fn Outline.relies_on(self, at: Size, target: Size) -> Bool {
+  @readings.get(at) is some(reading) and reading.links.any(link => link.targets.has(target))
+}
+
 // For each clause, those that it relies on directly.
 pub fn Outline.edges(self) -> List<List<Size>> {
+  claim result.size == @clauses.size
+  claim every at in 0..result.size {
+    every target: Size { result[at].has(target) == @relies_on(at, target) }
+  }
+
   @readings.map(reading => reading.links.flat_map(link => link.targets))
 }
 
