@@ -56,6 +56,11 @@ pub type Outline {
   pub readonly glossary: Glossary,
 }
   claim @readings.size == @clauses.size and are_in_order(@clauses)
+  claim are_by_term(@definitions)
+
+spec fn are_by_term(definitions: Map<Text, List<Definition>>) -> Bool {
+  every term, all in definitions { all.all(it => tokens.with_plain_marks(it.name) == term) }
+}
 
 // What's needed to read a clause.
 data Reader {
@@ -125,6 +130,11 @@ pub fn Outline.edges(self) -> List<List<Size>> {
 
 // How a clause relies on one that it links to. A term is named as the definition there writes it.
 pub fn Outline.reason(self, at: Size, target: Size) -> Reason {
+  claim if result.key() returns key {
+    at < @readings.size
+      and any link in @readings[at].links { link.targets.has(target) and link.reason.key() == key }
+  }
+
   link = @readings[at].links.first_where(it => it.targets.has(target))
     else panic("the clause links to the target")
   :uses_term(term) = link.reason.key() else return link.reason
