@@ -1,10 +1,13 @@
 // Carries out requests, and returns their replies. A command that's refused doesn't undo its edits
 // to the State, since that's a draft which is then discarded.
+part told
+
 import ./access { Negotiator, User }
 import ./changes { Comparison }
-import ./clauses { Clause }
+import ./clauses { Clause, ClauseId }
 import ./edits { Contract, Step }
-import ./impact { Tracer }
+import ./impact { Impact, Tracer }
+import ./inboxes { Inboxes }
 import ./notices
 import ./numbers { Number }
 import ./outline
@@ -42,6 +45,9 @@ pub fn read(state: State, name: Str) -> Text fails Refusal {
 // That also makes it safe to send again.
 pub fn publish(edit state: State, author: Negotiator, name: Str, base: Int, steps: [Step]) -> Text
     fails Refusal {
+  // Nobody edits on top of a version that they haven't seen.
+  claim if base != (old state).version(name) { fails and identical(state, old state) }
+
   if base != state.version(name) {
     fail Refusal(:stale, "{name} is at version {state.version(name)}")
   }
@@ -50,24 +56,59 @@ pub fn publish(edit state: State, author: Negotiator, name: Str, base: Int, step
 }
 
 fn save_edit(edit state: State, author: Str, name: Str, steps: [Step]) -> Text {
-  before = state.contract(name)
-  after = edits.apply(before, steps)
-  comparison = changes.compare(outline.of(before.clauses), outline.of(after.clauses))
+  // An edit is only saved along with the notice that each lawyer is owed.
+  claim if succeeds and work_out(old state, name, steps) returns outcome {
+    every lawyer, watched in (old state).watches_on(name) {
+      is_told(old state.inboxes, state.inboxes, lawyer, outcome.comparison, watched)
+    }
+  }
+
+  Outcome { contract, comparison } = work_out(state, name, steps)
 
   // This comes first, since saving the contract ends the watches on the clauses that have gone.
-  notify(edit state, name, comparison, "{name} {state.version(name) + 1} {author}")
-  version = state.save_contract(name, after)
+  watches = state.watches_on(name)
+  notify(edit state.inboxes, watches, comparison, "{name} {state.version(name) + 1} {author}")
+  version = state.save_contract(name, contract)
   listing("OK {version}", comparison.breakages.map(it => notices.broken_line(comparison.after, it)))
 }
 
-fn notify(edit state: State, name: Str, comparison: Comparison, source: Str) {
+// A contract after an edit, and how it differs.
+data Outcome { contract: Contract, comparison: Comparison }
+
+fn work_out(state: State, name: Str, steps: [Step]) -> Outcome {
+  before = state.contract(name)
+  after = edits.apply(before, steps)
+  comparison = changes.compare(outline.of(before.clauses), outline.of(after.clauses))
+  Outcome { contract: after, comparison }
+}
+
+fn notify(
+  edit mail: Inboxes,
+  watches: Map<Text, Set<ClauseId>>,
+  comparison: Comparison,
+  source: Str,
+) {
+  claim if succeeds {
+    every lawyer, watched in watches { is_told(old mail, mail, lawyer, comparison, watched) }
+  }
+
   tracer = Tracer(comparison)
   var writer = notices.Writer(comparison)
-  for lawyer in state.watchers(name) {
-    found = tracer.impact(state.watched_by(name, lawyer))
+  for lawyer, watched in watches {
+    invariant identical(writer.comparison, comparison)
+    invariant every other, theirs in watches {
+      if _rest.has(other) {
+        mail.is_same_for(old mail, other)
+      } else {
+        is_told(old mail, mail, other, comparison, theirs)
+      }
+    }
+
+    found = tracer.impact(watched)
+    prove is_owed(found, comparison, watched)
     if found.is_empty() { continue }
     kind = if found.changes_meaning() { "affected" } else { "renumbered" }
-    state.inboxes.add(lawyer, "{kind} {source}", writer.body(found))
+    mail.add(lawyer, "{kind} {source}", writer.body(found))
   }
 }
 

@@ -17,9 +17,27 @@ pub Inboxes is store.Tables
 pub fn Inboxes.new() -> Inboxes { Inboxes {} }
 
 // The number of a lawyer's latest notice, or 0 if they've had none.
-fn Inboxes.last(self, lawyer: Str) -> Int { @counters.get(lawyer)?.last else 0 }
+pub fn Inboxes.last(self, lawyer: Str) -> Int { @counters.get(lawyer)?.last else 0 }
+
+// A waiting notice's heading and body.
+pub spec fn Inboxes.notice(self, lawyer: Str, number: Int) -> (Text, Text)? {
+  @notices.row((lawyer, number)).map(it => (it.heading, it.body))
+}
+
+// The notice that a lawyer has been given since `before`, if there's just one.
+pub spec fn Inboxes.new_notice(self, before: Inboxes, lawyer: Str) -> (Text, Text)? {
+  if @last(lawyer) == before.last(lawyer) + 1 { @notice(lawyer, @last(lawyer)) } else { none }
+}
+
+pub spec fn Inboxes.is_same_for(self, before: Inboxes, lawyer: Str) -> Bool {
+  @last(lawyer) == before.last(lawyer)
+    and every number: Int { @notice(lawyer, number) == before.notice(lawyer, number) }
+}
 
 pub fn Inboxes.add(edit self, lawyer: Str, take heading: Text, take body: Text) {
+  claim @new_notice(old self, lawyer) == (old heading, old body)
+  claim every other: Text { other == lawyer or @is_same_for(old self, other) }
+
   last = @last(lawyer) + 1
   @counters.put(lawyer, Counter { last })
   @notices.insert((lawyer, last), Notice { heading, body })
@@ -39,6 +57,14 @@ pub fn Inboxes.next(self, lawyer: Str, sent: Int) -> (Int, Text)? {
 
 // Forgets the notices up to this one.
 pub fn Inboxes.acknowledge(edit self, lawyer: Str, number: Int) fails Refusal {
+  // Nobody loses a notice that they haven't acknowledged.
+  claim every whose: Text {
+    every other: Int {
+      (whose == lawyer and other <= number)
+        or @notice(whose, other) == (old self).notice(whose, other)
+    }
+  }
+
   if number > @last(lawyer) { fail Refusal(:missing, "you have no notice {number} yet") }
   for key in @notices.all().under(lawyer).through((lawyer, number)).keys() { @notices.remove(key) }
 }

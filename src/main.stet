@@ -11,6 +11,13 @@ import server/saved_state
 import ./access { People }
 import ./state { database }
 import ./talk
+import ./commands
+import ./inboxes
+
+// Whatever command is added, these are the only ways to save an edit and to forget a notice.
+claim never uses state.State.save_contract except [commands.save_edit]
+claim never uses commands.save_edit except [commands.publish]
+claim never uses inboxes.Inboxes.acknowledge except [commands.acknowledge]
 
 data Options is cli.Cli {
   listen: net.Address,  // where clients connect

@@ -56,6 +56,13 @@ pub fn State.contract(self, name: Str) -> Contract {
 
 // Saves a contract as its next version, and returns that. A watch ends with its clause.
 pub fn State.save_contract(edit self, name: Str, contract: Contract) -> Int {
+  claim identical(@inboxes, old @inboxes)
+  claim every lawyer: Text {
+    every clause in contract.clauses {
+      @is_watching(name, lawyer, clause.id) == (old self).is_watching(name, lawyer, clause.id)
+    }
+  }
+
   kept = Set.of(contract.clauses.map(clause => clause.id))
   for key in @clauses.all().under(name).keys() {
     if not kept.has(key.1) { @clauses.remove(key) }
@@ -77,6 +84,10 @@ pub fn State.save_contract(edit self, name: Str, contract: Contract) -> Int {
 
 // ## Watches
 
+pub spec fn State.is_watching(self, contract: Str, lawyer: Str, clause: ClauseId) -> Bool {
+  @watches.row((contract, lawyer, clause)) is not none
+}
+
 pub fn State.watch(edit self, contract: Str, lawyer: Str, clause: ClauseId) {
   @watches.put((contract, lawyer, clause), Watch {})
 }
@@ -89,7 +100,25 @@ pub fn State.watched_by(self, contract: Str, lawyer: Str) -> Set<ClauseId> {
   Set.of(@watches.all().under((contract, lawyer)).keys().map(key => key.2))
 }
 
-// Each lawyer who watches any of a contract.
-pub fn State.watchers(self, contract: Str) -> Set<Text> {
-  Set.of(@watches.all().under(contract).keys().map(key => key.1))
+// What each lawyer watches in a contract.
+pub fn State.watches_on(self, contract: Str) -> Map<Text, Set<ClauseId>> {
+  claim every lawyer: Text {
+    every id: ClauseId {
+      (result.get(lawyer) is some(ids) and ids.has(id)) == @is_watching(contract, lawyer, id)
+    }
+  }
+
+  var found = Map<Text, Set<ClauseId>>()
+  keys = @watches.all().under(contract).keys()
+  for done, key in keys {
+    invariant every lawyer, ids in found {
+      every id in ids { keys.has((contract, lawyer, id)) }
+    }
+
+    invariant every it in keys[..done] { found.get(it.1) is some(ids) and ids.has(it.2) }
+
+    found.get_or_insert(key.1, Set()).add(key.2)
+  }
+
+  found
 }

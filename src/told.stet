@@ -1,0 +1,59 @@
+// What commands.stet claims of the notices for an edit, and what follows from that. None of this is
+// built.
+part of commands
+
+// Whether a lawyer has one new notice that says all that they're owed, or none if that's nothing.
+spec fn is_told(
+  before: Inboxes,
+  after: Inboxes,
+  lawyer: Str,
+  comparison: Comparison,
+  watched: Set<ClauseId>,
+) -> Bool {
+  any found: Impact {
+    is_owed(found, comparison, watched)
+      and if found.is_empty() {
+        after.last(lawyer) == before.last(lawyer)
+      } else {
+        after.new_notice(before, lawyer) is some((heading, body))
+          and heading.starts_with(if found.changes_meaning() { "affected " } else { "renumbered " })
+          and notices.says(body, comparison, found)
+      }
+  }
+}
+
+spec fn is_owed(found: Impact, comparison: Comparison, watched: Set<ClauseId>) -> Bool {
+  found.is_true(comparison, watched) and found.is_complete(comparison, watched)
+}
+
+// Put plainly, a lawyer whose clause relies on a change, by any number of steps, is told.
+pub proof fn nobody_is_missed(
+  before: Inboxes,
+  after: Inboxes,
+  lawyer: Str,
+  comparison: Comparison,
+  watched: Set<ClauseId>,
+  is_old: Bool,
+  way: List<Size>,
+) {
+  require is_told(before, after, lawyer, comparison, watched)
+  require impact.is_cause(comparison, is_old, way, watched)
+
+  claim after.new_notice(before, lawyer) is some((heading, _)) and heading.starts_with("affected ")
+}
+
+// And if nothing has changed or broken, as after plain renumbering, nobody is told that it has.
+pub proof fn nobody_is_alarmed(
+  before: Inboxes,
+  after: Inboxes,
+  lawyer: Str,
+  comparison: Comparison,
+  watched: Set<ClauseId>,
+) {
+  require is_told(before, after, lawyer, comparison, watched)
+  require comparison.changes.is_empty() and comparison.breakages.is_empty()
+
+  claim after.last(lawyer) == before.last(lawyer)
+    or (after.new_notice(before, lawyer) is some((heading, _))
+      and heading.starts_with("renumbered "))
+}
