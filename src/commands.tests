@@ -1,5 +1,6 @@
 // Makes random edits to a contract, and compares the notices with what the model expects.
 import random { Rng }
+import server/saved_state
 import ./model { Draft, Edit, Reference }
 import ./samples { delete, move, number, put }
 
@@ -111,6 +112,15 @@ fn check_notice(lines: [Str], made: Edit, watched: Set<Int>) {
   expect (lines.first()?.words().get(2) else "") == kind
 }
 
+// The rules that every save is checked against mustn't refuse a fair edit.
+fn save_by_the_rules(edit saved: State, steps: [Step]) -> Text {
+  var before = copy saved, tx = saved_state.fake_tx("", Moment.epoch())
+  reply = save_edit(edit saved, "nina", "msa", steps)
+  saved_state.run_rules(before, saved, edit tx)
+  expect tx.broken_rule is none
+  reply
+}
+
 data Lawyer { watched: Set<Int> = Set(), sent: Int = 0 }
 
 test "lawyers are told just what the model expects" (seed: u64) {
@@ -124,7 +134,7 @@ test "lawyers are told just what the model expects" (seed: u64) {
     }
 
     made = Edit(before, editing.draft)
-    reply = save_edit(edit saved, "nina", "msa", editing.steps)
+    reply = save_by_the_rules(edit saved, editing.steps)
     expect lines_of_kind(reply.lines(), "BROKEN")
       == broken_lines(made, Set.of(made.new_reach.keys()))
     for name in lawyers.keys() {
@@ -178,7 +188,7 @@ test "renumbering a whole contract changes no meaning, by MOVE or by PUT" (seed:
       + second.draft.items.map(item => put(item.number, item.text()))
   }
 
-  expect save_edit(edit saved, "nina", "msa", second.steps) == "OK 2 0"
+  expect save_by_the_rules(edit saved, second.steps) == "OK 2 0"
   if saved.inboxes.next("ann", 0) is some((_, notice)) {
     expect notice.starts_with("NOTICE 1 renumbered ") and not notice.contains("CHA")
   }

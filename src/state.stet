@@ -5,6 +5,7 @@ import ./clauses { Clause, ClauseId }
 import ./edits { Contract }
 import ./inboxes { Inboxes }
 import ./numbers
+import ./outline
 
 data SavedContract { version: Int, ids_used: Int }
 data SavedClause { number: Text, text: Text }
@@ -34,8 +35,45 @@ pub State is saved_state.Stored {
 
     is_told_once = after.inboxes.has_at_most_one_more(before.inboxes)
     tx.guard_rule("an edit gives a lawyer at most one notice", is_told_once)
+
+    // Tracing the edit again would take as long as the edit, so for a clause that's affected from
+    // afar this is left to the proof of commands.save_edit.
+    is_told = after.contracts.all_changes(
+      before.contracts,
+      (name, _, _) => after.has_told_watchers(before, name),
+    )
+    tx.guard_rule(
+      "a lawyer is told if a watched clause is removed, renumbered or reworded",
+      is_told,
+    )
+
+    has_fresh_ids = after.clauses.all_changes(before.clauses, (key, was, _) => {
+      was is not none or before.ids_used(key.0) < Int(key.1) <= after.ids_used(key.0)
+    })
+
+    never_rewinds = after.contracts.all_changes(
+      before.contracts,
+      (name, _, _) => after.ids_used(name) >= before.ids_used(name),
+    )
+    tx.guard_rule("no clause's id is used again", has_fresh_ids and never_rewinds)
   }
 }
+
+// Whether the lawyers who got no new notice have had nothing happen to the clauses they watched.
+fn State.has_told_watchers(self, before: State, name: Str) -> Bool {
+  var unannounced = Set<ClauseId>()
+  for lawyer, ids in before.watches_on(name) {
+    if @inboxes.last(lawyer) == before.inboxes.last(lawyer) { unannounced.add_all(ids) }
+  }
+
+  unannounced.all(id => match (before.clauses.get((name, id)), @clauses.get((name, id))) {
+    (some(was), some(now)) => was.number == now.number
+      and (was.text == now.text or outline.wording(was.text) == outline.wording(now.text))
+    (was, now) => was == now
+  })
+}
+
+fn State.ids_used(self, name: Str) -> Int { @contracts.get(name)?.ids_used else 0 }
 
 // ## Contracts
 
