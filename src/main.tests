@@ -197,6 +197,46 @@ test "a notice waits for a lawyer who's away, until it's acknowledged" {
   })
 }
 
+test "an edit to one contract leaves another's clauses, watches and lawyers alone" {
+  with_watchers(() => {
+    other = each("ms", "msa.2")
+    expect send("omar", "EDIT {other} 0\nPUT 1 A\nPUT 2 B\nPUT 3 C\nCOMMIT") == "OK 1 0"
+    expect send("bob", "WATCH {other} 3") == "OK 1 C"
+    expect send("omar", "EDIT {other} 1\nDELETE 3\nCOMMIT") == "OK 2 0"
+    expect receive("bob").starts_with("NOTICE 1 affected {other} 2 omar\n")
+    expect receive("ann") == "" and send("ann", "WATCHES msa") == "OK 1 1\n3 See clause 2."
+
+    expect publish("nina", 1, [redefinition]) == "OK 2 0"
+    expect receive("ann") == redefinition_notice and receive("bob") == ""
+  })
+}
+
+test "a range and an item lead to a lawyer's clause, and reordering the range doesn't" {
+  lines: List<Str> = [
+    "1 Pay:(a) rent;(b) tax.",
+    "2 See clause 1(b).",
+    "3 Term",
+    "4 Law",
+    "9 Clauses 2 to 4 survive.",
+  ]
+  with_contract(lines, ["9"], () => {
+    expect publish("nina", 1, ["PUT 2 Term", "PUT 3 See clause 1(b)."]) == "OK 2 0"
+    expect receive("ann") == ""
+    expect publish("nina", 2, ["PUT 1 Pay:(a) rent."]) == "OK 3 1\nBROKEN 3 cites 1(b)"
+    expect receive("ann").lines() == [
+      "NOTICE 1 affected msa 3 nina",
+      "CHANGED 1 Pay:(a) rent[-;(b) tax-].",
+      "OLD-CHAIN 1 > 3 cites 1(b) > 9 cites 2 to 4",
+      "CHANGED 3 See clause 1(b).",
+      "REPOINTED cites 1(b)",
+      "LOST 1 Pay:(a) rent.",
+      "CHAIN 3 > 9 cites 2 to 4",
+      "BROKEN 3 cites 1(b)",
+      "END",
+    ]
+  })
+}
+
 // Each line is a clause's number and its text.
 fn puts(lines: [Str]) -> Text { lines.map(line => "PUT {line}").join("\n") }
 
