@@ -70,6 +70,8 @@ fn from_each_change(edges: [List<Size>], changed: [Size], mine: [Size]) -> List<
   }
 
   relied_on = search.run(edges, mine)
+
+  // A chain, read backwards, is a way that the search from my clauses could take.
   prove every way: List<Size> {
     if is_chain(edges, changed, mine, way) { relied_on.has_reached(way[0]) }
   } by {

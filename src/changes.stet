@@ -114,13 +114,6 @@ fn Comparison.find_changes(self) -> List<Change> {
 
   for before, after in @new_positions {
     invariant found.all(change => @has_cause(change))
-    invariant every at in 0..@old_positions.size {
-      not @has_new_meaning(at) or found.any(it => it.after() == at)
-    }
-
-    invariant every at in 0..before {
-      @new_positions[at] is not none or found.any(it => it.before() == at)
-    }
 
     if after is none { found.push(:removed(before)) }
   }
@@ -208,9 +201,6 @@ fn Comparison.broken_citations(self) -> List<Breakage> {
 
   var found = List<Breakage>()
   for at, reading in @after.readings {
-    invariant found.all(it => @is_newly_broken_citation(it))
-    invariant @has_broken_citations(found, at)
-
     var known = Set<Text>()
     if @old_positions[at] is some(before) {
       known.extend(@before.readings[before].broken.map(number => number.key))

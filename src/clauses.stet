@@ -32,6 +32,7 @@ pub fn span_of(clauses: [Clause], number: Number) -> Span {
     }
   }
 
+  // The clauses that it covers are together, so bisection finds them all.
   prove every a in clauses {
     every b in clauses {
       if number.covers(b.number) {

@@ -43,8 +43,6 @@ pub fn apply(before: Contract, steps: [Step]) -> Contract fails Refusal {
 
   var contract = before, moved = 0, edited = Edited {}
   for step in steps {
-    invariant if before.has_sound_ids() { contract.has_sound_ids() }
-    invariant contract.follows(before)
     invariant if steps.all(it => it is :move(_, _)) {
       contract.keeps_all_of(before) and edited.written.is_empty()
     }
@@ -79,9 +77,6 @@ fn Contract.follow_texts(edit self, before: Contract, edited: Edited) {
   paired = pairing.of(before.clauses, @clauses, edited)
   spec was = self
   for at in 0..@clauses.size {
-    invariant @clauses.size == was.clauses.size and @ids_used >= was.ids_used
-    invariant every i in 0..@clauses.size { @clauses[i].text == was.clauses[i].text }
-    invariant every i in at..@clauses.size { @clauses[i].id == was.clauses[i].id }
     invariant every i in 0..at {
       if paired.id_for(was.clauses[i].id) is some(id) {
         @clauses[i].id == id

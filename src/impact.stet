@@ -49,9 +49,6 @@ fn graph_of(comparison: Comparison, is_old: Bool) -> Graph {
   var numbers = Map<Size, Size>()
   for number, change in comparison.changes {
     invariant every at, it in numbers { comparison.changes.get(it)?.position(is_old) == at }
-    invariant comparison.changes[..number].all(
-      it => it.position(is_old) is not some(at) or numbers.has(at)
-    )
 
     if change.position(is_old) is some(at) { numbers[at] = number }
   }
@@ -73,7 +70,6 @@ pub fn Tracer.impact(self, watched: Set<ClauseId>) -> Impact {
     after: positions_of(@comparison.after.clauses, ids),
   }
 
-  prove mine.is_right(@comparison)
   Impact {
     findings: @findings(mine),
     breakages: @breakages(mine),

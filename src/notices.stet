@@ -31,20 +31,9 @@ pub fn Writer.body(edit self, found: Impact) -> Text fails Refusal {
   claim if succeeds { says(result, @comparison, found) }
 
   var body = Body {}
-  for done, finding in found.findings {
-    invariant found.findings[..done].all(it => shows(body.text, @comparison, it))
-
+  for finding in found.findings {
     @add(edit body, @description(finding.change))
     for i, first_step in first_steps(finding.chains) {
-      invariant found.findings[..done].all(it => shows(body.text, @comparison, it))
-      invariant has_lines(body.text, describe(@comparison, finding.change))
-      invariant every j in 0..i {
-        has_lines(
-          body.text,
-          chain_line(@comparison, finding.chains[j], first_steps(finding.chains)[j]),
-        )
-      }
-
       @add(edit body, chain_line(@comparison, finding.chains[i], first_step))
     }
   }
@@ -92,9 +81,7 @@ fn Writer.add(edit self, edit body: Body, lines: Str) {
     fail Refusal(:too_large, "the edit's notices would be too long, so split it up")
   }
 
-  spec start = body.text.size
   body.text.add("{lines}\n")
-  prove appears_at(body.text, lines + "\n", start)
 }
 
 fn Writer.description(edit self, change: Size) -> Text {
@@ -160,7 +147,6 @@ fn first_steps(chains: [Chain]) -> List<Size> {
 
   var found = List<Size>(), shown = Set<(Bool, Size)>()
   for chain in chains {
-    invariant every i, step in found { step == 1 or is_shown_earlier(chains, found, i, step) }
     invariant every it in shown { is_spelled_out(chains, found, it.0, it.1) }
 
     latest = chain.clauses.find_last_where(at => shown.has((chain.is_old, at)))

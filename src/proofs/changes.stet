@@ -37,8 +37,6 @@ proof fn compares_targets(
   claim if comparison.point_apart(old_link, link) { was != now }
 
   if comparison.point_alike(old_link, link) {
-    prove was.clauses.all(to => now.clauses.has(to))
-    prove now.clauses.all(to => was.clauses.has(to))
     same_members_sorted(was.clauses, now.clauses, (a, b) => a < b)
   }
 }

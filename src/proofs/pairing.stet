@@ -77,12 +77,9 @@ proof fn only_match_is_paired(
 
   words = outline.wording(was.text)
   prove outline.wording(now.text) == words
-  prove groups.has(words)
   alike = groups[words]
   prove alike.before.size > 0 and alike.after.size > 0
   prove alike.before.all(it => it.id == was.id) and alike.after.all(it => it.id == now.id)
   prove pairing.has_settled(alike, written)
-  prove pairing.claimed.has(was.id) or pairing.originals.has(now.id)
   prove every id, original in pairing.originals { read_the_same(before, original, after, id) }
-  prove every id, original in pairing.originals { (id == now.id) == (original == was.id) }
 }
