@@ -24,7 +24,9 @@ pub data Impact {
 
 pub fn Impact.changes_meaning(self) -> Bool { not (@findings.is_empty() and @breakages.is_empty()) }
 
-pub fn Impact.is_empty(self) -> Bool { not @changes_meaning() and @renumbered.is_empty() }
+pub fn Impact.is_empty(self) -> Bool {
+  not @changes_meaning() and @renumbered.is_empty() and @unwatched.is_empty()
+}
 
 // One version as a graph. `changes` has the number of the change to each clause that has one.
 data Graph { spread: Spread, changes: Map<Size, Size> }

@@ -11,13 +11,14 @@ spec fn is_told(
   watched: Set<ClauseId>,
 ) -> Bool {
   any found: Impact {
+    is_affected = found.findings.size + found.breakages.size > 0
     is_owed(found, comparison, watched)
-      and if found.is_empty() {
-        after.last(lawyer) == before.last(lawyer)
-      } else {
+      and if is_affected or found.renumbered.size + found.unwatched.size > 0 {
         after.new_notice(before, lawyer) is some((heading, body))
-          and heading.starts_with(if found.changes_meaning() { "affected " } else { "renumbered " })
+          and heading.starts_with(if is_affected { "affected " } else { "renumbered " })
           and notices.says(body, comparison, found)
+      } else {
+        after.last(lawyer) == before.last(lawyer)
       }
   }
 }
