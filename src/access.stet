@@ -35,6 +35,8 @@ pub fn People.sign_in(self, socket: net.Conn, token: Str) -> User fails Refusal 
 pub check Negotiator { pub name: Text }
 
 pub fn User.as_negotiator(self) -> Negotiator fails Refusal {
+  claim succeeds == @is_negotiator
+
   if not @is_negotiator { fail Refusal(:denied, "only a negotiator may edit") }
   Negotiator { name: @name }
 }

@@ -76,6 +76,11 @@ fn save_edit(edit state: State, author: Str, name: Str, steps: [Step]) -> Text {
 data Outcome { contract: Contract, comparison: Comparison }
 
 fn work_out(state: State, name: Str, steps: [Step]) -> Outcome {
+  claim if succeeds {
+    result.comparison.before.clauses == state.contract(name).clauses
+      and result.comparison.after.clauses == result.contract.clauses
+  }
+
   before = state.contract(name)
   after = edits.apply(before, steps)
   comparison = changes.compare(outline.of(before.clauses), outline.of(after.clauses))

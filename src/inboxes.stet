@@ -36,6 +36,10 @@ pub spec fn Inboxes.is_same_for(self, before: Inboxes, lawyer: Str) -> Bool {
 
 pub fn Inboxes.add(edit self, lawyer: Str, take heading: Text, take body: Text) {
   claim @new_notice(old self, lawyer) == (old heading, old body)
+  claim every number: Int {
+    number == @last(lawyer) or @notice(lawyer, number) == (old self).notice(lawyer, number)
+  }
+
   claim every other: Text { other == lawyer or @is_same_for(old self, other) }
 
   last = @last(lawyer) + 1
