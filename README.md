@@ -91,10 +91,37 @@ Such a reference relies on no clause and is never broken. Its number is part of 
 A contract may have 5,000 clauses, 2 MiB of text and a million direct dependencies, and a clause 32 KiB. An edit may have 20,000 steps, 4 MiB of text and 48 MiB of notices. An edit to a full-sized contract with 100 watchers takes about a quarter of a second, and the densest text that we tried took about 3 seconds. Other writes wait meanwhile. Contracts and unacknowledged notices are kept in memory as well as on disk, and when that's full, edits get `down`.
 
 ## What's proved, and what's tested
-Proved:
-- Given which clauses changed and which rely directly on which, every change that leads to a lawyer's clause by any number of steps gets a chain, and so does every clause of theirs that's affected. Each chain is real. The search ends, even where references go in a circle.
+The proofs are about calls that return, and take the store's tables on trust. An edit that panics saves nothing.
+
+### Proved
+**Which clause is which.** No two clauses are taken for the same old one, and a clause is only taken for another that has the same wording. If an edit deletes or writes over a text and puts it under another number, and no other clause in either version has that wording, the two are paired. If no two clauses shared an id before an edit, none do after it. An edit made of `MOVE`s keeps every clause and its text, and saving keeps every watch whose clause is kept. *Only tested:* telling apart clauses that read the same, and recording which clauses the steps wrote.
+
+**What has changed.** These start from each clause's wording and references as they were read from its text.
+- Renumbering that keeps every clause, its wording, what each reference points at and the defined terms changes nothing and breaks nothing, so nobody gets an `affected` notice.
+- In any edit, a clause counts as changed if it was added, removed or reworded, or if one of its references has gained or lost a clause that's in both versions. It never does if its wording and what its references point at are the same.
+- A citation counts as broken when its number newly points at nothing, and not while it stays that way.
 - Of the matches of terms that were found in a clause, those that are kept don't overlap, and one is only passed over for an overlapping one that's at least as long.
 
-Checked on every save: an edit gives a lawyer at most one notice, no notice is rewritten, and a clause only changes along with its contract's version.
+*Only tested:* all of that reading, which is finding terms, references, ranges, items and lead-ins, what each points at, which are to other documents, and which marks are the same. So are finding the uses of a term that has lost its definition, and the `LOST` and `GAINED` lines.
 
-Only tested: finding terms and references in the text, which references are to other documents, which clauses a watch covers, deciding what has changed or broken, that renumbering isn't a change of meaning and ends no watch, turning chains into notices, sign-in, and that edits and notices survive crashes together. Random edits are compared with a plain model, random contracts are renumbered and have their marks retyped, races and disk faults are simulated, and test/largest.py runs the largest inputs through the built program.
+**Who is told.** A watch covers just its clause and the sub-clauses. No edit is saved unless each lawyer who watches that contract gets one notice if they're owed any of these, and none otherwise:
+- every change that leads to one of their clauses by any number of steps, in the old version or the new, and a chain to each of their clauses that's affected
+- every newly broken reference that their clauses rely on
+- each new number of their clauses, and each watched clause that was removed
+
+Every chain is real, and starts at the change that it's listed for. The search ends, even where references go in a circle. *Only tested:* how numbers are ordered and nested, and that a lawyer isn't sent a broken reference that they don't rely on.
+
+**What a notice says.** It has whole lines for each of those things. A chain names its clauses in order, each with a reference that it really has to the one before, and only leaves out steps up to a clause that an earlier chain spelled out. A reworded clause is shown under its new number, with a comparison of its old and new text. *Only tested:* that comparison itself, the exact form of the other lines, their order, and that there are no others.
+
+**Saving.** Only `EDIT` can save a contract, only for a negotiator, and never on top of another version. Only `ACK` can forget a notice, and only one's own, up to that number. *Only tested:* sign-in and who counts as a negotiator, that a contract reads back as it was saved, sending the notices, and that edits and notices survive crashes together.
+
+### Checked at run time
+Every save is refused unless:
+- each lawyer gets at most one notice, and none is rewritten
+- a lawyer gets a notice if a clause that they watch was itself removed, renumbered or reworded. For the clauses that it relies on, that's proved and isn't checked again.
+- a clause only changes along with its contract's version, and a new one has an id that was never used
+
+Each edit also checks that both versions' clauses are in order, which the proof about watches rests on.
+
+### How it's tested
+Random edits are compared with a plain model, for what each notice shows, its chains and their reasons, and what's broken, renumbered or unwatched. Those contracts have terms, ranges, items inside a clause, lead-ins and references to other documents. Random contracts are also renumbered and have their marks retyped, and changed words are read back. Races and disk faults are simulated, and test/largest.py runs the largest inputs through the built program.
