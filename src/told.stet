@@ -41,6 +41,11 @@ pub proof fn nobody_is_missed(
   require impact.is_cause(comparison, is_old, way, watched)
 
   claim after.new_notice(before, lawyer) is some((heading, _)) and heading.starts_with("affected ")
+
+  // Whatever they're owed has a finding for that change.
+  prove every found: Impact {
+    if found.is_complete(comparison, watched) { found.findings.size > 0 }
+  }
 }
 
 // And if nothing has changed or broken, as after plain renumbering, nobody is told that it has.
