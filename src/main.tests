@@ -425,10 +425,10 @@ test "clients that act at once give a lawyer each edit once, in order" {
   })
 }
 
-// This runs many times, with a crash, a power loss or a bad disk at each write and sync in turn.
-test "whatever fails, an edit and its notice are saved together, and a retry adds no other" {
+fn edit_with_faults(replay: Str = "") {
   with_watchers(() => {
-    reply = simulate(() => publish("nina", 1, [redefinition]))
+    reply = simulate(replay: replay, () => publish("nina", 1, [redefinition]))
+    scenarios.wait(10s)  // If the connection was cut, the edit may still be on its way to the disk.
 
     log_in("lawyer", "ann")
     was_saved = send("lawyer", "READ msa").starts_with("OK 2 4\n")
@@ -440,6 +440,18 @@ test "whatever fails, an edit and its notice are saved together, and a retry add
     expect retried == if was_saved { "ERR stale msa is at version 2" } else { "OK 2 0" }
     expect receive("lawyer") == if was_saved { "" } else { redefinition_notice }
   })
+}
+
+// This runs many times, with a crash, a power loss or a bad disk at each write and sync in turn.
+test "whatever fails, an edit and its notice are saved together, and a retry adds no other" {
+  edit_with_faults()
+}
+
+test "an edit whose connection is reset during a slow flush is saved once, with its notice" {
+  edit_with_faults(
+    "random_fault(step, 1), random_fault(step, 2), random_fault(step, 5), "
+      + "order(3470171648), dice(330672)"
+  )
 }
 
 test "nobody hears of an edit that couldn't be saved" {
