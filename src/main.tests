@@ -253,6 +253,24 @@ fn with_contract(lines: [Str], watched: [Str], scenario: fn()) {
   })
 }
 
+// Checks the chains that Ann is sent when clause 4 is reworded, if hers has this text.
+fn expect_chains_from_4(text: Str, chains: [Text]) {
+  with_contract(["3 Term", "4 Pay now.", "5 Law", "9 {text}"], ["9"], () => {
+    expect publish("nina", 1, ["PUT 4 Pay later."]) == "OK 2 0"
+    expect chains_sent_to_ann() == chains
+  })
+}
+
+test "all of a list or a range leads to a lawyer, in capitals too" {
+  (text, reason) = each(
+    ("NOTHING LIMITS SECTIONS 3 AND 4.", "4"),
+    ("Sections 3 (Term); 4 (Fees); and 5 survive.", "4"),
+    ("Section 3 through Section 5 survive.", "3 to 5"),
+    ("Clauses 3\u{2011}5 survive.", "3 to 5"),
+  )
+  expect_chains_from_4(text, ["CHAIN 4 > 9 cites {reason}"])
+}
+
 // ## Clauses that read the same
 
 test "a watch follows its clause when a section with the same lead-in is inserted" {
