@@ -22,6 +22,60 @@ test "lists and ranges" {
   expect cited("clause 4.2(a), (c) to (e)") == "4.2(a) 4.2(c) ..4.2(e)"
 }
 
+const separators: List<Str> = [
+  ",", ", ", " and ", ", and ", " or ", ", or ", " and/or ", ", and/or ", " & ", "; ", "; and ",
+  "; or ", " above and ", " below, ", " hereof or ",
+]
+
+const range_marks: List<Str> = [
+  " to ",
+  " through ",
+  " through to ",
+  " to and including ",
+  " through and including ",
+  "-",
+  " - ",
+  "\u{2010}",
+  "\u{2011}",
+  "–",
+  " – ",
+  "—",
+  " — ",
+  " to clause ",
+  " through sub-clause ",
+  "–§",
+]
+
+test "every number of a list is found, however they're joined and in either case" (
+  picks: List<(u8, u8)>,
+) {
+  var text = "See clauses ", expected = List<Text>()
+  for at, (how, form) in picks {
+    if at > 0 { text.add(separators[Int(how) % separators.size]) }
+    text.add("{at}.1")
+    expected.push("{at}.1")
+    if how % 2 == 0 { text.add(" (Fees)") }
+    if range_marks.get(Int(form) % 32) is some(mark) {
+      text.add("{mark}{at}.5")
+      expected.push("..{at}.5")
+      if form > 128 { text.add(" inclusive") }
+
+      // A keyword that's said again begins a list of its own.
+      if mark.contains("clause") or mark.contains("§") { break }
+    }
+  }
+
+  for typed in [text, text.upper_ascii()] {
+    expect (typed, cited(typed)) == (typed, expected.join(" "))
+  }
+}
+
+test "a break in the sentence doesn't go on with a reference to one clause, or with an item" {
+  pause = each("; ", "; and ", "—", " — ", " above, ", " below or ")
+  expect cited("under clause 4{pause}3 copies") == "4"
+  expect cited("(a) under clauses 3 and 4(a){pause}(b) by law") == "3 4(a)"
+}
+
 test "a caption doesn't end a list, or hide a reference" {
   expect cited("clauses 4 (Fees) and 5 (Term)") == "4 5"
   expect cited("clause 4 (except clause 4.2)") == "4 4.2"
