@@ -17,6 +17,7 @@ const units: List<Text> = [
 const closing_marks = ascii_set(",.;:)")
 
 const max_word_size = 16
+const max_joiner_size = 32
 const max_caption_size = 100
 const max_title_size = 200
 
@@ -30,25 +31,32 @@ pub data Citation {
   starts_range: Bool = false,
 }
 
-type Joiner = comma | conjunction | range
+// The words between two numbers. They're `loose` if they may as well be a break in the sentence.
+data Joiner { size: Size, is_range: Bool, is_loose: Bool }
 
 // A longer spelling comes before one that it begins with.
-const joiners: List<(Text, Joiner)> = [
-  (", and ", :conjunction),
-  (", or ", :conjunction),
-  (", ", :comma),
-  (",", :comma),
-  (" and/or ", :conjunction),
-  (" and ", :conjunction),
-  (" or ", :conjunction),
-  (" & ", :conjunction),
-  (" to ", :range),
-  (" through ", :range),
-  (" - ", :range),
-  (" – ", :range),
-  ("-", :range),
-  ("–", :range),
+const list_joiners: List<Text> = [
+  ", and/or ", ", and ", ", or ", ", ", ",", " and/or ", " and ", " or ", " & ", "; and ", "; or ",
+  "; ",
 ]
+
+const range_joiners: List<Text> = [
+  " to and including ",
+  " to ",
+  " through and including ",
+  " through to ",
+  " through ",
+  " - ",
+  " – ",
+  " — ",
+  "-",
+  "\u{2010}",
+  "\u{2011}",
+  "–",
+  "—",
+]
+
+const asides: List<Text> = [" above", " below", " hereof"]
 
 // Returns the references to this contract's clauses, in the order that they're written.
 pub fn find(text: Str) -> List<Citation> {
@@ -56,15 +64,35 @@ pub fn find(text: Str) -> List<Citation> {
   for token in tokens.split(text) {
     word = token.text.lower_ascii()
     if not keywords.has(word.trim_suffix("s")) { continue }
-    list = read_list(text, text.bytes.skip(token.end, " "))
-    end = list.last()?.end else continue
+    is_plural = word.ends_with("s") or text[..token.end].ends_with("§§")
+    list = read_list(text, text.bytes.skip(token.end, " "), is_plural)
+    end = end_of(text, list.last() else continue)
     if word == "§" and ends_in_a_code(text[..token.start]) { continue }
-    if not names_another_document(text[skip_captions(text, end)..]) { found.append(list) }
+    if not names_another_document(text[end..]) { found.append(list) }
   }
 
   // A caption in the middle of a list may have a list of its own.
   found.sort_by(citation => citation.start)
+  for at in 1..found.size {
+    if is_spelled_out_range(text, found[at - 1], found[at]) { end_range(edit found, at) }
+  }
+
   found
+}
+
+// Makes a range of this citation and the one before it.
+fn end_range(edit list: List<Citation>, at: Size) {
+  list[at - 1].starts_range = true
+  list[at].range_start = list[at - 1].number
+}
+
+// Whether these are the ends of a range that says its keyword again, as "clause 3 to clause 5"
+// does.
+fn is_spelled_out_range(text: Str, first: Citation, last: Citation) -> Bool {
+  at = end_of(text, first)
+  joiner = read_joiner(text[at..]) else return false
+  if not joiner.is_range or joiner.is_loose or at + joiner.size >= last.start { return false }
+  keywords.has(text[at + joiner.size..last.start].lower_ascii().trim_end().trim_prefix("sub-"))
 }
 
 fn read_number(text: Str, start: Size) -> Citation? {
@@ -81,23 +109,41 @@ fn read_sibling(text: Str, start: Size, previous: Number) -> Citation? {
   if size == 0 { none } else { Citation { number, start, end: start + size } }
 }
 
-// Reads the numbers that follow a keyword.
-fn read_list(text: Str, start: Size) -> List<Citation> {
-  var latest = read_number(text, start) else return []
-  var list = List<Citation>()
-  loop {
-    list.push(latest)
-    at = skip_captions(text, latest.end)
-    (spelling, joiner) = joiners.first_where(it => text[at..].starts_with(it.0)) else return list
-    next = at + spelling.size
-    previous = latest.number
-    latest = read_number(text, next) else read_sibling(text, next, previous) else return list
-    if is_quantity(text[latest.end..]) or begins_with_a_code(text[latest.end..]) { return list }
-    if joiner is :range {
-      list[list.size - 1].starts_range = true
-      latest.range_start = previous
-    }
+fn read_joiner(rest: Str) -> Joiner? {
+  opening = rest.first_bytes(max_joiner_size).lower_ascii()
+  aside = asides.first_where(it => opening.starts_with(it))?.size else 0
+  words = opening[aside..]
+  mark = range_joiners.first_where(it => words.starts_with(it))
+  spelling = try (mark else list_joiners.first_where(it => words.starts_with(it)))
+  Joiner {
+    size: aside + spelling.size,
+    is_range: mark is not none,
+    is_loose: aside > 0 or spelling.has(';') or spelling.contains("—"),
   }
+}
+
+// Reads the numbers that follow a keyword.
+fn read_list(text: Str, start: Size, is_plural: Bool) -> List<Citation> {
+  var list: List<Citation> = [read_number(text, start) else return []]
+  loop {
+    previous = list[list.size - 1]
+    at = end_of(text, previous)
+    joiner = read_joiner(text[at..]) else return list
+    from = at + joiner.size
+    next = read_number(text, from) else read_sibling(text, from, previous.number) else return list
+    if joiner.is_loose and (not is_plural or text[from] == '(') { return list }
+    if is_quantity(text[next.end..]) or begins_with_a_code(text[next.end..]) { return list }
+    list.push(next)
+    if joiner.is_range { end_range(edit list, list.size - 1) }
+  }
+}
+
+// Where a citation ends, with its captions and a range's "inclusive".
+fn end_of(text: Str, citation: Citation) -> Size {
+  end = skip_captions(text, citation.end)
+  word = " inclusive"
+  is_inclusive = text[end..].first_bytes(word.size).equals_no_case_ascii(word)
+  if is_inclusive and citation.range_start is not none { end + word.size } else { end }
 }
 
 // Whether the words after a number make it an amount, as in "cut the time in clause 4 to 30 days".
