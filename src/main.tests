@@ -271,6 +271,13 @@ test "all of a list or a range leads to a lawyer, in capitals too" {
   expect_chains_from_4(text, ["CHAIN 4 > 9 cites {reason}"])
 }
 
+test "the (b) of 4(a)(i) and (b) is 4(b)" {
+  with_contract(["4(a)(i) rent", "4(b) tax", "9 See clauses 4(a)(i) and (b)."], ["9"], () => {
+    expect publish("nina", 1, ["PUT 4(b) fines"]) == "OK 2 0"
+    expect chains_sent_to_ann() == ["CHAIN 4(b) > 9 cites 4(b)"]
+  })
+}
+
 // ## Clauses that read the same
 
 test "a watch follows its clause when a section with the same lead-in is inserted" {
