@@ -76,6 +76,31 @@ test "a break in the sentence doesn't go on with a reference to one clause, or w
   expect cited("(a) under clauses 3 and 4(a){pause}(b) by law") == "3 4(a)"
 }
 
+test "a number may leave out the start that it shares with the one before, at any level" {
+  styles: List<(Str, Str)> = [
+    ("(a)", "(c)"),
+    ("(i)", "(iv)"),
+    ("(A)", "(B)"),
+    ("(II)", "(V)"),
+    ("(1)", "(12)"),
+  ]
+  levels = [each(styles), each(styles), each(styles)]
+  if Set.of(levels.map(it => copy it.0)).size < levels.size { return }
+  for shared in 0..levels.size {
+    first = "4.2" + levels.map(it => it.0).join("")
+    start = "4.2" + levels[..shared].map(it => it.0).join("")
+    for depth in shared + 1..=levels.size {
+      rest = levels[shared..depth].map(it => it.1).join("")
+      expect cited("clauses {first} and {rest}") == "{first} {start}{rest}"
+    }
+  }
+}
+
+test "an (i) may be a letter" {
+  expect cited("clauses 4(h), (i) and (j)") == "4(h) 4(i) 4(j)"
+  expect cited("clauses 4(h)(A), (i)(ii) and (j)") == "4(h)(A) 4(i)(ii) 4(j)"
+}
+
 test "a caption doesn't end a list, or hide a reference" {
   expect cited("clauses 4 (Fees) and 5 (Term)") == "4 5"
   expect cited("clause 4 (except clause 4.2)") == "4 4.2"
