@@ -30,6 +30,7 @@
 - A number followed by a unit, as in "clause 4 to 30 days", or by a code, as in "clause 4 and 11 U.S.C.", ends a list of references.
 - A list only goes on past a semicolon, an em dash, "above", "below" or "hereof" if its keyword is plural, and then only with a whole number.
 - "Clause 3 to clause 5" is a range, even in "the reference in clause 3 to clause 5", so that no lawyer misses a change.
+- A lone item in a list takes the place of the last one in its own style, so "4(a)(i) and (b)" cites 4(b), and "4(a)(i) and (ii)" cites 4(a)(ii).
 - A caption is up to 100 bytes in parentheses, which may be nested. A number may have several.
 - The names of other documents count only as README.md capitalizes them, so "of schedule 1" is this contract. A title may have "and", "of" or "&" in it, but not just before its last word. It runs to the last capitalized word, so "the Total Contract Price" isn't one.
 - Moving a clause into or out of a cited clause or range changes the citing clause's meaning. Reordering within it doesn't, unless an end of the range then names an item of another clause. An end that names an item takes in all of the text that holds it.

@@ -102,11 +102,10 @@ fn read_number(text: Str, start: Size) -> Citation? {
 
 // Reads the "(b)" of "4.2(a) and (b)", which stands for 4.2(b).
 fn read_sibling(text: Str, start: Size, previous: Number) -> Citation? {
-  if not previous.text().ends_with(")") or not text[start..].starts_with("(") { return none }
-  parent = (try previous.parent()).text()
-  number = try numbers.scan(parent + text[start..].first_bytes(max_caption_size))
-  size = number.text().size - parent.size
-  if size == 0 { none } else { Citation { number, start, end: start + size } }
+  rest = text[start..].first_bytes(max_caption_size)
+  left_out = try previous.start_shared_with(rest)
+  number = try numbers.scan(left_out + rest)
+  Citation { number, start, end: start + number.text().size - left_out.size }
 }
 
 fn read_joiner(rest: Str) -> Joiner? {

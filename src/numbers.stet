@@ -5,6 +5,7 @@ const max_digits = 6
 const max_label_size = 6
 const digits = ascii_set_where(c => c.is_digit())
 const letters_and_digits = ascii_set_where(c => c.is_digit() or c.is_letter())
+const roman_marks = ascii_set("(ivxIVX)")
 
 // Numbers are in the contract's order when their keys are, and two with the same key are the same
 // number, as 4.2 and 4.02 are. A clause's key begins the key of each of its sub-clauses.
@@ -104,4 +105,37 @@ pub fn Number.moved(self, from: Number, to: Number) -> Number? {
   require from.covers(self)
 
   from_parts(to.parts + @parts[from.parts.size..])
+}
+
+// ## Shortened numbers
+
+type Script = numeric | lower_case | upper_case
+
+fn script_of(item: Str) -> Script {
+  if item[1].is_digit() {
+    :numeric
+  } else if item[1] is 'a'..='z' {
+    :lower_case
+  } else {
+    :upper_case
+  }
+}
+
+fn looks_roman(item: Str) -> Bool { item.trim_chars(roman_marks).is_empty() }
+
+// If a text begins with an item such as "(b)", returns the start of this number that it leaves out.
+// It takes the place of an item in its own style, so that after 4(a)(i) it leaves out just the 4.
+pub fn Number.start_shared_with(self, text: Str) -> Text? {
+  if not text.starts_with("(") { return none }
+  item = try first_part(text)
+  first = 1 + (@parts.find_last_where(it => it[0] != '(') else panic("a numeral comes first"))
+  items = @parts[first..]
+  if items.is_empty() { return none }
+  script = script_of(item)
+  level = items.find_last_where(
+    it => script_of(it) == script and looks_roman(it) == looks_roman(item)
+  )
+    else items.find_where(it => script_of(it) == script)  // (i), (v) and (x) are letters too.
+    else (items.size - 1)
+  @parts[..first + level].join("")
 }
