@@ -278,6 +278,13 @@ test "the (b) of 4(a)(i) and (b) is 4(b)" {
   })
 }
 
+test "a date or an amount after a reference isn't the end of a range" {
+  expect_chains_from_4(
+    each("Extend clause 3 to 5 June.", "Raise the cap in clause 3 to 4,500."),
+    [],
+  )
+}
+
 // ## Clauses that read the same
 
 test "a watch follows its clause when a section with the same lead-in is inserted" {
