@@ -114,6 +114,24 @@ test "a quantity after a reference isn't part of it" {
   expect cited("raise the rate in clause 4.1 to 2.5%, or the cap in clause 5 to 10,000") == "4.1 5"
 }
 
+test "no date, amount or period is taken for a clause" (day: u8, month: u8, amount: u32) {
+  names = "January February March April May June July August September October November December"
+  name = names.words().list()[Int(month) % 12]
+  count = Int(day) % 31 + 1
+  sum = (Int(amount) + 1000).with_commas()
+  for words in ["{count} {name}", "{count}th {name}", sum, "{count} days", "{count}-day terms"] {
+    for joiner in [" to ", ", ", " and ", " or ", "; ", " - "] {
+      text = "Under clauses 3 and 4{joiner}{words}, clauses 5 and 6 may apply."
+      expect (text, cited(text)) == (text, "3 4 5 6")
+    }
+  }
+}
+
+test "a list that only looks like a date or an amount is still a list" {
+  expect cited("SECTIONS 4 AND 5 MAY APPLY") == "4 5"
+  expect cited("sections 99,100,101 and 102, 103") == "99 100 101 102 103"
+}
+
 test "a section of a statute isn't one of ours" {
   expect cited("sections 1159 and 1162 of the Companies Act 2006, and clause 3") == "3"
   expect cited("section 1 of the Contracts (Rights of Third Parties) Act") == ""
