@@ -27,7 +27,7 @@
 - Of two overlapping terms with as many characters, the one that starts first wins. A term as it's defined beats another's plural.
 - A capitalized phrase that was never defined isn't a broken reference.
 - A reference to 4.2(b) is good if "(b)" is written inside 4.2's text, other than joined to a word or a number as in "7(b)". It then relies on all of that text.
-- A number followed by a unit, as in "clause 4 to 30 days", or by a code, as in "clause 4 and 11 U.S.C.", ends a list of references.
+- A number ends a list of references, and isn't part of it, if it's followed by a unit, a month, thousands or a code: "clause 4 to 30 days", "to 30 June", "to 2,500" or "and 11 U.S.C.".
 - A list only goes on past a semicolon, an em dash, "above", "below" or "hereof" if its keyword is plural, and then only with a whole number.
 - "Clause 3 to clause 5" is a range, even in "the reference in clause 3 to clause 5", so that no lawyer misses a change.
 - A lone item in a list takes the place of the last one in its own style, so "4(a)(i) and (b)" cites 4(b), and "4(a)(i) and (ii)" cites 4(a)(ii).

@@ -14,6 +14,13 @@ const units: List<Text> = [
   "%", "percent", "per", "hour", "day", "week", "month", "year", "business", "calendar", "working",
 ]
 
+// May is left out, since in another case it's a verb.
+const months: List<Text> = [
+  "january", "february", "march", "april", "june", "july", "august", "september", "october",
+  "november", "december",
+]
+
+const digits = ascii_set_where(c => c.is_digit())
 const closing_marks = ascii_set(",.;:)")
 
 const max_word_size = 16
@@ -132,6 +139,7 @@ fn read_list(text: Str, start: Size, is_plural: Bool) -> List<Citation> {
     next = read_number(text, from) else read_sibling(text, from, previous.number) else return list
     if joiner.is_loose and (not is_plural or text[from] == '(') { return list }
     if is_quantity(text[next.end..]) or begins_with_a_code(text[next.end..]) { return list }
+    if begins_thousands(text, next) { return list }
     list.push(next)
     if joiner.is_range { end_range(edit list, list.size - 1) }
   }
@@ -145,10 +153,20 @@ fn end_of(text: Str, citation: Citation) -> Size {
   if is_inclusive and citation.range_start is not none { end + word.size } else { end }
 }
 
-// Whether the words after a number make it an amount, as in "cut the time in clause 4 to 30 days".
+// Whether the words after a number make it an amount or a date, as in "cut the time in clause 4 to
+// 30 days".
 fn is_quantity(rest: Str) -> Bool {
-  next = tokens.split(rest.first_bytes(max_word_size)).first() else return false
-  units.has(next.text.lower_ascii().trim_suffix("s")) or rest.starts_with(",000")
+  words = tokens.with_plain_marks(rest.first_bytes(max_word_size))
+  next = tokens.split(words.trim_prefix("-")).first()?.text else return false
+  word = next.lower_ascii()
+  units.has(word.trim_suffix("s")) or months.has(word) or next == "May"
+}
+
+// Whether this is the 2 of " 2,500". In a list such as "1,2,500", no space comes before it.
+fn begins_thousands(text: Str, citation: Citation) -> Bool {
+  group = text[citation.end..].strip_prefix(",") else return false
+  could_begin = citation.number.parts.size == 1 and text[citation.start - 1] == ' '
+  group.starts_with("000") or (could_begin and group.bytes.skip(0, digits) == 3)
 }
 
 // Steps over the " (Fees)" of "clause 4 (Fees)", and any more like it.

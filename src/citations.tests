@@ -130,6 +130,7 @@ test "no date, amount or period is taken for a clause" (day: u8, month: u8, amou
 test "a list that only looks like a date or an amount is still a list" {
   expect cited("SECTIONS 4 AND 5 MAY APPLY") == "4 5"
   expect cited("sections 99,100,101 and 102, 103") == "99 100 101 102 103"
+  expect cited("sections 99.1 to 99.5,100.1") == "99.1 ..99.5 100.1"
 }
 
 test "a section of a statute isn't one of ours" {
