@@ -396,6 +396,10 @@ test "a reference that's followed by any other words is still to this contract" 
   })
 }
 
+test "a statute's section isn't our clause, though its title has a hyphen" {
+  expect_chains_from_4("Comply with section 4 of the Sarbanes-Oxley Act.", [])
+}
+
 // ## Apostrophes and hyphens
 
 test "a term is the same with either apostrophe" {
