@@ -168,6 +168,15 @@ const other_documents: List<Str> = [
   "UK GDPR",
   "of the UK GDPR",
   "of the Companies Act 2006",
+  "of the Sarbanes-Oxley Act",
+  "of the Employers’ Liability (Compulsory Insurance) Act 1969",
+  "of the Children's Online Privacy Protection Act",
+  "of the Unfair Contract Terms Act 1977",
+  "of the Copyright, Designs and Patents Act 1988",
+  "of the Health and Safety at Work etc. Act 1974",
+  "of the Americans with Disabilities Act",
+  "of the Landlord & Tenant Act",
+  "of the 1998 Act",
 ]
 
 const this_contract: List<Str> = [
@@ -187,6 +196,14 @@ const this_contract: List<Str> = [
   "of the Event. Each Agreement",
   "of the Event and the Escrow Agreement",
   "of the escrow Agreement",
+  "of the Terms. Each Act",
+  "of the Terms, the Bribery Act",
+  "of the Agreement, Bribery Act",
+  "of the Contract and Bribery Act",
+  "of the Terms for Bribery Act",
+  "of the Supplier's Source Code",
+  "of the Fire, Flood and Act of God",
+  "of Part 2 and Regulation",
   "and Schedule 1",
   "and the GDPR",
   "UK law",
