@@ -33,6 +33,7 @@
 - A lone item in a list takes the place of the last one in its own style, so "4(a)(i) and (b)" cites 4(b), and "4(a)(i) and (ii)" cites 4(a)(ii).
 - A caption is up to 100 bytes in parentheses, which may be nested. A number may have several.
 - The names of other documents count only as README.md capitalizes them, so "of schedule 1" is this contract. A title may have "and", "of" or "&" in it, but not just before its last word. It runs to the last capitalized word, so "the Total Contract Price" isn't one.
+- A statute's title is capitalized words, "and" and "of", up to Act, Code, Directive, GDPR or Regulation. After "of the", an Act's may also have marks, years, "at", "with" and "etc.".
 - Moving a clause into or out of a cited clause or range changes the citing clause's meaning. Reordering within it doesn't, unless an end of the range then names an item of another clause. An end that names an item takes in all of the text that holds it.
 - Text that an edit deletes or writes over, and puts unchanged under another number, is the same clause renumbered, whatever clause numbers it cites. To renumber and reword a clause in one edit and keep its watches, use MOVE.
 - A clause's parent is the nearest clause that it's a sub-clause of. The clauses that have none count as having the same parent. A clause that MOVE took away from its parent isn't paired by parent.

@@ -22,6 +22,7 @@ const months: List<Text> = [
 
 const digits = ascii_set_where(c => c.is_digit())
 const closing_marks = ascii_set(",.;:)")
+const title_marks = ascii_set(",()")
 
 const max_word_size = 16
 const max_joiner_size = 32
@@ -204,6 +205,7 @@ fn names_another_document(rest: Str) -> Bool {
     or names_an_attachment(rest)
     or names_another_agreement(rest)
     or names_a_statute(rest)
+    or names_an_act(rest)
 }
 
 fn begins_with_word(text: Str, word: Str) -> Bool {
@@ -249,6 +251,27 @@ fn names_a_statute(rest: Str) -> Bool {
     if not tokens.is_capitalized(token.text) and token.text is not "and" | "of" | "(" | ")" {
       return false
     }
+  }
+
+  false
+}
+
+// Whether they're like " of the Copyright, Designs and Patents Act". Only an Act's title may have
+// so much in it, since "Code" also ends phrases such as "the Supplier's Source Code".
+fn names_an_act(rest: Str) -> Bool {
+  title = rest.strip_prefix(" of the ") else return false
+  words = title.first_bytes(max_title_size).split(' ').list()
+  for at, word in words {
+    next = words.get(at + 1) else ""
+    if begins_with_word(word, "Act") {
+      return not (next == "of" and begins_with_word(words.get(at + 2) else "", "God"))
+    }
+
+    if word is "and" | "at" | "of" | "with" | "&" | "etc." { continue }
+    name = word.trim_chars(title_marks)
+    is_ours = name == "Agreement" or (name == "Contract" and next != "Terms")
+    is_in_title = tokens.is_capitalized(name) or name.to_u64() is not none
+    if is_ours or not is_in_title or name.trim_end_chars(closing_marks) != name { return false }
   }
 
   false
