@@ -99,3 +99,13 @@ test "swapping one mark for another changes the words, and breaks nothing" {
   expect summary(lines, [delete("1"), put("3", `"Buyer's Kit" means saws.`)])
     == ["added 3", "removed 1"]
 }
+
+test "a reference to a deleted item breaks, though its clause cites another's item of that label" {
+  lines: List<Str> = [
+    "1 Do (a) this, (b) that and (c) more.",
+    "2 Pay (a) rent, (b) tax and (c) fees. See clause 1(b) and (c).",
+    "3 See clause 2(c).",
+  ]
+  expect summary(lines, [put("2", "Pay (a) rent and (b) tax. See clause 1(b) and (c).")])
+    == ["altered 2", "altered 3: cites 2(c)", "broken 3: cites 2(c)"]
+}
