@@ -41,6 +41,29 @@ test "an item's label counts wherever it's written, unless it's joined to a word
   ]) == ["1(b)"]
 }
 
+test "no reference gives a clause an item that it doesn't have" {
+  for joiner in [", ", " and ", " or ", " to ", "-", ", (d) and "] {
+    for label in ["(c)", "(c)(i)"] {
+      cited = "clause 7(a){joiner}{label}"
+      for text in [
+        "Pay as {cited} say.",
+        "Under {cited} pay (a) rent and (b) tax.",
+        "Pay (a) rent and (b) tax under {cited}{each("", ".", ", in full", "; or", ") too")}",
+      ] {
+        expect (text, broken_in_last(["1 {text}", "2 See clause 1(c) and clause 1(i)."]))
+          == (text, ["1(c)", "1(i)"])
+      }
+    }
+  }
+}
+
+test "a label that may go on with either a reference or the clause's own list is an item" {
+  expect broken_in_last([
+    "1 You may (a) sue under clause 7(a), or (b) leave.",
+    "2 See clause 1(b).",
+  ]) == []
+}
+
 test "a term leads to each of its definitions, with their sub-clauses" {
   expect links_of_last([`1 "Fee" means:`, "1(a) rent.", `2 "Fee" includes tax.`, "3 Pay the Fee."])
     == [`uses "Fee": 1 1(a) 2`]
