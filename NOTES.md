@@ -26,7 +26,7 @@
 - Either apostrophe may be a single quotation mark, but one that's joined to the word before it opens no quotation.
 - Of two overlapping terms with as many characters, the one that starts first wins. A term as it's defined beats another's plural.
 - A capitalized phrase that was never defined isn't a broken reference.
-- A reference to 4.2(b) is good if "(b)" is written inside 4.2's text, other than joined to a word or a number as in "7(b)". It then relies on all of that text.
+- A reference to 4.2(b) is good if "(b)" is written inside 4.2's text, other than joined to a word or a number as in "7(b)". It then relies on all of that text. The "(b)" of "clause 7(a) or (b)" only counts if words follow it and the text has an earlier item.
 - A number ends a list of references, and isn't part of it, if it's followed by a unit, a month, thousands or a code: "clause 4 to 30 days", "to 30 June", "to 2,500" or "and 11 U.S.C.".
 - A list only goes on past a semicolon, an em dash, "above", "below" or "hereof" if its keyword is plural, and then only with a whole number.
 - "Clause 3 to clause 5" is a range, even in "the reference in clause 3 to clause 5", so that no lawyer misses a change.

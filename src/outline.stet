@@ -80,6 +80,7 @@ pub fn of(clauses: [Clause]) -> Outline fails Refusal {
     every at, clause in clauses { result.readings[at].wording == wording(clause.text) }
   }
 
+  cited = clauses.map(clause => citations.find(clause.text))
   var definitions = Map<Text, List<Definition>>(), items = Set<(Size, Text)>()
   for at, clause in clauses {
     for name in terms.defined_in(clause.text) {
@@ -87,7 +88,7 @@ pub fn of(clauses: [Clause]) -> Outline fails Refusal {
       if known.last()?.at != at { known.push(Definition { at, name }) }
     }
 
-    for label in item_labels(clause.text) { items.add((at, label)) }
+    for label in item_labels(clause.text, cited[at]) { items.add((at, label)) }
   }
 
   // Two terms may share a plural, and which one gets it mustn't depend on the clauses' order.
@@ -104,7 +105,7 @@ pub fn of(clauses: [Clause]) -> Outline fails Refusal {
   }
 
   var readings = List<Reading>()
-  for at in 0..clauses.size { readings.push(reader.read(at)) }
+  for at in 0..clauses.size { readings.push(reader.read(at, cited[at])) }
   Outline {
     clauses: copy clauses,
     readings,
@@ -160,12 +161,22 @@ fn without_numbers(text: Str, cited: [Citation]) -> Text {
 }
 
 // The labels such as "(b)" in a text, but not one that's joined to a word or a number, as those in
-// "day(s)" and "4(b)(i)" are.
-fn item_labels(text: Str) -> List<Text> {
-  var found = List<Text>(), is_joined = false
+// "day(s)" and "4(b)(i)" are, or that's only cited, as in "clause 4(a) and (b)".
+fn item_labels(text: Str, cited: [Citation]) -> List<Text> {
+  var found = List<Text>(), is_joined = false, start = 0
   for at, piece in text.split('(').list() {
     (label, rest) = piece.cut(')')
-    if at > 0 and rest is not none and not is_joined { found.push("({label})") }
+    if at > 0 and rest is some(words) and not is_joined {
+      is_cited =
+        cited.get(cited.partition_point(it => it.end < start)) is some(it) and it.start < start
+
+      // In "(a) sue under clause 4(a), or (b) leave", it may go on with either list.
+      if not is_cited or (not found.is_empty() and words.starts_with(" ")) {
+        found.push("({label})")
+      }
+    }
+
+    start += piece.size + 1
     if rest != "" {
       is_joined = piece.chars.last() is some(c) and tokens.is_word_char(c)
     }
@@ -176,14 +187,13 @@ fn item_labels(text: Str) -> List<Text> {
 
 fn is_lead_in(text: Str) -> Bool { text.chars.last() is some(':' | '-' | '–' | '—') }
 
-fn Reader.read(edit self, at: Size) -> Reading {
+fn Reader.read(edit self, at: Size, cited: [Citation]) -> Reading {
   claim @clauses == old @clauses
   claim if succeeds {
-    at < @clauses.size and result.wording == wording(@clauses[at].text)
+    at < @clauses.size and result.wording == without_numbers(@clauses[at].text, cited)
   }
 
   clause = @clauses[at]
-  cited = citations.find(clause.text)
   var links = List<Link>(), broken = List<Number>()
   for citation in cited {
     (span, item) = @locate(citation.number)

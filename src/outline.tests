@@ -42,13 +42,14 @@ test "an item's label counts wherever it's written, unless it's joined to a word
 }
 
 test "no reference gives a clause an item that it doesn't have" {
+  ending = each("", ".", ", in full", "; or", ") too")
   for joiner in [", ", " and ", " or ", " to ", "-", ", (d) and "] {
     for label in ["(c)", "(c)(i)"] {
       cited = "clause 7(a){joiner}{label}"
       for text in [
         "Pay as {cited} say.",
         "Under {cited} pay (a) rent and (b) tax.",
-        "Pay (a) rent and (b) tax under {cited}{each("", ".", ", in full", "; or", ") too")}",
+        "Pay (a) rent and (b) tax under {cited}{ending}",
       ] {
         expect (text, broken_in_last(["1 {text}", "2 See clause 1(c) and clause 1(i)."]))
           == (text, ["1(c)", "1(i)"])
