@@ -438,6 +438,31 @@ test "the longest term wins, though it's typed with another hyphen" {
   })
 }
 
+// ## Other ways to write a term
+
+// Rewords the first clause, and expects it to reach Ann's clause 9 through this term.
+fn expect_use_of(term: Str, lines: [Str]) {
+  with_contract(lines, ["9"], () => {
+    expect publish("nina", 1, ["PUT {lines[0]} And more."]) == "OK 2 0"
+    expect chains_sent_to_ann() == ["CHAIN 1 > 9 uses \"{term}\""]
+  })
+}
+
+test "a term in capitals isn't taken for another's plural" {
+  expect_use_of("Services", [
+    `1 "Services" means all work.`,
+    `2 "Service" means the site.`,
+    "9 THE SERVICES ARE AS IS.",
+  ])
+}
+
+test "a term such as Events of Default may be singular" {
+  expect_use_of("Events of Default", [
+    `1 "Events of Default" means delays.`,
+    "9 Report an Event of Default.",
+  ])
+}
+
 // ## Races and failures
 
 test "clients that act at once give a lawyer each edit once, in order" {
