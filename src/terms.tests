@@ -52,6 +52,24 @@ test "a term may be plural, singular, possessive or in capitals" {
   expect uses(["Service", "Services"], "the Services") == ["Services"]
 }
 
+test "either number of a term finds it, in capitals too, unless that's a term of its own" {
+  (one, many) = each(
+    ("Service", "Services"),
+    ("Loss", "Losses"),
+    ("Tax", "Taxes"),
+    ("Breach", "Breaches"),
+    ("Warranty", "Warranties"),
+  )
+  form = each("#", "Key #", "# of Title", "Key # of Title", "Notice of #")
+  both = [form.replace("#", one), form.replace("#", many)]
+  for term in both {
+    for text in [term, term.upper_ascii()] {
+      for defined in both { expect uses([defined], text) == [defined] }
+      expect uses(both, text) == [term] and uses(both.reversed(), text) == [term]
+    }
+  }
+}
+
 test "the longest term wins, wherever it starts" {
   terms: List<Text> = ["Sales", "Net Sales", "Sales Price Index", "Net"]
   expect uses(terms, "the Net Sales") == ["Net Sales"]
