@@ -103,9 +103,10 @@ data Spelling { term: Size, length: Size }
 pub type Glossary { spellings: Map<Text, Spelling> = Map(), beginnings: Set<Text> = Set() }
 
 // Adds terms, and numbers them from `first`. A spelling that's already here keeps its term, and a
-// term as it's defined comes before another's plural.
+// term as it's defined, or in capitals, comes before another's plural.
 pub fn Glossary.add(edit self, terms: [Text], first: Size = 0) {
   for at, term in terms { @add_spelling(term, first + at) }
+  for at, term in terms { @add_spelling(unicode.upper(term), first + at) }
   for at, term in terms {
     for spelling in other_spellings(term) { @add_spelling(spelling, first + at) }
   }
@@ -127,14 +128,22 @@ fn Glossary.add_spelling(edit self, spelling: Str, term: Size) {
 
 // A term's plural or singular, and how each is written to begin a sentence or in capitals.
 fn other_spellings(term: Str) -> List<Text> {
-  var forms: List<Text> = [term]
-  for (singular, plural) in [("", "s"), ("s", "ses"), ("x", "xes"), ("h", "hes"), ("y", "ies")] {
-    if term.strip_suffix(singular) is some(stem) { forms.push(stem + plural) }
-    if term.strip_suffix(plural) is some(stem) and stem != "" { forms.push(stem + singular) }
+  var forms = plurals_and_singulars(term)
+  if term.cut_text(" of ") is (head, some(rest)) {
+    forms.extend(plurals_and_singulars(head).map(form => "{form} of {rest}"))
   }
 
-  if term.cut_text(" of ") is (head, some(rest)) { forms.push("{head}s of {rest}") }
-  forms + forms.map(form => capitalize(form)) + forms.map(form => unicode.upper(form))
+  [capitalize(term)] + forms.flat_map(form => [form, capitalize(form), unicode.upper(form)])
+}
+
+fn plurals_and_singulars(words: Str) -> List<Text> {
+  var forms = List<Text>()
+  for (singular, plural) in [("", "s"), ("s", "ses"), ("x", "xes"), ("h", "hes"), ("y", "ies")] {
+    if words.strip_suffix(singular) is some(stem) { forms.push(stem + plural) }
+    if words.strip_suffix(plural) is some(stem) and stem != "" { forms.push(stem + singular) }
+  }
+
+  forms
 }
 
 fn capitalize(text: Str) -> Text {
