@@ -463,6 +463,14 @@ test "a term such as Events of Default may be singular" {
   ])
 }
 
+test "a term may be defined in a list of terms, or with no quotation marks" {
+  (term, definition) = each(
+    ("Processor", `"Controller", "Processor", "Data" and "Breach" have the meanings in the GDPR.`),
+    ("Employer's Requirements", "Employer's Requirements means the drawings."),
+  )
+  expect_use_of(term, ["1 {definition}", "9 Obey the {term}."])
+}
+
 // ## Races and failures
 
 test "clients that act at once give a lawyer each edit once, in order" {
