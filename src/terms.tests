@@ -26,6 +26,52 @@ test "a clause may define several terms" {
   expect defined_in(`The Buyer's tools (the 'Buyer's Kit' or 'Kit')`) == ["Buyer's Kit", "Kit"]
 }
 
+const names: List<Text> = [
+  "Fee",
+  "Buyer’s Kit",
+  "Owners' Risk",
+  "Tier 1 Support",
+  "Phase 2",
+  "Terms and Conditions",
+  "Change in Law",
+  "Set-Off",
+  "R&D Costs",
+]
+
+test "any number of terms may share a definition" {
+  phrase = each(
+    "mean",
+    "shall mean",
+    "will mean",
+    "include",
+    "refer to",
+    "are defined",
+    "have the meanings",
+    "have the same meanings",
+    "shall have the same meaning",
+    "SHALL MEAN",
+  )
+  for count in 1..=names.size {
+    for (comma, last) in [(", ", " and "), (", ", ", or "), (", ", ", "), (" or ", " or ")] {
+      quoted = names[..count].map(name => "“{name}”")
+      list = if count == 1 {
+        quoted[0]
+      } else {
+        quoted[..count - 1].join(comma) + last + quoted[count - 1]
+      }
+
+      expect defined_in("On goods marked “Fragile” the words {list} {phrase} this.")
+        == names[..count]
+    }
+  }
+}
+
+test "a term that begins its clause needs no quotation marks" {
+  name = each(names)
+  expect defined_in("{name} {each("means", "shall mean")} this.") == [name]
+  expect defined_in(each("Clause 4 means this.", "Buyer's means are few.", "30 means 30.")) == []
+}
+
 test "a quotation isn't a definition" {
   text = each(
     `Goods are marked "Fragile" and sold (if at all) "As Is".`,
