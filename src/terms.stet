@@ -1,23 +1,31 @@
 // Finds where terms are defined, and where they're used.
 import unicode
+import ./citations
 import ./overlaps { Match }
 import ./tokens { Token }
 
 const max_term_tokens = 16
+const max_phrase_tokens = 5
 
 const defining_phrases: List<Text> = [
   ":",
   "means",
   "mean",
   "shall mean",
+  "will mean",
   "includes",
+  "include",
   "shall include",
   "refers to",
+  "refer to",
   "is defined",
+  "are defined",
   "has the meaning",
   "have the meaning",
   "shall have the meaning",
   "has the same meaning",
+  "have the same meaning",
+  "shall have the same meaning",
 ]
 
 const punctuation = ascii_set(",.: ")  // which some styles put inside the quotation marks
@@ -25,11 +33,29 @@ const pronouns: List<Text> = ["It", "That", "This", "Which"]
 
 // ## Definitions
 
+// A phrase in quotation marks, which are the tokens `start` and the one before `end`.
+data Quotation { term: Text, start: Size, end: Size, is_label: Bool }
+
 // Returns the terms that a clause defines.
 pub fn defined_in(text: Str) -> List<Text> {
   words = tokens.split(text)
-  var found = List<Text>(), open_parentheses = 0
+  var found = List<Text>(), defined = Set<Size>()
+
+  // In `"Fee", "Rate" or "Charge" means`, each is defined because the next one is.
+  for it in reverse quotations(text, words) {
+    if begins_with_defining_phrase(words[it.end..]) or defined.has(next_in_list(words, it.end)) {
+      defined.add(it.start)
+    }
+
+    if it.is_label or defined.has(it.start) { found.push(it.term) }
+  }
+
   if unquoted_term(text, words) is some(term) { found.push(term) }
+  Set.of(found.reversed()).keys()
+}
+
+fn quotations(text: Str, words: [Token]) -> List<Quotation> {
+  var found = List<Quotation>(), open_parentheses = 0
   for at, word in words {
     if word.text == "(" { open_parentheses += 1 }
     if word.text == ")" and open_parentheses > 0 { open_parentheses -= 1 }
@@ -40,10 +66,10 @@ pub fn defined_in(text: Str) -> List<Text> {
 
     // A name in parentheses, as in (the "Supplier"), or at a clause's start needs no "means".
     is_label = (open_parentheses > 0 or at == 0) and tokens.is_capitalized(term)
-    if is_label or begins_definition(words[at + size + 2..]) { found.push(term) }
+    found.push(Quotation { term, start: at, end: at + size + 2, is_label })
   }
 
-  Set.of(found).keys()
+  found
 }
 
 // Whether this token is joined to the word before it, as in "O'Brien", and so opens no quotation.
@@ -70,28 +96,38 @@ fn quoted_size(words: [Token]) -> Size? {
 // Whether these tokens begin with a closing quotation mark, and not the apostrophe of "Buyer's".
 fn is_single_quote(words: [Token]) -> Bool { words[0].text == "'" and words.get(1)?.text != "s" }
 
-// Whether these are the words that follow a term in its definition, perhaps after one other name
-// for it, as in `"Fee" or "Charge" means`.
-fn begins_definition(words: [Token]) -> Bool {
-  if words.first()?.text is some("or" | "and") and quoted_size(words[1..]) is some(size) {
-    return begins_with_defining_phrase(words[size + 3..])
-  }
-
-  begins_with_defining_phrase(words)
+// Steps over a comma, an "and" or an "or".
+fn next_in_list(words: [Token], start: Size) -> Size {
+  var at = start
+  if words.get(at)?.text == "," { at += 1 }
+  if words.get(at)?.text is some("and" | "or") { at += 1 }
+  at
 }
 
 fn begins_with_defining_phrase(words: [Token]) -> Bool {
-  opening = words.first_items(4).map(word => "{word.text} ").join("").replace("meanings", "meaning")
-  defining_phrases.any(phrase => opening.starts_with("{phrase} "))
+  typed = words.first_items(max_phrase_tokens).map(word => "{word.text} ").join("")
+  opening = typed.lower_ascii().replace("meanings", "meaning")
+  defining_phrases.any(phrase => opening.strip_prefix(phrase)?.starts_with(" ") else false)
 }
 
 // The term in a clause that begins like `Business Day means`.
 fn unquoted_term(text: Str, words: [Token]) -> Text? {
-  size = try words.first_items(max_term_tokens + 1).find_where(word => word.text == "means")
-  if size == 0 or pronouns.has(words[0].text) or words.get(size + 1)?.text == "of" { return none }
-  is_title = tokens.is_capitalized(words[size - 1].text)
-    and words[..size].all(word => tokens.is_capitalized(word.text) or word.text is "of" | "-")
-  if is_title { text[..words[size - 1].end] } else { none }
+  size = try words.first_items(max_term_tokens + 1).find_where(word => not is_in_title(word.text))
+  next = words.get(size + 1)?.text
+  is_defined = (words[size].text == "means" and next != "of")
+    or (words[size].text == "shall" and next == "mean")
+  if not is_defined or not tokens.is_capitalized(words[0].text) or pronouns.has(words[0].text) {
+    return none
+  }
+
+  term = text[..words[size - 1].end]
+  if is_name(words[size - 1].text) and citations.find(term).is_empty() { term } else { none }
+}
+
+fn is_name(word: Str) -> Bool { tokens.is_capitalized(word) or word[0].is_digit() }
+
+fn is_in_title(word: Str) -> Bool {
+  is_name(word) or word is "of" | "and" | "in" | "-" | "&" | "'" | "s"
 }
 
 // ## Uses
