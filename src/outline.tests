@@ -26,6 +26,11 @@ test "a range covers what's between its ends" {
   expect links_of_last(lines) == ["cites 3 to 1: 1 2"] and broken_in_last(lines) == ["3"]
 }
 
+test "a range of capital Roman numerals has (IX) in it" {
+  expect links_of_last(["4(VIII) A", "4(IX) B", "4(X) C", "5 See clauses 4(VIII) to (X)."]).last()
+    == "cites 4(VIII) to 4(X): 4(VIII) 4(IX) 4(X)"
+}
+
 test "a citation may name an item inside a clause's text" {
   lines: List<Str> = ["1 Pay (a) fees and (b) tax.", "2 See clause 1(b), (c) or 1.1."]
   expect links_of_last(lines) == ["cites 1(b): 1(b)"]
