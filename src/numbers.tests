@@ -26,6 +26,19 @@ test "numbers sort in the order of a contract" {
   expect number("4.02").key == number("4.2").key
 }
 
+test "every run of labels is in order, in either case" {
+  ones: List<Str> = ["", "i", "ii", "iii", "iv", "v", "vi", "vii", "viii", "ix"]
+  labels = each(
+    List.filled_by(39, i => "x".repeat((i + 1) / 10) + ones[(i + 1) % 10]),
+    "abcdefghijklmnopqrstuvwxyz".char_list().map(c => "{c}"),
+    List.filled_by(120, i => "{i + 1}"),
+  )
+  for run in [labels, labels.map(label => label.upper_ascii())] {
+    keys = run.map(label => number("4({label})").key)
+    for i in 1..keys.size { expect keys[i - 1] < keys[i] }
+  }
+}
+
 test "a clause covers its sub-clauses, and not a number that only begins the same" {
   for text in ["4", "4.1", "4(a)", "4.1(a)"] { expect number("4").covers(number(text)) }
   for text in ["41", "4A", "5", "14"] { expect not number("4").covers(number(text)) }
