@@ -3,6 +3,7 @@
 pub const max_parts = 12
 const max_digits = 6
 const max_label_size = 6
+const longest_roman_numeral = "xxxviii"  // of those below 40
 const digits = ascii_set_where(c => c.is_digit())
 const letters_and_digits = ascii_set_where(c => c.is_digit() or c.is_letter())
 const roman_marks = ascii_set("(ivxIVX)")
@@ -34,7 +35,9 @@ fn part_key(part: Str) -> Text {
   }
 
   // Roman numerals below 40 are already in alphabetical order, apart from those that end in ix.
-  if label.strip_suffix("ix") is some(tens) { "({tens}viii~" } else { "({label}" }
+  if label.strip_suffix("ix") is some(tens) { return "({tens}viii~" }
+  if label.strip_suffix("IX") is some(tens) { return "({tens}VIII~" }
+  "({label}"
 }
 
 // The letters and digits that a text begins with.
@@ -49,7 +52,7 @@ fn is_numeral(label: Str) -> Bool {
 
 // Letters of one case, so that the caption in "clause 4(Fees)" isn't taken for a part.
 fn is_lettering(label: Str) -> Bool {
-  1 <= label.size <= max_label_size
+  (1 <= label.size <= max_label_size or label.equals_no_case_ascii(longest_roman_numeral))
     and (label.bytes.all(c => c is 'a'..='z') or label.bytes.all(c => c is 'A'..='Z'))
 }
 
