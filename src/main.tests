@@ -325,6 +325,16 @@ test "swapping two sections that hold the same text changes no meaning" {
   })
 }
 
+test "a watch follows a MOVE, though clauses that read like it are added and deleted" {
+  lines: List<Str> = ["1 Fees", "2 Term", "3 Law", "5 See clause 1.", "6 See clause 2."]
+  with_contract(lines, ["5"], () => {
+    renumbering = "MOVE 1 4\nMOVE 5 8\nPUT 8 See clause 4."
+    expect publish("nina", 1, [renumbering, "DELETE 6", "PUT 2.1 See clause 3."]) == "OK 2 0"
+    expect receive("ann") == "NOTICE 1 renumbered msa 2 nina\nRENUMBERED 5 8\nEND"
+    expect send("ann", "WATCHES msa") == "OK 2 1\n8 See clause 4."
+  })
+}
+
 // ## References to other documents
 
 test "a schedule's paragraph isn't our clause, and its number is part of the wording" {
