@@ -110,3 +110,34 @@ test "renumbering keeps every watch and every meaning, though clauses read the s
   expect found.changes.size == drawn.size - kept.size
   expect Set.of(found.after.clauses.map(clause => clause.id)).size == drawn.size
 }
+
+test "a clause that MOVE names stays itself, whatever happens to those that read like it" (
+  seed: u64,
+) {
+  var rng = random.new(seed), spots = List.filled_by(12, i => "{i / 3 + 1}.{i % 3 + 1}")
+  rng.shuffle(edit spots)
+  lines = spots[..6].map(spot => "{spot} See clause 1.") + ["1 Fees", "2 Term"]
+  before = contract(lines.map(line => line[..]))
+  var steps = List<Step>(), moves = List<(Text, Text)>()
+  for at, from in spots[..6] {
+    to = spots[at + 6]
+    match rng.below(4) {
+      0 => steps.push(delete(from))
+      1 => steps.push(put(from, "See clause 2."))
+      2 => steps.push(put(to, "See clause 2."))
+      else => {
+        steps.push(move(from, to))
+        moves.push((from, to))
+        for spot in [from, to] {
+          if rng.below(2) == 0 { steps.push(put(spot, "See clause {rng.between(1, 2)}.")) }
+        }
+      }
+    }
+  }
+
+  found = samples.compare(before, steps)
+  for (from, to) in moves {
+    was = clauses.find(before.clauses, number(from)) else panic("it was put")
+    expect found.new_positions[was].map(at => found.after.clauses[at].number.text()) == to
+  }
+}
