@@ -36,7 +36,7 @@
 - A statute's title is capitalized words, "and" and "of", up to Act, Code, Directive, GDPR or Regulation. After "of the", an Act's may also have marks, years, "at", "with" and "etc.".
 - Moving a clause into or out of a cited clause or range changes the citing clause's meaning. Reordering within it doesn't, unless an end of the range then names an item of another clause. An end that names an item takes in all of the text that holds it.
 - Text that an edit deletes or writes over, and puts unchanged under another number, is the same clause renumbered, whatever clause numbers it cites. To renumber and reword a clause in one edit and keep its watches, use MOVE.
-- A clause's parent is the nearest clause that it's a sub-clause of. The clauses that have none count as having the same parent. A clause that MOVE took away from its parent isn't paired by parent.
+- A clause's parent is the nearest clause that it's a sub-clause of. The clauses that have none count as having the same parent. A clause that a MOVE names isn't paired by parent, and if it keeps its wording it's never taken for another.
 - A reference that ends up at another clause has changed, even if that clause reads the same.
 - When an edit changes several clauses, a notice has a chain for each change and for each affected clause, and not for every pair. A change is shown once.
 - Changed words are shown with eight words on each side.

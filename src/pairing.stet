@@ -202,13 +202,12 @@ fn pair_groups(groups: Groups, edited: Edited, parents: Pairing) -> Pairing {
   pairing
 }
 
-// If the same clauses have this wording as before, MOVE has already said which is which.
+// If a clause was moved and still has its wording, MOVE has already said which it is.
 fn Pairing.keep_moved(edit self, alike: Alike, moved: Set<ClauseId>) {
   claim @adds_to(old self, alike)
 
-  ids = Set.of(alike.after.map(it => it.id))
-  if ids != Set.of(alike.before.map(it => it.id)) { return }
-  stayed = ids.intersection(moved).keys()
+  ids = Set.of(alike.before.map(it => it.id))
+  stayed = alike.after.map(it => it.id).filter(id => ids.has(id) and moved.has(id))
   @pair(stayed, stayed)
 }
 
