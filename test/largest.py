@@ -19,7 +19,7 @@ def start():
     tokens = ",".join(f"{name}:{token(name)}" for name in ["nina"] + LAWYERS)
     server = subprocess.Popen(
         [os.environ["PROGRAM"], "--listen", f"127.0.0.1:{PORT}"],
-        env={**os.environ, "TOKENS": tokens, "NEGOTIATORS": "nina"},
+        env={**os.environ, "TOKENS": tokens, "NEGOTIATORS": "nina", "STET_MEMORY": "2G"},
         stdout=subprocess.PIPE,
     )
     assert server.stdout.readline().startswith(b"listening"), "the broker didn't start"
@@ -46,6 +46,8 @@ class Client:
         reply = self.ask("\n".join([f"EDIT {contract} {version}", *steps, "COMMIT"]))
         print(f"{contract}, {len(steps)} steps: {reply} in {time.monotonic() - began:.2f} s")
         assert reply.startswith(expected or f"OK {version + 1} 0"), reply
+        for _ in range(int(reply.split()[2]) if reply.startswith("OK") else 0):
+            assert self.line().startswith("BROKEN ")
 
     def notice(self):
         return list(iter(self.line, "END"))
@@ -123,6 +125,14 @@ def largest_notices(nina):
     nina.edit("bulk", 1, steps[:15])
 
 
+def most_repointed(nina):
+    """Each of one clause's 3,000 ranges loses 60 clauses, whose opening words are very long."""
+    ranges = "PUT 9000 clauses " + ",".join(f"1-{end}" for end in range(1001, 4001))
+    nina.edit("lost", 0, [f"PUT 1.{i} {i}{'w' * 30000}" for i in range(60)] + [ranges], "OK 1 3000")
+    assert Client(LAWYERS[3]).ask("WATCH lost 9000").startswith("OK")
+    nina.edit("lost", 1, ["MOVE 1 9999"], "ERR too-large the edit's notices")
+
+
 def most_twins(nina):
     """Sections that are 12 deep, and differ only in their headings, all move down by one."""
     def sections(first):
@@ -141,7 +151,7 @@ def main():
     try:
         nina = Client("nina")
         for check in [longest_chain, densest_texts, most_dependencies, longest_notice, largest_notices,
-                      most_twins]:
+                      most_repointed, most_twins]:
             check(nina)
 
         server.kill()
