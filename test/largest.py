@@ -126,11 +126,15 @@ def largest_notices(nina):
 
 
 def most_repointed(nina):
-    """Each of one clause's 3,000 ranges loses 60 clauses, whose opening words are very long."""
+    """Each of one clause's 3,000 ranges loses or gains 1.8 MB of one-word clauses."""
     ranges = "PUT 9000 clauses " + ",".join(f"1-{end}" for end in range(1001, 4001))
-    nina.edit("lost", 0, [f"PUT 1.{i} {i}{'w' * 30000}" for i in range(60)] + [ranges], "OK 1 3000")
-    assert Client(LAWYERS[3]).ask("WATCH lost 9000").startswith("OK")
-    nina.edit("lost", 1, ["MOVE 1 9999"], "ERR too-large the edit's notices")
+    for count in [60, 160]:
+        for start, end, broken in [(1, 9999, 3000), (9999, 1, 3001)]:
+            name = f"repointed.{count}.{start}"
+            steps = [f"PUT {start}.{i} {i}{'w' * (1_800_000 // count)}" for i in range(count)]
+            nina.edit(name, 0, steps + [ranges], f"OK 1 {broken}")
+            assert Client(LAWYERS[3]).ask(f"WATCH {name} 9000").startswith("OK")
+            nina.edit(name, 1, [f"MOVE {start} {end}"], "ERR too-large the edit's notices")
 
 
 def most_twins(nina):
