@@ -77,18 +77,35 @@ fn Writer.add(edit self, edit body: Body, lines: Str) {
   }
 
   @room -= lines.size + 1
-  if @room < 0 {
-    fail Refusal(:too_large, "the edit's notices would be too long, so split it up")
-  }
-
+  if @room < 0 { fail too_long() }
   body.text.add("{lines}\n")
 }
 
 fn Writer.description(edit self, change: Size) -> Text {
-  claim identical(@comparison, old @comparison) and result == describe(@comparison, change)
+  claim identical(@comparison, old @comparison)
+  claim if succeeds { result == describe(@comparison, change) }
 
-  if not @descriptions.has(change) { @descriptions[change] = describe(@comparison, change) }
+  if not @descriptions.has(change) {
+    @check_room_for(@comparison.changes[change])
+    @descriptions[change] = describe(@comparison, change)
+  }
+
   @descriptions[change]
+}
+
+// One change's LOST and GAINED lines may come to gigabytes, so they're measured before they're
+// kept.
+fn Writer.check_room_for(self, change: Change) {
+  :altered(_, _, repointings) = change else return
+  var size = 0
+  for it in repointings {
+    size += (it.lost + it.gained).sum(at => outline_line(@comparison.after, at).size)
+    if size > @room { fail too_long() }
+  }
+}
+
+fn too_long() -> Refusal {
+  Refusal(:too_large, "the edit's notices would be too long, so split it up")
 }
 
 // ## Changes

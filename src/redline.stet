@@ -21,7 +21,13 @@ pub fn changed_words(before: Str, after: Str) -> Text {
 
 // Enough of a text to know it by.
 pub fn opening_words(text: Str) -> Text {
-  shorten(escape(text), keeps_start: true, keeps_end: false)
+  // It may be asked for a million times, so it reads just enough words to know if there are more.
+  var end = 0
+  for _ in 0..context_words + 3 {
+    end = min(end + text.bytes[end..].find_or_end(' ') + 1, text.size)
+  }
+
+  shorten(escape(text[..end]), keeps_start: true, keeps_end: false)
 }
 
 // Without this, a clause could have text that passes for a mark.
@@ -53,4 +59,10 @@ test "unchanged words that are far from a change are left out" {
     == `… 13 14 15 16 17 18 19 20 [-a-]{+x+} 1 2 3 4 5 6 7 8 … 13 14 15 16 17 18 19 20 `
       + `[-b-]{+y+} 1 2 3 4 5 6 7 8 …`
   expect opening_words(far) == "1 2 3 4 5 6 7 8 9 …"
+}
+
+test "opening words are cut short from the eleventh on" {
+  words = List.filled_by(each(1..15), i => "{i + 1}é")
+  expect opening_words(words.join(" "))
+    == if words.size <= 10 { words.join(" ") } else { words[..9].join(" ") + " …" }
 }
