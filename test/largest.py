@@ -137,6 +137,21 @@ def most_repointed(nina):
             nina.edit(name, 1, [f"MOVE {start} {end}"], "ERR too-large the edit's notices")
 
 
+def busiest_clause(nina):
+    """3,900 chains for each lawyer end in a clause with a million dependencies. It mustn't matter
+    which of its references they come through."""
+    times = []
+    for name, cited in [("first", "2" + ",1" * 990), ("last", "1," * 990 + "2")]:
+        nina.edit(name, 0, [f"PUT 1.{i} a{i}" for i in range(1000)]
+                  + [f"PUT 2.{i} b{i}" for i in range(3900)] + [f"PUT 3 clauses {cited}"])
+        for lawyer in LAWYERS:
+            assert Client(lawyer).ask(f"WATCH {name} 3").startswith("OK")
+        began = time.monotonic()
+        nina.edit(name, 1, [f"PUT 2.{i} c{i}" for i in range(3900)])
+        times.append(time.monotonic() - began)
+    assert max(times) < 10 * min(times) + 5, times
+
+
 def most_twins(nina):
     """Sections that are 12 deep, and differ only in their headings, all move down by one."""
     def sections(first):
@@ -155,7 +170,7 @@ def main():
     try:
         nina = Client("nina")
         for check in [longest_chain, densest_texts, most_dependencies, longest_notice, largest_notices,
-                      most_repointed, most_twins]:
+                      most_repointed, busiest_clause, most_twins]:
             check(nina)
 
         server.kill()
