@@ -39,10 +39,16 @@ pub data Link {
   starts_range: Bool = false,
 }
 
-pub data Reading {
-  wording: Text,         // the clause's text without the numbers that it cites
-  links: List<Link>,     // its citations as they're written, then its terms, then its lead-ins
-  broken: List<Number>,  // the numbers that it cites and that no clause has
+pub type Reading {
+  pub readonly wording: Text,         // the clause's text without the numbers that it cites
+  pub readonly links: List<Link>,     // its citations in order, then its terms, then its lead-ins
+  pub readonly broken: List<Number>,  // the numbers that it cites and that no clause has
+  first_links: Map<Size, Size>,       // the position of the first link to each target
+}
+  claim are_links_to(@first_links, @links)
+
+spec fn are_links_to(positions: Map<Size, Size>, links: [Link]) -> Bool {
+  every target, at in positions { at < links.size and links[at].targets.has(target) }
 }
 
 // A clause that defines a term, and how it writes it.
@@ -136,8 +142,8 @@ pub fn Outline.reason(self, at: Size, target: Size) -> Reason {
       and any link in @readings[at].links { link.targets.has(target) and link.reason.key() == key }
   }
 
-  link = @readings[at].links.first_where(it => it.targets.has(target))
-    else panic("the clause links to the target")
+  reading = @readings[at]
+  link = reading.links[reading.first_links[target]]
   :uses_term(term) = link.reason.key() else return link.reason
   number = @clauses[target].number
   up_to_target = @definitions[term].partition_point(it => it.at <= target)
@@ -215,7 +221,25 @@ fn Reader.read(edit self, at: Size, cited: [Citation]) -> Reading {
   }
 
   links.push(@link(:continues, @lead_ins(clause.number)))
-  Reading { wording: without_numbers(clause.text, cited), links, broken }
+  Reading {
+    wording: without_numbers(clause.text, cited),
+    first_links: first_links(links),
+    links,
+    broken,
+  }
+}
+
+fn first_links(links: [Link]) -> Map<Size, Size> {
+  claim are_links_to(result, links)
+
+  var found = Map<Size, Size>()
+  for at, link in links {
+    for target in link.targets {
+      if not found.has(target) { found[target] = at }
+    }
+  }
+
+  found
 }
 
 fn Reader.link(edit self, take reason: Reason, spans: [Span], take item: Item? = none) -> Link {
