@@ -111,7 +111,13 @@ pub fn of(clauses: [Clause]) -> Outline fails Refusal {
   }
 
   var readings = List<Reading>()
-  for at in 0..clauses.size { readings.push(reader.read(at, cited[at])) }
+  for at in 0..clauses.size {
+    invariant every i in 0..at { readings[i].wording == wording(clauses[i].text) }
+
+    prove cited[at] == citations.find(clauses[at].text)
+    readings.push(reader.read(at, cited[at]))
+  }
+
   Outline {
     clauses: copy clauses,
     readings,
