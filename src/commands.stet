@@ -48,6 +48,11 @@ pub fn publish(edit state: State, author: Negotiator, name: Str, base: Int, step
   // Nobody edits on top of a version that they haven't seen.
   claim if base != (old state).version(name) { fails and identical(state, old state) }
 
+  // So an edit that was saved can't be saved again.
+  claim if succeeds { state.version(name) == base + 1 }
+
+  claim if succeeds { state.inboxes.keeps_all_of(old state.inboxes) }
+
   if base != state.version(name) {
     fail Refusal(:stale, "{name} is at version {state.version(name)}")
   }
@@ -62,6 +67,9 @@ fn save_edit(edit state: State, author: Str, name: Str, steps: [Step]) -> Text {
       is_told(old state.inboxes, state.inboxes, lawyer, outcome.comparison, watched)
     }
   }
+
+  claim if succeeds { state.version(name) == (old state).version(name) + 1 }
+  claim if succeeds { state.inboxes.keeps_all_of(old state.inboxes) }
 
   Outcome { contract, comparison } = work_out(state, name, steps)
 
@@ -97,6 +105,8 @@ fn notify(
     every lawyer, watched in watches { is_told(old mail, mail, lawyer, comparison, watched) }
   }
 
+  claim mail.keeps_all_of(old mail)
+
   tracer = Tracer(comparison)
   var writer = notices.Writer(comparison)
   for lawyer, watched in watches {
@@ -121,12 +131,16 @@ fn notify(
 
 // The reply quotes the clause, in case an edit has just given that number to another.
 pub fn watch(edit state: State, user: User, name: Str, number: Number) -> Text fails Refusal {
+  claim identical(state.inboxes, old state.inboxes)
+
   clause = existing_clause(state, name, number)
   state.watch(name, user.name, clause.id)
   "OK {state.version(name)} {redline.opening_words(clause.text)}"
 }
 
 pub fn unwatch(edit state: State, user: User, name: Str, number: Number) -> Text fails Refusal {
+  claim identical(state.inboxes, old state.inboxes)
+
   clause = existing_clause(state, name, number)
   if not state.watched_by(name, user.name).has(clause.id) {
     fail Refusal(:missing, "you have no watch on clause {number}")
@@ -146,6 +160,11 @@ pub fn list_watches(state: State, user: User, name: Str) -> Text fails Refusal {
 // ## Notices
 
 pub fn acknowledge(edit state: State, user: User, notice: Int) -> Text fails Refusal {
+  // It forgets just one's own notices, up to that one.
+  claim if succeeds {
+    state.inboxes.has_forgotten(old state.inboxes, user.name, notice)
+  }
+
   state.inboxes.acknowledge(user.name, notice)
   "OK"
 }

@@ -34,6 +34,28 @@ pub spec fn Inboxes.is_same_for(self, before: Inboxes, lawyer: Str) -> Bool {
     and every number: Int { @notice(lawyer, number) == before.notice(lawyer, number) }
 }
 
+// Every notice that was waiting still is.
+pub spec fn Inboxes.keeps_all_of(self, before: Inboxes) -> Bool {
+  every lawyer: Text {
+    every number: Int {
+      number > before.last(lawyer) or @notice(lawyer, number) == before.notice(lawyer, number)
+    }
+  }
+}
+
+// This lawyer's notices up to `last` have gone, and all others are as they were.
+pub spec fn Inboxes.has_forgotten(self, before: Inboxes, lawyer: Str, last: Int) -> Bool {
+  every whose: Text {
+    every number: Int {
+      if whose == lawyer and number <= last {
+        @notice(whose, number) is none
+      } else {
+        @notice(whose, number) == before.notice(whose, number)
+      }
+    }
+  }
+}
+
 pub fn Inboxes.add(edit self, lawyer: Str, take heading: Text, take body: Text) {
   claim @new_notice(old self, lawyer) == (old heading, old body)
   claim every number: Int {
@@ -68,6 +90,8 @@ pub fn Inboxes.acknowledge(edit self, lawyer: Str, number: Int) fails Refusal {
         or @notice(whose, other) == (old self).notice(whose, other)
     }
   }
+
+  claim if succeeds { @has_forgotten(old self, lawyer, number) }
 
   if number > @last(lawyer) { fail Refusal(:missing, "you have no notice {number} yet") }
   for key in @notices.all().under(lawyer).through((lawyer, number)).keys() { @notices.remove(key) }

@@ -14,7 +14,7 @@ import ./talk
 import ./commands
 import ./inboxes
 
-// Whatever command is added, these are the only ways to save an edit and to forget a notice.
+// Whatever command is added, only these may call the methods that save an edit and forget a notice.
 claim never uses state.State.save_contract except [commands.save_edit]
 claim never uses commands.save_edit except [commands.publish]
 claim never uses inboxes.Inboxes.acknowledge except [commands.acknowledge]

@@ -95,6 +95,7 @@ pub fn State.contract(self, name: Str) -> Contract {
 // Saves a contract as its next version, and returns that. A watch ends with its clause.
 pub fn State.save_contract(edit self, name: Str, contract: Contract) -> Int {
   claim identical(@inboxes, old @inboxes)
+  claim result == @version(name) and result == (old self).version(name) + 1
   claim every lawyer: Text {
     every clause in contract.clauses {
       @is_watching(name, lawyer, clause.id) == (old self).is_watching(name, lawyer, clause.id)
