@@ -86,7 +86,6 @@ pub fn of(clauses: [Clause]) -> Outline fails Refusal {
     every at, clause in clauses { result.readings[at].wording == wording(clause.text) }
   }
 
-  cited = clauses.map(clause => citations.find(clause.text))
   var definitions = Map<Text, List<Definition>>(), items = Set<(Size, Text)>()
   for at, clause in clauses {
     for name in terms.defined_in(clause.text) {
@@ -94,7 +93,7 @@ pub fn of(clauses: [Clause]) -> Outline fails Refusal {
       if known.last()?.at != at { known.push(Definition { at, name }) }
     }
 
-    for label in item_labels(clause.text, cited[at]) { items.add((at, label)) }
+    for label in item_labels(clause.text) { items.add((at, label)) }
   }
 
   // Two terms may share a plural, and which one gets it mustn't depend on the clauses' order.
@@ -111,13 +110,7 @@ pub fn of(clauses: [Clause]) -> Outline fails Refusal {
   }
 
   var readings = List<Reading>()
-  for at in 0..clauses.size {
-    invariant every i in 0..at { readings[i].wording == wording(clauses[i].text) }
-
-    prove cited[at] == citations.find(clauses[at].text)
-    readings.push(reader.read(at, cited[at]))
-  }
-
+  for at in 0..clauses.size { readings.push(reader.read(at)) }
   Outline {
     clauses: copy clauses,
     readings,
@@ -174,7 +167,9 @@ fn without_numbers(text: Str, cited: [Citation]) -> Text {
 
 // The labels such as "(b)" in a text, but not one that's joined to a word or a number, as those in
 // "day(s)" and "4(b)(i)" are, or that's only cited, as in "clause 4(a) and (b)".
-fn item_labels(text: Str, cited: [Citation]) -> List<Text> {
+fn item_labels(text: Str) -> List<Text> {
+  if not text.has('(') { return [] }
+  cited = citations.find(text)
   var found = List<Text>(), is_joined = false, start = 0
   for at, piece in text.split('(').list() {
     (label, rest) = piece.cut(')')
@@ -199,13 +194,14 @@ fn item_labels(text: Str, cited: [Citation]) -> List<Text> {
 
 fn is_lead_in(text: Str) -> Bool { text.chars.last() is some(':' | '-' | '–' | '—') }
 
-fn Reader.read(edit self, at: Size, cited: [Citation]) -> Reading {
+fn Reader.read(edit self, at: Size) -> Reading {
   claim @clauses == old @clauses
   claim if succeeds {
-    at < @clauses.size and result.wording == without_numbers(@clauses[at].text, cited)
+    at < @clauses.size and result.wording == wording(@clauses[at].text)
   }
 
   clause = @clauses[at]
+  cited = citations.find(clause.text)
   var links = List<Link>(), broken = List<Number>()
   for citation in cited {
     (span, item) = @locate(citation.number)

@@ -86,11 +86,13 @@ def densest_texts(nina):
     for name, first, text in [
         ("terms", nested, lambda i: "A " * 16000),
         ("citations", "x", lambda i: "clauses " + "1," * 15000 + "1"),
+        ("items", "x", lambda i: "clauses 1" + ".1" * 10 + "(a)" + ",(b)" * 7900),
         ("documents", "x", lambda i: "§9 (a) of the A A A A A A Agreement " * 860),
         ("marks", '"A’s-B" means x.', lambda i: "A's\u2011B " * 4000),
         ("definitions", "x", lambda i: "(" + " ".join(f'"T{i}x{j}"' for j in range(2900)) + ")"),
     ]:
-        nina.edit(name, 0, [f"PUT 1 {first}"] + [f"PUT {i} {text(i)}" for i in range(2, 66)])
+        nina.edit(name, 0, [f"PUT 1 {first}"] + [f"PUT {i} {text(i)}" for i in range(2, 66)],
+                  "OK 1 128" if name == "items" else None)
         lawyer = Client(LAWYERS[0])
         assert lawyer.ask(f"WATCH {name} 2").startswith("OK")
         nina.edit(name, 1, [f"PUT 1 {first} More."])
