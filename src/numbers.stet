@@ -92,7 +92,8 @@ pub fn parse(text: Str) -> Number? {
 pub fn Number.covers(self, other: Number) -> Bool { other.key.starts_with(@key) }
 
 pub fn Number.parent(self) -> Number? {
-  if @parts.size <= 1 { none } else { from_parts(copy @parts[..@parts.size - 1]) }
+  if @parts.size <= 1 { return none }
+  Number { parts: copy @parts[..@parts.size - 1], key: @key.trim_end().cut_last(' ').0 + " " }
 }
 
 // Its parent, that one's parent, and so on.
