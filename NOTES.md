@@ -3,6 +3,14 @@
 ## Open questions
 - **Can a sub-clause be renumbered without being put?** Here it can, if it reads the same as another. When two headings are swapped, the "Not used." under each goes with its heading, whether or not the edit puts it again.
 - **Whose is a reference inside the caption of another document's clause?** Here it's judged by itself, so that no lawyer misses a change. "Paragraph 2 (as varied by clause 4) of Schedule 1" relies on our clause 4, but "paragraph 2 (except paragraph 2.1) of Schedule 1" relies on our 2.1 too.
+- **Should more kinds of reference be followed?** Here a lawyer hears nothing through "paragraph (a) above", "the previous clause", "Article IV", "Sec. 4" or "Schedule 2", or through a lead-in with no colon or dash. Each could be followed, but the first and the third may also name a clause's own item or another document's article.
+- **Should more kinds of definition count?** Here `hereinafter called the "Supplier"` defines nothing outside parentheses, and nor does `An "Affiliate" of a party means`. But `(see the definition of "Fee")` does, so deleting the real one is reported with no BROKEN line.
+- **Where do (aa) and (xl) go?** Here labels are in alphabetical order, apart from Roman numerals below 40, so (aa) is between (a) and (b), as in a statute. In a list that runs on from (z), "(y) to (aa)" then misses (z). The alternative puts doubled letters last, and has to guess what (ii) is.
+- **Is swapping two sub-clauses between headings a change of meaning?** Here it's renumbering, even if "Unlimited." goes from under "Supplier's liability" to under "Buyer's liability". The alternative treats a heading as a lead-in.
+- **When a number may or may not go on with a list, is it cited?** Here it is, so that no lawyer misses a change. So "(a) sue under clause 4(a), or (b) leave" cites 4(b), "under clause 1, 4 copies" cites 4, and "paragraph 4 to paragraph 5 of Schedule 1" cites our 4. These can give false chains and BROKEN lines.
+- **Is "the Source Code" a statute?** Here it is, as the Bankruptcy Code is, so "notice under clause 4 of the Source Code release" isn't followed. The alternative is that a term that the contract defines is never a statute, which is wrong for "the Code".
+- **Is a broken reference still the same one when it's renumbered?** Here it isn't. If a missing 4.7 is rewritten as a missing 5.7, that's a change, and newly broken.
+- **What should happen when notices don't fit?** Here the edit is refused. One word can exceed the limit, as when 100 lawyers each watch 4,900 clauses that are eight steps from it. And a lawyer who never acknowledges, or whose token is withdrawn, piles up notices until memory is full and every edit gets `down`. The alternatives are shorter notices, notices kept only on disk, and a quota.
 
 ## Rules that must always hold
 1. If my clause depends on an edit, through any number of steps, I'm told, with the changed words and a chain that really leads to my clause.
@@ -29,7 +37,7 @@
 - A reference to 4.2(b) is good if "(b)" is written inside 4.2's text, other than joined to a word or a number as in "7(b)". It then relies on all of that text. The "(b)" of "clause 7(a) or (b)" only counts if words follow it and the text has an earlier item.
 - A number ends a list of references, and isn't part of it, if it's followed by a unit, a month, thousands or a code: "clause 4 to 30 days", "to 30 June", "to 2,500" or "and 11 U.S.C.".
 - A list only goes on past a semicolon, an em dash, "above", "below" or "hereof" if its keyword is plural, and then only with a whole number.
-- "Clause 3 to clause 5" is a range, even in "the reference in clause 3 to clause 5", so that no lawyer misses a change.
+- "Clause 3 to clause 5" is a range, even in "the reference in clause 3 to clause 5", so that no lawyer misses a change. An "inclusive" is part of its range, so "2 to 5 inclusive of Schedule 1" is the schedule's.
 - A lone item in a list takes the place of the last one in its own style, so "4(a)(i) and (b)" cites 4(b), and "4(a)(i) and (ii)" cites 4(a)(ii).
 - A caption is up to 100 bytes in parentheses, which may be nested. A number may have several.
 - The names of other documents count only as README.md capitalizes them, so "of schedule 1" is this contract. A title may have "and", "of" or "&" in it, but not just before its last word. It runs to the last capitalized word, so "the Total Contract Price" isn't one.

@@ -54,7 +54,7 @@ A request is a line of UTF-8, and gets `OK …` or `ERR code detail`.
 
 An edit's steps are `PUT number text`, `DELETE number` and `MOVE from to`, each on its own line. They run in order, all or none, and get one reply. `DELETE` and `MOVE` take sub-clauses along. The broker never rewrites a reference, so when you renumber, `PUT` the citing clauses in the same edit.
 
-You can also renumber by putting the old texts under their new numbers. Clauses that read the same, apart from the clause numbers that they cite, are then told apart by their parent: those under the same parent as before, wherever it has gone, are the same clauses, in order, if it has as many of them as before. Any that are left are paired in order, if as many are left as before. That has a limit. If you reorder such clauses under one parent, change how many it has, or both renumber and reword the parent, the broker may not know which is which, and may report a change or end a watch. Use `MOVE` for those.
+You can also renumber by putting the old texts under their new numbers. Clauses that read the same, apart from the clause numbers that they cite, are then told apart by their parent: those under the same parent as before, wherever it has gone, are the same clauses, in order, if it has as many of them as before. Any that are left are paired in order, if as many are left as before. That has a limit. If you reorder such clauses under one parent, change how many it has, or both renumber and reword the parent, the broker may not know which is which, and may report a change or end a watch. To be sure, `MOVE` each of them.
 
 The codes are `bad`, `denied`, `missing`, `taken`, `stale` (the contract is at another version), `too-large`, `busy`, `down` (the save failed) and `unknown`. After `down` or no reply, it's safe to send an edit again: if it was saved, you get `stale`.
 
@@ -88,7 +88,7 @@ A reference, with its whole list or range and any captions, is to **another docu
 Such a reference relies on no clause and is never broken. Its number is part of the wording, so changing it changes the clause. Every other reference is to this contract. So a contract has to call itself "this …" or "the Agreement": `clause 4 of this Services Agreement` is followed, and `clause 4 of the Services Agreement` isn't.
 
 ## Limits
-A contract may have 5,000 clauses, 2 MiB of text and a million direct dependencies, and a clause 32 KiB. An edit may have 20,000 steps, 4 MiB of text and 48 MiB of notices. An edit to a full-sized contract with 100 watchers takes about a quarter of a second, and the densest text that we tried took about 3 seconds. Other writes wait meanwhile. Contracts and unacknowledged notices are kept in memory as well as on disk, and when that's full, edits get `down`.
+A contract may have 5,000 clauses, 2 MiB of text and a million direct dependencies, and a clause 32 KiB. An edit may have 20,000 steps, 4 MiB of text and 48 MiB of notices. An edit to a full-sized contract with 100 watchers takes about a quarter of a second, and the densest text that we tried took about 6 seconds and up to 1 GB of memory. Other writes wait meanwhile. Contracts and unacknowledged notices are kept in memory as well as on disk, and when that's full, edits get `down`.
 
 ## What's proved, and what's tested
 The proofs are about calls that return, and take the store's tables on trust. An edit that panics saves nothing.
@@ -113,7 +113,7 @@ Every chain is real, and starts at the change that it's listed for. The search e
 
 **What a notice says.** It has whole lines for each of those things. A chain names its clauses in order, each with a reference that it really has to the one before, and only leaves out steps up to a clause that an earlier chain spelled out. A reworded clause is shown under its new number, with a comparison of its old and new text. *Only tested:* that comparison itself, the exact form of the other lines, their order, and that there are no others.
 
-**Saving.** Only `EDIT` can save a contract, only for a negotiator, and never on top of another version. Only `ACK` can forget a notice, and only one's own, up to that number. *Only tested:* sign-in and who counts as a negotiator, that a contract reads back as it was saved, sending the notices, and that edits and notices survive crashes together.
+**Saving.** Only `EDIT` can save a contract, only for a negotiator, and never on top of another version. A saved edit raises the version by one, so it can't be saved twice. `EDIT`, `WATCH` and `UNWATCH` keep every waiting notice, and `ACK` forgets just one's own, up to that number. *Only tested:* that a valid request isn't refused, sign-in and who counts as a negotiator, that a contract reads back as it was saved, sending the notices, and that edits and notices survive crashes together.
 
 ### Checked at run time
 Every save is refused unless:
