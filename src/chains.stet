@@ -75,6 +75,7 @@ fn from_each_change(edges: [List<Size>], changed: [Size], mine: [Size]) -> List<
   prove every way: List<Size> {
     if is_chain(edges, changed, mine, way) { relied_on.has_reached(way[0]) }
   } by {
+    // The search reaches the end of every such way.
     if is_chain(edges, changed, mine, way) { search.misses_nothing(relied_on, way) }
   }
 

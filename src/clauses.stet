@@ -41,6 +41,7 @@ pub fn span_of(clauses: [Clause], number: Number) -> Span {
       }
     }
   } by {
+    // A clause's key is a prefix of the keys that it covers.
     prefixes_are_together(number.key, a.number.key, b.number.key)
   }
 

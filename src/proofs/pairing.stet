@@ -76,7 +76,6 @@ proof fn only_match_is_paired(
   claim pairing.id_for(now.id) == was.id
 
   words = outline.wording(was.text)
-  prove outline.wording(now.text) == words
   alike = groups[words]
   prove alike.before.size > 0 and alike.after.size > 0
   prove alike.before.all(it => it.id == was.id) and alike.after.all(it => it.id == now.id)
