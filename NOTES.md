@@ -1,16 +1,10 @@
 # Notes
 
 ## Open questions
-- **Can a sub-clause be renumbered without being put?** Here it can, if it reads the same as another. When two headings are swapped, the "Not used." under each goes with its heading, whether or not the edit puts it again.
-- **Whose is a reference inside the caption of another document's clause?** Here it's judged by itself, so that no lawyer misses a change. "Paragraph 2 (as varied by clause 4) of Schedule 1" relies on our clause 4, but "paragraph 2 (except paragraph 2.1) of Schedule 1" relies on our 2.1 too.
-- **Should more kinds of reference be followed?** Here a lawyer hears nothing through "paragraph (a) above", "the previous clause", "Article IV", "Sec. 4" or "Schedule 2", or through a lead-in with no colon or dash. Each could be followed, but the first and the third may also name a clause's own item or another document's article.
-- **Should more kinds of definition count?** Here `hereinafter called the "Supplier"` defines nothing outside parentheses, and nor does `An "Affiliate" of a party means`. But `(see the definition of "Fee")` does, so deleting the real one is reported with no BROKEN line.
-- **Where do (aa) and (xl) go?** Here labels are in alphabetical order, apart from Roman numerals below 40, so (aa) is between (a) and (b), as in a statute. In a list that runs on from (z), "(y) to (aa)" then misses (z). The alternative puts doubled letters last, and has to guess what (ii) is.
-- **Is swapping two sub-clauses between headings a change of meaning?** Here it's renumbering, even if "Unlimited." goes from under "Supplier's liability" to under "Buyer's liability". The alternative treats a heading as a lead-in.
-- **When a number may or may not go on with a list, is it cited?** Here it is, so that no lawyer misses a change. So "(a) sue under clause 4(a), or (b) leave" cites 4(b), "under clause 1, 4 copies" cites 4, and "paragraph 4 to paragraph 5 of Schedule 1" cites our 4. These can give false chains and BROKEN lines.
-- **Is "the Source Code" a statute?** Here it is, as the Bankruptcy Code is, so "notice under clause 4 of the Source Code release" isn't followed. The alternative is that a term that the contract defines is never a statute, which is wrong for "the Code".
-- **Is a broken reference still the same one when it's renumbered?** Here it isn't. If a missing 4.7 is rewritten as a missing 5.7, that's a change, and newly broken.
-- **What should happen when notices don't fit?** Here the edit is refused. One word can exceed the limit, as when 100 lawyers each watch 4,900 clauses that are eight steps from it. And a lawyer who never acknowledges, or whose token is withdrawn, piles up notices until memory is full and every edit gets `down`. The alternatives are shorter notices, notices kept only on disk, and a quota.
+- **Should more kinds of reference be followed?** The ticket says so, for "paragraph (a) above", "Article IV", "Sec. 4" and a lead-in with no colon or dash. That's still to do.
+- **Should more kinds of definition count?** The ticket says so, and that a mention isn't one. That's still to do.
+- **Where does (aa) go?** The ticket puts it after (z). That's still to do.
+- **What should happen when waiting notices don't fit in memory?** The ticket says that they mustn't stop an edit. That's still to do.
 
 ## Rules that must always hold
 1. If my clause depends on an edit, through any number of steps, I'm told, with the changed words and a chain that really leads to my clause.
@@ -20,7 +14,7 @@
 5. If an edit breaks a reference that my clause relies on, I'm told, and I'm not told again while it stays broken.
 6. An edit is saved whole, along with its notices, or not at all. A notice is kept until I acknowledge it.
 7. Only a negotiator can change a contract, and never on top of a version that they haven't seen.
-8. A reference to another document never gives a chain or a BROKEN line, and a change to its number is never taken for renumbering.
+8. A reference to another document never gives a chain or a BROKEN line, and a change to its number is never taken for renumbering. A reference inside its caption is judged by itself: "paragraph 2 (as varied by clause 4) of Schedule 1" relies on our clause 4, and "paragraph 2 (except paragraph 2.1) of Schedule 1" on our 2.1.
 9. Which apostrophe or hyphen a term is typed with never decides who relies on it.
 
 ## Other rules
@@ -28,6 +22,7 @@
 - A lead-in is a reference. A sub-clause relies on the words above it that end in a colon or a dash, such as "The Supplier shall not:". So moving it out from under them is a change of meaning.
 - A lawyer hears of newly broken references in their own clauses, and in any clause that those rely on. The negotiator who made the edit is told of them all.
 - An edit makes one numbered notice for a lawyer. Until they acknowledge it, each new connection is sent it again, under the same number.
+- An edit whose own notices are too long is refused, even if it's one word and can't be split, as when 100 lawyers each watch 4,900 clauses that are eight steps from it.
 - Everyone with a token may read and watch every contract, so parties that mustn't see each other's contracts need a broker each.
 - A clause is the unit of change. If one holds several definitions, an edit to any reaches the users of them all, so give each definition a sub-clause.
 - A term that's defined twice relies on both definitions, and on their sub-clauses. If they write it with different marks, a chain names it as the one that it comes from does, and other lines as the first does.
@@ -36,14 +31,19 @@
 - A capitalized phrase that was never defined isn't a broken reference.
 - A reference to 4.2(b) is good if "(b)" is written inside 4.2's text, other than joined to a word or a number as in "7(b)". It then relies on all of that text. The "(b)" of "clause 7(a) or (b)" only counts if words follow it and the text has an earlier item.
 - A number ends a list of references, and isn't part of it, if it's followed by a unit, a month, thousands or a code: "clause 4 to 30 days", "to 30 June", "to 2,500" or "and 11 U.S.C.".
+- A number that may or may not go on with a list is cited, so that no lawyer misses a change. So "(a) sue under clause 4(a), or (b) leave" cites 4(b), "under clause 1, 4 copies" cites 4, and "paragraph 4 to paragraph 5 of Schedule 1" cites our 4.
 - A list only goes on past a semicolon, an em dash, "above", "below" or "hereof" if its keyword is plural, and then only with a whole number.
 - "Clause 3 to clause 5" is a range, even in "the reference in clause 3 to clause 5", so that no lawyer misses a change. An "inclusive" is part of its range, so "2 to 5 inclusive of Schedule 1" is the schedule's.
 - A lone item in a list takes the place of the last one in its own style, so "4(a)(i) and (b)" cites 4(b), and "4(a)(i) and (ii)" cites 4(a)(ii).
 - A caption is up to 100 bytes in parentheses, which may be nested. A number may have several.
 - The names of other documents count only as README.md capitalizes them, so "of schedule 1" is this contract. A title may have "and", "of" or "&" in it, but not just before its last word. It runs to the last capitalized word, so "the Total Contract Price" isn't one.
 - A statute's title is capitalized words, "and" and "of", up to Act, Code, Directive, GDPR or Regulation. After "of the", an Act's may also have marks, years, "at", "with" and "etc.".
+- "The Source Code" is a statute, as the Bankruptcy Code is, even if the contract defines it.
 - Moving a clause into or out of a cited clause or range changes the citing clause's meaning. Reordering within it doesn't, unless an end of the range then names an item of another clause. An end that names an item takes in all of the text that holds it.
 - Text that an edit deletes or writes over, and puts unchanged under another number, is the same clause renumbered, whatever clause numbers it cites. To renumber and reword a clause in one edit and keep its watches, use MOVE.
+- A sub-clause that reads the same as another can be renumbered without being put. When two headings are swapped, the "Not used." under each goes with its heading.
+- Swapping two sub-clauses between headings is renumbering, even if "Unlimited." goes from under "Supplier's liability" to under "Buyer's liability".
+- A broken reference that's renumbered is another one. If a missing 4.7 is rewritten as a missing 5.7, that's a change, and newly broken.
 - A clause's parent is the nearest clause that it's a sub-clause of. The clauses that have none count as having the same parent. A clause that a MOVE names isn't paired by parent, and if it keeps its wording it's never taken for another.
 - A reference that ends up at another clause has changed, even if that clause reads the same.
 - When an edit changes several clauses, a notice has a chain for each change and for each affected clause, and not for every pair. A change is shown once.
@@ -52,5 +52,6 @@
 - A watch needs a clause with exactly that number. A negotiator may watch too, and is told of their own edits.
 - In a clause's text, each run of white space becomes one space, accents are composed, and invisible characters are refused.
 - 4.02 and 4.2 are the same number. A number has up to 12 parts, and one edit may move clauses 100,000 times.
+- Roman numerals are in order up to (xxxix). From (xl) on, they're in alphabetical order among the letters.
 - A contract's name is up to 64 of a-z, 0-9, "-", "_" and ".". A contract can be emptied, but not removed.
 - The connection is closed after a failed LOGIN, an unknown command, or a line or an edit that's too long. Blank lines after LOGIN are ignored. A client that has signed in may stay silent forever, except for ten minutes at most inside an edit.
