@@ -285,6 +285,65 @@ test "a date or an amount after a reference isn't the end of a range" {
   )
 }
 
+// ## References to an item alone
+
+const payment: List<Str> = [
+  "4.2 Payment.",
+  "4.2(a) Pay in 30 days.",
+  "4.2(b) Subject to paragraph (a) above, interest runs.",
+]
+
+test "paragraph (a) above leads to a lawyer, and breaks when it's deleted" {
+  with_contract(payment, ["4.2(b)"], () => {
+    expect publish("nina", 1, ["PUT 4.2(a) Pay in 60 days."]) == "OK 2 0"
+    expect receive("ann").lines() == [
+      "NOTICE 1 affected msa 2 nina",
+      `CHANGED 4.2(a) Pay in [-30-]{+60+} days.`,
+      "CHAIN 4.2(a) > 4.2(b) cites (a)",
+      "END",
+    ]
+
+    expect publish("nina", 2, ["DELETE 4.2(a)"]) == "OK 3 1\nBROKEN 4.2(b) cites (a)"
+    expect receive("ann").ends_with("\nBROKEN 4.2(b) cites (a)\nEND")
+  })
+}
+
+const relettering = "MOVE 4.2(b) 4.2(c)\nMOVE 4.2(a) 4.2(b)\nPUT 4.2(a) Invoice monthly."
+
+test "relettering that keeps up paragraph (a) above changes no meaning" {
+  with_contract(payment, ["4.2(b)"], () => {
+    kept_up = "PUT 4.2(c) Subject to paragraph (b) above, interest runs."
+    expect publish("nina", 1, [relettering, kept_up]) == "OK 2 0"
+    expect receive("ann") == "NOTICE 1 renumbered msa 2 nina\nRENUMBERED 4.2(b) 4.2(c)\nEND"
+  })
+}
+
+test "relettering that leaves paragraph (a) above behind repoints it" {
+  with_contract(payment, ["4.2(b)"], () => {
+    expect publish("nina", 1, [relettering]) == "OK 2 0"
+    notice = receive("ann")
+    expect notice.starts_with("NOTICE 1 affected msa 2 nina\n")
+    expect notice.contains("\nREPOINTED cites (a)\nLOST 4.2(b) Pay in 30 days.\n")
+  })
+}
+
+test "an item alone is the nearest one, unless it's of something else" {
+  lines: List<Str> = [
+    "4(a) Rent.",
+    "4(b) Costs.",
+    "4(b)(i) Tax.",
+    "4(b)(ii) Fines, subject to paragraph (i) and to paragraph (a).",
+    "4(c) Do (a) this and (b) that, subject to paragraph (a).",
+    "4(d) See paragraph (a) of the Lease and paragraph (z) of Schedule 1.",
+  ]
+  with_contract(lines, ["4(b)(ii)", "4(c)", "4(d)"], () => {
+    expect publish("nina", 1, ["PUT 4(a) Rates."]) == "OK 2 0"
+    expect chains_sent_to_ann() == ["CHAIN 4(a) > 4(b)(ii) cites (a)"]
+    expect publish("nina", 2, ["PUT 4(b)(i) Duty."]) == "OK 3 0"
+    expect chains_sent_to_ann() == ["CHAIN 4(b)(i) > 4(b)(ii) cites (i)"]
+  })
+}
+
 // ## Clauses that read the same
 
 test "a watch follows its clause when a section with the same lead-in is inserted" {
