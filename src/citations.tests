@@ -46,6 +46,9 @@ const range_marks: List<Str> = [
   "–§",
 ]
 
+// That begins a list of its own.
+fn keyword_is_said_again(joiner: Str) -> Bool { joiner.contains("clause") or joiner.contains("§") }
+
 test "every number of a list is found, however they're joined and in either case" (
   picks: List<(u8, u8)>,
 ) {
@@ -60,8 +63,7 @@ test "every number of a list is found, however they're joined and in either case
       expected.push("..{at}.5")
       if form > 128 { text.add(" inclusive") }
 
-      // A keyword that's said again begins a list of its own.
-      if mark.contains("clause") or mark.contains("§") { break }
+      if keyword_is_said_again(mark) { break }
     }
   }
 
@@ -94,6 +96,44 @@ test "a number may leave out the start that it shares with the one before, at an
       expect cited("clauses {first} and {rest}") == "{first} {start}{rest}"
     }
   }
+}
+
+test "items alone make the same lists and ranges as they do after a number" {
+  keyword = each("paragraphs ", "SUB-CLAUSES ", "§§")
+  for joiner in separators + range_marks {
+    for (first, next) in [
+      ("(a)", "(c)"),
+      ("(b)(i)", "(iv)"),
+      ("(b)(i)", "(c)(2)"),
+      ("(A)", "(B)"),
+    ] {
+      if keyword_is_said_again(joiner) { continue }
+      list = "{first} (Fees){joiner}{next}"
+      expect (list, cited(keyword + list)) == (list, cited("{keyword}7{list}").replace("7", ""))
+    }
+  }
+
+  expect cited("paragraph (a) to paragraph (c), and clauses (d) and 5") == "(a) ..(c) (d) 5"
+}
+
+test "items alone are ignored if they're of anything but this" {
+  list = each("(a)", "(a) and (b)", "(a) (Fees) to (c) inclusive")
+  for ending in ["of the Lease", "of Schedule 1", "OF IT", "of thistles", "GDPR"] {
+    expect (ending, cited("paragraphs {list} {ending}")) == (ending, "")
+  }
+
+  for ending in ["of this Agreement", "OF THIS CLAUSE", "above", "offer", "hereof"] {
+    expect (ending, cited("paragraphs {list} {ending}").starts_with("(a)")) == (ending, true)
+  }
+
+  expect cited("paragraph (a) of clause 4") == "4"
+}
+
+test "a word in parentheses or a plural's (s) isn't an item alone" {
+  expect cited(each("this clause (below)", "THIS SECTION (TERM)", "the clause(s)", "§ (Fees)"))
+    == ""
+  label = each("(s)", "(ab)", "(aaa)", "(xxxviii)", "(XLI)", "(12A)")
+  expect cited("paragraph {label}") == label and cited("paragraph(a)") == "(a)"
 }
 
 test "an (i) may be a letter" {

@@ -19,9 +19,11 @@ const other_documents: List<Text> = [
   "Article # GDPR",
   "11 U.S.C. § #",
   "section # of the Companies Act",
+  "paragraph (b) of the Lease",
 ]
 
 const labels: List<Text> = ["(a)", "(b)"]
+const lone_items: List<Text> = ["(a)", "(a)", "(b)", "(a)(b)"]
 const separators: List<Text> = [" ", "; ", ";", ":", "—"]
 
 // What a clause says, apart from the numbers of this contract that it cites. `elsewhere` is a
@@ -37,7 +39,7 @@ pub data Words {
   is_lead_in: Bool,
 }
 
-// A reference to one number, or a range that runs from it to the `last`.
+// A reference to one number or to an item alone, or a range that runs from a number to the `last`.
 pub data Reference { first: Text, last: Text? }
 
 pub fn Reference.numbers(self) -> List<Text> {
@@ -100,6 +102,8 @@ pub fn any_item(edit rng: Rng, id: Int, number: Str) -> Item {
     last: Text? = if rng.below(3) == 0 { any_cited_number(edit rng) } else { none }
     cites.push(Reference { first, last })
   }
+
+  if lone_items.get(rng.below(12)) is some(first) { cites.push(Reference { first, last: none }) }
 
   Item { id, number, words, cites }
 }
@@ -167,8 +171,22 @@ fn Draft.range(self, first: Str, last: Str) -> Referent {
   Referent { ids, items }
 }
 
-fn Draft.pointed_at(self, cited: Reference) -> Referent {
-  if cited.last is some(last) { @range(cited.first, last) } else { @referent(cited.first) }
+// An item alone is under the longest start of the citing clause's number that has it.
+fn Draft.referent_from(self, item: Item, number: Str) -> Referent {
+  if not number.starts_with("(") { return @referent(number) }
+  for size in reverse 1..=item.number.size {
+    start = item.number[..size]
+    if not is_within(item.number, start) { continue }
+    found = @referent(start + number)
+    if not found.ids.is_empty() { return found }
+  }
+
+  Referent { ids: Set() }
+}
+
+fn Draft.pointed_at(self, item: Item, cited: Reference) -> Referent {
+  last = cited.last else return @referent_from(item, cited.first)
+  @range(cited.first, last)
 }
 
 fn Draft.terms(self) -> List<Text> { @items.filter_map(it => it.term()) }
@@ -200,8 +218,8 @@ pub fn Draft.reasons(self, item: Item) -> Map<Text, Set<Int>> {
   found["continues its lead-in"] = @lead_ins(item)
   for term in item.terms_used(@terms()) { found["uses \"{term}\""] = @definitions(item, term) }
   for cited in item.cites {
-    found["cites {cited.first}"] = @referent(cited.first).ids
-    found["cites {cited.numbers().join(" to ")}"] = @pointed_at(cited).ids
+    found["cites {cited.first}"] = @referent_from(item, cited.first).ids
+    found["cites {cited.numbers().join(" to ")}"] = @pointed_at(item, cited).ids
   }
 
   found
@@ -230,7 +248,7 @@ fn Draft.reach(self) -> Map<Int, Set<Int>> {
 }
 
 pub fn Draft.dangling(self, item: Item) -> List<Text> {
-  item.cites.flat_map(it => it.numbers()).filter(number => @referent(number).ids.is_empty())
+  item.cites.flat_map(it => it.numbers()).filter(it => @referent_from(item, it).ids.is_empty())
 }
 
 // What a clause says and what it points at, with no reference but those that point at nothing.
@@ -245,9 +263,9 @@ fn Draft.meaning(self, id: Int) -> Meaning? {
   item = try @with_id(id)
   Meaning {
     words: item.words,
-    cited: item.cites.map(it => @pointed_at(it)),
+    cited: item.cites.map(it => @pointed_at(item, it)),
     implied: item.terms_used(@terms()).map(term => @definitions(item, term)) + [@lead_ins(item)],
-    empty: item.cites.filter(it => @pointed_at(it).ids.is_empty()),
+    empty: item.cites.filter(it => @pointed_at(item, it).ids.is_empty()),
   }
 }
 
@@ -278,8 +296,8 @@ pub fn Edit.heading(self, id: Int) -> Text? {
   was = @before.with_id(id) else return "ADDED {(try @after.with_id(id)).number} "
   now = @after.with_id(id) else return "REMOVED {was.number} "
   if not @changed.has(id) { return none }
-  old_cited = was.cites.map(it => @surviving(@before.pointed_at(it).ids))
-  new_cited = now.cites.map(it => @surviving(@after.pointed_at(it).ids))
+  old_cited = was.cites.map(it => @surviving(@before.pointed_at(was, it).ids))
+  new_cited = now.cites.map(it => @surviving(@after.pointed_at(now, it).ids))
   new_reasons = @after.reasons(now)
   is_repointed = @before.reasons(was).any((reason, ids) => {
     not reason.starts_with("cites ")

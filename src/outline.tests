@@ -70,6 +70,44 @@ test "a label that may go on with either a reference or the clause's own list is
   ]) == []
 }
 
+test "a reference's own label is never an item that an item alone finds" {
+  text = each(
+    "Subject to paragraph (b) above.",
+    "Do (i) this, subject to paragraphs (a) and (b) above.",
+    "Do (i) this under paragraph (b) of the Lease, and paragraph (b) above.",
+    "Do (i) this under clause 1(a) or (b) as varied, and paragraph (b).",
+    "See clause 7(a) and (b) of the Escrow Agreement, and paragraph (b).",
+  )
+  expect links_of_last(["1(a) A", "1(b) B", "1(c) {text}"]).last() == "cites (b): 1(b)"
+  expect links_of_last(["1(b) B", "1(c) {text}", "1(c)(ii) See paragraph (b)."])
+    == ["cites (b): 1(b)"]
+}
+
+test "the label of an item alone isn't an item for a full reference either" {
+  text = each("See paragraph (b) above.", "Do (a) this, if paragraphs (a) and (b) of it apply.")
+  expect broken_in_last(["1 {text}", "2 See clause 1(b)."]) == ["1(b)"]
+}
+
+test "a range of items alone is under the nearest number that has both ends" {
+  list: List<Str> = ["1(h) H", "1(i) I", "1(j) J", "1(k) K", "1(m)(i) One"]
+  expect links_of_last(list + ["1(m)(ii) See paragraphs (i) to (k)."])
+    == ["cites (i): 1(i)", "cites (i) to (k): 1(i) 1(j) 1(k)"]
+  expect links_of_last(list + ["1(n) Do (h) this under paragraph (h) to paragraph (j)."]).last()
+    == "cites (h) to (j): 1(h) 1(i) 1(j)"
+}
+
+test "a range of items alone keeps what's left of it, though its ends are missing" {
+  (range, missing) = each(("(a) to (c)", "(a)"), ("(b) to (d)", "(d)"), ("(a) to (d)", "(a) (d)"))
+  lines: List<Str> = ["1(b) B", "1(c) C", "1(e) E", "1(f)(i) See paragraphs {range}."]
+  expect links_of_last(lines).last() == "cites {range}: 1(b) 1(c)"
+  expect broken_in_last(lines).join(" ") == missing
+}
+
+test "an item alone may be cited from the deepest clause" {
+  deep = "1" + ".1".repeat(10)
+  expect links_of_last(["{deep}(a) A", "{deep}(b) See paragraph (a)."]) == ["cites (a): {deep}(a)"]
+}
+
 test "a term leads to each of its definitions, with their sub-clauses" {
   expect links_of_last([`1 "Fee" means:`, "1(a) rent.", `2 "Fee" includes tax.`, "3 Pay the Fee."])
     == [`uses "Fee": 1 1(a) 2`]
