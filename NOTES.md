@@ -1,7 +1,9 @@
 # Notes
 
 ## Open questions
-- **Should more kinds of reference be followed?** The ticket says so, for "paragraph (a) above", "Article IV", "Sec. 4" and a lead-in with no colon or dash. That's still to do.
+- **Should more kinds of reference be followed?** The ticket says so, for "Article IV", "Sec. 4" and a lead-in with no colon or dash. That's still to do.
+- **Are a range's ends looked up together?** Here they are, so that no lawyer misses a change. In 1(m)(ii), "paragraphs (i) to (k)" is 1(i) to 1(k), though "(i)" by itself would be 1(m)(i). If no level has both ends, each is looked up by itself.
+- **Is the "(b)" of "(a) sue under clause 7(a), or (b) leave" an item of that text?** A reference's own label never is, but this one may not be the reference's. Here a full reference still finds it, and an item alone looks further up. After "paragraph (a), or", it's never an item.
 - **Should more kinds of definition count?** The ticket says so, and that a mention isn't one. That's still to do.
 - **Where does (aa) go?** The ticket puts it after (z). That's still to do.
 - **What should happen when waiting notices don't fit in memory?** The ticket says that they mustn't stop an edit. That's still to do.
@@ -29,12 +31,13 @@
 - Either apostrophe may be a single quotation mark, but one that's joined to the word before it opens no quotation.
 - Of two overlapping terms with as many characters, the one that starts first wins. A term as it's defined, or in capitals, beats another's plural.
 - A capitalized phrase that was never defined isn't a broken reference.
-- A reference to 4.2(b) is good if "(b)" is written inside 4.2's text, other than joined to a word or a number as in "7(b)". It then relies on all of that text. The "(b)" of "clause 7(a) or (b)" only counts if words follow it and the text has an earlier item.
+- A reference to 4.2(b) is good if "(b)" is written inside 4.2's text, other than joined to a word or a number as in "7(b)". It then relies on all of that text. The "(b)" of "clause 7(a) or (b)" only counts if words follow it and the text has an earlier item, whichever document that clause is in. The "(b)" of "paragraph (b)" never counts, even if that reference is ignored.
 - A number ends a list of references, and isn't part of it, if it's followed by a unit, a month, thousands or a code: "clause 4 to 30 days", "to 30 June", "to 2,500" or "and 11 U.S.C.".
 - A number that may or may not go on with a list is cited, so that no lawyer misses a change. So "(a) sue under clause 4(a), or (b) leave" cites 4(b), "under clause 1, 4 copies" cites 4, and "paragraph 4 to paragraph 5 of Schedule 1" cites our 4.
 - A list only goes on past a semicolon, an em dash, "above", "below" or "hereof" if its keyword is plural, and then only with a whole number.
 - "Clause 3 to clause 5" is a range, even in "the reference in clause 3 to clause 5", so that no lawyer misses a change. An "inclusive" is part of its range, so "2 to 5 inclusive of Schedule 1" is the schedule's.
 - A lone item in a list takes the place of the last one in its own style, so "4(a)(i) and (b)" cites 4(b), and "4(a)(i) and (ii)" cites 4(a)(ii).
+- An item alone that can't be found is broken under its label, so it isn't reported again when its clause moves.
 - A caption is up to 100 bytes in parentheses, which may be nested. A number may have several.
 - The names of other documents count only as README.md capitalizes them, so "of schedule 1" is this contract. A title may have "and", "of" or "&" in it, but not just before its last word. It runs to the last capitalized word, so "the Total Contract Price" isn't one.
 - A statute's title is capitalized words, "and" and "of", up to Act, Code, Directive, GDPR or Regulation. After "of the", an Act's may also have marks, years, "at", "with" and "etc.".

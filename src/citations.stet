@@ -1,4 +1,5 @@
-// Finds numbered references in a clause's text, such as "clause 4.2" or "Sections 3, 5 and 7 to 9".
+// Finds numbered references in a clause's text, such as "clause 4.2", "paragraph (a)" or "Sections
+// 3, 5 and 7 to 9".
 import ./numbers { Number }
 import ./tokens
 
@@ -29,14 +30,15 @@ const max_joiner_size = 32
 const max_caption_size = 100
 const max_title_size = 200
 
-// `start` and `end` are where the number is written. If it's the end of a range, `range_start` is
-// the other end.
+// `start` and `end` are where the number is written. If it's one end of a range, `range_start` or
+// `range_end` is the other.
 pub data Citation {
   number: Number,
   start: Size,
   end: Size,
   range_start: Number? = none,
-  starts_range: Bool = false,
+  range_end: Number? = none,
+  is_ours: Bool = true,
 }
 
 // The words between two numbers. They're `loose` if they may as well be a break in the sentence.
@@ -68,19 +70,8 @@ const asides: List<Text> = [" above", " below", " hereof"]
 
 // Returns the references to this contract's clauses, in the order that they're written.
 pub fn find(text: Str) -> List<Citation> {
-  var found = List<Citation>()
-  for token in tokens.split(text) {
-    word = token.text.lower_ascii()
-    if not keywords.has(word.trim_suffix("s")) { continue }
-    is_plural = word.ends_with("s") or text[..token.end].ends_with("§§")
-    list = read_list(text, text.bytes.skip(token.end, " "), is_plural)
-    end = end_of(text, list.last() else continue)
-    if word == "§" and ends_in_a_code(text[..token.start]) { continue }
-    if not names_another_document(text[end..]) { found.append(list) }
-  }
-
-  // A caption in the middle of a list may have a list of its own.
-  found.sort_by(citation => citation.start)
+  var found = find_all(text)
+  found.retain(citation => citation.is_ours)
   for at in 1..found.size {
     if is_spelled_out_range(text, found[at - 1], found[at]) { end_range(edit found, at) }
   }
@@ -88,9 +79,33 @@ pub fn find(text: Str) -> List<Citation> {
   found
 }
 
+// Returns the references to any document, in the order that they're written.
+pub fn find_all(text: Str) -> List<Citation> {
+  var found = List<Citation>()
+  for token in tokens.split(text) {
+    word = token.text.lower_ascii()
+    if not keywords.has(word.trim_suffix("s")) { continue }
+    if text[token.end..].first_bytes(3).equals_no_case_ascii("(s)") { continue }
+    is_plural = word.ends_with("s") or text[..token.end].ends_with("§§")
+    list = read_list(text, text.bytes.skip(token.end, " "), is_plural)
+    last = list.last() else continue
+    rest = text[end_of(text, last)..]
+    is_elsewhere = (word == "§" and ends_in_a_code(text[..token.start]))
+      or (last.number.is_relative() and is_of_something_else(rest))
+      or names_another_document(rest)
+    for citation in take list {
+      found.push(Citation { ..citation, is_ours: not is_elsewhere })
+    }
+  }
+
+  // A caption in the middle of a list may have a list of its own.
+  found.sort_by(citation => citation.start)
+  found
+}
+
 // Makes a range of this citation and the one before it.
 fn end_range(edit list: List<Citation>, at: Size) {
-  list[at - 1].starts_range = true
+  list[at - 1].range_end = list[at].number
   list[at].range_start = list[at - 1].number
 }
 
@@ -108,11 +123,19 @@ fn read_number(text: Str, start: Size) -> Citation? {
   Citation { number, start, end: start + number.text().size }
 }
 
+// Reads the "(a)" of "paragraph (a)".
+fn read_relative(text: Str, start: Size) -> Citation? {
+  number = try numbers.scan_relative(text[start..])
+  if not numbers.is_in_a_sequence(number.parts[0]) { return none }
+  Citation { number, start, end: start + number.text().size }
+}
+
 // Reads the "(b)" of "4.2(a) and (b)", which stands for 4.2(b).
 fn read_sibling(text: Str, start: Size, previous: Number) -> Citation? {
   rest = text[start..].first_bytes(max_caption_size)
   left_out = try previous.start_shared_with(rest)
-  number = try numbers.scan(left_out + rest)
+  whole = left_out + rest
+  number = try (numbers.scan(whole) else numbers.scan_relative(whole))
   Citation { number, start, end: start + number.text().size - left_out.size }
 }
 
@@ -131,7 +154,9 @@ fn read_joiner(rest: Str) -> Joiner? {
 
 // Reads the numbers that follow a keyword.
 fn read_list(text: Str, start: Size, is_plural: Bool) -> List<Citation> {
-  var list: List<Citation> = [read_number(text, start) else return []]
+  var list: List<Citation> = [
+    read_number(text, start) else read_relative(text, start) else return [],
+  ]
   loop {
     previous = list[list.size - 1]
     at = end_of(text, previous)
@@ -206,6 +231,13 @@ fn names_another_document(rest: Str) -> Bool {
     or names_another_agreement(rest)
     or names_a_statute(rest)
     or names_an_act(rest)
+}
+
+// Whether they're like " of the Lease" or " of clause 4", and not " of this Agreement".
+fn is_of_something_else(rest: Str) -> Bool {
+  words = rest.first_bytes(max_word_size).lower_ascii()
+  name = words.strip_prefix(" of ") else return false
+  not begins_with_word(name, "this")
 }
 
 fn begins_with_word(text: Str, word: Str) -> Bool {

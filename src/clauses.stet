@@ -11,6 +11,11 @@ pub data Span { start: Size, end: Size } where start <= end
 
 pub fn Span.is_empty(self) -> Bool { @start == @end }
 
+// Both spans, and all that's between them.
+pub fn Span.joined(self, other: Span) -> Span {
+  Span { start: min(@start, other.start), end: max(@end, other.end) }
+}
+
 pub fn Span.positions(self) -> List<Size> { List.filled_by(@end - @start, i => Size(@start + i)) }
 
 pub fn are_in_order(clauses: [Clause]) -> Bool {

@@ -1,4 +1,5 @@
-// Clause numbers, such as 4, 4.2, 12A and 4.2(b)(iii).
+// Clause numbers, such as 4, 4.2, 12A and 4.2(b)(iii). A reference may also have a relative one,
+// such as (b)(iii), which no clause has.
 
 pub const max_parts = 12
 const max_digits = 6
@@ -73,7 +74,18 @@ fn first_part(text: Str) -> Str? {
 pub fn scan(text: Str) -> Number? {
   first = first_label(text)
   if not is_numeral(first) { return none }
-  var parts: List<Text> = [first], rest = text[first.size..]
+  with_later_parts(first, text[first.size..])
+}
+
+// Reads the relative number that a text begins with.
+pub fn scan_relative(text: Str) -> Number? {
+  if not text.starts_with("(") { return none }
+  first = try first_part(text)
+  with_later_parts(first, text[first.size..])
+}
+
+fn with_later_parts(first: Str, text: Str) -> Number? {
+  var parts: List<Text> = [first], rest = text
   while parts.size <= max_parts and first_part(rest) is some(part) {
     parts.push(part)
     rest = rest[part.size..]
@@ -103,6 +115,16 @@ pub fn Number.ancestors(self) -> List<Number> {
   found
 }
 
+// The keys of its ancestors, which are much quicker to find than they are.
+pub fn Number.ancestor_keys(self) -> List<Str> {
+  var found = List<Str>()
+  for end in reverse 1..@key.size {
+    if @key[end - 1] == ' ' { found.push(@key[..end]) }
+  }
+
+  found
+}
+
 // The number that this clause gets when `from`, which covers it, is renumbered as `to`. It's none
 // if that would have too many parts.
 pub fn Number.moved(self, from: Number, to: Number) -> Number? {
@@ -112,6 +134,14 @@ pub fn Number.moved(self, from: Number, to: Number) -> Number? {
 }
 
 // ## Shortened numbers
+
+pub fn Number.is_relative(self) -> Bool { @key.starts_with("(") }
+
+// What this relative number stands for under `base`. It's none if that would have too many parts.
+pub fn Number.under(self, base: Number) -> Number? {
+  if base.parts.size + @parts.size > max_parts { return none }
+  Number { parts: base.parts + @parts, key: base.key + @key }
+}
 
 type Script = numeric | lower_case | upper_case
 
@@ -125,6 +155,15 @@ fn script_of(item: Str) -> Script {
   }
 }
 
+// Whether an item's letters could be a place in a list, unlike those of "(below)".
+pub fn is_in_a_sequence(item: Str) -> Bool {
+  label = item[1..item.size - 1].lower_ascii()
+  label.size <= 2
+    or label[0].is_digit()
+    or label.bytes.all(c => c == label[0])
+    or label.bytes.all(c => c is 'i' | 'v' | 'x' | 'l')
+}
+
 fn looks_roman(item: Str) -> Bool { item.trim_chars(roman_marks).is_empty() }
 
 // If a text begins with an item such as "(b)", returns the start of this number that it leaves out.
@@ -132,7 +171,7 @@ fn looks_roman(item: Str) -> Bool { item.trim_chars(roman_marks).is_empty() }
 pub fn Number.start_shared_with(self, text: Str) -> Text? {
   if not text.starts_with("(") { return none }
   item = try first_part(text)
-  first = 1 + (@parts.find_last_where(it => it[0] != '(') else panic("a numeral comes first"))
+  first = @parts.find_last_where(it => it[0] != '(').map(at => at + 1) else 0
   items = @parts[first..]
   if items.is_empty() { return none }
   script = script_of(item)

@@ -51,6 +51,7 @@ test "a sub-clause moves with its parent" {
   expect number("4.2(a)").parent()?.text() == "4.2"
   expect number("4").parent() is none
   expect number("4.2(a)").ancestors() == [number("4.2"), number("4")]
+  expect number("4.2(a)").ancestor_keys().join("|") == "{number("4.2").key}|{number("4").key}"
 }
 
 test "no text makes the reader panic" (text: Text) { _ = scan("4" + text) }

@@ -1,7 +1,7 @@
 // Works out what each clause of one version of a contract relies on. Clauses are named here by
 // their positions.
 import ./citations { Citation }
-import ./clauses { Clause, Span, are_in_order, find, span_of }
+import ./clauses { Clause, Span, are_in_order, span_of }
 import ./numbers { Number }
 import ./refusal { Refusal }
 import ./terms { Glossary }
@@ -68,13 +68,17 @@ spec fn are_by_term(definitions: Map<Text, List<Definition>>) -> Bool {
   every term, all in definitions { all.all(it => tokens.with_plain_marks(it.name) == term) }
 }
 
+// In "(a) sue under clause 4(a), or (b) leave", the (b) may go on with either list.
+type Certainty = certain | doubtful
+
 // What's needed to read a clause.
 data Reader {
   clauses: [Clause],
+  positions: Map<Text, Size>,  // by the key of each clause's number
   terms: List<Text>,
   definers: List<List<Size>>,  // for each term
   glossary: Glossary,
-  items: Set<(Size, Text)>,  // each label, such as "(b)", that's inside a clause's text
+  items: Map<(Size, Text), Certainty>,  // each label, such as "(b)", that's inside a clause's text
   dependencies: Int = 0,
 }
 
@@ -86,14 +90,14 @@ pub fn of(clauses: [Clause]) -> Outline fails Refusal {
     every at, clause in clauses { result.readings[at].wording == wording(clause.text) }
   }
 
-  var definitions = Map<Text, List<Definition>>(), items = Set<(Size, Text)>()
+  var definitions = Map<Text, List<Definition>>(), items = Map<(Size, Text), Certainty>()
   for at, clause in clauses {
     for name in terms.defined_in(clause.text) {
       edit known = definitions.get_or_insert(tokens.with_plain_marks(name), [])
       if known.last()?.at != at { known.push(Definition { at, name }) }
     }
 
-    for label in item_labels(clause.text) { items.add((at, label)) }
+    for label, certainty in item_labels(clause.text) { items[(at, label)] = certainty }
   }
 
   // Two terms may share a plural, and which one gets it mustn't depend on the clauses' order.
@@ -103,6 +107,7 @@ pub fn of(clauses: [Clause]) -> Outline fails Refusal {
   glossary.add(names)
   var reader = Reader {
     clauses,
+    positions: Map.of_pairs(List.filled_by(clauses.size, at => (clauses[at].number.key, Size(at)))),
     terms: names,
     definers: keys.map(key => definitions[key].map(it => it.at)),
     glossary,
@@ -167,19 +172,19 @@ fn without_numbers(text: Str, cited: [Citation]) -> Text {
 
 // The labels such as "(b)" in a text, but not one that's joined to a word or a number, as those in
 // "day(s)" and "4(b)(i)" are, or that's only cited, as in "clause 4(a) and (b)".
-fn item_labels(text: Str) -> List<Text> {
-  if not text.has('(') { return [] }
-  cited = citations.find(text)
-  var found = List<Text>(), is_joined = false, start = 0
+fn item_labels(text: Str) -> Map<Text, Certainty> {
+  if not text.has('(') { return Map() }
+  cited = citations.find_all(text)
+  var found = Map<Text, Certainty>(), is_joined = false, start = 0
   for at, piece in text.split('(').list() {
     (label, rest) = piece.cut(')')
     if at > 0 and rest is some(words) and not is_joined {
-      is_cited =
-        cited.get(cited.partition_point(it => it.end < start)) is some(it) and it.start < start
-
-      // In "(a) sue under clause 4(a), or (b) leave", it may go on with either list.
-      if not is_cited or (not found.is_empty() and words.starts_with(" ")) {
-        found.push("({label})")
+      if cited.get(cited.partition_point(it => it.end < start)) is some(it) and it.start < start {
+        may_be_both =
+          not it.number.is_relative() and not found.is_empty() and words.starts_with(" ")
+        if may_be_both { _ = found.get_or_insert("({label})", :doubtful) }
+      } else {
+        found["({label})"] = :certain
       }
     }
 
@@ -203,16 +208,17 @@ fn Reader.read(edit self, at: Size) -> Reading {
   clause = @clauses[at]
   cited = citations.find(clause.text)
   var links = List<Link>(), broken = List<Number>()
+  candidates = @candidates(clause.number, cited)
   for citation in cited {
-    (span, item) = @locate(citation.number)
+    other_end = citation.range_start else citation.range_end
+    Referent { span, item } = @referent(candidates, citation.number, other_end)
     if span.is_empty() { broken.push(citation.number) }
     if citation.range_start is some(first) {
-      (other_end, _) = @locate(first)
-      range = Span { start: min(span.start, other_end.start), end: max(span.end, other_end.end) }
+      range = span.joined(@referent(candidates, first, citation.number).span)
       links.push(@link(:cites("{first} to {citation.number}"), [range], item))
     } else {
       link = @link(:cites("{citation.number}"), [span], item)
-      links.push(Link { ..link, starts_range: citation.starts_range and item is none })
+      links.push(Link { ..link, starts_range: citation.range_end is not none and item is none })
     }
   }
 
@@ -253,22 +259,75 @@ fn Reader.link(edit self, take reason: Reason, spans: [Span], take item: Item? =
   Link { reason, targets: spans.flat_map(span => span.positions()), item }
 }
 
-// The clauses that a number stands for. If it's an item inside a clause's text, that's the clause,
-// and the item is returned too.
-fn Reader.locate(self, number: Number) -> (Span, Item?) {
-  span = span_of(@clauses, number)
-  if not span.is_empty() { return (span, none) }
-  for parent in number.ancestors() {
-    at = find(@clauses, parent) else continue
-    labels = number.parts[parent.parts.size..]
-    if not labels.all(label => @items.has((at, label))) { break }
-    return (Span { start: at, end: at + 1 }, Item { holder: at, label: labels.join("") })
-  }
-
-  (span, none)
+fn Reader.lead_ins(self, number: Number) -> List<Span> {
+  @above(number)
+    .filter(at => is_lead_in(@clauses[at].text))
+    .map(at => Span { start: at, end: at + 1 })
 }
 
-fn Reader.lead_ins(self, number: Number) -> List<Span> {
-  above = number.ancestors().filter_map(parent => find(@clauses, parent))
-  above.filter(at => is_lead_in(@clauses[at].text)).map(at => Span { start: at, end: at + 1 })
+// The clauses that a number is a sub-clause of, from the nearest up.
+fn Reader.above(self, number: Number) -> List<Size> {
+  number.ancestor_keys().filter_map(key => @positions.get(key))
+}
+
+// ## What a number points at
+
+// The clauses that a number stands for. If it's an item inside a clause's text, that's the clause,
+// and the item is given too.
+data Referent { span: Span, item: Item? = none }
+
+// For each relative number that a clause cites, by its key, what it would be under that clause's
+// own number, then under that less its last part, and so on.
+type Candidates = Map<Text, List<Referent>>
+
+fn Reader.candidates(self, citing: Number, cited: [Citation]) -> Candidates {
+  var found = Candidates()
+  if not cited.any(it => it.number.is_relative()) { return found }
+  bases = [citing] + citing.ancestors()
+  for citation in cited {
+    number = citation.number
+    if not number.is_relative() or found.has(number.key) { continue }
+    found[number.key] = bases.map(base => @locate_under(base, number))
+  }
+
+  found
+}
+
+fn Reader.referent(self, candidates: Candidates, number: Number, other_end: Number?) -> Referent {
+  own = candidates.get(number.key) else return @locate(number, :doubtful)
+  other = candidates.get((other_end else number).key) else own
+  ends = List.filled_by(own.size, level => (own[level].span, other[level].span))
+
+  // A range stays within one list if it can, even if its ends are missing from that.
+  level = ends.find_where(((it, end)) => not it.is_empty() and not end.is_empty())
+    else ends.find_where(((it, _)) => not it.is_empty())
+    else ends.find_where(((_, end)) => not end.is_empty())
+    else ends.find_where(((it, end)) => not it.joined(end).is_empty())
+    else 0
+  own[level]
+}
+
+// A doubtful item mustn't hide the one further up that a relative number may mean.
+fn Reader.locate_under(self, base: Number, relative: Number) -> Referent {
+  if relative.under(base) is some(number) { return @locate(number, :certain) }
+  end = span_of(@clauses, base).end
+  Referent { span: Span { start: end, end } }
+}
+
+// It only counts the items that are at least as certain as `needed`.
+fn Reader.locate(self, number: Number, needed: Certainty) -> Referent {
+  span = span_of(@clauses, number)
+  if not span.is_empty() { return Referent { span } }
+  at = @above(number).first() else return Referent { span }
+  labels = number.parts[@clauses[at].number.parts.size..]
+  if not labels.all(
+    label => @items.get((at, label)) is some(it) and (it is :certain or it == needed)
+  ) {
+    return Referent { span }
+  }
+
+  Referent {
+    span: Span { start: at, end: at + 1 },
+    item: Item { holder: at, label: labels.join("") },
+  }
 }

@@ -98,6 +98,13 @@ def densest_texts(nina):
         nina.edit(name, 1, [f"PUT 1 {first} More."])
 
 
+def most_relative(nina):
+    """2 MB of ranges of items alone, each of which is looked for at eleven levels and not found."""
+    text = "clauses (0)" + "".join(f"-({item})" for item in range(1, 4700))
+    nina.edit("relative", 0, [f"PUT {i}{'.1' * 10} {text}" for i in range(64)], f"OK 1 {64 * 4700}")
+    nina.edit("relative", 1, ["PUT 99 Law"])
+
+
 def most_dependencies(nina):
     nina.edit("web", 0, [f"PUT 1.{i} Item {i} follows clause 1." for i in range(1000)])
     for name in LAWYERS:
@@ -171,8 +178,8 @@ def main():
     server = start()
     try:
         nina = Client("nina")
-        for check in [longest_chain, densest_texts, most_dependencies, longest_notice, largest_notices,
-                      most_repointed, busiest_clause, most_twins]:
+        for check in [longest_chain, densest_texts, most_relative, most_dependencies, longest_notice,
+                      largest_notices, most_repointed, busiest_clause, most_twins]:
             check(nina)
 
         server.kill()
