@@ -285,6 +285,23 @@ test "a date or an amount after a reference isn't the end of a range" {
   )
 }
 
+test "Article IV and cl. 4.1 lead to a lawyer, and keep their meaning when they're renumbered" {
+  lines: List<Str> = [
+    "4 Fees.",
+    "4.1 Pay in 30 days.",
+    "7 See cl. 4.1.",
+    "8 Article IV of the Escrow Agreement and Art. 28 GDPR apply.",
+    "9 Article IV survives.",
+  ]
+  with_contract(lines, ["7", "8", "9"], () => {
+    expect publish("nina", 1, ["PUT 4.1 Pay in 60 days."]) == "OK 2 0"
+    expect chains_sent_to_ann() == ["CHAIN 4.1 > 7 cites 4.1", "CHAIN 4.1 > 9 cites 4"]
+    renumbering: List<Str> = ["MOVE 4 5", "PUT 7 See cl. 5.1.", "PUT 9 Article V survives."]
+    expect publish("nina", 2, renumbering) == "OK 3 0"
+    expect receive("ann") == ""
+  })
+}
+
 // ## References to an item alone
 
 const payment: List<Str> = [
