@@ -10,6 +10,57 @@ test "a reference is a keyword and a number" {
   expect cited("Subject to {keyword}4.2(b).") == "4.2(b)"
 }
 
+test "an abbreviation is read just as its keyword is, in any case" {
+  short = each("Sec", "cl", "para", "Art")
+  forms: List<Str> = [
+    "# 4.2(b).",
+    "#4",
+    "# (a) above",
+    "# 3 to # 5",
+    "#s 3; 4; and 5",
+    "# 4; 3 copies",
+    "# 4 of Schedule 1",
+    "#s 2 and 7 of the Companies Act",
+  ]
+  for form in forms {
+    text = form.replace("#s", "{short}s.").replace("#", "{short}.")
+    expected = cited(form.replace("#s", "§§").replace("#", "§"))
+    for typed in [
+      text,
+      text.lower_ascii().replace("schedule", "Schedule").replace("companies act", "Companies Act"),
+    ] {
+      expect (typed, cited(typed)) == (typed, expected)
+    }
+  }
+
+  expect cited("{short.upper_ascii()}S. 4 AND 5") == "4 5"
+  expect cited("{short} 4, {short} . 4, and sp{short}. 4") == ""
+}
+
+test "each Roman numeral up to XXXIX is a number, after Article or Section" {
+  keyword = each("Article", "SECTIONS", "articles", "Art.", "Secs.")
+  ones: List<Str> = ["", "I", "II", "III", "IV", "V", "VI", "VII", "VIII", "IX"]
+  for n in 1..=39 {
+    numeral = "X".repeat(n / 10) + ones[n % 10]
+    for form in ["#.", "#.2(a) and (b)", "II to #", "II (Fees), # and 7", "II to Article #"] {
+      text = "{keyword} {form.replace("#", numeral)}"
+      expect (text, cited(text)) == (text, cited("§§{form.replace("II", "2").replace("#", "{n}")}"))
+    }
+
+    for ending in other_documents { expect cited("{keyword} I and {numeral} {ending}") == "" }
+  }
+}
+
+test "nothing else is a Roman numeral" {
+  numeral = each("iv", "Iv", "XL", "IIII", "VV", "IIX", "XXXX", "IVA", "V2", "In", "Véto")
+  expect cited("Article {numeral}") == ""
+  expect cited("{each("clause", "paragraph", "§", "cl.")} IV") == ""
+}
+
+test "a list in digits doesn't go on with the pronoun I" {
+  expect cited("Under Sections 4 and V, and under Section 6, I agree.") == "4 5 6"
+}
+
 test "other numbers aren't references" {
   expect cited("Pay 4.2 percent at intersection 5 within 30 days of this clause.") == ""
 }
@@ -262,9 +313,9 @@ test "the words after a list say whether all of it is ours, and affect no other 
   }
 }
 
-test "a § is ours unless it directly follows the name of a United States code" {
+test "a § or a Sec. is ours unless it directly follows the name of a United States code" {
   (list, ours) = each(lists)
-  sign = each("§", "§ ", "§§ ")
+  sign = each("§", "§ ", "§§ ", "Sec. ", "secs. ")
   code = each("11 U.S.C. ", "48 C.F.R. ", "11 U.S.C.")
   expect cited("Under clause 8, {code}{sign}{list} and § 9") == "8 9"
   expect cited("Under {code} as amended, {sign}{list}") == ours

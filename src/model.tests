@@ -20,10 +20,14 @@ const other_documents: List<Text> = [
   "11 U.S.C. § #",
   "section # of the Companies Act",
   "paragraph (b) of the Lease",
+  "Art. # GDPR",
+  "Article II of the Escrow Agreement",
 ]
 
 const labels: List<Text> = ["(a)", "(b)"]
 const lone_items: List<Text> = ["(a)", "(a)", "(b)", "(a)(b)"]
+const keywords: List<Text> = ["clause", "cl.", "Sec.", "PARA.", "Article", "section"]
+const roman_numerals: List<Text> = ["I", "II", "III", "IV", "V"]
 const separators: List<Text> = [" ", "; ", ";", ":", "—"]
 
 // What a clause says, apart from the numbers of this contract that it cites. `elsewhere` is a
@@ -36,6 +40,7 @@ pub data Words {
   elsewhere: Text,
   labels: List<Text>,
   separator: Text,
+  keyword: Text,
   is_lead_in: Bool,
 }
 
@@ -82,7 +87,7 @@ pub fn plain(text: Str) -> Text {
 
 pub fn any_other_document(edit rng: Rng) -> Text {
   cited = any_number(edit rng)
-  other_documents.get(rng.below(10))?.replace("#", cited) else "no other document"
+  other_documents.get(rng.below(14))?.replace("#", cited) else "no other document"
 }
 
 pub fn any_item(edit rng: Rng, id: Int, number: Str) -> Item {
@@ -93,6 +98,7 @@ pub fn any_item(edit rng: Rng, id: Int, number: Str) -> Item {
     elsewhere: any_other_document(edit rng),
     labels: copy labels[..rng.below(3)],
     separator: separators[rng.below(separators.size)],
+    keyword: keywords[rng.below(keywords.size)],
     is_lead_in: rng.below(4) == 0,
   }
 
@@ -108,9 +114,20 @@ pub fn any_item(edit rng: Rng, id: Int, number: Str) -> Item {
   Item { id, number, words, cites }
 }
 
+fn Words.spell(self, number: Str) -> Text {
+  if @keyword is not "Article" | "section" { return number }
+  for at, numeral in roman_numerals {
+    top = "{at + 1}"
+    if is_within(number, top) { return numeral + number[top.size..] }
+  }
+
+  number
+}
+
 pub fn Item.text(self) -> Text {
   definition = if @words.defines is some(term) { "\"{term}\" means this, " } else { "" }
-  cited = @cites.map(it => ", see clause {it.numbers().join(" to ")} too").join("")
+  written = @cites.map(it => it.numbers().map(number => @words.spell(number)).join(" to "))
+  cited = written.map(it => ", see {@words.keyword} {it} too").join("")
   ending = if @words.is_lead_in { ":" } else { "." }
   duty = "item {@id} takes {@words.days} days for {@words.phrase}"
   items = @words.labels.map(label => "{@words.separator}{label} work").join("")
