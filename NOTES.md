@@ -1,7 +1,8 @@
 # Notes
 
 ## Open questions
-- **Should more kinds of reference be followed?** The ticket says so, for "Article IV", "Sec. 4" and a lead-in with no colon or dash. That's still to do.
+- **Should a lead-in with no colon or dash be followed?** The ticket says so. That's still to do.
+- **Are "Art. IV" and "11 U.S.C. Sec. 365" read like "Article IV" and "11 U.S.C. § 365"?** Here they are. But "GDPR Art. 28" is our 28, as "GDPR Article 28" is, and a sentence that ends in "the art." cites a number that begins the next.
 - **Are a range's ends looked up together?** Here they are, so that no lawyer misses a change. In 1(m)(ii), "paragraphs (i) to (k)" is 1(i) to 1(k), though "(i)" by itself would be 1(m)(i). If no level has both ends, each is looked up by itself.
 - **Is the "(b)" of "(a) sue under clause 7(a), or (b) leave" an item of that text?** A reference's own label never is, but this one may not be the reference's. Here a full reference still finds it, and an item alone looks further up. After "paragraph (a), or", it's never an item.
 - **Should more kinds of definition count?** The ticket says so, and that a mention isn't one. That's still to do.
@@ -32,7 +33,7 @@
 - Of two overlapping terms with as many characters, the one that starts first wins. A term as it's defined, or in capitals, beats another's plural.
 - A capitalized phrase that was never defined isn't a broken reference.
 - A reference to 4.2(b) is good if "(b)" is written inside 4.2's text, other than joined to a word or a number as in "7(b)". It then relies on all of that text. The "(b)" of "clause 7(a) or (b)" only counts if words follow it and the text has an earlier item, whichever document that clause is in. The "(b)" of "paragraph (b)" never counts, even if that reference is ignored.
-- A number ends a list of references, and isn't part of it, if it's followed by a unit, a month, thousands or a code: "clause 4 to 30 days", "to 30 June", "to 2,500" or "and 11 U.S.C.".
+- A number ends a list of references, and isn't part of it, if it's followed by a unit, a month, thousands or a code: "clause 4 to 30 days", "to 30 June", "to 2,500" or "and 11 U.S.C.". A list that begins in digits doesn't go on with "I", as in "under Section 4, I agree".
 - A number that may or may not go on with a list is cited, so that no lawyer misses a change. So "(a) sue under clause 4(a), or (b) leave" cites 4(b), "under clause 1, 4 copies" cites 4, and "paragraph 4 to paragraph 5 of Schedule 1" cites our 4.
 - A list only goes on past a semicolon, an em dash, "above", "below" or "hereof" if its keyword is plural, and then only with a whole number.
 - "Clause 3 to clause 5" is a range, even in "the reference in clause 3 to clause 5", so that no lawyer misses a change. An "inclusive" is part of its range, so "2 to 5 inclusive of Schedule 1" is the schedule's.

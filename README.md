@@ -74,16 +74,17 @@ A notice runs from `NOTICE n kind contract version author` to `END`. Its kind is
 ## What it finds in the text
 - **Definitions:** `"Fee" means …`, `"Fee", "Rate" and "Tax" have the meanings …` and the like, `(the "Supplier")`, and a clause that begins `"Fee" …` or `Fee means …`. A term has up to 16 words and marks.
 - **Uses of a term:** whole words in the same case, or its plural, singular, possessive or capitals. The longest term wins. Within a term, ' and ’ are the same mark, and so are -, U+2010 and U+2011. A chain names the term as its definition writes it. The text is kept as it was put, so swapping one mark for another is still a change of words.
-- **References:** clause, section, article, paragraph or §, and a number such as 4, 12A or 4.2(b)(iii), with lists and ranges: `clauses 3, 5 and 7 to 9` or `SECTION 3 THROUGH SECTION 5`. A reference covers sub-clauses.
+- **References:** clause, section, article, paragraph, §, or cl., Sec., Art. or para. with its full stop, in any case and singular or plural, and a number such as 4, 12A or 4.2(b)(iii), with lists and ranges: `clauses 3, 5 and 7 to 9` or `SECTION 3 THROUGH SECTION 5`. A reference covers sub-clauses.
+- **Roman numerals:** after Article, Section, Art. or Sec., a numeral in capitals from I to XXXIX is that number, so `Article IV.2` gives `cites 4.2`. A clause's own number is always put in digits.
 - **An item alone:** `paragraph (a) above` or `sub-clauses (b)(i) to (iii)`. In 4.2(b), "(a)" is the first there is of 4.2(b)(a), 4.2(a) and 4(a), as a clause or as an item inside one's text. Lines name it as in `cites (a)`. It's ignored if "of" follows, other than "of this", so `paragraph (a) of clause 4` cites just 4. Its label is a number, one or two letters, a repeated letter or a Roman numeral, so `this clause (below)` and `clause(s)` cite nothing.
 - **Lead-ins:** a sub-clause relies on a clause above it that ends in a colon or a dash.
 
-It doesn't follow "the previous clause", "Article IV" or "Schedule 2".
+It doesn't follow "the previous clause", "Schedule 2", "clause IV", "Article XL" or "para 4".
 
 A reference, with its whole list or range and any captions, is to **another document** when:
 - "of" follows it, and then Schedule, Annex, Appendix, Exhibit or Attachment, perhaps after "the" or a part: `paragraphs 2 and 7 (Rates) of Part B of Schedule 1`
 - "of the" follows it, and then a title of two or more capitalized words that ends in Agreement or Contract: `clause 4 of the Escrow Agreement`
-- "GDPR" or "UK GDPR" follows it directly, or "U.S.C." or "C.F.R." comes directly before its §
+- "GDPR" or "UK GDPR" follows it directly, or "U.S.C." or "C.F.R." comes directly before its § or Sec.
 - it names a statute: `section 1159 of the Companies Act`
 
 Such a reference relies on no clause and is never broken. Its number is part of the wording, so changing it changes the clause. Every other reference is to this contract. So a contract has to call itself "this …" or "the Agreement": `clause 4 of this Services Agreement` is followed, and `clause 4 of the Services Agreement` isn't.

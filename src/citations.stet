@@ -1,12 +1,13 @@
 // Finds numbered references in a clause's text, such as "clause 4.2", "paragraph (a)" or "Sections
 // 3, 5 and 7 to 9".
 import ./numbers { Number }
-import ./tokens
+import ./tokens { Token }
 
 const keywords: List<Text> = [
   "§", "article", "clause", "paragraph", "section", "subclause", "subparagraph", "subsection",
 ]
 
+const abbreviations: List<Text> = ["art", "cl", "para", "sec"]  // which need a full stop
 const attachments: List<Text> = ["Annex", "Appendix", "Attachment", "Exhibit", "Schedule"]
 const codes: List<Text> = ["C.F.R.", "U.S.C."]
 const statutes: List<Text> = ["Act", "Code", "Directive", "GDPR", "Regulation", "Regulations"]
@@ -40,6 +41,9 @@ pub data Citation {
   range_end: Number? = none,
   is_ours: Bool = true,
 }
+
+// `name` is in lower case and singular, and `end` is where a number may begin.
+data Keyword { name: Text, is_plural: Bool, end: Size }
 
 // The words between two numbers. They're `loose` if they may as well be a break in the sentence.
 data Joiner { size: Size, is_range: Bool, is_loose: Bool }
@@ -83,14 +87,11 @@ pub fn find(text: Str) -> List<Citation> {
 pub fn find_all(text: Str) -> List<Citation> {
   var found = List<Citation>()
   for token in tokens.split(text) {
-    word = token.text.lower_ascii()
-    if not keywords.has(word.trim_suffix("s")) { continue }
-    if text[token.end..].first_bytes(3).equals_no_case_ascii("(s)") { continue }
-    is_plural = word.ends_with("s") or text[..token.end].ends_with("§§")
-    list = read_list(text, text.bytes.skip(token.end, " "), is_plural)
+    keyword = read_keyword(text, token) else continue
+    list = read_list(text, keyword)
     last = list.last() else continue
     rest = text[end_of(text, last)..]
-    is_elsewhere = (word == "§" and ends_in_a_code(text[..token.start]))
+    is_elsewhere = (keyword.name is "§" | "sec" and ends_in_a_code(text[..token.start]))
       or (last.number.is_relative() and is_of_something_else(rest))
       or names_another_document(rest)
     for citation in take list {
@@ -115,12 +116,33 @@ fn is_spelled_out_range(text: Str, first: Citation, last: Citation) -> Bool {
   at = end_of(text, first)
   joiner = read_joiner(text[at..]) else return false
   if not joiner.is_range or joiner.is_loose or at + joiner.size >= last.start { return false }
-  keywords.has(text[at + joiner.size..last.start].lower_ascii().trim_end().trim_prefix("sub-"))
+  between = text[at + joiner.size..last.start].lower_ascii()
+  word = between.trim_end().trim_prefix("sub-")
+  keywords.has(word) or abbreviations.has(word.trim_suffix("."))
 }
 
-fn read_number(text: Str, start: Size) -> Citation? {
-  number = try numbers.scan(text[start..])
-  Citation { number, start, end: start + number.text().size }
+fn read_keyword(text: Str, token: Token) -> Keyword? {
+  word = token.text.lower_ascii()
+  name = word.trim_suffix("s")
+  rest = text[token.end..]
+  is_short = rest.starts_with(".") and abbreviations.has(name)
+  if not (is_short or keywords.has(name)) { return none }
+  if rest.first_bytes(3).equals_no_case_ascii("(s)") { return none }
+  Keyword {
+    name,
+    is_plural: word.ends_with("s") or text[..token.end].ends_with("§§"),
+    end: text.bytes.skip(if is_short { token.end + 1 } else { token.end }, " "),
+  }
+}
+
+fn read_number(text: Str, start: Size, keyword: Keyword) -> Citation? {
+  if numbers.scan(text[start..]) is some(number) {
+    return Citation { number, start, end: start + number.text().size }
+  }
+
+  if keyword.name is not "article" | "art" | "section" | "sec" { return none }
+  (number, size) = try numbers.scan_roman(text[start..])
+  Citation { number, start, end: start + size }
 }
 
 // Reads the "(a)" of "paragraph (a)".
@@ -153,19 +175,22 @@ fn read_joiner(rest: Str) -> Joiner? {
 }
 
 // Reads the numbers that follow a keyword.
-fn read_list(text: Str, start: Size, is_plural: Bool) -> List<Citation> {
-  var list: List<Citation> = [
-    read_number(text, start) else read_relative(text, start) else return [],
-  ]
+fn read_list(text: Str, keyword: Keyword) -> List<Citation> {
+  first =
+    read_number(text, keyword.end, keyword) else read_relative(text, keyword.end) else return []
+  var list: List<Citation> = [first]
   loop {
     previous = list[list.size - 1]
     at = end_of(text, previous)
     joiner = read_joiner(text[at..]) else return list
     from = at + joiner.size
-    next = read_number(text, from) else read_sibling(text, from, previous.number) else return list
-    if joiner.is_loose and (not is_plural or text[from] == '(') { return list }
+    next = read_number(text, from, keyword)
+      else read_sibling(text, from, previous.number)
+      else return list
+    if joiner.is_loose and (not keyword.is_plural or text[from] == '(') { return list }
     if is_quantity(text[next.end..]) or begins_with_a_code(text[next.end..]) { return list }
     if begins_thousands(text, next) { return list }
+    if text[from..next.end] == "I" and text[keyword.end].is_digit() { return list }  // the pronoun
     list.push(next)
     if joiner.is_range { end_range(edit list, list.size - 1) }
   }
@@ -216,7 +241,7 @@ fn caption_size(rest: Str) -> Size? {
 
 // ## Other documents
 
-// Whether the words before a § end like "11 U.S.C. ". The § may be the second of two.
+// Whether the words before a § or a "Sec." end like "11 U.S.C. ". The § may be the second of two.
 fn ends_in_a_code(before: Str) -> Bool {
   codes.any(code => before.trim_suffix("§").trim_end().ends_with(code))
 }

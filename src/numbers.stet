@@ -1,5 +1,6 @@
 // Clause numbers, such as 4, 4.2, 12A and 4.2(b)(iii). A reference may also have a relative one,
 // such as (b)(iii), which no clause has.
+import ./tokens
 
 pub const max_parts = 12
 const max_digits = 6
@@ -7,6 +8,7 @@ const max_label_size = 6
 const longest_roman_numeral = "xxxviii"  // of those below 40
 const digits = ascii_set_where(c => c.is_digit())
 const letters_and_digits = ascii_set_where(c => c.is_digit() or c.is_letter())
+const roman_ones: List<Text> = ["", "I", "II", "III", "IV", "V", "VI", "VII", "VIII", "IX"]
 const roman_marks = ascii_set("(ivxIVX)")
 
 // Numbers are in the contract's order when their keys are, and two with the same key are the same
@@ -75,6 +77,17 @@ pub fn scan(text: Str) -> Number? {
   first = first_label(text)
   if not is_numeral(first) { return none }
   with_later_parts(first, text[first.size..])
+}
+
+// Reads a number that begins with a Roman numeral from I to XXXIX, and says how much text it took.
+pub fn scan_roman(text: Str) -> (Number, Size)? {
+  numeral = first_label(text)
+  tens = numeral.bytes.skip(0, "X")
+  value = 10 * tens + try roman_ones.find(numeral[tens..])
+  rest = text[numeral.size..]
+  if value is not 1..=39 or tokens.is_word(rest) { return none }
+  number = try with_later_parts("{value}", rest)
+  (number, numeral.size + number.parts[1..].sum(part => part.size))
 }
 
 // Reads the relative number that a text begins with.
