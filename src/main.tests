@@ -302,6 +302,18 @@ test "Article IV and cl. 4.1 lead to a lawyer, and keep their meaning when they'
   })
 }
 
+test "a sub-clause in lower case relies on a lead-in with no colon" {
+  lines: List<Str> = [
+    "9 The Supplier shall not",
+    "9(a) sell the goods.",
+    "9(b) The Buyer may inspect them.",
+  ]
+  with_contract(lines, ["9(a)", "9(b)"], () => {
+    expect publish("nina", 1, ["PUT 9 The Supplier shall"]) == "OK 2 0"
+    expect chains_sent_to_ann() == ["CHAIN 9 > 9(a) continues its lead-in"]
+  })
+}
+
 // ## References to an item alone
 
 const payment: List<Str> = [
