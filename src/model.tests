@@ -28,6 +28,7 @@ const labels: List<Text> = ["(a)", "(b)"]
 const lone_items: List<Text> = ["(a)", "(a)", "(b)", "(a)(b)"]
 const keywords: List<Text> = ["clause", "cl.", "Sec.", "PARA.", "Article", "section"]
 const roman_numerals: List<Text> = ["I", "II", "III", "IV", "V"]
+const first_words: List<Text> = ["item", "étape", "Item", "Étape", "(item)", "1st"]
 const separators: List<Text> = [" ", "; ", ";", ":", "—"]
 
 // What a clause says, apart from the numbers of this contract that it cites. `elsewhere` is a
@@ -41,6 +42,7 @@ pub data Words {
   labels: List<Text>,
   separator: Text,
   keyword: Text,
+  first_word: Text,
   is_lead_in: Bool,
 }
 
@@ -99,6 +101,7 @@ pub fn any_item(edit rng: Rng, id: Int, number: Str) -> Item {
     labels: copy labels[..rng.below(3)],
     separator: separators[rng.below(separators.size)],
     keyword: keywords[rng.below(keywords.size)],
+    first_word: first_words[rng.below(first_words.size)],
     is_lead_in: rng.below(4) == 0,
   }
 
@@ -129,7 +132,7 @@ pub fn Item.text(self) -> Text {
   written = @cites.map(it => it.numbers().map(number => @words.spell(number)).join(" to "))
   cited = written.map(it => ", see {@words.keyword} {it} too").join("")
   ending = if @words.is_lead_in { ":" } else { "." }
-  duty = "item {@id} takes {@words.days} days for {@words.phrase}"
+  duty = "{@words.first_word} {@id} takes {@words.days} days for {@words.phrase}"
   items = @words.labels.map(label => "{@words.separator}{label} work").join("")
   "{definition}{duty}{items} under {@words.elsewhere}{cited}{ending}"
 }
@@ -221,7 +224,10 @@ fn Item.terms_used(self, terms: [Text]) -> List<Text> {
 
 fn Draft.lead_ins(self, item: Item) -> Set<Int> {
   above = @items.filter(it => it.id != item.id and is_within(item.number, it.number))
-  Set.of(above.filter(it => it.words.is_lead_in).map(it => it.id))
+  is_lower_case = item.words.defines is none and item.words.first_word is "item" | "étape"
+  parent = above.max_by(it => it.number.size)?.id
+  leading = above.filter(it => it.words.is_lead_in or (is_lower_case and it.id == parent))
+  Set.of(leading.map(it => it.id))
 }
 
 fn Draft.definitions(self, item: Item, term: Str) -> Set<Int> {
