@@ -1,7 +1,6 @@
 # Notes
 
 ## Open questions
-- **Should a lead-in with no colon or dash be followed?** The ticket says so. That's still to do.
 - **Are "Art. IV" and "11 U.S.C. Sec. 365" read like "Article IV" and "11 U.S.C. § 365"?** Here they are. But "GDPR Art. 28" is our 28, as "GDPR Article 28" is, and a sentence that ends in "the art." cites a number that begins the next.
 - **Are a range's ends looked up together?** Here they are, so that no lawyer misses a change. In 1(m)(ii), "paragraphs (i) to (k)" is 1(i) to 1(k), though "(i)" by itself would be 1(m)(i). If no level has both ends, each is looked up by itself.
 - **Is the "(b)" of "(a) sue under clause 7(a), or (b) leave" an item of that text?** A reference's own label never is, but this one may not be the reference's. Here a full reference still finds it, and an item alone looks further up. After "paragraph (a), or", it's never an item.
@@ -22,7 +21,7 @@
 
 ## Other rules
 - A lawyer is only told of a plain renumbering if one of their own clauses got a new number. The notice is then of the kind `renumbered`, and names no change.
-- A lead-in is a reference. A sub-clause relies on the words above it that end in a colon or a dash, such as "The Supplier shall not:". So moving it out from under them is a change of meaning.
+- A lead-in is a reference. A sub-clause relies on the words above it that end in a colon or a dash, such as "The Supplier shall not:", and on its parent if it begins in lower case. So moving it out from under them is a change of meaning.
 - A lawyer hears of newly broken references in their own clauses, and in any clause that those rely on. The negotiator who made the edit is told of them all.
 - An edit makes one numbered notice for a lawyer. Until they acknowledge it, each new connection is sent it again, under the same number.
 - An edit whose own notices are too long is refused, even if it's one word and can't be split, as when 100 lawyers each watch 4,900 clauses that are eight steps from it.
@@ -46,7 +45,7 @@
 - Moving a clause into or out of a cited clause or range changes the citing clause's meaning. Reordering within it doesn't, unless an end of the range then names an item of another clause. An end that names an item takes in all of the text that holds it.
 - Text that an edit deletes or writes over, and puts unchanged under another number, is the same clause renumbered, whatever clause numbers it cites. To renumber and reword a clause in one edit and keep its watches, use MOVE.
 - A sub-clause that reads the same as another can be renumbered without being put. When two headings are swapped, the "Not used." under each goes with its heading.
-- Swapping two sub-clauses between headings is renumbering, even if "Unlimited." goes from under "Supplier's liability" to under "Buyer's liability".
+- Swapping two sub-clauses between headings is renumbering, even if "Unlimited." goes from under "Supplier's liability" to under "Buyer's liability". One that begins in lower case has a lead-in, and so changes.
 - A broken reference that's renumbered is another one. If a missing 4.7 is rewritten as a missing 5.7, that's a change, and newly broken.
 - A clause's parent is the nearest clause that it's a sub-clause of. The clauses that have none count as having the same parent. A clause that a MOVE names isn't paired by parent, and if it keeps its wording it's never taken for another.
 - A reference that ends up at another clause has changed, even if that clause reads the same.

@@ -77,7 +77,7 @@ A notice runs from `NOTICE n kind contract version author` to `END`. Its kind is
 - **References:** clause, section, article, paragraph, §, or cl., Sec., Art. or para. with its full stop, in any case and singular or plural, and a number such as 4, 12A or 4.2(b)(iii), with lists and ranges: `clauses 3, 5 and 7 to 9` or `SECTION 3 THROUGH SECTION 5`. A reference covers sub-clauses.
 - **Roman numerals:** after Article, Section, Art. or Sec., a numeral in capitals from I to XXXIX is that number, so `Article IV.2` gives `cites 4.2`. A clause's own number is always put in digits.
 - **An item alone:** `paragraph (a) above` or `sub-clauses (b)(i) to (iii)`. In 4.2(b), "(a)" is the first there is of 4.2(b)(a), 4.2(a) and 4(a), as a clause or as an item inside one's text. Lines name it as in `cites (a)`. It's ignored if "of" follows, other than "of this", so `paragraph (a) of clause 4` cites just 4. Its label is a number, one or two letters, a repeated letter or a Roman numeral, so `this clause (below)` and `clause(s)` cite nothing.
-- **Lead-ins:** a sub-clause relies on a clause above it that ends in a colon or a dash.
+- **Lead-ins:** a sub-clause relies on a clause above it that ends in a colon or a dash. If it begins with a lower-case letter, it also relies on its parent, however that ends. So "Sell the goods" or "30 days later" needs the colon.
 
 It doesn't follow "the previous clause", "Schedule 2", "clause IV", "Article XL" or "para 4".
 

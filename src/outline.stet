@@ -1,5 +1,6 @@
 // Works out what each clause of one version of a contract relies on. Clauses are named here by
 // their positions.
+import unicode
 import ./citations { Citation }
 import ./clauses { Clause, Span, are_in_order, span_of }
 import ./numbers { Number }
@@ -228,7 +229,7 @@ fn Reader.read(edit self, at: Size) -> Reading {
     links.push(@link(:uses_term(@terms[term]), spans))
   }
 
-  links.push(@link(:continues, @lead_ins(clause.number)))
+  links.push(@link(:continues, @lead_ins(clause)))
   Reading {
     wording: without_numbers(clause.text, cited),
     first_links: first_links(links),
@@ -259,10 +260,13 @@ fn Reader.link(edit self, take reason: Reason, spans: [Span], take item: Item? =
   Link { reason, targets: spans.flat_map(span => span.positions()), item }
 }
 
-fn Reader.lead_ins(self, number: Number) -> List<Span> {
-  @above(number)
-    .filter(at => is_lead_in(@clauses[at].text))
-    .map(at => Span { start: at, end: at + 1 })
+// A clause that begins in lower case goes on from its parent, however that ends.
+fn Reader.lead_ins(self, clause: Clause) -> List<Span> {
+  above = @above(clause.number)
+  is_mid_sentence = clause.text.chars.first() is some(c) and unicode.is_lower(c)
+  leading =
+    above.filter(at => is_lead_in(@clauses[at].text) or (is_mid_sentence and at == above[0]))
+  leading.map(at => Span { start: at, end: at + 1 })
 }
 
 // The clauses that a number is a sub-clause of, from the nearest up.
