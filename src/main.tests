@@ -569,6 +569,33 @@ test "a term may be defined in a list of terms, or with no quotation marks" {
   expect_use_of(term, ["1 {definition}", "9 Obey the {term}."])
 }
 
+const definitions: List<Str> = [
+  `1 This is made with Acme Ltd, hereinafter called the "Supplier".`,
+  `2 An "Affiliate" of a party means any subsidiary.`,
+  `3 "Fee" means 5.`,
+  `4 Pay monthly (see the definition of "Fee").`,
+  "9 The Supplier and each Affiliate earn the Fee.",
+]
+
+test "a term is defined by what it's called, or by a later means" {
+  with_contract(definitions, ["9"], () => {
+    expect publish("nina", 1, ["PUT {definitions[0].replace("Ltd", "Inc")}"]) == "OK 2 0"
+    expect chains_sent_to_ann() == [`CHAIN 1 > 9 uses "Supplier"`]
+    expect publish("nina", 2, ["PUT {definitions[1].replace("subsidiary", "parent")}"]) == "OK 3 0"
+    expect chains_sent_to_ann() == [`CHAIN 2 > 9 uses "Affiliate"`]
+  })
+}
+
+test "a mention of a definition is a use, and hides no broken one" {
+  with_contract(definitions, ["9"], () => {
+    expect publish("nina", 1, ["PUT {definitions[3].replace("monthly", "weekly")}"]) == "OK 2 0"
+    expect receive("ann") == ""
+    expect publish("nina", 2, ["DELETE 3"]).lines()
+      == ["OK 3 2", `BROKEN 4 uses "Fee"`, `BROKEN 9 uses "Fee"`]
+    expect receive("ann").lines().filter(it => it.starts_with("BROKEN")) == [`BROKEN 9 uses "Fee"`]
+  })
+}
+
 // ## Races and failures
 
 test "clients that act at once give a lawyer each edit once, in order" {
