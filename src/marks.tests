@@ -16,6 +16,8 @@ const forms: List<Text> = [
   `# means this.`,
   `Pay us (the "#").`,
   `"#" or "#" means it.`,
+  `Pay us, called the '#'.`,
+  `A "#" of the # means it.`,
   `Pay the #.`,
   `Pay all #s (and the # or #).`,
   `The #'s limit is the #.`,

@@ -4,12 +4,19 @@ import random { Rng }
 
 const term_names: List<Text> = ["Net", "Net Sales", "Sales Price Index", "Index", "Net's Sub-Index"]
 
+const definitions: List<Text> = [
+  `"#" means this, `,
+  `A "#" of a party shall mean this, `,
+  `This is known as the "#", `,
+]
+
 const phrases: List<Text> = [
   "none",
   "Net",
   "Net Sales",
   "Net Sales Price Index",
   "Index or Net",
+  `it (see the definition of "Index")`,
   "Net's Sub-Index",
 ]
 
@@ -37,6 +44,7 @@ const separators: List<Text> = [" ", "; ", ";", ":", "—"]
 pub data Words {
   days: Int,
   defines: Text?,
+  definition: Text,
   phrase: Text,
   elsewhere: Text,
   labels: List<Text>,
@@ -96,7 +104,8 @@ pub fn any_item(edit rng: Rng, id: Int, number: Str) -> Item {
   words = Words {
     days: rng.below(2),
     defines: term_names.get(rng.below(10)).map(term => retyped(edit rng, term)),
-    phrase: phrases.get(rng.below(8)).map(phrase => retyped(edit rng, phrase)) else "none",
+    definition: definitions[rng.below(definitions.size)],
+    phrase: phrases.get(rng.below(9)).map(phrase => retyped(edit rng, phrase)) else "none",
     elsewhere: any_other_document(edit rng),
     labels: copy labels[..rng.below(3)],
     separator: separators[rng.below(separators.size)],
@@ -128,7 +137,7 @@ fn Words.spell(self, number: Str) -> Text {
 }
 
 pub fn Item.text(self) -> Text {
-  definition = if @words.defines is some(term) { "\"{term}\" means this, " } else { "" }
+  definition = if @words.defines is some(term) { @words.definition.replace("#", term) } else { "" }
   written = @cites.map(it => it.numbers().map(number => @words.spell(number)).join(" to "))
   cited = written.map(it => ", see {@words.keyword} {it} too").join("")
   ending = if @words.is_lead_in { ":" } else { "." }

@@ -1,3 +1,5 @@
+import random
+
 fn uses(terms: [Text], text: Str) -> List<Text> {
   var glossary = Glossary()
   glossary.add(terms)
@@ -70,6 +72,65 @@ test "a term that begins its clause needs no quotation marks" {
   name = each(names)
   expect defined_in("{name} {each("means", "shall mean")} this.") == [name]
   expect defined_in(each("Clause 4 means this.", "Buyer's means are few.", "30 means 30.")) == []
+}
+
+// Each name in each kind of quotation marks.
+fn quoted_names() -> List<(Text, Text)> {
+  forms: List<Str> = [`"#"`, "“#”", "‘#’"]
+  plain = names.filter(name => not name.contains("' "))  // That would close a single quotation.
+  plain.flat_map(name => forms.map(form => (copy name, form.replace("#", name))))
+}
+
+test "a capitalized term is defined by what it's called" {
+  phrase = each("hereinafter called", "known as", "referred to as", "REFERRED TO AS")
+  article = each("", "the ", "a ", "an ", "THE ")
+  for (name, quoted) in quoted_names() {
+    expect defined_in("Acme, {phrase} {article}{quoted}, sells “Goods”.") == [name]
+    expect defined_in("Acme, {phrase} {article}“seller”.") == []
+    expect defined_in("Acme, {phrase} {article}only {quoted}.") == []
+    expect defined_in("Acme, {each("recalled", "to as", "such as")} {article}{quoted}.") == []
+  }
+}
+
+test "a capitalized term is defined by a means that's up to twelve words later" (seed: u64) {
+  words: List<Str> = [
+    "of", "party's", "Owners’", "third-party", "(if any),", "4.2(b)", "means of", "– here", "mean",
+  ]
+  var rng = random.new(seed), between = " in", count = 1
+  (name, quoted) = rng.choice(quoted_names()) else panic("there are names")
+  phrases: List<Str> = ["means", "shall mean", "MEANS:"]
+  phrase = phrases[rng.below(phrases.size)]
+  while count < 15 {
+    text = "An {quoted}{between} {phrase} this."
+    expect (text, defined_in(text).has(name)) == (text, count <= 12)
+    for stop in [". It", "; it", " “x”", " ‘x’", ` "`] {
+      expect not defined_in("An {quoted}{between}{stop} {phrase} this.").has(name)
+    }
+
+    expect defined_in("An {quoted}{between} means of transport.") == []
+    expect defined_in("An “item”{between} {phrase} this.") == []
+    word = words[rng.below(words.size)]
+    between.add(" {word}")
+    count += word.words().filter(it => it != "–").size
+  }
+}
+
+test "a full stop counts though it's inside the quotation marks" {
+  expect defined_in(`It's marked "Fragile." That means glass.`) == []
+}
+
+test "terms may share a later means" {
+  expect defined_in(`A "Parent" or "Owner" of a party means this.`) == ["Parent", "Owner"]
+}
+
+test "a mention of a definition defines nothing by being in parentheses" {
+  phrase = each("definition of", "meaning of", "Definitions of", "MEANING OF THE")
+  for (name, quoted) in quoted_names() {
+    expect defined_in("Pay (see the {phrase} {quoted}).") == []
+    expect defined_in("Pay (see the {phrase} “Tax”, “Rate” and {quoted}).") == []
+    expect defined_in("Pay (within the {phrase} “Tax”, the {quoted}).") == [name]
+    expect defined_in("Pay (the {phrase} {quoted} includes tax).") == [name]
+  }
 }
 
 test "a quotation isn't a definition" {
