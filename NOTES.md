@@ -4,7 +4,7 @@
 - **Are "Art. IV" and "11 U.S.C. Sec. 365" read like "Article IV" and "11 U.S.C. § 365"?** Here they are. But "GDPR Art. 28" is our 28, as "GDPR Article 28" is, and a sentence that ends in "the art." cites a number that begins the next.
 - **Are a range's ends looked up together?** Here they are, so that no lawyer misses a change. In 1(m)(ii), "paragraphs (i) to (k)" is 1(i) to 1(k), though "(i)" by itself would be 1(m)(i). If no level has both ends, each is looked up by itself.
 - **Is the "(b)" of "(a) sue under clause 7(a), or (b) leave" an item of that text?** A reference's own label never is, but this one may not be the reference's. Here a full reference still finds it, and an item alone looks further up. After "paragraph (a), or", it's never an item.
-- **Should more kinds of definition count?** The ticket says so, and that a mention isn't one. That's still to do.
+- **Is `the definition of "Fee" in clause 3 means that …` a definition?** Here it is, since a mention only loses the rule about parentheses. And `called the "Supplier" or "Seller"` doesn't define "Seller".
 - **Where does (aa) go?** The ticket puts it after (z). That's still to do.
 - **What should happen when waiting notices don't fit in memory?** The ticket says that they mustn't stop an edit. That's still to do.
 
@@ -28,6 +28,8 @@
 - Everyone with a token may read and watch every contract, so parties that mustn't see each other's contracts need a broker each.
 - A clause is the unit of change. If one holds several definitions, an edit to any reaches the users of them all, so give each definition a sub-clause.
 - A term that's defined twice relies on both definitions, and on their sub-clauses. If they write it with different marks, a chain names it as the one that it comes from does, and other lines as the first does.
+- Terms in a list share a later "means", as in `A "Parent" or "Owner" of a party means`. The words before it are counted by the spaces between them.
+- A mention may be plural, have "the", "a" or "an", and list several terms, as in `(see the definitions of "Fee" and "Rate")`.
 - Either apostrophe may be a single quotation mark, but one that's joined to the word before it opens no quotation.
 - Of two overlapping terms with as many characters, the one that starts first wins. A term as it's defined, or in capitals, beats another's plural.
 - A capitalized phrase that was never defined isn't a broken reference.

@@ -72,7 +72,10 @@ A notice runs from `NOTICE n kind contract version author` to `END`. Its kind is
 | `UNWATCHED number` | A clause that you watched was removed. |
 
 ## What it finds in the text
-- **Definitions:** `"Fee" means …`, `"Fee", "Rate" and "Tax" have the meanings …` and the like, `(the "Supplier")`, and a clause that begins `"Fee" …` or `Fee means …`. A term has up to 16 words and marks.
+- **Definitions:** `"Fee" means …`, `"Fee", "Rate" and "Tax" have the meanings …` and the like, `(the "Supplier")`, and a clause that begins `"Fee" …` or `Fee means …`. A term has up to 16 words and marks. A capitalized term in quotation marks is also defined:
+  - after "called", "known as" or "referred to as", perhaps with "the", "a" or "an". Only the first term after those is.
+  - if "means" (but not "means of") or "shall mean" follows it, as in `An "Affiliate" of a party means`. There may be up to twelve words between, and no full stop, semicolon or other quotation. The point of "4.2" isn't a full stop, but that of "Ltd." or "cl." is.
+- **Mentions:** `(see the definition of "Fee")` and `(within the meaning of "Fee")` are uses, and not definitions.
 - **Uses of a term:** whole words in the same case, or its plural, singular, possessive or capitals. The longest term wins. Within a term, ' and ’ are the same mark, and so are -, U+2010 and U+2011. A chain names the term as its definition writes it. The text is kept as it was put, so swapping one mark for another is still a change of words.
 - **References:** clause, section, article, paragraph, §, or cl., Sec., Art. or para. with its full stop, in any case and singular or plural, and a number such as 4, 12A or 4.2(b)(iii), with lists and ranges: `clauses 3, 5 and 7 to 9` or `SECTION 3 THROUGH SECTION 5`. A reference covers sub-clauses.
 - **Roman numerals:** after Article, Section, Art. or Sec., a numeral in capitals from I to XXXIX is that number, so `Article IV.2` gives `cites 4.2`. A clause's own number is always put in digits.

@@ -6,6 +6,7 @@ import ./tokens { Token }
 
 const max_term_tokens = 16
 const max_phrase_tokens = 5
+const max_words_before_means = 12
 
 const defining_phrases: List<Text> = [
   ":",
@@ -28,6 +29,12 @@ const defining_phrases: List<Text> = [
   "shall have the same meaning",
 ]
 
+const naming_phrases: List<Text> = ["called", "known as", "referred to as"]
+
+const mentioning_phrases: List<Text> = [
+  "definition of", "definitions of", "meaning of", "meanings of",
+]
+
 const punctuation = ascii_set(",.: ")  // which some styles put inside the quotation marks
 const pronouns: List<Text> = ["It", "That", "This", "Which"]
 
@@ -43,9 +50,10 @@ pub fn defined_in(text: Str) -> List<Text> {
 
   // In `"Fee", "Rate" or "Charge" means`, each is defined because the next one is.
   for it in reverse quotations(text, words) {
-    if begins_with_defining_phrase(words[it.end..]) or defined.has(next_in_list(words, it.end)) {
-      defined.add(it.start)
-    }
+    is_defined = begins_with_defining_phrase(words[it.end..])
+      or has_later_means(words, it)
+      or defined.has(next_in_list(words, it.end))
+    if is_defined { defined.add(it.start) }
 
     if it.is_label or defined.has(it.start) { found.push(it.term) }
   }
@@ -55,7 +63,7 @@ pub fn defined_in(text: Str) -> List<Text> {
 }
 
 fn quotations(text: Str, words: [Token]) -> List<Quotation> {
-  var found = List<Quotation>(), open_parentheses = 0
+  var found = List<Quotation>(), open_parentheses = 0, next_mention = -1
   for at, word in words {
     if word.text == "(" { open_parentheses += 1 }
     if word.text == ")" and open_parentheses > 0 { open_parentheses -= 1 }
@@ -64,12 +72,70 @@ fn quotations(text: Str, words: [Token]) -> List<Quotation> {
     term = text[words[at + 1].start..words[at + size].end].trim_chars(punctuation)
     if term.is_empty() { continue }
 
-    // A name in parentheses, as in (the "Supplier"), or at a clause's start needs no "means".
-    is_label = (open_parentheses > 0 or at == 0) and tokens.is_capitalized(term)
-    found.push(Quotation { term, start: at, end: at + size + 2, is_label })
+    end = at + size + 2
+    is_mention = at == next_mention or ends_in_one_of(words[..at], mentioning_phrases)
+    if is_mention { next_mention = next_in_list(words, end) }
+
+    // As in (the "Supplier"), or at a clause's start, or after "known as".
+    needs_no_means = (open_parentheses > 0 and not is_mention)
+      or at == 0
+      or ends_in_one_of(words[..at], naming_phrases)
+    found.push(Quotation {
+      term,
+      start: at,
+      end,
+      is_label: needs_no_means and tokens.is_capitalized(term),
+    })
   }
 
   found
+}
+
+// Whether these tokens end in one of the phrases, and then perhaps "the", "a" or "an".
+fn ends_in_one_of(words: [Token], phrases: [Text]) -> Bool {
+  var last = words.last_items(max_phrase_tokens).map(word => word.text.lower_ascii())
+  if last.last() is some("the" | "a" | "an") { _ = last.pop() }
+  ending = " {last.join(" ")}"
+  phrases.any(phrase => ending.strip_suffix(phrase)?.ends_with(" ") else false)
+}
+
+// Whether a quotation goes on like `"Affiliate" of a party means`.
+fn has_later_means(words: [Token], quotation: Quotation) -> Bool {
+  has_full_stop = words[quotation.end - 2].text == "."  // Some styles put it inside the marks.
+  if has_full_stop or not tokens.is_capitalized(quotation.term) { return false }
+  var count = 0, is_in_word = false
+  for at in quotation.end..words.size {
+    if begins_with_means(words[at..]) { return true }
+    if is_full_stop(words[at..]) or words[at].text == ";" or is_quotation_mark(words, at) { break }
+
+    // Only a space ends a word, so "third-party" and "4.2(b)" are one each.
+    if words[at - 1].end < words[at].start { is_in_word = false }
+    if not is_in_word and tokens.is_word(words[at].text) {
+      is_in_word = true
+      count += 1
+    }
+
+    if count > max_words_before_means { break }
+  }
+
+  false
+}
+
+fn begins_with_means(words: [Token]) -> Bool {
+  next = words.get(1)?.text else ""
+  (words[0].text.equals_no_case_ascii("means") and not next.equals_no_case_ascii("of"))
+    or (words[0].text.equals_no_case_ascii("shall") and next.equals_no_case_ascii("mean"))
+}
+
+// Whether these tokens begin with a full stop, and not the point of "4.2".
+fn is_full_stop(words: [Token]) -> Bool {
+  is_point = words.get(1) is some(next) and next.start == words[0].end and next.text[0].is_digit()
+  words[0].text == "." and not is_point
+}
+
+fn is_quotation_mark(words: [Token], at: Size) -> Bool {
+  words[at].text is "\"" | "“" | "”" | "‘"
+    or (not is_apostrophe(words, at) and quoted_size(words[at..]) is not none)
 }
 
 // Whether this token is joined to the word before it, as in "O'Brien", and so opens no quotation.

@@ -83,12 +83,13 @@ fn quoted_names() -> List<(Text, Text)> {
 
 test "a capitalized term is defined by what it's called" {
   phrase = each("hereinafter called", "known as", "referred to as", "REFERRED TO AS")
+  other = each("recalled", "to as", "such as")
   article = each("", "the ", "a ", "an ", "THE ")
   for (name, quoted) in quoted_names() {
     expect defined_in("Acme, {phrase} {article}{quoted}, sells “Goods”.") == [name]
     expect defined_in("Acme, {phrase} {article}“seller”.") == []
     expect defined_in("Acme, {phrase} {article}only {quoted}.") == []
-    expect defined_in("Acme, {each("recalled", "to as", "such as")} {article}{quoted}.") == []
+    expect defined_in("Acme, {other} {article}{quoted}.") == []
   }
 }
 
