@@ -314,6 +314,26 @@ test "a sub-clause in lower case relies on a lead-in with no colon" {
   })
 }
 
+test "(aa) comes after (z)" {
+  lines: List<Str> = [
+    "1(a) Rent.",
+    "1(b) Tax.",
+    "1(y) Fines.",
+    "1(z) Costs.",
+    "1(aa) Duty.",
+    "1(bb) Tolls.",
+    "9 Clauses 1(y) to (aa) survive.",
+  ]
+  with_contract(lines, ["9"], () => {
+    expect publish("nina", 1, ["PUT 1(z) Fees."]) == "OK 2 0"
+    expect chains_sent_to_ann() == ["CHAIN 1(z) > 9 cites 1(y) to 1(aa)"]
+    expect publish("nina", 2, ["PUT 1(b) Levies.", "PUT 1(bb) Dues."]) == "OK 3 0"
+    expect receive("ann") == ""
+    expect send("ann", "READ msa").lines()[1..].map(line => copy line.cut(' ').0)
+      == lines.map(line => copy line.cut(' ').0)
+  })
+}
+
 // ## References to an item alone
 
 const payment: List<Str> = [
