@@ -61,6 +61,15 @@ test "reordering the clauses within a range doesn't change it, even at its ends"
   expect summary(lines, [put("9", "See clauses 2 to 3.")]) == ["altered 9: cites 2 to 3"]
 }
 
+test "relettering a range across (z) or (ii) doesn't change it" {
+  labels = samples.letters(40)
+  end = each(25, 33, 34, 36)
+  lines = labels[..38].map(it => "1({it}) Text {it}.") + ["9 See clauses 1(y) to ({labels[end]})."]
+  moves = List.filled_by(38, i => move("1({labels[37 - i]})", "1({labels[38 - i]})"))
+  kept_up = put("9", "See clauses 1(z) to ({labels[end + 1]}).")
+  expect summary(lines.map(line => line[..]), moves + [kept_up]) == []
+}
+
 test "a range has changed if an end names an item of another clause" {
   lines: List<Str> = ["1 A (a) a", "2 B (a) b", "3 C (a) c", "9 See clauses 1(a) to 3(a)."]
   expect summary(lines, [move("1", "7"), move("2", "1"), move("7", "2")])

@@ -190,6 +190,7 @@ test "a word in parentheses or a plural's (s) isn't an item alone" {
 test "an (i) may be a letter" {
   expect cited("clauses 4(h), (i) and (j)") == "4(h) 4(i) 4(j)"
   expect cited("clauses 4(h)(A), (i)(ii) and (j)") == "4(h)(A) 4(i)(ii) 4(j)"
+  expect cited("clauses 4(uu)(i) and (vv)") == "4(uu)(i) 4(vv)"
 }
 
 test "a caption doesn't end a list, or hide a reference" {

@@ -31,6 +31,35 @@ test "a range of capital Roman numerals has (IX) in it" {
     == "cites 4(VIII) to 4(X): 4(VIII) 4(IX) 4(X)"
 }
 
+test "a range in a list that runs on past (z) has just what's between its ends" (
+  first: u8,
+  last: u8,
+  is_upper: Bool,
+  is_relative: Bool,
+) {
+  labels = samples.letters(78).map(it => if is_upper { "({it.upper_ascii()})" } else { "({it})" })
+  between = labels[min(first % 78, last % 78)..=max(first % 78, last % 78)]
+  ends = [between[0], between[between.size - 1]]
+  start = if is_relative { "" } else { "1" }
+  lines =
+    labels.map(it => "1{it} Text {it.size}.") + ["1.9 See clauses {start}{ends.join(" to ")}."]
+  read = of(contract(lines.map(line => line[..])).clauses)
+  found = read.readings[78].links[1].targets.map(at => copy read.clauses[at].number.parts[1])
+
+  // If both ends could be Roman numerals, they are.
+  is_roman =
+    ends.all(it => it.lower_ascii() is "(i)" | "(ii)" | "(iii)" | "(v)" | "(x)" | "(xx)" | "(xxx)")
+  expect is_roman or found.sorted() == between.sorted()
+}
+
+test "(ii) is only a letter to a range if the list has (hh), and an end isn't a Roman numeral" {
+  lines: List<Str> = ["1(i) A", "1(ii) B", "1(iii) C", "1(z) D", "1(jj) E"]
+  expect links_of_last(lines + ["2 See clauses 1(z) to (jj)."]).last()
+    == "cites 1(z) to 1(jj): 1(z) 1(jj)"
+  expect links_of_last(lines + ["1(hh) F", "2 See clauses 1(i) to (iii)."]).last()
+    == "cites 1(i) to 1(iii): 1(i) 1(ii) 1(iii)"
+}
+
 test "a citation may name an item inside a clause's text" {
   lines: List<Str> = ["1 Pay (a) fees and (b) tax.", "2 See clause 1(b), (c) or 1.1."]
   expect links_of_last(lines) == ["cites 1(b): 1(b)"]

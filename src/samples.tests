@@ -20,3 +20,8 @@ pub fn contract(lines: [Str]) -> Contract {
 pub fn compare(before: Contract, steps: [Step]) -> Comparison {
   changes.compare(outline.of(before.clauses), outline.of(edits.apply(before, steps).clauses))
 }
+
+// The labels of a list that runs on past z: a to z, aa to zz, aaa and so on.
+pub fn letters(count: Int) -> List<Text> {
+  List.filled_by(count, i => "abcdefghijklmnopqrstuvwxyz"[i % 26..i % 26 + 1].repeat(i / 26 + 1))
+}
