@@ -5,7 +5,7 @@
 - **Are a range's ends looked up together?** Here they are, so that no lawyer misses a change. In 1(m)(ii), "paragraphs (i) to (k)" is 1(i) to 1(k), though "(i)" by itself would be 1(m)(i). If no level has both ends, each is looked up by itself.
 - **Is the "(b)" of "(a) sue under clause 7(a), or (b) leave" an item of that text?** A reference's own label never is, but this one may not be the reference's. Here a full reference still finds it, and an item alone looks further up. After "paragraph (a), or", it's never an item.
 - **Is `the definition of "Fee" in clause 3 means that …` a definition?** Here it is, since a mention only loses the rule about parentheses. And `called the "Supplier" or "Seller"` doesn't define "Seller".
-- **Where does (aa) go?** The ticket puts it after (z). That's still to do.
+- **Is (ii) in "(hh) to (jj)"?** The ticket keeps (ii) in its place after (i), and READ lists it there. But here a range takes it for a doubled letter if its list has (hh), or a lawyer would miss a change to it.
 - **What should happen when waiting notices don't fit in memory?** The ticket says that they mustn't stop an edit. That's still to do.
 
 ## Rules that must always hold

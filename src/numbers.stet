@@ -37,10 +37,25 @@ fn part_key(part: Str) -> Text {
     return "{opening}{"0".repeat(max_digits - digit_count)}{label}"
   }
 
+  if is_repeated_letter(label) and not is_also_roman(label) { return key_after_z(label) }
+
   // Roman numerals below 40 are already in alphabetical order, apart from those that end in ix.
   if label.strip_suffix("ix") is some(tens) { return "({tens}viii~" }
   if label.strip_suffix("IX") is some(tens) { return "({tens}VIII~" }
   "({label}"
+}
+
+fn is_repeated_letter(label: Str) -> Bool {
+  label.size > 1 and label[0].is_letter() and label.bytes.all(c => c == label[0])
+}
+
+fn is_also_roman(label: Str) -> Bool {
+  label is "ii" | "iii" | "xx" | "xxx" | "II" | "III" | "XX" | "XXX"
+}
+
+// Doubled letters come after (z), and tripled ones after those.
+fn key_after_z(label: Str) -> Text {
+  "({if label[0] is 'a'..='z' { "z" } else { "Z" }}~{label.size}{label[..1]}"
 }
 
 // The letters and digits that a text begins with.
@@ -173,11 +188,15 @@ pub fn is_in_a_sequence(item: Str) -> Bool {
   label = item[1..item.size - 1].lower_ascii()
   label.size <= 2
     or label[0].is_digit()
-    or label.bytes.all(c => c == label[0])
+    or is_repeated_letter(label)
     or label.bytes.all(c => c is 'i' | 'v' | 'x' | 'l')
 }
 
-fn looks_roman(item: Str) -> Bool { item.trim_chars(roman_marks).is_empty() }
+fn looks_roman(item: Str) -> Bool {
+  label = item.trim_prefix("(").trim_suffix(")")
+  item.trim_chars(roman_marks).is_empty()
+    and (is_also_roman(label) or not is_repeated_letter(label))
+}
 
 // If a text begins with an item such as "(b)", returns the start of this number that it leaves out.
 // It takes the place of an item in its own style, so that after 4(a)(i) it leaves out just the 4.
@@ -194,4 +213,33 @@ pub fn Number.start_shared_with(self, text: Str) -> Text? {
     else items.find_where(it => script_of(it) == script)  // (i), (v) and (x) are letters too.
     else (items.size - 1)
   @parts[..first + level].join("")
+}
+
+// ## Lists that run on to (ii)
+
+// A key in which (ii) is a doubled letter if it has an (hh) beside it, and likewise (xx), (iii) and
+// (xxx). `is_in_use` says whether a key is that of a clause, or of one's ancestor.
+pub fn key_as_lettered(key: Str, is_in_use: fn(Str) -> Bool) -> Text {
+  var lettered = "", start = 0
+  for part in key.words() {
+    label = part.trim_prefix("(")
+    is_letters = is_also_roman(label) and is_in_use("{key[..start]}{key_before(label)} ")
+    if is_letters { lettered.add(key_after_z(label)) } else { lettered.add(part) }
+    lettered.push(' ')
+    start += part.size + 1
+  }
+
+  lettered
+}
+
+fn key_before(label: Str) -> Text { key_after_z("{Char(label[0] - 1)}".repeat(label.size)) }
+
+// Whether a range's ends both have a Roman numeral where they first differ.
+pub fn is_roman_range(first: Number, last: Number) -> Bool {
+  for at, part in first.parts {
+    other = last.parts.get(at) else break
+    if part != other { return looks_roman(part) and looks_roman(other) }
+  }
+
+  false
 }

@@ -34,7 +34,7 @@ test "every run of labels is in order, in either case" {
     List.filled_by(39, i => "x".repeat((i + 1) / 10) + ones[(i + 1) % 10]),
     "abcdefghijklmnopqrstuvwxyz".char_list().map(c => "{c}"),
     samples.letters(26 * 6).filter(label => label is not "ii" | "iii" | "xx" | "xxx"),
-    "h i ii iii ix j w x xx xxx y z za aa".words().map(label => copy label),
+    "h i ii iii iv j v ix w x xx xxx y z za aa".words().map(label => copy label),
     List.filled_by(120, i => "{i + 1}"),
   )
   for run in [labels, labels.map(label => label.upper_ascii())] {

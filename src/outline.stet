@@ -75,7 +75,8 @@ type Certainty = certain | doubtful
 // What's needed to read a clause.
 data Reader {
   clauses: [Clause],
-  positions: Map<Text, Size>,  // by the key of each clause's number
+  positions: Map<Text, Size>,    // by the key of each clause's number
+  lettered: List<(Text, Size)>,  // the clauses in the order that a range runs in, with their keys
   terms: List<Text>,
   definers: List<List<Size>>,  // for each term
   glossary: Glossary,
@@ -109,6 +110,9 @@ pub fn of(clauses: [Clause]) -> Outline fails Refusal {
   var reader = Reader {
     clauses,
     positions: Map.of_pairs(List.filled_by(clauses.size, at => (clauses[at].number.key, Size(at)))),
+    lettered: List
+      .filled_by(clauses.size, at => (lettered_key(clauses, clauses[at].number.key), Size(at)))
+      .sorted(),
     terms: names,
     definers: keys.map(key => definitions[key].map(it => it.at)),
     glossary,
@@ -212,13 +216,15 @@ fn Reader.read(edit self, at: Size) -> Reading {
   candidates = @candidates(clause.number, cited)
   for citation in cited {
     other_end = citation.range_start else citation.range_end
-    Referent { span, item } = @referent(candidates, citation.number, other_end)
-    if span.is_empty() { broken.push(citation.number) }
+    found = @referent(candidates, citation.number, other_end)
+    item = found.item
+    if found.span.is_empty() { broken.push(citation.number) }
     if citation.range_start is some(first) {
-      range = span.joined(@referent(candidates, first, citation.number).span)
-      links.push(@link(:cites("{first} to {citation.number}"), [range], item))
+      start = @referent(candidates, first, citation.number)
+      range = @range(start, found, is_roman: numbers.is_roman_range(first, citation.number))
+      links.push(@link(:cites("{first} to {citation.number}"), range, item))
     } else {
-      link = @link(:cites("{citation.number}"), [span], item)
+      link = @link(:cites("{citation.number}"), [found.span], item)
       links.push(Link { ..link, starts_range: citation.range_end is not none and item is none })
     }
   }
@@ -277,8 +283,8 @@ fn Reader.above(self, number: Number) -> List<Size> {
 // ## What a number points at
 
 // The clauses that a number stands for. If it's an item inside a clause's text, that's the clause,
-// and the item is given too.
-data Referent { span: Span, item: Item? = none }
+// and the item is given too. `key` says where it is, or would be.
+data Referent { key: Text, span: Span, item: Item? = none }
 
 // For each relative number that a clause cites, by its key, what it would be under that clause's
 // own number, then under that less its last part, and so on.
@@ -315,23 +321,45 @@ fn Reader.referent(self, candidates: Candidates, number: Number, other_end: Numb
 fn Reader.locate_under(self, base: Number, relative: Number) -> Referent {
   if relative.under(base) is some(number) { return @locate(number, :certain) }
   end = span_of(@clauses, base).end
-  Referent { span: Span { start: end, end } }
+  Referent { key: base.key + relative.key, span: Span { start: end, end } }
 }
 
 // It only counts the items that are at least as certain as `needed`.
 fn Reader.locate(self, number: Number, needed: Certainty) -> Referent {
   span = span_of(@clauses, number)
-  if not span.is_empty() { return Referent { span } }
-  at = @above(number).first() else return Referent { span }
+  if not span.is_empty() { return Referent { key: number.key, span } }
+  at = @above(number).first() else return Referent { key: number.key, span }
   labels = number.parts[@clauses[at].number.parts.size..]
   if not labels.all(
     label => @items.get((at, label)) is some(it) and (it is :certain or it == needed)
   ) {
-    return Referent { span }
+    return Referent { key: number.key, span }
   }
 
   Referent {
+    key: @clauses[at].number.key,
     span: Span { start: at, end: at + 1 },
     item: Item { holder: at, label: labels.join("") },
   }
+}
+
+// The clauses from one end of a range to the other. The contract's order has (ii) among the Roman
+// numerals, but "(hh) to (jj)" mustn't miss it.
+fn Reader.range(self, first: Referent, last: Referent, is_roman: Bool) -> List<Span> {
+  if is_roman { return [first.span.joined(last.span)] }
+  Span { start, end } = @among_lettered(first).joined(@among_lettered(last))
+  @lettered[start..end].map(it => Span { start: it.1, end: it.1 + 1 })
+}
+
+fn Reader.among_lettered(self, referent: Referent) -> Span {
+  key = lettered_key(@clauses, referent.key)
+  start = @lettered.partition_point(it => it.0 < key)
+  Span { start, end: start + referent.span.end - referent.span.start }
+}
+
+fn lettered_key(clauses: [Clause], key: Str) -> Text {
+  numbers.key_as_lettered(key, other => {
+    next = clauses.get(clauses.partition_point(clause => clause.number.key < other))
+    next is some(clause) and clause.number.key.starts_with(other)
+  })
 }
