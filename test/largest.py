@@ -1,56 +1,11 @@
 #!/usr/bin/env python3
 """Runs the built broker on the largest contracts that it allows, and kills it along the way."""
-import os
-import socket
-import subprocess
 import time
 
-PORT = int(os.environ["PORT"])
-LAWYERS = [f"lawyer{i}" for i in range(100)]
+from broker import LAWYERS, Client, start
+
 CLAUSES = 5000
 FILLER = "The parties shall act in good faith and keep proper records of all that they do. "
-
-
-def token(name):
-    return f"{name}-0123456789abcdef"
-
-
-def start():
-    tokens = ",".join(f"{name}:{token(name)}" for name in ["nina"] + LAWYERS)
-    server = subprocess.Popen(
-        [os.environ["PROGRAM"], "--listen", f"127.0.0.1:{PORT}"],
-        env={**os.environ, "TOKENS": tokens, "NEGOTIATORS": "nina", "STET_MEMORY": "2G"},
-        stdout=subprocess.PIPE,
-    )
-    assert server.stdout.readline().startswith(b"listening"), "the broker didn't start"
-    return server
-
-
-class Client:
-    def __init__(self, name):
-        self.socket = socket.create_connection(("127.0.0.1", PORT), timeout=60)
-        self.lines = self.socket.makefile(encoding="utf-8")
-        assert self.ask(f"LOGIN {token(name)}") == f"OK {name}"
-
-    def line(self):
-        line = self.lines.readline()
-        assert line, "the broker closed the connection"
-        return line.rstrip("\n")
-
-    def ask(self, request):
-        self.socket.sendall(f"{request}\n".encode())
-        return self.line()
-
-    def edit(self, contract, version, steps, expected=None):
-        began = time.monotonic()
-        reply = self.ask("\n".join([f"EDIT {contract} {version}", *steps, "COMMIT"]))
-        print(f"{contract}, {len(steps)} steps: {reply} in {time.monotonic() - began:.2f} s")
-        assert reply.startswith(expected or f"OK {version + 1} 0"), reply
-        for _ in range(int(reply.split()[2]) if reply.startswith("OK") else 0):
-            assert self.line().startswith("BROKEN ")
-
-    def notice(self):
-        return list(iter(self.line, "END"))
 
 
 def chained(first):
