@@ -1,0 +1,48 @@
+#!/usr/bin/env python3
+"""Lets notices pile up unread in a broker that has 256 MB of memory."""
+from broker import LAWYERS, Client, start
+
+MEMORY = "256M"
+ITEMS = 4000
+
+
+def restart(server):
+    server.kill()
+    server.wait()
+    return start(MEMORY)
+
+
+def pile_up(contract, term, lawyers, edits):
+    """Each edit gives each lawyer a chain to every item."""
+    nina = Client("nina")
+    items = [f"PUT 2.{i} Pay the {term} for item {i}." for i in range(1, ITEMS + 1)]
+    nina.edit(contract, 0, [f'PUT 1 "{term}" means 0.', "PUT 2 Items."] + items)
+    for name in lawyers:
+        assert Client(name).ask(f"WATCH {contract} 2").startswith("OK")
+    for version in range(1, edits + 1):
+        reply = nina.ask(f'EDIT {contract} {version}\nPUT 1 "{term}" means {version}.\nCOMMIT')
+        assert reply == f"OK {version + 1} 0", (version, reply)
+
+
+def read_back(contract, term, name, numbers):
+    chains = [f'CHAIN 1 > 2.{i} uses "{term}"' for i in range(1, ITEMS + 1)]
+    lawyer = Client(name)
+    assert lawyer.ask("LISTEN") == "OK"
+    for n in numbers:
+        heading = f"NOTICE {n} affected {contract} {n + 1} nina"
+        words = f'CHANGED 1 "{term}" means [-{n - 1}-]{{+{n}+}}.'
+        assert lawyer.notice() == [heading, words] + chains, n
+    assert lawyer.ask(f"WATCHES {contract}").endswith(" 1"), "there was another notice"
+
+
+def main():
+    server = start(MEMORY)
+    try:
+        pile_up("msa", "Fee", LAWYERS[:4], 600)
+        server = restart(server)
+        read_back("msa", "Fee", LAWYERS[0], range(1, 601))
+    finally:
+        server.kill()
+
+
+main()
