@@ -639,6 +639,25 @@ test "clients that act at once give a lawyer each edit once, in order" {
   })
 }
 
+test "an ACK loses no later notice, while edits and another connection go on" {
+  with_watchers(() => {
+    expect publish("nina", 1, [redefinition]) == "OK 2 0"
+    expect receive("ann") == redefinition_notice
+    for connection in ["home", "train"] { log_in(connection, "ann") }
+    replies = simulate(only: [], () => tasks.map(["nina", "home", "train"], who => match who {
+      "nina" => publish(who, 2, ["PUT 2 Pay in 6 Days."])
+      "home" => send(who, "ACK 1")
+      else => send(who, "LISTEN")
+    }))
+
+    second = receive("ann")
+    expect replies[..2] == ["OK 3 0", "OK"] and second.starts_with("NOTICE 2 ")
+    heard = "{replies[2]}\n{receive("train")}".trim_end()
+    expect heard == "OK\n{second}" or heard == "OK\n{redefinition_notice}\n{second}"
+    expect send("home", "LISTEN") == "OK\n{second}"
+  })
+}
+
 fn edit_with_faults(replay: Str = "") {
   with_watchers(() => {
     reply = simulate(replay: replay, () => publish("nina", 1, [redefinition]))

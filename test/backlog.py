@@ -41,6 +41,18 @@ def main():
         pile_up("msa", "Fee", LAWYERS[:4], 600)
         server = restart(server)
         read_back("msa", "Fee", LAWYERS[0], range(1, 601))
+
+        # One lawyer's notices come to 400 MB, so no request may hold them all.
+        term, name = "F" + "e" * 400, LAWYERS[4]
+        pile_up("long", term, [name], 250)
+        server = restart(server)
+        read_back("long", term, name, range(1, 251))
+        assert Client(name).ask("ACK 251").startswith("ERR missing")
+        read_back("long", term, name, range(1, 251))
+        assert Client(name).ask("ACK 240") == "OK"
+        server = restart(server)
+        read_back("long", term, name, range(241, 251))
+        read_back("msa", "Fee", LAWYERS[3], range(1, 601))
     finally:
         server.kill()
 
