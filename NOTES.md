@@ -6,7 +6,7 @@
 - **Is the "(b)" of "(a) sue under clause 7(a), or (b) leave" an item of that text?** A reference's own label never is, but this one may not be the reference's. Here a full reference still finds it, and an item alone looks further up. After "paragraph (a), or", it's never an item.
 - **Is `the definition of "Fee" in clause 3 means that …` a definition?** Here it is, since a mention only loses the rule about parentheses. And `called the "Supplier" or "Seller"` doesn't define "Seller".
 - **Is (ii) in "(hh) to (jj)"?** The ticket keeps (ii) in its place after (i), and READ lists it there. But here a range takes it for a doubled letter if its list has (hh), or a lawyer would miss a change to it.
-- **What should happen when waiting notices don't fit in memory?** The ticket says that they mustn't stop an edit. That's still to do.
+- **Should anything limit the notices of a lawyer who has left?** Here nothing does, since none may be dropped. If their token is withdrawn, their watches go on until the disk is full.
 
 ## Rules that must always hold
 1. If my clause depends on an edit, through any number of steps, I'm told, with the changed words and a chain that really leads to my clause.
@@ -14,7 +14,7 @@
 3. Where defined terms overlap, the longest wins.
 4. Renumbering that leaves every reference pointing at the same text is never reported as a change of meaning, and ends no watch. README.md gives the limit for clauses that read the same.
 5. If an edit breaks a reference that my clause relies on, I'm told, and I'm not told again while it stays broken.
-6. An edit is saved whole, along with its notices, or not at all. A notice is kept until I acknowledge it.
+6. An edit is saved whole, along with its notices, or not at all. A notice is kept whole until I acknowledge it, and stops nobody's edit while the disk has room.
 7. Only a negotiator can change a contract, and never on top of a version that they haven't seen.
 8. A reference to another document never gives a chain or a BROKEN line, and a change to its number is never taken for renumbering. A reference inside its caption is judged by itself: "paragraph 2 (as varied by clause 4) of Schedule 1" relies on our clause 4, and "paragraph 2 (except paragraph 2.1) of Schedule 1" on our 2.1.
 9. Which apostrophe or hyphen a term is typed with never decides who relies on it.
@@ -24,6 +24,8 @@
 - A lead-in is a reference. A sub-clause relies on the words above it that end in a colon or a dash, such as "The Supplier shall not:", and on its parent if it begins in lower case. So moving it out from under them is a change of meaning.
 - A lawyer hears of newly broken references in their own clauses, and in any clause that those rely on. The negotiator who made the edit is told of them all.
 - An edit makes one numbered notice for a lawyer. Until they acknowledge it, each new connection is sent it again, under the same number.
+- An ACK of over 4 MiB of notices is saved in batches, oldest first. If it gets `down` or no reply, some may be left, and it's safe to send again.
+- If a notice can't be read from the disk, the lawyer's connection is closed, and the notice is kept.
 - An edit whose own notices are too long is refused, even if it's one word and can't be split, as when 100 lawyers each watch 4,900 clauses that are eight steps from it.
 - Everyone with a token may read and watch every contract, so parties that mustn't see each other's contracts need a broker each.
 - A clause is the unit of change. If one holds several definitions, an edit to any reaches the users of them all, so give each definition a sub-clause.

@@ -94,7 +94,11 @@ A reference, with its whole list or range and any captions, is to **another docu
 Such a reference relies on no clause and is never broken. Its number is part of the wording, so changing it changes the clause. Every other reference is to this contract. So a contract has to call itself "this …" or "the Agreement": `clause 4 of this Services Agreement` is followed, and `clause 4 of the Services Agreement` isn't.
 
 ## Limits
-A contract may have 5,000 clauses, 2 MiB of text and a million direct dependencies, and a clause 32 KiB. An edit may have 20,000 steps, 4 MiB of text and 48 MiB of notices. An edit to a full-sized contract with 100 watchers takes about a quarter of a second, and the densest text that we tried took about 6 seconds and up to 1 GB of memory. Other writes wait meanwhile. Contracts and unacknowledged notices are kept in memory as well as on disk, and when that's full, edits get `down`.
+A contract may have 5,000 clauses, 2 MiB of text and a million direct dependencies, and a clause 32 KiB. An edit may have 20,000 steps, 4 MiB of text and 48 MiB of notices. An edit to a full-sized contract with 100 watchers takes about a quarter of a second, and the densest text that we tried took about 6 seconds and up to 1 GB of memory. Other writes wait meanwhile. Contracts and watches are kept in memory as well as on disk, and when that's full, edits get `down`.
+
+Waiting notices are kept on disk, and only its size limits them. While an edit is being saved, its own notices take about four times their size in memory. So with `STET_MEMORY=256M`, an edit with over about 12 MB of notices may be cut off unsaved. The store also holds up to 350 MB of the disk in reserve.
+
+The first start on data from a broker that kept notices in memory moves them to disk. That broker can't open the folder afterwards, so copy it first if you may want to go back.
 
 ## What's proved, and what's tested
 The proofs are about calls that return, and take the store's tables on trust. An edit that panics saves nothing.
@@ -119,7 +123,7 @@ Every chain is real, and starts at the change that it's listed for. The search e
 
 **What a notice says.** It has whole lines for each of those things. A chain names its clauses in order, each with a reference that it really has to the one before, and only leaves out steps up to a clause that an earlier chain spelled out. A reworded clause is shown under its new number, with a comparison of its old and new text. *Only tested:* that comparison itself, the exact form of the other lines, their order, and that there are no others.
 
-**Saving.** Only `EDIT` can save a contract, only for a negotiator, and never on top of another version. A saved edit raises the version by one, so it can't be saved twice. `EDIT`, `WATCH` and `UNWATCH` keep every waiting notice, and `ACK` forgets just one's own, up to that number. *Only tested:* that a valid request isn't refused, sign-in and who counts as a negotiator, that a contract reads back as it was saved, sending the notices, and that edits and notices survive crashes together.
+**Saving.** Only `EDIT` can save a contract, only for a negotiator, and never on top of another version. A saved edit raises the version by one, so it can't be saved twice. `EDIT`, `WATCH` and `UNWATCH` keep every waiting notice, and `ACK` forgets just one's own, up to that number. It does so in batches, and a batch only says that it's the last if all of those have gone. *Only tested:* that a valid request isn't refused, sign-in and who counts as a negotiator, that a contract reads back as it was saved, sending the notices, that `ACK` goes on to its last batch, that waiting notices don't fill memory, and that edits and notices survive crashes together.
 
 ### Checked at run time
 Every save is refused unless:
@@ -130,4 +134,4 @@ Every save is refused unless:
 Each edit also checks that both versions' clauses are in order, which the proof about watches rests on.
 
 ### How it's tested
-Random edits are compared with a plain model, for what each notice shows, its chains and their reasons, and what's broken, renumbered or unwatched. Those contracts have terms, ranges, items inside a clause, lead-ins and references to other documents. Random contracts are also renumbered and have their marks retyped, and changed words are read back. Races and disk faults are simulated, and test/largest.py runs the largest inputs through the built program.
+Random edits are compared with a plain model, for what each notice shows, its chains and their reasons, and what's broken, renumbered or unwatched. Those contracts have terms, ranges, items inside a clause, lead-ins and references to other documents. Random contracts are also renumbered and have their marks retyped, and changed words are read back. Races and disk faults are simulated, test/largest.py runs the largest inputs through the built program, and test/backlog.py leaves more notices waiting than fit in its memory.

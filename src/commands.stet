@@ -159,12 +159,13 @@ pub fn list_watches(state: State, user: User, name: Str) -> Text fails Refusal {
 
 // ## Notices
 
-pub fn acknowledge(edit state: State, user: User, notice: Int) -> Text fails Refusal {
+// Returns false if there's more to forget, in which case it has to be called in another change.
+pub fn acknowledge(edit state: State, user: User, notice: Int) -> Bool fails Refusal {
   // It forgets just one's own notices, up to that one.
-  claim if succeeds {
+  claim state.inboxes.has_only_forgotten(old state.inboxes, user.name, notice)
+  claim if succeeds and result {
     state.inboxes.has_forgotten(old state.inboxes, user.name, notice)
   }
 
   state.inboxes.acknowledge(user.name, notice)
-  "OK"
 }

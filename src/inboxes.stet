@@ -1,6 +1,10 @@
-// Each lawyer's notices, which are numbered from 1 and kept until they're acknowledged.
+// Each lawyer's notices, which are numbered from 1 and kept until they're acknowledged. They're
+// on disk, since nothing limits how many may wait.
 import server/store
 import ./refusal { Refusal }
+
+// A change holds the rows that it removes in memory, so it only forgets about this many bytes.
+const max_batch_size = 4 << 20
 
 data Counter { last: Int }
 
@@ -9,7 +13,7 @@ data Notice { heading: Text, body: Text }
 
 pub type Inboxes {
   counters: store.Table<Text, Counter> = store.Table(),
-  notices: store.Table<(Text, Int), Notice> = store.Table(),  // by lawyer and number
+  notices: store.Table<(Text, Int), Notice, store.OnDisk> = store.Table(),  // by lawyer and number
 }
 
 pub Inboxes is store.Tables
@@ -56,6 +60,15 @@ pub spec fn Inboxes.has_forgotten(self, before: Inboxes, lawyer: Str, last: Int)
   }
 }
 
+// All notices are as they were, apart from this lawyer's up to `last`.
+pub spec fn Inboxes.has_only_forgotten(self, before: Inboxes, lawyer: Str, last: Int) -> Bool {
+  every whose: Text {
+    every number: Int {
+      (whose == lawyer and number <= last) or @notice(whose, number) == before.notice(whose, number)
+    }
+  }
+}
+
 pub fn Inboxes.add(edit self, lawyer: Str, take heading: Text, take body: Text) {
   claim @new_notice(old self, lawyer) == (old heading, old body)
   claim every number: Int {
@@ -81,20 +94,34 @@ pub fn Inboxes.next(self, lawyer: Str, sent: Int) -> (Int, Text)? {
   (number, "NOTICE {number} {row.value().heading}\n{row.value().body}END\n")
 }
 
-// Forgets the notices up to this one.
-pub fn Inboxes.acknowledge(edit self, lawyer: Str, number: Int) fails Refusal {
+// Forgets the notices up to this one, or else the oldest of them, and returns whether that was all.
+pub fn Inboxes.acknowledge(
+  edit self,
+  lawyer: Str,
+  number: Int,
+  batch_size: Int = max_batch_size,
+) -> Bool fails Refusal {
   // Nobody loses a notice that they haven't acknowledged.
-  claim every whose: Text {
-    every other: Int {
-      (whose == lawyer and other <= number)
-        or @notice(whose, other) == (old self).notice(whose, other)
-    }
-  }
+  claim @has_only_forgotten(old self, lawyer, number)
 
-  claim if succeeds { @has_forgotten(old self, lawyer, number) }
+  claim if succeeds and result { @has_forgotten(old self, lawyer, number) }
 
   if number > @last(lawyer) { fail Refusal(:missing, "you have no notice {number} yet") }
-  for key in @notices.all().under(lawyer).through((lawyer, number)).keys() { @notices.remove(key) }
+  last = @end_of_batch(lawyer, number, batch_size)
+  for key in @notices.all().under(lawyer).through((lawyer, last)).keys() { @notices.remove(key) }
+  last == number
+}
+
+fn Inboxes.end_of_batch(self, lawyer: Str, number: Int, batch_size: Int) -> Int {
+  claim result <= number
+
+  var size = 0
+  for row in @notices.all().under(lawyer).through((lawyer, number)) {
+    size += row.read(notice => notice.heading.size + notice.body.size)
+    if size >= batch_size { return row.key().1 }
+  }
+
+  number
 }
 
 // Whether one change has given each lawyer at most one notice, and has rewritten none.
@@ -107,11 +134,23 @@ pub fn Inboxes.has_at_most_one_more(self, before: Inboxes) -> Bool {
 test "acknowledging leaves later notices, and other people's" {
   var inboxes = Inboxes()
   for lawyer in ["ann", "ann", "ann b"] { inboxes.add(lawyer, "heading", "body\n") }
-  inboxes.acknowledge("ann", 1)
+  expect inboxes.acknowledge("ann", 1)
   expect inboxes.next("ann", 0) == (2, "NOTICE 2 heading\nbody\nEND\n")
   expect inboxes.next("ann", 2) is none
   expect inboxes.next("ann b", 0) is some((1, _))
   expect inboxes.acknowledge("ann", 3) fails Refusal { code: :missing, .. }
+}
+
+test "a large ACK forgets the oldest notices first, a batch at a time" {
+  var inboxes = Inboxes(), batches = 1
+  for _ in 0..6 { inboxes.add("ann", "head", "body\n") }
+  (batch_size, expected) = each((1, 5), (9, 5), (10, 3), (45, 1), (99, 1))
+  while not inboxes.acknowledge("ann", 5, batch_size) {
+    expect inboxes.next("ann", 0)?.0 == 1 + batches * batch_size.ceil_div(9)
+    batches += 1
+  }
+
+  expect batches == expected and inboxes.next("ann", 0)?.0 == 6
 }
 
 test "a second notice in one change breaks the rule" {

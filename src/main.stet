@@ -8,6 +8,7 @@ import system
 import tasks
 import server/listener
 import server/saved_state
+import server/saved_state_disk
 import ./access { People }
 import ./state { database }
 import ./talk
@@ -43,7 +44,7 @@ fn main() {
   options = cli.read<Options>("broker")
   people = access.people_from_env()
   data: Path = options.data?.path() else "data"
-  with saved_state.Store = database.open_in(data, saved_state.Options {}) {
+  with saved_state.Store = saved_state_disk.open_in(database, data, saved_state.Options {}) {
     database.upkeep().run(() => run_listener(options.listen, people))
   }
 }

@@ -682,8 +682,8 @@ test "whatever fails, an edit and its notice are saved together, and a retry add
 
 test "an edit whose connection is reset during a slow flush is saved once, with its notice" {
   edit_with_faults(
-    "random_fault(step, 1), random_fault(step, 2), random_fault(step, 5), "
-      + "order(3470171648), dice(330672)"
+    "random_fault(step, 1), random_fault(step, 2), random_fault(step, 4), "
+      + "order(3622767648), dice(368821)"
   )
 }
 

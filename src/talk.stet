@@ -3,7 +3,9 @@
 import error
 import net
 import server/listener
+import server/marks
 import server/rules
+import server/store
 import ./access { People, User }
 import ./commands
 import ./protocol { Request }
@@ -68,7 +70,7 @@ fn next_line(edit connection: listener.Connection, edit session: Session) -> Lis
 
   lawyer = session.user.name
   loop {
-    while database.state().inboxes.next(lawyer, session.sent) is some((number, lines)) {
+    while next_notice(lawyer, session.sent) is some((number, lines)) {
       connection.send(lines)
       connection.mark_idle()
       session.sent = number
@@ -80,6 +82,14 @@ fn next_line(edit connection: listener.Connection, edit session: Session) -> Lis
     }
 
     return connection.read_line_or(max_line_size, news.key, () => news.is_due()) else continue
+  }
+}
+
+// If the disk fails, the notice is still there for the lawyer's next connection.
+fn next_notice(lawyer: Str, sent: Int) -> (Int, Text)? {
+  store.read_state(database.state(), state => state.inboxes.next(lawyer, sent)) catch failure {
+    Log.line("can't read a notice: {failure}")
+    fail listener.EndReason.aborted
   }
 }
 
@@ -108,7 +118,7 @@ fn respond(edit session: Session, request: Request) -> Text {
     :unwatch(contract, number) =>
       change(state => commands.unwatch(edit state, user, contract, number))
     :list_watches(contract) => commands.list_watches(database.state(), user, contract)
-    :acknowledge(notice) => change(state => commands.acknowledge(edit state, user, notice))
+    :acknowledge(notice) => acknowledge(user, notice)
     :listen => {
       session.is_listening = true
       "OK"
@@ -116,14 +126,31 @@ fn respond(edit session: Session, request: Request) -> Text {
   }
 }
 
+// Other writes go on between the batches of a large ACK.
+fn acknowledge(user: User, notice: Int) -> Text {
+  var is_partly_saved = false
+  loop {
+    is_done = change(
+      state => commands.acknowledge(edit state, user, notice)
+    ) catch error.Error(failure) {
+      return report_unsaved(failure, is_partly_saved)
+    }
+
+    if is_done { return "OK" }
+    is_partly_saved = true
+  }
+}
+
 // Runs a command on a draft of the State, and waits until its edits are on disk.
-fn change(command: pure fn(edit State) -> Text fails Refusal uses nothing) -> Text {
+fn change<T: Copy + Owned>(
+  command: pure fn(edit State) -> T fails Refusal allowing marks.Rows,
+) -> T {
   database.change(rules.no_caller(), (state, _) => command(edit state))
 }
 
-fn report_unsaved(failure: error.Error) -> Text {
+fn report_unsaved(failure: error.Error, is_partly_saved: Bool = false) -> Text {
   Log.line("can't save a change: {failure}")
-  if failure.had_no_effect() {
+  if failure.had_no_effect() and not is_partly_saved {
     "ERR down nothing was saved"
   } else {
     "ERR down it may have been saved"

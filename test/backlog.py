@@ -4,6 +4,14 @@ from broker import LAWYERS, Client, start
 
 MEMORY = "256M"
 ITEMS = 4000
+LONG = "F" + "e" * 400
+
+# Each contract's term, its other clauses, and the text and the chain of item #.
+CONTRACTS = {
+    "msa": ("Fee", [], "Pay the Fee for item #.", 'CHAIN 1 > 2.# uses "Fee"'),
+    "long": (LONG, [f"PUT 3 Pay the {LONG}."], "See clause 3 for item #.",
+             f'CHAIN 1 > 3 uses "{LONG}" > 2.# cites 3'),
+}
 
 
 def restart(server):
@@ -12,11 +20,12 @@ def restart(server):
     return start(MEMORY)
 
 
-def pile_up(contract, term, lawyers, edits):
+def pile_up(contract, lawyers, edits):
     """Each edit gives each lawyer a chain to every item."""
+    term, others, text, _ = CONTRACTS[contract]
     nina = Client("nina")
-    items = [f"PUT 2.{i} Pay the {term} for item {i}." for i in range(1, ITEMS + 1)]
-    nina.edit(contract, 0, [f'PUT 1 "{term}" means 0.', "PUT 2 Items."] + items)
+    items = [f"PUT 2.# {text}".replace("#", str(i)) for i in range(1, ITEMS + 1)]
+    nina.edit(contract, 0, [f'PUT 1 "{term}" means 0.', "PUT 2 Items."] + items + others)
     for name in lawyers:
         assert Client(name).ask(f"WATCH {contract} 2").startswith("OK")
     for version in range(1, edits + 1):
@@ -24,8 +33,9 @@ def pile_up(contract, term, lawyers, edits):
         assert reply == f"OK {version + 1} 0", (version, reply)
 
 
-def read_back(contract, term, name, numbers):
-    chains = [f'CHAIN 1 > 2.{i} uses "{term}"' for i in range(1, ITEMS + 1)]
+def read_back(contract, name, numbers):
+    term, _, _, chain = CONTRACTS[contract]
+    chains = [chain.replace("#", str(i)) for i in range(1, ITEMS + 1)]
     lawyer = Client(name)
     assert lawyer.ask("LISTEN") == "OK"
     for n in numbers:
@@ -38,21 +48,21 @@ def read_back(contract, term, name, numbers):
 def main():
     server = start(MEMORY)
     try:
-        pile_up("msa", "Fee", LAWYERS[:4], 600)
+        pile_up("msa", LAWYERS[:4], 600)
         server = restart(server)
-        read_back("msa", "Fee", LAWYERS[0], range(1, 601))
+        read_back("msa", LAWYERS[0], range(1, 601))
 
         # One lawyer's notices come to 400 MB, so no request may hold them all.
-        term, name = "F" + "e" * 400, LAWYERS[4]
-        pile_up("long", term, [name], 250)
+        name = LAWYERS[4]
+        pile_up("long", [name], 250)
         server = restart(server)
-        read_back("long", term, name, range(1, 251))
+        read_back("long", name, range(1, 251))
         assert Client(name).ask("ACK 251").startswith("ERR missing")
-        read_back("long", term, name, range(1, 251))
+        read_back("long", name, range(1, 251))
         assert Client(name).ask("ACK 240") == "OK"
         server = restart(server)
-        read_back("long", term, name, range(241, 251))
-        read_back("msa", "Fee", LAWYERS[3], range(1, 601))
+        read_back("long", name, range(241, 251))
+        read_back("msa", LAWYERS[3], range(1, 601))
     finally:
         server.kill()
 
