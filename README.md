@@ -134,4 +134,4 @@ Every save is refused unless:
 Each edit also checks that both versions' clauses are in order, which the proof about watches rests on.
 
 ### How it's tested
-Random edits are compared with a plain model, for what each notice shows, its chains and their reasons, and what's broken, renumbered or unwatched. Those contracts have terms, ranges, items inside a clause, lead-ins and references to other documents. Random contracts are also renumbered and have their marks retyped, and changed words are read back. Races and disk faults are simulated, test/largest.py runs the largest inputs through the built program, and test/backlog.py leaves more notices waiting than fit in its memory.
+Random edits are compared with a plain model, for what each notice shows, its chains and their reasons, and what's broken, renumbered or unwatched. Those contracts have terms, ranges, items inside a clause, lead-ins and references to other documents. Random contracts are also renumbered and have their marks retyped, and changed words are read back. Races and disk faults are simulated, test/largest.py runs the largest inputs through the built program, and test/backlog.py leaves more notices waiting than fit in its memory. test/upgrade.py opens a folder that an earlier broker saved.

@@ -1,0 +1,66 @@
+#!/usr/bin/env python3
+"""Opens a data folder that was saved by the last broker to keep its notices in memory.
+
+- "list" is at version 4. Its 9 cites 1(y) to (aa), and lawyer0 watches that. The three edits after
+  the first reworded 1(y), and she has acknowledged the first of their notices.
+- "forms" has "4 Pay." and "5 See paragraph (z), Article X and Article IV.", which lawyer1 watches.
+- "web" has "1 All", and 1.0 to 1.999, which are all "See Article I."
+"""
+import os
+import tarfile
+
+from broker import LAWYERS, Client, start
+
+
+def listen(name):
+    lawyer = Client(name)
+    assert lawyer.ask("LISTEN") == "OK"
+    return lawyer
+
+
+def has_no_notice(lawyer):
+    """A notice would come before this reply."""
+    return lawyer.ask("ACK 0") == "OK"
+
+
+def keeps_notices():
+    ann = listen(LAWYERS[0])
+    for n, words in [(2, "[-Penalties-]{+Damages+}."), (3, "[-Damages-]{+Fines+}.")]:
+        heading = f"NOTICE {n} affected list {n + 1} nina"
+        assert ann.notice() == [heading, f"CHANGED 1(y) {words}", "CHAIN 1(y) > 9 cites 1(y)"]
+    assert has_no_notice(ann) and has_no_notice(listen(LAWYERS[1]))
+
+
+def reads_afresh(nina):
+    """The new readings reach old watches, and are no change by themselves."""
+    assert nina.ask("READ list") == "OK 4 7"
+    assert [nina.line().split()[0] for _ in range(7)] == "1(a) 1(b) 1(y) 1(z) 1(aa) 1(bb) 9".split()
+    assert Client(LAWYERS[0]).ask("ACK 3") == "OK"
+    ann, bob = listen(LAWYERS[0]), listen(LAWYERS[1])
+    nina.edit("list", 4, ["PUT 1(b) Levies.", "PUT 1(bb) Dues."])
+    nina.edit("forms", 1, ["PUT 6 Law"])
+    assert has_no_notice(ann) and has_no_notice(bob)
+
+    nina.edit("list", 5, ["PUT 1(z) Fees."])
+    nina.edit("forms", 2, ["PUT 4 Pay now."])
+    assert ann.notice()[::2] == ["NOTICE 4 affected list 6 nina", "CHAIN 1(z) > 9 cites 1(y) to 1(aa)"]
+    assert bob.notice()[::2] == ["NOTICE 1 affected forms 3 nina", "CHAIN 4 > 5 cites 4"]
+
+
+def main():
+    with tarfile.open(os.path.join(os.path.dirname(__file__), "saved-in-memory.tar.gz")) as saved:
+        saved.extractall()
+
+    server = start()
+    try:
+        keeps_notices()
+        server.kill()
+        server.wait()
+        server = start()
+        keeps_notices()
+        reads_afresh(Client("nina"))
+    finally:
+        server.kill()
+
+
+main()
