@@ -47,6 +47,12 @@ def reads_afresh(nina):
     assert bob.notice()[::2] == ["NOTICE 1 affected forms 3 nina", "CHAIN 4 > 5 cites 4"]
 
 
+def mends_web(nina):
+    """Now that "Article I" is followed, this contract has too many dependencies."""
+    nina.edit("web", 1, ["PUT 2 Law"], "ERR too-large")
+    nina.edit("web", 1, ["DELETE 1.0"])
+
+
 def main():
     with tarfile.open(os.path.join(os.path.dirname(__file__), "saved-in-memory.tar.gz")) as saved:
         saved.extractall()
@@ -59,6 +65,7 @@ def main():
         server = start()
         keeps_notices()
         reads_afresh(Client("nina"))
+        mends_web(Client("nina"))
     finally:
         server.kill()
 
