@@ -61,4 +61,5 @@
 - 4.02 and 4.2 are the same number. A number has up to 12 parts, and one edit may move clauses 100,000 times.
 - Roman numerals are in order up to (xxxix). From (xl) on, they're in alphabetical order among the letters.
 - A contract's name is up to 64 of a-z, 0-9, "-", "_" and ".". A contract can be emptied, but not removed.
+- A saved contract is read by today's rules in both versions of an edit, so a new rule by itself gives no notice or BROKEN line. If that puts it over the limit on dependencies, its next edit has to bring it back under.
 - The connection is closed after a failed LOGIN, an unknown command, or a line or an edit that's too long. Blank lines after LOGIN are ignored. A client that has signed in may stay silent forever, except for ten minutes at most inside an edit.

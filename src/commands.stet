@@ -91,7 +91,10 @@ fn work_out(state: State, name: Str, steps: [Step]) -> Outcome {
 
   before = state.contract(name)
   after = edits.apply(before, steps)
-  comparison = changes.compare(outline.of(before.clauses), outline.of(after.clauses))
+  new_version = outline.of(after.clauses)
+
+  // A version that was saved when fewer forms were followed may be over the limit now.
+  comparison = changes.compare(outline.of(before.clauses, limit: Int.max_value()), new_version)
   Outcome { contract: after, comparison }
 }
 

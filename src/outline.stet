@@ -81,10 +81,10 @@ data Reader {
   definers: List<List<Size>>,  // for each term
   glossary: Glossary,
   items: Map<(Size, Text), Certainty>,  // each label, such as "(b)", that's inside a clause's text
-  dependencies: Int = 0,
+  room: Int,                            // for more dependencies
 }
 
-pub fn of(clauses: [Clause]) -> Outline fails Refusal {
+pub fn of(clauses: [Clause], limit: Int = max_dependencies) -> Outline fails Refusal {
   require are_in_order(clauses)
 
   claim if succeeds { result.clauses == clauses }
@@ -117,6 +117,7 @@ pub fn of(clauses: [Clause]) -> Outline fails Refusal {
     definers: keys.map(key => definitions[key].map(it => it.at)),
     glossary,
     items,
+    room: limit,
   }
 
   var readings = List<Reading>()
@@ -258,8 +259,8 @@ fn first_links(links: [Link]) -> Map<Size, Size> {
 }
 
 fn Reader.link(edit self, take reason: Reason, spans: [Span], take item: Item? = none) -> Link {
-  @dependencies += spans.sum(span => span.end - span.start)
-  if @dependencies > max_dependencies {
+  @room -= spans.sum(span => span.end - span.start)
+  if @room < 0 {
     fail Refusal(:too_large, "a contract may have {max_dependencies} direct dependencies")
   }
 
