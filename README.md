@@ -73,7 +73,7 @@ A notice runs from `NOTICE n kind contract version author` to `END`. Its kind is
 
 ## What it finds in the text
 - **Definitions:** `"Fee" means …`, `"Fee", "Rate" and "Tax" have the meanings …` and the like, `(the "Supplier")`, and a clause that begins `"Fee" …` or `Fee means …`. A term has up to 16 words and marks. A capitalized term in quotation marks is also defined:
-  - after "called", "known as" or "referred to as", perhaps with "the", "a" or "an". Only the first term after those is.
+  - after "called", "known as" or "referred to as", perhaps with "the", "a" or "an". Only the first term after those is, and "referred to herein as" doesn't count.
   - if "means" (but not "means of") or "shall mean" follows it, as in `An "Affiliate" of a party means`. There may be up to twelve words between, and no full stop, semicolon or other quotation. The point of "4.2" isn't a full stop, but that of "Ltd." or "cl." is.
 - **Mentions:** `(see the definition of "Fee")` and `(within the meaning of "Fee")` are uses, and not definitions.
 - **Uses of a term:** whole words in the same case, or its plural, singular, possessive or capitals. The longest term wins. Within a term, ' and ’ are the same mark, and so are -, U+2010 and U+2011. A chain names the term as its definition writes it. The text is kept as it was put, so swapping one mark for another is still a change of words.
@@ -91,7 +91,7 @@ A reference, with its whole list or range and any captions, is to **another docu
 - "GDPR" or "UK GDPR" follows it directly, or "U.S.C." or "C.F.R." comes directly before its § or Sec.
 - it names a statute: `section 1159 of the Companies Act`
 
-Such a reference relies on no clause and is never broken. Its number is part of the wording, so changing it changes the clause. Every other reference is to this contract. So a contract has to call itself "this …" or "the Agreement": `clause 4 of this Services Agreement` is followed, and `clause 4 of the Services Agreement` isn't.
+Such a reference relies on no clause and is never broken. Its number is part of the wording, so changing it changes the clause. Every other reference is to this contract, unless it's an item alone that's ignored. So a contract has to call itself "this …" or "the Agreement": `clause 4 of this Services Agreement` is followed, and `clause 4 of the Services Agreement` isn't.
 
 ## Limits
 A contract may have 5,000 clauses, 2 MiB of text and a million direct dependencies, and a clause 32 KiB. An edit may have 20,000 steps, 4 MiB of text and 48 MiB of notices. An edit to a full-sized contract with 100 watchers takes about a quarter of a second, and the densest text that we tried took about 6 seconds and up to 1 GB of memory. Other writes wait meanwhile. Contracts and watches are kept in memory as well as on disk, and when that's full, edits get `down`.
@@ -134,4 +134,4 @@ Every save is refused unless:
 Each edit also checks that both versions' clauses are in order, which the proof about watches rests on.
 
 ### How it's tested
-Random edits are compared with a plain model, for what each notice shows, its chains and their reasons, and what's broken, renumbered or unwatched. Those contracts have terms, ranges, items inside a clause, lead-ins and references to other documents. Random contracts are also renumbered and have their marks retyped, and changed words are read back. Races and disk faults are simulated, test/largest.py runs the largest inputs through the built program, and test/backlog.py leaves more notices waiting than fit in its memory. test/upgrade.py opens a folder that an earlier broker saved.
+Random edits are compared with a plain model, for what each notice shows, its chains and their reasons, and what's broken, renumbered or unwatched. Those contracts have terms and mentions of them, ranges, items inside a clause, items cited alone, Roman numerals, lead-ins and references to other documents. Random contracts are also renumbered and have their marks retyped, and changed words are read back. Races and disk faults are simulated, test/largest.py runs the largest inputs through the built program, and test/backlog.py leaves more notices waiting than fit in its memory. test/upgrade.py opens a folder that an earlier broker saved.

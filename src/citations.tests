@@ -338,3 +338,16 @@ test "each citation is where it says, in order" (picks: List<u8>) {
     end = citation.end
   }
 }
+
+test "no two citations overlap, in any of the shorter forms" (picks: List<u8>) {
+  pieces: List<Str> = [
+    "Articles ", "cl", "para.", "§", "IV", "I", "4", ".", "(a)", "(sec)", " to ", ", ", " (", ")",
+    " ", " of ", "é",
+  ]
+  text = picks.map(pick => pieces[Int(pick) % pieces.size]).join("")
+  var end = 0
+  for citation in find_all(text) {
+    expect end <= citation.start < citation.end <= text.size
+    end = citation.end
+  }
+}
