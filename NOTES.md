@@ -1,12 +1,7 @@
 # Notes
 
 ## Open questions
-- **Are "Art. IV" and "11 U.S.C. Sec. 365" read like "Article IV" and "11 U.S.C. § 365"?** Here they are. But "GDPR Art. 28" is our 28, as "GDPR Article 28" is, and a sentence that ends in "the art." cites a number that begins the next.
-- **Are a range's ends looked up together?** Here they are, so that no lawyer misses a change. In 1(m)(ii), "paragraphs (i) to (k)" is 1(i) to 1(k), though "(i)" by itself would be 1(m)(i). If no level has both ends, each is looked up by itself.
-- **Is the "(b)" of "(a) sue under clause 7(a), or (b) leave" an item of that text?** A reference's own label never is, but this one may not be the reference's. Here a full reference still finds it, and an item alone looks further up. After "paragraph (a), or", it's never an item.
-- **Is `the definition of "Fee" in clause 3 means that …` a definition?** Here it is, since a mention only loses the rule about parentheses. And `called the "Supplier" or "Seller"` doesn't define "Seller".
-- **Is (ii) in "(hh) to (jj)"?** The ticket keeps (ii) in its place after (i), and READ lists it there. But here a range takes it for a doubled letter if its list has (hh), or a lawyer would miss a change to it.
-- **Should anything limit the notices of a lawyer who has left?** Here nothing does, since none may be dropped. If their token is withdrawn, their watches go on until the disk is full.
+None.
 
 ## Rules that must always hold
 1. If my clause depends on an edit, through any number of steps, I'm told, with the changed words and a chain that really leads to my clause.
@@ -25,6 +20,7 @@
 - A lawyer hears of newly broken references in their own clauses, and in any clause that those rely on. The negotiator who made the edit is told of them all.
 - An edit makes one numbered notice for a lawyer. Until they acknowledge it, each new connection is sent it again, under the same number.
 - An ACK of over 4 MiB of notices is saved in batches, oldest first. If it gets `down` or no reply, some may be left, and it's safe to send again.
+- Nothing limits the notices of a lawyer who has left, and withdrawing their token ends no watch.
 - If a notice can't be read from the disk, the lawyer's connection is closed, and the notice is kept.
 - An edit whose own notices are too long is refused, even if it's one word and can't be split, as when 100 lawyers each watch 4,900 clauses that are eight steps from it.
 - Everyone with a token may read and watch every contract, so parties that mustn't see each other's contracts need a broker each.
@@ -32,18 +28,21 @@
 - A term that's defined twice relies on both definitions, and on their sub-clauses. If they write it with different marks, a chain names it as the one that it comes from does, and other lines as the first does.
 - Terms in a list share a later "means", as in `A "Parent" or "Owner" of a party means`. The words before it are counted by the spaces between them.
 - A mention may be plural, have "the", "a" or "an", and list several terms, as in `(see the definitions of "Fee" and "Rate")`.
+- A mention only loses the rule about parentheses, so `the definition of "Fee" in clause 3 means that …` is a definition.
 - Either apostrophe may be a single quotation mark, but one that's joined to the word before it opens no quotation.
 - Of two overlapping terms with as many characters, the one that starts first wins. A term as it's defined, or in capitals, beats another's plural.
 - A capitalized phrase that was never defined isn't a broken reference.
-- A reference to 4.2(b) is good if "(b)" is written inside 4.2's text, other than joined to a word or a number as in "7(b)". It then relies on all of that text. The "(b)" of "clause 7(a) or (b)" only counts if words follow it and the text has an earlier item, whichever document that clause is in. The "(b)" of "paragraph (b)" never counts, even if that reference is ignored.
+- A reference to 4.2(b) is good if "(b)" is written inside 4.2's text, other than joined to a word or a number as in "7(b)". It then relies on all of that text. The "(b)" of "clause 7(a) or (b)" only counts if words follow it and the text has an earlier item, whichever document that clause is in. Even then only a full reference finds it, and an item alone looks further up. The "(b)" of "paragraph (b)" or of "paragraph (a), or (b)" never counts, even if that reference is ignored.
 - A number ends a list of references, and isn't part of it, if it's followed by a unit, a month, thousands or a code: "clause 4 to 30 days", "to 30 June", "to 2,500" or "and 11 U.S.C.". A list that begins in digits doesn't go on with "I", as in "under Section 4, I agree".
 - A number that may or may not go on with a list is cited, so that no lawyer misses a change. So "(a) sue under clause 4(a), or (b) leave" cites 4(b), "under clause 1, 4 copies" cites 4, and "paragraph 4 to paragraph 5 of Schedule 1" cites our 4.
 - A list only goes on past a semicolon, an em dash, "above", "below" or "hereof" if its keyword is plural, and then only with a whole number.
 - "Clause 3 to clause 5" is a range, even in "the reference in clause 3 to clause 5", so that no lawyer misses a change. An "inclusive" is part of its range, so "2 to 5 inclusive of Schedule 1" is the schedule's.
 - A lone item in a list takes the place of the last one in its own style, so "4(a)(i) and (b)" cites 4(b), and "4(a)(i) and (ii)" cites 4(a)(ii).
+- A range's ends are looked up together. In 1(m)(ii), "paragraphs (i) to (k)" is 1(i) to 1(k), though "(i)" by itself would be 1(m)(i). If no level has both ends, each is looked up by itself.
 - An item alone that can't be found is broken under its label, so it isn't reported again when its clause moves.
 - A caption is up to 100 bytes in parentheses, which may be nested. A number may have several.
 - The names of other documents count only as README.md capitalizes them, so "of schedule 1" is this contract. A title may have "and", "of" or "&" in it, but not just before its last word. It runs to the last capitalized word, so "the Total Contract Price" isn't one.
+- "GDPR Art. 28" is our 28, as "GDPR Article 28" is, and a sentence that ends in "the art." cites a number that begins the next.
 - A statute's title is capitalized words, "and" and "of", up to Act, Code, Directive, GDPR or Regulation. After "of the", an Act's may also have marks, years, "at", "with" and "etc.".
 - "The Source Code" is a statute, as the Bankruptcy Code is, even if the contract defines it.
 - Moving a clause into or out of a cited clause or range changes the citing clause's meaning. Reordering within it doesn't, unless an end of the range then names an item of another clause. An end that names an item takes in all of the text that holds it.

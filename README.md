@@ -10,6 +10,8 @@ A contract broker. Negotiators publish edits over TCP, and lawyers watch the cla
 
 TOKENS has a `name:token` for each person, and real tokens should be random. NEGOTIATORS names those who may edit. Everything is saved in ./data, or the folder that `--data` names. There's no encryption, so beyond one machine put it behind a TLS tunnel.
 
+When a lawyer leaves, end their watches and acknowledge their notices before you withdraw their token. Sign in with it, `UNWATCH` what `WATCHES` lists in each contract, and then `ACK` the last notice that `LISTEN` brings. Otherwise their notices go on growing until the disk is full.
+
 Connect with any line client, such as `nc 127.0.0.1 7400`. Nina publishes a contract:
 
     LOGIN nina-0123456789abcdef
