@@ -616,6 +616,109 @@ test "a mention of a definition is a use, and hides no broken one" {
   })
 }
 
+// ## An article inside the quotation marks
+
+test "the Supplier in quotation marks reaches a lawyer, and breaks when it's deleted" {
+  lines: List<Str> = [
+    `1 This is made with Acme Ltd ("the Supplier").`,
+    "9 The Supplier shall deliver.",
+  ]
+  with_contract(lines, ["9"], () => {
+    expect publish("nina", 1, ["PUT {lines[0].replace("Ltd", "Inc")}"]) == "OK 2 0"
+    expect receive("ann").lines() == [
+      "NOTICE 1 affected msa 2 nina",
+      `CHANGED 1 This is made with Acme [-Ltd-]{+Inc+} ("the Supplier").`,
+      `CHAIN 1 > 9 uses "Supplier"`,
+      "END",
+    ]
+
+    broken = `BROKEN 9 uses "Supplier"`
+    expect publish("nina", 2, ["DELETE 1"]) == "OK 3 1\n{broken}"
+    expect receive("ann").ends_with("\n{broken}\nEND")
+  })
+}
+
+test "a term is found with another article than it was defined with, or none" {
+  lines: List<Str> = [
+    `1 "The Goods" means bolts.`,
+    `2 "an Affiliate" means any subsidiary.`,
+    "7 Insure the Goods.",
+    "8 Faulty Goods go back.",
+    "9 No Affiliates may bid.",
+  ]
+  with_contract(lines, ["7", "8", "9"], () => {
+    expect publish("nina", 1, [`PUT 1 "The Goods" means nuts.`]) == "OK 2 0"
+    expect chains_sent_to_ann() == [`CHAIN 1 > 7 uses "Goods"`, `CHAIN 1 > 8 uses "Goods"`]
+    expect publish("nina", 2, [`PUT 2 "an Affiliate" means any parent.`]) == "OK 3 0"
+    expect chains_sent_to_ann() == [`CHAIN 2 > 9 uses "Affiliate"`]
+  })
+}
+
+test "an article may be inside curly or single quotation marks" {
+  lines: List<Str> = [
+    "1 This is made with Acme Ltd, hereinafter called “the Buyer”.",
+    "2 It is dated 1 May (‘this Deed’).",
+    "9 This Deed binds each Buyer.",
+  ]
+  with_contract(lines, ["9"], () => {
+    expect publish("nina", 1, ["PUT {lines[0].replace("Ltd", "Inc")}"]) == "OK 2 0"
+    expect chains_sent_to_ann() == [`CHAIN 1 > 9 uses "Buyer"`]
+    expect publish("nina", 2, ["PUT {lines[1].replace("May", "June")}"]) == "OK 3 0"
+    expect chains_sent_to_ann() == [`CHAIN 2 > 9 uses "Deed"`]
+  })
+}
+
+test "an article doesn't count towards which term is longest" {
+  lines: List<Str> = [
+    `1 "the Company" means Acme Ltd.`,
+    `2 "Company IP" means its patents.`,
+    "9 Protect the Company IP.",
+  ]
+  with_contract(lines, ["9"], () => {
+    expect publish("nina", 1, [`PUT 1 "the Company" means Acme Inc.`]) == "OK 2 0"
+    expect receive("ann") == ""
+    expect publish("nina", 2, [`PUT 2 "Company IP" means its marks.`]) == "OK 3 0"
+    expect chains_sent_to_ann() == [`CHAIN 2 > 9 uses "Company IP"`]
+  })
+}
+
+test "A Shares is a term of its own" {
+  lines: List<Str> = [
+    `1 "Shares" means all stock.`,
+    `2 "A Shares" means voting stock.`,
+    "8 Sell the Shares.",
+    "9 Keep the A Shares.",
+  ]
+  with_contract(lines, ["8", "9"], () => {
+    expect publish("nina", 1, [`PUT 1 "Shares" means any stock.`]) == "OK 2 0"
+    expect chains_sent_to_ann() == [`CHAIN 1 > 8 uses "Shares"`]
+    expect publish("nina", 2, [`PUT 2 "A Shares" means founders' stock.`]) == "OK 3 0"
+    expect chains_sent_to_ann() == [`CHAIN 2 > 9 uses "A Shares"`]
+  })
+}
+
+test "dropping an article changes the words, and breaks no use or mention" {
+  lines: List<Str> = [
+    `1 "the Fee" means 5.`,
+    `4 Pay monthly (see the definition of "the Fee").`,
+    "9 Refund any Fee.",
+  ]
+  with_contract(lines, ["9"], () => {
+    expect publish("nina", 1, ["PUT {lines[1].replace("monthly", "weekly")}"]) == "OK 2 0"
+    expect receive("ann") == ""
+    expect publish("nina", 2, [`PUT 1 "Fee" means 5.`]) == "OK 3 0"
+    expect receive("ann").lines() == [
+      "NOTICE 1 affected msa 3 nina",
+      `CHANGED 1 "[-the -]Fee" means 5.`,
+      `CHAIN 1 > 9 uses "Fee"`,
+      "END",
+    ]
+
+    expect publish("nina", 3, ["DELETE 1"]).lines()
+      == ["OK 4 2", `BROKEN 4 uses "Fee"`, `BROKEN 9 uses "Fee"`]
+  })
+}
+
 // ## Races and failures
 
 test "clients that act at once give a lawyer each edit once, in order" {

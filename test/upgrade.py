@@ -1,10 +1,17 @@
 #!/usr/bin/env python3
-"""Opens a data folder that was saved by the last broker to keep its notices in memory.
+"""Opens data folders that earlier brokers saved.
+
+saved-in-memory is from the last broker to keep its notices in memory.
 
 - "list" is at version 4. Its 9 cites 1(y) to (aa), and lawyer0 watches that. The three edits after
   the first reworded 1(y), and she has acknowledged the first of their notices.
 - "forms" has "4 Pay." and "5 See paragraph (z), Article X and Article IV.", which lawyer1 watches.
 - "web" has "1 All", and 1.0 to 1.999, which are all "See Article I."
+
+saved-with-article is from the last broker to take an article for part of a term.
+
+- "msa" has '1 This is made with Acme Ltd ("the Supplier").' and "9 The Supplier shall deliver.",
+  which lawyer0 watches.
 """
 import os
 import tarfile
@@ -53,10 +60,29 @@ def mends_web(nina):
     nina.edit("web", 1, ["DELETE 1.0"])
 
 
-def main():
-    with tarfile.open(os.path.join(os.path.dirname(__file__), "saved-in-memory.tar.gz")) as saved:
+def finds_supplier(nina):
+    ann = listen(LAWYERS[0])
+    nina.edit("msa", 1, ["PUT 5 Law"])
+    assert has_no_notice(ann)
+
+    nina.edit("msa", 2, ['PUT 1 This is made with Acme Inc ("the Supplier").'])
+    assert ann.notice() == ["NOTICE 1 affected msa 3 nina",
+                            'CHANGED 1 This is made with Acme [-Ltd-]{+Inc+} ("the Supplier").',
+                            'CHAIN 1 > 9 uses "Supplier"']
+    assert nina.ask("EDIT msa 3\nDELETE 1\nCOMMIT") == "OK 4 1"
+    assert nina.line() == ann.notice()[-1] == 'BROKEN 9 uses "Supplier"'
+
+
+def unpack(name):
+    """Goes into a new folder, whose ./data is the saved one."""
+    os.mkdir(name)
+    os.chdir(name)
+    with tarfile.open(os.path.join(os.path.dirname(__file__), f"{name}.tar.gz")) as saved:
         saved.extractall()
 
+
+def main():
+    unpack("saved-in-memory")
     server = start()
     try:
         keeps_notices()
@@ -66,6 +92,12 @@ def main():
         keeps_notices()
         reads_afresh(Client("nina"))
         mends_web(Client("nina"))
+        server.kill()
+        server.wait()
+
+        unpack("saved-with-article")
+        server = start()
+        finds_supplier(Client("nina"))
     finally:
         server.kill()
 
