@@ -10,12 +10,17 @@ const definitions: List<Text> = [
   `This is known as the "#", `,
 ]
 
+// What a term's quotation may begin with. It's never part of the term.
+const articles: List<Text> = ["", "", "", "the ", "The ", "this ", "AN ", "a "]
+
 const phrases: List<Text> = [
   "none",
   "Net",
   "Net Sales",
   "Net Sales Price Index",
+  "the Net Sales Price Index",
   "Index or Net",
+  `it (see the definition of "the Net")`,
   `it (see the definition of "Index")`,
   "Net's Sub-Index",
 ]
@@ -45,6 +50,7 @@ pub data Words {
   days: Int,
   defines: Text?,
   definition: Text,
+  article: Text,
   phrase: Text,
   elsewhere: Text,
   labels: List<Text>,
@@ -105,7 +111,8 @@ pub fn any_item(edit rng: Rng, id: Int, number: Str) -> Item {
     days: rng.below(2),
     defines: term_names.get(rng.below(10)).map(term => retyped(edit rng, term)),
     definition: definitions[rng.below(definitions.size)],
-    phrase: phrases.get(rng.below(9)).map(phrase => retyped(edit rng, phrase)) else "none",
+    article: articles[rng.below(articles.size)],
+    phrase: phrases.get(rng.below(11)).map(phrase => retyped(edit rng, phrase)) else "none",
     elsewhere: any_other_document(edit rng),
     labels: copy labels[..rng.below(3)],
     separator: separators[rng.below(separators.size)],
@@ -137,7 +144,7 @@ fn Words.spell(self, number: Str) -> Text {
 }
 
 pub fn Item.text(self) -> Text {
-  definition = if @words.defines is some(term) { @words.definition.replace("#", term) } else { "" }
+  definition = @words.defines.map(it => @words.definition.replace("#", @words.article + it)) else ""
   written = @cites.map(it => it.numbers().map(number => @words.spell(number)).join(" to "))
   cited = written.map(it => ", see {@words.keyword} {it} too").join("")
   ending = if @words.is_lead_in { ":" } else { "." }

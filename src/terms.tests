@@ -134,6 +134,93 @@ test "a mention of a definition defines nothing by being in parentheses" {
   }
 }
 
+const articles: List<Text> = ["the ", "The ", "THE ", "this ", "This ", "an ", "An ", "AN ", "a "]
+
+// Words that decide whether a quotation next to them is a definition, a mention or neither.
+const surroundings: List<Text> = [
+  " ",
+  ", ",
+  " and ",
+  ", or ",
+  " (",
+  ") ",
+  ". ",
+  " means this; ",
+  " of a party means it ",
+  " have the meanings ",
+  ": ",
+  " called ",
+  " known as ",
+  " (see the definitions of ",
+  " (within the meaning of ",
+]
+
+// Quotes a name, or a phrase that's just short enough to be a term or just too long. A # marks the
+// place for an article outside the quotation marks, and a @ the place inside.
+fn any_quotation(edit rng: random.Rng) -> Text {
+  odd: List<Text> = ["A Shares", "An Post", "Big ".repeat(15) + "Fee", "Big ".repeat(16) + "Fee"]
+  forms: List<Str> = [`#"@%"`, "#“@%”", "#‘@%’", "#'@%'", "#“@%,”"]
+  name = rng.choice(names + odd) else panic("there are names")
+  forms[rng.below(forms.size)].replace("%", name)
+}
+
+fn any_definitions(edit rng: random.Rng) -> Text {
+  var text = ""
+  for at in 0..4 {
+    if at > 0 or rng.below(4) > 0 { text.add(surroundings[rng.below(surroundings.size)]) }
+    text.add(any_quotation(edit rng))
+  }
+
+  text + surroundings[rng.below(surroundings.size)]
+}
+
+// Puts an article, or sometimes none, at each place that has this mark.
+fn with_articles(text: Str, mark: Str, seed: u64) -> Text {
+  var rng = random.new(seed), written = ""
+  for at, piece in text.split_text(mark).list() {
+    if at > 0 {
+      written.add(articles.get(rng.below(articles.size + 3)) else "")
+    }
+
+    written.add(piece.replace("#", "").replace("@", ""))
+  }
+
+  written
+}
+
+test "a capitalized term's quotation is read as if its article weren't there" (seed: u64) {
+  var rng = random.new(seed)
+  for _ in 0..20 {
+    text = any_definitions(edit rng)
+    inside = with_articles(text, "@", seed)
+    expect (inside, defined_in(inside))
+      == (inside, defined_in(text.replace("#", "").replace("@", "")))
+  }
+}
+
+test "any other quotation keeps its first word" {
+  term = each(
+    "A Shares",
+    "the goods",
+    "The 2020 Plan",
+    "the eBook",
+    "An-Najah Site",
+    "These Terms",
+    "Theatre Lease",
+    "Over the Counter",
+    "The",
+  )
+  expect defined_in("“{term}” means this.") == [term]
+}
+
+test "a term that has no quotation marks keeps its article" {
+  expect defined_in("The Goods means bolts.") == ["The Goods"]
+}
+
+test "quotations that differ only in their article define one term" {
+  expect defined_in(`We two (each "a Bank", and either "the Bank" or "Bank")`) == ["Bank"]
+}
+
 test "a quotation isn't a definition" {
   text = each(
     `Goods are marked "Fragile" and sold (if at all) "As Is".`,
@@ -191,7 +278,9 @@ test "of two terms that are as long, the one that starts first wins" {
 }
 
 test "a term that's defined is found in a text that's just that term" (picks: List<u8>) {
-  pieces: List<Str> = ["\"", "“", "”", "Fee", "é", "s", " means", " ", "(", ")", " or ", "-"]
+  pieces: List<Str> = [
+    "\"", "“", "”", "Fee", "é", "s", " means", " ", "(", ")", " or ", "-", "the ",
+  ]
   for term in defined_in(picks.map(pick => pieces[Int(pick) % pieces.size]).join("")) {
     expect uses([term], term) == [term]
   }
