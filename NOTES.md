@@ -1,7 +1,7 @@
 # Notes
 
 ## Open questions
-None.
+- **Should `The Goods means bolts.`, with no quotation marks, lose its article too?** Here it doesn't, since the ticket only speaks of quotations. So it doesn't reach "Insure the Goods", and it's another term than `"The Goods"`: putting the marks in gives `BROKEN … uses "The Goods"`.
 
 ## Rules that must always hold
 1. If my clause depends on an edit, through any number of steps, I'm told, with the changed words and a chain that really leads to my clause.
@@ -29,6 +29,7 @@ None.
 - Terms in a list share a later "means", as in `A "Parent" or "Owner" of a party means`. The words before it are counted by the spaces between them.
 - A mention may be plural, have "the", "a" or "an", and list several terms, as in `(see the definitions of "Fee" and "Rate")`.
 - A mention only loses the rule about parentheses, so `the definition of "Fee" in clause 3 means that …` is a definition.
+- A name that begins like an article loses it too, so `"An Post"` and `"the An Post"` both define "Post".
 - Either apostrophe may be a single quotation mark, but one that's joined to the word before it opens no quotation.
 - Of two overlapping terms with as many characters, the one that starts first wins. A term as it's defined, or in capitals, beats another's plural.
 - A capitalized phrase that was never defined isn't a broken reference.

@@ -69,7 +69,8 @@ fn quotations(text: Str, words: [Token]) -> List<Quotation> {
     if word.text == ")" and open_parentheses > 0 { open_parentheses -= 1 }
     if is_apostrophe(words, at) { continue }
     size = quoted_size(words[at..]) else continue
-    term = text[words[at + 1].start..words[at + size].end].trim_chars(punctuation)
+    first = at + 1 + leading_articles(words[at + 1..])
+    term = text[words[first].start..words[at + size].end].trim_chars(punctuation)
     if term.is_empty() { continue }
 
     end = at + size + 2
@@ -90,6 +91,21 @@ fn quotations(text: Str, words: [Token]) -> List<Quotation> {
 
   found
 }
+
+// How many articles these tokens begin with, each before a capitalized word. "the An Post" has two.
+fn leading_articles(words: [Token]) -> Size {
+  var count = 0
+  while words[count..] is [word, next, ..]
+      and is_article(word.text)
+      and tokens.is_capitalized(next.text) {
+    count += 1
+  }
+
+  count
+}
+
+// A capital A may be a name, as in "A Shares".
+fn is_article(word: Str) -> Bool { word == "a" or word.lower_ascii() is "the" | "this" | "an" }
 
 // Whether these tokens end in one of the phrases, and then perhaps "the", "a" or "an".
 fn ends_in_one_of(words: [Token], phrases: [Text]) -> Bool {
@@ -149,7 +165,7 @@ fn quoted_size(words: [Token]) -> Size? {
   [opening, first, ..] = words else return none
   is_double = opening.text is "\"" | "“"
   if not (is_double or opening.text is "'" | "‘") or opening.end != first.start { return none }
-  for at in 1..min(words.size, max_term_tokens + 2) {
+  for at in 1..min(words.size, leading_articles(words[1..]) + max_term_tokens + 2) {
     is_closing = if is_double { words[at].text is "\"" | "”" } else { is_single_quote(words[at..]) }
     if is_closing {
       return if at > 1 and words[at - 1].end == words[at].start { at - 1 } else { none }
