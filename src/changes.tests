@@ -109,6 +109,11 @@ test "swapping one mark for another changes the words, and breaks nothing" {
     == ["added 3", "removed 1"]
 }
 
+test "dropping an article breaks nothing, though straight and curly quotation marks are mixed" {
+  lines: List<Str> = [`1 "Tax", “the Fee” mean 5.`, "2 Pay (see the definition of “the Fee”)."]
+  expect summary(lines, [put("1", `"Tax", “Fee” mean 5.`)]) == ["altered 1"]
+}
+
 test "a reference to a deleted item breaks, though its clause cites another's item of that label" {
   lines: List<Str> = [
     "1 Do (a) this, (b) that and (c) more.",
