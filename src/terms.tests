@@ -155,12 +155,14 @@ const surroundings: List<Text> = [
   " (within the meaning of ",
 ]
 
-// Quotes a name, or a phrase that's just short enough to be a term or just too long. A # marks the
-// place for an article outside the quotation marks, and a @ the place inside.
+// The last two are just short enough to be a term, and just too long.
+const quotable: List<Text> =
+  names + ["A Shares", "An Post", "Big ".repeat(15) + "Fee", "Big ".repeat(16) + "Fee"]
+
+// A # marks the place for an article outside the quotation marks, and a @ the place inside.
 fn any_quotation(edit rng: random.Rng) -> Text {
-  odd: List<Text> = ["A Shares", "An Post", "Big ".repeat(15) + "Fee", "Big ".repeat(16) + "Fee"]
   forms: List<Str> = [`#"@%"`, "#“@%”", "#‘@%’", "#'@%'", "#“@%,”"]
-  name = rng.choice(names + odd) else panic("there are names")
+  name = rng.choice(quotable) else panic("there are names")
   forms[rng.below(forms.size)].replace("%", name)
 }
 
@@ -195,6 +197,15 @@ test "a capitalized term's quotation is read as if its article weren't there" (s
     inside = with_articles(text, "@", seed)
     expect (inside, defined_in(inside))
       == (inside, defined_in(text.replace("#", "").replace("@", "")))
+  }
+}
+
+test "only what's quoted is defined, whichever quotation marks are mixed" (seed: u64) {
+  var rng = random.new(seed)
+  for _ in 0..20 {
+    text = with_articles(any_definitions(edit rng), "@", seed)
+    strays = defined_in(text).filter(term => not quotable.any(name => name.contains(term)))
+    expect (text, strays) == (text, [])
   }
 }
 
