@@ -166,6 +166,8 @@ fn quoted_size(words: [Token]) -> Size? {
   is_double = opening.text is "\"" | "“"
   if not (is_double or opening.text is "'" | "‘") or opening.end != first.start { return none }
   for at in 1..min(words.size, leading_articles(words[1..]) + max_term_tokens + 2) {
+    // In `"Tax", “Fee”`, the mark that closes Tax opens nothing.
+    if opening.text == "\"" and words[at].text == "“" { return none }
     is_closing = if is_double { words[at].text is "\"" | "”" } else { is_single_quote(words[at..]) }
     if is_closing {
       return if at > 1 and words[at - 1].end == words[at].start { at - 1 } else { none }
