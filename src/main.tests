@@ -719,6 +719,17 @@ test "dropping an article changes the words, and breaks no use or mention" {
   })
 }
 
+test "a list of terms is the same with its articles inside or outside the quotation marks" {
+  list = each(`"the Fee" and "the Rate"`, `the "Fee" and the "Rate"`)
+  lines = ["1 Here {list} mean 5.", "4 Pay (see the definitions of {list}).", "9 Refund any Fee."]
+  with_contract(lines.map(line => line[..]), ["9"], () => {
+    expect publish("nina", 1, ["PUT 1 Here {list} mean 6."]) == "OK 2 0"
+    expect chains_sent_to_ann() == [`CHAIN 1 > 9 uses "Fee"`]
+    expect publish("nina", 2, ["DELETE 1"]).lines()
+      == ["OK 3 3", `BROKEN 4 uses "Fee"`, `BROKEN 4 uses "Rate"`, `BROKEN 9 uses "Fee"`]
+  })
+}
+
 // ## Races and failures
 
 test "clients that act at once give a lawyer each edit once, in order" {
