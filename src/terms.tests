@@ -200,6 +200,41 @@ test "a capitalized term's quotation is read as if its article weren't there" (s
   }
 }
 
+test "the same terms are defined, whichever side of the marks their articles are on" (seed: u64) {
+  forms: List<Str> = [
+    "% mean this.",
+    "Here % have the meanings in the Act.",
+    "Here % of a party means this.",
+    "We agree (%).",
+    "We agree, and are called %.",
+    "Pay (see the definitions of %).",
+    "Pay (the meaning of % includes tax).",
+    "Mark it %.",
+  ]
+  var rng = random.new(seed), list = any_quotation(edit rng)
+  more = rng.below(4)
+  for at in 1..=more {
+    joins: List<Str> = if at < more { [", ", " and "] } else { [" and ", ", or "] }
+    list.add(joins[rng.below(2)] + any_quotation(edit rng))
+  }
+
+  for text in forms.map(form => form.replace("%", list)) {
+    outside = with_articles(text, "#", seed)
+    expect (outside, defined_in(outside)) == (outside, defined_in(with_articles(text, "@", seed)))
+  }
+}
+
+// These are the two places where it matters which side an article is on. NOTES.md says why.
+test "an article outside the marks doesn't begin a definition, or make a list with just a comma" {
+  expect defined_in(`"The Goods" are bolts.`) == ["Goods"]
+  expect defined_in(`The "Goods" are insured.`) == []
+  expect defined_in(`Pay (see the definitions of "Tax", "the Fee").`) == []
+  expect defined_in(`Pay (within the meaning of "Tax", the "Fee").`) == ["Fee"]
+  expect defined_in(`We (within the meaning of "Ally", a "Peer" and together the "Group") agree.`)
+    == ["Peer", "Group"]
+  expect defined_in("For goods marked “Fragile”{each(",", "")} the “Fee” means 5.") == ["Fee"]
+}
+
 test "only what's quoted is defined, whichever quotation marks are mixed" (seed: u64) {
   var rng = random.new(seed)
   for _ in 0..20 {
