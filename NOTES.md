@@ -1,6 +1,8 @@
 # Notes
 
 ## Open questions
+- **Should `The "Goods" are bolts.` be a definition, as `"The Goods" are bolts.` is?** Here it isn't, as before, which is an exception to rule 10. Otherwise `The "Supplier" shall deliver.` would be one too, and would hide that the real definition had been deleted, against rule 5.
+- **Should `(within the meaning of "Tax", the "Fee")` go on defining "Fee", when `(within the meaning of "Tax", "the Fee")` only mentions it?** Here it does, or its users would no longer be told, against rule 1. A comma alone before a last `the "Fee"` makes no list before "means" either. That's the other exception to rule 10.
 - **Should `The Goods means bolts.`, with no quotation marks, lose its article too?** Here it doesn't, since the ticket only speaks of quotations. So it doesn't reach "Insure the Goods", and it's another term than `"The Goods"`: putting the marks in gives `BROKEN … uses "The Goods"`.
 
 ## Rules that must always hold
@@ -13,6 +15,7 @@
 7. Only a negotiator can change a contract, and never on top of a version that they haven't seen.
 8. A reference to another document never gives a chain or a BROKEN line, and a change to its number is never taken for renumbering. A reference inside its caption is judged by itself: "paragraph 2 (as varied by clause 4) of Schedule 1" relies on our clause 4, and "paragraph 2 (except paragraph 2.1) of Schedule 1" on our 2.1.
 9. Which apostrophe or hyphen a term is typed with never decides who relies on it.
+10. Whether the article is inside or outside a term's quotation marks never decides who relies on it. README.md gives the two exceptions.
 
 ## Other rules
 - A lawyer is only told of a plain renumbering if one of their own clauses got a new number. The notice is then of the kind `renumbered`, and names no change.
@@ -27,7 +30,7 @@
 - A clause is the unit of change. If one holds several definitions, an edit to any reaches the users of them all, so give each definition a sub-clause.
 - A term that's defined twice relies on both definitions, and on their sub-clauses. If they write it with different marks, a chain names it as the one that it comes from does, and other lines as the first does.
 - Terms in a list share a later "means", as in `A "Parent" or "Owner" of a party means`. The words before it are counted by the spaces between them.
-- A mention may be plural, have "the", "a" or "an", and list several terms, as in `(see the definitions of "Fee" and "Rate")`.
+- A mention may be plural, have "the", "this", "a" or "an", and list several terms, as in `(see the definitions of "Fee" and "Rate")`.
 - A mention only loses the rule about parentheses, so `the definition of "Fee" in clause 3 means that …` is a definition.
 - A name that begins like an article loses it too, so `"An Post"` and `"the An Post"` both define "Post".
 - Either apostrophe may be a single quotation mark, but one that's joined to the word before it opens no quotation.

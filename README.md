@@ -75,9 +75,10 @@ A notice runs from `NOTICE n kind contract version author` to `END`. Its kind is
 
 ## What it finds in the text
 - **Definitions:** `"Fee" means …`, `"Fee", "Rate" and "Tax" have the meanings …` and the like, `(the "Supplier")`, and a clause that begins `"Fee" …` or `Fee means …`. A term has up to 16 words and marks. A capitalized term in quotation marks is also defined:
-  - after "called", "known as" or "referred to as", perhaps with "the", "a" or "an". Only the first term after those is, and "referred to herein as" doesn't count.
+  - after "called", "known as" or "referred to as", perhaps with "the", "this", "a" or "an". Only the first term after those is, and "referred to herein as" doesn't count.
   - if "means" (but not "means of") or "shall mean" follows it, as in `An "Affiliate" of a party means`. There may be up to twelve words between, and no full stop, semicolon or other quotation. The point of "4.2" isn't a full stop, but that of "Ltd." or "cl." is.
 - **An article in the quotation marks:** `("the Supplier")` is read as `("Supplier")`, in every form of definition and mention. So the term is found after any article or none, lines name it `"Supplier"`, and the article doesn't count towards its length. Adding or dropping the article is a change of words, but breaks no use. The articles are "the", "this" and "an", in any case, and a small "a", and a capitalized word has to follow. So `"A Shares"`, `"the goods"` and `"the 2020 Plan"` keep their first word, and are only found with it. So does `The Goods means …`, which has no quotation marks.
+- **An article before the quotation marks** gives the same terms, as in `the "Buyer" and the "Seller" mean`, but for two cases. `"The Goods" are …` begins its clause with a quotation and so is a definition, while `The "Goods" are …` isn't. And `"Tax", "the Fee"` is a list, while `"Tax", the "Fee"` is only one if another term follows.
 - **Mentions:** `(see the definition of "Fee")` and `(within the meaning of "Fee")` are uses, and not definitions.
 - **Uses of a term:** whole words in the same case, or its plural, singular, possessive or capitals. The longest term wins. Within a term, ' and ’ are the same mark, and so are -, U+2010 and U+2011. A chain names the term as its definition writes it. The text is kept as it was put, so swapping one mark for another is still a change of words.
 - **References:** clause, section, article, paragraph, §, or cl., Sec., Art. or para. with its full stop, in any case and singular or plural, and a number such as 4, 12A or 4.2(b)(iii), with lists and ranges: `clauses 3, 5 and 7 to 9` or `SECTION 3 THROUGH SECTION 5`. A reference covers sub-clauses.

@@ -107,10 +107,10 @@ fn leading_articles(words: [Token]) -> Size {
 // A capital A may be a name, as in "A Shares".
 fn is_article(word: Str) -> Bool { word == "a" or word.lower_ascii() is "the" | "this" | "an" }
 
-// Whether these tokens end in one of the phrases, and then perhaps "the", "a" or "an".
+// Whether these tokens end in one of the phrases, and then perhaps an article.
 fn ends_in_one_of(words: [Token], phrases: [Text]) -> Bool {
   var last = words.last_items(max_phrase_tokens).map(word => word.text.lower_ascii())
-  if last.last() is some("the" | "a" | "an") { _ = last.pop() }
+  if last.last() is some(word) and is_article(word) { _ = last.pop() }
   ending = " {last.join(" ")}"
   phrases.any(phrase => ending.strip_suffix(phrase)?.ends_with(" ") else false)
 }
@@ -180,8 +180,25 @@ fn quoted_size(words: [Token]) -> Size? {
 // Whether these tokens begin with a closing quotation mark, and not the apostrophe of "Buyer's".
 fn is_single_quote(words: [Token]) -> Bool { words[0].text == "'" and words.get(1)?.text != "s" }
 
-// Steps over a comma, an "and" or an "or".
+// Where a list's next quotation would open. An article may come before it, but not if that leaves
+// just a comma before the last, as in `For goods marked "Fragile", the "Fee" means`.
 fn next_in_list(words: [Token], start: Size) -> Size {
+  at = after_separator(words, start)
+  size = size_with_article(words[at..]) else return at
+  rest = words[after_separator(words, at + size)..]
+  goes_on = quoted_size(rest) is not none or size_with_article(rest) is not none
+  if goes_on or words[at - 1].text is "and" | "or" { at + 1 } else { at }
+}
+
+// If these tokens begin like `the "Fee"`, returns how many that is.
+fn size_with_article(words: [Token]) -> Size? {
+  [article, _, first, ..] = words else return none
+  if not is_article(article.text) or not tokens.is_capitalized(first.text) { return none }
+  quoted_size(words[1..]).map(size => size + 3)
+}
+
+// Steps over a comma, an "and" or an "or".
+fn after_separator(words: [Token], start: Size) -> Size {
   var at = start
   if words.get(at)?.text == "," { at += 1 }
   if words.get(at)?.text is some("and" | "or") { at += 1 }

@@ -160,9 +160,9 @@ const quotable: List<Text> =
   names + ["A Shares", "An Post", "Big ".repeat(15) + "Fee", "Big ".repeat(16) + "Fee"]
 
 // A # marks the place for an article outside the quotation marks, and a @ the place inside.
-fn any_quotation(edit rng: random.Rng) -> Text {
+fn any_quotation(edit rng: random.Rng, among: [Text]) -> Text {
   forms: List<Str> = [`#"@%"`, "#“@%”", "#‘@%’", "#'@%'", "#“@%,”"]
-  name = rng.choice(quotable) else panic("there are names")
+  name = rng.choice(among) else panic("there are names")
   forms[rng.below(forms.size)].replace("%", name)
 }
 
@@ -170,7 +170,7 @@ fn any_definitions(edit rng: random.Rng) -> Text {
   var text = ""
   for at in 0..4 {
     if at > 0 or rng.below(4) > 0 { text.add(surroundings[rng.below(surroundings.size)]) }
-    text.add(any_quotation(edit rng))
+    text.add(any_quotation(edit rng, quotable))
   }
 
   text + surroundings[rng.below(surroundings.size)]
@@ -211,11 +211,15 @@ test "the same terms are defined, whichever side of the marks their articles are
     "Pay (the meaning of % includes tax).",
     "Mark it %.",
   ]
-  var rng = random.new(seed), list = any_quotation(edit rng)
+
+  // A phrase that's too long, or that its apostrophe would close, cuts a list short. What's left
+  // may then be one of the next test's exceptions.
+  whole = quotable.filter(name => not name.starts_with("Big ") and not name.contains("' "))
+  var rng = random.new(seed), list = any_quotation(edit rng, whole)
   more = rng.below(4)
   for at in 1..=more {
     joins: List<Str> = if at < more { [", ", " and "] } else { [" and ", ", or "] }
-    list.add(joins[rng.below(2)] + any_quotation(edit rng))
+    list.add(joins[rng.below(2)] + any_quotation(edit rng, whole))
   }
 
   for text in forms.map(form => form.replace("%", list)) {

@@ -44,6 +44,8 @@ def densest_texts(nina):
         ("items", "x", lambda i: "clauses 1" + ".1" * 10 + "(a)" + ",(b)" * 7900),
         ("documents", "x", lambda i: "§9 (a) of the A A A A A A Agreement " * 860),
         ("marks", '"A’s-B" means x.', lambda i: "A's\u2011B " * 4000),
+        ("articles", "x", lambda i: '("' + "The " * 7900 + f'T{i}")'),
+        ("lists", "x", lambda i: ", ".join(f'a "T{i}x{j}"' for j in range(2200)) + " mean x."),
         ("definitions", "x", lambda i: "(" + " ".join(f'"T{i}x{j}"' for j in range(2900)) + ")"),
     ]:
         nina.edit(name, 0, [f"PUT 1 {first}"] + [f"PUT {i} {text(i)}" for i in range(2, 66)],
