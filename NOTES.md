@@ -33,7 +33,7 @@
 - A mention may be plural, have "the", "this", "a" or "an", and list several terms, as in `(see the definitions of "Fee" and "Rate")`.
 - A mention only loses the rule about parentheses, so `the definition of "Fee" in clause 3 means that …` is a definition.
 - A name that begins like an article loses it too, so `"An Post"` and `"the An Post"` both define "Post".
-- Either apostrophe may be a single quotation mark, but one that's joined to the word before it opens no quotation.
+- Either apostrophe may be a single quotation mark, but one that's joined to the word before it opens no quotation. Nor does a straight double mark, if a “ comes before its end.
 - Of two overlapping terms with as many characters, the one that starts first wins. A term as it's defined, or in capitals, beats another's plural.
 - A capitalized phrase that was never defined isn't a broken reference.
 - A reference to 4.2(b) is good if "(b)" is written inside 4.2's text, other than joined to a word or a number as in "7(b)". It then relies on all of that text. The "(b)" of "clause 7(a) or (b)" only counts if words follow it and the text has an earlier item, whichever document that clause is in. Even then only a full reference finds it, and an item alone looks further up. The "(b)" of "paragraph (b)" or of "paragraph (a), or (b)" never counts, even if that reference is ignored.
