@@ -1,21 +1,23 @@
 # Notes
 
 ## Open questions
-- **Should `The "Goods" are bolts.` be a definition, as `"The Goods" are bolts.` is?** Here it isn't, as before, which is an exception to rule 10. Otherwise `The "Supplier" shall deliver.` would be one too, and would hide that the real definition had been deleted, against rule 5.
-- **Should `(within the meaning of "Tax", the "Fee")` go on defining "Fee", when `(within the meaning of "Tax", "the Fee")` only mentions it?** Here it does, or its users would no longer be told, against rule 1. A comma alone before a last `the "Fee"` makes no list before "means" either. That's the other exception to rule 10.
-- **Should `The Goods means bolts.`, with no quotation marks, lose its article too?** Here it doesn't, since the ticket only speaks of quotations. So it doesn't reach "Insure the Goods", and it's another term than `"The Goods"`: putting the marks in gives `BROKEN … uses "The Goods"`.
+- **Is "Schedule 2, clause 4" the schedule's 4?** Here only "paragraph" and "para." go on after the comma, since the ticket gives "any keyword" just for the form with "of". So it cites all of Schedule 2 and the body's 4, as "Subject to Schedule 2, clause 4 applies" needs.
+- **Should a contract's first schedule of a kind bring BROKEN lines for the others of that kind that it already cites?** Here it doesn't. If 7 cites Schedule 3 and an edit adds Schedule-1, Schedule 3 is missing from both versions, so it isn't newly broken.
+- **Is the caption of a part or a schedule wording?** Here it is, like any caption, since it may be "(other than the cap)". So rewriting "clause 7" as "paragraph 1 of Schedule 3 (Audit)" is a change of words.
+- **Is "paragraph 2 to paragraph 5 of Schedule 1" all the schedule's?** Here it is if the keyword is the same, by rule 11. So "the reference in clause 2 to clause 5 of Schedule 1" doesn't cite the body's 2, once the contract has a Schedule.
 
 ## Rules that must always hold
-1. If my clause depends on an edit, through any number of steps, I'm told, with the changed words and a chain that really leads to my clause.
+1. If my clause depends on an edit, through any number of steps and any schedule, I'm told, with the changed words and a chain that really leads to my clause.
 2. I get one notice for an edit, however many ways it reaches my clauses, and even if the references go in a circle.
 3. Where defined terms overlap, the longest wins.
-4. Renumbering that leaves every reference pointing at the same text is never reported as a change of meaning, and ends no watch. README.md gives the limit for clauses that read the same.
+4. Renumbering that leaves every reference pointing at the same text is never reported as a change of meaning, and ends no watch. That includes relabelling a schedule, and moving a clause into or out of one. README.md gives the limit for clauses that read the same.
 5. If an edit breaks a reference that my clause relies on, I'm told, and I'm not told again while it stays broken.
 6. An edit is saved whole, along with its notices, or not at all. A notice is kept whole until I acknowledge it, and stops nobody's edit while the disk has room.
 7. Only a negotiator can change a contract, and never on top of a version that they haven't seen.
-8. A reference to another document never gives a chain or a BROKEN line, and a change to its number is never taken for renumbering. A reference inside its caption is judged by itself: "paragraph 2 (as varied by clause 4) of Schedule 1" relies on our clause 4, and "paragraph 2 (except paragraph 2.1) of Schedule 1" on our 2.1.
+8. A reference to another document never gives a chain or a BROKEN line, and a change to its number is never taken for renumbering. A reference inside its caption is judged by itself: in the body, "paragraph 2 (as varied by clause 4) of Schedule 1" relies on clause 4, and "paragraph 2 (except paragraph 2.1) of Schedule 1" on clause 2.1, whoever's schedule that is.
 9. Which apostrophe or hyphen a term is typed with never decides who relies on it.
 10. Whether the article is inside or outside a term's quotation marks never decides who relies on it. README.md gives the two exceptions.
+11. No reference or watch confuses a schedule's paragraph with a clause, or another schedule's paragraph, of the same number.
 
 ## Other rules
 - A lawyer is only told of a plain renumbering if one of their own clauses got a new number. The notice is then of the kind `renumbered`, and names no change.
@@ -38,19 +40,25 @@
 - A capitalized phrase that was never defined isn't a broken reference.
 - A reference to 4.2(b) is good if "(b)" is written inside 4.2's text, other than joined to a word or a number as in "7(b)". It then relies on all of that text. The "(b)" of "clause 7(a) or (b)" only counts if words follow it and the text has an earlier item, whichever document that clause is in. Even then only a full reference finds it, and an item alone looks further up. The "(b)" of "paragraph (b)" or of "paragraph (a), or (b)" never counts, even if that reference is ignored.
 - A number ends a list of references, and isn't part of it, if it's followed by a unit, a month, thousands or a code: "clause 4 to 30 days", "to 30 June", "to 2,500" or "and 11 U.S.C.". A list that begins in digits doesn't go on with "I", as in "under Section 4, I agree".
-- A number that may or may not go on with a list is cited, so that no lawyer misses a change. So "(a) sue under clause 4(a), or (b) leave" cites 4(b), "under clause 1, 4 copies" cites 4, and "paragraph 4 to paragraph 5 of Schedule 1" cites our 4.
+- A number that may or may not go on with a list is cited, so that no lawyer misses a change. So "(a) sue under clause 4(a), or (b) leave" cites 4(b), "under clause 1, 4 copies" cites 4, and "clause 4 to clause 5 of the Escrow Agreement" cites our 4.
 - A list only goes on past a semicolon, an em dash, "above", "below" or "hereof" if its keyword is plural, and then only with a whole number.
 - "Clause 3 to clause 5" is a range, even in "the reference in clause 3 to clause 5", so that no lawyer misses a change. An "inclusive" is part of its range, so "2 to 5 inclusive of Schedule 1" is the schedule's.
 - A lone item in a list takes the place of the last one in its own style, so "4(a)(i) and (b)" cites 4(b), and "4(a)(i) and (ii)" cites 4(a)(ii).
 - A range's ends are looked up together. In 1(m)(ii), "paragraphs (i) to (k)" is 1(i) to 1(k), though "(i)" by itself would be 1(m)(i). If no level has both ends, each is looked up by itself.
-- An item alone that can't be found is broken under its label, so it isn't reported again when its clause moves.
+- An item alone that can't be found is broken under its label, so it isn't reported again when its clause moves. Nor is a broken "paragraph 9" or "Part C" that leaves its schedule unsaid.
+- "Subparagraph" is read as "paragraph" is.
+- "Of the Agreement", "of this Contract" and "of this Services Agreement" are read as "of this Agreement" is. None of those is wording, nor is "of this Schedule" or "of this Part".
+- "Of this Schedule" is the citing clause's schedule, whichever kind it says. Outside a part, so is "of this Part". In the body, both mean the body.
+- In the body, a "Part B" of no schedule is only words, and "clause 4 of Part B" cites 4. So a clause that has one is reworded by moving into a schedule, and needs a MOVE to keep its watches.
+- Inside a part, a range of paragraphs is the part's if that has both ends, and else the schedule's.
+- An item alone stays one beside a schedule, so "paragraph (a) of Schedule 2" cites just Schedule-2.
 - A caption is up to 100 bytes in parentheses, which may be nested. A number may have several.
-- The names of other documents count only as README.md capitalizes them, so "of schedule 1" is this contract. A title may have "and", "of" or "&" in it, but not just before its last word. It runs to the last capitalized word, so "the Total Contract Price" isn't one.
+- The names of statutes and other agreements count only as README.md capitalizes them. A title may have "and", "of" or "&" in it, but not just before its last word. It runs to the last capitalized word, so "the Total Contract Price" isn't one.
 - "GDPR Art. 28" is our 28, as "GDPR Article 28" is, and a sentence that ends in "the art." cites a number that begins the next.
 - A statute's title is capitalized words, "and" and "of", up to Act, Code, Directive, GDPR or Regulation. After "of the", an Act's may also have marks, years, "at", "with" and "etc.".
 - "The Source Code" is a statute, as the Bankruptcy Code is, even if the contract defines it.
 - Moving a clause into or out of a cited clause or range changes the citing clause's meaning. Reordering within it doesn't, unless an end of the range then names an item of another clause. An end that names an item takes in all of the text that holds it.
-- Text that an edit deletes or writes over, and puts unchanged under another number, is the same clause renumbered, whatever clause numbers it cites. To renumber and reword a clause in one edit and keep its watches, use MOVE.
+- Text that an edit deletes or writes over, and puts unchanged under another number, is the same clause renumbered, whatever clauses or schedules it cites. To renumber and reword a clause in one edit and keep its watches, use MOVE.
 - A sub-clause that reads the same as another can be renumbered without being put. When two headings are swapped, the "Not used." under each goes with its heading.
 - Swapping two sub-clauses between headings is renumbering, even if "Unlimited." goes from under "Supplier's liability" to under "Buyer's liability". One that begins in lower case has a lead-in, and so changes.
 - A broken reference that's renumbered is another one. If a missing 4.7 is rewritten as a missing 5.7, that's a change, and newly broken.
@@ -61,7 +69,7 @@
 - A clause that an edit moves into or out of a watched one counts as the lawyer's for all of that edit.
 - A watch needs a clause with exactly that number. A negotiator may watch too, and is told of their own edits.
 - In a clause's text, each run of white space becomes one space, accents are composed, and invisible characters are refused.
-- 4.02 and 4.2 are the same number. A number has up to 12 parts, and one edit may move clauses 100,000 times.
+- 4.02 and 4.2 are the same number. So are Schedule-2 and Schedule-02, but not Schedule-II. A number has up to 12 parts besides its schedule and Part, and one edit may move clauses 100,000 times.
 - Roman numerals are in order up to (xxxix). From (xl) on, they're in alphabetical order among the letters.
 - A contract's name is up to 64 of a-z, 0-9, "-", "_" and ".". A contract can be emptied, but not removed.
 - A saved contract is read by today's rules in both versions of an edit, so a new rule by itself gives no notice or BROKEN line. If that puts it over the limit on dependencies, its next edit has to bring it back under.
