@@ -730,6 +730,28 @@ test "a list of terms is the same with its articles inside or outside the quotat
   })
 }
 
+// ## Schedules
+
+test "a schedule is saved, watched and moved like any clause, apart from the body" {
+  lines: List<Str> = ["4 Pay.", "Schedule-2 Prices:", "Schedule-2/4 Rent.", "Schedule-3/4 Tax."]
+  with_contract(lines, ["Schedule-2/4"], () => {
+    expect publish("nina", 1, ["PUT 4 Pay now.", "PUT Schedule-3/4 Duty."]) == "OK 2 0"
+    expect receive("ann") == ""
+    expect publish("nina", 2, ["PUT Schedule-2 Costs:"]) == "OK 3 0"
+    expect chains_sent_to_ann() == ["CHAIN Schedule-2 > Schedule-2/4 continues its lead-in"]
+    expect publish("nina", 3, ["MOVE Schedule-2 Annex-A"]) == "OK 4 0"
+    expect receive("ann")
+      == "NOTICE 2 renumbered msa 4 nina\nRENUMBERED Schedule-2/4 Annex-A/4\nEND"
+
+    power_loss()
+    start([])
+    log_in("later", "ann")
+    expect send("later", "READ msa")
+      == "OK 4 4\n4 Pay now.\nAnnex-A Costs:\nAnnex-A/4 Rent.\nSchedule-3/4 Duty."
+    expect send("later", "WATCHES msa\nUNWATCH msa Annex-A/4") == "OK 4 1\nAnnex-A/4 Rent.\nOK"
+  })
+}
+
 // ## Races and failures
 
 test "clients that act at once give a lawyer each edit once, in order" {

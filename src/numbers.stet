@@ -1,8 +1,10 @@
 // Clause numbers, such as 4, 4.2, 12A and 4.2(b)(iii). A reference may also have a relative one,
-// such as (b)(iii), which no clause has.
+// such as (b)(iii), which no clause has. In a schedule, a number begins with headings, as
+// Schedule-2 and Schedule-2/Part-B/4 do.
 import ./tokens
 
-pub const max_parts = 12
+const max_parts = 12  // besides the headings
+pub const max_depth = max_parts + 2
 const max_digits = 6
 const max_label_size = 6
 const longest_roman_numeral = "xxxviii"  // of those below 40
@@ -11,25 +13,54 @@ const letters_and_digits = ascii_set_where(c => c.is_digit() or c.is_letter())
 const roman_ones: List<Text> = ["", "I", "II", "III", "IV", "V", "VI", "VII", "VIII", "IX"]
 const roman_marks = ascii_set("(ivxIVX)")
 
+// The kinds of schedule. Their titles are in alphabetical order, which their keys rely on.
+pub table Kind | title: Str   | plural: Str {
+  annex        | "Annex"      | "Annexes"
+  appendix     | "Appendix"   | "Appendices"
+  attachment   | "Attachment" | "Attachments"
+  exhibit      | "Exhibit"    | "Exhibits"
+  schedule     | "Schedule"   | "Schedules"
+}
+
+// What a number names. A schedule's paragraph is a clause.
+pub type Level = schedule | part | clause
+
 // Numbers are in the contract's order when their keys are, and two with the same key are the same
 // number, as 4.2 and 4.02 are. A clause's key begins the key of each of its sub-clauses.
 pub type Number {
-  pub readonly parts: List<Text>,  // as written: "4", ".2" and "(b)"
+  pub readonly parts: List<Text>,  // as written: "Schedule-2", "Part-B", "4", ".2" and "(b)"
   pub readonly key: Text,
 }
 
 pub Number is Shown {
-  fn text(self) -> Text { @parts.join("") }
+  fn text(self) -> Text {
+    var text = ""
+    for at, part in @parts {
+      if at > 0 and is_heading(@parts[at - 1]) { text.push('/') }
+      text.add(part)
+    }
+
+    text
+  }
 }
+
+fn is_heading(part: Str) -> Bool { part[0].is_letter() }
+
+fn depth_below_headings(parts: [Text]) -> Int { parts.count(part => not is_heading(part)) }
 
 // Returns none if there are too many parts.
 fn from_parts(take parts: List<Text>) -> Number? {
-  if parts.size > max_parts { return none }
+  if depth_below_headings(parts) > max_parts { return none }
   key = parts.map(part => "{part_key(part)} ").join("")
   Number { parts, key }
 }
 
 fn part_key(part: Str) -> Text {
+  // A heading's key begins with a capital, so it comes after any clause's beside it.
+  if is_heading(part) and part.cut('-') is (title, some(label)) {
+    return "{title}-{part_key("({label})").trim_prefix("(")}"
+  }
+
   label = part.trim_prefix(".").trim_prefix("(").trim_suffix(")")
   opening = if part.starts_with("(") { "(" } else { "" }
   digit_count = label.bytes.skip(0, digits)
@@ -94,13 +125,19 @@ pub fn scan(text: Str) -> Number? {
   with_later_parts(first, text[first.size..])
 }
 
-// Reads a number that begins with a Roman numeral from I to XXXIX, and says how much text it took.
-pub fn scan_roman(text: Str) -> (Number, Size)? {
-  numeral = first_label(text)
+// The value of a Roman numeral from I to XXXIX.
+fn roman_value(numeral: Str) -> Int? {
   tens = numeral.bytes.skip(0, "X")
   value = 10 * tens + try roman_ones.find(numeral[tens..])
+  if value is 1..=39 { value } else { none }
+}
+
+// Reads a number that begins with a Roman numeral, and says how much text it took.
+pub fn scan_roman(text: Str) -> (Number, Size)? {
+  numeral = first_label(text)
+  value = try roman_value(numeral)
   rest = text[numeral.size..]
-  if value is not 1..=39 or tokens.is_word(rest) { return none }
+  if tokens.is_word(rest) { return none }
   number = try with_later_parts("{value}", rest)
   (number, numeral.size + number.parts[1..].sum(part => part.size))
 }
@@ -124,8 +161,38 @@ fn with_later_parts(first: Str, text: Str) -> Number? {
 
 // Reads a text that's a number and nothing else.
 pub fn parse(text: Str) -> Number? {
+  (first, rest) = text.cut('/')
+  kind = Kind.all.first_where(it => first.starts_with(it.title)) else return parse_clause(text)
+  schedule = try parse_heading(kind.title, first)
+  (second, last) = (rest else return schedule).cut('/')
+  part = parse_heading("Part", second) else return (try parse_clause(try rest)).inside(schedule)
+  (try parse_clause(last else return part.inside(schedule))).inside(part.inside(schedule))
+}
+
+fn parse_clause(text: Str) -> Number? {
   number = try scan(text)
   if number.text() == text { number } else { none }
+}
+
+fn parse_heading(title: Str, text: Str) -> Number? {
+  label = try text.strip_prefix("{title}-")
+  is_whole_number = is_numeral(label) and label.bytes.all(c => c.is_digit())
+  is_letter = label.size == 1 and label[0] is 'A'..='Z'
+  if is_whole_number or is_letter or roman_value(label) is not none {
+    from_parts([text])
+  } else {
+    none
+  }
+}
+
+pub fn Number.level(self) -> Level {
+  last = @parts[@parts.size - 1]
+  if not is_heading(last) { :clause } else if last.starts_with("Part-") { :part } else { :schedule }
+}
+
+// This clause of a schedule or a part, or this part of a schedule.
+pub fn Number.inside(self, outer: Number) -> Number {
+  Number { parts: outer.parts + @parts, key: outer.key + @key }
 }
 
 // Whether `other` is this clause, or one of its sub-clauses at any depth.
@@ -156,7 +223,7 @@ pub fn Number.ancestor_keys(self) -> List<Str> {
 // The number that this clause gets when `from`, which covers it, is renumbered as `to`. It's none
 // if that would have too many parts.
 pub fn Number.moved(self, from: Number, to: Number) -> Number? {
-  require from.covers(self)
+  require from.covers(self) and from.level() == to.level()
 
   from_parts(to.parts + @parts[from.parts.size..])
 }
@@ -167,8 +234,7 @@ pub fn Number.is_relative(self) -> Bool { @key.starts_with("(") }
 
 // What this relative number stands for under `base`. It's none if that would have too many parts.
 pub fn Number.under(self, base: Number) -> Number? {
-  if base.parts.size + @parts.size > max_parts { return none }
-  Number { parts: base.parts + @parts, key: base.key + @key }
+  if depth_below_headings(base.parts) + @parts.size > max_parts { none } else { @inside(base) }
 }
 
 type Script = numeric | lower_case | upper_case

@@ -59,3 +59,55 @@ test "a sub-clause moves with its parent" {
 }
 
 test "no text makes the reader panic" (text: Text) { _ = scan("4" + text) }
+
+// ## Schedules
+
+test "a schedule, a part or a paragraph reads back as it was written" {
+  label = each("2", "02", "999999", "B", "I", "XXXIX")
+  below = each("", "/4.1(a)", "/Part-{label}", "/Part-{label}/12A")
+  text = "{each(Kind.all).title}-{label}{below}"
+  expect number(text).text() == text
+}
+
+test "nothing else is one" {
+  label = each("", "b", "iv", "AB", "XL", "IIII", "2A", "2.1", "2(a)", "-2", "1234567", "É")
+  expect parse("Annex-{label}") is none and parse("Annex-1/Part-{label}/4") is none
+  others = """
+    Rider-1 annex-1 Annexes-1 Annex Part-A Part-A/4 4/5 4/Part-A Annex-1/ Annex-1//4 Annex-1/(a)
+    Annex-1/part-A Annex-1/4/5 Annex-1/4/Part-A Annex-1/Part-A/ Annex-1/Part-A/Part-B Annex-1/Annex-2
+    """
+  for text in others.words() { expect (text, parse(text)) == (text, none) }
+}
+
+test "schedules come after the body, by kind and label, with their own paragraphs first" {
+  in_order = """
+    999999 Annex-IV Annex-V Annex-IX Annex-X Appendix-1 Attachment-1 Exhibit-Z Schedule-2
+    Schedule-2/9 Schedule-2/9(a) Schedule-2/10 Schedule-2/Part-2 Schedule-2/Part-2/1
+    Schedule-2/Part-10 Schedule-2/Part-A Schedule-2/Part-VIII Schedule-2/Part-IX Schedule-10
+    Schedule-A Schedule-I Schedule-II
+    """
+  keys = in_order.words().map(text => number(text).key)
+  for i in 1..keys.size { expect keys[i - 1] < keys[i] }
+}
+
+test "a number covers just what has it before a slash, a point or an item" {
+  all = """
+    2 2.2 Annex-2 Annex-2/2 Schedule-2 Schedule-22 Schedule-I Schedule-II Schedule-II/2 Schedule-2/2
+    Schedule-2/2.2 Schedule-2/2(a) Schedule-2/22 Schedule-2/Part-2 Schedule-2/Part-2/2
+    Schedule-2/Part-22 Schedule-22/2
+    """
+  for outer in all.words() {
+    for inner in all.words() {
+      is_within = inner == outer or ["/", ".", "("].any(mark => inner.starts_with(outer + mark))
+      expect (outer, inner, number(outer).covers(number(inner))) == (outer, inner, is_within)
+    }
+  }
+}
+
+test "a clause of any depth moves into a part, and out again" {
+  deep = "7" + ".1".repeat(11)
+  inside = number("Annex-B/Part-1/{deep}")
+  expect number(deep).moved(number("7"), number("Annex-B/Part-1/7")) == inside
+  expect inside.moved(number("Annex-B/Part-1/7"), number("7")) == number(deep)
+  expect parse("{inside}.1") is none
+}

@@ -61,7 +61,7 @@ pub fn of(before: [Clause], after: [Clause], edited: Edited) -> Pairing {
   // Parents may read the same too, so each round goes by where the last one took them to be, and
   // settles one more level.
   var pairing = pair_groups(groups, edited, parents: Pairing {})
-  for _ in 0..numbers.max_parts {
+  for _ in 0..numbers.max_depth {
     invariant is_within(pairing, groups) and has_settled_all(pairing, groups, edited.written)
 
     next = pair_groups(groups, edited, parents: pairing)

@@ -59,9 +59,14 @@ fn parse_step(line: [u8]) -> Step {
   match words {
     ["PUT", number, _, ..] => :put(parse_number(number), parse_text(words[2..]))
     ["DELETE", number] => :delete(parse_number(number))
-    ["MOVE", from, to] => :move(parse_number(from), parse_number(to))
+    ["MOVE", from, to] => parse_move(parse_number(from), parse_number(to))
     else => fail Refusal(:bad, "a step is PUT number text, DELETE number or MOVE number number")
   }
+}
+
+fn parse_move(from: Number, to: Number) -> Step {
+  if from.level() == to.level() { return :move(from, to) }
+  fail Refusal(:bad, "a schedule moves to a schedule, a part to a part, and a clause to a clause")
 }
 
 // Texts that look the same have to be the same, or a use of a defined term could be hidden.
@@ -81,7 +86,10 @@ fn parse_text(words: [Str]) -> Text {
 }
 
 fn parse_number(word: Str) -> Number {
-  numbers.parse(word) else fail Refusal(:bad, "a clause's number looks like 4, 4.2 or 4.2(b)")
+  numbers.parse(word) else fail Refusal(
+    :bad,
+    "a clause's number looks like 4, 4.2(b), Schedule-2 or Annex-A/Part-1/4",
+  )
 }
 
 fn parse_count(word: Str) -> Int {

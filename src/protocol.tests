@@ -17,6 +17,21 @@ test "a bad step is named" {
   _ = edit_of(["PUT 1 x", bad]) catch e { expect e.detail.starts_with("step 2: ") }
 }
 
+test "MOVE takes a schedule to a schedule, a part to a part, and a clause to a clause" {
+  levels: List<List<Str>> = [
+    ["Annex-B", "Schedule-2"],
+    ["Annex-B/Part-1", "Schedule-2/Part-A"],
+    ["7", "Annex-B/1", "Schedule-2/Part-A/4(a)"],
+  ]
+  (old_level, new_level) = (each(levels), each(levels))
+  (from, to) = (each(old_level), each(new_level))
+  if old_level == new_level {
+    expect edit_of(["MOVE {from} {to}"]) == :publish("msa", 3, [move(from, to)])
+  } else {
+    expect edit_of(["MOVE {from} {to}"]) fails Refusal { code: :bad, .. }
+  }
+}
+
 test "a malformed request is refused" {
   expect parse(
     each("READ", "READ MSA", "EDIT msa", "EDIT msa -1", "EDIT msa 0"),
