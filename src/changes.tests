@@ -30,6 +30,13 @@ test "renumbering with the references kept up isn't a change" {
   expect summary(sample, [move("2", "7.1"), move("3", "2"), put("2", "See clause 7.1.")]) == []
 }
 
+test "another keyword isn't a change, and another caption or joining word is" {
+  lines: List<Str> = ["1 Pay.", "2 Deliver.", "3 See clauses 1 (Fees) and 2."]
+  expect summary(lines, [put("3", "See Section 1 (Fees) and § 2 of this Agreement.")]) == []
+  reworded = each("See clauses 1 (Tax) and 2.", "See clauses 1 (Fees) or 2.")
+  expect summary(lines, [put("3", reworded)]) == ["altered 3"]
+}
+
 test "a reference that's left behind by renumbering has changed, though its words haven't" {
   expect summary(sample, [move("2", "4"), move("1", "2")]) == ["altered 3: cites 2"]
   expect summary(sample, [move("2", "4"), move("1", "2"), put("3", "Read clause 2.")])

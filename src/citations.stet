@@ -1,5 +1,8 @@
 // Finds numbered references in a clause's text, such as "clause 4.2", "paragraph (a)" or "Sections
 // 3, 5 and 7 to 9".
+part references
+
+import unicode
 import ./numbers { Number }
 import ./tokens { Token }
 
@@ -23,6 +26,7 @@ const months: List<Text> = [
 ]
 
 const digits = ascii_set_where(c => c.is_digit())
+const keyword_prefixes: List<Text> = ["§", "sub-", "sub\u{2010}", "sub\u{2011}"]
 const closing_marks = ascii_set(",.;:)")
 const title_marks = ascii_set(",()")
 
@@ -39,11 +43,14 @@ pub data Citation {
   end: Size,
   range_start: Number? = none,
   range_end: Number? = none,
-  is_ours: Bool = true,
 }
 
-// `name` is in lower case and singular, and `end` is where a number may begin.
-data Keyword { name: Text, is_plural: Bool, end: Size }
+// `name` is in lower case and singular. `start` takes in a "sub-", and `end` is where a number may
+// begin.
+data Keyword { name: Text, is_plural: Bool, start: Size, end: Size }
+
+// A keyword and the numbers that follow it. `end` is after the last one's captions.
+data Run { keyword: Keyword, list: List<Citation>, end: Size }
 
 // The words between two numbers. They're `loose` if they may as well be a break in the sentence.
 data Joiner { size: Size, is_range: Bool, is_loose: Bool }
@@ -72,53 +79,33 @@ const range_joiners: List<Text> = [
 
 const asides: List<Text> = [" above", " below", " hereof"]
 
-// Returns the references to this contract's clauses, in the order that they're written.
-pub fn find(text: Str) -> List<Citation> {
-  var found = find_all(text)
-  found.retain(citation => citation.is_ours)
-  for at in 1..found.size {
-    if is_spelled_out_range(text, found[at - 1], found[at]) { end_range(edit found, at) }
-  }
-
+// Returns the numbers that a text cites in any document, in the order that they're written.
+pub fn find_all(text: Str) -> List<Citation> {
+  var found = List<Citation>()
+  for run in take read_runs(text) { found.append(take run.list) }
+  sort_as_written(edit found)
   found
 }
 
-// Returns the references to any document, in the order that they're written.
-pub fn find_all(text: Str) -> List<Citation> {
-  var found = List<Citation>()
+// A caption in the middle of a list may have a list of its own.
+fn sort_as_written(edit found: List<Citation>) { found.sort_by(citation => citation.start) }
+
+fn read_runs(text: Str) -> List<Run> {
+  var runs = List<Run>()
   for token in tokens.split(text) {
     keyword = read_keyword(text, token) else continue
     list = read_list(text, keyword)
-    last = list.last() else continue
-    rest = text[end_of(text, last)..]
-    is_elsewhere = (keyword.name is "§" | "sec" and ends_in_a_code(text[..token.start]))
-      or (last.number.is_relative() and is_of_something_else(rest))
-      or names_another_document(rest)
-    for citation in take list {
-      found.push(Citation { ..citation, is_ours: not is_elsewhere })
-    }
+    end = end_of(text, list.last() else continue)
+    runs.push(Run { keyword, list, end })
   }
 
-  // A caption in the middle of a list may have a list of its own.
-  found.sort_by(citation => citation.start)
-  found
+  runs
 }
 
 // Makes a range of this citation and the one before it.
 fn end_range(edit list: List<Citation>, at: Size) {
   list[at - 1].range_end = list[at].number
   list[at].range_start = list[at - 1].number
-}
-
-// Whether these are the ends of a range that says its keyword again, as "clause 3 to clause 5"
-// does.
-fn is_spelled_out_range(text: Str, first: Citation, last: Citation) -> Bool {
-  at = end_of(text, first)
-  joiner = read_joiner(text[at..]) else return false
-  if not joiner.is_range or joiner.is_loose or at + joiner.size >= last.start { return false }
-  between = text[at + joiner.size..last.start].lower_ascii()
-  word = between.trim_end().trim_prefix("sub-")
-  keywords.has(word) or abbreviations.has(word.trim_suffix("."))
 }
 
 fn read_keyword(text: Str, token: Token) -> Keyword? {
@@ -128,9 +115,12 @@ fn read_keyword(text: Str, token: Token) -> Keyword? {
   is_short = rest.starts_with(".") and abbreviations.has(name)
   if not (is_short or keywords.has(name)) { return none }
   if rest.first_bytes(3).equals_no_case_ascii("(s)") { return none }
+  before = text[..token.start]
+  prefix = keyword_prefixes.first_where(it => before.last_bytes(it.size).equals_no_case_ascii(it))
   Keyword {
     name,
     is_plural: word.ends_with("s") or text[..token.end].ends_with("§§"),
+    start: token.start - (prefix?.size else 0),
     end: text.bytes.skip(if is_short { token.end + 1 } else { token.end }, " "),
   }
 }
@@ -241,10 +231,8 @@ fn caption_size(rest: Str) -> Size? {
 
 // ## Other documents
 
-// Whether the words before a § or a "Sec." end like "11 U.S.C. ". The § may be the second of two.
-fn ends_in_a_code(before: Str) -> Bool {
-  codes.any(code => before.trim_suffix("§").trim_end().ends_with(code))
-}
+// Whether the words before a § or a "Sec." end like "11 U.S.C. ".
+fn ends_in_a_code(before: Str) -> Bool { codes.any(code => before.trim_end().ends_with(code)) }
 
 // Whether the words after a number make it the title of a code, as in "clause 4 and 11 U.S.C.".
 fn begins_with_a_code(rest: Str) -> Bool { codes.any(code => rest.trim_start().starts_with(code)) }

@@ -1,6 +1,6 @@
 // The numbers that a text cites, with ".." before the end of a range.
 fn cited(text: Str) -> Text {
-  find(text)
+  find(text).citations
     .map(it => if it.range_start is not none { "..{it.number}" } else { "{it.number}" })
     .join(" ")
 }
@@ -332,7 +332,7 @@ test "each citation is where it says, in order" (picks: List<u8>) {
   ]
   text = picks.map(pick => pieces[Int(pick) % pieces.size]).join("")
   var end = 0
-  for citation in find(text) {
+  for citation in find(text).citations {
     expect end <= citation.start
     expect citation.number.text().ends_with(text[citation.start..citation.end])
     end = citation.end
@@ -350,4 +350,27 @@ test "no two citations overlap, in any of the shorter forms" (picks: List<u8>) {
     expect end <= citation.start < citation.end <= text.size
     end = citation.end
   }
+}
+
+// ## Wording
+
+test "a reference's keyword isn't wording, nor is calling it this Agreement's" {
+  keyword = each("Section ", "sub-clause ", "SUB\u{2011}PARAGRAPH ", "cl.", "§§ ", "Articles ")
+  owner = each("", " of this Agreement", " OF THE CONTRACT", " of this Sub-Licence Agreement")
+  expect find("See {keyword}7 (Tax) or 8{owner}, too.").wording == "See \n (Tax) or \n, too."
+  expect find("See clause 7 to {keyword}8{owner}.").wording == "See \n to \n."
+}
+
+test "all of a reference to another document is wording" {
+  text = "See clause 7 {each(other_documents)}."
+  expect find(text).wording == text
+}
+
+test "the wording has a mark for each citation, whatever the text" (picks: List<u8>) {
+  pieces: List<Str> = [
+    "Article ", "sub-", "cl", "para.", "§", "IV", "4", ".", "(a)", " to ", ", ", " (", ")", " ",
+    " of this ", " of the ", "Agreement", "é",
+  ]
+  found = find(picks.map(pick => pieces[Int(pick) % pieces.size]).join(""))
+  expect found.wording.count("\n") == found.citations.size
 }

@@ -43,7 +43,7 @@ const roman_numerals: List<Text> = ["I", "II", "III", "IV", "V"]
 const first_words: List<Text> = ["item", "étape", "Item", "Étape", "(item)", "1st"]
 const separators: List<Text> = [" ", "; ", ";", ":", "—"]
 
-// What a clause says, apart from the numbers of this contract that it cites. `elsewhere` is a
+// What a clause says, apart from its references to this contract. `elsewhere` is a
 // reference to another document, which is only words. `labels` are those of the items that are
 // written inside it, each of which comes after `separator`.
 pub data Words {
@@ -55,7 +55,6 @@ pub data Words {
   elsewhere: Text,
   labels: List<Text>,
   separator: Text,
-  keyword: Text,
   first_word: Text,
   is_lead_in: Bool,
 }
@@ -68,7 +67,7 @@ pub fn Reference.numbers(self) -> List<Text> {
 }
 
 // `id` is written in the text too, so that no two clauses read the same.
-pub data Item { id: Int, number: Text, words: Words, cites: List<Reference> }
+pub data Item { id: Int, number: Text, words: Words, keyword: Text, cites: List<Reference> }
 pub data Draft { items: List<Item> = [] }
 
 pub fn any_number(edit rng: Rng) -> Text {
@@ -116,7 +115,6 @@ pub fn any_item(edit rng: Rng, id: Int, number: Str) -> Item {
     elsewhere: any_other_document(edit rng),
     labels: copy labels[..rng.below(3)],
     separator: separators[rng.below(separators.size)],
-    keyword: keywords[rng.below(keywords.size)],
     first_word: first_words[rng.below(first_words.size)],
     is_lead_in: rng.below(4) == 0,
   }
@@ -130,10 +128,10 @@ pub fn any_item(edit rng: Rng, id: Int, number: Str) -> Item {
 
   if lone_items.get(rng.below(12)) is some(first) { cites.push(Reference { first, last: none }) }
 
-  Item { id, number, words, cites }
+  Item { id, number, words, keyword: keywords[rng.below(keywords.size)], cites }
 }
 
-fn Words.spell(self, number: Str) -> Text {
+fn Item.spell(self, number: Str) -> Text {
   if @keyword is not "Article" | "section" { return number }
   for at, numeral in roman_numerals {
     top = "{at + 1}"
@@ -145,8 +143,8 @@ fn Words.spell(self, number: Str) -> Text {
 
 pub fn Item.text(self) -> Text {
   definition = @words.defines.map(it => @words.definition.replace("#", @words.article + it)) else ""
-  written = @cites.map(it => it.numbers().map(number => @words.spell(number)).join(" to "))
-  cited = written.map(it => ", see {@words.keyword} {it} too").join("")
+  written = @cites.map(it => it.numbers().map(number => @spell(number)).join(" to "))
+  cited = written.map(it => ", see {@keyword} {it} too").join("")
   ending = if @words.is_lead_in { ":" } else { "." }
   duty = "{@words.first_word} {@id} takes {@words.days} days for {@words.phrase}"
   items = @words.labels.map(label => "{@words.separator}{label} work").join("")

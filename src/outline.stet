@@ -1,7 +1,7 @@
 // Works out what each clause of one version of a contract relies on. Clauses are named here by
 // their positions.
 import unicode
-import ./citations { Citation }
+import ./citations { Citation, Found }
 import ./clauses { Clause, Span, are_in_order, span_of }
 import ./numbers { Number }
 import ./refusal { Refusal }
@@ -41,7 +41,7 @@ pub data Link {
 }
 
 pub type Reading {
-  pub readonly wording: Text,         // the clause's text without the numbers that it cites
+  pub readonly wording: Text,         // the clause's text without its references
   pub readonly links: List<Link>,     // its citations in order, then its terms, then its lead-ins
   pub readonly broken: List<Number>,  // the numbers that it cites and that no clause has
   first_links: Map<Size, Size>,       // the position of the first link to each target
@@ -163,18 +163,7 @@ pub fn Outline.reason(self, at: Size, target: Size) -> Reason {
   :uses_term(definition.name)
 }
 
-pub fn wording(text: Str) -> Text { without_numbers(text, citations.find(text)) }
-
-// A clause's text can't have a control character, so one marks where each number was.
-fn without_numbers(text: Str, cited: [Citation]) -> Text {
-  var kept = "", at = 0
-  for citation in cited {
-    kept.add("{text[at..citation.start]}\n")
-    at = citation.end
-  }
-
-  kept + text[at..]
-}
+pub fn wording(text: Str) -> Text { citations.find(text).wording }
 
 // The labels such as "(b)" in a text, but not one that's joined to a word or a number, as those in
 // "day(s)" and "4(b)(i)" are, or that's only cited, as in "clause 4(a) and (b)".
@@ -212,7 +201,7 @@ fn Reader.read(edit self, at: Size) -> Reading {
   }
 
   clause = @clauses[at]
-  cited = citations.find(clause.text)
+  Found { citations: cited, wording: words } = citations.find(clause.text)
   var links = List<Link>(), broken = List<Number>()
   candidates = @candidates(clause.number, cited)
   for citation in cited {
@@ -237,12 +226,7 @@ fn Reader.read(edit self, at: Size) -> Reading {
   }
 
   links.push(@link(:continues, @lead_ins(clause)))
-  Reading {
-    wording: without_numbers(clause.text, cited),
-    first_links: first_links(links),
-    links,
-    broken,
-  }
+  Reading { wording: words, first_links: first_links(links), links, broken }
 }
 
 fn first_links(links: [Link]) -> Map<Size, Size> {

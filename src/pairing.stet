@@ -84,7 +84,7 @@ pub fn of(before: [Clause], after: [Clause], edited: Edited) -> Pairing {
   pairing
 }
 
-// Whether the old clause and the new one have the same text, apart from the numbers that they cite.
+// Whether the old clause and the new one have the same text, apart from their references.
 pub spec fn read_the_same(
   before: [Clause],
   original: ClauseId,

@@ -222,7 +222,11 @@ fn unquoted_term(text: Str, words: [Token]) -> Text? {
   }
 
   term = text[..words[size - 1].end]
-  if is_name(words[size - 1].text) and citations.find(term).is_empty() { term } else { none }
+  if is_name(words[size - 1].text) and citations.find(term).citations.is_empty() {
+    term
+  } else {
+    none
+  }
 }
 
 fn is_name(word: Str) -> Bool { tokens.is_capitalized(word) or word[0].is_digit() }
