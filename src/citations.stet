@@ -1,9 +1,9 @@
-// Finds numbered references in a clause's text, such as "clause 4.2", "paragraph (a)" or "Sections
-// 3, 5 and 7 to 9".
+// Finds numbered references in a clause's text, such as "clause 4.2", "paragraph (a)", "Schedule 2"
+// or "Sections 3, 5 and 7 to 9".
 part references
 
 import unicode
-import ./numbers { Number }
+import ./numbers { Kind, Level, Number }
 import ./tokens { Token }
 
 const keywords: List<Text> = [
@@ -11,7 +11,6 @@ const keywords: List<Text> = [
 ]
 
 const abbreviations: List<Text> = ["art", "cl", "para", "sec"]  // which need a full stop
-const attachments: List<Text> = ["Annex", "Appendix", "Attachment", "Exhibit", "Schedule"]
 const codes: List<Text> = ["C.F.R.", "U.S.C."]
 const statutes: List<Text> = ["Act", "Code", "Directive", "GDPR", "Regulation", "Regulations"]
 
@@ -47,7 +46,11 @@ pub data Citation {
 
 // `name` is in lower case and singular. `start` takes in a "sub-", and `end` is where a number may
 // begin.
-data Keyword { name: Text, is_plural: Bool, start: Size, end: Size }
+data Keyword { name: Text, kind: Kind?, is_plural: Bool, start: Size, end: Size }
+
+fn Keyword.level(self) -> Level {
+  if @kind is none { :clause } else { :schedule }
+}
 
 // A keyword and the numbers that follow it. `end` is after the last one's captions.
 data Run { keyword: Keyword, list: List<Citation>, end: Size }
@@ -110,22 +113,36 @@ fn end_range(edit list: List<Citation>, at: Size) {
 
 fn read_keyword(text: Str, token: Token) -> Keyword? {
   word = token.text.lower_ascii()
-  name = word.trim_suffix("s")
+  kind = kind_named(word)
+  name = kind?.name else word.trim_suffix("s")
   rest = text[token.end..]
   is_short = rest.starts_with(".") and abbreviations.has(name)
-  if not (is_short or keywords.has(name)) { return none }
+  if not (is_short or keywords.has(name) or kind is not none) { return none }
   if rest.first_bytes(3).equals_no_case_ascii("(s)") { return none }
   before = text[..token.start]
   prefix = keyword_prefixes.first_where(it => before.last_bytes(it.size).equals_no_case_ascii(it))
   Keyword {
     name,
+    kind,
     is_plural: word.ends_with("s") or text[..token.end].ends_with("§§"),
     start: token.start - (prefix?.size else 0),
     end: text.bytes.skip(if is_short { token.end + 1 } else { token.end }, " "),
   }
 }
 
+fn kind_named(word: Str) -> Kind? {
+  if word.equals_no_case_ascii("appendixes") { return Kind.appendix }
+  Kind.all.first_where(
+    it => word.equals_no_case_ascii(it.title) or word.equals_no_case_ascii(it.plural)
+  )
+}
+
 fn read_number(text: Str, start: Size, keyword: Keyword) -> Citation? {
+  if keyword.kind is some(kind) {
+    (number, size) = try numbers.scan_heading(kind.title, text[start..])
+    return Citation { number, start, end: start + size }
+  }
+
   if numbers.scan(text[start..]) is some(number) {
     return Citation { number, start, end: start + number.text().size }
   }
@@ -136,7 +153,9 @@ fn read_number(text: Str, start: Size, keyword: Keyword) -> Citation? {
 }
 
 // Reads the "(a)" of "paragraph (a)".
-fn read_relative(text: Str, start: Size) -> Citation? {
+fn read_relative(text: Str, keyword: Keyword) -> Citation? {
+  if keyword.level() is not :clause { return none }
+  start = keyword.end
   number = try numbers.scan_relative(text[start..])
   if not numbers.is_in_a_sequence(number.parts[0]) { return none }
   Citation { number, start, end: start + number.text().size }
@@ -166,8 +185,7 @@ fn read_joiner(rest: Str) -> Joiner? {
 
 // Reads the numbers that follow a keyword.
 fn read_list(text: Str, keyword: Keyword) -> List<Citation> {
-  first =
-    read_number(text, keyword.end, keyword) else read_relative(text, keyword.end) else return []
+  first = read_number(text, keyword.end, keyword) else read_relative(text, keyword) else return []
   var list: List<Citation> = [first]
   loop {
     previous = list[list.size - 1]
@@ -240,10 +258,12 @@ fn begins_with_a_code(rest: Str) -> Bool { codes.any(code => rest.trim_start().s
 // Whether the words after a list of numbers say that they're another document's.
 fn names_another_document(rest: Str) -> Bool {
   begins_with_word(rest.trim_start().trim_prefix("UK "), "GDPR")
-    or names_an_attachment(rest)
-    or names_another_agreement(rest)
-    or names_a_statute(rest)
-    or names_an_act(rest)
+    or (rest.strip_prefix(" of ") is some(name) and is_another_document(name))
+}
+
+// Whether a text begins with the name of a statute or another agreement.
+fn is_another_document(name: Str) -> Bool {
+  names_another_agreement(name) or names_a_statute(name) or names_an_act(name)
 }
 
 // Whether they're like " of the Lease" or " of clause 4", and not " of this Agreement".
@@ -259,19 +279,19 @@ fn begins_with_word(text: Str, word: Str) -> Bool {
 
 // Whether they're like " of Schedule 1" or " of Part B of the Annex".
 fn names_an_attachment(rest: Str) -> Bool {
-  name = skip_part(rest).strip_prefix(" of ") else return false
-  attachments.any(word => begins_with_word(name.trim_prefix("the "), word))
+  name = after_words(skip_part(rest), " of ") else return false
+  kind_named(first_word(after_words(name, "the ") else name)) is not none
 }
 
 fn skip_part(rest: Str) -> Str {
-  part = rest.strip_prefix(" of Part ") else rest.strip_prefix(" of part ") else return rest
+  part = after_words(rest, " of part ") else return rest
   part[skip_captions(part, part.bytes.find_or_end(' '))..]
 }
 
-// Whether they're like " of the Escrow Agreement", and not " of the Agreement" or " of the Total
-// Contract Price".
-fn names_another_agreement(rest: Str) -> Bool {
-  title = rest.strip_prefix(" of the ") else return false
+// Whether a name is like "the Escrow Agreement", and not "the Agreement" or "the Total Contract
+// Price".
+fn names_another_agreement(name: Str) -> Bool {
+  title = name.strip_prefix("the ") else return false
   words = title.first_bytes(max_title_size).split(' ').list()
   for at, word in words {
     is_closed = word.trim_end_chars(closing_marks) != word
@@ -287,10 +307,9 @@ fn names_another_agreement(rest: Str) -> Bool {
   false
 }
 
-// Whether they're like " of the Companies Act".
-fn names_a_statute(rest: Str) -> Bool {
-  title = rest.strip_prefix(" of ") else return false
-  for token in tokens.split(title.trim_prefix("the ").first_bytes(max_title_size)) {
+// Whether it's like "the Companies Act".
+fn names_a_statute(name: Str) -> Bool {
+  for token in tokens.split(name.trim_prefix("the ").first_bytes(max_title_size)) {
     if statutes.has(token.text) { return true }
     if token.text is "Agreement" | "Contract" { return false }
     if not tokens.is_capitalized(token.text) and token.text is not "and" | "of" | "(" | ")" {
@@ -301,10 +320,10 @@ fn names_a_statute(rest: Str) -> Bool {
   false
 }
 
-// Whether they're like " of the Copyright, Designs and Patents Act". Only an Act's title may have
+// Whether it's like "the Copyright, Designs and Patents Act". Only an Act's title may have
 // so much in it, since "Code" also ends phrases such as "the Supplier's Source Code".
 fn names_an_act(rest: Str) -> Bool {
-  title = rest.strip_prefix(" of the ") else return false
+  title = rest.strip_prefix("the ") else return false
   words = title.first_bytes(max_title_size).split(' ').list()
   for at, word in words {
     next = words.get(at + 1) else ""

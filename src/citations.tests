@@ -1,6 +1,6 @@
 // The numbers that a text cites, with ".." before the end of a range.
-fn cited(text: Str) -> Text {
-  find(text).citations
+fn cited(text: Str, setting: Setting = Setting {}) -> Text {
+  find(text, setting).citations
     .map(it => if it.range_start is not none { "..{it.number}" } else { "{it.number}" })
     .join(" ")
 }
@@ -373,4 +373,57 @@ test "the wording has a mark for each citation, whatever the text" (picks: List<
   ]
   found = find(picks.map(pick => pieces[Int(pick) % pieces.size]).join(""))
   expect found.wording.count("\n") == found.citations.size
+}
+
+// ## Schedules
+
+const in_body = Setting { kinds: [:annex, :appendix, :attachment, :exhibit, :schedule] }
+
+test "a schedule is its kind, in any case or plural, and a label" {
+  kind = each(Kind.all)
+  label = each("2", "B", "IV")
+  for word in [kind.title, kind.plural, kind.name, kind.plural.upper_ascii()] {
+    text = "See {word} {label}, and {word} {label}'s end."
+    expect cited(text, in_body) == "{kind.title}-{label} {kind.title}-{label}"
+    expect find(text, Setting { kinds: Kind.all.filter(it => it != kind) })
+      == Found { citations: [], wording: text }
+  }
+}
+
+test "a schedule with no label, or one that can't be published, isn't followed" {
+  label = each("", "a meeting", "(a)", "2A", "2.1", "A-1", "AB", "XL", "U.S.", "Aé")
+  expect cited("See the Schedule {label}, and paragraph 4 of the schedule {label}.", in_body) == ""
+}
+
+test "schedules make lists and ranges as clauses do" {
+  for joiner in separators + range_marks {
+    if keyword_is_said_again(joiner) { continue }
+    for list in ["2 (Fees){joiner}5", "2{joiner}30 days", "2{joiner}I"] {
+      found = cited("Schedules {list}", in_body).replace("Schedule-", "")
+      expect (list, found) == (list, cited("Sections {list}"))
+    }
+  }
+
+  expect cited("Annex A to Annex C, and Appendixes I and II", in_body)
+    == "Annex-A ..Annex-C Appendix-I Appendix-II"
+}
+
+test "no range runs from a schedule to a clause or another kind" {
+  expect cited("clause 3 to Schedule 2 to Annex 4 to clause 5", in_body) == "3 Schedule-2 Annex-4 5"
+}
+
+test "a schedule of or to a statute or another agreement isn't ours" {
+  word = each("of", "to")
+  for name in [
+    "the Companies Act",
+    "the Escrow Agreement",
+    "the Contract Hire Agreement",
+    "Regulation 5",
+  ] {
+    expect (name, cited("Schedules 1 and 2 (Fees) {word} {name}", in_body)) == (name, "")
+  }
+
+  for name in ["this Services Agreement", "the Agreement", "the Supplier"] {
+    expect (name, cited("Schedule 1 {word} {name}", in_body)) == (name, "Schedule-1")
+  }
 }

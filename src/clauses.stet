@@ -1,5 +1,5 @@
 // A contract's clauses. Every list of them is in the order of their numbers.
-import ./numbers { Number }
+import ./numbers { Kind, Number }
 
 // A clause keeps its id when it's renumbered or reworded, and no other clause ever gets it.
 pub type ClauseId = distinct Int
@@ -68,6 +68,13 @@ pub fn find(clauses: [Clause], number: Number) -> Size? {
   at = span_of(clauses, number).start
   if clauses.get(at)?.number.key == number.key { at } else { none }
 }
+
+// The kinds of schedule that either version of an edit has.
+pub fn kinds_in(before: [Clause], after: [Clause]) -> List<Kind> {
+  Kind.all.filter(kind => has_kind(before, kind) or has_kind(after, kind))
+}
+
+fn has_kind(version: [Clause], kind: Kind) -> Bool { version.any(it => it.number.kind() == kind) }
 
 // A clause's parent is the nearest of the clauses that it's a sub-clause of.
 pub data Place { id: ClauseId, parent: ClauseId? }

@@ -91,10 +91,14 @@ fn work_out(state: State, name: Str, steps: [Step]) -> Outcome {
 
   before = state.contract(name)
   after = edits.apply(before, steps)
-  new_version = outline.of(after.clauses)
+
+  // Both versions are read alike, so that a contract's first or last schedule rewords nothing.
+  kinds = clauses.kinds_in(before.clauses, after.clauses)
+  new_version = outline.of(after.clauses, kinds)
 
   // A version that was saved when fewer forms were followed may be over the limit now.
-  comparison = changes.compare(outline.of(before.clauses, limit: Int.max_value()), new_version)
+  old_version = outline.of(before.clauses, kinds, limit: Int.max_value())
+  comparison = changes.compare(old_version, new_version)
   Outcome { contract: after, comparison }
 }
 

@@ -752,6 +752,90 @@ test "a schedule is saved, watched and moved like any clause, apart from the bod
   })
 }
 
+test "a schedule reaches a lawyer through a term, and a clause of the same number doesn't" {
+  lines: List<Str> = [
+    `1 "Charges" means the sums in Schedule 2.`,
+    "4 Pay monthly.",
+    "9 Liability is capped at the Charges.",
+    "Schedule-2 Prices.",
+    "Schedule-2/4 The day rate is 500.",
+  ]
+  with_contract(lines, ["9"], () => {
+    expect send("bob", "WATCH msa Schedule-2\nLISTEN") == "OK 1 Prices.\nOK"
+    expect publish("nina", 1, ["PUT Schedule-2/4 The day rate is 600."]) == "OK 2 0"
+    heading = "NOTICE 1 affected msa 2 nina"
+    changed = `CHANGED Schedule-2/4 The day rate is [-500-]{+600+}.`
+    expect receive("ann").lines()
+      == [heading, changed, `CHAIN Schedule-2/4 > 1 cites Schedule-2 > 9 uses "Charges"`, "END"]
+    expect receive("bob").lines() == [heading, changed, "CHAIN Schedule-2/4", "END"]
+
+    expect publish("nina", 2, ["PUT 4 Pay weekly."]) == "OK 3 0"
+    expect receive("ann") == "" and receive("bob") == ""
+  })
+}
+
+test "a kind of schedule is another document until the contract has one" {
+  lines: List<Str> = [
+    "7 See Schedule 1 and Exhibit C.",
+    "8 See Schedule 1 to the Companies Act.",
+    "9 See paragraph 2 of Schedule 1 of the Escrow Agreement.",
+  ]
+  with_contract(lines, ["7", "8", "9"], () => {
+    expect publish("nina", 1, ["PUT Schedule-1/2 Uptime is 99%."]) == "OK 2 0"
+    expect receive("ann").lines() == [
+      "NOTICE 1 affected msa 2 nina",
+      `ADDED Schedule-1/2 {+Uptime is 99%.+}`,
+      "CHAIN Schedule-1/2 > 7 cites Schedule-1",
+      "END",
+    ]
+
+    expect publish("nina", 2, ["PUT 10 See Schedule 3 and Annex 3."])
+      == "OK 3 1\nBROKEN 10 cites Schedule-3"
+  })
+}
+
+test "schedules are listed in order, and a range of them has just what's between its ends" {
+  in_order = """
+    Annex-IV Annex-V Annex-IX Schedule-2 Schedule-2/10 Schedule-2/Part-1 Schedule-3 Schedule-10
+    Schedule-A
+    """
+  lines = ["99 Schedules 2 to 10 survive."] + in_order.words().map(it => "{it} Text of {it}.")
+  as_put = each(lines, lines.reversed(), lines.sorted())
+  with_contract(as_put.map(line => line[..]), ["99"], () => {
+    expect send("ann", "READ msa") == "OK 1 10\n{lines.join("\n")}"
+    expect publish("nina", 1, ["PUT Schedule-3 Other text."]) == "OK 2 0"
+    expect chains_sent_to_ann() == ["CHAIN Schedule-3 > 99 cites Schedule-2 to Schedule-10"]
+    expect publish("nina", 2, ["PUT Annex-V More.", "PUT Schedule-A Less."]) == "OK 3 0"
+    expect receive("ann") == ""
+  })
+}
+
+test "a term that's defined in a schedule counts throughout, and round a circle" {
+  late_fee = `Exhibit-A/1 "Late Fee" means 7, subject to clause 2.`
+  with_contract(["2 The Late Fee is due.", `3 "Fee" means 5.`, late_fee], ["2"], () => {
+    expect publish("nina", 1, [`PUT 3 "Fee" means 6.`]) == "OK 2 0"
+    expect receive("ann") == ""
+    expect publish("nina", 2, ["PUT {late_fee.replace("7", "8")}"]) == "OK 3 0"
+    expect receive("ann").lines() == [
+      "NOTICE 1 affected msa 3 nina",
+      `CHANGED Exhibit-A/1 "Late Fee" means [-7-]{+8+}, subject to clause 2.`,
+      `CHAIN Exhibit-A/1 > 2 uses "Late Fee"`,
+      "END",
+    ]
+  })
+}
+
+test "relabelling a schedule changes no meaning, by MOVE or by PUT, even to another kind" {
+  relabelling = each("MOVE Schedule-2 Annex-A", "DELETE Schedule-2\nPUT Annex-A/1 Rent.")
+  with_contract(["9 See Schedule 2 and Exhibit 1.", "Schedule-2/1 Rent."], ["9"], () => {
+    kept_up = "PUT 9 See Annex A to this Agreement and Exhibit 1."
+    expect publish("nina", 1, [relabelling, kept_up]) == "OK 2 0"
+    expect receive("ann") == ""
+    expect publish("nina", 2, [kept_up.replace("1", "2")]) == "OK 3 0"
+    expect chains_sent_to_ann() == ["CHAIN 9"]
+  })
+}
+
 // ## Races and failures
 
 test "clients that act at once give a lawyer each edit once, in order" {

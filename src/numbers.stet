@@ -175,11 +175,29 @@ fn parse_clause(text: Str) -> Number? {
 }
 
 fn parse_heading(title: Str, text: Str) -> Number? {
-  label = try text.strip_prefix("{title}-")
+  heading(title, try text.strip_prefix("{title}-"))
+}
+
+// Reads the label that a text begins with, and says how much text it took. The 2 of "2.1" and the A
+// of "A-1" or "A.B." are the start of something else.
+pub fn scan_heading(title: Str, text: Str) -> (Number, Size)? {
+  label = first_label(text)
+  number = try heading(title, label)
+  rest = text[label.size..]
+  goes_on = match rest.bytes {
+    ['.', next, ..] => next.is_digit() or (label[0].is_letter() and next.is_letter())
+    ['-', next, ..] => label[0].is_letter() and next.is_digit()
+    else => tokens.is_word(rest)
+  }
+
+  if goes_on { none } else { (number, label.size) }
+}
+
+fn heading(title: Str, label: Str) -> Number? {
   is_whole_number = is_numeral(label) and label.bytes.all(c => c.is_digit())
   is_letter = label.size == 1 and label[0] is 'A'..='Z'
   if is_whole_number or is_letter or roman_value(label) is not none {
-    from_parts([text])
+    from_parts(["{title}-{label}"])
   } else {
     none
   }
@@ -189,6 +207,8 @@ pub fn Number.level(self) -> Level {
   last = @parts[@parts.size - 1]
   if not is_heading(last) { :clause } else if last.starts_with("Part-") { :part } else { :schedule }
 }
+
+pub fn Number.kind(self) -> Kind? { Kind.all.first_where(it => @key.starts_with(it.title)) }
 
 // This clause of a schedule or a part, or this part of a schedule.
 pub fn Number.inside(self, outer: Number) -> Number {

@@ -1,9 +1,9 @@
 // Works out what each clause of one version of a contract relies on. Clauses are named here by
 // their positions.
 import unicode
-import ./citations { Citation, Found }
+import ./citations { Citation, Found, Setting }
 import ./clauses { Clause, Span, are_in_order, span_of }
-import ./numbers { Number }
+import ./numbers { Kind, Number }
 import ./refusal { Refusal }
 import ./terms { Glossary }
 import ./tokens
@@ -75,6 +75,7 @@ type Certainty = certain | doubtful
 // What's needed to read a clause.
 data Reader {
   clauses: [Clause],
+  kinds: [Kind],
   positions: Map<Text, Size>,    // by the key of each clause's number
   lettered: List<(Text, Size)>,  // the clauses in the order that a range runs in, with their keys
   terms: List<Text>,
@@ -84,12 +85,14 @@ data Reader {
   room: Int,                            // for more dependencies
 }
 
-pub fn of(clauses: [Clause], limit: Int = max_dependencies) -> Outline fails Refusal {
+// A reference to a schedule is only followed if it's of one of these kinds.
+pub fn of(clauses: [Clause], kinds: [Kind], limit: Int = max_dependencies) -> Outline
+    fails Refusal {
   require are_in_order(clauses)
 
   claim if succeeds { result.clauses == clauses }
   claim if succeeds {
-    every at, clause in clauses { result.readings[at].wording == wording(clause.text) }
+    every at, clause in clauses { result.readings[at].wording == wording(clause, kinds) }
   }
 
   var definitions = Map<Text, List<Definition>>(), items = Map<(Size, Text), Certainty>()
@@ -109,6 +112,7 @@ pub fn of(clauses: [Clause], limit: Int = max_dependencies) -> Outline fails Ref
   glossary.add(names)
   var reader = Reader {
     clauses,
+    kinds,
     positions: Map.of_pairs(List.filled_by(clauses.size, at => (clauses[at].number.key, Size(at)))),
     lettered: List
       .filled_by(clauses.size, at => (lettered_key(clauses, clauses[at].number.key), Size(at)))
@@ -163,7 +167,9 @@ pub fn Outline.reason(self, at: Size, target: Size) -> Reason {
   :uses_term(definition.name)
 }
 
-pub fn wording(text: Str) -> Text { citations.find(text).wording }
+pub fn wording(clause: Clause, kinds: [Kind]) -> Text {
+  citations.find(clause.text, Setting { kinds }).wording
+}
 
 // The labels such as "(b)" in a text, but not one that's joined to a word or a number, as those in
 // "day(s)" and "4(b)(i)" are, or that's only cited, as in "clause 4(a) and (b)".
@@ -195,13 +201,14 @@ fn item_labels(text: Str) -> Map<Text, Certainty> {
 fn is_lead_in(text: Str) -> Bool { text.chars.last() is some(':' | '-' | '–' | '—') }
 
 fn Reader.read(edit self, at: Size) -> Reading {
-  claim @clauses == old @clauses
+  claim @clauses == old @clauses and @kinds == old @kinds
   claim if succeeds {
-    at < @clauses.size and result.wording == wording(@clauses[at].text)
+    at < @clauses.size and result.wording == wording(@clauses[at], @kinds)
   }
 
   clause = @clauses[at]
-  Found { citations: cited, wording: words } = citations.find(clause.text)
+  Found { citations: cited, wording: words } =
+    citations.find(clause.text, Setting { kinds: @kinds })
   var links = List<Link>(), broken = List<Number>()
   candidates = @candidates(clause.number, cited)
   for citation in cited {

@@ -1,8 +1,12 @@
 import ./samples { contract }
 
+fn outline_of(lines: [Str]) -> Outline { of(contract(lines).clauses, Kind.all) }
+
+fn wording_of(text: Str) -> Text { wording(contract(["1 {text}"]).clauses[0], []) }
+
 // What the last of these clauses relies on, as "reason: numbers".
 fn links_of_last(lines: [Str]) -> List<Text> {
-  read = of(contract(lines).clauses)
+  read = outline_of(lines)
   links = read.readings[lines.size - 1].links.filter(link => not link.targets.is_empty())
   links.map(link => {
     "{link.reason}: {link.targets.map(at => "{read.clauses[at].number}").join(" ")}{link.item?.label else ""}"
@@ -10,7 +14,7 @@ fn links_of_last(lines: [Str]) -> List<Text> {
 }
 
 fn broken_in_last(lines: [Str]) -> List<Text> {
-  of(contract(lines).clauses).readings[lines.size - 1].broken.map(number => number.text())
+  outline_of(lines).readings[lines.size - 1].broken.map(number => number.text())
 }
 
 test "a citation covers a clause's sub-clauses, even if it has no heading" {
@@ -43,7 +47,7 @@ test "a range in a list that runs on past (z) has just what's between its ends" 
   start = if is_relative { "" } else { "1" }
   lines =
     labels.map(it => "1{it} Text {it.size}.") + ["1.9 See clauses {start}{ends.join(" to ")}."]
-  read = of(contract(lines.map(line => line[..])).clauses)
+  read = outline_of(lines.map(line => line[..]))
   found = read.readings[78].links[1].targets.map(at => copy read.clauses[at].number.parts[1])
 
   // If both ends could be Roman numerals, they are.
@@ -149,14 +153,14 @@ test "a sub-clause relies on a lead-in, and not on a heading or its neighbors" {
 }
 
 test "wording leaves out the numbers that are cited, and no others" {
-  expect wording("Pay 5 under clause 4.") == wording("Pay 5 under clause 7.1(a).")
-  expect wording("Pay 5 under clause 4.") != wording("Pay 6 under clause 4.")
+  expect wording_of("Pay 5 under clause 4.") == wording_of("Pay 5 under clause 7.1(a).")
+  expect wording_of("Pay 5 under clause 4.") != wording_of("Pay 6 under clause 4.")
 }
 
 test "a contract has a limit on its dependencies" {
   lines = List.filled_by(1_001, i => "1.{i} See clause 1.")
-  _ = of(contract(lines[..1_000].map(line => line[..])).clauses)
-  expect of(contract(lines.map(line => line[..])).clauses) fails Refusal { code: :too_large, .. }
+  _ = outline_of(lines[..1_000].map(line => line[..]))
+  expect outline_of(lines.map(line => line[..])) fails Refusal { code: :too_large, .. }
 }
 
 test "a spelling that two terms share goes to the same one, whatever their order" {

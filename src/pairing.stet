@@ -2,8 +2,9 @@
 // each text under its new number, and a clause's id then has to follow its wording.
 part proofs/pairing
 
-import ./clauses { Clause, ClauseId, Place, places }
-import ./numbers
+import ./citations { Setting }
+import ./clauses { Clause, ClauseId, Place, kinds_in, places }
+import ./numbers { Kind }
 import ./outline
 
 // The clauses that an edit put or deleted, and those that it moved other than with their parent.
@@ -91,30 +92,32 @@ pub spec fn read_the_same(
   after: [Clause],
   id: ClauseId,
 ) -> Bool {
+  kinds = kinds_in(before, after)
   any was in before {
-    was.id == original and reads(after, id, outline.wording(was.text))
+    was.id == original and reads(after, id, outline.wording(was, kinds), kinds)
   }
 }
 
 // Whether these two have the same wording, and no other clause has that, or the id of either.
 pub spec fn are_only_match(before: [Clause], was: Clause, after: [Clause], now: Clause) -> Bool {
-  words = outline.wording(was.text)
-  every it in before { (it.id == was.id) == (outline.wording(it.text) == words) }
-    and every it in after { (it.id == now.id) == (outline.wording(it.text) == words) }
+  kinds = kinds_in(before, after)
+  words = outline.wording(was, kinds)
+  every it in before { (it.id == was.id) == (outline.wording(it, kinds) == words) }
+    and every it in after { (it.id == now.id) == (outline.wording(it, kinds) == words) }
 }
 
-spec fn reads(version: [Clause], id: ClauseId, words: Str) -> Bool {
-  any clause in version { clause.id == id and outline.wording(clause.text) == words }
+spec fn reads(version: [Clause], id: ClauseId, words: Str, kinds: [Kind]) -> Bool {
+  any clause in version { clause.id == id and outline.wording(clause, kinds) == words }
 }
 
 // ## Which clauses may have been renumbered
 
 fn groups_in_question(before: [Clause], after: [Clause], written: Set<ClauseId>) -> Groups {
-  claim are_by_wording(result, before, after)
-  claim has_each(result, before, after, written)
+  claim are_by_wording(result, before, after, kinds_in(before, after))
+  claim has_each(result, before, after, written, kinds_in(before, after))
   claim if written.is_empty() { result.is_empty() }
 
-  var wordings = Wordings {}
+  var wordings = Wordings { kinds: kinds_in(before, after) }
   shifting =
     group_by_wording(before, after, written, edit wordings).values().flat_map(it => it.shifting())
   standing = left_standing(before, after, Set.of(shifting))
@@ -127,36 +130,42 @@ fn group_by_wording(
   among: Set<ClauseId>,
   edit wordings: Wordings,
 ) -> Groups {
-  claim are_by_wording(result, before, after)
-  claim has_each(result, before, after, among)
+  claim wordings.kinds == old wordings.kinds
+  claim are_by_wording(result, before, after, wordings.kinds)
+  claim has_each(result, before, after, among, wordings.kinds)
   claim if among.is_empty() { result.is_empty() }
 
+  spec kinds = wordings.kinds
   var groups = Groups()
   for at, place in places(before) {
-    invariant are_by_wording(groups, before, after) and has_each(groups, before[..at], [], among)
+    invariant are_by_wording(groups, before, after, kinds)
+      and has_each(groups, before[..at], [], among, kinds)
 
     if not among.has(place.id) { continue }
-    groups.get_or_insert(wordings.of(before[at].text), Alike {}).before.push(place)
+    groups.get_or_insert(wordings.of(before[at]), Alike {}).before.push(place)
   }
 
   for at, place in places(after) {
-    invariant are_by_wording(groups, before, after) and has_each(groups, before, after[..at], among)
+    invariant are_by_wording(groups, before, after, kinds)
+      and has_each(groups, before, after[..at], among, kinds)
 
     if not among.has(place.id) { continue }
-    groups.get_or_insert(wordings.of(after[at].text), Alike {}).after.push(place)
+    groups.get_or_insert(wordings.of(after[at]), Alike {}).after.push(place)
   }
 
   groups
 }
 
 // The wording of each text so far, since they're slow to find.
-type Wordings { known: Map<Text, Text> = Map() }
-  claim every text, words in @known { words == outline.wording(text) }
+type Wordings { kinds: List<Kind>, known: Map<Text, Text> = Map() }
+  claim every text, words in @known {
+    words == citations.find(text, Setting { kinds: @kinds }).wording
+  }
 
-fn Wordings.of(edit self, text: Str) -> Text {
-  claim result == outline.wording(text)
+fn Wordings.of(edit self, clause: Clause) -> Text {
+  claim @kinds == old @kinds and result == outline.wording(clause, @kinds)
 
-  @known.get_or_insert_by(text, () => outline.wording(text))
+  @known.get_or_insert_by(clause.text, () => outline.wording(clause, @kinds))
 }
 
 // The clauses among which this wording may have been renumbered.

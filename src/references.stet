@@ -1,6 +1,10 @@
 // Puts runs of numbers together into whole references, and says which of a text's words those are.
 part of citations
 
+// What a text's references depend on, apart from its words. `kinds` are those of the contract's
+// schedules, and any other kind is another document.
+pub data Setting { kinds: List<Kind> = [] }
+
 // A text's references to this contract, in the order that they're written. `wording` is the rest of
 // it, which renumbering leaves alone.
 pub data Found { citations: List<Citation>, wording: Text }
@@ -14,10 +18,10 @@ type Owner = unsaid | agreement
 // `cuts` are its words that aren't wording, other than the run's own.
 data Reference { run: Run, owner: Owner, start: Size, end: Size, cuts: List<Cut> }
 
-pub fn find(text: Str) -> Found {
+pub fn find(text: Str, setting: Setting = Setting {}) -> Found {
   var all = List<Reference>()
   for run in take read_runs(text) { all.push(Reference(text, run)) }
-  all.retain(it => it.is_ours(text))
+  all.retain(it => it.is_ours(text, setting))
   all = joined(
     all,
     it => it.after_range_joiner(text),
@@ -53,7 +57,7 @@ fn without(text: Str, cuts: [Cut], citations: [Citation]) -> Text {
 }
 
 fn Reference.new(text: Str, take run: Run) -> Reference {
-  (owner, size) = read_owner(text[run.end..]) else (Owner.unsaid, 0)
+  (owner, size) = read_owner(text[run.end..], run.keyword.level()) else (Owner.unsaid, 0)
   cuts: List<Cut> = if size > 0 { [(run.end, run.end + size)] } else { [] }
   Reference { owner, start: run.keyword.start, end: run.end + size, cuts, run }
 }
@@ -64,11 +68,18 @@ fn Run.cuts(self) -> List<Cut> {
   [(@keyword.start, @keyword.end)] + @list.map(it => (it.start, it.end))
 }
 
-fn Reference.is_ours(self, text: Str) -> Bool {
+fn Reference.is_ours(self, text: Str, setting: Setting) -> Bool {
+  rest = text[@end..]
+  if @run.keyword.kind is some(kind) {
+    is_elsewhere = names_another_document(rest)
+      or (rest.strip_prefix(" to ") is some(name) and is_another_document(name))
+    return setting.kinds.has(kind) and not (@owner is :unsaid and is_elsewhere)
+  }
+
   last = @run.list[@run.list.size - 1]
   is_elsewhere = (@run.keyword.name is "§" | "sec" and ends_in_a_code(text[..@start]))
     or (last.number.is_relative() and is_of_something_else(text[@run.end..]))
-    or (@owner is :unsaid and names_another_document(text[@end..]))
+    or (@owner is :unsaid and (names_another_document(rest) or names_an_attachment(rest)))
   not is_elsewhere
 }
 
@@ -97,16 +108,19 @@ fn joined(
 
 // ## Whose they are
 
-// Reads words such as " of this Agreement", and says how much text they took.
-fn read_owner(rest: Str) -> (Owner, Size)? {
-  if after_words(rest, " of this ") is some(title) {
+// Reads words such as " of this Agreement", and says how much text they took. A schedule may also
+// be "to" it.
+fn read_owner(rest: Str, level: Level) -> (Owner, Size)? {
+  name = try (after_words(rest, " of ")
+    else if level is :schedule { after_words(rest, " to ") } else { none })
+  if after_words(name, "this ") is some(title) {
     return (:agreement, rest.size - title.size + try agreement_title_size(title))
   }
 
-  name = try after_words(rest, " of the ")
-  word = first_word(name)
-  if not is_agreement(word) or names_another_document(rest) { return none }
-  (:agreement, rest.size - name.size + word.size)
+  title = try after_words(name, "the ")
+  word = first_word(title)
+  if not is_agreement(word) or is_another_document(name) { return none }
+  (:agreement, rest.size - title.size + word.size)
 }
 
 // How long the "Services Agreement" is that a text begins with.
@@ -136,7 +150,9 @@ fn Reference.after_range_joiner(self, text: Str) -> Size? {
   if joiner.is_range and not joiner.is_loose { @end + joiner.size } else { none }
 }
 
-fn Reference.runs_on_to(self, next: Reference) -> Bool { not next.run.keyword.is_plural }
+fn Reference.runs_on_to(self, next: Reference) -> Bool {
+  not next.run.keyword.is_plural and @run.keyword.kind == next.run.keyword.kind
+}
 
 fn Reference.extend(edit self, take next: Reference) {
   @end = next.end

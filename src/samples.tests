@@ -1,5 +1,6 @@
 // Short ways for tests to write contracts and edits.
 import ./changes { Comparison }
+import ./clauses
 import ./edits { Contract, Step }
 import ./numbers { Number }
 import ./outline
@@ -18,7 +19,9 @@ pub fn contract(lines: [Str]) -> Contract {
 }
 
 pub fn compare(before: Contract, steps: [Step]) -> Comparison {
-  changes.compare(outline.of(before.clauses), outline.of(edits.apply(before, steps).clauses))
+  after = edits.apply(before, steps)
+  kinds = clauses.kinds_in(before.clauses, after.clauses)
+  changes.compare(outline.of(before.clauses, kinds), outline.of(after.clauses, kinds))
 }
 
 // The labels of a list that runs on past z: a to z, aa to zz, aaa and so on.

@@ -1,7 +1,7 @@
 // What the broker saves, and the rules that every change to it has to follow.
 import server/saved_state
 import server/store
-import ./clauses { Clause, ClauseId }
+import ./clauses { Clause, ClauseId, kinds_in }
 import ./edits { Contract }
 import ./inboxes { Inboxes }
 import ./numbers
@@ -66,10 +66,14 @@ fn State.has_told_watchers(self, before: State, name: Str) -> Bool {
     if @inboxes.last(lawyer) == before.inboxes.last(lawyer) { unannounced.add_all(ids) }
   }
 
-  unannounced.all(id => match (before.clauses.get((name, id)), @clauses.get((name, id))) {
-    (some(was), some(now)) => was.number == now.number
-      and (was.text == now.text or outline.wording(was.text) == outline.wording(now.text))
-    (was, now) => was == now
+  rewritten = unannounced.filter(id => before.clauses.get((name, id)) != @clauses.get((name, id)))
+  if rewritten.is_empty() { return true }
+  kinds = kinds_in(before.contract(name).clauses, @contract(name).clauses)
+  rewritten.all(id => {
+    before.clauses.get((name, id)) is some(was)
+      and @clauses.get((name, id)) is some(now)
+      and was.number == now.number
+      and outline.wording(was.with_id(id), kinds) == outline.wording(now.with_id(id), kinds)
   })
 }
 
@@ -83,13 +87,14 @@ pub fn State.version(self, name: Str) -> Int { @contracts.get(name)?.version els
 pub fn State.contract(self, name: Str) -> Contract {
   saved = @contracts.get(name) else return Contract {}
   var found = List<Clause>()
-  for row in @clauses.all().under(name) {
-    number = numbers.parse(row.value().number) else panic("only numbers are saved as numbers")
-    found.push(Clause { id: row.key().1, number, text: row.value().text })
-  }
-
+  for row in @clauses.all().under(name) { found.push(row.value().with_id(row.key().1)) }
   found.sort_by(clause => clause.number.key[..])
   Contract { clauses: found, ids_used: saved.ids_used }
+}
+
+fn SavedClause.with_id(self, id: ClauseId) -> Clause {
+  number = numbers.parse(@number) else panic("only numbers are saved as numbers")
+  Clause { id, number, text: @text }
 }
 
 // Saves a contract as its next version, and returns that. A watch ends with its clause.

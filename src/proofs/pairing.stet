@@ -1,22 +1,28 @@
 // What the proofs in pairing.stet keep track of.
 part of pairing
 
-spec fn are_by_wording(groups: Groups, before: [Clause], after: [Clause]) -> Bool {
+spec fn are_by_wording(groups: Groups, before: [Clause], after: [Clause], kinds: [Kind]) -> Bool {
   every words, alike in groups {
-    every place in alike.before { reads(before, place.id, words) }
-      and every place in alike.after { reads(after, place.id, words) }
+    every place in alike.before { reads(before, place.id, words, kinds) }
+      and every place in alike.after { reads(after, place.id, words, kinds) }
   }
 }
 
 // Each of these clauses is in the group for its wording.
-spec fn has_each(groups: Groups, before: [Clause], after: [Clause], among: Set<ClauseId>) -> Bool {
+spec fn has_each(
+  groups: Groups,
+  before: [Clause],
+  after: [Clause],
+  among: Set<ClauseId>,
+  kinds: [Kind],
+) -> Bool {
   every clause in before {
     not among.has(clause.id)
-      or (groups.get(outline.wording(clause.text)) is some(alike) and alike.before.size > 0)
+      or (groups.get(outline.wording(clause, kinds)) is some(alike) and alike.before.size > 0)
   }
     and every clause in after {
       not among.has(clause.id)
-        or (groups.get(outline.wording(clause.text)) is some(alike) and alike.after.size > 0)
+        or (groups.get(outline.wording(clause, kinds)) is some(alike) and alike.after.size > 0)
     }
 }
 
@@ -68,14 +74,15 @@ proof fn only_match_is_paired(
   after: [Clause],
   now: Clause,
 ) {
-  require are_by_wording(groups, before, after) and has_each(groups, before, after, written)
+  require are_by_wording(groups, before, after, kinds_in(before, after))
+  require has_each(groups, before, after, written, kinds_in(before, after))
   require is_within(pairing, groups) and has_settled_all(pairing, groups, written)
   require before.has(was) and after.has(now) and written.has(was.id) and written.has(now.id)
   require are_only_match(before, was, after, now)
 
   claim pairing.id_for(now.id) == was.id
 
-  words = outline.wording(was.text)
+  words = outline.wording(was, kinds_in(before, after))
   alike = groups[words]
   prove alike.before.size > 0 and alike.after.size > 0
   prove alike.before.all(it => it.id == was.id) and alike.after.all(it => it.id == now.id)
