@@ -53,7 +53,7 @@ pub fn Comparison.version(self, is_old: Bool) -> read Outline {
 
 // What a reference points at. It leaves out the clauses that were added or removed, since each of
 // those is a change of its own. If no others are left, all that there is to go by is its `name`.
-data Target { clauses: List<Size>, item: (Size?, Text)?, name: Reason? }
+data Target { clauses: List<Size>, item: (List<Size>, Text)?, name: Reason? }
 
 pub fn compare(take before: Outline, take after: Outline) -> Comparison {
   claim identical(result.before, old before) and identical(result.after, old after)
@@ -183,10 +183,16 @@ fn Comparison.new_target(self, link: Link) -> Target {
 
 // `surviving` gives the new position of a clause that's in both versions.
 fn target(link: Link, surviving: fn(Size) -> Size?) -> Target {
-  var kept = link.targets.filter_map(at => surviving(at)).sorted()
-  kept.dedup()
+  kept = survivors(link.targets, surviving)
   name: Reason? = if kept.is_empty() { link.reason.key() } else { none }
-  Target { clauses: kept, item: link.item.map(it => (surviving(it.holder), it.label)), name }
+  item = link.item.map(it => (survivors(it.holders, surviving), it.label))
+  Target { clauses: kept, item, name }
+}
+
+fn survivors(positions: [Size], surviving: fn(Size) -> Size?) -> List<Size> {
+  var kept = positions.filter_map(at => surviving(at)).sorted()
+  kept.dedup()
+  kept
 }
 
 fn difference(these: [Size], those: [Size]) -> List<Size> {

@@ -45,13 +45,18 @@ pub spec fn is_same_reference(i: Int, was: Link, j: Int, now: Link) -> Bool {
 
 // Whether two links cover the same clauses and items. If they cover none, their names are the same.
 pub spec fn Comparison.point_alike(self, was: Link, now: Link) -> Bool {
-  was.targets.all(from => now.targets.any(to => @is_same_clause(from, to)))
-    and now.targets.all(to => was.targets.any(from => @is_same_clause(from, to)))
+  @are_same_clauses(was.targets, now.targets)
     and (now.targets.size > 0 or was.reason.key() == now.reason.key())
     and match (was.item, now.item) {
-      (some(from), some(to)) => from.label == to.label and @is_same_clause(from.holder, to.holder)
+      (some(from), some(to)) =>
+        from.label == to.label and @are_same_clauses(from.holders, to.holders)
       (from, to) => from is none and to is none
     }
+}
+
+pub spec fn Comparison.are_same_clauses(self, was: [Size], now: [Size]) -> Bool {
+  was.all(from => now.any(to => @is_same_clause(from, to)))
+    and now.all(to => was.any(from => @is_same_clause(from, to)))
 }
 
 pub spec fn Comparison.is_same_clause(self, from: Size, to: Size) -> Bool {

@@ -28,8 +28,9 @@ pub fn Reason.key(self) -> Reason {
   if self is :uses_term(term) { :uses_term(tokens.with_plain_marks(term)) } else { self }
 }
 
-// The "(b)" of a citation of 4.2(b), where that's written inside the text of its holder, 4.2.
-pub data Item { holder: Size, label: Text }
+// The "(b)" of a citation of 4.2(b), where that's written inside the text of its holder, 4.2. A
+// schedule may have a 4.2 in each of its parts.
+pub data Item { holders: List<Size>, label: Text }
 
 // A link `starts_range` if it's the 2 of "clauses 2 to 4", and names no item. A later link has the
 // whole range.
@@ -331,7 +332,7 @@ fn Reader.locate(self, number: Number, needed: Certainty) -> Referent {
   Referent {
     key: @clauses[at].number.key,
     span: Span { start: at, end: at + 1 },
-    item: Item { holder: at, label: labels.join("") },
+    item: Item { holders: [at], label: labels.join("") },
   }
 }
 
