@@ -7,7 +7,8 @@ import ./numbers { Kind, Level, Number }
 import ./tokens { Token }
 
 const keywords: List<Text> = [
-  "§", "article", "clause", "paragraph", "section", "subclause", "subparagraph", "subsection",
+  "§", "article", "clause", "paragraph", "part", "section", "subclause", "subparagraph",
+  "subsection",
 ]
 
 const abbreviations: List<Text> = ["art", "cl", "para", "sec"]  // which need a full stop
@@ -49,8 +50,10 @@ pub data Citation {
 data Keyword { name: Text, kind: Kind?, is_plural: Bool, start: Size, end: Size }
 
 fn Keyword.level(self) -> Level {
-  if @kind is none { :clause } else { :schedule }
+  if @kind is not none { :schedule } else if @name == "part" { :part } else { :clause }
 }
+
+fn Keyword.is_paragraph(self) -> Bool { @name is "para" | "paragraph" | "subparagraph" }
 
 // A keyword and the numbers that follow it. `end` is after the last one's captions.
 data Run { keyword: Keyword, list: List<Citation>, end: Size }
@@ -138,8 +141,8 @@ fn kind_named(word: Str) -> Kind? {
 }
 
 fn read_number(text: Str, start: Size, keyword: Keyword) -> Citation? {
-  if keyword.kind is some(kind) {
-    (number, size) = try numbers.scan_heading(kind.title, text[start..])
+  if keyword.level() is not :clause {
+    (number, size) = try numbers.scan_heading(keyword.kind?.title else "Part", text[start..])
     return Citation { number, start, end: start + size }
   }
 

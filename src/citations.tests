@@ -427,3 +427,84 @@ test "a schedule of or to a statute or another agreement isn't ours" {
     expect (name, cited("Schedule 1 {word} {name}", in_body)) == (name, "Schedule-1")
   }
 }
+
+// What a text in the body cites, with "S" for "Schedule-" and "P" for "Part-".
+fn briefly(text: Str) -> Text {
+  cited(text, in_body).replace("Schedule-", "S").replace("Part-", "P")
+}
+
+test "a part or a paragraph is named before or after its schedule, with any captions" {
+  (form, expected) = each(
+    ("Part B# of Schedule 2#", "S2/PB"),
+    ("Schedule 2#, Part B#", "S2/PB"),
+    ("paragraph 4.1(a)# of the Schedule 2#", "S2/4.1(a)"),
+    ("Article IV# of Schedule 2# to this Agreement", "S2/4"),
+    ("Schedule 2#, sub-paragraph 4# of this Agreement", "S2/4"),
+    ("§ 4# of Part IV# of Schedule 2#", "S2/PIV/4"),
+    ("Schedule 2#, Part 1#, para. 4#", "S2/P1/4"),
+    ("Schedule 2#, paragraph 4# of Part B#", "S2/PB/4"),
+    ("Part B#, paragraph 4# of Schedule 2#", "S2/PB/4"),
+    ("Part B# of Schedule 2#, paragraph 4#", "S2/PB/4"),
+  )
+  plain = "See {form.replace("#", "")}, too."
+  for text in [plain, "See {form.replace("#", " (Rates)")}, too."] {
+    expect (briefly(text), briefly(text.replace("Part", "parts").replace("Schedule", "SCHEDULE")))
+      == (expected, expected)
+    expect find(text) == Found { citations: [], wording: text }
+  }
+
+  expect find(plain, in_body).wording == "See \n, too."
+}
+
+test "a comma between two references doesn't make one of them" {
+  expect briefly("Schedule 1, paragraph 4 of Schedule 2, paragraph 5") == "S1 S2/4 5"
+  expect briefly("Schedule 1, Part A of Schedule 2, Part B of Schedule 3") == "S1 S2/PA S3/PB"
+  expect briefly("Subject to Schedule 2, clause 4 applies.") == "S2 4"
+  expect briefly("Subject to paragraph 4, Schedule 2 applies.") == "4 S2"
+  expect briefly("Schedule 2, paragraph (a), and paragraph (b) of Schedule 3") == "S2 (a) S3"
+}
+
+test "any level may be a list or a range" {
+  expect briefly("paragraphs 1 (Tax), 3(a) and (b) of Schedule 2") == "S2/1 S2/3(a) S2/3(b)"
+  expect briefly("Schedule 2, Parts A to C inclusive") == "S2/PA ..S2/PC"
+  expect briefly("paragraph 4 of Parts A and B of Schedule 2") == "S2/PA/4 S2/PB/4"
+  expect briefly("paragraphs 1 and 2 of Schedules 3 and 4") == "S3/1 S4/1 S3/2 S4/2"
+  expect briefly("paragraphs 1 to 2 of Schedules 3 to 5") == "S3/1 ..S5/2"
+}
+
+test "lists at several levels cite whole schedules if they make too many numbers" {
+  expect find("§§ 1,2,3,4,5 of Annexes 1,2,3,4,5", in_body).citations.size == 25
+  text = "Parts 1,2,3,4,5,6,7,8,9,10,11,12,13 of Schedules 1 and 2"
+  expect briefly(text) == "S1 S2"
+  expect find(text, in_body).wording == "Parts 1,2,3,4,5,6,7,8,9,10,11,12,13\n and \n"
+}
+
+test "a range that says its keyword again stays in one place" {
+  text = each(
+    "paragraph 2 to paragraph 5 of Schedule 1",
+    "Schedule 1, paragraph 2 to paragraph 5",
+    "paragraph 2 of Schedule 1 to section 5 of Schedule 1",
+    "Schedule 1, paragraph 2 to Schedule 1, paragraph 5",
+  )
+  expect (briefly(text), find(text, in_body).wording) == ("S1/2 ..S1/5", "\n to \n")
+  expect briefly("Part A to Part C of Schedule 2") == "S2/PA ..S2/PC"
+  expect briefly("clause 2 to paragraph 5 of Schedule 1") == "2 S1/5"
+  expect briefly("paragraph 2 of Schedule 1 to paragraph 5") == "S1/2 5"
+  expect briefly("paragraph 2 of Schedule 1 to paragraph 5 of Schedule 3") == "S1/2 S3/5"
+  expect cited("paragraph 2 to paragraph 5 of Schedule 1") == "2"
+}
+
+test "a part or a paragraph of another document's schedule isn't ours" {
+  form = each("Part 1 of Schedule 2", "§ 4 of Part A of Schedule 2", "Schedule 2, paragraph 4")
+  text = "{form} {each("of", "to")} the {each("Companies Act", "Escrow Agreement")}"
+  expect find(text, in_body) == Found { citations: [], wording: text }
+}
+
+test "in the body, a part of no schedule is only words" {
+  expect find("See Part B.", in_body) == Found { citations: [], wording: "See Part B." }
+  expect briefly("Part A, Part B and Part D of Schedule 2") == "S2/PA S2/PB S2/PD"
+  expect briefly("Section 1 to cl. 3 of Part B") == "1 ..3"
+  expect find("§ 1 of Part A to § 3 of Part B", in_body).wording == "\nPart A to \nPart B"
+  expect briefly("clause 4 of Part B, and Part C, paragraph 5") == "4 5"
+  expect find("clause 4 of Part B", in_body).wording != find("clause 4 of Part C", in_body).wording
+}

@@ -836,6 +836,22 @@ test "relabelling a schedule changes no meaning, by MOVE or by PUT, even to anot
   })
 }
 
+test "a clause moves into a schedule unchanged, and its reference breaks when that's deleted" {
+  lines: List<Str> = ["7 The Buyer may audit.", "9 Costs under clause 7 are shared."]
+  with_contract(lines, ["7", "9"], () => {
+    kept_up = "PUT 9 Costs under paragraph 1 of Annex B are shared."
+    moving = each("MOVE 7 Annex-B/1", "DELETE 7\nPUT Annex-B/1 The Buyer may audit.")
+    expect publish("nina", 1, [moving, kept_up]) == "OK 2 0"
+    expect receive("ann") == "NOTICE 1 renumbered msa 2 nina\nRENUMBERED 7 Annex-B/1\nEND"
+    for step in ["MOVE Annex-B 7", "PUT Annex-b Text.", "PUT Rider-1 Text."] {
+      expect publish("nina", 2, [step]).starts_with("ERR bad ")
+    }
+
+    expect publish("nina", 2, ["DELETE Annex-B"]) == "OK 3 1\nBROKEN 9 cites Annex-B/1"
+    expect receive("ann").ends_with("\nBROKEN 9 cites Annex-B/1\nUNWATCHED Annex-B/1\nEND")
+  })
+}
+
 // ## Races and failures
 
 test "clients that act at once give a lawyer each edit once, in order" {

@@ -1,6 +1,8 @@
 // Puts runs of numbers together into whole references, and says which of a text's words those are.
 part of citations
 
+const max_combinations = 25  // of lists at several levels, as in "Parts A and B of Annexes 1 and 2"
+
 // What a text's references depend on, apart from its words. `kinds` are those of the contract's
 // schedules, and any other kind is another document.
 pub data Setting { kinds: List<Kind> = [] }
@@ -15,29 +17,37 @@ type Cut = (Size, Size)
 // Whose numbers they're said to be, as in "clause 4 of this Agreement".
 type Owner = unsaid | agreement
 
-// `cuts` are its words that aren't wording, other than the run's own.
-data Reference { run: Run, owner: Owner, start: Size, end: Size, cuts: List<Cut> }
+// Its `runs` go from the schedule down. `cuts` are its words that aren't wording, other than
+// theirs.
+data Reference { runs: List<Run>, owner: Owner, start: Size, end: Size, cuts: List<Cut> }
 
 pub fn find(text: Str, setting: Setting = Setting {}) -> Found {
-  var all = List<Reference>()
-  for run in take read_runs(text) { all.push(Reference(text, run)) }
-  all.retain(it => it.is_ours(text, setting))
-  all = joined(
-    all,
-    it => it.after_range_joiner(text),
-    (a, b) => a.runs_on_to(b),
-    (a, b) => a.extend(b),
-  )
-
   var citations = List<Citation>(), cuts = List<Cut>()
-  for reference in take all {
-    cuts.append(reference.all_cuts())
-    citations.append(take reference.run.list)
+  for reference in take read_references(text, setting) {
+    cuts.append(reference.cuts + reference.runs.flat_map(run => run.cuts()))
+    citations.append(combined(take reference.runs))
   }
 
   sort_as_written(edit citations)
   cuts.sort()
   Found { wording: without(text, cuts, citations), citations }
+}
+
+fn read_references(text: Str, setting: Setting) -> List<Reference> {
+  var all = List<Reference>()
+  for run in take read_runs(text) { all.push(Reference(text, run)) }
+  all = joined(all, it => it.after_of(text), (a, b) => a.is_of(b), (a, b) => a.nest(b))
+  all = joined(all, it => it.after_comma(text), (a, b) => a.leads_to(b), (a, b) => a.nest(b))
+  all.retain(it => it.is_ours(text, setting))
+  all = joined(
+    all,
+    it => it.after_joiner(text),
+    (a, b) => a.runs_on_to(b),
+    (a, b) => a.extend(b, text),
+  )
+  for edit reference in all { reference.drop_unfollowed_runs() }
+  all.retain(it => not it.runs.is_empty())
+  all
 }
 
 // A clause's text can't have a control character, so one marks where each citation was. Texts with
@@ -59,10 +69,14 @@ fn without(text: Str, cuts: [Cut], citations: [Citation]) -> Text {
 fn Reference.new(text: Str, take run: Run) -> Reference {
   (owner, size) = read_owner(text[run.end..], run.keyword.level()) else (Owner.unsaid, 0)
   cuts: List<Cut> = if size > 0 { [(run.end, run.end + size)] } else { [] }
-  Reference { owner, start: run.keyword.start, end: run.end + size, cuts, run }
+  Reference { owner, start: run.keyword.start, end: run.end + size, cuts, runs: [run] }
 }
 
-fn Reference.all_cuts(self) -> List<Cut> { @cuts + @run.cuts() }
+fn Reference.innermost(self) -> read Run { @runs[@runs.size - 1] }
+
+fn Reference.has(self, level: Level) -> Bool { @runs.any(run => run.keyword.level() == level) }
+
+fn Run.ends_in_an_item_alone(self) -> Bool { @list[@list.size - 1].number.is_relative() }
 
 fn Run.cuts(self) -> List<Cut> {
   [(@keyword.start, @keyword.end)] + @list.map(it => (it.start, it.end))
@@ -70,17 +84,27 @@ fn Run.cuts(self) -> List<Cut> {
 
 fn Reference.is_ours(self, text: Str, setting: Setting) -> Bool {
   rest = text[@end..]
-  if @run.keyword.kind is some(kind) {
+  if @runs[0].keyword.kind is some(kind) {
     is_elsewhere = names_another_document(rest)
       or (rest.strip_prefix(" to ") is some(name) and is_another_document(name))
     return setting.kinds.has(kind) and not (@owner is :unsaid and is_elsewhere)
   }
 
-  last = @run.list[@run.list.size - 1]
-  is_elsewhere = (@run.keyword.name is "§" | "sec" and ends_in_a_code(text[..@start]))
-    or (last.number.is_relative() and is_of_something_else(text[@run.end..]))
+  run = @innermost()
+  is_elsewhere = (run.keyword.name is "§" | "sec" and ends_in_a_code(text[..@start]))
+    or (run.ends_in_an_item_alone() and is_of_something_else(text[run.end..]))
     or (@owner is :unsaid and (names_another_document(rest) or names_an_attachment(rest)))
   not is_elsewhere
+}
+
+// The runs that are dropped stay in the wording.
+fn Reference.drop_unfollowed_runs(edit self) {
+  if @runs[0].keyword.level() is :part { _ = @runs.remove(0) }  // The body has no parts.
+
+  // One clause could otherwise cite billions of numbers. The outermost list covers them all.
+  var count = 1
+  for run in @runs { count *= run.list.size }
+  if count > max_combinations and @runs.count(run => run.list.size > 1) > 1 { @runs.truncate(1) }
 }
 
 // Gives each reference the one that's at `next_start`, for as long as that `fits`.
@@ -105,6 +129,92 @@ fn joined(
 
   kept
 }
+
+// ## Parts and paragraphs
+
+fn Reference.after_of(self, text: Str) -> Size? {
+  name = try after_words(text[@end..], " of ")
+  text.size - (after_words(name, "the ") else name).size
+}
+
+// Whether these read like "paragraph 4 of Part B".
+fn Reference.is_of(self, next: Reference) -> Bool {
+  @owner is :unsaid
+    and not @innermost().ends_in_an_item_alone()
+    and Int(next.innermost().keyword.level()) < Int(@runs[0].keyword.level())
+}
+
+fn Reference.after_comma(self, text: Str) -> Size? {
+  if text[@end..].starts_with(", ") { @end + 2 } else { none }
+}
+
+// Whether these read like "Schedule 2, paragraph 4". Any other keyword may begin a reference of its
+// own, as in "Subject to Schedule 2, clause 4 applies".
+fn Reference.leads_to(self, next: Reference) -> Bool {
+  last = @runs.max_by(run => run.end) else panic("a reference has a run")
+  first = next.innermost()
+  Int(last.keyword.level()) < Int(first.keyword.level())
+    and (first.keyword.level() is :part or first.keyword.is_paragraph())
+    and not first.ends_in_an_item_alone()
+    and next.runs.all(run => not @has(run.keyword.level()))
+}
+
+fn Reference.nest(edit self, take next: Reference) {
+  @take_in_words_of(next)
+  @cuts.push((@end, next.start))
+  @end = next.end
+  @runs.append(take next.runs)
+  @runs.sort_by(run => Int(run.keyword.level()))
+}
+
+fn Reference.take_in_words_of(edit self, next: Reference) {
+  @cuts.extend(next.cuts)
+  if @owner is :unsaid { @owner = next.owner }
+}
+
+// A citation for each number of the innermost run, inside each number of the others.
+fn combined(take runs: List<Run>) -> List<Citation> {
+  var found = List<Citation>()
+  for run in take runs {
+    if found.is_empty() {
+      found = take run.list
+    } else {
+      is_list = run.list.size > 1 or found.size == 1
+      found = found.flat_map(outer => run.list.filter_map(it => it.inside(outer, is_list)))
+    }
+  }
+
+  found
+}
+
+// It's written where the inner number is if that `is_list`, and else where the outer one is. A
+// range in both is from both starts to both ends, so it's none for one's start with the other's
+// end.
+fn Citation.inside(self, outer: Citation, is_list: Bool) -> Citation? {
+  if @number.is_relative() { return self }
+  if (@only_starts_range() and outer.range_start is not none)
+      or (outer.only_starts_range() and @range_start is not none) {
+    return none
+  }
+
+  Citation {
+    number: @number.inside(outer.number),
+    start: if is_list { @start } else { outer.start },
+    end: if is_list { @end } else { outer.end },
+    range_start: if (@range_start else outer.range_start) is none {
+      none
+    } else {
+      (@range_start else @number).inside(outer.range_start else outer.number)
+    },
+    range_end: if (@range_end else outer.range_end) is none {
+      none
+    } else {
+      (@range_end else @number).inside(outer.range_end else outer.number)
+    },
+  }
+}
+
+fn Citation.only_starts_range(self) -> Bool { @range_end is not none and @range_start is none }
 
 // ## Whose they are
 
@@ -145,19 +255,51 @@ fn first_word(text: Str) -> Str { unicode.split_prefix_where(text, tokens.is_wor
 
 // ## Ranges that say their keyword again, as "clause 3 to clause 5" does
 
-fn Reference.after_range_joiner(self, text: Str) -> Size? {
+// A list of parts may too, since the "Part A" of "Part A and Part B of Schedule 2" is nothing else.
+fn Reference.after_joiner(self, text: Str) -> Size? {
   joiner = try read_joiner(text[@end..])
-  if joiner.is_range and not joiner.is_loose { @end + joiner.size } else { none }
+  may_go_on = joiner.is_range or @innermost().keyword.level() is :part
+  if may_go_on and not joiner.is_loose { @end + joiner.size } else { none }
 }
 
+// Both ends have to be in one place. With the same keyword, it's enough if just one says where, as
+// in "Part A to Part C of Schedule 2" or "Schedule 2, Part A to Part C".
 fn Reference.runs_on_to(self, next: Reference) -> Bool {
-  not next.run.keyword.is_plural and @run.keyword.kind == next.run.keyword.kind
+  first = @innermost()
+  last = next.innermost()
+  if last.keyword.is_plural or first.keyword.kind != last.keyword.kind { return false }
+  if first.keyword.level() != last.keyword.level() { return false }
+  is_said_once =
+    (@is_bare() and next.start == last.keyword.start) or (next.is_bare() and @end == first.end)
+  may_share =
+    first.keyword.name == last.keyword.name or not (@has(:schedule) or next.has(:schedule))
+  (is_said_once and may_share) or @place() == next.place()
 }
 
-fn Reference.extend(edit self, take next: Reference) {
+fn Reference.is_bare(self) -> Bool { @runs.size == 1 and @owner is :unsaid }
+
+// The keys of the schedules and parts that its innermost numbers are in.
+fn Reference.place(self) -> List<Text> {
+  @runs[..@runs.size - 1].flat_map(run => run.list.map(it => copy it.number.key))
+}
+
+fn Reference.extend(edit self, take next: Reference, text: Str) {
+  is_range = read_joiner(text[@end..])?.is_range == true
+  @take_in_words_of(next)
   @end = next.end
-  @cuts.append(next.cuts + [(next.run.keyword.start, next.run.keyword.end)])
-  first_added = @run.list.size
-  @run.list.append(take next.run.list)
-  end_range(edit @run.list, first_added)
+  var outer = take next.runs
+  last = outer.pop() else panic("a reference has a run")
+  if @runs.size == 1 {
+    swap(edit @runs, edit outer)
+    @runs.append(outer)
+  } else {
+    @cuts.append(outer.flat_map(run => run.cuts()))
+  }
+
+  @cuts.push((last.keyword.start, last.keyword.end))
+  edit run = @runs[@runs.size - 1]
+  first_added = run.list.size
+  run.end = last.end
+  run.list.append(take last.list)
+  if is_range { end_range(edit run.list, first_added) }
 }
