@@ -130,3 +130,21 @@ test "a reference to a deleted item breaks, though its clause cites another's it
   expect summary(lines, [put("2", "Pay (a) rent and (b) tax. See clause 1(b) and (c).")])
     == ["altered 2", "altered 3: cites 2(c)", "broken 3: cites 2(c)"]
 }
+
+test "swapping two parts doesn't change a reference to an item that both have" {
+  lines: List<Str> = [
+    "9 See paragraphs 1 to 4(b) of Annex 1.",
+    "Annex-1/Part-A/1 Pay.",
+    "Annex-1/Part-A/4 Pay (a) rent and (b) tax.",
+    "Annex-1/Part-B/4 Do (a) this and (b) that.",
+  ]
+  swap = [
+    move("Annex-1/Part-A", "Annex-1/Part-C"),
+    move("Annex-1/Part-B", "Annex-1/Part-A"),
+    move("Annex-1/Part-C", "Annex-1/Part-B"),
+  ]
+  expect summary(lines, swap) == []
+  expect summary(lines, [put("Annex-1/Part-C/4", "Be (b) good.")]) == ["added Annex-1/Part-C/4"]
+  expect summary(lines, [put("9", "See paragraphs 1 to 4(a) of Annex 1.")])
+    == ["altered 9: cites Annex-1/1 to Annex-1/4(a)"]
+}

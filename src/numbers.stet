@@ -210,6 +210,29 @@ pub fn Number.level(self) -> Level {
 
 pub fn Number.kind(self) -> Kind? { Kind.all.first_where(it => @key.starts_with(it.title)) }
 
+pub fn Number.is_in_schedule(self) -> Bool { is_heading(@parts[0]) }
+
+// A number's schedule, its part, and what's below those, each as a number of its own.
+pub data Levels { schedule: Number?, part: Number?, clause: Number? }
+
+pub fn Number.levels(self) -> Levels {
+  headings = @parts.count(part => is_heading(part))
+  Levels {
+    schedule: @slice(0, min(headings, 1)),
+    part: @slice(1, headings),
+    clause: @slice(headings, @parts.size),
+  }
+}
+
+// The 4 of 4.2(b).
+pub fn Number.first_part(self) -> Number { @slice(0, 1) else panic("a number has a part") }
+
+fn Number.slice(self, start: Int, end: Int) -> Number? {
+  if start >= end { return none }
+  key = @key.words().list()[start..end].join(" ") + " "
+  Number { parts: copy @parts[start..end], key }
+}
+
 // This clause of a schedule or a part, or this part of a schedule.
 pub fn Number.inside(self, outer: Number) -> Number {
   Number { parts: outer.parts + @parts, key: outer.key + @key }

@@ -5,6 +5,7 @@ import ./citations { Citation, Found, Setting }
 import ./clauses { Clause, Span, are_in_order, span_of }
 import ./numbers { Kind, Number }
 import ./refusal { Refusal }
+import ./schedules
 import ./terms { Glossary }
 import ./tokens
 
@@ -79,6 +80,7 @@ data Reader {
   kinds: [Kind],
   positions: Map<Text, Size>,    // by the key of each clause's number
   lettered: List<(Text, Size)>,  // the clauses in the order that a range runs in, with their keys
+  schedules: schedules.Index,
   terms: List<Text>,
   definers: List<List<Size>>,  // for each term
   glossary: Glossary,
@@ -118,6 +120,7 @@ pub fn of(clauses: [Clause], kinds: [Kind], limit: Int = max_dependencies) -> Ou
     lettered: List
       .filled_by(clauses.size, at => (lettered_key(clauses, clauses[at].number.key), Size(at)))
       .sorted(),
+    schedules: schedules.Index(clauses),
     terms: names,
     definers: keys.map(key => definitions[key].map(it => it.at)),
     glossary,
@@ -213,18 +216,16 @@ fn Reader.read(edit self, at: Size) -> Reading {
   var links = List<Link>(), broken = List<Number>()
   candidates = @candidates(clause.number, cited)
   for citation in cited {
-    other_end = citation.range_start else citation.range_end
-    found = @referent(candidates, citation.number, other_end)
-    item = found.item
-    if found.span.is_empty() { broken.push(citation.number) }
-    if citation.range_start is some(first) {
-      start = @referent(candidates, first, citation.number)
-      range = @range(start, found, is_roman: numbers.is_roman_range(first, citation.number))
-      links.push(@link(:cites("{first} to {citation.number}"), range, item))
+    found = @cited(candidates, citation)
+    if found.is_missing { broken.push(citation.number) }
+    name = if citation.range_start is some(first) {
+      "{first} to {citation.number}"
     } else {
-      link = @link(:cites("{citation.number}"), [found.span], item)
-      links.push(Link { ..link, starts_range: citation.range_end is not none and item is none })
+      "{citation.number}"
     }
+
+    starts_range = citation.only_starts_range() and found.item is none
+    links.push(Link { ..@link(:cites(name), found.spans, found.item), starts_range })
   }
 
   for term in @glossary.used_in(clause.text) {
@@ -251,12 +252,15 @@ fn first_links(links: [Link]) -> Map<Size, Size> {
 }
 
 fn Reader.link(edit self, take reason: Reason, spans: [Span], take item: Item? = none) -> Link {
-  @room -= spans.sum(span => span.end - span.start)
+  @spend(spans.sum(span => span.end - span.start))
+  Link { reason, targets: spans.flat_map(span => span.positions()), item }
+}
+
+fn Reader.spend(edit self, dependencies: Int) {
+  @room -= dependencies
   if @room < 0 {
     fail Refusal(:too_large, "a contract may have {max_dependencies} direct dependencies")
   }
-
-  Link { reason, targets: spans.flat_map(span => span.positions()), item }
 }
 
 // A clause that begins in lower case goes on from its parent, however that ends.
@@ -271,6 +275,58 @@ fn Reader.lead_ins(self, clause: Clause) -> List<Span> {
 // The clauses that a number is a sub-clause of, from the nearest up.
 fn Reader.above(self, number: Number) -> List<Size> {
   number.ancestor_keys().filter_map(key => @positions.get(key))
+}
+
+// ## What a citation points at
+
+// `item` and `is_missing` are about its own number, and `spans` has any range that ends there.
+data Cited { spans: List<Span> = [], item: Item? = none, is_missing: Bool = true }
+
+fn Reader.cited(edit self, candidates: Candidates, citation: Citation) -> Cited {
+  last = citation.number
+  first = citation.range_start else last
+  if first.is_in_schedule() and last.is_in_schedule() { return @cited_in_schedules(first, last) }
+  found = @referent(candidates, last, citation.range_start else citation.range_end)
+  var spans: List<Span> = [found.span]
+  if citation.range_start is not none {
+    start = @referent(candidates, first, last)
+    spans = @range(start, found, is_roman: numbers.is_roman_range(first, last))
+  }
+
+  Cited { spans, item: found.item, is_missing: found.span.is_empty() }
+}
+
+fn Reader.cited_in_schedules(edit self, first: Number, last: Number) -> Cited {
+  own_place = schedules.place_of(last.levels())
+  var cited = Cited {}, misses = 0
+  for (from, to) in @schedules.ends(first, last) {
+    found = @locate(to, :doubtful)
+    spans: List<Span> = if from == to {
+      [found.span]
+    } else {
+      @range(@locate(from, :doubtful), found, is_roman: numbers.is_roman_range(from, to))
+    }
+
+    if spans.all(span => span.is_empty()) { misses += 1 }
+    if own_place.covers(to) and not found.span.is_empty() { cited.is_missing = false }
+    if found.item is some(item) { cited.add_item(item) }
+    cited.spans.append(spans)
+  }
+
+  // Looking takes as long whether or not it finds a dependency.
+  if misses > 1 { @spend(misses - 1) }
+  cited
+}
+
+// The labels only differ where one part has a sub-clause for another's item. The longest stands for
+// them all, so that the order of the parts doesn't matter.
+fn Cited.add_item(edit self, item: Item) {
+  if edit @item is some(all) {
+    all.holders.extend(item.holders)
+    if item.label.size > all.label.size { all.label = item.label }
+  } else {
+    @item = item
+  }
 }
 
 // ## What a number points at

@@ -167,3 +167,67 @@ test "a spelling that two terms share goes to the same one, whatever their order
   expect links_of_last([`1 "fee" means tax.`, `2 "Fee" means rent.`, "3 Pay Fees."])
     == [`uses "Fee": 2`]
 }
+
+// ## Schedules
+
+const parts: List<Str> = [
+  "1 Body",
+  "Annex-1/1 Other kind",
+  "Schedule-1/1 Own",
+  "Schedule-1/Part-A/1 A",
+  "Schedule-1/Part-A/2 B",
+  "Schedule-1/Part-B/1.1 C",
+  "Schedule-1/Part-B/3 D",
+  "Schedule-1/Part-C/4 E",
+  "Schedule-2/1 F",
+  "Schedule-2/Part-B/2 G",
+  "Schedule-3/1 H",
+]
+
+// What a clause after all of those relies on, with "S" for "Schedule-" and "P" for "Part-".
+fn links_beside_parts(text: Str) -> List<Text> {
+  links_of_last(parts + ["Schedule-Z {text}"])
+    .map(it => it.replace("Schedule-", "S").replace("Part-", "P"))
+}
+
+test "a paragraph is found in every part of its schedule, unless a part is named" {
+  expect links_beside_parts("paragraph 1 of Schedule 1") == ["cites S1/1: S1/1 S1/PA/1 S1/PB/1.1"]
+  expect links_beside_parts("paragraph 1.1 of Schedule 1") == ["cites S1/1.1: S1/PB/1.1"]
+  expect links_beside_parts("Schedule 1, Part A, paragraph 1") == ["cites S1/PA/1: S1/PA/1"]
+  expect links_beside_parts("Part B of Schedule 1") == ["cites S1/PB: S1/PB/1.1 S1/PB/3"]
+}
+
+test "a range of paragraphs has just those numbers, in every part" {
+  expect links_beside_parts("paragraphs 2 to 4 of Schedule 1").last()
+    == "cites S1/2 to S1/4: S1/PA/2 S1/PB/3 S1/PC/4"
+  expect links_beside_parts("paragraphs 3 to 2 of Part B of Schedule 1").last()
+    == "cites S1/PB/3 to S1/PB/2: S1/PB/3"
+}
+
+test "a range of parts or schedules has just what's named in each" {
+  expect links_beside_parts("paragraph 1 of Schedules 1 to 3").last()
+    == "cites S1/1 to S3/1: S1/1 S1/PA/1 S1/PB/1.1 S2/1 S3/1"
+  expect links_beside_parts("Part B of Schedules 1 to 3").last()
+    == "cites S1/PB to S3/PB: S1/PB/1.1 S1/PB/3 S2/PB/2"
+  expect links_beside_parts("paragraphs 2 to 3 of Parts A to C of Schedule 1").last()
+    == "cites S1/PA/2 to S1/PC/3: S1/PA/2 S1/PB/3"
+}
+
+test "a missing schedule, part or paragraph is broken, whatever else has its number" {
+  (text, missing) = each(
+    ("Schedule 4", "Schedule-4"),
+    ("Part A of Schedule 2", "Schedule-2/Part-A"),
+    ("paragraph 3 of Schedule 2", "Schedule-2/3"),
+    ("paragraph 1 of Part B of Schedule 2", "Schedule-2/Part-B/1"),
+    ("paragraph 2 of Schedules 1 to 3", "Schedule-3/2"),
+    ("clause 2", "2"),
+  )
+  expect broken_in_last(parts + ["Schedule-Z {text}"]) == [missing]
+}
+
+test "the parts in which an item isn't found count towards the limit on dependencies" {
+  lines = List.filled_by(4, i => "Annex-1/Part-{i}/4 Text {i}.") + ["9 See § 4(a) of Annex 1."]
+  version = contract(lines.map(line => line[..])).clauses
+  _ = of(version, Kind.all, limit: 3)
+  expect of(version, Kind.all, limit: 2) fails Refusal { code: :too_large, .. }
+}

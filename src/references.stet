@@ -214,7 +214,7 @@ fn Citation.inside(self, outer: Citation, is_list: Bool) -> Citation? {
   }
 }
 
-fn Citation.only_starts_range(self) -> Bool { @range_end is not none and @range_start is none }
+pub fn Citation.only_starts_range(self) -> Bool { @range_end is not none and @range_start is none }
 
 // ## Whose they are
 
