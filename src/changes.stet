@@ -184,7 +184,7 @@ fn Comparison.new_target(self, link: Link) -> Target {
 // `surviving` gives the new position of a clause that's in both versions.
 fn target(link: Link, surviving: fn(Size) -> Size?) -> Target {
   kept = survivors(link.targets, surviving)
-  name: Reason? = if kept.is_empty() { link.reason.key() } else { none }
+  name: Reason? = if kept.is_empty() { link.name() } else { none }
   item = link.item.map(it => (survivors(it.holders, surviving), it.label))
   Target { clauses: kept, item, name }
 }
@@ -225,11 +225,11 @@ fn Comparison.broken_citations(self) -> List<Breakage> {
 
       invariant every earlier in reading.broken[..i] { known.has(earlier.key) }
 
-      if known.add(number.key) { found.push(Breakage { at, reason: :cites(number.text()) }) }
+      if known.add(number.key) { found.push(Breakage { at, reason: :cites(number.name) }) }
     }
   }
 
-  found
+  Set.of(found).keys()  // A clause may cite one number both with its schedule and without.
 }
 
 // The uses of terms that were defined before, and aren't now. A term that's still defined with

@@ -148,3 +148,33 @@ test "swapping two parts doesn't change a reference to an item that both have" {
   expect summary(lines, [put("9", "See paragraphs 1 to 4(a) of Annex 1.")])
     == ["altered 9: cites Annex-1/1 to Annex-1/4(a)"]
 }
+
+test "a schedule's own broken reference isn't reported again when the schedule is relabelled" {
+  text = each("See paragraph 9.", "See Part C.", "See clauses 8 to 9 of this Part.")
+  lines: List<Str> = ["Annex-1/Part-A/1 {text}"]
+  expect summary(lines, [move("Annex-1/Part-A", "Annex-1/Part-B"), move("Annex-1", "Exhibit-2")])
+    == []
+}
+
+test "a missing paragraph is reported once, and apart from a missing clause of that number" {
+  expect summary(
+    ["Annex-1/1 See clause 9."],
+    [put("Annex-1/1", "See clause 9, paragraph 9 and paragraph 9 of Annex 1.")],
+  ) == ["altered Annex-1/1", "broken Annex-1/1: cites Annex-1/9"]
+}
+
+test "a part's paragraph that's deleted is the schedule's from then on" {
+  lines: List<Str> = ["Annex-1/Part-B/1 Pay.", "Annex-1/Part-B/2 See paragraph 1."]
+  expect summary(lines, [delete("Annex-1/Part-B/1")])
+    == ["removed Annex-1/Part-B/1", "broken Annex-1/Part-B/2: cites Annex-1/1"]
+  expect summary(lines + ["Annex-1/Part-A/1 Host."], [delete("Annex-1/Part-B/1")])
+    == ["altered Annex-1/Part-B/2: cites Annex-1/1", "removed Annex-1/Part-B/1"]
+}
+
+test "a clause that moves into a schedule has changed if its paragraph is now the schedule's" {
+  lines: List<Str> = ["1 Pay.", "7 See paragraph 1.", "Annex-1/1 Host."]
+  moving = move("7", "Annex-1/2")
+  expect summary(lines, [moving]) == ["altered Annex-1/2: cites Annex-1/1"]
+  kept_up = each("See clause 1.", "See paragraph 1 of this Agreement.")
+  expect summary(lines, [moving, put("Annex-1/2", kept_up)]) == []
+}

@@ -35,6 +35,10 @@ const max_joiner_size = 32
 const max_caption_size = 100
 const max_title_size = 200
 
+// Whose a number is, if it leaves that to the clause that cites it. The `nearest` is that clause's
+// part if it has the number, and else its schedule.
+pub type Scope = contract | this_schedule | this_part | nearest
+
 // `start` and `end` are where the number is written. If it's one end of a range, `range_start` or
 // `range_end` is the other.
 pub data Citation {
@@ -43,6 +47,11 @@ pub data Citation {
   end: Size,
   range_start: Number? = none,
   range_end: Number? = none,
+  scope: Scope = :contract,
+}
+
+pub fn Citation.name(self) -> Text {
+  if @range_start is some(first) { "{first} to {@number}" } else { @number.text() }
 }
 
 // `name` is in lower case and singular. `start` takes in a "sub-", and `end` is where a number may

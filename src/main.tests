@@ -852,6 +852,77 @@ test "a clause moves into a schedule unchanged, and its reference breaks when th
   })
 }
 
+test "inside a schedule, a paragraph is its own and a clause is the body's" {
+  lines: List<Str> = [
+    "3 Notices are in writing.",
+    "Schedule-1/3 Uptime is 99%.",
+    "Schedule-2/3 Rates rise yearly.",
+    "Schedule-2/4 See paragraph 3.",
+    "Schedule-2/5 See clause 3.",
+    "Schedule-2/6 See Section 3 of this Schedule.",
+    "Schedule-2/7 See schedule 1, paragraph 3.",
+  ]
+  with_contract(lines, lines[3..].map(line => line.cut(' ').0), () => {
+    expect publish("nina", 1, ["PUT 3 Notices are by post."]) == "OK 2 0"
+    expect chains_sent_to_ann() == ["CHAIN 3 > Schedule-2/5 cites 3"]
+    expect publish("nina", 2, ["PUT Schedule-2/3 Rates rise monthly."]) == "OK 3 0"
+    expect chains_sent_to_ann() == [
+      "CHAIN Schedule-2/3 > Schedule-2/4 cites Schedule-2/3",
+      "CHAIN Schedule-2/3 > Schedule-2/6 cites Schedule-2/3",
+    ]
+
+    expect publish("nina", 3, ["PUT Schedule-1/3 Uptime is 98%."]) == "OK 4 0"
+    expect chains_sent_to_ann() == ["CHAIN Schedule-1/3 > Schedule-2/7 cites Schedule-1/3"]
+  })
+}
+
+test "a paragraph is in the part that's named, or the citing part, or else in every part" {
+  lines: List<Str> = [
+    "7 See paragraph 1 (Rates) of Part B of Schedule 2.",
+    "8 See paragraph 1 of Schedule 2.",
+    "Schedule-2/Part-A/1 Hosting is 50.",
+    "Schedule-2/Part-B/1 Support is 70.",
+    "Schedule-2/Part-B/2 Double paragraph 1 at night.",
+  ]
+  with_contract(lines, ["7", "8", "Schedule-2/Part-B/2"], () => {
+    expect publish("nina", 1, ["PUT Schedule-2/Part-A/1 Hosting is 55."]) == "OK 2 0"
+    expect chains_sent_to_ann() == ["CHAIN Schedule-2/Part-A/1 > 8 cites Schedule-2/1"]
+    expect publish("nina", 2, ["PUT Schedule-2/Part-B/1 Support is 75."]) == "OK 3 0"
+    expect chains_sent_to_ann() == [
+      "CHAIN Schedule-2/Part-B/1 > 7 cites Schedule-2/Part-B/1",
+      "CHAIN Schedule-2/Part-B/1 > 8 cites Schedule-2/1",
+      "CHAIN Schedule-2/Part-B/1 > Schedule-2/Part-B/2 cites Schedule-2/Part-B/1",
+    ]
+  })
+}
+
+const rates: List<Str> = [
+  "9 See paragraph 1 of Schedule 2.",
+  "Schedule-2/1 The day rate is 500.",
+  "Schedule-2/2 Double paragraph 1 at night.",
+]
+
+const new_schedule = "MOVE Schedule-2 Schedule-3\nPUT Schedule-2/1 Uptime is 99%."
+
+test "inserting a schedule changes no meaning if its references are kept up" {
+  with_contract(rates, ["9", "Schedule-2/2"], () => {
+    expect publish("nina", 1, [new_schedule, "PUT 9 See paragraph 1 of Schedule 3."]) == "OK 2 0"
+    expect receive("ann").lines()
+      == ["NOTICE 1 renumbered msa 2 nina", "RENUMBERED Schedule-2/2 Schedule-3/2", "END"]
+  })
+}
+
+test "inserting a schedule repoints a reference that's left behind" {
+  with_contract(rates, ["9", "Schedule-2/2"], () => {
+    expect publish("nina", 1, [new_schedule]) == "OK 2 0"
+    notice = receive("ann")
+    expect notice.starts_with("NOTICE 1 affected msa 2 nina\n")
+    expect notice.contains(
+      "\nREPOINTED cites Schedule-2/1\nLOST Schedule-3/1 The day rate is 500.\n"
+    )
+  })
+}
+
 // ## Races and failures
 
 test "clients that act at once give a lawyer each edit once, in order" {

@@ -21,7 +21,7 @@ pub spec fn Comparison.is_only_renumbering(self) -> Bool {
     and every at, now in @after.readings {
       @old_positions[at] is some(was)
         and @means_the_same(@before.readings[was], now)
-        and now.broken.all(number => @before.readings[was].broken.has(number))
+        and now.broken.all(number => @before.readings[was].broken.any(it => it.key == number.key))
     }
 }
 
@@ -46,7 +46,7 @@ pub spec fn is_same_reference(i: Int, was: Link, j: Int, now: Link) -> Bool {
 // Whether two links cover the same clauses and items. If they cover none, their names are the same.
 pub spec fn Comparison.point_alike(self, was: Link, now: Link) -> Bool {
   @are_same_clauses(was.targets, now.targets)
-    and (now.targets.size > 0 or was.reason.key() == now.reason.key())
+    and (now.targets.size > 0 or was.name() == now.name())
     and match (was.item, now.item) {
       (some(from), some(to)) =>
         from.label == to.label and @are_same_clauses(from.holders, to.holders)
@@ -128,7 +128,7 @@ pub spec fn Comparison.reports(self, breakage: Breakage, at: Int, key: Str) -> B
   breakage.at == at
     and breakage.reason is :cites(cited)
     and @after.readings.get(at) is some(reading)
-    and reading.broken.any(it => it.key == key and it.text() == cited)
+    and reading.broken.any(it => it.key == key and it.name == cited)
 }
 
 pub spec fn Comparison.is_newly_broken_citation(self, breakage: Breakage) -> Bool {

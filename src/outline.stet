@@ -1,7 +1,7 @@
 // Works out what each clause of one version of a contract relies on. Clauses are named here by
 // their positions.
 import unicode
-import ./citations { Citation, Found, Setting }
+import ./citations { Citation, Found, Scope, Setting }
 import ./clauses { Clause, Span, are_in_order, span_of }
 import ./numbers { Kind, Number }
 import ./refusal { Refusal }
@@ -34,19 +34,28 @@ pub fn Reason.key(self) -> Reason {
 pub data Item { holders: List<Size>, label: Text }
 
 // A link `starts_range` if it's the 2 of "clauses 2 to 4", and names no item. A later link has the
-// whole range.
+// whole range. It has `as_written` if its reason names a schedule that the text leaves unsaid.
 pub data Link {
   reason: Reason,
   targets: List<Size>,
   item: Item? = none,
   starts_range: Bool = false,
+  as_written: Text? = none,
 }
 
+// What a link is known by when its targets say nothing. Moving its clause doesn't change that.
+pub fn Link.name(self) -> Reason {
+  if @as_written is some(it) { :cites(it) } else { @reason.key() }
+}
+
+// A cited number that no clause has. `key` is of the number as it's written, and `name` is in full.
+pub data Missing { name: Text, key: Text }
+
 pub type Reading {
-  pub readonly wording: Text,         // the clause's text without its references
-  pub readonly links: List<Link>,     // its citations in order, then its terms, then its lead-ins
-  pub readonly broken: List<Number>,  // the numbers that it cites and that no clause has
-  first_links: Map<Size, Size>,       // the position of the first link to each target
+  pub readonly wording: Text,          // the clause's text without its references
+  pub readonly links: List<Link>,      // its citations in order, then its terms, then its lead-ins
+  pub readonly broken: List<Missing>,  // the numbers that it cites and that no clause has
+  first_links: Map<Size, Size>,        // the position of the first link to each target
 }
   claim are_links_to(@first_links, @links)
 
@@ -172,7 +181,11 @@ pub fn Outline.reason(self, at: Size, target: Size) -> Reason {
 }
 
 pub fn wording(clause: Clause, kinds: [Kind]) -> Text {
-  citations.find(clause.text, Setting { kinds }).wording
+  citations.find(clause.text, setting_of(clause, kinds)).wording
+}
+
+fn setting_of(clause: Clause, kinds: [Kind]) -> Setting {
+  Setting { kinds, is_in_schedule: clause.number.is_in_schedule() }
 }
 
 // The labels such as "(b)" in a text, but not one that's joined to a word or a number, as those in
@@ -212,20 +225,23 @@ fn Reader.read(edit self, at: Size) -> Reading {
 
   clause = @clauses[at]
   Found { citations: cited, wording: words } =
-    citations.find(clause.text, Setting { kinds: @kinds })
-  var links = List<Link>(), broken = List<Number>()
+    citations.find(clause.text, setting_of(clause, @kinds))
+  var links = List<Link>(), broken = List<Missing>()
   candidates = @candidates(clause.number, cited)
   for citation in cited {
-    found = @cited(candidates, citation)
-    if found.is_missing { broken.push(citation.number) }
-    name = if citation.range_start is some(first) {
-      "{first} to {citation.number}"
-    } else {
-      "{citation.number}"
+    in_full = @place_left_unsaid(clause.number, citation).map(place => citation.in_full(place))
+    named = in_full else citation
+    found = @cited(candidates, named)
+    unsaid = words_for(citation.scope)
+    if found.is_missing {
+      broken.push(Missing { name: named.number.text(), key: "{unsaid}{citation.number.key}" })
     }
 
-    starts_range = citation.only_starts_range() and found.item is none
-    links.push(Link { ..@link(:cites(name), found.spans, found.item), starts_range })
+    links.push(Link {
+      ..@link(:cites(named.name()), found.spans, found.item),
+      starts_range: citation.only_starts_range() and found.item is none,
+      as_written: if in_full is none { none } else { "{unsaid}{citation.name()}" },
+    })
   }
 
   for term in @glossary.used_in(clause.text) {
@@ -278,6 +294,24 @@ fn Reader.above(self, number: Number) -> List<Size> {
 }
 
 // ## What a citation points at
+
+fn Reader.place_left_unsaid(self, citing: Number, citation: Citation) -> Number? {
+  if citation.scope is :contract { return none }
+  levels = citing.levels()
+  own = schedules.place_of(levels)
+  ends = [citation.number, citation.range_start else citation.range_end else citation.number]
+  is_own = citation.scope is :this_part
+    or (citation.scope is :nearest
+      and ends.all(it => not @locate(it.inside(own), :doubtful).span.is_empty()))
+  if is_own { own } else { levels.schedule }
+}
+
+// The nearest number is the schedule's if it's missing.
+table words_for(scope: Scope) -> Str {
+  :contract                  => ""
+  :this_schedule or :nearest => "this schedule's "
+  :this_part                 => "this part's "
+}
 
 // `item` and `is_missing` are about its own number, and `spans` has any range that ends there.
 data Cited { spans: List<Span> = [], item: Item? = none, is_missing: Bool = true }

@@ -14,7 +14,7 @@ fn links_of_last(lines: [Str]) -> List<Text> {
 }
 
 fn broken_in_last(lines: [Str]) -> List<Text> {
-  outline_of(lines).readings[lines.size - 1].broken.map(number => number.text())
+  outline_of(lines).readings[lines.size - 1].broken.map(number => copy number.name)
 }
 
 test "a citation covers a clause's sub-clauses, even if it has no heading" {
@@ -230,4 +230,42 @@ test "the parts in which an item isn't found count towards the limit on dependen
   version = contract(lines.map(line => line[..])).clauses
   _ = of(version, Kind.all, limit: 3)
   expect of(version, Kind.all, limit: 2) fails Refusal { code: :too_large, .. }
+}
+
+// The references of a paragraph that's put among those, as lines name them.
+fn names_from(citing: Str, text: Str) -> Text {
+  read = outline_of(parts + ["{citing} {text}"])
+  at = read.clauses.find_where(it => it.number.text() == citing) else panic("it was put")
+  names = read.readings[at].links.filter(it => it.reason is :cites(_)).map(it => "{it.reason}")
+  names.join(", ").replace("cites ", "").replace("Schedule-", "S").replace("Part-", "P")
+}
+
+test "inside a schedule, the keyword and the words after a number say whose it is" {
+  (text, in_part, outside_parts) = each(
+    ("paragraph 1", "S1/PA/1", "S1/1"),
+    ("sub-paragraph 1, subparagraph 2 and PARA. 3", "S1/PA/1, S1/PA/2, S1/3", "S1/1, S1/2, S1/3"),
+    ("paragraphs 1 to 2", "S1/PA/1, S1/PA/1 to S1/PA/2", "S1/1, S1/1 to S1/2"),
+    ("paragraph 2 to paragraph 4", "S1/2, S1/2 to S1/4", "S1/2, S1/2 to S1/4"),
+    ("clause 1, Article I and § 1", "1, 1, 1", "1, 1, 1"),
+    ("clause 1 to paragraph 2", "1, S1/PA/2", "1, S1/2"),
+    ("paragraph 1 of this Agreement, and para. 1 of the Contract", "1, 1", "1, 1"),
+    ("paragraph 1 of this Schedule, and clause 1 of this annex", "S1/1, S1/1", "S1/1, S1/1"),
+    ("Section 3 of this Part", "S1/PA/3", "S1/3"),
+    ("clause 1 of this Schedule 1, and clause 3 of this Part B", "S1/1, S1/PB/3", "S1/1, S1/PB/3"),
+    ("Part B and Part B of Schedule 2", "S1/PB, S2/PB", "S1/PB, S2/PB"),
+    ("clause 3 of Part B of this Schedule", "S1/PB/3", "S1/PB/3"),
+    ("Part B, paragraph 3", "S1/PB/3", "S1/PB/3"),
+    ("Part B, paragraph 1 of this Agreement", "S1/PB, 1", "S1/PB, 1"),
+    ("Schedule 2, paragraph 1 of this Schedule", "S2, S1/1", "S2, S1/1"),
+    ("Part 1 of the Companies Act, and paragraph 1 of the Schedule", "", ""),
+    ("paragraph (a) of this Schedule", "(a)", "(a)"),
+  )
+  expect names_from("Schedule-1/Part-A/9", text) == in_part
+  expect names_from("Schedule-1/9", text) == outside_parts
+}
+
+test "an item alone is never found outside its schedule" {
+  lines: List<Str> = ["4(a) Body", "Annex-1/4(a) Other"]
+  expect broken_in_last(lines + ["Annex-2/4(b) See paragraph (a)."]) == ["(a)"]
+  expect links_of_last(lines + ["Annex-1/4(b) See clause (a)."]) == ["cites (a): Annex-1/4(a)"]
 }

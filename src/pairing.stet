@@ -156,16 +156,19 @@ fn group_by_wording(
   groups
 }
 
-// The wording of each text so far, since they're slow to find.
-type Wordings { kinds: List<Kind>, known: Map<Text, Text> = Map() }
-  claim every text, words in @known {
-    words == citations.find(text, Setting { kinds: @kinds }).wording
+// The wording of each text so far, since they're slow to find. It may be another in a schedule.
+type Wordings { kinds: List<Kind>, known: Map<(Text, Bool), Text> = Map() }
+  claim every key, words in @known {
+    words == citations.find(key.0, Setting { kinds: @kinds, is_in_schedule: key.1 }).wording
   }
 
 fn Wordings.of(edit self, clause: Clause) -> Text {
   claim @kinds == old @kinds and result == outline.wording(clause, @kinds)
 
-  @known.get_or_insert_by(clause.text, () => outline.wording(clause, @kinds))
+  @known.get_or_insert_by(
+    (clause.text, clause.number.is_in_schedule()),
+    () => outline.wording(clause, @kinds),
+  )
 }
 
 // The clauses among which this wording may have been renumbered.

@@ -5,7 +5,7 @@ const max_combinations = 25  // of lists at several levels, as in "Parts A and B
 
 // What a text's references depend on, apart from its words. `kinds` are those of the contract's
 // schedules, and any other kind is another document.
-pub data Setting { kinds: List<Kind> = [] }
+pub data Setting { kinds: List<Kind> = [], is_in_schedule: Bool = false }
 
 // A text's references to this contract, in the order that they're written. `wording` is the rest of
 // it, which renumbering leaves alone.
@@ -15,7 +15,7 @@ pub data Found { citations: List<Citation>, wording: Text }
 type Cut = (Size, Size)
 
 // Whose numbers they're said to be, as in "clause 4 of this Agreement".
-type Owner = unsaid | agreement
+type Owner = unsaid | agreement | schedule | part
 
 // Its `runs` go from the schedule down. `cuts` are its words that aren't wording, other than
 // theirs.
@@ -25,7 +25,12 @@ pub fn find(text: Str, setting: Setting = Setting {}) -> Found {
   var citations = List<Citation>(), cuts = List<Cut>()
   for reference in take read_references(text, setting) {
     cuts.append(reference.cuts + reference.runs.flat_map(run => run.cuts()))
-    citations.append(combined(take reference.runs))
+    scope = reference.scope(setting)
+    for citation in take combined(take reference.runs) {
+      citations.push(
+        if citation.number.is_relative() { citation } else { Citation { ..citation, scope } }
+      )
+    }
   }
 
   sort_as_written(edit citations)
@@ -36,16 +41,16 @@ pub fn find(text: Str, setting: Setting = Setting {}) -> Found {
 fn read_references(text: Str, setting: Setting) -> List<Reference> {
   var all = List<Reference>()
   for run in take read_runs(text) { all.push(Reference(text, run)) }
-  all = joined(all, it => it.after_of(text), (a, b) => a.is_of(b), (a, b) => a.nest(b))
+  all = joined(all, it => it.after_of(text, setting), (a, b) => a.is_of(b), (a, b) => a.nest(b))
   all = joined(all, it => it.after_comma(text), (a, b) => a.leads_to(b), (a, b) => a.nest(b))
   all.retain(it => it.is_ours(text, setting))
   all = joined(
     all,
-    it => it.after_joiner(text),
-    (a, b) => a.runs_on_to(b),
+    it => it.after_joiner(text, setting),
+    (a, b) => a.runs_on_to(b, setting),
     (a, b) => a.extend(b, text),
   )
-  for edit reference in all { reference.drop_unfollowed_runs() }
+  for edit reference in all { reference.drop_unfollowed_runs(setting) }
   all.retain(it => not it.runs.is_empty())
   all
 }
@@ -98,8 +103,8 @@ fn Reference.is_ours(self, text: Str, setting: Setting) -> Bool {
 }
 
 // The runs that are dropped stay in the wording.
-fn Reference.drop_unfollowed_runs(edit self) {
-  if @runs[0].keyword.level() is :part { _ = @runs.remove(0) }  // The body has no parts.
+fn Reference.drop_unfollowed_runs(edit self, setting: Setting) {
+  if @has(:part) and @is_to_the_body(setting) { _ = @runs.remove(0) }  // The body has no parts.
 
   // One clause could otherwise cite billions of numbers. The outermost list covers them all.
   var count = 1
@@ -132,8 +137,12 @@ fn joined(
 
 // ## Parts and paragraphs
 
-fn Reference.after_of(self, text: Str) -> Size? {
+fn Reference.after_of(self, text: Str, setting: Setting) -> Size? {
   name = try after_words(text[@end..], " of ")
+  if setting.is_in_schedule and after_words(name, "this ") is some(own) {
+    return text.size - own.size
+  }
+
   text.size - (after_words(name, "the ") else name).size
 }
 
@@ -157,6 +166,13 @@ fn Reference.leads_to(self, next: Reference) -> Bool {
     and (first.keyword.level() is :part or first.keyword.is_paragraph())
     and not first.ends_in_an_item_alone()
     and next.runs.all(run => not @has(run.keyword.level()))
+    and (@owner is :unsaid or next.runs.size == 1)
+    and match next.owner {
+      :unsaid => true
+      :agreement => @has(:schedule)
+      :schedule => not @has(:schedule)
+      :part => false
+    }
 }
 
 fn Reference.nest(edit self, take next: Reference) {
@@ -214,9 +230,35 @@ fn Citation.inside(self, outer: Citation, is_list: Bool) -> Citation? {
   }
 }
 
+// This citation with the schedule or the part that its scope stands for.
+pub fn Citation.in_full(self, place: Number) -> Citation {
+  Citation {
+    number: @number.inside(place),
+    start: @start,
+    end: @end,
+    range_start: @range_start.map(it => it.inside(place)),
+    range_end: @range_end.map(it => it.inside(place)),
+  }
+}
+
 pub fn Citation.only_starts_range(self) -> Bool { @range_end is not none and @range_start is none }
 
 // ## Whose they are
+
+fn Reference.scope(self, setting: Setting) -> Scope {
+  if @has(:schedule) or not setting.is_in_schedule { return :contract }
+  match @owner {
+    :agreement => :contract
+    _ if @has(:part) => :this_schedule
+    :schedule => :this_schedule
+    :part => :this_part
+    :unsaid => if @innermost().keyword.is_paragraph() { :nearest } else { :contract }
+  }
+}
+
+fn Reference.is_to_the_body(self, setting: Setting) -> Bool {
+  not @has(:schedule) and @scope(setting) is :contract
+}
 
 // Reads words such as " of this Agreement", and says how much text they took. A schedule may also
 // be "to" it.
@@ -224,13 +266,27 @@ fn read_owner(rest: Str, level: Level) -> (Owner, Size)? {
   name = try (after_words(rest, " of ")
     else if level is :schedule { after_words(rest, " to ") } else { none })
   if after_words(name, "this ") is some(title) {
-    return (:agreement, rest.size - title.size + try agreement_title_size(title))
+    (owner, size) = try (read_own_heading(title)
+      else agreement_title_size(title).map(it => (Owner.agreement, it)))
+    return (owner, rest.size - title.size + size)
   }
 
   title = try after_words(name, "the ")
   word = first_word(title)
   if not is_agreement(word) or is_another_document(name) { return none }
   (:agreement, rest.size - title.size + word.size)
+}
+
+// Reads the "Schedule" of "this Schedule". That of "this Schedule 2" begins a run of its own.
+fn read_own_heading(text: Str) -> (Owner, Size)? {
+  word = first_word(text)
+  keyword = try read_keyword(text, Token { text: word, start: 0, end: word.size })
+  if read_number(text, keyword.end, keyword) is not none { return none }
+  match keyword.level() {
+    :schedule => (:schedule, word.size)
+    :part => (:part, word.size)
+    :clause => none
+  }
 }
 
 // How long the "Services Agreement" is that a text begins with.
@@ -255,25 +311,28 @@ fn first_word(text: Str) -> Str { unicode.split_prefix_where(text, tokens.is_wor
 
 // ## Ranges that say their keyword again, as "clause 3 to clause 5" does
 
-// A list of parts may too, since the "Part A" of "Part A and Part B of Schedule 2" is nothing else.
-fn Reference.after_joiner(self, text: Str) -> Size? {
+// In the body a list of parts may too, since the "Part A" of "Part A and Part B of Schedule 2" can
+// be nothing else.
+fn Reference.after_joiner(self, text: Str, setting: Setting) -> Size? {
   joiner = try read_joiner(text[@end..])
-  may_go_on = joiner.is_range or @innermost().keyword.level() is :part
+  may_go_on =
+    joiner.is_range or (@innermost().keyword.level() is :part and not setting.is_in_schedule)
   if may_go_on and not joiner.is_loose { @end + joiner.size } else { none }
 }
 
 // Both ends have to be in one place. With the same keyword, it's enough if just one says where, as
 // in "Part A to Part C of Schedule 2" or "Schedule 2, Part A to Part C".
-fn Reference.runs_on_to(self, next: Reference) -> Bool {
+fn Reference.runs_on_to(self, next: Reference, setting: Setting) -> Bool {
   first = @innermost()
   last = next.innermost()
   if last.keyword.is_plural or first.keyword.kind != last.keyword.kind { return false }
   if first.keyword.level() != last.keyword.level() { return false }
   is_said_once =
     (@is_bare() and next.start == last.keyword.start) or (next.is_bare() and @end == first.end)
-  may_share =
-    first.keyword.name == last.keyword.name or not (@has(:schedule) or next.has(:schedule))
-  (is_said_once and may_share) or @place() == next.place()
+  may_share = first.keyword.name == last.keyword.name
+    or (@is_to_the_body(setting) and next.is_to_the_body(setting))
+  (is_said_once and may_share)
+    or (@scope(setting) == next.scope(setting) and @place() == next.place())
 }
 
 fn Reference.is_bare(self) -> Bool { @runs.size == 1 and @owner is :unsaid }

@@ -2,7 +2,7 @@
 part of changes
 
 spec fn Target.is_tidy(self, link: Link) -> Bool {
-  (if @clauses.size == 0 { @name == link.reason.key() } else { @name is none })
+  (if @clauses.size == 0 { @name == link.name() } else { @name is none })
     and @item?.1 == link.item?.label
 }
 
