@@ -1,7 +1,7 @@
 // Makes random edits to a contract, and compares the notices with what the model expects.
 import random { Rng }
 import server/saved_state
-import ./model { Draft, Edit, Reference }
+import ./model { Draft, Edit, Layout, Reference }
 import ./samples { delete, move, number, put }
 
 // An edit as it's being made up.
@@ -16,15 +16,34 @@ fn Editing.put(edit self, take item: model.Item) {
 fn Editing.move(edit self, from: Str, to: Str, keeps_references: Bool) {
   if @draft.under(from).is_empty() or not @draft.under(to).is_empty() { return }
   @steps.push(move(from, to))
+  before = copy @draft
   for edit item in @draft.items { item.number = moved(item.number, from, to) }
   if not keeps_references { return }
-  for item in copy @draft.items {
-    cites = item.cites.map(cited => Reference {
-      first: moved(cited.first, from, to),
-      last: cited.last.map(last => moved(last, from, to)),
+  for was in before.items {
+    item = model.Item { ..was, number: moved(was.number, from, to) }
+    cites = was.cites.map(cited => {
+      meant = before.in_full(was, cited)
+      wanted = Reference {
+        first: moved(meant.first, from, to),
+        last: meant.last.map(last => moved(last, from, to)),
+      }
+
+      // A range can't be written with its ends in two places.
+      is_split = wanted.numbers().any(it => model.place_of(it) != model.place_of(wanted.first))
+      owner = if wanted.first[0].is_digit() { " of this Agreement" } else { "" }
+      is_kept = is_split or @draft.in_full(item, cited) == wanted
+      if is_kept { cited } else { Reference { ..wanted, owner } }
     })
 
     @put(model.Item { ..item, cites })
+  }
+}
+
+// A number that this one may be moved to.
+fn any_destination(edit rng: Rng, from: Str, layout: Layout) -> Text {
+  loop {
+    to = model.any_number(edit rng, layout)
+    if number(to).level() == number(from).level() { return to }
   }
 }
 
@@ -32,15 +51,15 @@ fn moved(text: Str, from: Str, to: Str) -> Text {
   if model.is_within(text, from) { to + text[from.size..] } else { text }
 }
 
-fn Editing.add_any_step(edit self, edit rng: Rng, new_id: Int) {
-  at = model.any_number(edit rng)
+fn Editing.add_any_step(edit self, edit rng: Rng, new_id: Int, layout: Layout) {
+  at = model.any_number(edit rng, layout)
   match rng.below(8) {
     0 if not @draft.under(at).is_empty() => {
       @steps.push(delete(at))
       @draft.items.retain(it => not model.is_within(it.number, at))
     }
-    1..=4 => @move(at, model.any_number(edit rng), keeps_references: rng.below(2) == 0)
-    else => @put(model.any_item(edit rng, @draft.numbered(at)?.id else new_id, at))
+    1..=4 => @move(at, any_destination(edit rng, at, layout), keeps_references: rng.below(2) == 0)
+    else => @put(model.any_item(edit rng, @draft.numbered(at)?.id else new_id, at, layout))
   }
 }
 
@@ -123,14 +142,14 @@ fn save_by_the_rules(edit saved: State, steps: [Step]) -> Text {
 
 data Lawyer { watched: Set<Int> = Set(), sent: Int = 0 }
 
-test "lawyers are told just what the model expects" (seed: u64) {
+fn compare_with_model(seed: u64, layout: Layout) {
   var rng = random.new(seed), saved = State.new(), before = Draft {}, next_id = 0
   var lawyers = Map<Text, Lawyer>()
   for _ in 0..20 {
     var editing = Editing { draft: before }
     for _ in 0..=rng.below(3) {
       next_id += 1
-      editing.add_any_step(edit rng, next_id)
+      editing.add_any_step(edit rng, next_id, layout)
     }
 
     made = Edit(before, editing.draft)
@@ -158,33 +177,43 @@ test "lawyers are told just what the model expects" (seed: u64) {
   }
 }
 
-test "renumbering a whole contract changes no meaning, by MOVE or by PUT" (seed: u64) {
-  var rng = random.new(seed), saved = State.new(), first = Editing { draft: Draft {} }
-  for id in 0..12 {
-    at = model.any_number(edit rng)
-    first.put(model.any_item(edit rng, id, at))
+test "lawyers are told just what the model expects" (seed: u64) { compare_with_model(seed, :body) }
+
+test "lawyers are told just what the model expects, with schedules" (seed: u64) {
+  compare_with_model(seed, :schedules)
+}
+
+// A contract with no broken reference. Nor has it a range from one section to another, since
+// shuffling the sections would change what's in that.
+fn any_sound_contract(edit rng: Rng, layout: Layout) -> Editing {
+  var made = Editing { draft: Draft {} }
+  for id in 0..(if layout is :body { 12 } else { 24 }) {
+    at = model.any_number(edit rng, layout)
+    made.put(model.any_item(edit rng, id, at, layout))
   }
 
-  // Shuffling the sections would change what's in a range that runs from one to another.
-  for item in copy first.draft.items {
-    dangling = first.draft.dangling(item)
+  for item in copy made.draft.items {
     cites = item.cites.filter(cited => {
-      cited.numbers().all(it => not dangling.has(it) and it[0] == cited.first[0])
+      made.draft.dangling(item, cited).is_empty()
+        and cited.numbers().all(it => model.local(it)[0] == model.local(cited.first)[0])
     })
 
-    first.put(model.Item { ..item, cites })
+    made.put(model.Item { ..item, cites })
   }
 
+  made
+}
+
+// Makes these moves in turn, or else deletes everything and puts what they would have left.
+fn expect_only_renumbering(first: Editing, moves: [(Text, Text)], is_by_put: Bool) {
+  var saved = State.new(), second = Editing { draft: first.draft }
   _ = save_edit(edit saved, "nina", "msa", first.steps)
   for clause in saved.contract("msa").clauses { saved.watch("msa", "ann", clause.id) }
 
-  var second = Editing { draft: first.draft }, order: List<Int> = [1, 2, 3, 4, 5]
-  rng.shuffle(edit order)
-  for top in 1..=5 { second.move("{top}", "{top + 10}", keeps_references: true) }
-  for at, top in order { second.move("{at + 11}", "{top}", keeps_references: true) }
-  if rng.below(2) == 0 {
-    gone = first.draft.items.map(it => it.number[..1])
-    second.steps = Set.of(gone.map(top => copy top)).map(top => delete(top))
+  for (from, to) in moves { second.move(from, to, keeps_references: true) }
+  if is_by_put {
+    gone = first.draft.items.map(it => number(it.number).first_part().text())
+    second.steps = Set.of(gone).map(top => delete(top))
       + second.draft.items.map(item => put(item.number, item.text()))
   }
 
@@ -192,4 +221,33 @@ test "renumbering a whole contract changes no meaning, by MOVE or by PUT" (seed:
   if saved.inboxes.next("ann", 0) is some((_, notice)) {
     expect notice.starts_with("NOTICE 1 renumbered ") and not notice.contains("CHA")
   }
+}
+
+test "renumbering a whole contract changes no meaning, by MOVE or by PUT" (
+  seed: u64,
+  is_by_put: Bool,
+) {
+  var rng = random.new(seed), order: List<Int> = [1, 2, 3, 4, 5]
+  rng.shuffle(edit order)
+  away = List.filled_by(5, at => ("{at + 1}", "{at + 11}"))
+  back = List.filled_by(5, at => ("{at + 11}", "{order[at]}"))
+  expect_only_renumbering(any_sound_contract(edit rng, :body), away + back, is_by_put)
+}
+
+test "relabelling schedules and parts, and moving the body into one, changes no meaning" (
+  seed: u64,
+  is_by_put: Bool,
+) {
+  var rng = random.new(seed)
+  moves: List<(Text, Text)> = [
+    ("Schedule-1/Part-A", "Schedule-1/Part-C"),
+    ("Schedule-1/Part-B", "Schedule-1/Part-A"),
+    ("Schedule-1/Part-C", "Schedule-1/Part-B"),
+    ("Schedule-1", "Schedule-7"),
+    ("Annex-1", "Schedule-1"),
+    ("Schedule-7", "Annex-1"),
+    ("1", "Appendix-C/Part-A/5"),
+    ("2", "Appendix-C/3"),
+  ]
+  expect_only_renumbering(any_sound_contract(edit rng, :schedules), moves, is_by_put)
 }

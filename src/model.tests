@@ -26,7 +26,7 @@ const phrases: List<Text> = [
 ]
 
 const other_documents: List<Text> = [
-  "paragraph # of Schedule 1",
+  "paragraph # of Exhibit 1",
   "clause # of the Escrow Agreement",
   "Article # GDPR",
   "11 U.S.C. § #",
@@ -36,9 +36,20 @@ const other_documents: List<Text> = [
   "Article II of the Escrow Agreement",
 ]
 
+// Where a clause may be, and the schedules and parts that may be clauses too.
+const places: List<Text> = [
+  "", "", "Annex-1/", "Schedule-1/", "Schedule-1/Part-A/", "Schedule-1/Part-B/",
+]
+
+const headings: List<Text> = [
+  "Annex-1", "Schedule-1", "Schedule-2", "Schedule-1/Part-A", "Schedule-1/Part-B",
+]
+
+const owners: List<Text> = ["", "", "", " of this Agreement", " of this Schedule", " of this Part"]
+
 const labels: List<Text> = ["(a)", "(b)"]
 const lone_items: List<Text> = ["(a)", "(a)", "(b)", "(a)(b)"]
-const keywords: List<Text> = ["clause", "cl.", "Sec.", "PARA.", "Article", "section"]
+const keywords: List<Text> = ["clause", "cl.", "Sec.", "PARA.", "PARA.", "Article", "section"]
 const roman_numerals: List<Text> = ["I", "II", "III", "IV", "V"]
 const first_words: List<Text> = ["item", "étape", "Item", "Étape", "(item)", "1st"]
 const separators: List<Text> = [" ", "; ", ";", ":", "—"]
@@ -60,7 +71,8 @@ pub data Words {
 }
 
 // A reference to one number or to an item alone, or a range that runs from a number to the `last`.
-pub data Reference { first: Text, last: Text? }
+// Those name a schedule if the text does, and `owner` is any words after them.
+pub data Reference { first: Text, last: Text?, owner: Text = "" }
 
 pub fn Reference.numbers(self) -> List<Text> {
   if @last is some(last) { [@first, last] } else { [@first] }
@@ -70,14 +82,42 @@ pub fn Reference.numbers(self) -> List<Text> {
 pub data Item { id: Int, number: Text, words: Words, keyword: Text, cites: List<Reference> }
 pub data Draft { items: List<Item> = [] }
 
-pub fn any_number(edit rng: Rng) -> Text {
-  endings: List<Str> = ["", "", "", ".1", ".1", ".2", "(a)"]
-  "{rng.below(5) + 1}{endings[rng.below(endings.size)]}"
+// A body alone has five sections. With schedules each place has two, so that numbers recur.
+pub type Layout = body | schedules
+
+pub fn any_number(edit rng: Rng, layout: Layout) -> Text {
+  if layout is :body { return any_local_number(edit rng, layout) }
+  if headings.get(rng.below(25)) is some(heading) { return heading }
+  place = places[rng.below(places.size)]
+  place + any_local_number(edit rng, layout)
 }
 
-// It may turn out to be a sub-clause's, an item's inside a clause, or nothing's.
-fn any_cited_number(edit rng: Rng) -> Text {
-  any_number(edit rng) + (labels.get(rng.below(6)) else "")
+fn any_local_number(edit rng: Rng, layout: Layout) -> Text {
+  endings: List<Str> = ["", "", "", ".1", ".1", ".2", "(a)"]
+  "{rng.below(if layout is :body { 5 } else { 2 }) + 1}{endings[rng.below(endings.size)]}"
+}
+
+// A number may turn out to be a sub-clause's, an item's inside a clause, or nothing's.
+fn any_reference(edit rng: Rng, layout: Layout) -> Reference {
+  number = any_number(edit rng, layout)
+  if is_heading(number) { return Reference { first: number, last: none } }
+  first = number + (labels.get(rng.below(6)) else "")
+  end = place_of(first) + any_local_number(edit rng, layout) + (labels.get(rng.below(6)) else "")
+  last: Text? = if rng.below(3) == 0 { end } else { none }
+  owner = if place_of(first) == "" { copy owners[rng.below(owners.size)] } else { "" }
+  Reference { first, last, owner }
+}
+
+// The "Schedule-1/Part-A/" of Schedule-1/Part-A/4.
+pub fn place_of(number: Str) -> Text { number[..number.find_last('/').map(at => at + 1) else 0] }
+
+pub fn local(number: Str) -> Text { number[place_of(number).size..] }
+
+pub fn is_heading(number: Str) -> Bool { local(number)[0].is_letter() }
+
+// The "Schedule-1/" of all that's in Schedule-1, and nothing for the body.
+fn schedule_of(number: Str) -> Text {
+  if number[0].is_letter() { "{number.cut('/').0}/" } else { "" }
 }
 
 // Types each apostrophe and hyphen in any of the ways that there are.
@@ -101,11 +141,11 @@ pub fn plain(text: Str) -> Text {
 }
 
 pub fn any_other_document(edit rng: Rng) -> Text {
-  cited = any_number(edit rng)
+  cited = any_number(edit rng, :body)
   other_documents.get(rng.below(14))?.replace("#", cited) else "no other document"
 }
 
-pub fn any_item(edit rng: Rng, id: Int, number: Str) -> Item {
+pub fn any_item(edit rng: Rng, id: Int, number: Str, layout: Layout) -> Item {
   words = Words {
     days: rng.below(2),
     defines: term_names.get(rng.below(10)).map(term => retyped(edit rng, term)),
@@ -120,12 +160,7 @@ pub fn any_item(edit rng: Rng, id: Int, number: Str) -> Item {
   }
 
   var cites = List<Reference>()
-  while rng.below(5) < 2 {
-    first = any_cited_number(edit rng)
-    last: Text? = if rng.below(3) == 0 { any_cited_number(edit rng) } else { none }
-    cites.push(Reference { first, last })
-  }
-
+  while rng.below(5) < 2 { cites.push(any_reference(edit rng, layout)) }
   if lone_items.get(rng.below(12)) is some(first) { cites.push(Reference { first, last: none }) }
 
   Item { id, number, words, keyword: keywords[rng.below(keywords.size)], cites }
@@ -141,10 +176,17 @@ fn Item.spell(self, number: Str) -> Text {
   number
 }
 
+fn Item.written(self, cited: Reference) -> Text {
+  names = cited.first.split('/').filter(it => it[0].is_letter()).map(it => it.replace("-", " "))
+  if is_heading(cited.first) { return names.reversed().join(" of ") }
+  numbers = "{@keyword} {cited.numbers().map(number => @spell(local(number))).join(" to ")}"
+  if @keyword == "PARA." and @id % 2 == 0 { return (names + [numbers]).join(", ") + cited.owner }
+  ([numbers] + names.reversed()).join(" of ") + cited.owner
+}
+
 pub fn Item.text(self) -> Text {
   definition = @words.defines.map(it => @words.definition.replace("#", @words.article + it)) else ""
-  written = @cites.map(it => it.numbers().map(number => @spell(number)).join(" to "))
-  cited = written.map(it => ", see {@keyword} {it} too").join("")
+  cited = @cites.map(it => ", see {@written(it)} too").join("")
   ending = if @words.is_lead_in { ":" } else { "." }
   duty = "{@words.first_word} {@id} takes {@words.days} days for {@words.phrase}"
   items = @words.labels.map(label => "{@words.separator}{label} work").join("")
@@ -154,7 +196,7 @@ pub fn Item.text(self) -> Text {
 fn Item.term(self) -> Text? { @words.defines.map(term => plain(term)) }
 
 pub fn is_within(number: Str, outer: Str) -> Bool {
-  number == outer or number.starts_with("{outer}.") or number.starts_with("{outer}(")
+  number == outer or ["/", ".", "("].any(mark => number.starts_with(outer + mark))
 }
 
 pub fn Draft.with_id(self, id: Int) -> Item? { @items.first_where(item => item.id == id) }
@@ -167,9 +209,9 @@ pub fn Draft.under(self, number: Str) -> Set<Int> {
   Set.of(@items.filter(item => is_within(item.number, number)).map(item => item.id))
 }
 
-// The clauses that a reference points at. For each of its numbers that names an item, `items` has
-// the clause that holds it, and its label.
-data Referent { ids: Set<Int>, items: List<(Int, Text)?> = [none] }
+// The clauses that a reference points at. For each of its numbers, `items` has any clauses that
+// hold it as an item, with its label.
+data Referent { ids: Set<Int>, items: List<Set<(Int, Text)>> = [Set()] }
 
 fn Draft.referent(self, number: Str) -> Referent {
   ids = @under(number)
@@ -180,28 +222,29 @@ fn Draft.referent(self, number: Str) -> Referent {
   var unmatched = copy item
   for label in holder.words.labels { unmatched = unmatched.replace(label, "") }
   if unmatched != "" { return Referent { ids } }
-  Referent { ids: Set.of([holder.id]), items: [(holder.id, item)] }
+  Referent { ids: Set.of([holder.id]), items: [Set.of([(holder.id, item)])] }
 }
 
 // Numbers are in the contract's order when these are: 1, 1(a), 1(b), 1.1, 2.
 fn rank(number: Str) -> List<Int> {
-  parts = number.replace("(a)", ".-2").replace("(b)", ".-1")
+  parts = local(number).replace("(a)", ".-2").replace("(b)", ".-1")
   parts.split('.').map(part => part.to_int() else panic("a part is a number"))
 }
 
 // A range has what its ends point at, and everything between them. An end that names an item is
 // where the clause that holds it is.
 fn Draft.range(self, first: Str, last: Str) -> Referent {
-  var ids = Set<Int>(), items = List<(Int, Text)?>(), ends = List<List<Int>>()
+  var ids = Set<Int>(), items = List<Set<(Int, Text)>>(), ends = List<List<Int>>()
   for number in [first, last] {
     end = @referent(number)
     ids.add_all(end.ids)
     items.extend(end.items)
-    ends.push(rank(number.trim_suffix(end.items[0]?.1 else "")))
+    ends.push(rank(number.trim_suffix(end.items[0].keys().first()?.1 else "")))
   }
 
   ends.sort()
-  ids.extend(@items.filter(it => ends[0] <= rank(it.number) <= ends[1]).map(it => it.id))
+  beside = @items.filter(it => place_of(it.number) == place_of(first) and not is_heading(it.number))
+  ids.extend(beside.filter(it => ends[0] <= rank(it.number) <= ends[1]).map(it => it.id))
   Referent { ids, items }
 }
 
@@ -218,9 +261,46 @@ fn Draft.referent_from(self, item: Item, number: Str) -> Referent {
   Referent { ids: Set() }
 }
 
+// A reference with the schedule and the part that it means, if it leaves them to its clause.
+pub fn Draft.in_full(self, item: Item, cited: Reference) -> Reference {
+  schedule = schedule_of(item.number)
+  if schedule == "" or not cited.first[0].is_digit() { return Reference { ..cited, owner: "" } }
+  part = item.number.split('/').first_where(it => it.starts_with("Part-"))
+  own = if part is some(name) { "{schedule}{name}/" } else { copy schedule }
+  place = match cited.owner {
+    " of this Schedule" => schedule
+    " of this Part" => own
+    "" if item.keyword == "PARA." => {
+      if cited.numbers().all(it => not @referent(own + it).ids.is_empty()) { own } else { schedule }
+    }
+    else => ""
+  }
+
+  Reference { first: place + cited.first, last: cited.last.map(it => place + it) }
+}
+
+// What a reference in full points at. One that names no part is looked for in every part too.
+fn Draft.found(self, item: Item, cited: Reference) -> Referent {
+  place = place_of(cited.first)
+  has_no_part = place.count("/") == 1 and not is_heading(cited.first)
+  parts: List<Str> = if has_no_part { ["", "Part-A/", "Part-B/"] } else { [""] }
+  var all = Referent { ids: Set(), items: cited.numbers().map(_ => Set<(Int, Text)>()) }
+  for part in parts {
+    ends = cited.numbers().map(it => place + part + local(it))
+    one = if ends is [first, last] { @range(first, last) } else { @referent_from(item, ends[0]) }
+    all.ids.add_all(one.ids)
+    for at, items in one.items { all.items[at].add_all(items) }
+  }
+
+  all
+}
+
+fn Draft.found_alone(self, item: Item, number: Str) -> Set<Int> {
+  @found(item, Reference { first: number, last: none }).ids
+}
+
 fn Draft.pointed_at(self, item: Item, cited: Reference) -> Referent {
-  last = cited.last else return @referent_from(item, cited.first)
-  @range(cited.first, last)
+  @found(item, @in_full(item, cited))
 }
 
 fn Draft.terms(self) -> List<Text> { @items.filter_map(it => it.term()) }
@@ -254,9 +334,9 @@ pub fn Draft.reasons(self, item: Item) -> Map<Text, Set<Int>> {
   var found = Map<Text, Set<Int>>()
   found["continues its lead-in"] = @lead_ins(item)
   for term in item.terms_used(@terms()) { found["uses \"{term}\""] = @definitions(item, term) }
-  for cited in item.cites {
-    found["cites {cited.first}"] = @referent_from(item, cited.first).ids
-    found["cites {cited.numbers().join(" to ")}"] = @pointed_at(item, cited).ids
+  for cited in item.cites.map(it => @in_full(item, it)) {
+    found["cites {cited.first}"] = @found_alone(item, cited.first)
+    found["cites {cited.numbers().join(" to ")}"] = @found(item, cited).ids
   }
 
   found
@@ -284,8 +364,22 @@ fn Draft.reach(self) -> Map<Int, Set<Int>> {
   reach
 }
 
-pub fn Draft.dangling(self, item: Item) -> List<Text> {
-  item.cites.flat_map(it => it.numbers()).filter(it => @referent_from(item, it).ids.is_empty())
+// What a reference says, however it's worded. Its clause may move, and it's still the same.
+fn Draft.as_said(self, item: Item, cited: Reference) -> Reference {
+  is_in_full = @in_full(item, cited).first == cited.first
+  owner = if is_in_full { "" } else if cited.owner == " of this Part" { "part" } else { "schedule" }
+  Reference { ..cited, owner }
+}
+
+// The numbers of a reference that point at nothing, as they're said and in full.
+pub fn Draft.dangling(self, item: Item, cited: Reference) -> List<(Text, Text)> {
+  owner = @as_said(item, cited).owner
+  missing = @in_full(item, cited).numbers().filter(it => @found_alone(item, it).is_empty())
+  missing.map(it => (if owner == "" { copy it } else { owner + local(it) }, copy it))
+}
+
+fn Draft.all_dangling(self, item: Item) -> List<(Text, Text)> {
+  item.cites.flat_map(it => @dangling(item, it))
 }
 
 // What a clause says and what it points at, with no reference but those that point at nothing.
@@ -302,7 +396,9 @@ fn Draft.meaning(self, id: Int) -> Meaning? {
     words: item.words,
     cited: item.cites.map(it => @pointed_at(item, it)),
     implied: item.terms_used(@terms()).map(term => @definitions(item, term)) + [@lead_ins(item)],
-    empty: item.cites.filter(it => @pointed_at(item, it).ids.is_empty()),
+    empty: item.cites
+      .filter(it => @pointed_at(item, it).ids.is_empty())
+      .map(it => @as_said(item, it)),
   }
 }
 
@@ -316,7 +412,22 @@ pub data Edit {
   new_reach: Map<Int, Set<Int>>,
 }
 
-pub fn Edit.new(before: Draft, after: Draft) -> Edit {
+// A reference to any other kind of schedule than these is only words.
+fn Draft.with_kinds(self, kinds: [Text]) -> Draft {
+  var draft = self
+  for edit item in draft.items {
+    others = item.cites.filter(it => it.first[0].is_letter() and not kinds.has(it.first.cut('-').0))
+    item.words.elsewhere.add(others.map(it => item.written(it)).join(", "))
+    item.cites.retain(it => not others.has(it))
+  }
+
+  draft
+}
+
+pub fn Edit.new(old_draft: Draft, new_draft: Draft) -> Edit {
+  kinds = (old_draft.items + new_draft.items).map(it => copy it.number.cut('-').0)
+  before = old_draft.with_kinds(kinds)
+  after = new_draft.with_kinds(kinds)
   ids = Set.of((before.items + after.items).map(it => it.id))
   changed = ids.filter(id => before.meaning(id) != after.meaning(id))
   Edit { before, after, changed, old_reach: before.reach(), new_reach: after.reach() }
@@ -352,9 +463,9 @@ fn Edit.surviving(self, ids: Set<Int>) -> Set<Int> {
 
 // The lines for a clause's newly broken references.
 pub fn Edit.broken_lines(self, item: Item) -> Set<Text> {
-  known = if @before.with_id(item.id) is some(was) { @before.dangling(was) } else { [] }
-  numbers = @after.dangling(item).filter(it => not known.has(it))
+  known = if @before.with_id(item.id) is some(was) { @before.all_dangling(was) } else { [] }
+  numbers = @after.all_dangling(item).filter(it => not known.any(was => was.0 == it.0))
   terms = item.terms_used(@before.terms() + @after.terms()).filter(it => not @after.terms().has(it))
-  reasons = numbers.map(it => "cites {it}") + terms.map(it => "uses \"{it}\"")
+  reasons = numbers.map(it => "cites {it.1}") + terms.map(it => "uses \"{it}\"")
   Set.of(reasons.map(reason => "BROKEN {item.number} {reason}"))
 }
