@@ -1,3 +1,4 @@
+import random
 import ./samples { contract }
 
 fn outline_of(lines: [Str]) -> Outline { of(contract(lines).clauses, Kind.all) }
@@ -268,4 +269,34 @@ test "an item alone is never found outside its schedule" {
   lines: List<Str> = ["4(a) Body", "Annex-1/4(a) Other"]
   expect broken_in_last(lines + ["Annex-2/4(b) See paragraph (a)."]) == ["(a)"]
   expect links_of_last(lines + ["Annex-1/4(b) See clause (a)."]) == ["cites (a): Annex-1/4(a)"]
+}
+
+test "whatever a text is made of, it has a link for each mark in its wording" (seed: u64) {
+  var rng = random.new(seed), text = "See"
+  keywords: List<Str> = ["Schedule ", "Annexes ", "Part ", "paragraph ", "sub-clause ", "§"]
+  labels: List<Str> = ["1", "2", "B", "1.1", "1(a)", "(a)", "I", "1 to 3", "1 and 2", "2-(b)", ""]
+  joiners: List<Str> = [
+    " of ",
+    " of ",
+    " of this ",
+    " of the ",
+    ", ",
+    ", ",
+    " to ",
+    " to ",
+    " and ",
+    " (",
+    ") of ",
+    " of this Agreement, ",
+    " to the Act ",
+  ]
+  for _ in 0..8 {
+    for pieces in [joiners, keywords, labels] { text.add(pieces[rng.below(pieces.size)]) }
+  }
+
+  citing = ["2", "Schedule-1/9", "Schedule-1/Part-A/9"][rng.below(3)]
+  for reading in outline_of(parts + ["{citing} {text}"]).readings {
+    expect (text, reading.wording.count("\n"))
+      == (text, reading.links.count(it => it.reason is :cites(_)))
+  }
 }

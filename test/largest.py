@@ -62,6 +62,27 @@ def most_relative(nina):
     nina.edit("relative", 1, ["PUT 99 Law"])
 
 
+def densest_schedules(nina):
+    """Up to a million citations of schedules, beside 2,400 of those and 2,400 parts of the first."""
+    places = [f"PUT Annex-{i}/1 a" for i in range(2, 2400)]
+    places += [f"PUT Annex-1/Part-{i}/{i} b" for i in range(1, 2400)]
+    numbers = ",".join(["2"] * 5000)
+    for name, text in [
+        ("parts", "paragraphs " + "7," * 7500 + "7 of Annex 1"),
+        ("combinations", "§1,1,1,1,1 of Annex 2,2,2,2,2 " * 400),
+        ("too-many", f"§{numbers} of Parts {numbers} of Annexes {numbers}"),
+        ("spelled-out", "§7 to " * 1000 + "§7 of Annex 1"),
+    ]:
+        nina.edit(name, 0, places + [f"PUT {i} {text}" for i in range(64)])
+        assert Client(LAWYERS[4]).ask(f"WATCH {name} 0").startswith("OK")
+        nina.edit(name, 1, ["PUT Annex-1/Part-7/7 c", "PUT Annex-2/1 d"])
+
+    # Each of these is looked for in every schedule or part, and found in none.
+    alike = [f"PUT Annex-0/Part-{i}/1 e" for i in range(100)]
+    for text in ["§9 of Annexes 2 to 2399 " * 1200, "§1(a)" + ",(b)" * 7900 + " of Annex 0"]:
+        nina.edit("fruitless", 0, places + alike + [f"PUT {i} {text}" for i in range(64)], "ERR too-large")
+
+
 def most_dependencies(nina):
     nina.edit("web", 0, [f"PUT 1.{i} Item {i} follows clause 1." for i in range(1000)])
     for name in LAWYERS:
@@ -135,8 +156,8 @@ def main():
     server = start()
     try:
         nina = Client("nina")
-        for check in [longest_chain, densest_texts, most_relative, most_dependencies, longest_notice,
-                      largest_notices, most_repointed, busiest_clause, most_twins]:
+        for check in [longest_chain, densest_texts, most_relative, densest_schedules, most_dependencies,
+                      longest_notice, largest_notices, most_repointed, busiest_clause, most_twins]:
             check(nina)
 
         server.kill()

@@ -12,6 +12,13 @@ saved-with-article is from the last broker to take an article for part of a term
 
 - "msa" has '1 This is made with Acme Ltd ("the Supplier").' and "9 The Supplier shall deliver.",
   which lawyer0 watches.
+
+saved-before-schedules is from the last broker to have no schedules.
+
+- "msa" has "7 See Schedule 1 and Exhibit C.", "8 See Schedule 1 to the Companies Act." and "9 See
+  paragraph 2 of Schedule 1 of the Escrow Agreement.", which lawyer0 watches.
+- "old" is at version 2. Its 102 is "Prices.", and its 9 is "Pay the sums in clause 102.", which
+  lawyer1 watches. He hasn't acknowledged the notice that 102 was "Rates." before.
 """
 import os
 import tarfile
@@ -73,6 +80,22 @@ def finds_supplier(nina):
     assert nina.line() == ann.notice()[-1] == 'BROKEN 9 uses "Supplier"'
 
 
+def follows_schedules(nina):
+    ann, bob = listen(LAWYERS[0]), listen(LAWYERS[1])
+    assert bob.notice() == ["NOTICE 1 affected old 2 nina", "CHANGED 102 [-Rates-]{+Prices+}.",
+                            "CHAIN 102 > 9 cites 102"]
+    assert has_no_notice(ann) and has_no_notice(bob)
+
+    nina.edit("msa", 1, ["PUT Schedule-1/2 Uptime is 99%."])
+    assert ann.notice() == ["NOTICE 1 affected msa 2 nina", "ADDED Schedule-1/2 {+Uptime is 99%.+}",
+                            "CHAIN Schedule-1/2 > 7 cites Schedule-1"]
+    assert nina.ask("EDIT msa 2\nPUT 10 See Schedule 3 and Annex 3.\nCOMMIT") == "OK 3 1"
+    assert nina.line() == "BROKEN 10 cites Schedule-3"
+
+    nina.edit("old", 2, ["DELETE 102", "PUT Schedule-2 Prices.", "PUT 9 Pay the sums in Schedule 2."])
+    assert has_no_notice(ann) and has_no_notice(bob)
+
+
 def unpack(name):
     """Goes into a new folder, whose ./data is the saved one."""
     os.mkdir(name)
@@ -98,6 +121,12 @@ def main():
         unpack("saved-with-article")
         server = start()
         finds_supplier(Client("nina"))
+        server.kill()
+        server.wait()
+
+        unpack("saved-before-schedules")
+        server = start()
+        follows_schedules(Client("nina"))
     finally:
         server.kill()
 
