@@ -172,27 +172,37 @@ fn Comparison.repointings(self, before: Reading, after: Reading) -> List<Repoint
 fn Comparison.old_target(self, link: Link) -> Target {
   claim @is_old_target(link, result)
 
-  target(link, at => @new_positions[at])
+  target(link, @old_survivors(link.targets), @old_survivors(link.holders()))
 }
 
 fn Comparison.new_target(self, link: Link) -> Target {
   claim @is_new_target(link, result)
 
-  target(link, at => if @old_positions[at] is none { none } else { at })
+  target(link, @new_survivors(link.targets), @new_survivors(link.holders()))
 }
 
-// `surviving` gives the new position of a clause that's in both versions.
-fn target(link: Link, surviving: fn(Size) -> Size?) -> Target {
-  kept = survivors(link.targets, surviving)
-  name: Reason? = if kept.is_empty() { link.name() } else { none }
-  item = link.item.map(it => (survivors(it.holders, surviving), it.label))
-  Target { clauses: kept, item, name }
+fn target(link: Link, take clauses: List<Size>, holders: [Size]) -> Target {
+  name: Reason? = if clauses.is_empty() { link.name() } else { none }
+  Target { clauses, item: link.item.map(it => (copy holders, it.label)), name }
 }
 
-fn survivors(positions: [Size], surviving: fn(Size) -> Size?) -> List<Size> {
-  var kept = positions.filter_map(at => surviving(at)).sorted()
-  kept.dedup()
-  kept
+// The new positions of those of these clauses that are in both versions.
+fn Comparison.old_survivors(self, positions: [Size]) -> List<Size> {
+  claim @are_old_survivors(positions, result)
+
+  tidied(positions.filter_map(at => @new_positions[at]))
+}
+
+fn Comparison.new_survivors(self, positions: [Size]) -> List<Size> {
+  claim @are_new_survivors(positions, result)
+
+  tidied(positions.filter(at => @old_positions[at] is not none))
+}
+
+fn tidied(take positions: List<Size>) -> List<Size> {
+  positions.sort()
+  positions.dedup()
+  positions
 }
 
 fn difference(these: [Size], those: [Size]) -> List<Size> {

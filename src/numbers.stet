@@ -44,7 +44,7 @@ pub Number is Shown {
   }
 }
 
-fn is_heading(part: Str) -> Bool { part[0].is_letter() }
+fn is_heading(part: Str) -> Bool { part.get(0) is some(first) and first.is_letter() }
 
 fn depth_below_headings(parts: [Text]) -> Int { parts.count(part => not is_heading(part)) }
 
@@ -55,12 +55,14 @@ fn from_parts(take parts: List<Text>) -> Number? {
   Number { parts, key }
 }
 
+// A heading's key begins with a capital, so it comes after any clause's beside it.
 fn part_key(part: Str) -> Text {
-  // A heading's key begins with a capital, so it comes after any clause's beside it.
-  if is_heading(part) and part.cut('-') is (title, some(label)) {
-    return "{title}-{part_key("({label})").trim_prefix("(")}"
-  }
+  if not is_heading(part) { return label_key(part) }
+  (title, label) = part.cut('-')
+  "{title}-{label_key(label else panic("a heading has a label")).trim_prefix("(")}"
+}
 
+fn label_key(part: Str) -> Text {
   label = part.trim_prefix(".").trim_prefix("(").trim_suffix(")")
   opening = if part.starts_with("(") { "(" } else { "" }
   digit_count = label.bytes.skip(0, digits)
@@ -210,7 +212,7 @@ pub fn Number.level(self) -> Level {
 
 pub fn Number.kind(self) -> Kind? { Kind.all.first_where(it => @key.starts_with(it.title)) }
 
-pub fn Number.is_in_schedule(self) -> Bool { is_heading(@parts[0]) }
+pub fn Number.is_in_schedule(self) -> Bool { is_heading(@key) }
 
 // A number's schedule, its part, and what's below those, each as a number of its own.
 pub data Levels { schedule: Number?, part: Number?, clause: Number? }

@@ -48,6 +48,10 @@ pub fn Link.name(self) -> Reason {
   if @as_written is some(it) { :cites(it) } else { @reason.key() }
 }
 
+pub fn Link.holders(self) -> List<Size> {
+  if @item is some(item) { item.holders } else { [] }
+}
+
 // A cited number that no clause has. `key` is of the number as it's written, and `name` is in full.
 pub data Missing { name: Text, key: Text }
 
@@ -181,11 +185,11 @@ pub fn Outline.reason(self, at: Size, target: Size) -> Reason {
 }
 
 pub fn wording(clause: Clause, kinds: [Kind]) -> Text {
-  citations.find(clause.text, setting_of(clause, kinds)).wording
+  wording_of_text(clause.text, clause.number.is_in_schedule(), kinds)
 }
 
-fn setting_of(clause: Clause, kinds: [Kind]) -> Setting {
-  Setting { kinds, is_in_schedule: clause.number.is_in_schedule() }
+pub fn wording_of_text(text: Str, is_in_schedule: Bool, kinds: [Kind]) -> Text {
+  citations.find(text, Setting { kinds, is_in_schedule }).wording
 }
 
 // The labels such as "(b)" in a text, but not one that's joined to a word or a number, as those in
@@ -224,8 +228,8 @@ fn Reader.read(edit self, at: Size) -> Reading {
   }
 
   clause = @clauses[at]
-  Found { citations: cited, wording: words } =
-    citations.find(clause.text, setting_of(clause, @kinds))
+  setting = Setting { kinds: @kinds, is_in_schedule: clause.number.is_in_schedule() }
+  Found { citations: cited, wording: words } = citations.find(clause.text, setting)
   var links = List<Link>(), broken = List<Missing>()
   candidates = @candidates(clause.number, cited)
   for citation in cited {

@@ -2,7 +2,6 @@
 // each text under its new number, and a clause's id then has to follow its wording.
 part proofs/pairing
 
-import ./citations { Setting }
 import ./clauses { Clause, ClauseId, Place, kinds_in, places }
 import ./numbers { Kind }
 import ./outline
@@ -158,9 +157,7 @@ fn group_by_wording(
 
 // The wording of each text so far, since they're slow to find. It may be another in a schedule.
 type Wordings { kinds: List<Kind>, known: Map<(Text, Bool), Text> = Map() }
-  claim every key, words in @known {
-    words == citations.find(key.0, Setting { kinds: @kinds, is_in_schedule: key.1 }).wording
-  }
+  claim every key, words in @known { words == outline.wording_of_text(key.0, key.1, @kinds) }
 
 fn Wordings.of(edit self, clause: Clause) -> Text {
   claim @kinds == old @kinds and result == outline.wording(clause, @kinds)
