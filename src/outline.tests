@@ -251,6 +251,8 @@ test "inside a schedule, the keyword and the words after a number say whose it i
     ("clause 1 to paragraph 2", "1, S1/PA/2", "1, S1/2"),
     ("paragraph 1 of this Agreement, and para. 1 of the Contract", "1, 1", "1, 1"),
     ("paragraph 1 of this Schedule, and clause 1 of this annex", "S1/1, S1/1", "S1/1, S1/1"),
+    ("paragraph 1 of this Parts Supply Agreement", "1", "1"),
+    ("paragraph 1 of this Annex A Agreement", "Annex-A/1", "Annex-A/1"),
     ("Section 3 of this Part", "S1/PA/3", "S1/3"),
     ("clause 1 of this Schedule 1, and clause 3 of this Part B", "S1/1, S1/PB/3", "S1/1, S1/PB/3"),
     ("Part B and Part B of Schedule 2", "S1/PB, S2/PB", "S1/PB, S2/PB"),

@@ -281,7 +281,7 @@ fn read_owner(rest: Str, level: Level) -> (Owner, Size)? {
 fn read_own_heading(text: Str) -> (Owner, Size)? {
   word = first_word(text)
   keyword = try read_keyword(text, Token { text: word, start: 0, end: word.size })
-  if read_number(text, keyword.end, keyword) is not none { return none }
+  if keyword.is_plural or has_number(text, keyword) { return none }
   match keyword.level() {
     :schedule => (:schedule, word.size)
     :part => (:part, word.size)
@@ -294,10 +294,14 @@ fn agreement_title_size(text: Str) -> Size? {
   for token in tokens.split(text.first_bytes(max_title_size)) {
     if is_agreement(token.text) { return token.end }
     is_in_title = tokens.is_capitalized(token.text) or token.text == "-"
-    if not is_in_title or read_keyword(text, token) is not none { break }
+    if not is_in_title or (read_keyword(text, token) is some(it) and has_number(text, it)) { break }
   }
 
   none
+}
+
+fn has_number(text: Str, keyword: Keyword) -> Bool {
+  read_number(text, keyword.end, keyword) is not none
 }
 
 fn is_agreement(word: Str) -> Bool { word.lower_ascii() is "agreement" | "contract" }
