@@ -45,12 +45,13 @@
 - "Clause 3 to clause 5" is a range, even in "the reference in clause 3 to clause 5", so that no lawyer misses a change. An "inclusive" is part of its range, so "2 to 5 inclusive of Schedule 1" is the schedule's.
 - A lone item in a list takes the place of the last one in its own style, so "4(a)(i) and (b)" cites 4(b), and "4(a)(i) and (ii)" cites 4(a)(ii).
 - A range's ends are looked up together. In 1(m)(ii), "paragraphs (i) to (k)" is 1(i) to 1(k), though "(i)" by itself would be 1(m)(i). If no level has both ends, each is looked up by itself.
-- An item alone that can't be found is broken under its label, so it isn't reported again when its clause moves. Nor is a broken "paragraph 9" or "Part C" that leaves its schedule unsaid.
+- An item alone that can't be found is broken under its label, so it isn't reported again when its clause moves. Nor is a broken "paragraph 9" or "Part C" that leaves its schedule unsaid, though it's another reference once it's rewritten to name one.
 - "Subparagraph" is read as "paragraph" is.
 - "Of the Agreement", "of this Contract" and "of this Services Agreement" are read as "of this Agreement" is. None of those is wording, nor is "of this Schedule" or "of this Part".
 - "Of this Schedule" is the citing clause's schedule, whichever kind it says. Outside a part, so is "of this Part". In the body, both mean the body.
 - In the body, a "Part B" of no schedule is only words, and "clause 4 of Part B" cites 4. So a clause that has one is reworded by moving into a schedule, and needs a MOVE to keep its watches.
 - Inside a part, a range of paragraphs is the part's if that has both ends, and else the schedule's.
+- "Section 4 of Part 2 of the Companies Act" is the statute's.
 - An item alone stays one beside a schedule, so "paragraph (a) of Schedule 2" cites just Schedule-2.
 - A caption is up to 100 bytes in parentheses, which may be nested. A number may have several.
 - The names of statutes and other agreements count only as README.md capitalizes them. A title may have "and", "of" or "&" in it, but not just before its last word. It runs to the last capitalized word, so "the Total Contract Price" isn't one.

@@ -56,7 +56,9 @@ A request is a line of UTF-8, and gets `OK …` or `ERR code detail`.
 
 An edit's steps are `PUT number text`, `DELETE number` and `MOVE from to`, each on its own line. They run in order, all or none, and get one reply. `DELETE` and `MOVE` take sub-clauses along. The broker never rewrites a reference, so when you renumber, `PUT` the citing clauses in the same edit.
 
-You can also renumber by putting the old texts under their new numbers. Clauses that read the same, apart from the clause numbers that they cite, are then told apart by their parent: those under the same parent as before, wherever it has gone, are the same clauses, in order, if it has as many of them as before. Any that are left are paired in order, if as many are left as before. That has a limit. If you reorder such clauses under one parent, change how many it has, or both renumber and reword the parent, the broker may not know which is which, and may report a change or end a watch. To be sure, `MOVE` each of them.
+Wherever a number goes, so may a schedule, a part or a paragraph: see [Schedules](#schedules).
+
+You can also renumber by putting the old texts under their new numbers. Clauses that read the same, apart from their references, are then told apart by their parent: those under the same parent as before, wherever it has gone, are the same clauses, in order, if it has as many of them as before. Any that are left are paired in order, if as many are left as before. That has a limit. If you reorder such clauses under one parent, change how many it has, or both renumber and reword the parent, the broker may not know which is which, and may report a change or end a watch. To be sure, `MOVE` each of them.
 
 The codes are `bad`, `denied`, `missing`, `taken`, `stale` (the contract is at another version), `too-large`, `busy`, `down` (the save failed) and `unknown`. After `down` or no reply, it's safe to send an edit again: if it was saved, you get `stale`.
 
@@ -81,28 +83,65 @@ A notice runs from `NOTICE n kind contract version author` to `END`. Its kind is
 - **An article before the quotation marks** gives the same terms, as in `the "Buyer" and the "Seller" mean`, but for two cases. `"The Goods" are …` begins its clause with a quotation and so is a definition, while `The "Goods" are …` isn't. And `"Tax", "the Fee"` is a list, while `"Tax", the "Fee"` is only one if another term follows.
 - **Mentions:** `(see the definition of "Fee")` and `(within the meaning of "Fee")` are uses, and not definitions.
 - **Uses of a term:** whole words in the same case, or its plural, singular, possessive or capitals. The longest term wins. Within a term, ' and ’ are the same mark, and so are -, U+2010 and U+2011. A chain names the term as its definition writes it. The text is kept as it was put, so swapping one mark for another is still a change of words.
-- **References:** clause, section, article, paragraph, §, or cl., Sec., Art. or para. with its full stop, in any case and singular or plural, and a number such as 4, 12A or 4.2(b)(iii), with lists and ranges: `clauses 3, 5 and 7 to 9` or `SECTION 3 THROUGH SECTION 5`. A reference covers sub-clauses.
+- **References:** clause, section, article, paragraph, §, or cl., Sec., Art. or para. with its full stop, in any case and singular or plural, and a number such as 4, 12A or 4.2(b)(iii), with lists and ranges: `clauses 3, 5 and 7 to 9` or `SECTION 3 THROUGH SECTION 5`. A reference covers sub-clauses. Its keyword isn't wording, so changing "clause 4" to "Section 4" changes no meaning.
 - **Roman numerals:** after Article, Section, Art. or Sec., a numeral in capitals from I to XXXIX is that number, so `Article IV.2` gives `cites 4.2`. A clause's own number is always put in digits.
 - **An item alone:** `paragraph (a) above` or `sub-clauses (b)(i) to (iii)`. In 4.2(b), "(a)" is the first there is of 4.2(b)(a), 4.2(a) and 4(a), as a clause or as an item inside one's text. Lines name it as in `cites (a)`. It's ignored if "of" follows, other than "of this", so `paragraph (a) of clause 4` cites just 4. Its label is a number, one or two letters, a repeated letter or a Roman numeral, so `this clause (below)` and `clause(s)` cite nothing.
 - **Lead-ins:** a sub-clause relies on a clause above it that ends in a colon or a dash. If it begins with a lower-case letter, it also relies on its parent, however that ends. So "Sell the goods" or "30 days later" needs the colon.
 - **The order of labels:** (aa) to (zz) come after (z), and (aaa) after those, in either case. (ii), (iii), (xx) and (xxx) are listed among the Roman numerals. But a range takes (ii) for a doubled letter if the same list has (hh), and likewise the other three, unless both of its ends are Roman numerals. Other labels, such as (ab), are in alphabetical order.
 
-It doesn't follow "the previous clause", "Schedule 2", "clause IV", "Article XL" or "para 4".
+It doesn't follow "the previous clause", "clause IV", "Article XL" or "para 4".
 
 A reference, with its whole list or range and any captions, is to **another document** when:
-- "of" follows it, and then Schedule, Annex, Appendix, Exhibit or Attachment, perhaps after "the" or a part: `paragraphs 2 and 7 (Rates) of Part B of Schedule 1`
+- it names a kind of schedule that neither version of the edit has: `paragraphs 2 and 7 (Rates) of Part B of Schedule 1`, in a contract with only Annexes or none
+- it's "of" a schedule with no label: `paragraph 2 of the Schedule`
 - "of the" follows it, and then a title of two or more capitalized words that ends in Agreement or Contract: `clause 4 of the Escrow Agreement`
 - "GDPR" or "UK GDPR" follows it directly, or "U.S.C." or "C.F.R." comes directly before its § or Sec.
 - it names a statute: `section 1159 of the Companies Act`
+- it names a schedule that's "of" or "to" such an agreement or a statute: `Schedule 1 to the Companies Act`
 
 Such a reference relies on no clause and is never broken. Its number is part of the wording, so changing it changes the clause. Every other reference is to this contract, unless it's an item alone that's ignored. So a contract has to call itself "this …" or "the Agreement": `clause 4 of this Services Agreement` is followed, and `clause 4 of the Services Agreement` isn't.
 
+## Schedules
+A schedule is numbered `Schedule-2`, a part `Schedule-2/Part-B`, and their paragraphs `Schedule-2/4.1(a)` and `Schedule-2/Part-B/4`. Each is a clause like any other, and a sub-clause of what comes before its slash. To watch a whole schedule, it needs a clause of its own, such as `PUT Schedule-2 Prices.`
+
+The kinds are Annex, Appendix, Attachment, Exhibit and Schedule. A label is a whole number of up to six digits, a capital letter or a Roman numeral up to XXXIX. It's kept as written, so Annex-IV isn't Annex-4. `READ` lists the body, and then the kinds in that order. Numbers come before other labels, which are ordered as items are, and a schedule's own paragraphs come before its parts.
+
+`MOVE` takes a schedule to a schedule, a part to a part, and a clause or paragraph to a clause or paragraph. Any other is `bad`. A clause can still become a schedule if you `DELETE` it and `PUT` its text there.
+
+These references are followed, with captions, lists and ranges at each level. A kind or "Part" may be in any case, or plural.
+
+| Written | Cites |
+|-|-|
+| Schedule 2 | `Schedule-2` |
+| Part B of Schedule 2, or Schedule 2, Part B | `Schedule-2/Part-B` |
+| paragraph 4 of Schedule 2, or Schedule 2, paragraph 4 | `Schedule-2/4`, which is the 4 of every part too |
+| paragraph 4 of Part B of Schedule 2, or Schedule 2, Part B, paragraph 4 | `Schedule-2/Part-B/4` |
+
+| Written inside a schedule | Is |
+|-|-|
+| Part B, or paragraph 4 of Part B | that schedule's |
+| paragraph 4, or para. 4 | the citing part's if that has a 4, and else the schedule's |
+| clause 4, or any other keyword | the body's |
+| any of those, and then "of this Schedule" (or its kind), "of this Part" or "of this Agreement" | whose it says |
+
+A reference relies on just what it names, with sub-clauses, and is broken if that's missing. A term that's defined in a schedule counts throughout the contract.
+
+Relabelling schedules, parts or paragraphs is renumbering, and so is moving a clause into or out of a schedule. The part and the schedule that a reference names aren't wording, so "clause 7" may become "paragraph 1 of Schedule 3". Its captions are wording.
+
+The forms have these limits:
+- Any keyword may come before "of", but only "paragraph" or "para." after the comma. `Schedule 2, clause 4` cites all of Schedule 2 and the body's 4. So, in the body, do `Schedule 2 paragraph 4` and `paragraph 4 in Schedule 2`.
+- A list that says its keyword again is two references. In the body, `paragraph 3 and paragraph 4 of Schedule 2` cites clause 3, so write `paragraphs 3 and 4`. But `Part A and Part B of Schedule 2` is followed there, and `paragraph 3 to paragraph 5 of Schedule 2` anywhere.
+- A range stays within one kind of schedule. If its ends are in different places, as in `clause 3 to paragraph 5 of Schedule 2`, only the ends are cited.
+- Lists at several levels, as in `paragraphs 1 and 2 of Schedules 3 and 4`, may make 25 numbers, and a range counts as two. Past that, the reference cites all of its outermost list, and its other numbers are wording.
+- `Schedule 2A`, `Schedule 2.1` and `Exhibit A-1` have no label that can be published, so they're other documents. `Sch. 2` and `Schedule-2` aren't followed in a text.
+- Schedules don't nest, so `Annex 1 to Schedule 2` cites Annex-1 and Schedule-2.
+
 ## Limits
-A contract may have 5,000 clauses, 2 MiB of text and a million direct dependencies, and a clause 32 KiB. An edit may have 20,000 steps, 4 MiB of text and 48 MiB of notices. An edit to a full-sized contract with 100 watchers takes about a quarter of a second, and the densest text that we tried took about 6 seconds and up to 1 GB of memory. Other writes wait meanwhile. Contracts and watches are kept in memory as well as on disk, and when that's full, edits get `down`.
+A contract may have 5,000 clauses, 2 MiB of text and a million direct dependencies, and a clause 32 KiB. Where a number is looked for in several parts or schedules, each fruitless search after the first counts as a dependency. An edit may have 20,000 steps, 4 MiB of text and 48 MiB of notices. An edit to a full-sized contract with 100 watchers takes about a quarter of a second, and the densest text that we tried took about 7 seconds and up to 1 GB of memory. Other writes wait meanwhile. Contracts and watches are kept in memory as well as on disk, and when that's full, edits get `down`.
 
 Waiting notices are kept on disk, and only its size limits them. While an edit is being saved, its own notices take about four times their size in memory. So with `STET_MEMORY=256M`, an edit with over about 12 MB of notices may be cut off unsaved. The store also holds up to 350 MB of the disk in reserve.
 
-The first start on data from a broker that kept notices in memory moves them to disk. That broker can't open the folder afterwards, so copy it first if you may want to go back.
+The first start on data from a broker that kept notices in memory moves them to disk. That broker can't open the folder afterwards, so copy it first if you may want to go back. Nor can a broker from before schedules read a contract that has one.
 
 ## What's proved, and what's tested
 The proofs are about calls that return, and take the store's tables on trust. An edit that panics saves nothing.
@@ -116,14 +155,14 @@ The proofs are about calls that return, and take the store's tables on trust. An
 - A citation counts as broken when its number newly points at nothing, and not while it stays that way.
 - Of the matches of terms that were found in a clause, those that are kept don't overlap, and one is only passed over for an overlapping one that's at least as long.
 
-*Only tested:* all of that reading, which is finding terms, references, ranges, items and lead-ins, what each points at, which are to other documents, and which marks are the same. So are finding the uses of a term that has lost its definition, and the `LOST` and `GAINED` lines.
+*Only tested:* all of that reading, which is finding terms, references, ranges, items and lead-ins, which words are wording, what each reference points at in the body or a schedule, which are to other documents, and which marks are the same. So are finding the uses of a term that has lost its definition, and the `LOST` and `GAINED` lines.
 
 **Who is told.** A watch covers just its clause and the sub-clauses. No edit is saved unless each lawyer who watches that contract gets one notice if they're owed any of these, and none otherwise:
 - every change that leads to one of their clauses by any number of steps, in the old version or the new, and a chain to each of their clauses that's affected
 - every newly broken reference that their clauses rely on
 - each new number of their clauses, and each watched clause that was removed
 
-Every chain is real, and starts at the change that it's listed for. The search ends, even where references go in a circle. *Only tested:* how numbers are ordered and nested, and that a lawyer isn't sent a broken reference that they don't rely on.
+Every chain is real, and starts at the change that it's listed for. The search ends, even where references go in a circle. *Only tested:* how numbers are ordered and nested, which is what keeps a schedule's paragraph apart from any other of its number, and that a lawyer isn't sent a broken reference that they don't rely on.
 
 **What a notice says.** It has whole lines for each of those things. A chain names its clauses in order, each with a reference that it really has to the one before, and only leaves out steps up to a clause that an earlier chain spelled out. A reworded clause is shown under its new number, with a comparison of its old and new text. *Only tested:* that comparison itself, the exact form of the other lines, their order, and that there are no others.
 
@@ -138,4 +177,4 @@ Every save is refused unless:
 Each edit also checks that both versions' clauses are in order, which the proof about watches rests on.
 
 ### How it's tested
-Random edits are compared with a plain model, for what each notice shows, its chains and their reasons, and what's broken, renumbered or unwatched. Those contracts have terms and mentions of them, articles inside quotation marks, ranges, items inside a clause, items cited alone, Roman numerals, lead-ins and references to other documents. Random contracts are also renumbered and have their marks retyped, and changed words are read back. Races and disk faults are simulated, test/largest.py runs the largest inputs through the built program, and test/backlog.py leaves more notices waiting than fit in its memory. test/upgrade.py opens folders that earlier brokers saved.
+Random edits are compared with a plain model, for what each notice shows, its chains and their reasons, and what's broken, renumbered or unwatched. Those contracts have terms and mentions of them, articles inside quotation marks, ranges, items inside a clause, items cited alone, Roman numerals, lead-ins, schedules with parts, and references to other documents. Random contracts are also renumbered, are moved into schedules and have their marks retyped, and changed words are read back. Races and disk faults are simulated, test/largest.py runs the largest inputs through the built program, and test/backlog.py leaves more notices waiting than fit in its memory. test/upgrade.py opens folders that earlier brokers saved.
