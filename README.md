@@ -147,12 +147,12 @@ The first start on data from a broker that kept notices in memory moves them to 
 The proofs are about calls that return, and take the store's tables on trust. An edit that panics saves nothing.
 
 ### Proved
-**Which clause is which.** No two clauses are taken for the same old one, and a clause is only taken for another that has the same wording. If an edit deletes or writes over a text and puts it under another number, and no other clause in either version has that wording, the two are paired. If no two clauses shared an id before an edit, none do after it. An edit made of `MOVE`s keeps every clause and its text, and saving keeps every watch whose clause is kept. *Only tested:* telling apart clauses that read the same, and recording which clauses the steps wrote.
+**Which clause is which.** No two clauses are taken for the same old one, and a clause is only taken for another that has the same wording. If an edit deletes or writes over a clause and puts its wording under another number, and no other clause in either version has that wording, the two are paired. If no two clauses shared an id before an edit, none do after it. An edit made of `MOVE`s keeps every clause and its text, and saving keeps every watch whose clause is kept. *Only tested:* telling apart clauses that read the same, and recording which clauses the steps wrote.
 
 **What has changed.** These start from each clause's wording and references as they were read from its text.
 - Renumbering that keeps every clause, its wording, what each reference points at and the defined terms changes nothing and breaks nothing, so nobody gets an `affected` notice.
 - In any edit, a clause counts as changed if it was added, removed or reworded, or if one of its references has gained or lost a clause that's in both versions. It never does if its wording and what its references point at are the same.
-- A citation counts as broken when its number newly points at nothing, and not while it stays that way.
+- A citation counts as broken when its number, as it's written, newly points at nothing, and not while it stays that way.
 - Of the matches of terms that were found in a clause, those that are kept don't overlap, and one is only passed over for an overlapping one that's at least as long.
 
 *Only tested:* all of that reading, which is finding terms, references, ranges, items and lead-ins, which words are wording, what each reference points at in the body or a schedule, which are to other documents, and which marks are the same. So are finding the uses of a term that has lost its definition, and the `LOST` and `GAINED` lines.
