@@ -1,10 +1,9 @@
 # Notes
 
 ## Open questions
-- **Is "Schedule 2, clause 4" the schedule's 4?** Here only "paragraph" and "para." go on after the comma, since the ticket gives "any keyword" just for the form with "of". So it cites all of Schedule 2 and the body's 4, as "Subject to Schedule 2, clause 4 applies" needs.
-- **Should a contract's first schedule of a kind bring BROKEN lines for the others of that kind that it already cites?** Here it doesn't. If 7 cites Schedule 3 and an edit adds Schedule-1, Schedule 3 is missing from both versions, so it isn't newly broken.
-- **Is the caption of a part or a schedule wording?** Here it is, like any caption, since it may be "(other than the cap)". So rewriting "clause 7" as "paragraph 1 of Schedule 3 (Audit)" is a change of words.
-- **Is "paragraph 2 to paragraph 5 of Schedule 1" all the schedule's?** Here it is if the keyword is the same, by rule 11. So "the reference in clause 2 to clause 5 of Schedule 1" doesn't cite the body's 2, once the contract has a Schedule.
+- **Does a local "Fee" take the place of the contract's "Fees"?** Here it doesn't, since those are two terms, as they are anywhere else. In that schedule "Fee" is the local term and "Fees" the contract's.
+- **Is it a change of meaning if a clause gains or loses a local term by a move?** Here it is, since the term no longer points at the same text, so rule 4 doesn't apply. The clause is `REPOINTED`, and `BROKEN` too if the term is left with no definition.
+- **If a schedule defines a term both locally and for the whole contract, does the second definition rely on the first?** Here it only does if its clause has the term more than once. If its name alone counted, each edit to the local one would reach the term's users outside the schedule.
 
 ## Rules that must always hold
 1. If my clause depends on an edit, through any number of steps and any schedule, I'm told, with the changed words and a chain that really leads to my clause.
@@ -18,6 +17,8 @@
 9. Which apostrophe or hyphen a term is typed with never decides who relies on it.
 10. Whether the article is inside or outside a term's quotation marks never decides who relies on it. README.md gives the two exceptions.
 11. No reference or watch confuses a schedule's paragraph with a clause, or another schedule's paragraph, of the same number.
+12. No clause outside a schedule uses one of that schedule's local definitions.
+13. A contract with no local definition gets the same answers as before definitions could be local.
 
 ## Other rules
 - A lawyer is only told of a plain renumbering if one of their own clauses got a new number. The notice is then of the kind `renumbered`, and names no change.
@@ -30,7 +31,13 @@
 - An edit whose own notices are too long is refused, even if it's one word and can't be split, as when 100 lawyers each watch 4,900 clauses that are eight steps from it.
 - Everyone with a token may read and watch every contract, so parties that mustn't see each other's contracts need a broker each.
 - A clause is the unit of change. If one holds several definitions, an edit to any reaches the users of them all, so give each definition a sub-clause.
-- A term that's defined twice relies on both definitions, and on their sub-clauses. If they write it with different marks, a chain names it as the one that it comes from does, and other lines as the first does.
+- A term relies on each definition that counts where it's used, and on their sub-clauses. If they write it with different marks, a chain names it as the one that it comes from does, and other lines as the first does.
+- A local opening is whole words, whatever follows them. So "In this Schedule 2" and "In this Schedule and Annex A" are local to their own schedule, and "In this Scheduled outage" isn't. A schedule's or a part's own clause may have the opening.
+- A sub-clause only relies on the opening above it if that's a lead-in. Rewriting "In this Schedule" as "In this Annex" is a change of words, and relabelling doesn't need it.
+- Outside its schedule a local term is only words, so a local "Late Fee" doesn't hide "Fee" there, and is never broken there.
+- A clause outside a schedule may still rely on the text of a local definition: by citing it, through a paragraph that uses it, or as a sub-clause of a definition that isn't local.
+- A use is broken if its term had a definition that counted for that clause, and now has none. A new clause is judged by what counted in its schedule, under the label that the schedule had.
+- A clause is `REPOINTED` if it gains or loses a term because a definition with the same words starts or stops counting for it, as when an opening is put above that. If the definition is itself reworded, that's the change.
 - Terms in a list share a later "means", as in `A "Parent" or "Owner" of a party means`. The words before it are counted by the spaces between them.
 - A mention may be plural, have "the", "this", "a" or "an", and list several terms, as in `(see the definitions of "Fee" and "Rate")`.
 - A mention only loses the rule about parentheses, so `the definition of "Fee" in clause 3 means that …` is a definition.
@@ -50,6 +57,10 @@
 - "Of the Agreement", "of this Contract" and "of this Services Agreement" are read as "of this Agreement" is. None of those is wording, nor is "of this Schedule" or "of this Part".
 - "Of this Schedule" is the citing clause's schedule, whichever kind it says. Outside a part, so is "of this Part". In the body, both mean the body.
 - In the body, a "Part B" of no schedule is only words, and "clause 4 of Part B" cites 4. So a clause that has one is reworded by moving into a schedule, and needs a MOVE to keep its watches.
+- Only "paragraph" and "para." go on after a schedule's comma. "Schedule 2, clause 4" cites all of Schedule 2 and the body's 4, as "Subject to Schedule 2, clause 4 applies" needs.
+- A contract's first schedule of a kind brings no BROKEN lines for the others of that kind that it already cites, since they're missing from both versions.
+- The caption of a part or a schedule is wording, like any caption. So rewriting "clause 7" as "paragraph 1 of Schedule 3 (Audit)" is a change of words.
+- "Paragraph 2 to paragraph 5 of Schedule 1" is all the schedule's, if the keyword is the same. So "the reference in clause 2 to clause 5 of Schedule 1" doesn't cite the body's 2, once the contract has a Schedule.
 - Inside a part, a range of paragraphs is the part's if that has both ends, and else the schedule's.
 - "Section 4 of Part 2 of the Companies Act" is the statute's.
 - An item alone stays one beside a schedule, so "paragraph (a) of Schedule 2" cites just Schedule-2.
