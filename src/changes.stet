@@ -4,6 +4,7 @@ part meaning, proofs/changes
 
 import ./clauses { Clause }
 import ./outline { Link, Outline, Reading, Reason }
+import ./terms
 
 // A reference that no longer covers the clauses in `lost`, and now covers those in `gained`. These
 // are positions in the new version.
@@ -242,21 +243,19 @@ fn Comparison.broken_citations(self) -> List<Breakage> {
   Set.of(found).keys()  // A clause may cite one number both with its schedule and without.
 }
 
-// The uses of terms that were defined before, and aren't now. A term that's still defined with
-// other marks has kept all its spellings in the glossary, so none of its uses counts.
+// The uses of terms that were defined before, and aren't now.
 fn Comparison.broken_terms(self) -> List<Breakage> {
-  claim if @before.terms.all(term => @after.terms.has(term)) { result.is_empty() }
+  claim if @keeps_every_term() { result.is_empty() }
   claim result.all(it => it.reason is :uses_term(_))
 
-  lost = Set.of(@before.terms).difference(Set.of(@after.terms)).keys()
-  if lost.is_empty() { return [] }
-  first_lost = @after.terms.size
-  var glossary = @after.glossary, found = List<Breakage>()
-  glossary.add(lost, first_lost)
+  was = @before.definitions
+  now = @after.definitions
+  if was.by_term.all((term, _) => now.by_term.has(term)) { return [] }
+  var found = List<Breakage>()
   for at, clause in @after.clauses {
-    for term in glossary.used_in(clause.text) {
-      if term >= first_lost {
-        found.push(Breakage { at, reason: :uses_term(lost[term - first_lost]) })
+    for used in terms.used_in(clause.text, [now.glossary], former: [was.glossary]) {
+      if now.of(used.term).is_empty() {
+        found.push(Breakage { at, reason: :uses_term(was.of(used.term)[0].name) })
       }
     }
   }

@@ -17,12 +17,16 @@ pub spec fn are_positions(positions: [Size?], version: [Clause], wanted: [Clause
 // Every clause is still there and means the same, no other is added, and no term is lost.
 pub spec fn Comparison.is_only_renumbering(self) -> Bool {
   @new_positions.all(it => it is not none)
-    and @before.terms.all(term => @after.terms.has(term))
+    and @keeps_every_term()
     and every at, now in @after.readings {
       @old_positions[at] is some(was)
         and @means_the_same(@before.readings[was], now)
         and now.broken.all(number => @before.readings[was].broken.any(it => it.key == number.key))
     }
+}
+
+pub spec fn Comparison.keeps_every_term(self) -> Bool {
+  every term, _ in @before.definitions.by_term { @after.definitions.by_term.has(term) }
 }
 
 // Whether a clause has the same wording, and each of its references points at the same text.

@@ -3,10 +3,11 @@
 import unicode
 import ./citations { Citation, Found, Scope, Setting }
 import ./clauses { Clause, Span, are_in_order, span_of }
+import ./definitions
 import ./numbers { Kind, Number }
 import ./refusal { Refusal }
 import ./schedules
-import ./terms { Glossary }
+import ./terms
 import ./tokens
 
 const max_dependencies = 1_000_000
@@ -67,22 +68,12 @@ spec fn are_links_to(positions: Map<Size, Size>, links: [Link]) -> Bool {
   every target, at in positions { at < links.size and links[at].targets.has(target) }
 }
 
-// A clause that defines a term, and how it writes it.
-pub data Definition { at: Size, name: Text }
-
 pub type Outline {
   pub readonly clauses: List<Clause>,
   pub readonly readings: List<Reading>,
-  pub readonly terms: List<Text>,            // as each is first defined
-  definitions: Map<Text, List<Definition>>,  // by the term with plain marks
-  pub readonly glossary: Glossary,
+  pub readonly definitions: definitions.Index,
 }
   claim @readings.size == @clauses.size and are_in_order(@clauses)
-  claim are_by_term(@definitions)
-
-spec fn are_by_term(definitions: Map<Text, List<Definition>>) -> Bool {
-  every term, all in definitions { all.all(it => tokens.with_plain_marks(it.name) == term) }
-}
 
 // In "(a) sue under clause 4(a), or (b) leave", the (b) may go on with either list.
 type Certainty = certain | doubtful
@@ -94,9 +85,7 @@ data Reader {
   positions: Map<Text, Size>,    // by the key of each clause's number
   lettered: List<(Text, Size)>,  // the clauses in the order that a range runs in, with their keys
   schedules: schedules.Index,
-  terms: List<Text>,
-  definers: List<List<Size>>,  // for each term
-  glossary: Glossary,
+  definitions: definitions.Index,
   items: Map<(Size, Text), Certainty>,  // each label, such as "(b)", that's inside a clause's text
   room: Int,                            // for more dependencies
 }
@@ -111,21 +100,11 @@ pub fn of(clauses: [Clause], kinds: [Kind], limit: Int = max_dependencies) -> Ou
     every at, clause in clauses { result.readings[at].wording == wording(clause, kinds) }
   }
 
-  var definitions = Map<Text, List<Definition>>(), items = Map<(Size, Text), Certainty>()
+  var items = Map<(Size, Text), Certainty>()
   for at, clause in clauses {
-    for name in terms.defined_in(clause.text) {
-      edit known = definitions.get_or_insert(tokens.with_plain_marks(name), [])
-      if known.last()?.at != at { known.push(Definition { at, name }) }
-    }
-
     for label, certainty in item_labels(clause.text) { items[(at, label)] = certainty }
   }
 
-  // Two terms may share a plural, and which one gets it mustn't depend on the clauses' order.
-  keys = definitions.keys().sorted()
-  names = keys.map(key => definitions[key][0].name)
-  var glossary = Glossary()
-  glossary.add(names)
   var reader = Reader {
     clauses,
     kinds,
@@ -134,22 +113,14 @@ pub fn of(clauses: [Clause], kinds: [Kind], limit: Int = max_dependencies) -> Ou
       .filled_by(clauses.size, at => (lettered_key(clauses, clauses[at].number.key), Size(at)))
       .sorted(),
     schedules: schedules.Index(clauses),
-    terms: names,
-    definers: keys.map(key => definitions[key].map(it => it.at)),
-    glossary,
+    definitions: definitions.Index(clauses),
     items,
     room: limit,
   }
 
   var readings = List<Reading>()
   for at in 0..clauses.size { readings.push(reader.read(at)) }
-  Outline {
-    clauses: copy clauses,
-    readings,
-    terms: reader.terms,
-    definitions,
-    glossary: reader.glossary,
-  }
+  Outline { clauses: copy clauses, readings, definitions: reader.definitions }
 }
 
 pub spec fn Outline.relies_on(self, at: Size, target: Size) -> Bool {
@@ -177,8 +148,8 @@ pub fn Outline.reason(self, at: Size, target: Size) -> Reason {
   link = reading.links[reading.first_links[target]]
   :uses_term(term) = link.reason.key() else return link.reason
   number = @clauses[target].number
-  up_to_target = @definitions[term].partition_point(it => it.at <= target)
-  definition = @definitions[term][..up_to_target].last_where(
+  all = @definitions.of(term)
+  definition = all[..all.partition_point(it => it.at <= target)].last_where(
     it => @clauses[it.at].number.covers(number)
   ) else panic("a term links to its definitions and their sub-clauses")
   :uses_term(definition.name)
@@ -248,10 +219,10 @@ fn Reader.read(edit self, at: Size) -> Reading {
     })
   }
 
-  for term in @glossary.used_in(clause.text) {
-    others = @definers[term].filter(definer => definer != at)
-    spans = others.map(definer => span_of(@clauses, @clauses[definer].number))
-    links.push(@link(:uses_term(@terms[term]), spans))
+  for used in terms.used_in(clause.text, [@definitions.glossary]) {
+    all = @definitions.of(used.term)
+    spans = all.filter(it => it.at != at).map(it => span_of(@clauses, @clauses[it.at].number))
+    links.push(@link(:uses_term(all[0].name), spans))
   }
 
   links.push(@link(:continues, @lead_ins(clause)))

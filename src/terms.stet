@@ -241,19 +241,26 @@ fn is_in_title(word: Str) -> Bool {
 data Spelling { term: Size, length: Size }
 
 // The keys are tokens with a space after each.
-pub type Glossary { spellings: Map<Text, Spelling> = Map(), beginnings: Set<Text> = Set() }
-
-// Adds terms, and numbers them from `first`. A spelling that's already here keeps its term, and a
-// term as it's defined, or in capitals, comes before another's plural.
-pub fn Glossary.add(edit self, terms: [Text], first: Size = 0) {
-  for at, term in terms { @add_spelling(term, first + at) }
-  for at, term in terms { @add_spelling(unicode.upper(term), first + at) }
-  for at, term in terms {
-    for spelling in other_spellings(term) { @add_spelling(spelling, first + at) }
-  }
+pub type Glossary {
+  terms: List<Text> = [],
+  spellings: Map<Text, Spelling> = Map(),
+  beginnings: Set<Text> = Set(),
 }
 
-pub fn Glossary.new() -> Glossary { Glossary {} }
+// A term as it's defined, or in capitals, comes before another's plural.
+pub fn Glossary.new(take terms: List<Text>) -> Glossary {
+  // Two terms may share a plural, and which one gets it mustn't depend on the clauses' order.
+  terms.sort()
+  var glossary = Glossary {}
+  for at, term in terms { glossary.add_spelling(term, at) }
+  for at, term in terms { glossary.add_spelling(unicode.upper(term), at) }
+  for at, term in terms {
+    for spelling in other_spellings(term) { glossary.add_spelling(spelling, at) }
+  }
+
+  glossary.terms = terms
+  glossary
+}
 
 fn Glossary.add_spelling(edit self, spelling: Str, term: Size) {
   var key = ""
@@ -292,23 +299,37 @@ fn capitalize(text: Str) -> Text {
   unicode.upper(first) + text[first.size..]
 }
 
-// Returns the numbers of the terms that a text uses, each once.
-pub fn Glossary.used_in(self, text: Str) -> List<Size> {
+pub data Use { term: Text }
+
+// Returns the terms that a text uses, each once and in order. The `former` glossaries only give the
+// spellings that the others lack.
+pub fn used_in(text: Str, glossaries: [read Glossary], former: [read Glossary] = []) -> List<Use> {
   words = tokens.split(text)
-  var found = List<Match>(), key = ""
+  all = glossaries + former
+  var found = List<Match>(), names = List<Str>(), key = ""
   for start in 0..words.size {
     key.clear()
     for end in start + 1..=words.size {
       key.add(words[end - 1].text)
       key.push(' ')
-      if not @beginnings.has(key) { break }
-      if @spellings.get(key) is some(it) {
-        found.push(Match { term: it.term, start, end, length: it.length })
+      if not all.any(it => it.beginnings.has(key)) { break }
+      if (look_up(glossaries, key) else look_up(former, key)) is some((name, it)) {
+        found.push(Match { term: names.size, start, end, length: it.length })
+        names.push(name)
       }
     }
   }
 
-  var used = overlaps.keep_longest(found, words.size).map(it => it.term).sorted()
-  used.dedup()
-  used
+  used = overlaps.keep_longest(found, words.size).map(it => names[it.term]).sorted()
+  used.chunks_by(name => name).map(same => Use { term: same[0] })
+}
+
+fn look_up(glossaries: [read Glossary], key: Str) -> (Str, Spelling)? {
+  from glossaries
+
+  for glossary in glossaries {
+    if glossary.spellings.get(key) is some(it) { return (glossary.terms[it.term], it) }
+  }
+
+  none
 }

@@ -1,9 +1,8 @@
 import random
 
 fn uses(terms: [Text], text: Str) -> List<Text> {
-  var glossary = Glossary()
-  glossary.add(terms)
-  glossary.used_in(text).map(at => terms[at])
+  glossary = Glossary(copy terms)
+  used_in(text, [glossary]).map(it => copy it.term)
 }
 
 test "the usual ways to define a term" {
@@ -318,8 +317,8 @@ test "either number of a term finds it, in capitals too, unless that's a term of
 test "the longest term wins, wherever it starts" {
   terms: List<Text> = ["Sales", "Net Sales", "Sales Price Index", "Net"]
   expect uses(terms, "the Net Sales") == ["Net Sales"]
-  expect uses(terms, "the Net Sales Price Index") == ["Sales Price Index", "Net"]
-  expect uses(terms, "Net Sales and Sales") == ["Sales", "Net Sales"]
+  expect uses(terms, "the Net Sales Price Index") == ["Net", "Sales Price Index"]
+  expect uses(terms, "Net Sales and Sales") == ["Net Sales", "Sales"]
   expect uses(terms, "the Sales Price") == ["Sales"]
 }
 
