@@ -3,6 +3,7 @@
 part meaning, proofs/changes
 
 import ./clauses { Clause }
+import ./numbers { no_schedule }
 import ./outline { Link, Outline, Reading, Reason }
 import ./terms
 
@@ -250,12 +251,14 @@ fn Comparison.broken_terms(self) -> List<Breakage> {
 
   was = @before.definitions
   now = @after.definitions
-  if was.by_term.all((term, _) => now.by_term.has(term)) { return [] }
+  if not was.has_lost_common_terms(now) { return [] }
   var found = List<Breakage>()
   for at, clause in @after.clauses {
-    for used in terms.used_in(clause.text, [now.glossary], former: [was.glossary]) {
-      if now.of(used.term).is_empty() {
-        found.push(Breakage { at, reason: :uses_term(was.of(used.term)[0].name) })
+    schedule = @after.schedule(at)
+    former = was.glossaries_for(no_schedule)
+    for used in terms.used_in(clause.text, now.glossaries_for(schedule), former) {
+      if now.of(used.term, schedule).is_empty() {
+        found.push(Breakage { at, reason: :uses_term(was.of(used.term, no_schedule)[0].name) })
       }
     }
   }

@@ -1,36 +1,87 @@
-// Says which clauses of one version define each term.
+// Says which clauses of one version define each term, and where those definitions count. A term is
+// named here with plain marks, and a schedule by its key.
+import ./citations { after_words, first_word }
 import ./clauses { Clause }
+import ./numbers { Kind, no_schedule }
 import ./terms { Glossary }
 import ./tokens
+
+const local_openings: List<Text> = ["in this ", "for the purposes of this "]  // and then a kind
 
 // A clause that defines a term, and how it writes it.
 pub data Definition { at: Size, name: Text }
 
-pub type Index {
-  pub readonly by_term: Map<Text, List<Definition>>,  // by the term with plain marks
-  pub readonly glossary: Glossary,
-}
-  claim are_by_term(@by_term)
+type ByTerm = Map<Text, List<Definition>>
 
-spec fn are_by_term(definitions: Map<Text, List<Definition>>) -> Bool {
-  every term, all in definitions { all.all(it => tokens.with_plain_marks(it.name) == term) }
+// A definition's scope is the schedule that it's local to, or else `no_schedule`.
+pub type Index {
+  pub readonly scopes: List<Text>,  // for each clause
+  pub readonly by_scope: Map<Text, ByTerm>,
+  glossaries: Map<Text, Glossary>,
+}
+  claim are_filed(@by_scope, @scopes)
+
+spec fn are_filed(by_scope: Map<Text, ByTerm>, scopes: [Text]) -> Bool {
+  every scope, by_term in by_scope {
+    every term, all in by_term {
+      all.all(it => tokens.with_plain_marks(it.name) == term and scopes.get(it.at) == scope)
+    }
+  }
 }
 
 pub fn Index.new(clauses: [Clause]) -> Index {
-  var by_term = Map<Text, List<Definition>>()
+  scopes = scopes_of(clauses)
+  var by_scope = Map<Text, ByTerm>()
   for at, clause in clauses {
     for name in terms.defined_in(clause.text) {
+      edit by_term = by_scope.get_or_insert(scopes[at], Map())
       edit known = by_term.get_or_insert(tokens.with_plain_marks(name), [])
       if known.last()?.at != at { known.push(Definition { at, name }) }
     }
   }
 
-  Index { glossary: Glossary(by_term.keys()), by_term }
+  var glossaries = Map<Text, Glossary>()
+  for scope, by_term in by_scope { glossaries[scope] = Glossary(by_term.keys()) }
+  Index { scopes, by_scope, glossaries }
 }
 
-// A term's definitions, in order.
-pub fn Index.of(self, term: Str) -> [Definition] {
+fn scopes_of(clauses: [Clause]) -> List<Text> {
+  var scopes = List<Text>(), opening: Size? = none
+  for at, clause in clauses {
+    if opening is some(above) and not clauses[above].number.covers(clause.number) { opening = none }
+    if opening is none and has_local_opening(clause.text) { opening = at }
+    scopes.push(if opening is none { no_schedule } else { clause.number.schedule_key() })
+  }
+
+  scopes
+}
+
+fn has_local_opening(text: Str) -> Bool {
+  local_openings.any(words => {
+    after_words(text, words) is some(rest)
+      and Kind.all.any(kind => first_word(rest).equals_no_case_ascii(kind.title))
+  })
+}
+
+// The definitions of a term that count in a schedule, in order.
+pub fn Index.of(self, term: Str, schedule: Str) -> [Definition] {
   from self
 
-  @by_term.get(term) else []
+  @by_scope.get(schedule)?.get(term) else @by_scope.get(no_schedule)?.get(term) else []
+}
+
+// The terms that count in a schedule.
+pub fn Index.glossaries_for(self, schedule: Str) -> List<read Glossary> {
+  from self
+
+  var found = List<read Glossary>()
+  if @glossaries.get(no_schedule) is some(common) { found.push(common) }
+  if schedule != no_schedule and @glossaries.get(schedule) is some(local) { found.push(local) }
+  found
+}
+
+// Whether a term that counts throughout this version doesn't in a later one.
+pub fn Index.has_lost_common_terms(self, later: Index) -> Bool {
+  @by_scope.get(no_schedule) is some(common)
+    and common.any((term, _) => later.of(term, no_schedule).is_empty())
 }

@@ -26,7 +26,7 @@ pub spec fn Comparison.is_only_renumbering(self) -> Bool {
 }
 
 pub spec fn Comparison.keeps_every_term(self) -> Bool {
-  every term, _ in @before.definitions.by_term { @after.definitions.by_term.has(term) }
+  not @before.definitions.has_lost_common_terms(@after.definitions)
 }
 
 // Whether a clause has the same wording, and each of its references points at the same text.

@@ -214,6 +214,13 @@ pub fn Number.kind(self) -> Kind? { Kind.all.first_where(it => @key.starts_with(
 
 pub fn Number.is_in_schedule(self) -> Bool { is_heading(@key) }
 
+pub const no_schedule: Str = ""
+
+// The key of the schedule that it's in, or `no_schedule` in the body.
+pub fn Number.schedule_key(self) -> Str {
+  if @is_in_schedule() { @key.cut(' ').0 } else { no_schedule }
+}
+
 // A number's schedule, its part, and what's below those, each as a number of its own.
 pub data Levels { schedule: Number?, part: Number?, clause: Number? }
 

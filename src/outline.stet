@@ -123,6 +123,8 @@ pub fn of(clauses: [Clause], kinds: [Kind], limit: Int = max_dependencies) -> Ou
   Outline { clauses: copy clauses, readings, definitions: reader.definitions }
 }
 
+pub fn Outline.schedule(self, at: Size) -> Str { @clauses[at].number.schedule_key() }
+
 pub spec fn Outline.relies_on(self, at: Size, target: Size) -> Bool {
   @readings.get(at) is some(reading) and reading.links.any(link => link.targets.has(target))
 }
@@ -148,7 +150,7 @@ pub fn Outline.reason(self, at: Size, target: Size) -> Reason {
   link = reading.links[reading.first_links[target]]
   :uses_term(term) = link.reason.key() else return link.reason
   number = @clauses[target].number
-  all = @definitions.of(term)
+  all = @definitions.of(term, @schedule(at))
   definition = all[..all.partition_point(it => it.at <= target)].last_where(
     it => @clauses[it.at].number.covers(number)
   ) else panic("a term links to its definitions and their sub-clauses")
@@ -219,14 +221,22 @@ fn Reader.read(edit self, at: Size) -> Reading {
     })
   }
 
-  for used in terms.used_in(clause.text, [@definitions.glossary]) {
-    all = @definitions.of(used.term)
+  links.append(@term_links(at))
+  links.push(@link(:continues, @lead_ins(clause)))
+  Reading { wording: words, first_links: first_links(links), links, broken }
+}
+
+fn Reader.term_links(edit self, at: Size) -> List<Link> {
+  clause = @clauses[at]
+  schedule = clause.number.schedule_key()
+  var links = List<Link>()
+  for used in terms.used_in(clause.text, @definitions.glossaries_for(schedule)) {
+    all = @definitions.of(used.term, schedule)
     spans = all.filter(it => it.at != at).map(it => span_of(@clauses, @clauses[it.at].number))
     links.push(@link(:uses_term(all[0].name), spans))
   }
 
-  links.push(@link(:continues, @lead_ins(clause)))
-  Reading { wording: words, first_links: first_links(links), links, broken }
+  links
 }
 
 fn first_links(links: [Link]) -> Map<Size, Size> {

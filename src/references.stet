@@ -307,11 +307,11 @@ fn has_number(text: Str, keyword: Keyword) -> Bool {
 fn is_agreement(word: Str) -> Bool { word.lower_ascii() is "agreement" | "contract" }
 
 // What follows these words, if a text begins with them in any case.
-fn after_words(text: Str, words: Str) -> Str? {
+pub fn after_words(text: Str, words: Str) -> Str? {
   if text.first_bytes(words.size).equals_no_case_ascii(words) { text[words.size..] } else { none }
 }
 
-fn first_word(text: Str) -> Str { unicode.split_prefix_where(text, tokens.is_word_char).0 }
+pub fn first_word(text: Str) -> Str { unicode.split_prefix_where(text, tokens.is_word_char).0 }
 
 // ## Ranges that say their keyword again, as "clause 3 to clause 5" does
 

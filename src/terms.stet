@@ -237,8 +237,11 @@ fn is_in_title(word: Str) -> Bool {
 
 // ## Uses
 
+// If terms share a spelling, it goes to the one whose form is first here.
+type Form = as_defined | in_capitals | other
+
 // A way of writing a term.
-data Spelling { term: Size, length: Size }
+data Spelling { term: Size, length: Size, form: Form }
 
 // The keys are tokens with a space after each.
 pub type Glossary {
@@ -247,22 +250,21 @@ pub type Glossary {
   beginnings: Set<Text> = Set(),
 }
 
-// A term as it's defined, or in capitals, comes before another's plural.
 pub fn Glossary.new(take terms: List<Text>) -> Glossary {
   // Two terms may share a plural, and which one gets it mustn't depend on the clauses' order.
   terms.sort()
   var glossary = Glossary {}
-  for at, term in terms { glossary.add_spelling(term, at) }
-  for at, term in terms { glossary.add_spelling(unicode.upper(term), at) }
+  for at, term in terms { glossary.add_spelling(term, at, :as_defined) }
+  for at, term in terms { glossary.add_spelling(unicode.upper(term), at, :in_capitals) }
   for at, term in terms {
-    for spelling in other_spellings(term) { glossary.add_spelling(spelling, at) }
+    for spelling in other_spellings(term) { glossary.add_spelling(spelling, at, :other) }
   }
 
   glossary.terms = terms
   glossary
 }
 
-fn Glossary.add_spelling(edit self, spelling: Str, term: Size) {
+fn Glossary.add_spelling(edit self, spelling: Str, term: Size, form: Form) {
   var key = ""
   for token in tokens.split(spelling) {
     key.add("{token.text} ")
@@ -270,7 +272,7 @@ fn Glossary.add_spelling(edit self, spelling: Str, term: Size) {
   }
 
   if not @spellings.has(key) {
-    @spellings[key] = Spelling { term, length: spelling.char_count() }
+    @spellings[key] = Spelling { term, length: spelling.char_count(), form }
   }
 }
 
@@ -324,12 +326,17 @@ pub fn used_in(text: Str, glossaries: [read Glossary], former: [read Glossary] =
   used.chunks_by(name => name).map(same => Use { term: same[0] })
 }
 
+// The answer is what one glossary of all their terms would give.
 fn look_up(glossaries: [read Glossary], key: Str) -> (Str, Spelling)? {
   from glossaries
 
+  var best: (Str, Spelling)? = none
   for glossary in glossaries {
-    if glossary.spellings.get(key) is some(it) { return (glossary.terms[it.term], it) }
+    it = glossary.spellings.get(key) else continue
+    name = glossary.terms[it.term][..]
+    if best is some((rival, its)) and (Int(its.form), rival) <= (Int(it.form), name) { continue }
+    best = (name, it)
   }
 
-  none
+  best
 }

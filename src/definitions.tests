@@ -1,0 +1,104 @@
+import ./outline
+import ./samples { contract }
+
+// The terms that a clause uses, each with the clauses that it leads to.
+fn uses(lines: [Str], number: Str) -> List<Text> {
+  read = outline.of(contract(lines).clauses, Kind.all)
+  at = read.clauses.find_where(it => it.number.text() == number) else panic("it was put")
+  links = read.readings[at].links.filter(link => link.reason is :uses_term(_))
+  links.flat_map(link => link.targets.map(it => "{read.reason(at, it)}: {read.clauses[it].number}"))
+}
+
+// Whether a definition is local if its clause, or the one with this number, begins so.
+fn is_local(opening: Str, number: Str = "Annex-1/Part-A/1(a)") -> Bool {
+  lines = [
+    "9 Pay the Fee.",
+    "Annex-1/9 Bill the Fee.",
+    "Annex-1/Part-A/1(a) \"Fee\" means 5.",
+    "{number} {opening}" + if number.ends_with("(a)") { " \"Fee\" means 5." } else { "" },
+  ]
+  expect uses(lines.map(line => line[..]), "Annex-1/9") == [`uses "Fee": Annex-1/Part-A/1(a)`]
+  uses(lines.map(line => line[..]), "9").is_empty()
+}
+
+test "either opening makes a definition local, in any case and with any kind" {
+  opening = "{each("In this", "For the purposes of this")} {each(Kind.all).title}"
+  for typed in [opening, opening.lower_ascii(), opening.upper_ascii()] {
+    for ending in ["", ",", ":", "—", " only", " 1,"] { expect is_local(typed + ending) }
+  }
+}
+
+test "no other opening makes a definition local" {
+  opening = each(
+    "In this Part,",
+    "In this clause,",
+    "In this Agreement,",
+    "In this Scheduled outage,",
+    "In this Annexure,",
+    "In this Annexé,",
+    "In this Schedules,",
+    "In the Schedule,",
+    "In Annex 1,",
+    "For the purpose of this Schedule,",
+    "For purposes of this Schedule,",
+    "Within this Schedule,",
+    "Definitions. In this Schedule,",
+    "In this",
+  )
+  expect not is_local(opening)
+}
+
+test "an opening reaches its sub-clauses at any depth, and no other clause" {
+  for above in ["Annex-1", "Annex-1/Part-A", "Annex-1/Part-A/1"] {
+    expect is_local("In this Annex these apply.", above)
+  }
+
+  for other in ["1", "Annex-0", "Annex-1/1", "Annex-1/Part-A/0", "Annex-1/Part-A/1(b)"] {
+    expect not is_local("In this Annex these apply.", other)
+  }
+}
+
+test "an opening still counts after a sub-clause that has one too" {
+  lines: List<Str> = [
+    "9 Pay the Fee.",
+    "Annex-1/1 In this Annex:",
+    "Annex-1/1.1 In this Annex, time is of the essence.",
+    `Annex-1/1.2 "Fee" means 5.`,
+  ]
+  expect uses(lines, "9") == []
+}
+
+test "a local definition takes the place of the contract's, in just its own schedule" {
+  lines: List<Str> = [`1 "Set-Off" means 5.`, "Annex-01/1 In this Annex, \"the Set‑Off\" means 7."]
+  for inside in ["Annex-1", "Annex-1/2", "Annex-1/Part-B", "Annex-1/Part-B/1(a)"] {
+    expect uses(lines + ["{inside} No Set-Offs."], inside) == [`uses "Set‑Off": Annex-01/1`]
+  }
+
+  for outside in ["2", "Annex-10/2", "Annex-I/2", "Schedule-1/2"] {
+    expect uses(lines + ["{outside} No Set-Offs."], outside) == [`uses "Set-Off": 1`]
+  }
+}
+
+test "the longest term wins, of those that count where it's used" {
+  users: List<Str> = ["9 Pay the Late Fee.", "Annex-1/9 Bill the Late Fee."]
+  longer = users + [`1 "Fee" means 5.`, `Annex-1/1 In this Annex, "Late Fee" means 7.`]
+  expect uses(longer, "9") == [`uses "Fee": 1`]
+  expect uses(longer, "Annex-1/9") == [`uses "Late Fee": Annex-1/1`]
+
+  shorter = users + [`1 "Late Fee" means 5.`, `Annex-1/1 In this Annex, "Fee" means 7.`]
+  expect uses(shorter, "Annex-1/9") == [`uses "Late Fee": 1`]
+}
+
+test "a spelling that two terms share goes to the same one, whichever of them is local" {
+  (first, second) = each(("Fee", "Fees"), ("Fees", "Fee"), ("fee", "Fee"), ("Fee", "fee"))
+  for text in ["Fee", "Fees", "FEE", "FEES", "fees"] {
+    lines: List<Str> = ["1 \"{first}\" means 5.", "Annex-1/9 Pay {text}."]
+    expect uses(lines + ["Annex-1/1 In this Annex, \"{second}\" means 7."], "Annex-1/9")
+      == uses(lines + ["Annex-1/1 \"{second}\" means 7."], "Annex-1/9")
+  }
+}
+
+test "a local term takes no spelling from another outside its schedule" {
+  lines: List<Str> = [`1 "Fee" means 5.`, "9 Pay Fees.", `Annex-1 In this Annex, "Fees" means 7.`]
+  expect uses(lines, "9") == [`uses "Fee": 1`]
+}
