@@ -69,11 +69,9 @@ pub fn compare(take before: Outline, take after: Outline) -> Comparison {
   claim result.changes.all(change => result.has_cause(change))
   claim result.are_all_listed(result.changes)
 
-  // A citation is reported when it breaks, and not while it stays broken.
+  // A citation is reported when it breaks. Neither it nor a term is while it stays broken.
   claim result.has_broken_citations(result.breakages, result.after.clauses.size)
-  claim result.breakages.all(
-    it => it.reason is :uses_term(_) or result.is_newly_broken_citation(it)
-  )
+  claim result.breakages.all(it => result.is_lost_term(it) or result.is_newly_broken_citation(it))
 
   new_positions = positions_in(after.clauses, before.clauses)
   old_positions = positions_in(before.clauses, after.clauses)
@@ -244,24 +242,46 @@ fn Comparison.broken_citations(self) -> List<Breakage> {
   Set.of(found).keys()  // A clause may cite one number both with its schedule and without.
 }
 
-// The uses of terms that were defined before, and aren't now.
+// The uses of terms that were defined for their clause before, and aren't now.
 fn Comparison.broken_terms(self) -> List<Breakage> {
-  claim if @keeps_every_term() { result.is_empty() }
-  claim result.all(it => it.reason is :uses_term(_))
+  claim result.all(it => @is_lost_term(it))
 
   was = @before.definitions
   now = @after.definitions
-  if not was.has_lost_common_terms(now) { return [] }
+  has_lost_common_terms = was.has_lost_common_terms(now)
+  origins = @schedule_origins()
   var found = List<Breakage>()
   for at, clause in @after.clauses {
     schedule = @after.schedule(at)
-    former = was.glossaries_for(no_schedule)
+    old_schedule: Str = match @old_positions[at] {
+      some(before) => @before.schedule(before)
+      none => origins.get(schedule) else schedule
+    }
+
+    if not has_lost_common_terms and not was.has_local_terms(old_schedule) { continue }
+    former = was.glossaries_for(old_schedule)
     for used in terms.used_in(clause.text, now.glossaries_for(schedule), former) {
       if now.of(used.term, schedule).is_empty() {
-        found.push(Breakage { at, reason: :uses_term(was.of(used.term, no_schedule)[0].name) })
+        found.push(Breakage { at, reason: :uses_term(was.of(used.term, old_schedule)[0].name) })
       }
     }
   }
 
   found
+}
+
+// What each schedule was before, going by the clauses that are in a schedule in both versions. One
+// that has only been given another's old label was `no_schedule`.
+fn Comparison.schedule_origins(self) -> Map<Text, Text> {
+  var origins = Map<Text, Text>()
+  for at, before in @old_positions {
+    from = @before.schedule(before else continue)
+    to = @after.schedule(at)
+    if from == no_schedule or to == no_schedule { continue }
+    _ = origins.get_or_insert(from, no_schedule)
+    edit origin = origins.get_or_insert(to, no_schedule)
+    if origin == no_schedule or from == to { origin = from }
+  }
+
+  origins
 }

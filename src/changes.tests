@@ -178,3 +178,64 @@ test "a clause that moves into a schedule has changed if its paragraph is now th
   kept_up = each("See clause 1.", "See paragraph 1 of this Agreement.")
   expect summary(lines, [moving, put("Annex-1/2", kept_up)]) == []
 }
+
+// ## Local definitions
+
+const periods: List<Str> = [
+  "9 No Period is defined here.",
+  `Annex-1/1 In this Annex, "Period" means a month.`,
+  "Annex-1/2 Bill each Period.",
+  `Annex-2/1 In this Annex, "Period" means a week.`,
+  "Annex-2/2 Report each Period.",
+]
+
+fn broken(lines: [Str], steps: [Step]) -> List<Text> {
+  summary(lines, steps).filter_map(line => line.strip_prefix("broken ").map(it => copy it))
+}
+
+test "a local term's uses break in just its schedule, and only once" {
+  expect summary(periods, [delete("Annex-1/1")])
+    == ["removed Annex-1/1", `broken Annex-1/2: uses "Period"`]
+  expect broken(periods[2..], [put("Annex-1/2", "Bill a Period."), delete("Annex-2/1")])
+    == [`Annex-2/2: uses "Period"`]
+}
+
+test "a use goes between a local definition and the contract's without breaking" {
+  lines = periods + [`1 "Period" means a year.`, "Annex-3/2 Audit each Period."]
+  expect summary(lines, [delete("Annex-1/1")])
+    == [`altered Annex-1/2: uses "Period"`, "removed Annex-1/1"]
+  expect summary(lines, [put("Annex-3/1", `In this Annex, "Period" means a day.`)])
+    == ["added Annex-3/1", `altered Annex-3/2: uses "Period"`]
+  expect broken(lines, [delete("1")]) == [`9: uses "Period"`, `Annex-3/2: uses "Period"`]
+}
+
+test "a definition that's reworded to be local breaks the uses outside its schedule" {
+  lines: List<Str> = ["9 Insure the Site.", `Annex-1/1 "Site" means Leeds.`, "Annex-1/2 Any Site."]
+  expect summary(lines, [put("Annex-1/1", `In this Annex, "Site" means Leeds.`)])
+    == ["altered Annex-1/1", `broken 9: uses "Site"`]
+}
+
+test "a use breaks when it or its local definition leaves the schedule" {
+  expect broken(periods, [move("Annex-1/2", "5")]) == [`5: uses "Period"`]
+  expect broken(periods, [move("Annex-1/1", "Annex-2/3")]) == [`Annex-1/2: uses "Period"`]
+}
+
+test "relabelling or swapping schedules with local definitions changes and breaks nothing" {
+  away = move("Annex-1", "Exhibit-A")
+  expect summary(periods, [away]) == []
+  expect summary(periods, [away, move("Annex-2", "Annex-1"), move("Exhibit-A", "Annex-2")]) == []
+}
+
+test "a new clause's use is broken if its own schedule has just lost the term" {
+  text = "Pay each Period."
+  expect broken(periods, [delete(each("Annex-1/1", "Annex-1")), put("Annex-1/3", text)]).last()
+    == `Annex-1/3: uses "Period"`
+
+  relabelled = [move("Annex-1", "Annex-5"), put("Annex-1/3", text), put("Annex-5/3", text)]
+  expect broken(periods, relabelled) == []
+  expect broken(periods, relabelled + [delete("Annex-5/1")])
+    == [`Annex-5/2: uses "Period"`, `Annex-5/3: uses "Period"`]
+
+  joined = [move("Annex-1/2", "Annex-3/1"), put("Annex-3/3", text)]
+  expect broken(periods + ["Annex-3/2 Host."], joined) == [`Annex-3/1: uses "Period"`]
+}

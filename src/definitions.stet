@@ -80,6 +80,10 @@ pub fn Index.glossaries_for(self, schedule: Str) -> List<read Glossary> {
   found
 }
 
+pub fn Index.has_local_terms(self, schedule: Str) -> Bool {
+  schedule != no_schedule and @by_scope.has(schedule)
+}
+
 // Whether a term that counts throughout this version doesn't in a later one.
 pub fn Index.has_lost_common_terms(self, later: Index) -> Bool {
   @by_scope.get(no_schedule) is some(common)

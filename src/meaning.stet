@@ -14,19 +14,19 @@ pub spec fn are_positions(positions: [Size?], version: [Clause], wanted: [Clause
 
 // ## Changes of meaning
 
-// Every clause is still there and means the same, no other is added, and no term is lost.
+// Every clause is still there and means the same, no other is added, and none has lost a term.
 pub spec fn Comparison.is_only_renumbering(self) -> Bool {
-  @new_positions.all(it => it is not none)
-    and @keeps_every_term()
-    and every at, now in @after.readings {
-      @old_positions[at] is some(was)
-        and @means_the_same(@before.readings[was], now)
-        and now.broken.all(number => @before.readings[was].broken.any(it => it.key == number.key))
-    }
+  @new_positions.all(it => it is not none) and every at, now in @after.readings {
+    @old_positions[at] is some(was)
+      and @means_the_same(@before.readings[was], now)
+      and @keeps_every_term(was, at)
+      and now.broken.all(number => @before.readings[was].broken.any(it => it.key == number.key))
+  }
 }
 
-pub spec fn Comparison.keeps_every_term(self) -> Bool {
-  not @before.definitions.has_lost_common_terms(@after.definitions)
+// Whether each term that was defined for a clause still is.
+pub spec fn Comparison.keeps_every_term(self, was: Size, at: Size) -> Bool {
+  every term: Text { not @before.has_term(was, term) or @after.has_term(at, term) }
 }
 
 // Whether a clause has the same wording, and each of its references points at the same text.
@@ -148,4 +148,12 @@ pub spec fn Comparison.has_broken_citations(self, breakages: [Breakage], count: 
       @was_broken(at, number.key) or breakages.any(it => @reports(it, at, number.key))
     })
   }
+}
+
+// Whether it's a term that isn't defined for its clause, and was before if the clause isn't new.
+pub spec fn Comparison.is_lost_term(self, breakage: Breakage) -> Bool {
+  breakage.reason.key() is :uses_term(term)
+    and not @after.has_term(breakage.at, term)
+    and @old_positions.get(breakage.at) is some(position)
+    and (position is not some(was) or @before.has_term(was, term))
 }

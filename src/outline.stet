@@ -125,6 +125,11 @@ pub fn of(clauses: [Clause], kinds: [Kind], limit: Int = max_dependencies) -> Ou
 
 pub fn Outline.schedule(self, at: Size) -> Str { @clauses[at].number.schedule_key() }
 
+// Whether a definition of a term counts for the clause at this position.
+pub spec fn Outline.has_term(self, at: Size, term: Text) -> Bool {
+  at < @clauses.size and @definitions.of(term, @schedule(at)).size > 0
+}
+
 pub spec fn Outline.relies_on(self, at: Size, target: Size) -> Bool {
   @readings.get(at) is some(reading) and reading.links.any(link => link.targets.has(target))
 }
