@@ -106,8 +106,10 @@ fn Comparison.find_changes(self) -> List<Change> {
       continue
     }
 
-    repointings = @repointings(@before.readings[before], reading)
-    if reading.wording != @before.readings[before].wording or not repointings.is_empty() {
+    is_reworded = reading.wording != @before.readings[before].wording
+    var repointings = @repointings(@before.readings[before], reading)
+    if not is_reworded { repointings.append(@rescopings(before, after)) }
+    if is_reworded or not repointings.is_empty() {
       found.push(:altered(before, after, repointings))
     }
   }
@@ -167,6 +169,42 @@ fn Comparison.repointings(self, before: Reading, after: Reading) -> List<Repoint
   }
 
   found.keys()
+}
+
+// The terms that a clause has lost or gained because a definition stopped or started counting for
+// it. Only one version has a link for each, and no other change need lead to the clause.
+fn Comparison.rescopings(self, before: Size, after: Size) -> List<Repointing> {
+  claim result.is_empty() != @is_rescoped(before, after)
+
+  var found = List<Repointing>()
+  for link in @before.readings[before].links {
+    if @is_out_of_scope(link, is_old: true, before, after) {
+      found.push(Repointing { reason: link.reason, lost: @old_survivors(link.targets), gained: [] })
+    }
+  }
+
+  for link in @after.readings[after].links {
+    if @is_out_of_scope(link, is_old: false, after, before) {
+      found.push(Repointing { reason: link.reason, lost: [], gained: @new_survivors(link.targets) })
+    }
+  }
+
+  found
+}
+
+// Whether a term that a clause uses `here` isn't defined for it `there`, in the other version,
+// though that has its definition word for word.
+fn Comparison.is_out_of_scope(self, link: Link, is_old: Bool, here: Size, there: Size) -> Bool {
+  :uses_term(term) = link.reason.key() else return false
+  version = @version(is_old)
+  other = @version(not is_old)
+  if not other.definitions_for(there, term).is_empty() { return false }
+  positions = if is_old { @new_positions } else { @old_positions }
+  version.definitions_for(here, term).any(it => {
+    positions[it.at] is some(same)
+      and other.readings[same].wording == version.readings[it.at].wording
+      and not other.definitions.counts_in(same, other.schedule(there))
+  })
 }
 
 fn Comparison.old_target(self, link: Link) -> Target {

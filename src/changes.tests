@@ -239,3 +239,34 @@ test "a new clause's use is broken if its own schedule has just lost the term" {
   joined = [move("Annex-1/2", "Annex-3/1"), put("Annex-3/3", text)]
   expect broken(periods + ["Annex-3/2 Host."], joined) == [`Annex-3/1: uses "Period"`]
 }
+
+test "a clause has changed if a move takes its local term away, or gives it one" {
+  expect summary(periods, [move("Annex-1/2", "5")])
+    == [`altered 5: uses "Period"`, `broken 5: uses "Period"`]
+  expect summary(periods, [move(each("9", "Annex-1/2"), "Annex-2/3")])
+    == [`altered Annex-2/3: uses "Period"`]
+  expect summary(periods, [move("Annex-1/1", "1")]) == [`altered 9: uses "Period"`]
+}
+
+test "a clause that uses no local term moves into or out of a schedule unchanged" {
+  lines = periods + [`1 "Fee" means 5.`, "2 Pay the Fee.", "Annex-1/3 Refund the Fee."]
+  expect summary(lines, [move("2", "Annex-2/3"), move("Annex-1/3", "3")]) == []
+}
+
+test "a clause has changed if a move makes another term the longest" {
+  lines: List<Str> = [`1 "Fee" means 5.`, `Annex-1/1 In this Annex, "Late Fee" means 7.`]
+  expect summary(lines + ["9 Pay the Late Fee."], [move("9", "Annex-1/9")])
+    == [`altered Annex-1/9: uses "Late Fee"`]
+  expect summary(lines + ["Annex-1/9 Pay the Late Fee."], [move("Annex-1/9", "9")])
+    == [`altered 9: uses "Late Fee"`, `broken 9: uses "Late Fee"`]
+}
+
+test "a term that's named after its schedule is relabelled with it, local or not" {
+  definition = "{each("", "In this Annex, ")}\"Annex 1 Work\" means hosting."
+  lines = ["Annex-1/1 {definition}", "Annex-1/2 Do the Annex 1 Work."]
+  expect summary(lines.map(line => line[..]), [
+    move("Annex-1", "Annex-2"),
+    put("Annex-2/1", definition.replace("1", "2")),
+    put("Annex-2/2", "Do the Annex 2 Work."),
+  ]) == []
+}

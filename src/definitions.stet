@@ -63,6 +63,11 @@ fn has_local_opening(text: Str) -> Bool {
   })
 }
 
+// Whether what a clause defines counts in a schedule, if no local definition takes its place.
+pub fn Index.counts_in(self, at: Size, schedule: Str) -> Bool {
+  @scopes[at] == no_schedule or @scopes[at] == schedule
+}
+
 // The definitions of a term that count in a schedule, in order.
 pub fn Index.of(self, term: Str, schedule: Str) -> [Definition] {
   from self

@@ -1003,6 +1003,29 @@ test "both of a schedule's local definitions of a term count" {
   })
 }
 
+test "a lawyer is told when an opening that's no lead-in takes a term away, or gives it back" {
+  lines: List<Str> = ["9 Insure the Site.", "Annex-1 Places.", `Annex-1/1 "Site" means Leeds.`]
+  with_contract(lines, ["9"], () => {
+    expect publish("nina", 1, ["PUT Annex-1 In this Annex these apply."]).lines()
+      == ["OK 2 1", `BROKEN 9 uses "Site"`]
+    expect receive("ann").lines() == [
+      "NOTICE 1 affected msa 2 nina",
+      "CHANGED 9 Insure the Site.",
+      `REPOINTED uses "Site"`,
+      `LOST Annex-1/1 "Site" means Leeds.`,
+      "CHAIN 9",
+      `BROKEN 9 uses "Site"`,
+      "END",
+    ]
+
+    expect publish("nina", 2, ["PUT Annex-1 In this Annex these hold."]) == "OK 3 0"
+    expect receive("ann") == ""
+    expect publish("nina", 3, ["PUT Annex-1 Places."]) == "OK 4 0"
+    expect receive("ann").lines()[2..]
+      == [`REPOINTED uses "Site"`, `GAINED Annex-1/1 "Site" means Leeds.`, "CHAIN 9", "END"]
+  })
+}
+
 // ## Races and failures
 
 test "clients that act at once give a lawyer each edit once, in order" {

@@ -19,6 +19,7 @@ pub spec fn Comparison.is_only_renumbering(self) -> Bool {
   @new_positions.all(it => it is not none) and every at, now in @after.readings {
     @old_positions[at] is some(was)
       and @means_the_same(@before.readings[was], now)
+      and not @is_rescoped(was, at)
       and @keeps_every_term(was, at)
       and now.broken.all(number => @before.readings[was].broken.any(it => it.key == number.key))
   }
@@ -94,6 +95,29 @@ pub spec fn Comparison.is_repointed_at(self, was: Reading, j: Int, link: Link) -
     }
 }
 
+// Whether a clause uses a term in one version, and in the other has no definition of it, since one
+// with the same words is local to another schedule.
+pub spec fn Comparison.is_rescoped(self, was: Int, at: Int) -> Bool {
+  is_shut_out(@before, was, @after, at, @new_positions)
+    or is_shut_out(@after, at, @before, was, @old_positions)
+}
+
+spec fn is_shut_out(one: Outline, here: Int, other: Outline, there: Int, twins: [Size?]) -> Bool {
+  0 <= here < one.clauses.size
+    and 0 <= there < other.clauses.size
+    and any link in one.readings[here].links {
+      link.reason.key() is :uses_term(term)
+        and not other.has_term(there, term)
+        and any it in one.definitions_for(here, term) {
+          twins.get(it.at) is some(some(twin))
+            and other.readings.get(twin)?.wording == one.readings.get(it.at)?.wording
+            and other.definitions.scopes.get(twin) is some(scope)
+            and scope != no_schedule
+            and scope != other.schedule(there)
+        }
+    }
+}
+
 pub spec fn Comparison.has_cause(self, change: Change) -> Bool {
   match change {
     :added(at) => at < @old_positions.size and @old_positions[at] is none
@@ -101,7 +125,8 @@ pub spec fn Comparison.has_cause(self, change: Change) -> Bool {
     :altered(was, at, _) => {
       at < @old_positions.size
         and @old_positions[at] == was
-        and not @means_the_same(@before.readings[was], @after.readings[at])
+        and (@is_rescoped(was, at)
+          or not @means_the_same(@before.readings[was], @after.readings[at]))
     }
   }
 }
@@ -118,6 +143,7 @@ pub spec fn Comparison.has_new_meaning(self, at: Int) -> Bool {
   some(some(was)) = @old_positions.get(at) else return true
   @before.readings[was].wording != @after.readings[at].wording
     or @is_repointed(@before.readings[was], @after.readings[at])
+    or @is_rescoped(was, at)
 }
 
 // ## Broken references

@@ -3,7 +3,7 @@
 import unicode
 import ./citations { Citation, Found, Scope, Setting }
 import ./clauses { Clause, Span, are_in_order, span_of }
-import ./definitions
+import ./definitions { Definition }
 import ./numbers { Kind, Number }
 import ./refusal { Refusal }
 import ./schedules
@@ -125,6 +125,12 @@ pub fn of(clauses: [Clause], kinds: [Kind], limit: Int = max_dependencies) -> Ou
 
 pub fn Outline.schedule(self, at: Size) -> Str { @clauses[at].number.schedule_key() }
 
+pub fn Outline.definitions_for(self, at: Size, term: Str) -> [Definition] {
+  from self
+
+  @definitions.of(term, @schedule(at))
+}
+
 // Whether a definition of a term counts for the clause at this position.
 pub spec fn Outline.has_term(self, at: Size, term: Text) -> Bool {
   at < @clauses.size and @definitions.of(term, @schedule(at)).size > 0
@@ -155,7 +161,7 @@ pub fn Outline.reason(self, at: Size, target: Size) -> Reason {
   link = reading.links[reading.first_links[target]]
   :uses_term(term) = link.reason.key() else return link.reason
   number = @clauses[target].number
-  all = @definitions.of(term, @schedule(at))
+  all = @definitions_for(at, term)
   definition = all[..all.partition_point(it => it.at <= target)].last_where(
     it => @clauses[it.at].number.covers(number)
   ) else panic("a term links to its definitions and their sub-clauses")
