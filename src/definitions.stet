@@ -75,6 +75,13 @@ pub fn Index.of(self, term: Str, schedule: Str) -> [Definition] {
   @by_scope.get(schedule)?.get(term) else @by_scope.get(no_schedule)?.get(term) else []
 }
 
+// Whether a clause defines a term for the whole contract, and a local definition takes its place.
+pub fn Index.is_displaced(self, at: Size, term: Str, schedule: Str) -> Bool {
+  if schedule == no_schedule or @by_scope.get(schedule)?.get(term) is none { return false }
+  common = @of(term, no_schedule)
+  common.get(common.partition_point(it => it.at < at))?.at == at
+}
+
 // The terms that count in a schedule.
 pub fn Index.glossaries_for(self, schedule: Str) -> List<read Glossary> {
   from self

@@ -102,3 +102,18 @@ test "a local term takes no spelling from another outside its schedule" {
   lines: List<Str> = [`1 "Fee" means 5.`, "9 Pay Fees.", `Annex-1 In this Annex, "Fees" means 7.`]
   expect uses(lines, "9") == [`uses "Fee": 1`]
 }
+
+test "a schedule's definition for the whole contract relies on its local one only by using it" {
+  lines: List<Str> = [
+    `1 "Fee" includes tax.`,
+    "9 Refund the Fee.",
+    `Annex-1/1 In this Annex, "Fee" means 7.`,
+    `Annex-1/2 "Fee" means 5.`,
+    "Annex-1/3 Pay the Fee.",
+  ]
+  expect uses(lines, "9") == [`uses "Fee": 1`, `uses "Fee": Annex-1/2`]
+  expect uses(lines, "Annex-1/3") == [`uses "Fee": Annex-1/1`]
+  expect uses(lines, "Annex-1/1") == [] and uses(lines, "Annex-1/2") == []
+  expect uses(lines + [`Annex-1/2 Pay 5 (the "Fee"). Each Fee is final.`], "Annex-1/2")
+    == [`uses "Fee": Annex-1/1`]
+}

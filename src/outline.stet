@@ -243,7 +243,11 @@ fn Reader.term_links(edit self, at: Size) -> List<Link> {
   var links = List<Link>()
   for used in terms.used_in(clause.text, @definitions.glossaries_for(schedule)) {
     all = @definitions.of(used.term, schedule)
-    spans = all.filter(it => it.at != at).map(it => span_of(@clauses, @clauses[it.at].number))
+
+    // Naming the contract's term is no use of a local one, whose edits would then reach outside.
+    is_only_named = used.times == 1 and @definitions.is_displaced(at, used.term, schedule)
+    others = all.filter(it => it.at != at and not is_only_named)
+    spans = others.map(it => span_of(@clauses, @clauses[it.at].number))
     links.push(@link(:uses_term(all[0].name), spans))
   }
 

@@ -301,7 +301,7 @@ fn capitalize(text: Str) -> Text {
   unicode.upper(first) + text[first.size..]
 }
 
-pub data Use { term: Text }
+pub data Use { term: Text, times: Size }
 
 // Returns the terms that a text uses, each once and in order. The `former` glossaries only give the
 // spellings that the others lack.
@@ -323,7 +323,7 @@ pub fn used_in(text: Str, glossaries: [read Glossary], former: [read Glossary] =
   }
 
   used = overlaps.keep_longest(found, words.size).map(it => names[it.term]).sorted()
-  used.chunks_by(name => name).map(same => Use { term: same[0] })
+  used.chunks_by(name => name).map(same => Use { term: same[0], times: same.size })
 }
 
 // The answer is what one glossary of all their terms would give.
