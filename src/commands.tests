@@ -183,6 +183,10 @@ test "lawyers are told just what the model expects, with schedules" (seed: u64) 
   compare_with_model(seed, :schedules)
 }
 
+test "lawyers are told just what the model expects, with local definitions" (seed: u64) {
+  compare_with_model(seed, :local_terms)
+}
+
 // A contract with no broken reference. Nor has it a range from one section to another, since
 // shuffling the sections would change what's in that.
 fn any_sound_contract(edit rng: Rng, layout: Layout) -> Editing {
@@ -234,20 +238,28 @@ test "renumbering a whole contract changes no meaning, by MOVE or by PUT" (
   expect_only_renumbering(any_sound_contract(edit rng, :body), away + back, is_by_put)
 }
 
+const relabelling: List<(Text, Text)> = [
+  ("Schedule-1/Part-A", "Schedule-1/Part-C"),
+  ("Schedule-1/Part-B", "Schedule-1/Part-A"),
+  ("Schedule-1/Part-C", "Schedule-1/Part-B"),
+  ("Schedule-1", "Schedule-7"),
+  ("Annex-1", "Schedule-1"),
+  ("Schedule-7", "Annex-1"),
+]
+
 test "relabelling schedules and parts, and moving the body into one, changes no meaning" (
   seed: u64,
   is_by_put: Bool,
 ) {
   var rng = random.new(seed)
-  moves: List<(Text, Text)> = [
-    ("Schedule-1/Part-A", "Schedule-1/Part-C"),
-    ("Schedule-1/Part-B", "Schedule-1/Part-A"),
-    ("Schedule-1/Part-C", "Schedule-1/Part-B"),
-    ("Schedule-1", "Schedule-7"),
-    ("Annex-1", "Schedule-1"),
-    ("Schedule-7", "Annex-1"),
-    ("1", "Appendix-C/Part-A/5"),
-    ("2", "Appendix-C/3"),
-  ]
+  moves = relabelling + [("1", "Appendix-C/Part-A/5"), ("2", "Appendix-C/3")]
   expect_only_renumbering(any_sound_contract(edit rng, :schedules), moves, is_by_put)
+}
+
+test "relabelling schedules and parts that have local definitions changes no meaning" (
+  seed: u64,
+  is_by_put: Bool,
+) {
+  var rng = random.new(seed)
+  expect_only_renumbering(any_sound_contract(edit rng, :local_terms), relabelling, is_by_put)
 }

@@ -10,6 +10,9 @@ const definitions: List<Text> = [
   `This is known as the "#", `,
 ]
 
+const local_openings: List<Text> = ["In this Schedule, ", "FOR THE PURPOSES OF THIS ANNEX: "]
+const other_openings: List<Text> = ["In this Part, ", "Here, in this Schedule, "]
+
 // What a term's quotation may begin with. It's never part of the term.
 const articles: List<Text> = ["", "", "", "the ", "The ", "this ", "AN ", "a "]
 
@@ -58,6 +61,7 @@ const separators: List<Text> = [" ", "; ", ";", ":", "—"]
 // reference to another document, which is only words. `labels` are those of the items that are
 // written inside it, each of which comes after `separator`.
 pub data Words {
+  opening: Text,
   days: Int,
   defines: Text?,
   definition: Text,
@@ -82,8 +86,9 @@ pub fn Reference.numbers(self) -> List<Text> {
 pub data Item { id: Int, number: Text, words: Words, keyword: Text, cites: List<Reference> }
 pub data Draft { items: List<Item> = [] }
 
-// A body alone has five sections. With schedules each place has two, so that numbers recur.
-pub type Layout = body | schedules
+// A body alone has five sections. With schedules each place has two, so that numbers recur. With
+// `local_terms` there are schedules too, and most clauses have an opening.
+pub type Layout = body | schedules | local_terms
 
 pub fn any_number(edit rng: Rng, layout: Layout) -> Text {
   if layout is :body { return any_local_number(edit rng, layout) }
@@ -146,7 +151,9 @@ pub fn any_other_document(edit rng: Rng) -> Text {
 }
 
 pub fn any_item(edit rng: Rng, id: Int, number: Str, layout: Layout) -> Item {
+  openings = local_openings + local_openings + other_openings
   words = Words {
+    opening: if layout is :local_terms { openings.get(rng.below(9)) else "" } else { "" },
     days: rng.below(2),
     defines: term_names.get(rng.below(10)).map(term => retyped(edit rng, term)),
     definition: definitions[rng.below(definitions.size)],
@@ -190,7 +197,7 @@ pub fn Item.text(self) -> Text {
   ending = if @words.is_lead_in { ":" } else { "." }
   duty = "{@words.first_word} {@id} takes {@words.days} days for {@words.phrase}"
   items = @words.labels.map(label => "{@words.separator}{label} work").join("")
-  "{definition}{duty}{items} under {@words.elsewhere}{cited}{ending}"
+  "{@words.opening}{definition}{duty}{items} under {@words.elsewhere}{cited}{ending}"
 }
 
 fn Item.term(self) -> Text? { @words.defines.map(term => plain(term)) }
@@ -303,7 +310,20 @@ fn Draft.pointed_at(self, item: Item, cited: Reference) -> Referent {
   @found(item, @in_full(item, cited))
 }
 
-fn Draft.terms(self) -> List<Text> { @items.filter_map(it => it.term()) }
+fn Draft.is_local(self, item: Item) -> Bool {
+  schedule_of(item.number) != ""
+    and @items.any(it => is_within(item.number, it.number) and local_openings.has(it.words.opening))
+}
+
+// The terms that are defined for a schedule, or for the body.
+fn Draft.terms(self, schedule: Str) -> List<Text> {
+  counting = @items.filter(it => schedule_of(it.number) == schedule or not @is_local(it))
+  counting.filter_map(it => it.term())
+}
+
+fn Draft.terms_used(self, item: Item) -> List<Text> {
+  item.terms_used(@terms(schedule_of(item.number)))
+}
 
 // Strikes out the longest term first, and then the next longest in what's left.
 fn Item.terms_used(self, terms: [Text]) -> List<Text> {
@@ -318,14 +338,26 @@ fn Item.terms_used(self, terms: [Text]) -> List<Text> {
 
 fn Draft.lead_ins(self, item: Item) -> Set<Int> {
   above = @items.filter(it => it.id != item.id and is_within(item.number, it.number))
-  is_lower_case = item.words.defines is none and item.words.first_word is "item" | "étape"
+  is_lower_case = item.words.opening == ""
+    and item.words.defines is none
+    and item.words.first_word is "item" | "étape"
   parent = above.max_by(it => it.number.size)?.id
   leading = above.filter(it => it.words.is_lead_in or (is_lower_case and it.id == parent))
   Set.of(leading.map(it => it.id))
 }
 
 fn Draft.definitions(self, item: Item, term: Str) -> Set<Int> {
-  definers = @items.filter(it => it.id != item.id and it.term() == term)
+  all = @items.filter(it => it.term() == term)
+  common = all.filter(it => not @is_local(it))
+  own = all.filter(it => @is_local(it) and schedule_of(it.number) == schedule_of(item.number))
+
+  // The name in a definition that isn't local is no use of a local one.
+  unnamed = Item { ..item, words: Words { ..item.words, defines: none } }
+  if not own.is_empty() and not @is_local(item) and not @terms_used(unnamed).has(term) {
+    return Set()
+  }
+
+  definers = (if own.is_empty() { common } else { own }).filter(it => it.id != item.id)
   Set.of(definers.flat_map(it => @under(it.number).keys()))
 }
 
@@ -333,7 +365,7 @@ fn Draft.definitions(self, item: Item, term: Str) -> Set<Int> {
 pub fn Draft.reasons(self, item: Item) -> Map<Text, Set<Int>> {
   var found = Map<Text, Set<Int>>()
   found["continues its lead-in"] = @lead_ins(item)
-  for term in item.terms_used(@terms()) { found["uses \"{term}\""] = @definitions(item, term) }
+  for term in @terms_used(item) { found["uses \"{term}\""] = @definitions(item, term) }
   for cited in item.cites.map(it => @in_full(item, it)) {
     found["cites {cited.first}"] = @found_alone(item, cited.first)
     found["cites {cited.numbers().join(" to ")}"] = @found(item, cited).ids
@@ -395,7 +427,7 @@ fn Draft.meaning(self, id: Int) -> Meaning? {
   Meaning {
     words: item.words,
     cited: item.cites.map(it => @pointed_at(item, it)),
-    implied: item.terms_used(@terms()).map(term => @definitions(item, term)) + [@lead_ins(item)],
+    implied: @terms_used(item).map(term => @definitions(item, term)) + [@lead_ins(item)],
     empty: item.cites
       .filter(it => @pointed_at(item, it).ids.is_empty())
       .map(it => @as_said(item, it)),
@@ -461,11 +493,35 @@ fn Edit.surviving(self, ids: Set<Int>) -> Set<Int> {
   ids.filter(id => @old_reach.has(id) and @new_reach.has(id))
 }
 
+// The schedule that a clause was in. For a new one, it's what its schedule was labelled.
+fn Edit.old_schedule(self, item: Item) -> Text {
+  if @before.with_id(item.id) is some(was) { return schedule_of(was.number) }
+  own = schedule_of(item.number)
+  in_order = @after.items.sorted_by(it => {
+    if is_heading(it.number) {
+      ("{it.number}/", List<Int>())
+    } else {
+      (place_of(it.number), rank(it.number))
+    }
+  })
+
+  moves = in_order
+    .filter_map(
+      it => @before.with_id(it.id).map(was => (schedule_of(was.number), schedule_of(it.number)))
+    )
+    .filter(it => it.0 != "" and it.1 != "")
+  if moves.has((own, own)) { return own }
+  if moves.first_where(it => it.1 == own) is some(arrival) { return arrival.0 }
+  if moves.any(it => it.0 == own) { "" } else { own }
+}
+
 // The lines for a clause's newly broken references.
 pub fn Edit.broken_lines(self, item: Item) -> Set<Text> {
   known = if @before.with_id(item.id) is some(was) { @before.all_dangling(was) } else { [] }
   numbers = @after.all_dangling(item).filter(it => not known.any(was => was.0 == it.0))
-  terms = item.terms_used(@before.terms() + @after.terms()).filter(it => not @after.terms().has(it))
+  defined = @after.terms(schedule_of(item.number))
+  terms =
+    item.terms_used(@before.terms(@old_schedule(item)) + defined).filter(it => not defined.has(it))
   reasons = numbers.map(it => "cites {it.1}") + terms.map(it => "uses \"{it}\"")
   Set.of(reasons.map(reason => "BROKEN {item.number} {reason}"))
 }
