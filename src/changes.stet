@@ -94,6 +94,7 @@ fn Comparison.find_changes(self) -> List<Change> {
   claim result.all(change => @has_cause(change))
   claim @are_all_listed(result)
 
+  has_scopes = @before.definitions.has_local_scopes() or @after.definitions.has_local_scopes()
   var found = List<Change>()
   for after, reading in @after.readings {
     invariant found.all(change => @has_cause(change))
@@ -108,7 +109,7 @@ fn Comparison.find_changes(self) -> List<Change> {
 
     is_reworded = reading.wording != @before.readings[before].wording
     var repointings = @repointings(@before.readings[before], reading)
-    if not is_reworded { repointings.append(@rescopings(before, after)) }
+    if has_scopes and not is_reworded { repointings.append(@rescopings(before, after)) }
     if is_reworded or not repointings.is_empty() {
       found.push(:altered(before, after, repointings))
     }

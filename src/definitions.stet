@@ -92,6 +92,8 @@ pub fn Index.glossaries_for(self, schedule: Str) -> List<read Glossary> {
   found
 }
 
+pub fn Index.has_local_scopes(self) -> Bool { @scopes.any(scope => scope != no_schedule) }
+
 pub fn Index.has_local_terms(self, schedule: Str) -> Bool {
   schedule != no_schedule and @by_scope.has(schedule)
 }

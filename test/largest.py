@@ -83,6 +83,28 @@ def densest_schedules(nina):
         nina.edit("fruitless", 0, places + alike + [f"PUT {i} {text}" for i in range(64)], "ERR too-large")
 
 
+def most_local(nina):
+    """2,400 schedules with a term of their own beside 170,000 of the contract's, and then one
+    schedule with as many local terms, whose 2,400 paragraphs each move to another."""
+    def terms(i):
+        return "(" + " ".join(f'"T{i}x{j}"' for j in range(2850)) + ")"
+
+    count = 2400
+    steps = [f"PUT {i} {terms(i)}" for i in range(60)]
+    for i in range(count):
+        steps += [f'PUT Annex-{i}/1 In this Annex, "Period" means {i} days.',
+                  f"PUT Annex-{i}/2 Bill T0x{i} each Period."]
+    nina.edit("local", 0, steps)
+    assert Client(LAWYERS[5]).ask("WATCH local Annex-7/2").startswith("OK")
+    nina.edit("local", 1, ["DELETE 0", "DELETE Annex-7/1"], f"OK 2 {count + 1}")
+
+    steps = ["PUT Exhibit-A In this Exhibit these apply."]
+    steps += [f"PUT Exhibit-A/1.{i} {terms(i)}" for i in range(60)]
+    nina.edit("scattered", 0, steps + [f"PUT Exhibit-A/2.{i} Bill T0x{i}." for i in range(count)])
+    assert Client(LAWYERS[5]).ask("WATCH scattered Exhibit-A").startswith("OK")
+    nina.edit("scattered", 1, [f"MOVE Exhibit-A/2.{i} Annex-{i}/1" for i in range(count)], f"OK 2 {count}")
+
+
 def most_dependencies(nina):
     nina.edit("web", 0, [f"PUT 1.{i} Item {i} follows clause 1." for i in range(1000)])
     for name in LAWYERS:
@@ -156,8 +178,9 @@ def main():
     server = start()
     try:
         nina = Client("nina")
-        for check in [longest_chain, densest_texts, most_relative, densest_schedules, most_dependencies,
-                      longest_notice, largest_notices, most_repointed, busiest_clause, most_twins]:
+        for check in [longest_chain, densest_texts, most_relative, densest_schedules, most_local,
+                      most_dependencies, longest_notice, largest_notices, most_repointed,
+                      busiest_clause, most_twins]:
             check(nina)
 
         server.kill()
