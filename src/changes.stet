@@ -300,8 +300,12 @@ fn Comparison.broken_terms(self) -> List<Breakage> {
     if not has_lost_common_terms and not was.has_local_terms(old_schedule) { continue }
     former = was.glossaries_for(old_schedule)
     for used in terms.used_in(clause.text, now.glossaries_for(schedule), former) {
+      invariant found.all(it => @is_lost_term(it))
+
       if now.of(used.term, schedule).is_empty() {
-        found.push(Breakage { at, reason: :uses_term(was.of(used.term, old_schedule)[0].name) })
+        name = was.of(used.term, old_schedule)[0].name
+        prove if @old_positions[at] is some(before) { @has_lost(before, at, used.term, name) }
+        found.push(Breakage { at, reason: :uses_term(name) })
       }
     }
   }

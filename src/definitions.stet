@@ -1,7 +1,7 @@
 // Says which clauses of one version define each term, and where those definitions count. A term is
 // named here with plain marks, and a schedule by its key.
 import ./citations { after_words, first_word }
-import ./clauses { Clause }
+import ./clauses { Clause, are_in_order, span_of }
 import ./numbers { Kind, no_schedule }
 import ./terms { Glossary }
 import ./tokens
@@ -29,7 +29,24 @@ spec fn are_filed(by_scope: Map<Text, ByTerm>, scopes: [Text]) -> Bool {
   }
 }
 
+// A clause's scope is its own schedule just if it, or one that it's a sub-clause of, has an
+// opening.
+pub spec fn are_scopes(scopes: [Text], clauses: [Clause]) -> Bool {
+  scopes.size == clauses.size and every at, scope in scopes { is_scope(scope, clauses, at) }
+}
+
+spec fn is_scope(scope: Str, clauses: [Clause], at: Int) -> Bool {
+  clause = clauses.get(at) else return false
+  is_opened = any i in 0..=at {
+    clauses[i].number.covers(clause.number) and has_local_opening(clauses[i].text)
+  }
+
+  if is_opened { scope == clause.number.schedule_key() } else { scope == no_schedule }
+}
+
 pub fn Index.new(clauses: [Clause]) -> Index {
+  claim if are_in_order(clauses) { are_scopes(result.scopes, clauses) }
+
   scopes = scopes_of(clauses)
   var by_scope = Map<Text, ByTerm>()
   for at, clause in clauses {
@@ -46,11 +63,23 @@ pub fn Index.new(clauses: [Clause]) -> Index {
 }
 
 fn scopes_of(clauses: [Clause]) -> List<Text> {
-  var scopes = List<Text>(), opening: Size? = none
+  claim if are_in_order(clauses) { are_scopes(result, clauses) }
+
+  var scopes = List<Text>(), opened_until = 0
   for at, clause in clauses {
-    if opening is some(above) and not clauses[above].number.covers(clause.number) { opening = none }
-    if opening is none and has_local_opening(clause.text) { opening = at }
-    scopes.push(if opening is none { no_schedule } else { clause.number.schedule_key() })
+    invariant if are_in_order(clauses) {
+      every j in at..clauses.size {
+        (j < opened_until) == any i in 0..at {
+          clauses[i].number.covers(clauses[j].number) and has_local_opening(clauses[i].text)
+        }
+      }
+    }
+
+    if has_local_opening(clause.text) {
+      opened_until = max(opened_until, span_of(clauses, clause.number).end)
+    }
+
+    scopes.push(if at < opened_until { clause.number.schedule_key() } else { no_schedule })
   }
 
   scopes
@@ -71,6 +100,18 @@ pub fn Index.counts_in(self, at: Size, schedule: Str) -> Bool {
 // The definitions of a term that count in a schedule, in order.
 pub fn Index.of(self, term: Str, schedule: Str) -> [Definition] {
   from self
+
+  claim result.all(it => tokens.with_plain_marks(it.name) == term)
+
+  // None is local to another schedule.
+  claim result.all(
+    it => it.at < @scopes.size and (@scopes[it.at] == no_schedule or @scopes[it.at] == schedule)
+  )
+
+  // If the schedule has any of its own, they all count and no others do.
+  claim if @by_scope.get(schedule)?.get(term) is some(own) {
+    result == own and result.all(it => @scopes.get(it.at) == schedule)
+  }
 
   @by_scope.get(schedule)?.get(term) else @by_scope.get(no_schedule)?.get(term) else []
 }

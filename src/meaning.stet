@@ -176,10 +176,16 @@ pub spec fn Comparison.has_broken_citations(self, breakages: [Breakage], count: 
   }
 }
 
-// Whether it's a term that isn't defined for its clause, and was before if the clause isn't new.
+// Whether it's a term that was defined for its clause and isn't now, or any term of a new clause.
 pub spec fn Comparison.is_lost_term(self, breakage: Breakage) -> Bool {
-  breakage.reason.key() is :uses_term(term)
-    and not @after.has_term(breakage.at, term)
-    and @old_positions.get(breakage.at) is some(position)
-    and (position is not some(was) or @before.has_term(was, term))
+  :uses_term(name) = breakage.reason else return false
+  position = @old_positions.get(breakage.at) else return false
+  was = position else return true
+  any term: Text { @has_lost(was, breakage.at, term, name) }
+}
+
+pub spec fn Comparison.has_lost(self, was: Size, at: Size, term: Text, name: Text) -> Bool {
+  @before.has_term(was, term)
+    and not @after.has_term(at, term)
+    and @before.definitions.of(term, @before.clauses[was].number.schedule_key())[0].name == name
 }

@@ -7,7 +7,7 @@ import ./definitions { Definition }
 import ./numbers { Kind, Number }
 import ./refusal { Refusal }
 import ./schedules
-import ./terms
+import ./terms { Use }
 import ./tokens
 
 const max_dependencies = 1_000_000
@@ -74,6 +74,27 @@ pub type Outline {
   pub readonly definitions: definitions.Index,
 }
   claim @readings.size == @clauses.size and are_in_order(@clauses)
+  claim definitions.are_scopes(@definitions.scopes, @clauses)
+  claim every at, reading in @readings {
+    every link in reading.links { is_in_scope(link, at, @clauses, @definitions) }
+  }
+
+// Whether a term only leads to definitions that count for the clause at `at`, and their
+// sub-clauses.
+spec fn is_in_scope(link: Link, at: Int, clauses: [Clause], index: definitions.Index) -> Bool {
+  :uses_term(name) = link.reason else return true
+  clauses.get(at) is some(user) and any term: Text {
+    leads_to(name, link.targets, index.of(term, user.number.schedule_key()), clauses)
+  }
+}
+
+spec fn leads_to(name: Text, targets: [Size], all: [Definition], clauses: [Clause]) -> Bool {
+  all.size > 0 and all[0].name == name and every target in targets {
+    target < clauses.size and any it in all {
+      it.at < clauses.size and clauses[it.at].number.covers(clauses[target].number)
+    }
+  }
+}
 
 // In "(a) sue under clause 4(a), or (b) leave", the (b) may go on with either list.
 type Certainty = certain | doubtful
@@ -119,7 +140,14 @@ pub fn of(clauses: [Clause], kinds: [Kind], limit: Int = max_dependencies) -> Ou
   }
 
   var readings = List<Reading>()
-  for at in 0..clauses.size { readings.push(reader.read(at)) }
+  for at in 0..clauses.size {
+    invariant every i, reading in readings {
+      every link in reading.links { is_in_scope(link, i, clauses, reader.definitions) }
+    }
+
+    readings.push(reader.read(at))
+  }
+
   Outline { clauses: copy clauses, readings, definitions: reader.definitions }
 }
 
@@ -133,7 +161,7 @@ pub fn Outline.definitions_for(self, at: Size, term: Str) -> [Definition] {
 
 // Whether a definition of a term counts for the clause at this position.
 pub spec fn Outline.has_term(self, at: Size, term: Text) -> Bool {
-  at < @clauses.size and @definitions.of(term, @schedule(at)).size > 0
+  at < @clauses.size and @definitions.of(term, @clauses[at].number.schedule_key()).size > 0
 }
 
 pub spec fn Outline.relies_on(self, at: Size, target: Size) -> Bool {
@@ -207,6 +235,11 @@ fn is_lead_in(text: Str) -> Bool { text.chars.last() is some(':' | '-' | '–' |
 
 fn Reader.read(edit self, at: Size) -> Reading {
   claim @clauses == old @clauses and @kinds == old @kinds
+  claim identical(@definitions, old @definitions)
+  claim if succeeds and are_in_order(@clauses) {
+    every link in result.links { is_in_scope(link, at, @clauses, @definitions) }
+  }
+
   claim if succeeds {
     at < @clauses.size and result.wording == wording(@clauses[at], @kinds)
   }
@@ -217,6 +250,8 @@ fn Reader.read(edit self, at: Size) -> Reading {
   var links = List<Link>(), broken = List<Missing>()
   candidates = @candidates(clause.number, cited)
   for citation in cited {
+    invariant links.all(link => link.reason is :cites(_))
+
     in_full = @place_left_unsaid(clause.number, citation).map(place => citation.in_full(place))
     named = in_full else citation
     found = @cited(candidates, named)
@@ -232,26 +267,45 @@ fn Reader.read(edit self, at: Size) -> Reading {
     })
   }
 
-  links.append(@term_links(at))
+  uses = terms.used_in(clause.text, @definitions.glossaries_for(clause.number.schedule_key()))
+  for used in uses {
+    invariant if are_in_order(@clauses) {
+      every link in links { is_in_scope(link, at, @clauses, @definitions) }
+    }
+
+    links.push(@term_link(at, used))
+  }
+
   links.push(@link(:continues, @lead_ins(clause)))
   Reading { wording: words, first_links: first_links(links), links, broken }
 }
 
-fn Reader.term_links(edit self, at: Size) -> List<Link> {
-  clause = @clauses[at]
-  schedule = clause.number.schedule_key()
-  var links = List<Link>()
-  for used in terms.used_in(clause.text, @definitions.glossaries_for(schedule)) {
-    all = @definitions.of(used.term, schedule)
+fn Reader.term_link(edit self, at: Size, used: Use) -> Link {
+  claim if succeeds and are_in_order(@clauses) { is_in_scope(result, at, @clauses, @definitions) }
 
-    // Naming the contract's term is no use of a local one, whose edits would then reach outside.
-    is_only_named = used.times == 1 and @definitions.is_displaced(at, used.term, schedule)
-    others = all.filter(it => it.at != at and not is_only_named)
-    spans = others.map(it => span_of(@clauses, @clauses[it.at].number))
-    links.push(@link(:uses_term(all[0].name), spans))
+  schedule = @clauses[at].number.schedule_key()
+  all = @definitions.of(used.term, schedule)
+
+  // Naming the contract's term is no use of a local one, whose edits would then reach outside.
+  is_only_named = used.times == 1 and @definitions.is_displaced(at, used.term, schedule)
+  others = all.filter(it => it.at != at and not is_only_named)
+  spans = others.map(it => span_of(@clauses, @clauses[it.at].number))
+  prove if are_in_order(@clauses) {
+    every span in spans {
+      every target in span.start..span.end {
+        target < @clauses.size and any it in all {
+          it.at < @clauses.size and @clauses[it.at].number.covers(@clauses[target].number)
+        }
+      }
+    }
   }
 
-  links
+  link = @link(:uses_term(all[0].name), spans)
+  prove if are_in_order(@clauses) and link.reason is :uses_term(name) {
+    leads_to(name, link.targets, @definitions.of(used.term, schedule), @clauses)
+  }
+
+  link
 }
 
 fn first_links(links: [Link]) -> Map<Size, Size> {
@@ -268,6 +322,12 @@ fn first_links(links: [Link]) -> Map<Size, Size> {
 }
 
 fn Reader.link(edit self, take reason: Reason, spans: [Span], take item: Item? = none) -> Link {
+  claim if succeeds {
+    result.reason == old reason and every target in result.targets {
+      any span in spans { span.start <= target < span.end }
+    }
+  }
+
   @spend(spans.sum(span => span.end - span.start))
   Link { reason, targets: spans.flat_map(span => span.positions()), item }
 }
