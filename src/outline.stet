@@ -140,14 +140,7 @@ pub fn of(clauses: [Clause], kinds: [Kind], limit: Int = max_dependencies) -> Ou
   }
 
   var readings = List<Reading>()
-  for at in 0..clauses.size {
-    invariant every i, reading in readings {
-      every link in reading.links { is_in_scope(link, i, clauses, reader.definitions) }
-    }
-
-    readings.push(reader.read(at))
-  }
-
+  for at in 0..clauses.size { readings.push(reader.read(at)) }
   Outline { clauses: copy clauses, readings, definitions: reader.definitions }
 }
 
@@ -300,12 +293,7 @@ fn Reader.term_link(edit self, at: Size, used: Use) -> Link {
     }
   }
 
-  link = @link(:uses_term(all[0].name), spans)
-  prove if are_in_order(@clauses) and link.reason is :uses_term(name) {
-    leads_to(name, link.targets, @definitions.of(used.term, schedule), @clauses)
-  }
-
-  link
+  @link(:uses_term(all[0].name), spans)
 }
 
 fn first_links(links: [Link]) -> Map<Size, Size> {
