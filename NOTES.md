@@ -36,7 +36,7 @@
 - A sub-clause only relies on the opening above it if that's a lead-in. Rewriting "In this Schedule" as "In this Annex" is a change of words, and relabelling doesn't need it.
 - Outside its schedule a local term is only words, so a local "Late Fee" doesn't hide "Fee" there, and is never broken there.
 - A clause outside a schedule may still rely on the text of a local definition: by citing it, through a paragraph that uses it, or as a sub-clause of a definition that isn't local.
-- A use is broken if its term had a definition that counted for that clause, and now has none. A new clause is judged by what counted in its schedule, under the label that the schedule had.
+- A use is broken if its term had a definition that counted for that clause, and now has none. A new clause is judged by what counted in its schedule, under the label that the schedule had. A schedule that's put together from several others goes by the first clause that came.
 - A clause is `REPOINTED` if it gains or loses a term because a definition with the same words starts or stops counting for it, as when an opening is put above that. If the definition is itself reworded, that's the change.
 - Terms in a list share a later "means", as in `A "Parent" or "Owner" of a party means`. The words before it are counted by the spaces between them.
 - A mention may be plural, have "the", "this", "a" or "an", and list several terms, as in `(see the definitions of "Fee" and "Rate")`.

@@ -124,7 +124,7 @@ These references are followed, with captions, lists and ranges at each level. A 
 | clause 4, or any other keyword | the body's |
 | any of those, and then "of this Schedule" (or its kind), "of this Part" or "of this Agreement" | whose it says |
 
-A reference relies on just what it names, with sub-clauses, and is broken if that's missing. A term that's defined in a schedule counts throughout the contract.
+A reference relies on just what it names, with sub-clauses, and is broken if that's missing.
 
 Relabelling schedules, parts or paragraphs is renumbering, and so is moving a clause into or out of a schedule. The part and the schedule that a reference names aren't wording, so "clause 7" may become "paragraph 1 of Schedule 3". Its captions are wording.
 
@@ -135,6 +135,17 @@ The forms have these limits:
 - Lists at several levels, as in `paragraphs 1 and 2 of Schedules 3 and 4`, may make 25 numbers, and a range counts as two. Past that, the reference cites all of its outermost list, and its other numbers are wording.
 - `Schedule 2A`, `Schedule 2.1` and `Exhibit A-1` have no label that can be published, so they're other documents. `Sch. 2` and `Schedule-2` aren't followed in a text.
 - Schedules don't nest, so `Annex 1 to Schedule 2` cites Annex-1 and Schedule-2.
+
+### Local definitions
+A definition in a schedule is local if its clause, or one that it's a sub-clause of, begins with either of these:
+- `In this Schedule`
+- `For the purposes of this Schedule`
+
+They may be in any case, and any kind may stand for "Schedule". No other opening counts, not even "In this Part", "In this clause" or "For the purpose of this Schedule". Nor do those two in the body, or after a heading in the same clause. Every definition that isn't local counts throughout the contract.
+
+A local definition counts only in its own schedule, with all of its parts. There it takes the place of any definition of the same term that isn't local, and if the schedule has two, both count. Lines name a local term as they name any other.
+
+So a move into or out of a schedule is more than renumbering if it gives a term another definition, or leaves it with none. The clause that uses the term is then `REPOINTED`, and in the second case `BROKEN` too.
 
 ## Limits
 A contract may have 5,000 clauses, 2 MiB of text and a million direct dependencies, and a clause 32 KiB. Where a number is looked for in several parts or schedules, each fruitless search after the first counts as a dependency. An edit may have 20,000 steps, 4 MiB of text and 48 MiB of notices. An edit to a full-sized contract with 100 watchers takes about a quarter of a second, and the densest text that we tried took about 7 seconds and up to 1 GB of memory. Other writes wait meanwhile. Contracts and watches are kept in memory as well as on disk, and when that's full, edits get `down`.
@@ -150,12 +161,14 @@ The proofs are about calls that return, and take the store's tables on trust. An
 **Which clause is which.** No two clauses are taken for the same old one, and a clause is only taken for another that has the same wording. If an edit deletes or writes over a clause and puts its wording under another number, and no other clause in either version has that wording, the two are paired. If no two clauses shared an id before an edit, none do after it. An edit made of `MOVE`s keeps every clause and its text, and saving keeps every watch whose clause is kept. *Only tested:* telling apart clauses that read the same, and recording which clauses the steps wrote.
 
 **What has changed.** These start from each clause's wording and references as they were read from its text.
-- Renumbering that keeps every clause, its wording, what each reference points at and the defined terms changes nothing and breaks nothing, so nobody gets an `affected` notice.
-- In any edit, a clause counts as changed if it was added, removed or reworded, or if one of its references has gained or lost a clause that's in both versions. It never does if its wording and what its references point at are the same.
-- A citation counts as broken when its number, as it's written, newly points at nothing, and not while it stays that way.
+- Renumbering that keeps every clause, its wording, what each reference points at and which terms are defined for each clause changes nothing and breaks nothing, so nobody gets an `affected` notice.
+- In any edit, a clause counts as changed if it was added, removed or reworded, or if one of its references has gained or lost a clause that's in both versions. It also does if it gains or loses a term because a definition with the same words starts or stops counting for it. Otherwise it never does if its wording and what its references point at are the same.
+- A citation counts as broken when its number, as it's written, newly points at nothing, and not while it stays that way. In a clause that's in both versions, a term only counts as broken if it was defined for that clause and no longer is.
 - Of the matches of terms that were found in a clause, those that are kept don't overlap, and one is only passed over for an overlapping one that's at least as long.
 
 *Only tested:* all of that reading, which is finding terms, references, ranges, items and lead-ins, which words are wording, what each reference points at in the body or a schedule, which are to other documents, and which marks are the same. So are finding the uses of a term that has lost its definition, and the `LOST` and `GAINED` lines.
+
+**Local definitions.** A clause's definitions are local to its schedule just if it, or a clause that it's a sub-clause of, has an opening. A use of a term only leads to definitions that count throughout or are local to its own schedule, and to their sub-clauses. If its schedule has a local definition of that term, it leads to no other kind. *Only tested:* recognizing the two openings, reading the schedule from a number, that a use leads to every definition that counts, and that a contract with no local definition gets the same answers as before.
 
 **Who is told.** A watch covers just its clause and the sub-clauses. No edit is saved unless each lawyer who watches that contract gets one notice if they're owed any of these, and none otherwise:
 - every change that leads to one of their clauses by any number of steps, in the old version or the new, and a chain to each of their clauses that's affected
@@ -177,4 +190,4 @@ Every save is refused unless:
 Each edit also checks that both versions' clauses are in order, which the proof about watches rests on.
 
 ### How it's tested
-Random edits are compared with a plain model, for what each notice shows, its chains and their reasons, and what's broken, renumbered or unwatched. Those contracts have terms and mentions of them, articles inside quotation marks, ranges, items inside a clause, items cited alone, Roman numerals, lead-ins, schedules with parts, and references to other documents. Random contracts are also renumbered, are moved into schedules and have their marks retyped, and changed words are read back. Races and disk faults are simulated, test/largest.py runs the largest inputs through the built program, and test/backlog.py leaves more notices waiting than fit in its memory. test/upgrade.py opens folders that earlier brokers saved.
+Random edits are compared with a plain model, for what each notice shows, its chains and their reasons, and what's broken, renumbered or unwatched. Those contracts have terms and mentions of them, articles inside quotation marks, ranges, items inside a clause, items cited alone, Roman numerals, lead-ins, schedules with parts and local definitions, and references to other documents. Random contracts are also renumbered, are moved into schedules and have their marks retyped, and changed words are read back. Races and disk faults are simulated, test/largest.py runs the largest inputs through the built program, and test/backlog.py leaves more notices waiting than fit in its memory. test/upgrade.py opens folders that earlier brokers saved.
