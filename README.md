@@ -168,7 +168,7 @@ The proofs are about calls that return, and take the store's tables on trust. An
 
 *Only tested:* all of that reading, which is finding terms, references, ranges, items and lead-ins, which words are wording, what each reference points at in the body or a schedule, which are to other documents, and which marks are the same. So are finding the uses of a term that has lost its definition, and the `LOST` and `GAINED` lines.
 
-**Local definitions.** A clause's definitions are local to its schedule just if it, or a clause that it's a sub-clause of, has an opening. A use of a term only leads to definitions that count throughout or are local to its own schedule, and to their sub-clauses. If its schedule has a local definition of that term, it leads to no other kind. *Only tested:* recognizing the two openings, reading the schedule from a number, that a use leads to every definition that counts, and that a contract with no local definition gets the same answers as before.
+**Local definitions.** A clause's definitions are local to its schedule just if it, or a clause that it's a sub-clause of, has an opening. A use of a term only leads to definitions that count throughout or are local to its own schedule, and to their sub-clauses. If a local definition of the term was found in its schedule, it leads to none that isn't local. *Only tested:* recognizing the two openings, reading the schedule from a number, that a use leads to every definition that counts, and that a contract with no local definition gets the same answers as before.
 
 **Who is told.** A watch covers just its clause and the sub-clauses. No edit is saved unless each lawyer who watches that contract gets one notice if they're owed any of these, and none otherwise:
 - every change that leads to one of their clauses by any number of steps, in the old version or the new, and a chain to each of their clauses that's affected

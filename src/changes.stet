@@ -283,6 +283,7 @@ fn Comparison.broken_citations(self) -> List<Breakage> {
 
 // The uses of terms that were defined for their clause before, and aren't now.
 fn Comparison.broken_terms(self) -> List<Breakage> {
+  claim if @keeps_every_term() { result.is_empty() }
   claim result.all(it => @is_lost_term(it))
 
   was = @before.definitions

@@ -16,18 +16,22 @@ pub spec fn are_positions(positions: [Size?], version: [Clause], wanted: [Clause
 
 // Every clause is still there and means the same, no other is added, and none has lost a term.
 pub spec fn Comparison.is_only_renumbering(self) -> Bool {
-  @new_positions.all(it => it is not none) and every at, now in @after.readings {
-    @old_positions[at] is some(was)
-      and @means_the_same(@before.readings[was], now)
-      and not @is_rescoped(was, at)
-      and @keeps_every_term(was, at)
-      and now.broken.all(number => @before.readings[was].broken.any(it => it.key == number.key))
-  }
+  @new_positions.all(it => it is not none)
+    and @keeps_every_term()
+    and every at, now in @after.readings {
+      @old_positions[at] is some(was)
+        and @means_the_same(@before.readings[was], now)
+        and not @is_rescoped(was, at)
+        and now.broken.all(number => @before.readings[was].broken.any(it => it.key == number.key))
+    }
 }
 
-// Whether each term that was defined for a clause still is.
-pub spec fn Comparison.keeps_every_term(self, was: Size, at: Size) -> Bool {
-  every term: Text { not @before.has_term(was, term) or @after.has_term(at, term) }
+// Whether no clause is new, and each term that was defined for one still is.
+pub spec fn Comparison.keeps_every_term(self) -> Bool {
+  every at, position in @old_positions {
+    position is some(was)
+      and every term: Text { not @before.has_term(was, term) or @after.has_term(at, term) }
+  }
 }
 
 // Whether a clause has the same wording, and each of its references points at the same text.
