@@ -78,6 +78,12 @@ pub fn compare(take before: Outline, take after: Outline) -> Comparison {
   var comparison = Comparison { before, after, new_positions, old_positions }
   comparison.changes = comparison.find_changes()
   comparison.breakages = comparison.broken_citations() + comparison.broken_terms()
+
+  // Renumbering gives no change a cause, so there can't be a first one.
+  prove if comparison.changes.size > 0 {
+    comparison.has_cause(comparison.changes[0]) and not comparison.is_only_renumbering()
+  }
+
   comparison
 }
 
