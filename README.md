@@ -155,31 +155,55 @@ Waiting notices are kept on disk, and only its size limits them. While an edit i
 The first start on data from a broker that kept notices in memory moves them to disk. That broker can't open the folder afterwards, so copy it first if you may want to go back. Nor can a broker from before schedules read a contract that has one.
 
 ## What's proved, and what's tested
-The proofs are about calls that return, and take the store's tables on trust. An edit that panics saves nothing.
+**Reading a clause's text is only tested, and every proof below starts from what was read.** That covers finding definitions, uses of terms, references, ranges, items and lead-ins, what each points at, which references are to other documents, and which marks are the same. It also covers a clause's *wording*, which is its text without its references. So if the broker misreads a clause, a lawyer can miss a change, and no proof rules that out. REVIEWS.md has examples.
+
+How numbers are ordered and nested is only tested too, and that's what keeps a schedule's paragraph apart from any other of its number. The proofs take the store's tables on trust, and don't rule out a panic. An edit that panics saves nothing.
 
 ### Proved
-**Which clause is which.** No two clauses are taken for the same old one, and a clause is only taken for another that has the same wording. If an edit deletes or writes over a clause and puts its wording under another number, and no other clause in either version has that wording, the two are paired. If no two clauses shared an id before an edit, none do after it. An edit made of `MOVE`s keeps every clause and its text, and saving keeps every watch whose clause is kept. *Only tested:* telling apart clauses that read the same, and recording which clauses the steps wrote.
+**Which clause is which.** A watch stays with its clause, so the broker has to match each old clause with a new one.
+- No two clauses are taken for the same old one, and a clause is only taken for another that has the same wording.
+- If an edit deletes or writes over a clause and puts its wording under another number, that's the same clause, as long as no other in either version has that wording.
+- An edit made only of `MOVE`s keeps every clause and its text.
+- Saving keeps every watch whose clause is kept.
 
-**What has changed.** These start from each clause's wording and references as they were read from its text.
-- Renumbering that keeps every clause, its wording, what each reference points at and which terms are defined for each clause changes nothing and breaks nothing, so nobody gets an `affected` notice.
-- In any edit, a clause counts as changed if it was added, removed or reworded, or if one of its references has gained or lost a clause that's in both versions. It also does if it gains or loses a term because a definition with the same words starts or stops counting for it. Otherwise it never does if its wording and what its references point at are the same.
-- A citation counts as broken when its number, as it's written, newly points at nothing, and not while it stays that way. In a clause that's in both versions, a term only counts as broken if it was defined for that clause and no longer is.
-- Of the matches of terms that were found in a clause, those that are kept don't overlap, and one is only passed over for an overlapping one that's at least as long.
+*Only tested:* that each step does what it says, keeping track of which clauses the steps wrote, and telling apart clauses that read the same.
 
-*Only tested:* all of that reading, which is finding terms, references, ranges, items and lead-ins, which words are wording, what each reference points at in the body or a schedule, which are to other documents, and which marks are the same. So are finding the uses of a term that has lost its definition, and the `LOST` and `GAINED` lines.
+**What has changed.**
+- Plain renumbering changes nothing and breaks nothing, so nobody gets an `affected` notice. It's plain if no clause is added, removed or reworded, each reference points at the same text, and each clause has the same terms defined for it. A reference that was already broken has to stay as it's written.
+- A clause counts as changed if it was added, removed or reworded, or if one of its references now takes in or leaves out a clause that's in both versions. It also does if it gains or loses a term because an unchanged definition starts or stops counting for it.
+- Otherwise, a clause never counts as changed if its wording, and what its references point at, are the same.
+- A cited number counts as broken when it first points at nothing, and not again while it's written the same and stays broken.
+- A term only counts as broken if it was defined for that clause and no longer is. That isn't proved for a clause that the edit added.
+- Where terms that were found in a clause overlap, no word counts for two. One only loses to an overlapping term that's at least as long.
 
-**Local definitions.** A clause's definitions are local to its schedule just if it, or a clause that it's a sub-clause of, has an opening. A use of a term only leads to definitions that count throughout or are local to its own schedule, and to their sub-clauses. If a local definition of the term was found in its schedule, it leads to none that isn't local. *Only tested:* recognizing the two openings, reading the schedule from a number, that a use leads to every definition that counts, and that a contract with no local definition gets the same answers as before.
+*Only tested:* that every use of a term that has lost its definition counts as broken.
 
-**Who is told.** A watch covers just its clause and the sub-clauses. No edit is saved unless each lawyer who watches that contract gets one notice if they're owed any of these, and none otherwise:
+**Local definitions.**
+- A definition in a schedule is local if its clause, or one that it's a sub-clause of, has one of the two openings. No other is.
+- A use of a term only leads to definitions that count throughout the contract or are local to its own schedule, and to their sub-clauses. Such a sub-clause may itself hold another schedule's local definition.
+- If its schedule has a local definition of the term, a use leads to none that isn't local.
+
+*Only tested:* recognizing the openings, that a use leads to every definition that counts, and that a contract with no local definition gets the same answers as before.
+
+**Who is told.** A lawyer's clauses are those that they watch, and their sub-clauses. An edit is only saved along with one notice for each lawyer who is owed any of these:
 - every change that leads to one of their clauses by any number of steps, in the old version or the new, and a chain to each of their clauses that's affected
 - every newly broken reference that their clauses rely on
 - each new number of their clauses, and each watched clause that was removed
 
-Every chain is real, and starts at the change that it's listed for. The search ends, even where references go in a circle. *Only tested:* how numbers are ordered and nested, which is what keeps a schedule's paragraph apart from any other of its number, and that a lawyer isn't sent a broken reference that they don't rely on.
+If the edit breaks no reference, nobody else gets a notice. Each step of a chain is a reference that was read from the text, and the chain starts at the change that it's listed for. The search ends, even where references go in a circle.
 
-**What a notice says.** It has whole lines for each of those things. A chain names its clauses in order, each with a reference that it really has to the one before, and only leaves out steps up to a clause that an earlier chain spelled out. A reworded clause is shown under its new number, with a comparison of its old and new text. *Only tested:* that comparison itself, the exact form of the other lines, their order, and that there are no others.
+*Only tested:* that a lawyer isn't sent a broken reference that they don't rely on.
 
-**Saving.** Only `EDIT` can save a contract, only for a negotiator, and never on top of another version. A saved edit raises the version by one, so it can't be saved twice. `EDIT`, `WATCH` and `UNWATCH` keep every waiting notice, and `ACK` forgets just one's own, up to that number. It does so in batches, and a batch only says that it's the last if all of those have gone. *Only tested:* that a valid request isn't refused, sign-in and who counts as a negotiator, that a contract reads back as it was saved, sending the notices, that `ACK` goes on to its last batch, that waiting notices don't fill memory, and that edits and notices survive crashes together.
+**What a notice says.** It has a line for each thing that the lawyer is owed. A chain names its clauses in order, each with its reference to the one before. It only leaves out steps up to a clause that an earlier chain spelled out. A reworded clause is shown under its new number, with a comparison of its old and new text.
+
+*Only tested:* that the comparison marks the right words, that every other line has the right numbers and words, that the heading has the right contract, version and author, the order of the lines, and that there are no others.
+
+**Saving.**
+- Only `EDIT` can save a contract, only for a negotiator, and only on top of the version that it names.
+- A saved edit raises the version by one, so it can't be saved twice.
+- `EDIT`, `WATCH` and `UNWATCH` keep every waiting notice. `ACK` forgets none but one's own, up to that number.
+
+*Only tested:* that a valid request isn't refused, sign-in and who counts as a negotiator, that `READ` gives the contract that the notices describe, sending the notices, that a large `ACK` goes on until all of its notices have gone, that waiting notices don't fill memory, and that edits and notices survive crashes together.
 
 ### Checked at run time
 Every save is refused unless:
