@@ -443,6 +443,52 @@ test "a watch follows a MOVE, though clauses that read like it are added and del
   })
 }
 
+// ## Clauses that are moved and reworded
+
+test "a moved clause keeps its watch, though another is given its old words" {
+  with_contract(["4 The fee is 100.", "5 The fee is 110."], ["5"], () => {
+    expect send("bob", "WATCH msa 4\nLISTEN") == "OK 1 The fee is 100.\nOK"
+    rises = puts(["5 The fee is 110.", "6 The fee is 150."])
+    expect publish("nina", 1, ["MOVE 5 6", "MOVE 4 5", rises]) == "OK 2 0"
+    expect receive("ann").lines() == [
+      "NOTICE 1 affected msa 2 nina",
+      `CHANGED 6 The fee is [-110-]{+150+}.`,
+      "CHAIN 6",
+      "RENUMBERED 5 6",
+      "END",
+    ]
+    expect receive("bob").lines() == [
+      "NOTICE 1 affected msa 2 nina",
+      `CHANGED 5 The fee is [-100-]{+110+}.`,
+      "CHAIN 5",
+      "RENUMBERED 4 5",
+      "END",
+    ]
+  })
+}
+
+test "a moved clause keeps its watch, though its old words are put in a new clause" {
+  with_contract(["4 Liability is capped at 100."], ["4"], () => {
+    caps = puts(["5 Liability is capped at 900.", "Annex-A/1 Liability is capped at 100."])
+    expect publish("nina", 1, ["MOVE 4 5", caps]) == "OK 2 0"
+    expect receive("ann").lines() == [
+      "NOTICE 1 affected msa 2 nina",
+      `CHANGED 5 Liability is capped at [-100-]{+900+}.`,
+      "CHAIN 5",
+      "RENUMBERED 4 5",
+      "END",
+    ]
+  })
+}
+
+test "a sub-clause that a MOVE takes along follows its words" {
+  with_contract(["4 Fees.", "4.1 Pay monthly."], ["4.1"], () => {
+    expect publish("nina", 1, ["MOVE 4 5", "PUT 5.1 Invoice first.", "PUT 5.2 Pay monthly."])
+      == "OK 2 0"
+    expect receive("ann") == "NOTICE 1 renumbered msa 2 nina\nRENUMBERED 4.1 5.2\nEND"
+  })
+}
+
 // ## References to other documents
 
 test "a schedule's paragraph isn't our clause, and its number is part of the wording" {
