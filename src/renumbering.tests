@@ -3,6 +3,7 @@
 import random { Rng }
 import ./clauses
 import ./edits { Step }
+import ./model
 import ./samples { contract, delete, move, number, put }
 
 const old_sections = 4
@@ -139,5 +140,64 @@ test "a clause that MOVE names stays itself, whatever happens to those that read
   for (from, to) in moves {
     was = clauses.find(before.clauses, number(from)) else panic("it was put")
     expect found.new_positions[was].map(at => found.after.clauses[at].number.text()) == to
+  }
+}
+
+// What an edit's steps have left at a number. `origin` is its position in the old version, if any.
+data Tracked { number: Text, text: Text, origin: Size?, is_named: Bool = false }
+
+test "a clause that MOVE names stays itself and shows its changes, whatever is put anywhere" (
+  seed: u64,
+) {
+  spots: List<Str> = ["1", "1.1", "1.2", "2", "2.1", "3", "Annex-A/1"]
+  texts: List<Str> = ["The fee is 100.", "The fee is 110.", "The fee is 150.", "Not used."]
+  var rng = random.new(seed)
+  for _ in 0..20 {
+    lines = spots.filter(_ => rng.below(2) == 0).map(spot => "{spot} {texts[rng.below(4)]}")
+    before = contract(lines.map(line => line[..]))
+    var steps = List<Step>(), tracked = List<Tracked>()
+    for at, it in before.clauses {
+      tracked.push(Tracked { number: it.number.text(), text: it.text, origin: at })
+    }
+
+    for _ in 0..8 {
+      step = any_step(edit rng, spots, texts)
+      _ = edits.apply(before, steps + [step]) catch _ { continue }  // The number is free, or taken.
+      track(edit tracked, step)
+      steps.push(step)
+    }
+
+    found = samples.compare(before, steps)
+    for it in tracked.filter(it => it.is_named) {
+      was = it.origin else continue
+      expect found.new_positions[was].map(at => found.after.clauses[at].number.text()) == it.number
+      expect found.changes.any(change => change.before() == was)
+        == (it.text != before.clauses[was].text)
+    }
+  }
+}
+
+fn any_step(edit rng: Rng, spots: [Str], texts: [Str]) -> Step {
+  at = spots[rng.below(spots.size)]
+  match rng.below(8) {
+    0 => delete(at)
+    1..=4 => move(at, spots[rng.below(spots.size)])
+    else => put(at, texts[rng.below(texts.size)])
+  }
+}
+
+fn track(edit tracked: List<Tracked>, step: Step) {
+  match step {
+    :put(at, text) => if edit tracked.first_where(it => it.number == at.text()) is some(it) {
+      it.text = text
+    } else {
+      tracked.push(Tracked { number: at.text(), text, origin: none })
+    }
+    :delete(at) => tracked.retain(it => not model.is_within(it.number, at.text()))
+    :move(from, to) => for edit it in tracked {
+      if not model.is_within(it.number, from.text()) { continue }
+      if it.number == from.text() { it.is_named = true }
+      it.number = to.text() + it.number[from.text().size..]
+    }
   }
 }
