@@ -19,6 +19,7 @@
 11. No reference or watch confuses a schedule's paragraph with a clause, or another schedule's paragraph, of the same number.
 12. No clause outside a schedule uses one of that schedule's local definitions.
 13. A contract with no local definition gets the same answers as before definitions could be local.
+14. A watch stays with a clause that a MOVE names, and I'm shown any change to its words.
 
 ## Other rules
 - A lawyer is only told of a plain renumbering if one of their own clauses got a new number. The notice is then of the kind `renumbered`, and names no change.
@@ -70,11 +71,12 @@
 - A statute's title is capitalized words, "and" and "of", up to Act, Code, Directive, GDPR or Regulation. After "of the", an Act's may also have marks, years, "at", "with" and "etc.".
 - "The Source Code" is a statute, as the Bankruptcy Code is, even if the contract defines it.
 - Moving a clause into or out of a cited clause or range changes the citing clause's meaning. Reordering within it doesn't, unless an end of the range then names an item of another clause. An end that names an item takes in all of the text that holds it.
-- Text that an edit deletes or writes over, and puts unchanged under another number, is the same clause renumbered, whatever clauses or schedules it cites. To renumber and reword a clause in one edit and keep its watches, use MOVE.
+- Text that an edit deletes or writes over, and puts unchanged under another number, is the same clause renumbered, whatever clauses or schedules it cites, unless a MOVE names either clause.
+- A MOVE names the clause that has exactly its first number at that step, even if the edit has already written over it. If 4 has no clause of its own, `MOVE 4 5` only takes 4.1 along. A clause that the edit itself added is matched by its words, though it's then moved.
 - A sub-clause that reads the same as another can be renumbered without being put. When two headings are swapped, the "Not used." under each goes with its heading.
 - Swapping two sub-clauses between headings is renumbering, even if "Unlimited." goes from under "Supplier's liability" to under "Buyer's liability". One that begins in lower case has a lead-in, and so changes.
 - A broken reference that's renumbered is another one. If a missing 4.7 is rewritten as a missing 5.7, that's a change, and newly broken.
-- A clause's parent is the nearest clause that it's a sub-clause of. The clauses that have none count as having the same parent. A clause that a MOVE names isn't paired by parent, and if it keeps its wording it's never taken for another.
+- A clause's parent is the nearest clause that it's a sub-clause of. The clauses that have none count as having the same parent. A clause that's moved without its parent isn't paired by parent, and if it keeps its wording it's never taken for another.
 - A reference that ends up at another clause has changed, even if that clause reads the same.
 - When an edit changes several clauses, a notice has a chain for each change and for each affected clause, and not for every pair. A change is shown once.
 - Changed words are shown with eight words on each side.

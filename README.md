@@ -60,6 +60,10 @@ Wherever a number goes, so may a schedule, a part or a paragraph: see [Schedules
 
 You can also renumber by putting the old texts under their new numbers. Clauses that read the same, apart from their references, are then told apart by their parent: those under the same parent as before, wherever it has gone, are the same clauses, in order, if it has as many of them as before. Any that are left are paired in order, if as many are left as before. That has a limit. If you reorder such clauses under one parent, change how many it has, or both renumber and reword the parent, the broker may not know which is which, and may report a change or end a watch. To be sure, `MOVE` each of them.
 
+A clause that a `MOVE` names stays that clause, unless the edit then deletes it, whatever words are put there or elsewhere. The sub-clauses that it takes along are matched by their words, as above.
+
+**With no `MOVE`, a watch follows its old words, even if two clauses were really reworded at once.** If one edit raises a fee from 100 to 110, and another clause's from 110 to 150, the second clause's watch goes to the first, and its lawyer is only told of a renumbering. To prevent that, `MOVE` each clause to its own number, or make two edits.
+
 The codes are `bad`, `denied`, `missing`, `taken`, `stale` (the contract is at another version), `too-large`, `busy`, `down` (the save failed) and `unknown`. After `down` or no reply, it's safe to send an edit again: if it was saved, you get `stale`.
 
 ## Notices
@@ -162,11 +166,12 @@ How numbers are ordered and nested is only tested too, and that's what keeps a s
 ### Proved
 **Which clause is which.** A watch stays with its clause, so the broker has to match each old clause with a new one.
 - No two clauses are taken for the same old one, and a clause is only taken for another that has the same wording.
-- If an edit deletes or writes over a clause and puts its wording under another number, that's the same clause, as long as no other in either version has that wording.
+- A clause that's on record as named by a `MOVE` stays that clause, whatever words are put there or elsewhere.
+- If an edit deletes or writes over any other clause and puts its wording under another number, that's the same clause, as long as no other in either version has that wording, and no `MOVE` named the clause that has it now.
 - An edit made only of `MOVE`s keeps every clause and its text.
 - Saving keeps every watch whose clause is kept.
 
-*Only tested:* that each step does what it says, keeping track of which clauses the steps wrote, and telling apart clauses that read the same.
+*Only tested:* that each step does what it says, keeping track of which clauses the steps wrote or named, and telling apart clauses that read the same.
 
 **What has changed.**
 - Plain renumbering changes nothing and breaks nothing, so nobody gets an `affected` notice. It's plain if no clause is added, removed or reworded, each reference points at the same text, and each clause has the same terms defined for it. A reference that was already broken has to stay as it's written.

@@ -50,7 +50,10 @@ pub fn apply(before: Contract, steps: [Step]) -> Contract fails Refusal {
     match step {
       :put(number, text) => edited.written.add(contract.put(number, text))
       :delete(number) => edited.written.extend(contract.remove(number).map(clause => clause.id))
-      :move(from, to) => moved += contract.move(from, to, edit edited.moved)
+      :move(from, to) => {
+        if find(contract.clauses, from) is some(at) { edited.named.add(contract.clauses[at].id) }
+        moved += contract.move(from, to, edit edited.moved)
+      }
     }
 
     if moved > max_clauses_moved {
@@ -62,17 +65,24 @@ pub fn apply(before: Contract, steps: [Step]) -> Contract fails Refusal {
     fail Refusal(:too_large, "a contract may have {max_contract_size} bytes of text")
   }
 
+  edited.named = edited.named.intersection(before.ids()).intersection(contract.ids())
   contract.follow_texts(before, edited)
   contract
 }
 
-// Where wording that was written over or deleted turns up under another number, the id follows it.
+fn Contract.ids(self) -> Set<ClauseId> { Set.of(@clauses.map(clause => clause.id)) }
+
+// Where wording that was written over or deleted turns up under another number, the id follows it,
+// unless a MOVE has said which clause is which.
 fn Contract.follow_texts(edit self, before: Contract, edited: Edited) {
   proved require @follows(before)
 
   claim if before.has_sound_ids() and (old self).has_sound_ids() { @has_sound_ids() }
   claim @follows(before)
   claim if edited.written.is_empty() { @keeps_all_of(old self) }
+  claim every at, clause in old @clauses {
+    not edited.named.has(clause.id) or @clauses.get(at) == clause
+  }
 
   paired = pairing.of(before.clauses, @clauses, edited)
   spec was = self

@@ -84,6 +84,26 @@ test "a clause that's moved to another parent isn't taken for the one that was t
     == ["#1 1 Term", "#3 1.1 Not used.", "#2 3 Not used."]
 }
 
+test "a text keeps its id if a MOVE only names a new clause, a deleted one or a bare number" {
+  before = contract(["1.1 Fees"])
+  steps = each(
+    [delete("1.1"), put("9", "Fees"), move("9", "5")],
+    [move("1.1", "2"), delete("2"), put("5", "Fees")],
+    [move("1.1", "2.1"), delete("2"), put("5", "Fees")],
+  )
+  expect listing(apply(before, steps)) == ["#1 5 Fees"]
+  expect listing(apply(before, [move("1", "2"), put("2.1", "Law"), put("5", "Fees")]))
+    == ["#3 2.1 Law", "#1 5 Fees"]
+}
+
+test "a MOVE names a clause though its words were put first, or its number stays" {
+  before = contract(["1 Fees"])
+  expect listing(apply(before, [put("1", "Law"), put("5", "Fees"), move("1", "2")]))
+    == ["#1 2 Law", "#2 5 Fees"]
+  expect listing(apply(before, [move("1", "1"), put("1", "Law"), put("5", "Fees")]))
+    == ["#1 1 Law", "#2 5 Fees"]
+}
+
 test "a text may be put past a clause that only differs in the number that it cites" {
   before = contract(["1 Term", "1.1 See clause 8.", "1.2 See clause 9."])
   expect listing(apply(before, [delete("1.1"), put("1.3", "See clause 8.")]))

@@ -6,8 +6,11 @@ import ./clauses { Clause, ClauseId, Place, kinds_in, places }
 import ./numbers { Kind }
 import ./outline
 
-// The clauses that an edit put or deleted, and those that it moved other than with their parent.
-pub data Edited { written: Set<ClauseId> = Set(), moved: Set<ClauseId> = Set() }
+pub data Edited {
+  written: Set<ClauseId> = Set(),  // the clauses that an edit put or deleted
+  moved: Set<ClauseId> = Set(),    // those that it moved other than with their parent
+  named: Set<ClauseId> = Set(),    // the old ones that a MOVE named, and that are still there
+}
 
 // `originals` takes the id that the edit's steps left on a clause to that of the old clause that it
 // is. `claimed` has those old ids.
@@ -42,11 +45,14 @@ pub fn of(before: [Clause], after: [Clause], edited: Edited) -> Pairing {
   // A clause is only taken for an old one that reads the same.
   claim every id, original in result.originals { read_the_same(before, original, after, id) }
 
-  // A text that's put under another number is the same clause, if no other reads like it.
+  // A clause that a MOVE named stays that clause, whatever words are put there or elsewhere.
+  claim every id in edited.named { result.id_for(id) == id }
+
+  // Otherwise a text that's put under another number is the same clause, if no other reads like it.
   claim every was in before {
     every now in after {
-      if edited.written.has(was.id)
-          and edited.written.has(now.id)
+      if edited.goes_by_wording(was.id)
+          and edited.goes_by_wording(now.id)
           and are_only_match(before, was, after, now) {
         result.id_for(now.id) == was.id
       }
@@ -56,7 +62,7 @@ pub fn of(before: [Clause], after: [Clause], edited: Edited) -> Pairing {
   // If nothing was put or deleted, every clause keeps its id.
   claim if edited.written.is_empty() { result.originals.is_empty() }
 
-  groups = groups_in_question(before, after, edited.written)
+  groups = groups_in_question(before, after, edited)
 
   // Parents may read the same too, so each round goes by where the last one took them to be, and
   // settles one more level.
@@ -71,17 +77,21 @@ pub fn of(before: [Clause], after: [Clause], edited: Edited) -> Pairing {
 
   prove every was in before {
     every now in after {
-      if edited.written.has(was.id)
-          and edited.written.has(now.id)
+      if edited.goes_by_wording(was.id)
+          and edited.goes_by_wording(now.id)
           and are_only_match(before, was, after, now) {
         pairing.id_for(now.id) == was.id
       }
     }
   } by {
-    only_match_is_paired(pairing, groups, edited.written, before, was, after, now)
+    only_match_is_paired(pairing, groups, edited, before, was, after, now)
   }
 
   pairing
+}
+
+pub spec fn Edited.goes_by_wording(self, id: ClauseId) -> Bool {
+  @written.has(id) and not @named.has(id)
 }
 
 // Whether the old clause and the new one have the same text, apart from their references.
@@ -111,16 +121,24 @@ spec fn reads(version: [Clause], id: ClauseId, words: Str, kinds: [Kind]) -> Boo
 
 // ## Which clauses may have been renumbered
 
-fn groups_in_question(before: [Clause], after: [Clause], written: Set<ClauseId>) -> Groups {
+fn groups_in_question(before: [Clause], after: [Clause], edited: Edited) -> Groups {
   claim are_by_wording(result, before, after, kinds_in(before, after))
-  claim has_each(result, before, after, written, kinds_in(before, after))
-  claim if written.is_empty() { result.is_empty() }
+  claim has_each(
+    result,
+    before,
+    after,
+    edited.written.difference(edited.named),
+    kinds_in(before, after),
+  )
+  claim every _, alike in result { alike.has_none_of(edited.named) }
+  claim if edited.written.is_empty() { result.is_empty() }
 
   var wordings = Wordings { kinds: kinds_in(before, after) }
+  written = edited.written
   shifting =
     group_by_wording(before, after, written, edit wordings).values().flat_map(it => it.shifting())
   standing = left_standing(before, after, Set.of(shifting))
-  group_by_wording(before, after, written.union(standing), edit wordings)
+  group_by_wording(before, after, written.union(standing).difference(edited.named), edit wordings)
 }
 
 fn group_by_wording(
@@ -132,6 +150,7 @@ fn group_by_wording(
   claim wordings.kinds == old wordings.kinds
   claim are_by_wording(result, before, after, wordings.kinds)
   claim has_each(result, before, after, among, wordings.kinds)
+  claim every _, alike in result { alike.is_among(among) }
   claim if among.is_empty() { result.is_empty() }
 
   spec kinds = wordings.kinds
@@ -139,6 +158,7 @@ fn group_by_wording(
   for at, place in places(before) {
     invariant are_by_wording(groups, before, after, kinds)
       and has_each(groups, before[..at], [], among, kinds)
+    invariant every _, alike in groups { alike.is_among(among) }
 
     if not among.has(place.id) { continue }
     groups.get_or_insert(wordings.of(before[at]), Alike {}).before.push(place)
@@ -147,6 +167,7 @@ fn group_by_wording(
   for at, place in places(after) {
     invariant are_by_wording(groups, before, after, kinds)
       and has_each(groups, before, after[..at], among, kinds)
+    invariant every _, alike in groups { alike.is_among(among) }
 
     if not among.has(place.id) { continue }
     groups.get_or_insert(wordings.of(after[at]), Alike {}).after.push(place)

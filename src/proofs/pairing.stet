@@ -52,6 +52,14 @@ spec fn Alike.has_both(self, original: ClauseId, id: ClauseId) -> Bool {
   @before.any(it => it.id == original) and @after.any(it => it.id == id)
 }
 
+spec fn Alike.is_among(self, ids: Set<ClauseId>) -> Bool {
+  @before.all(it => ids.has(it.id)) and @after.all(it => ids.has(it.id))
+}
+
+spec fn Alike.has_none_of(self, ids: Set<ClauseId>) -> Bool {
+  @before.all(it => not ids.has(it.id)) and @after.all(it => not ids.has(it.id))
+}
+
 spec fn Alike.is_part_of(self, whole: Alike) -> Bool {
   @before.all(it => whole.before.has(it)) and @after.all(it => whole.after.has(it))
 }
@@ -68,16 +76,23 @@ spec fn Pairing.adds_to(self, earlier: Pairing, alike: Alike) -> Bool {
 proof fn only_match_is_paired(
   pairing: Pairing,
   groups: Groups,
-  written: Set<ClauseId>,
+  edited: Edited,
   before: [Clause],
   was: Clause,
   after: [Clause],
   now: Clause,
 ) {
   require are_by_wording(groups, before, after, kinds_in(before, after))
-  require has_each(groups, before, after, written, kinds_in(before, after))
-  require is_within(pairing, groups) and has_settled_all(pairing, groups, written)
-  require before.has(was) and after.has(now) and written.has(was.id) and written.has(now.id)
+  require has_each(
+    groups,
+    before,
+    after,
+    edited.written.difference(edited.named),
+    kinds_in(before, after),
+  )
+  require is_within(pairing, groups) and has_settled_all(pairing, groups, edited.written)
+  require before.has(was) and after.has(now)
+  require edited.goes_by_wording(was.id) and edited.goes_by_wording(now.id)
   require are_only_match(before, was, after, now)
 
   claim pairing.id_for(now.id) == was.id
@@ -86,6 +101,6 @@ proof fn only_match_is_paired(
   alike = groups[words]
   prove alike.before.size > 0 and alike.after.size > 0
   prove alike.before.all(it => it.id == was.id) and alike.after.all(it => it.id == now.id)
-  prove pairing.has_settled(alike, written)
+  prove pairing.has_settled(alike, edited.written)
   prove every id, original in pairing.originals { read_the_same(before, original, after, id) }
 }
