@@ -1049,6 +1049,43 @@ test "both of a schedule's local definitions of a term count" {
   })
 }
 
+// The contract defines "Services", and Ann watches a use of it in a schedule that has this text
+// too.
+fn with_local_services(local: Str, scenario: fn()) {
+  lines: List<Str> = [
+    `1 "Services" means hosting.`,
+    "Schedule-2/1 In this Schedule, {local}",
+    "Schedule-2/2 Provide the Services.",
+  ]
+  with_contract(lines, ["Schedule-2/2"], scenario)
+}
+
+const new_services = `PUT 1 "Services" means support.`
+
+test "a term that a local clause only quotes still has the contract's definition" {
+  with_local_services(`"Extras" means any work (other than the "Services").`, () => {
+    expect publish("nina", 1, [new_services]) == "OK 2 0"
+    expect chains_sent_to_ann() == [`CHAIN 1 > Schedule-2/2 uses "Services"`]
+  })
+}
+
+test "a local definition with includes counts beside the contract's" {
+  with_local_services(`"Services" includes training.`, () => {
+    expect publish("nina", 1, [new_services]) == "OK 2 0"
+    expect chains_sent_to_ann() == [`CHAIN 1 > Schedule-2/2 uses "Services"`]
+    expect publish("nina", 2, [`PUT Schedule-2/1 In this Schedule, "Services" includes advice.`])
+      == "OK 3 0"
+    expect chains_sent_to_ann() == [`CHAIN Schedule-2/1 > Schedule-2/2 uses "Services"`]
+  })
+}
+
+test "a local definition with means doesn't count beside the contract's" {
+  with_local_services(`"Services" means training.`, () => {
+    expect publish("nina", 1, [new_services]) == "OK 2 0"
+    expect receive("ann") == ""
+  })
+}
+
 test "a lawyer is told when an opening that's no lead-in takes a term away, or gives it back" {
   lines: List<Str> = ["9 Insure the Site.", "Annex-1 Places.", `Annex-1/1 "Site" means Leeds.`]
   with_contract(lines, ["9"], () => {
