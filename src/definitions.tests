@@ -79,6 +79,61 @@ test "a local definition takes the place of the contract's, in just its own sche
   }
 }
 
+const with_means: List<Str> = [
+  `"Fee" means 7.`,
+  `"Fee" MEANS 7.`,
+  `"Fee": means 7.`,
+  `"Fee" and "Rate" mean 7.`,
+  `"Rate" or "the Fee" will mean 7.`,
+  `"Fee" means and includes 7.`,
+  `A "Fee" (which includes tax) of a party shall mean 7.`,
+  `A "Fee" or "Rate" of a party means 7.`,
+  `Pay it (where "Fee" means 7).`,
+  `"Fee" means 7, and "Fee" includes tax.`,
+  `"Fee" includes tax. "Fee" means 7.`,
+  `Fee means 7.`,
+]
+
+const without_means: List<Str> = [
+  `"Fee" includes tax.`,
+  `"Fee" and "Rate" shall include tax.`,
+  `"Fee" has the meaning given above.`,
+  `"Fee" refers to 7.`,
+  `"Fee" is defined above.`,
+  `"Fee": 7.`,
+  `"Fee" is payable monthly.`,
+  `Pay 7, known as the "Fee".`,
+  `Pay 7 (the "Fee").`,
+  `"Rate" means any sum (other than the "Fee").`,
+  `"Rate" means 7, and "Fee" includes tax.`,
+  `"Fee" includes tax, and "Rate" means 7.`,
+  `"Rate" (other than the "Fee") means 7.`,
+  `"Fee" includes tax that's paid by any means.`,
+  `A "Fee" of a party includes tax that's paid by any means.`,
+  `"Fee" has the meaning above, which means 7.`,
+]
+
+test "the contract's definition counts in a schedule, unless one there has means or mean" {
+  for first in with_means + without_means {
+    for second in with_means + without_means {
+      lines: List<Str> = [
+        `1 "Fee" means 5.`,
+        "9 Refund the Fee.",
+        "Annex-1 In this Annex these apply.",
+        "Annex-1/1 {first}",
+        "Annex-1/2 {second}",
+        "Annex-1/9 Pay the Fee.",
+        `Annex-2/1 "Fee" includes rent.`,
+      ]
+      found = uses(lines, "Annex-1/9").map(it => it.replace(`uses "Fee": `, "")).join(" ")
+      is_replaced = with_means.has(first) or with_means.has(second)
+      expected = if is_replaced { "Annex-1/1 Annex-1/2" } else { "1 Annex-1/1 Annex-1/2 Annex-2/1" }
+      expect (first, second, found) == (first, second, expected)
+      expect uses(lines, "9") == [`uses "Fee": 1`, `uses "Fee": Annex-2/1`]
+    }
+  }
+}
+
 test "the longest term wins, of those that count where it's used" {
   users: List<Str> = ["9 Pay the Late Fee.", "Annex-1/9 Bill the Late Fee."]
   longer = users + [`1 "Fee" means 5.`, `Annex-1/1 In this Annex, "Late Fee" means 7.`]

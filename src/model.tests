@@ -4,10 +4,15 @@ import random { Rng }
 
 const term_names: List<Text> = ["Net", "Net Sales", "Sales Price Index", "Index", "Net's Sub-Index"]
 
-const definitions: List<Text> = [
+const definitions_with_means: List<Text> = [
   `"#" means this, `,
   `A "#" of a party shall mean this, `,
+]
+
+const definitions: List<Text> = definitions_with_means + [
   `This is known as the "#", `,
+  `"#" includes this by any means, `,
+  `Work (other than "#") means this, `,
 ]
 
 const local_openings: List<Text> = ["In this Schedule, ", "FOR THE PURPOSES OF THIS ANNEX: "]
@@ -351,14 +356,13 @@ fn Draft.definitions(self, item: Item, term: Str) -> Set<Int> {
   common = all.filter(it => not @is_local(it))
   own = all.filter(it => @is_local(it) and schedule_of(it.number) == schedule_of(item.number))
 
+  var definers = List<Item>()
+  if not own.any(it => definitions_with_means.has(it.words.definition)) { definers.extend(common) }
+
   // The name in a definition that isn't local is no use of a local one.
   unnamed = Item { ..item, words: Words { ..item.words, defines: none } }
-  if not own.is_empty() and not @is_local(item) and not @terms_used(unnamed).has(term) {
-    return Set()
-  }
-
-  definers = (if own.is_empty() { common } else { own }).filter(it => it.id != item.id)
-  Set.of(definers.flat_map(it => @under(it.number).keys()))
+  if @is_local(item) or @terms_used(unnamed).has(term) { definers.extend(own) }
+  Set.of(definers.filter(it => it.id != item.id).flat_map(it => @under(it.number).keys()))
 }
 
 // The clauses that one relies on directly, by the words that a chain would give as the reason.
