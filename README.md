@@ -147,7 +147,9 @@ A definition in a schedule is local if its clause, or one that it's a sub-clause
 
 They may be in any case, and any kind may stand for "Schedule". No other opening counts, not even "In this Part", "In this clause" or "For the purpose of this Schedule". Nor do those two in the body, or after a heading in the same clause. Every definition that isn't local counts throughout the contract.
 
-A local definition counts only in its own schedule, with all of its parts. There it takes the place of any definition of the same term that isn't local, and if the schedule has two, both count. Lines name a local term as they name any other.
+A local definition counts only in its own schedule, with all of its parts. If the schedule has two of the same term, both count. Lines name a local term as they name any other.
+
+It takes the place of the contract's definition only if it defines that term with "means" or "mean". Any other local definition, such as one in parentheses or with "includes" or "has the meaning", counts beside the contract's.
 
 So a move into or out of a schedule is more than renumbering if it gives a term another definition, or leaves it with none. The clause that uses the term is then `REPOINTED`, and in the second case `BROKEN` too.
 
@@ -186,9 +188,9 @@ How numbers are ordered and nested is only tested too, and that's what keeps a s
 **Local definitions.**
 - A definition in a schedule is local if its clause, or one that it's a sub-clause of, has one of the two openings. No other is.
 - A use of a term only leads to definitions that count throughout the contract or are local to its own schedule, and to their sub-clauses. Such a sub-clause may itself hold another schedule's local definition.
-- If its schedule has a local definition of the term, a use leads to none that isn't local.
+- If its schedule has a local definition of the term with "means" or "mean", a use leads to none that isn't local. If it hasn't, every definition that was found for the whole contract counts there.
 
-*Only tested:* recognizing the openings, that a use leads to every definition that counts, and that a contract with no local definition gets the same answers as before.
+*Only tested:* recognizing the openings, which definitions have "means" or "mean", that a use leads to every definition that counts, and that a contract with no local definition gets the same answers as before.
 
 **Who is told.** A lawyer's clauses are those that they watch, and their sub-clauses. An edit is only saved along with one notice for each lawyer who is owed any of these:
 - every change that leads to one of their clauses by any number of steps, in the old version or the new, and a chain to each of their clauses that's affected

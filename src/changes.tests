@@ -209,6 +209,16 @@ test "a use goes between a local definition and the contract's without breaking"
   expect broken(lines, [delete("1")]) == [`9: uses "Period"`, `Annex-3/2: uses "Period"`]
 }
 
+test "a use keeps the contract's definition beside a local one without means" {
+  lines: List<Str> = [
+    `1 "Fee" means 5.`,
+    "9 Pay the Fee.",
+    `Annex-1/1 In this Annex, "Fee" includes tax.`,
+  ]
+  expect summary(lines, [move("9", "Annex-1/9")]) == [`altered Annex-1/9: uses "Fee"`]
+  expect summary(lines, [move("1", "Exhibit-A/1"), move("Annex-1", "Schedule-1")]) == []
+}
+
 test "a definition that's reworded to be local breaks the uses outside its schedule" {
   lines: List<Str> = ["9 Insure the Site.", `Annex-1/1 "Site" means Leeds.`, "Annex-1/2 Any Site."]
   expect summary(lines, [put("Annex-1/1", `In this Annex, "Site" means Leeds.`)])

@@ -3,13 +3,13 @@
 import ./citations { after_words, first_word }
 import ./clauses { Clause, are_in_order, span_of }
 import ./numbers { Kind, no_schedule }
-import ./terms { Glossary }
+import ./terms { Glossary, Manner }
 import ./tokens
 
 const local_openings: List<Text> = ["in this ", "for the purposes of this "]  // and then a kind
 
 // A clause that defines a term, and how it writes it.
-pub data Definition { at: Size, name: Text }
+pub data Definition { at: Size, name: Text, manner: Manner }
 
 type ByTerm = Map<Text, List<Definition>>
 
@@ -50,10 +50,13 @@ pub fn Index.new(clauses: [Clause]) -> Index {
   scopes = scopes_of(clauses)
   var by_scope = Map<Text, ByTerm>()
   for at, clause in clauses {
-    for name in terms.defined_in(clause.text) {
+    for name, manner in terms.definitions_in(clause.text) {
       edit by_term = by_scope.get_or_insert(scopes[at], Map())
       edit known = by_term.get_or_insert(tokens.with_plain_marks(name), [])
-      if known.last()?.at != at { known.push(Definition { at, name }) }
+      if known.last()?.at != at { known.push(Definition { at, name, manner }) }
+
+      // It may have other marks.
+      if manner is :with_means { known[known.size - 1].manner = manner }
     }
   }
 
@@ -98,7 +101,7 @@ pub fn Index.counts_in(self, at: Size, schedule: Str) -> Bool {
 }
 
 // The definitions of a term that count in a schedule, in order.
-pub fn Index.of(self, term: Str, schedule: Str) -> [Definition] {
+pub fn Index.of(self, term: Str, schedule: Str) -> List<read Definition> {
   from self
 
   claim result.all(it => tokens.with_plain_marks(it.name) == term)
@@ -108,20 +111,38 @@ pub fn Index.of(self, term: Str, schedule: Str) -> [Definition] {
     it => it.at < @scopes.size and (@scopes[it.at] == no_schedule or @scopes[it.at] == schedule)
   )
 
-  // If the schedule has any of its own, they all count and no others do.
-  claim if @by_scope.get(schedule)?.get(term) is some(own) {
-    result == own and result.all(it => @scopes.get(it.at) == schedule)
+  // All of the schedule's own count.
+  claim every own in @filed(term, schedule) { result.any(it => it.at == own.at) }
+
+  // If one of those has "means", no others do. If none has, the schedule isn't cut off from any.
+  claim if @filed(term, schedule).any(it => it.manner is :with_means) {
+    result.all(it => @scopes.get(it.at) == schedule)
+  } else {
+    every common in @filed(term, no_schedule) { result.any(it => it.at == common.at) }
   }
 
-  @by_scope.get(schedule)?.get(term) else @by_scope.get(no_schedule)?.get(term) else []
+  var found = List<read Definition>()
+  for it in @filed(term, schedule) { found.push(it) }
+  if schedule == no_schedule or found.any(it => it.manner is :with_means) { return found }
+  for it in @filed(term, no_schedule) { found.push(it) }
+  found.sort_by(it => it.at)
+  found
 }
 
-// Whether a clause defines a term for the whole contract, and a local definition takes its place.
-pub fn Index.is_displaced(self, at: Size, term: Str, schedule: Str) -> Bool {
-  if schedule == no_schedule or @by_scope.get(schedule)?.get(term) is none { return false }
-  common = @of(term, no_schedule)
+// The definitions of a term that have just this scope, in order.
+pub fn Index.filed(self, term: Str, scope: Str) -> [Definition] {
+  from self
+
+  @by_scope.get(scope)?.get(term) else []
+}
+
+// Whether a clause defines a term for the whole contract.
+pub fn Index.defines_throughout(self, at: Size, term: Str) -> Bool {
+  common = @filed(term, no_schedule)
   common.get(common.partition_point(it => it.at < at))?.at == at
 }
+
+pub fn Index.is_local(self, at: Size) -> Bool { @scopes[at] != no_schedule }
 
 // The terms that count in a schedule.
 pub fn Index.glossaries_for(self, schedule: Str) -> List<read Glossary> {

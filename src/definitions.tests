@@ -134,6 +134,17 @@ test "the contract's definition counts in a schedule, unless one there has means
   }
 }
 
+test "a term has means in a clause that also defines it otherwise, with other marks" {
+  both: List<Str> = ["\"Set‑Off\" includes tax.", `"Set-Off" means 7.`]
+  text = each(both.join(" "), both.reversed().join(" "))
+  lines: List<Str> = [
+    `1 "Set-Off" means 5.`,
+    "Annex-1/1 In this Annex, {text}",
+    "Annex-1/9 Set-Off",
+  ]
+  expect uses(lines, "Annex-1/9").size == 1
+}
+
 test "the longest term wins, of those that count where it's used" {
   users: List<Str> = ["9 Pay the Late Fee.", "Annex-1/9 Bill the Late Fee."]
   longer = users + [`1 "Fee" means 5.`, `Annex-1/1 In this Annex, "Late Fee" means 7.`]
@@ -171,4 +182,13 @@ test "a schedule's definition for the whole contract relies on its local one onl
   expect uses(lines, "Annex-1/1") == [] and uses(lines, "Annex-1/2") == []
   expect uses(lines + [`Annex-1/2 Pay 5 (the "Fee"). Each Fee is final.`], "Annex-1/2")
     == [`uses "Fee": Annex-1/1`]
+}
+
+test "a schedule's definition for the whole contract relies on the others that count there" {
+  lines: List<Str> = [
+    `1 "Fee" includes tax.`,
+    `Annex-1/1 In this Annex, "Fee" includes rent.`,
+    `Annex-1/2 "Fee" means 5.`,
+  ]
+  expect uses(lines, "Annex-1/2") == [`uses "Fee": 1`]
 }

@@ -88,7 +88,7 @@ spec fn is_in_scope(link: Link, at: Int, clauses: [Clause], index: definitions.I
   }
 }
 
-spec fn leads_to(name: Text, targets: [Size], all: [Definition], clauses: [Clause]) -> Bool {
+spec fn leads_to(name: Text, targets: [Size], all: [read Definition], clauses: [Clause]) -> Bool {
   all.size > 0 and all[0].name == name and every target in targets {
     target < clauses.size and any it in all {
       it.at < clauses.size and clauses[it.at].number.covers(clauses[target].number)
@@ -146,7 +146,7 @@ pub fn of(clauses: [Clause], kinds: [Kind], limit: Int = max_dependencies) -> Ou
 
 pub fn Outline.schedule(self, at: Size) -> Str { @clauses[at].number.schedule_key() }
 
-pub fn Outline.definitions_for(self, at: Size, term: Str) -> [Definition] {
+pub fn Outline.definitions_for(self, at: Size, term: Str) -> List<read Definition> {
   from self
 
   @definitions.of(term, @schedule(at))
@@ -280,8 +280,8 @@ fn Reader.term_link(edit self, at: Size, used: Use) -> Link {
   all = @definitions.of(used.term, schedule)
 
   // Naming the contract's term is no use of a local one, whose edits would then reach outside.
-  is_only_named = used.times == 1 and @definitions.is_displaced(at, used.term, schedule)
-  others = all.filter(it => it.at != at and not is_only_named)
+  is_only_named = used.times == 1 and @definitions.defines_throughout(at, used.term)
+  others = all.filter(it => it.at != at and not (is_only_named and @definitions.is_local(it.at)))
   spans = others.map(it => span_of(@clauses, @clauses[it.at].number))
   prove if are_in_order(@clauses) {
     every span in spans {

@@ -8,12 +8,10 @@ const max_term_tokens = 16
 const max_phrase_tokens = 5
 const max_words_before_means = 12
 
-const defining_phrases: List<Text> = [
+const phrases_with_means: List<Text> = ["means", "mean", "shall mean", "will mean"]
+
+const other_defining_phrases: List<Text> = [
   ":",
-  "means",
-  "mean",
-  "shall mean",
-  "will mean",
   "includes",
   "include",
   "shall include",
@@ -43,23 +41,58 @@ const pronouns: List<Text> = ["It", "That", "This", "Which"]
 // A phrase in quotation marks, which are the tokens `start` and the one before `end`.
 data Quotation { term: Text, start: Size, end: Size, is_label: Bool }
 
-// Returns the terms that a clause defines.
-pub fn defined_in(text: Str) -> List<Text> {
+// Whether a term is defined with "means" or "mean", or in any other way.
+pub type Manner = with_means | otherwise
+
+// Returns the terms that a clause defines, in order. One is `with_means` if it ever is.
+pub fn definitions_in(text: Str) -> Map<Text, Manner> {
   words = tokens.split(text)
-  var found = List<Text>(), defined = Set<Size>()
+  var found = List<(Text, Manner)>(), defined = Map<Size, Manner>()
 
   // In `"Fee", "Rate" or "Charge" means`, each is defined because the next one is.
   for it in reverse quotations(text, words) {
-    is_defined = begins_with_defining_phrase(words[it.end..])
-      or has_later_means(words, it)
-      or defined.has(next_in_list(words, it.end))
-    if is_defined { defined.add(it.start) }
-
-    if it.is_label or defined.has(it.start) { found.push(it.term) }
+    if (manner_after(words, it) else defined.get(next_in_list(words, it.end))) is some(manner) {
+      defined[it.start] = manner
+      found.push((it.term, manner))
+    } else if it.is_label {
+      found.push((it.term, :otherwise))
+    }
   }
 
-  if unquoted_term(text, words) is some(term) { found.push(term) }
-  Set.of(found.reversed()).keys()
+  if unquoted_term(text, words) is some(term) { found.push((term, :with_means)) }
+  var manners = Map<Text, Manner>()
+  for (term, manner) in reverse found {
+    if manners.get(term) is not some(:with_means) { manners[term] = manner }
+  }
+
+  manners
+}
+
+// How the words after a quotation define it, if they do.
+fn manner_after(words: [Token], quotation: Quotation) -> Manner? {
+  rest = words[quotation.end..]
+  if begins_with_one_of(rest, phrases_with_means) { return :with_means }
+  if later_means(words, quotation) is some(at) {
+    return if leads_to_means(words[quotation.end..at]) { :with_means } else { :otherwise }
+  }
+
+  if begins_with_one_of(rest, other_defining_phrases) { :otherwise } else { none }
+}
+
+// Whether a "means" is a quotation's own, given the tokens between them. It isn't in `(other than
+// the "Fee") means`, or in `"Fee" includes tax paid by any means`.
+fn leads_to_means(between: [Token]) -> Bool {
+  if between is [only] and only.text == ":" { return true }
+  var depth = 0
+  for at, word in between {
+    if word.text == "(" { depth += 1 }
+    if word.text == ")" { depth -= 1 }
+    if depth < 0 or (depth == 0 and begins_with_one_of(between[at..], other_defining_phrases)) {
+      return false
+    }
+  }
+
+  depth == 0
 }
 
 fn quotations(text: Str, words: [Token]) -> List<Quotation> {
@@ -115,13 +148,13 @@ fn ends_in_one_of(words: [Token], phrases: [Text]) -> Bool {
   phrases.any(phrase => ending.strip_suffix(phrase)?.ends_with(" ") else false)
 }
 
-// Whether a quotation goes on like `"Affiliate" of a party means`.
-fn has_later_means(words: [Token], quotation: Quotation) -> Bool {
+// Where the "means" is, if a quotation goes on like `"Affiliate" of a party means`.
+fn later_means(words: [Token], quotation: Quotation) -> Size? {
   has_full_stop = words[quotation.end - 2].text == "."  // Some styles put it inside the marks.
-  if has_full_stop or not tokens.is_capitalized(quotation.term) { return false }
+  if has_full_stop or not tokens.is_capitalized(quotation.term) { return none }
   var count = 0, is_in_word = false
   for at in quotation.end..words.size {
-    if begins_with_means(words[at..]) { return true }
+    if begins_with_means(words[at..]) { return at }
     if is_full_stop(words[at..]) or words[at].text == ";" or is_quotation_mark(words, at) { break }
 
     // Only a space ends a word, so "third-party" and "4.2(b)" are one each.
@@ -134,7 +167,7 @@ fn has_later_means(words: [Token], quotation: Quotation) -> Bool {
     if count > max_words_before_means { break }
   }
 
-  false
+  none
 }
 
 fn begins_with_means(words: [Token]) -> Bool {
@@ -205,10 +238,10 @@ fn after_separator(words: [Token], start: Size) -> Size {
   at
 }
 
-fn begins_with_defining_phrase(words: [Token]) -> Bool {
+fn begins_with_one_of(words: [Token], phrases: [Text]) -> Bool {
   typed = words.first_items(max_phrase_tokens).map(word => "{word.text} ").join("")
   opening = typed.lower_ascii().replace("meanings", "meaning")
-  defining_phrases.any(phrase => opening.strip_prefix(phrase)?.starts_with(" ") else false)
+  phrases.any(phrase => opening.strip_prefix(phrase)?.starts_with(" ") else false)
 }
 
 // The term in a clause that begins like `Business Day means`.

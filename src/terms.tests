@@ -1,5 +1,7 @@
 import random
 
+fn defined_in(text: Str) -> List<Text> { definitions_in(text).keys() }
+
 fn uses(terms: [Text], text: Str) -> List<Text> {
   glossary = Glossary(copy terms)
   used_in(text, [glossary]).map(it => copy it.term)
