@@ -627,6 +627,27 @@ test "a term such as Events of Default may be singular" {
   ])
 }
 
+test "Changes in Law and Products are uses of Change in Law and Product(s)" {
+  lines: List<Str> = [
+    `1 "Change in Law" means a new statute.`,
+    `2 "Law" means English law.`,
+    `3 "Product(s)" means pumps.`,
+    "8 Ship each Product.",
+    "9 Changes in Law don't excuse late Products.",
+  ]
+  with_contract(lines, ["8", "9"], () => {
+    expect publish("nina", 1, [`PUT 1 "Change in Law" means a new rule.`]) == "OK 2 0"
+    expect chains_sent_to_ann() == [`CHAIN 1 > 9 uses "Change in Law"`]
+    expect publish("nina", 2, [`PUT 2 "Law" means Scots law.`]) == "OK 3 0"
+    expect receive("ann") == ""
+    expect publish("nina", 3, [`PUT 3 "Product(s)" means valves.`]) == "OK 4 0"
+    expect chains_sent_to_ann()
+      == [`CHAIN 3 > 8 uses "Product(s)"`, `CHAIN 3 > 9 uses "Product(s)"`]
+    expect publish("nina", 4, ["DELETE 1"]).lines() == ["OK 5 1", `BROKEN 9 uses "Change in Law"`]
+    expect receive("ann").lines().has(`BROKEN 9 uses "Change in Law"`)
+  })
+}
+
 test "a term may be defined in a list of terms, or with no quotation marks" {
   (term, definition) = each(
     ("Processor", `"Controller", "Processor", "Data" and "Breach" have the meanings in the GDPR.`),
