@@ -6,7 +6,7 @@
 ## Rules that must always hold
 1. If my clause depends on an edit, through any number of steps and any schedule, I'm told, with the changed words and a chain that really leads to my clause.
 2. I get one notice for an edit, however many ways it reaches my clauses, and even if the references go in a circle.
-3. Where defined terms overlap, the longest wins.
+3. Where defined terms overlap, the longest wins, plurals included.
 4. Renumbering that leaves every reference pointing at the same text is never reported as a change of meaning, and ends no watch. That includes relabelling a schedule, and moving a clause into or out of one. README.md gives the limit for clauses that read the same.
 5. If an edit breaks a reference that my clause relies on, I'm told, and I'm not told again while it stays broken.
 6. An edit is saved whole, along with its notices, or not at all. A notice is kept whole until I acknowledge it, and stops nobody's edit while the disk has room.
@@ -46,6 +46,7 @@
 - A name that begins like an article loses it too, so `"An Post"` and `"the An Post"` both define "Post".
 - Either apostrophe may be a single quotation mark, but one that's joined to the word before it opens no quotation. Nor does a straight double mark, if a “ comes before its end.
 - Of two overlapping terms with as many characters, the one that starts first wins. A term as it's defined, or in capitals, beats another's plural.
+- Only one word of a term changes its number at a time. A word such as "in" or "of" has to be in lower case in the definition, and only the first of each counts. An "(s)" may also come before one, as in "Statement(s) of Work". If both "Product" and "Product(s)" are defined, "Product" and "Products" use the first.
 - A capitalized phrase that was never defined isn't a broken reference.
 - A reference to 4.2(b) is good if "(b)" is written inside 4.2's text, other than joined to a word or a number as in "7(b)". It then relies on all of that text. The "(b)" of "clause 7(a) or (b)" only counts if words follow it and the text has an earlier item, whichever document that clause is in. Even then only a full reference finds it, and an item alone looks further up. The "(b)" of "paragraph (b)" or of "paragraph (a), or (b)" never counts, even if that reference is ignored.
 - A number ends a list of references, and isn't part of it, if it's followed by a unit, a month, thousands or a code: "clause 4 to 30 days", "to 30 June", "to 2,500" or "and 11 U.S.C.". A list that begins in digits doesn't go on with "I", as in "under Section 4, I agree".

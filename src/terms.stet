@@ -270,6 +270,18 @@ fn is_in_title(word: Str) -> Bool {
 
 // ## Uses
 
+// A term may be plural or singular on the word before one of these, as in "Changes in Law".
+const prepositions: List<Text> = [" at ", " by ", " for ", " in ", " of ", " on ", " to "]
+
+// Of a singular, and of its plural.
+const endings: List<(Text, Text)> = [
+  ("", "s"),
+  ("s", "ses"),
+  ("x", "xes"),
+  ("h", "hes"),
+  ("y", "ies"),
+]
+
 // If terms share a spelling, it goes to the one whose form is first here.
 type Form = as_defined | in_capitals | other
 
@@ -312,21 +324,33 @@ fn Glossary.add_spelling(edit self, spelling: Str, term: Size, form: Form) {
 // A term's plural or singular, and how each is written to begin a sentence or in capitals.
 fn other_spellings(term: Str) -> List<Text> {
   var forms = plurals_and_singulars(term)
-  if term.cut_text(" of ") is (head, some(rest)) {
-    forms.extend(plurals_and_singulars(head).map(form => "{form} of {rest}"))
+  for preposition in prepositions {
+    (head, some(rest)) = (before_optional_s(term) else term).cut_text(preposition) else continue
+    forms.extend(plurals_and_singulars(head).map(form => "{form}{preposition}{rest}"))
   }
 
   [capitalize(term)] + forms.flat_map(form => [form, capitalize(form), unicode.upper(form)])
 }
 
 fn plurals_and_singulars(words: Str) -> List<Text> {
-  var forms = List<Text>()
-  for (singular, plural) in [("", "s"), ("s", "ses"), ("x", "xes"), ("h", "hes"), ("y", "ies")] {
-    if words.strip_suffix(singular) is some(stem) { forms.push(stem + plural) }
-    if words.strip_suffix(plural) is some(stem) and stem != "" { forms.push(stem + singular) }
-  }
+  if before_optional_s(words) is some(singular) { return [copy singular] + plurals(singular) }
+  plurals(words) + singulars(words)
+}
 
-  forms
+// The "Product" of "Product(s)".
+fn before_optional_s(words: Str) -> Str? {
+  stem = (try words.strip_suffix("(s)")).trim_end()
+  if stem == "" { none } else { stem }
+}
+
+fn plurals(words: Str) -> List<Text> {
+  endings.filter_map(((singular, plural)) => words.strip_suffix(singular).map(it => it + plural))
+}
+
+fn singulars(words: Str) -> List<Text> {
+  endings.filter_map(((singular, plural)) => {
+    if words.strip_suffix(plural) is some(stem) and stem != "" { stem + singular } else { none }
+  })
 }
 
 fn capitalize(text: Str) -> Text {
