@@ -1107,6 +1107,22 @@ test "a local definition with means doesn't count beside the contract's" {
   })
 }
 
+test "a local term's plural is a use of it, and of the contract's term that's spelled so" {
+  lines: List<Str> = [
+    `1 "Services" means hosting.`,
+    "9 Buy the Services.",
+    `Schedule-2/1 In this Schedule, "Service" means support.`,
+    "Schedule-2/2 Provide the Services.",
+  ]
+  with_contract(lines, ["9", "Schedule-2/2"], () => {
+    expect publish("nina", 1, ["PUT {lines[2].replace("support", "advice")}"]) == "OK 2 0"
+    expect chains_sent_to_ann() == [`CHAIN Schedule-2/1 > Schedule-2/2 uses "Service"`]
+    expect publish("nina", 2, ["PUT {lines[0].replace("hosting", "storage")}"]) == "OK 3 0"
+    expect chains_sent_to_ann()
+      == [`CHAIN 1 > 9 uses "Services"`, `CHAIN 1 > Schedule-2/2 uses "Services"`]
+  })
+}
+
 test "a lawyer is told when an opening that's no lead-in takes a term away, or gives it back" {
   lines: List<Str> = ["9 Insure the Site.", "Annex-1 Places.", `Annex-1/1 "Site" means Leeds.`]
   with_contract(lines, ["9"], () => {
