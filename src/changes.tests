@@ -258,6 +258,20 @@ test "a clause has changed if a move takes its local term away, or gives it one"
   expect summary(periods, [move("Annex-1/1", "1")]) == [`altered 9: uses "Period"`]
 }
 
+test "a clause has changed if a move gives its plural a local definition too, or takes that away" {
+  singular = each(`2 "Fee" means 6.`, "2 Law")
+  lines: List<Str> = [`1 "Fees" means 5.`, singular, `Annex-1/1 In this Annex, "Fee" means 7.`]
+  expect summary(lines + ["9 Pay Fees."], [move("9", "Annex-1/9")])
+    == [`altered Annex-1/9: uses "Fee"`]
+  user = lines + ["Annex-1/9 Pay Fees."]
+  expect summary(user, [move("Annex-1/9", "9")]) == [`altered 9: uses "Fee"`]
+  expect summary(user, [move("Annex-1/1", "3")]).has(`altered Annex-1/9: uses "Fee"`)
+  expect summary(user, [move("Annex-1", "Annex-2"), move("1", "Annex-2/5")]) == []
+
+  // The words still have a definition, so nothing is broken.
+  expect broken(user, [delete(each("1", "Annex-1/1"))]) == []
+}
+
 test "a clause that uses no local term moves into or out of a schedule unchanged" {
   lines = periods + [`1 "Fee" means 5.`, "2 Pay the Fee.", "Annex-1/3 Refund the Fee."]
   expect summary(lines, [move("2", "Annex-2/3"), move("Annex-1/3", "3")]) == []

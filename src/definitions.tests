@@ -156,12 +156,72 @@ test "the longest term wins, of those that count where it's used" {
 }
 
 test "a spelling that two terms share goes to the same one, whichever of them is local" {
-  (first, second) = each(("Fee", "Fees"), ("Fees", "Fee"), ("fee", "Fee"), ("Fee", "fee"))
+  (first, second, other_number) = each(
+    ("Fee", "Fees", "FEE"),
+    ("Fees", "Fee", "FEES"),
+    ("fee", "Fee", "FEES"),
+    ("Fee", "fee", "FEES"),
+  )
+
+  // The next test has the local term's other number.
   for text in ["Fee", "Fees", "FEE", "FEES", "fees"] {
     lines: List<Str> = ["1 \"{first}\" means 5.", "Annex-1/9 Pay {text}."]
-    expect uses(lines + ["Annex-1/1 In this Annex, \"{second}\" means 7."], "Annex-1/9")
-      == uses(lines + ["Annex-1/1 \"{second}\" means 7."], "Annex-1/9")
+    found = uses(lines + ["Annex-1/1 In this Annex, \"{second}\" means 7."], "Annex-1/9")
+    expected = uses(lines + ["Annex-1/1 \"{second}\" means 7."], "Annex-1/9")
+    expect found.first_items(if text.upper_ascii() == other_number { 1 } else { 2 }) == expected
   }
+}
+
+// A local term, one of the contract's, and a spelling of both that's the first's other number.
+const shared_spellings: List<(Str, Str, Str)> = [
+  ("Fee", "Fees", "Fees"),
+  ("Fees", "Fee", "Fee"),
+  ("fee", "Fee", "Fees"),
+  ("Change in Law", "Changes in Law", "Changes in Law"),
+  ("Product(s)", "Product", "Product"),
+  ("Product(s)", "Product", "Products"),
+  ("Product(s)", "Products", "Products"),
+]
+
+test "a local term's other number uses it in its schedule, and the contract's term too" {
+  (local, common, spelling) = each(shared_spellings)
+  text = "Pay the {each(copy spelling, spelling.upper_ascii())}."
+  lines: List<Str> = [
+    "1 \"{common}\" means 5.",
+    "9 {text}",
+    "Annex-1/1 In this Annex, \"{local}\" {each("means", "includes")} 7.",
+    "Annex-1/9 {text}",
+    "Annex-2/9 {text}",
+  ]
+  expect uses(lines, "Annex-1/9") == ["uses \"{common}\": 1", "uses \"{local}\": Annex-1/1"]
+  for outside in ["9", "Annex-2/9"] { expect uses(lines, outside) == ["uses \"{common}\": 1"] }
+
+  // The contract's definition doesn't carry the local one's edits outside, wherever it's written.
+  expect uses(lines + ["Annex-1/2 \"{common}\" means 6."], "Annex-1/2") == ["uses \"{common}\": 1"]
+}
+
+test "a local term without means takes no spelling from the contract's" {
+  (local, common, text) = each(
+    ("Fees", "Fee", "Fees"),
+    ("Fee", "Fees", "FEE"),
+    ("Fee", "fee", "Fee"),
+    ("Product", "Product(s)", "Products"),
+  )
+  lines: List<Str> = ["1 \"{common}\" means 5.", "Annex-1/9 Pay the {text}."]
+  own = "uses \"{local}\": Annex-1/1"
+  expect uses(lines + ["Annex-1/1 In this Annex, tax (but no \"{local}\") is due."], "Annex-1/9")
+    == [own, "uses \"{common}\": 1"]
+  expect uses(lines + ["Annex-1/1 In this Annex, \"{local}\" means 7."], "Annex-1/9") == [own]
+}
+
+test "a longer term hides both of the terms that share a spelling" {
+  lines: List<Str> = [
+    `1 "Fees" means 5.`,
+    `2 "Late Fee" means 6.`,
+    `Annex-1/1 In this Annex, "Fee" means 7.`,
+    "Annex-1/9 Pay the Late Fees.",
+  ]
+  expect uses(lines, "Annex-1/9") == [`uses "Late Fee": 2`]
 }
 
 test "a local term takes no spelling from another outside its schedule" {

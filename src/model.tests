@@ -2,7 +2,18 @@
 // what each clause is made of, and writes the text from that.
 import random { Rng }
 
-const term_names: List<Text> = ["Net", "Net Sales", "Sales Price Index", "Index", "Net's Sub-Index"]
+const term_names: List<Text> = [
+  "Net", "Net Sales", "Sales Price Index", "Index", "Net's Sub-Index", "Fee", "Fees", "Fee", "Fees",
+]
+
+// The only terms that the texts have in both numbers.
+fn other_number(term: Str) -> Text? {
+  match term {
+    "Fee" => "Fees"
+    "Fees" => "Fee"
+    else => none
+  }
+}
 
 const definitions_with_means: List<Text> = [
   `"#" means this, `,
@@ -31,6 +42,9 @@ const phrases: List<Text> = [
   `it (see the definition of "the Net")`,
   `it (see the definition of "Index")`,
   "Net's Sub-Index",
+  "a Fee",
+  "the Fees",
+  "a Fee or Fees",
 ]
 
 const other_documents: List<Text> = [
@@ -160,10 +174,10 @@ pub fn any_item(edit rng: Rng, id: Int, number: Str, layout: Layout) -> Item {
   words = Words {
     opening: if layout is :local_terms { openings.get(rng.below(9)) else "" } else { "" },
     days: rng.below(2),
-    defines: term_names.get(rng.below(10)).map(term => retyped(edit rng, term)),
+    defines: term_names.get(rng.below(15)).map(term => retyped(edit rng, term)),
     definition: definitions[rng.below(definitions.size)],
     article: articles[rng.below(articles.size)],
-    phrase: phrases.get(rng.below(11)).map(phrase => retyped(edit rng, phrase)) else "none",
+    phrase: phrases.get(rng.below(14)).map(phrase => retyped(edit rng, phrase)) else "none",
     elsewhere: any_other_document(edit rng),
     labels: copy labels[..rng.below(3)],
     separator: separators[rng.below(separators.size)],
@@ -326,16 +340,53 @@ fn Draft.terms(self, schedule: Str) -> List<Text> {
   counting.filter_map(it => it.term())
 }
 
-fn Draft.terms_used(self, item: Item) -> List<Text> {
-  item.terms_used(@terms(schedule_of(item.number)))
+// The name in a definition that isn't local is no use of a local one.
+fn Draft.without_its_name(self, item: Item) -> Item {
+  if @is_local(item) {
+    item
+  } else {
+    Item { ..item, words: Words { ..item.words, defines: none } }
+  }
 }
 
-// Strikes out the longest term first, and then the next longest in what's left.
-fn Item.terms_used(self, terms: [Text]) -> List<Text> {
+fn Draft.terms_used(self, item: Item) -> List<Text> {
+  terms = @terms(schedule_of(item.number))
+  var used = item.terms_used(terms)
+  for term in @without_its_name(item).terms_used(terms) {
+    other = other_number(term) else continue
+
+    // A local term's other number uses it too, and one without "means" hides none of the
+    // contract's.
+    own = @own_definitions(item, term)
+    counts = if own.is_empty() {
+      not @own_definitions(item, other).is_empty()
+    } else {
+      not have_means(own)
+        and @common_definitions(term).is_empty()
+        and not @common_definitions(other).is_empty()
+    }
+
+    if counts { used.push_unique(other) }
+  }
+
+  used.sorted()
+}
+
+// Strikes out the longest spelling first, and then the next longest in what's left. The `former`
+// terms only get the spellings that the others lack.
+fn Item.terms_used(self, terms: [Text], former: [Text] = []) -> List<Text> {
+  var spellings = Map<Text, Text>()
+  for all in [terms, former] {
+    for term in all { _ = spellings.get_or_insert(term, term) }
+    for term in all {
+      _ = spellings.get_or_insert(other_number(term) else continue, term)
+    }
+  }
+
   var text = plain(@text()), used = List<Text>()
-  for term in terms.sorted_by(it => -it.size) {
-    if text.contains(term) { used.push(term) }
-    text = text.replace(term, "_")
+  for spelling in spellings.keys().sorted_by(it => -it.size) {
+    if text.contains(spelling) { used.push_unique(spellings[spelling]) }
+    text = text.replace(spelling, "_")
   }
 
   used
@@ -351,17 +402,26 @@ fn Draft.lead_ins(self, item: Item) -> Set<Int> {
   Set.of(leading.map(it => it.id))
 }
 
+fn Draft.common_definitions(self, term: Str) -> List<Item> {
+  @items.filter(it => it.term() == term and not @is_local(it))
+}
+
+// Those that are local to this clause's schedule.
+fn Draft.own_definitions(self, item: Item, term: Str) -> List<Item> {
+  @items.filter(
+    it => it.term() == term and @is_local(it) and schedule_of(it.number) == schedule_of(item.number)
+  )
+}
+
+fn have_means(definers: [Item]) -> Bool {
+  definers.any(it => definitions_with_means.has(it.words.definition))
+}
+
 fn Draft.definitions(self, item: Item, term: Str) -> Set<Int> {
-  all = @items.filter(it => it.term() == term)
-  common = all.filter(it => not @is_local(it))
-  own = all.filter(it => @is_local(it) and schedule_of(it.number) == schedule_of(item.number))
-
+  own = @own_definitions(item, term)
   var definers = List<Item>()
-  if not own.any(it => definitions_with_means.has(it.words.definition)) { definers.extend(common) }
-
-  // The name in a definition that isn't local is no use of a local one.
-  unnamed = Item { ..item, words: Words { ..item.words, defines: none } }
-  if @is_local(item) or @terms_used(unnamed).has(term) { definers.extend(own) }
+  if not have_means(own) { definers.extend(@common_definitions(term)) }
+  if not own.is_empty() and @terms_used(@without_its_name(item)).has(term) { definers.extend(own) }
   Set.of(definers.filter(it => it.id != item.id).flat_map(it => @under(it.number).keys()))
 }
 
@@ -525,7 +585,7 @@ pub fn Edit.broken_lines(self, item: Item) -> Set<Text> {
   numbers = @after.all_dangling(item).filter(it => not known.any(was => was.0 == it.0))
   defined = @after.terms(schedule_of(item.number))
   terms =
-    item.terms_used(@before.terms(@old_schedule(item)) + defined).filter(it => not defined.has(it))
+    item.terms_used(defined, @before.terms(@old_schedule(item))).filter(it => not defined.has(it))
   reasons = numbers.map(it => "cites {it.1}") + terms.map(it => "uses \"{it}\"")
   Set.of(reasons.map(reason => "BROKEN {item.number} {reason}"))
 }
