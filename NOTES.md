@@ -1,7 +1,7 @@
 # Notes
 
 ## Open questions
-- **Does a local "Fee" take the place of the contract's "Fees"?** Here it doesn't, since those are two terms, as they are anywhere else. In that schedule "Fee" is the local term and "Fees" the contract's.
+None.
 
 ## Rules that must always hold
 1. If my clause depends on an edit, through any number of steps and any schedule, I'm told, with the changed words and a chain that really leads to my clause.
@@ -34,18 +34,20 @@
 - A term is defined with "means" or "mean" if that, "shall mean" or "will mean" follows it or its list, or if a later "means" or "shall mean" defines it. But a later one doesn't count across a parenthesis, or after a defining phrase such as "includes". So `(other than the "Fee") means` and `"Fee" includes tax paid by any means` count beside the contract's "Fee". One local definition with "means" is enough to take the contract's place.
 - A local opening is whole words, whatever follows them. So "In this Schedule 2" and "In this Schedule and Annex A" are local to their own schedule, and "In this Scheduled outage" isn't. A schedule's or a part's own clause may have the opening.
 - A sub-clause only relies on the opening above it if that's a lead-in. Rewriting "In this Schedule" as "In this Annex" is a change of words, and relabelling doesn't need it.
+- If a local "Fee" has "means" and the contract defines "Fees", then in that schedule "Fees" uses both and "Fee" just the local term. A local term without "means" takes no spelling from the contract's, so there "Fee" uses both too. If the schedule defines "Fees" itself, that's no use of its "Fee".
+- Words that use two terms are only broken once neither is defined.
 - Outside its schedule a local term is only words, so a local "Late Fee" doesn't hide "Fee" there, and is never broken there.
 - A clause outside a schedule may still rely on the text of a local definition: by citing it, through a paragraph that uses it, or as a sub-clause of a definition that isn't local.
 - A use is broken if its term had a definition that counted for that clause, and now has none. A new clause is judged by what counted in its schedule, under the label that the schedule had. A schedule that's put together from several others goes by the first clause that came.
 - A clause is `REPOINTED` if it gains or loses a term because a definition with the same words starts or stops counting for it, as when an opening is put above that. If the definition is itself reworded, that's the change.
 - Gaining or losing a local term by a move is a change of meaning, since the term no longer points at the same text, so rule 4 doesn't apply. The clause is `REPOINTED`, and `BROKEN` too if the term is left with no definition.
-- If a schedule defines a term both locally and for the whole contract, the second definition only relies on the first if its clause has the term more than once. If its name alone counted, each edit to the local one would reach the term's users outside the schedule.
+- If a schedule defines a term both locally and for the whole contract, the second definition only relies on the first if its clause has the term more than once. The same goes for a local "Fee" and the whole contract's "Fees". If its name alone counted, each edit to the local one would reach the term's users outside the schedule.
 - Terms in a list share a later "means", as in `A "Parent" or "Owner" of a party means`. The words before it are counted by the spaces between them.
 - A mention may be plural, have "the", "this", "a" or "an", and list several terms, as in `(see the definitions of "Fee" and "Rate")`.
 - A mention only loses the rule about parentheses, so `the definition of "Fee" in clause 3 means that …` is a definition.
 - A name that begins like an article loses it too, so `"An Post"` and `"the An Post"` both define "Post".
 - Either apostrophe may be a single quotation mark, but one that's joined to the word before it opens no quotation. Nor does a straight double mark, if a “ comes before its end.
-- Of two overlapping terms with as many characters, the one that starts first wins. A term as it's defined, or in capitals, beats another's plural.
+- Of two overlapping terms with as many characters, the one that starts first wins. A term as it's defined, or in capitals, beats another's plural, unless just one of them is local.
 - Only one word of a term changes its number at a time. A word such as "in" or "of" has to be in lower case in the definition, and only the first of each counts. An "(s)" may also come before one, as in "Statement(s) of Work". If both "Product" and "Product(s)" are defined, "Product" and "Products" use the first.
 - A capitalized phrase that was never defined isn't a broken reference.
 - A reference to 4.2(b) is good if "(b)" is written inside 4.2's text, other than joined to a word or a number as in "7(b)". It then relies on all of that text. The "(b)" of "clause 7(a) or (b)" only counts if words follow it and the text has an earlier item, whichever document that clause is in. Even then only a full reference finds it, and an item alone looks further up. The "(b)" of "paragraph (b)" or of "paragraph (a), or (b)" never counts, even if that reference is ignored.

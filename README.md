@@ -152,6 +152,8 @@ A local definition counts only in its own schedule, with all of its parts. If th
 
 It takes the place of the contract's definition only if it defines that term with "means" or "mean". Any other local definition, such as one in parentheses or with "includes" or "has the meaning", counts beside the contract's.
 
+In its schedule, a local term's plural or singular is a use of it even if the contract defines that form. Both definitions then count, so "the Services" may rely on a local "Service" and on the contract's "Services".
+
 So a move into or out of a schedule is more than renumbering if it gives a term another definition, or leaves it with none. The clause that uses the term is then `REPOINTED`, and in the second case `BROKEN` too.
 
 ## Limits
@@ -177,8 +179,8 @@ How numbers are ordered and nested is only tested too, and that's what keeps a s
 *Only tested:* that each step does what it says, keeping track of which clauses the steps wrote or named, and telling apart clauses that read the same.
 
 **What has changed.**
-- Plain renumbering changes nothing and breaks nothing, so nobody gets an `affected` notice. It's plain if no clause is added, removed or reworded, each reference points at the same text, and each clause has the same terms defined for it. A reference that was already broken has to stay as it's written.
-- A clause counts as changed if it was added, removed or reworded, or if one of its references now takes in or leaves out a clause that's in both versions. It also does if it gains or loses a term because an unchanged definition starts or stops counting for it.
+- Plain renumbering changes nothing and breaks nothing, so nobody gets an `affected` notice. It's plain if no clause is added, removed or reworded, each reference points at the same text, and each clause has the same terms defined for it and finds the same ones in its words. A reference that was already broken has to stay as it's written.
+- A clause counts as changed if it was added, removed or reworded, or if one of its references now takes in or leaves out a clause that's in both versions. It also does if it gains or loses a term because an unchanged definition starts or stops counting for it, or for a plural or singular that it has.
 - Otherwise, a clause never counts as changed if its wording, and what its references point at, are the same.
 - A cited number counts as broken when it first points at nothing, and not again while it's written the same and stays broken.
 - A term only counts as broken if it was defined for that clause and no longer is. That isn't proved for a clause that the edit added.
@@ -191,7 +193,7 @@ How numbers are ordered and nested is only tested too, and that's what keeps a s
 - A use of a term only leads to definitions that count throughout the contract or are local to its own schedule, and to their sub-clauses. Such a sub-clause may itself hold another schedule's local definition.
 - If its schedule has a local definition of the term with "means" or "mean", a use leads to none that isn't local. If it hasn't, every definition that was found for the whole contract counts there.
 
-*Only tested:* recognizing the openings, which definitions have "means" or "mean", that a use leads to every definition that counts, and that a contract with no local definition gets the same answers as before.
+*Only tested:* recognizing the openings, which definitions have "means" or "mean", which terms share a spelling, that a use leads to every definition that counts, and that a contract with no local definition gets the same answers as before.
 
 **Who is told.** A lawyer's clauses are those that they watch, and their sub-clauses. An edit is only saved along with one notice for each lawyer who is owed any of these:
 - every change that leads to one of their clauses by any number of steps, in the old version or the new, and a chain to each of their clauses that's affected
@@ -222,4 +224,4 @@ Every save is refused unless:
 Each edit also checks that both versions' clauses are in order, which the proof about watches rests on.
 
 ### How it's tested
-Random edits are compared with a plain model, for what each notice shows, its chains and their reasons, and what's broken, renumbered or unwatched. Those contracts have terms and mentions of them, articles inside quotation marks, ranges, items inside a clause, items cited alone, Roman numerals, lead-ins, schedules with parts and local definitions, and references to other documents. Random contracts are also renumbered, are moved into schedules and have their marks retyped, and changed words are read back. Races and disk faults are simulated, test/largest.py runs the largest inputs through the built program, and test/backlog.py leaves more notices waiting than fit in its memory. test/upgrade.py opens folders that earlier brokers saved.
+Random edits are compared with a plain model, for what each notice shows, its chains and their reasons, and what's broken, renumbered or unwatched. Those contracts have terms, their plurals and mentions of them, articles inside quotation marks, ranges, items inside a clause, items cited alone, Roman numerals, lead-ins, schedules with parts and local definitions, and references to other documents. Random contracts are also renumbered, are moved into schedules and have their marks retyped, and changed words are read back. Races and disk faults are simulated, test/largest.py runs the largest inputs through the built program, and test/backlog.py leaves more notices waiting than fit in its memory. test/upgrade.py opens folders that earlier brokers saved.

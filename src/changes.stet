@@ -183,15 +183,19 @@ fn Comparison.repointings(self, before: Reading, after: Reading) -> List<Repoint
 fn Comparison.rescopings(self, before: Size, after: Size) -> List<Repointing> {
   claim result.is_empty() != @is_rescoped(before, after)
 
+  old_reasons = @before.readings[before].reason_keys()
+  new_reasons = @after.readings[after].reason_keys()
   var found = List<Repointing>()
   for link in @before.readings[before].links {
-    if @is_out_of_scope(link, is_old: true, before, after) {
+    if not new_reasons.has(link.reason.key())
+        and @is_out_of_scope(link, is_old: true, before, after) {
       found.push(Repointing { reason: link.reason, lost: @old_survivors(link.targets), gained: [] })
     }
   }
 
   for link in @after.readings[after].links {
-    if @is_out_of_scope(link, is_old: false, after, before) {
+    if not old_reasons.has(link.reason.key())
+        and @is_out_of_scope(link, is_old: false, after, before) {
       found.push(Repointing { reason: link.reason, lost: [], gained: @new_survivors(link.targets) })
     }
   }
@@ -199,18 +203,19 @@ fn Comparison.rescopings(self, before: Size, after: Size) -> List<Repointing> {
   found
 }
 
-// Whether a term that a clause uses `here` isn't defined for it `there`, in the other version,
-// though that has its definition word for word.
+// Whether a term that a clause only uses `here` has its definition word for word `there`, in the
+// other version, where it doesn't count for the clause or no longer shares another's spelling.
 fn Comparison.is_out_of_scope(self, link: Link, is_old: Bool, here: Size, there: Size) -> Bool {
   :uses_term(term) = link.reason.key() else return false
   version = @version(is_old)
   other = @version(not is_old)
-  if not other.definitions_for(there, term).is_empty() { return false }
+  is_defined = not other.definitions_for(there, term).is_empty()
+  if is_defined and not link.is_shared { return false }
   positions = if is_old { @new_positions } else { @old_positions }
   version.definitions_for(here, term).any(it => {
     positions[it.at] is some(same)
       and other.readings[same].wording == version.readings[it.at].wording
-      and not other.definitions.counts_in(same, other.schedule(there))
+      and (is_defined or not other.definitions.counts_in(same, other.schedule(there)))
   })
 }
 

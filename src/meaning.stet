@@ -99,8 +99,8 @@ pub spec fn Comparison.is_repointed_at(self, was: Reading, j: Int, link: Link) -
     }
 }
 
-// Whether a clause uses a term in one version, and in the other has no definition of it, since one
-// with the same words is local to another schedule.
+// Whether a clause uses a term in just one version, though the other has a definition with the same
+// words. That's local to another schedule, or else the term has stopped sharing another's spelling.
 pub spec fn Comparison.is_rescoped(self, was: Int, at: Int) -> Bool {
   is_shut_out(@before, was, @after, at, @new_positions)
     or is_shut_out(@after, at, @before, was, @old_positions)
@@ -111,13 +111,17 @@ spec fn is_shut_out(one: Outline, here: Int, other: Outline, there: Int, twins: 
     and 0 <= there < other.clauses.size
     and any link in one.readings[here].links {
       link.reason.key() is :uses_term(term)
-        and not other.has_term(there, term)
+        and other.readings[there].links.all(it => it.reason.key() != link.reason.key())
         and any it in one.definitions_for(here, term) {
           twins.get(it.at) is some(some(twin))
             and other.readings.get(twin)?.wording == one.readings.get(it.at)?.wording
-            and other.definitions.scopes.get(twin) is some(scope)
-            and scope != no_schedule
-            and scope != other.schedule(there)
+            and if other.has_term(there, term) {
+              link.is_shared
+            } else {
+              other.definitions.scopes.get(twin) is some(scope)
+                and scope != no_schedule
+                and scope != other.schedule(there)
+            }
         }
     }
 }

@@ -3,11 +3,10 @@
 import unicode
 import ./citations { Citation, Found, Scope, Setting }
 import ./clauses { Clause, Span, are_in_order, span_of }
-import ./definitions { Definition }
+import ./definitions { Definition, Reliance }
 import ./numbers { Kind, Number }
 import ./refusal { Refusal }
 import ./schedules
-import ./terms { Use }
 import ./tokens
 
 const max_dependencies = 1_000_000
@@ -35,13 +34,15 @@ pub fn Reason.key(self) -> Reason {
 pub data Item { holders: List<Size>, label: Text }
 
 // A link `starts_range` if it's the 2 of "clauses 2 to 4", and names no item. A later link has the
-// whole range. It has `as_written` if its reason names a schedule that the text leaves unsaid.
+// whole range. It has `as_written` if its reason names a schedule that the text leaves unsaid. It
+// `is_shared` if its term is only written as another's spelling, which has a link too.
 pub data Link {
   reason: Reason,
   targets: List<Size>,
   item: Item? = none,
   starts_range: Bool = false,
   as_written: Text? = none,
+  is_shared: Bool = false,
 }
 
 // What a link is known by when its targets say nothing. Moving its clause doesn't change that.
@@ -67,6 +68,8 @@ pub type Reading {
 spec fn are_links_to(positions: Map<Size, Size>, links: [Link]) -> Bool {
   every target, at in positions { at < links.size and links[at].targets.has(target) }
 }
+
+pub fn Reading.reason_keys(self) -> Set<Reason> { Set.of(@links.map(link => link.reason.key())) }
 
 pub type Outline {
   pub readonly clauses: List<Clause>,
@@ -260,7 +263,7 @@ fn Reader.read(edit self, at: Size) -> Reading {
     })
   }
 
-  uses = terms.used_in(clause.text, @definitions.glossaries_for(clause.number.schedule_key()))
+  uses = @definitions.used_by(at, clause)
   for used in uses {
     invariant if are_in_order(@clauses) {
       every link in links { is_in_scope(link, at, @clauses, @definitions) }
@@ -273,15 +276,15 @@ fn Reader.read(edit self, at: Size) -> Reading {
   Reading { wording: words, first_links: first_links(links), links, broken }
 }
 
-fn Reader.term_link(edit self, at: Size, used: Use) -> Link {
+fn Reader.term_link(edit self, at: Size, used: Reliance) -> Link {
   claim if succeeds and are_in_order(@clauses) { is_in_scope(result, at, @clauses, @definitions) }
 
   schedule = @clauses[at].number.schedule_key()
   all = @definitions.of(used.term, schedule)
 
   // Naming the contract's term is no use of a local one, whose edits would then reach outside.
-  is_only_named = used.times == 1 and @definitions.defines_throughout(at, used.term)
-  others = all.filter(it => it.at != at and not (is_only_named and @definitions.is_local(it.at)))
+  others =
+    all.filter(it => it.at != at and not (used.is_only_named and @definitions.is_local(it.at)))
   spans = others.map(it => span_of(@clauses, @clauses[it.at].number))
   prove if are_in_order(@clauses) {
     every span in spans {
@@ -293,7 +296,7 @@ fn Reader.term_link(edit self, at: Size, used: Use) -> Link {
     }
   }
 
-  @link(:uses_term(all[0].name), spans)
+  Link { ..@link(:uses_term(all[0].name), spans), is_shared: used.is_shared }
 }
 
 fn first_links(links: [Link]) -> Map<Size, Size> {

@@ -285,8 +285,8 @@ const endings: List<(Text, Text)> = [
 // If terms share a spelling, it goes to the one whose form is first here.
 type Form = as_defined | in_capitals | other
 
-// A way of writing a term.
-data Spelling { term: Size, length: Size, form: Form }
+// A way of writing a term. Its other number is its plural or its singular.
+data Spelling { term: Size, length: Size, form: Form, is_other_number: Bool }
 
 // The keys are tokens with a space after each.
 pub type Glossary {
@@ -302,14 +302,23 @@ pub fn Glossary.new(take terms: List<Text>) -> Glossary {
   for at, term in terms { glossary.add_spelling(term, at, :as_defined) }
   for at, term in terms { glossary.add_spelling(unicode.upper(term), at, :in_capitals) }
   for at, term in terms {
-    for spelling in other_spellings(term) { glossary.add_spelling(spelling, at, :other) }
+    glossary.add_spelling(capitalize(term), at, :other)
+    for spelling in other_numbers(term) {
+      glossary.add_spelling(spelling, at, :other, is_other_number: true)
+    }
   }
 
   glossary.terms = terms
   glossary
 }
 
-fn Glossary.add_spelling(edit self, spelling: Str, term: Size, form: Form) {
+fn Glossary.add_spelling(
+  edit self,
+  spelling: Str,
+  term: Size,
+  form: Form,
+  is_other_number: Bool = false,
+) {
   var key = ""
   for token in tokens.split(spelling) {
     key.add("{token.text} ")
@@ -317,19 +326,19 @@ fn Glossary.add_spelling(edit self, spelling: Str, term: Size, form: Form) {
   }
 
   if not @spellings.has(key) {
-    @spellings[key] = Spelling { term, length: spelling.char_count(), form }
+    @spellings[key] = Spelling { term, length: spelling.char_count(), form, is_other_number }
   }
 }
 
 // A term's plural or singular, and how each is written to begin a sentence or in capitals.
-fn other_spellings(term: Str) -> List<Text> {
+fn other_numbers(term: Str) -> List<Text> {
   var forms = plurals_and_singulars(term)
   for preposition in prepositions {
     (head, some(rest)) = (before_optional_s(term) else term).cut_text(preposition) else continue
     forms.extend(plurals_and_singulars(head).map(form => "{form}{preposition}{rest}"))
   }
 
-  [capitalize(term)] + forms.flat_map(form => [form, capitalize(form), unicode.upper(form)])
+  forms.flat_map(form => [form, capitalize(form), unicode.upper(form)])
 }
 
 fn plurals_and_singulars(words: Str) -> List<Text> {
@@ -358,42 +367,55 @@ fn capitalize(text: Str) -> Text {
   unicode.upper(first) + text[first.size..]
 }
 
-pub data Use { term: Text, times: Size }
+// `rivals` are the terms of another glossary that this one took a spelling from.
+pub data Use { term: Text, times: Size, rivals: List<Rival> }
+pub data Rival { term: Text, is_other_number: Bool }
 
 // Returns the terms that a text uses, each once and in order. The `former` glossaries only give the
 // spellings that the others lack.
 pub fn used_in(text: Str, glossaries: [read Glossary], former: [read Glossary] = []) -> List<Use> {
   words = tokens.split(text)
   all = glossaries + former
-  var found = List<Match>(), names = List<Str>(), key = ""
+  var found = List<Match>(), names = List<Str>(), rivals = Map<Size, Entry>(), key = ""
   for start in 0..words.size {
     key.clear()
     for end in start + 1..=words.size {
       key.add(words[end - 1].text)
       key.push(' ')
       if not all.any(it => it.beginnings.has(key)) { break }
-      if (look_up(glossaries, key) else look_up(former, key)) is some((name, it)) {
-        found.push(Match { term: names.size, start, end, length: it.length })
-        names.push(name)
+      if (look_up(glossaries, key) else look_up(former, key)) is some((best, rival)) {
+        if rival is some(it) { rivals[names.size] = it }
+        found.push(Match { term: names.size, start, end, length: best.spelling.length })
+        names.push(best.name)
       }
     }
   }
 
-  used = overlaps.keep_longest(found, words.size).map(it => names[it.term]).sorted()
-  used.chunks_by(name => name).map(same => Use { term: same[0], times: same.size })
+  used = overlaps.keep_longest(found, words.size).map(it => it.term).sorted_by(at => names[at])
+  used.chunks_by(at => names[at]).map(same => Use {
+    term: names[same[0]],
+    times: same.size,
+    rivals: same.filter_map(at => rivals.get(at)
+      .map(it => Rival { term: it.name, is_other_number: it.spelling.is_other_number })),
+  })
 }
 
-// The answer is what one glossary of all their terms would give.
-fn look_up(glossaries: [read Glossary], key: Str) -> (Str, Spelling)? {
+data Entry { name: Str, spelling: Spelling }
+
+// Returns what one glossary of all their terms would give, and any other term that lost to that.
+fn look_up(glossaries: [read Glossary], key: Str) -> (Entry, Entry?)? {
   from glossaries
 
-  var best: (Str, Spelling)? = none
+  var best: Entry? = none, rival: Entry? = none
   for glossary in glossaries {
-    it = glossary.spellings.get(key) else continue
-    name = glossary.terms[it.term][..]
-    if best is some((rival, its)) and (Int(its.form), rival) <= (Int(it.form), name) { continue }
-    best = (name, it)
+    spelling = glossary.spellings.get(key) else continue
+    entry = Entry { name: glossary.terms[spelling.term], spelling }
+    if best is some(it) and (Int(it.spelling.form), it.name) <= (Int(spelling.form), entry.name) {
+      if it.name != entry.name { rival = entry }
+    } else {
+      rival = replace(edit best, entry)
+    }
   }
 
-  best
+  (try best, rival)
 }
