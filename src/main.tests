@@ -393,6 +393,36 @@ test "an item alone is the nearest one, unless it's of something else" {
   })
 }
 
+// Rewords the first clause and then deletes it, and expects both to reach Ann's by this reference.
+fn expect_reliance(lines: [Str], watched: Str, reference: Str) {
+  first = lines[0].cut(' ').0
+  with_contract(lines, [watched], () => {
+    expect publish("nina", 1, ["PUT {lines[0]} And more."]) == "OK 2 0"
+    expect chains_sent_to_ann() == ["CHAIN {first} > {watched} {reference}"]
+    expect publish("nina", 2, ["DELETE {first}"]) == "OK 3 1\nBROKEN {watched} {reference}"
+    expect receive("ann").ends_with("\nBROKEN {watched} {reference}\nEND")
+  })
+}
+
+test "paragraph (a) above isn't an item that comes later in its own clause" {
+  own = "4(b) Subject to paragraph (a) above, the Buyer may (a) sue or (b) leave."
+  expect_reliance(["4(a) Pay 5.", own], "4(b)", "cites (a)")
+}
+
+test "paragraph (a) above is an item that comes earlier in its own clause" {
+  own = "4(b) The Buyer may (a) sue or (b) leave, but paragraph (a) above needs notice."
+  with_contract(["4(a) Pay 5.", own], ["4(b)"], () => {
+    expect publish("nina", 1, ["PUT 4(a) Pay 6."]) == "OK 2 0"
+    expect publish("nina", 2, ["DELETE 4(a)"]) == "OK 3 0"
+    expect receive("ann") == ""
+  })
+}
+
+test "the (1) of one (1) day isn't an item" {
+  own = "4(2) Subject to subsection (1), give one (1) day's notice."
+  expect_reliance(["4(1) Pay 5.", own], "4(2)", "cites (1)")
+}
+
 // ## Clauses that read the same
 
 test "a watch follows its clause when a section with the same lead-in is inserted" {
