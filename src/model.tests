@@ -78,7 +78,8 @@ const separators: List<Text> = [" ", "; ", ";", ":", "—"]
 
 // What a clause says, apart from its references to this contract. `elsewhere` is a
 // reference to another document, which is only words. `labels` are those of the items that are
-// written inside it, each of which comes after `separator`.
+// written inside it, each of which comes after `separator`. They come before its references, unless
+// it `has_late_items`. If it `says_above`, that follows any item alone that it cites.
 pub data Words {
   opening: Text,
   days: Int,
@@ -89,6 +90,8 @@ pub data Words {
   elsewhere: Text,
   labels: List<Text>,
   separator: Text,
+  has_late_items: Bool,
+  says_above: Bool,
   first_word: Text,
   is_lead_in: Bool,
 }
@@ -181,6 +184,8 @@ pub fn any_item(edit rng: Rng, id: Int, number: Str, layout: Layout) -> Item {
     elsewhere: any_other_document(edit rng),
     labels: copy labels[..rng.below(3)],
     separator: separators[rng.below(separators.size)],
+    has_late_items: rng.below(2) == 0,
+    says_above: rng.below(2) == 0,
     first_word: first_words[rng.below(first_words.size)],
     is_lead_in: rng.below(4) == 0,
   }
@@ -205,6 +210,7 @@ fn Item.spell(self, number: Str) -> Text {
 fn Item.written(self, cited: Reference) -> Text {
   names = cited.first.split('/').filter(it => it[0].is_letter()).map(it => it.replace("-", " "))
   if is_heading(cited.first) { return names.reversed().join(" of ") }
+  if cited.first.starts_with("(") and @words.says_above { return "{@keyword} {cited.first} above" }
   numbers = "{@keyword} {cited.numbers().map(number => @spell(local(number))).join(" to ")}"
   if @keyword == "PARA." and @id % 2 == 0 { return (names + [numbers]).join(", ") + cited.owner }
   ([numbers] + names.reversed()).join(" of ") + cited.owner
@@ -216,7 +222,9 @@ pub fn Item.text(self) -> Text {
   ending = if @words.is_lead_in { ":" } else { "." }
   duty = "{@words.first_word} {@id} takes {@words.days} days for {@words.phrase}"
   items = @words.labels.map(label => "{@words.separator}{label} work").join("")
-  "{@words.opening}{definition}{duty}{items} under {@words.elsewhere}{cited}{ending}"
+  under = " under {@words.elsewhere}{cited}"
+  rest = if @words.has_late_items { under + items } else { items + under }
+  "{@words.opening}{definition}{duty}{rest}{ending}"
 }
 
 fn Item.term(self) -> Text? { @words.defines.map(term => plain(term)) }
@@ -274,13 +282,23 @@ fn Draft.range(self, first: Str, last: Str) -> Referent {
   Referent { ids, items }
 }
 
-// An item alone is under the longest start of the citing clause's number that has it.
+// An item alone is under the longest start of the citing clause's number that has it. One that's
+// above is looked for as if that clause had no sub-clauses, and ended at the reference.
 fn Draft.referent_from(self, item: Item, number: Str) -> Referent {
   if not number.starts_with("(") { return @referent(number) }
   for size in reverse 1..=item.number.size {
     start = item.number[..size]
     if not is_within(item.number, start) { continue }
-    found = @referent(start + number)
+    is_own = is_within(start + number, item.number) and start + number != item.number
+    found = if is_own and item.words.says_above {
+      earlier = if item.words.has_late_items { [] } else { copy item.words.labels }
+      Draft { items: [Item { ..item, words: Words { ..item.words, labels: earlier } }] }.referent(
+        start + number
+      )
+    } else {
+      @referent(start + number)
+    }
+
     if not found.ids.is_empty() { return found }
   }
 

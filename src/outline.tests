@@ -137,6 +137,97 @@ test "a range of items alone keeps what's left of it, though its ends are missin
   expect broken_in_last(lines).join(" ") == missing
 }
 
+// What 4(j) cites if it has this text, beside these clauses. A missing number has a "!".
+fn cited_from_4j(text: Str, others: [Str]) -> Text {
+  read = outline_of(others + ["4(j) {text}"])
+  at = read.clauses.find_where(it => it.number.text() == "4(j)") else panic("it was put")
+  reading = read.readings[at]
+  cited = reading.links.filter(it => it.reason is :cites(_)).flat_map(it => it.targets)
+  numbers = Set.of(cited).keys().map(it => read.clauses[it].number.text())
+  (numbers + reading.broken.map(it => "!{it.name}")).join(" ")
+}
+
+test "items alone that are above are never below, in the citing clause or under it" {
+  (list, siblings, missing) = each(
+    ("paragraph (a)", "4(a)", "!(a)"),
+    ("paragraph (a) (Fees)", "4(a)", "!(a)"),
+    ("paragraphs (a) and (c)", "4(a) 4(c)", "!(a) !(c)"),
+    ("paragraphs (a) to (c) inclusive", "4(a) 4(b) 4(c)", "!(a) !(c)"),
+    ("paragraph (a) to paragraph (c)", "4(a) 4(b) 4(c)", "!(a) !(c)"),
+    ("paragraph (a)(i)", "4(a)", "!(a)(i)"),
+    ("paragraph (j)(a)", "!(j)(a)", "!(j)(a)"),
+  )
+  above = "{list}{each(" above", " ABOVE", ", above")}"
+  items = "do (a) this (i) now, (b) that or (c) more"
+  outer: List<Str> = ["4(a) A (i) a", "4(b) B", "4(c) C"]
+  inner: List<Str> = ["4(j)(a) D (i) d", "4(j)(b) E", "4(j)(c) F"]
+  for below in [copy inner, []] {
+    for later in ["", items] {
+      text = "Under {above}, {later}."
+      expect (text, cited_from_4j(text, outer + below)) == (text, siblings)
+      expect (text, cited_from_4j(text, below)) == (text, missing)
+    }
+
+    expect cited_from_4j("Here {items}, but under {above} {items}.", outer + below) == "4(j)"
+  }
+
+  for other in ["", " below", " aboveground", " and the above"] {
+    expect cited_from_4j("Under {list}{other}, {items}.", outer) == "4(j)"
+    expect cited_from_4j("Under {list}{other}.", outer + inner).starts_with("4(j)(a)")
+  }
+}
+
+test "one clause may cite a label both above and below, or before and after its own item" {
+  outer: List<Str> = ["4(a) A", "4(b) B"]
+  expect cited_from_4j("See paragraph (a) above and paragraph (a):", outer + ["4(j)(a) C"])
+    == "4(a) 4(j)(a)"
+  expect cited_from_4j(
+    "See paragraph (a) above, and (a) pay, if paragraph (a) above applies.",
+    outer,
+  ) == "4(a) 4(j)"
+  expect cited_from_4j("Do (a) this under paragraphs (a) to (b) above, and (b) that.", outer)
+    == "4(a) 4(b)"
+  expect cited_from_4j("See paragraphs (a) above to 5, and (a) pay.", outer + ["5 C"])
+    == "4(a) 4(b) 4(j) 5"
+}
+
+fn in_words(count: Int) -> Text {
+  ones = "zero one two three four five six seven eight nine ten eleven twelve thirteen fourteen"
+  small = "{ones} fifteen sixteen seventeen eighteen nineteen".words().map(it => copy it)
+  tens = "twenty thirty forty fifty sixty seventy eighty ninety".words().map(it => copy it)
+  for (size, name) in [(1_000, "thousand"), (100, "hundred")] {
+    if count < size { continue }
+    rest = if count % size == 0 { "" } else { " and {in_words(count % size)}" }
+    return "{in_words(count / size)} {name}{rest}"
+  }
+
+  if count < 20 { return small[count] }
+  tens[count / 10 - 2] + if count % 10 == 0 { "" } else { "-{small[count % 10]}" }
+}
+
+test "digits that repeat a number in words are never an item" {
+  for count in List.filled_by(125, i => i) + [365, 1_000, 90_000] {
+    words = in_words(count)
+    for typed in [words, words.upper_ascii(), words.replace("-", "\u{2011}")] {
+      text =
+        "Under subsection ({count}), give {typed} ({count}) days, as clause 4(j)({count}) says."
+      expect (text, cited_from_4j(text, ["4({count}) A"])) == (text, "4({count}) !4(j)({count})")
+    }
+  }
+}
+
+test "any other label is an item, though a number in words is near it" {
+  (text, label) = each(
+    ("Pay someone (1) now", "(1)"),
+    ("Pay one: (1) rent", "(1)"),
+    ("First (1) pay", "(1)"),
+    ("Pay one (a) now", "(a)"),
+    ("Give one (1) day to (1) pay", "(1)"),
+    ("(1) Give one (1) day", "(1)"),
+  )
+  expect cited_from_4j("{text}, under paragraph {label}.", ["4{label} A"]) == "4(j)"
+}
+
 test "an item alone may be cited from the deepest clause" {
   deep = "1" + ".1".repeat(10)
   expect links_of_last(["{deep}(a) A", "{deep}(b) See paragraph (a)."]) == ["cites (a): {deep}(a)"]
