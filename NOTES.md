@@ -57,6 +57,7 @@ None.
 - "Clause 3 to clause 5" is a range, even in "the reference in clause 3 to clause 5", so that no lawyer misses a change. An "inclusive" is part of its range, so "2 to 5 inclusive of Schedule 1" is the schedule's.
 - A lone item in a list takes the place of the last one in its own style, so "4(a)(i) and (b)" cites 4(b), and "4(a)(i) and (ii)" cites 4(a)(ii).
 - A range's ends are looked up together. In 1(m)(ii), "paragraphs (i) to (k)" is 1(i) to 1(k), though "(i)" by itself would be 1(m)(i). If no level has both ends, each is looked up by itself.
+- "Above" may be in any case, and come after a caption, an "inclusive" or a comma. It also passes over 4(b)(i) for a "(b)(i) above" in 4(b), and the item is broken if there's no other. "Paragraph (a) and paragraph (b) above" is two references, so only the second is above.
 - An item alone that can't be found is broken under its label, so it isn't reported again when its clause moves. Nor is a broken "paragraph 9" or "Part C" that leaves its schedule unsaid, though it's another reference once it's rewritten to name one.
 - "Subparagraph" is read as "paragraph" is.
 - "Of the Agreement", "of this Contract" and "of this Services Agreement" are read as "of this Agreement" is. None of those is wording, nor is "of this Schedule" or "of this Part".

@@ -40,7 +40,7 @@ const max_title_size = 200
 pub type Scope = contract | this_schedule | this_part | nearest
 
 // `start` and `end` are where the number is written. If it's one end of a range, `range_start` or
-// `range_end` is the other.
+// `range_end` is the other. If its list has items alone and then "above", `above` is where that is.
 pub data Citation {
   number: Number,
   start: Size,
@@ -48,6 +48,7 @@ pub data Citation {
   range_start: Number? = none,
   range_end: Number? = none,
   scope: Scope = :contract,
+  above: Size? = none,
 }
 
 pub fn Citation.name(self) -> Text {

@@ -102,6 +102,9 @@ spec fn leads_to(name: Text, targets: [Size], all: [read Definition], clauses: [
 // In "(a) sue under clause 4(a), or (b) leave", the (b) may go on with either list.
 type Certainty = certain | doubtful
 
+// An item's label in a clause's text, and where it's first written with that certainty.
+data Label { certainty: Certainty, start: Size }
+
 // What's needed to read a clause.
 data Reader {
   clauses: [Clause],
@@ -110,8 +113,8 @@ data Reader {
   lettered: List<(Text, Size)>,  // the clauses in the order that a range runs in, with their keys
   schedules: schedules.Index,
   definitions: definitions.Index,
-  items: Map<(Size, Text), Certainty>,  // each label, such as "(b)", that's inside a clause's text
-  room: Int,                            // for more dependencies
+  items: Map<(Size, Text), Label>,  // each label, such as "(b)", that's inside a clause's text
+  room: Int,                        // for more dependencies
 }
 
 // A reference to a schedule is only followed if it's of one of these kinds.
@@ -124,9 +127,9 @@ pub fn of(clauses: [Clause], kinds: [Kind], limit: Int = max_dependencies) -> Ou
     every at, clause in clauses { result.readings[at].wording == wording(clause, kinds) }
   }
 
-  var items = Map<(Size, Text), Certainty>()
+  var items = Map<(Size, Text), Label>()
   for at, clause in clauses {
-    for label, certainty in item_labels(clause.text) { items[(at, label)] = certainty }
+    for name, label in item_labels(clause.text) { items[(at, name)] = label }
   }
 
   var reader = Reader {
@@ -202,19 +205,21 @@ pub fn wording_of_text(text: Str, is_in_schedule: Bool, kinds: [Kind]) -> Text {
 
 // The labels such as "(b)" in a text, but not one that's joined to a word or a number, as those in
 // "day(s)" and "4(b)(i)" are, or that's only cited, as in "clause 4(a) and (b)".
-fn item_labels(text: Str) -> Map<Text, Certainty> {
+fn item_labels(text: Str) -> Map<Text, Label> {
   if not text.has('(') { return Map() }
   cited = citations.find_all(text)
-  var found = Map<Text, Certainty>(), is_joined = false, start = 0
+  var found = Map<Text, Label>(), is_joined = false, start = 0
   for at, piece in text.split('(').list() {
     (label, rest) = piece.cut(')')
     if at > 0 and rest is some(words) and not is_joined {
       if cited.get(cited.partition_point(it => it.end < start)) is some(it) and it.start < start {
         may_be_both =
           not it.number.is_relative() and not found.is_empty() and words.starts_with(" ")
-        if may_be_both { _ = found.get_or_insert("({label})", :doubtful) }
-      } else {
-        found["({label})"] = :certain
+        if may_be_both {
+          _ = found.get_or_insert("({label})", Label { certainty: :doubtful, start })
+        }
+      } else if found.get("({label})")?.certainty != :certain {
+        found["({label})"] = Label { certainty: :certain, start }
       }
     }
 
@@ -244,7 +249,7 @@ fn Reader.read(edit self, at: Size) -> Reading {
   setting = Setting { kinds: @kinds, is_in_schedule: clause.number.is_in_schedule() }
   Found { citations: cited, wording: words } = citations.find(clause.text, setting)
   var links = List<Link>(), broken = List<Missing>()
-  candidates = @candidates(clause.number, cited)
+  candidates = @candidates(at, cited)
   for citation in cited {
     invariant links.all(link => link.reason is :cites(_))
 
@@ -371,10 +376,10 @@ fn Reader.cited(edit self, candidates: Candidates, citation: Citation) -> Cited 
   last = citation.number
   first = citation.range_start else last
   if first.is_in_schedule() and last.is_in_schedule() { return @cited_in_schedules(first, last) }
-  found = @referent(candidates, last, citation.range_start else citation.range_end)
+  found = @referent(candidates, last, citation.range_start else citation.range_end, citation.above)
   var spans: List<Span> = [found.span]
   if citation.range_start is not none {
-    start = @referent(candidates, first, last)
+    start = @referent(candidates, first, last, citation.above)
     spans = @range(start, found, is_roman: numbers.is_roman_range(first, last))
   }
 
@@ -420,26 +425,33 @@ fn Cited.add_item(edit self, item: Item) {
 // and the item is given too. `key` says where it is, or would be.
 data Referent { key: Text, span: Span, item: Item? = none }
 
-// For each relative number that a clause cites, by its key, what it would be under that clause's
-// own number, then under that less its last part, and so on.
-type Candidates = Map<Text, List<Referent>>
+// For each relative number that a clause cites, by its key and its `above`, what it would be under
+// that clause's own number, then under that less its last part, and so on.
+type Candidates = Map<(Text, Size?), List<Referent>>
 
-fn Reader.candidates(self, citing: Number, cited: [Citation]) -> Candidates {
+fn Reader.candidates(self, at: Size, cited: [Citation]) -> Candidates {
   var found = Candidates()
   if not cited.any(it => it.number.is_relative()) { return found }
+  citing = @clauses[at].number
   bases = [citing] + citing.ancestors()
   for citation in cited {
     number = citation.number
-    if not number.is_relative() or found.has(number.key) { continue }
-    found[number.key] = bases.map(base => @locate_under(base, number))
+    if not number.is_relative() or found.has((number.key, citation.above)) { continue }
+    found[(number.key, citation.above)] = bases.map(base => @locate_under(base, citation, at))
   }
 
   found
 }
 
-fn Reader.referent(self, candidates: Candidates, number: Number, other_end: Number?) -> Referent {
-  own = candidates.get(number.key) else return @locate(number, :doubtful)
-  other = candidates.get((other_end else number).key) else own
+fn Reader.referent(
+  self,
+  candidates: Candidates,
+  number: Number,
+  other_end: Number?,
+  above: Size?,
+) -> Referent {
+  own = candidates.get((number.key, above)) else return @locate(number, :doubtful)
+  other = candidates.get(((other_end else number).key, above)) else own
   ends = List.filled_by(own.size, level => (own[level].span, other[level].span))
 
   // A range stays within one list if it can, even if its ends are missing from that.
@@ -452,10 +464,24 @@ fn Reader.referent(self, candidates: Candidates, number: Number, other_end: Numb
 }
 
 // A doubtful item mustn't hide the one further up that a relative number may mean.
-fn Reader.locate_under(self, base: Number, relative: Number) -> Referent {
-  if relative.under(base) is some(number) { return @locate(number, :certain) }
-  end = span_of(@clauses, base).end
-  Referent { key: base.key + relative.key, span: Span { start: end, end } }
+fn Reader.locate_under(self, base: Number, cited: Citation, citing: Size) -> Referent {
+  number = cited.number.under(base) else {
+    end = span_of(@clauses, base).end
+    return Referent { key: base.key + cited.number.key, span: Span { start: end, end } }
+  }
+
+  own = @clauses[citing].number
+  if cited.above is some(end) and own.covers(number) and number.key != own.key {
+    return @locate_earlier(citing, number, end)
+  }
+
+  @locate(number, :certain)
+}
+
+// Looks for a number that's under a clause in just that clause's own text, up to `end`.
+fn Reader.locate_earlier(self, at: Size, number: Number, end: Size) -> Referent {
+  @item_in(at, number, it => it.certainty is :certain and it.start < end)
+    else Referent { key: @clauses[at].number.key, span: Span { start: at, end: at } }
 }
 
 // It only counts the items that are at least as certain as `needed`.
@@ -463,13 +489,14 @@ fn Reader.locate(self, number: Number, needed: Certainty) -> Referent {
   span = span_of(@clauses, number)
   if not span.is_empty() { return Referent { key: number.key, span } }
   at = @above(number).first() else return Referent { key: number.key, span }
-  labels = number.parts[@clauses[at].number.parts.size..]
-  if not labels.all(
-    label => @items.get((at, label)) is some(it) and (it is :certain or it == needed)
-  ) {
-    return Referent { key: number.key, span }
-  }
+  @item_in(at, number, it => it.certainty is :certain or it.certainty == needed)
+    else Referent { key: number.key, span }
+}
 
+// A number as an item inside the text of a clause above it, if each of its labels there `counts`.
+fn Reader.item_in(self, at: Size, number: Number, counts: fn(Label) -> Bool) -> Referent? {
+  labels = number.parts[@clauses[at].number.parts.size..]
+  if not labels.all(label => @items.get((at, label)) is some(it) and counts(it)) { return none }
   Referent {
     key: @clauses[at].number.key,
     span: Span { start: at, end: at + 1 },

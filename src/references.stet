@@ -26,10 +26,10 @@ pub fn find(text: Str, setting: Setting = Setting {}) -> Found {
   for reference in take read_references(text, setting) {
     cuts.append(reference.cuts + reference.runs.flat_map(run => run.cuts()))
     scope = reference.scope(setting)
+    above = reference.innermost().find_above(text)
     for citation in take combined(take reference.runs) {
-      citations.push(
-        if citation.number.is_relative() { citation } else { Citation { ..citation, scope } }
-      )
+      own_scope: Scope = if citation.number.is_relative() { :contract } else { scope }
+      citations.push(Citation { ..citation, scope: own_scope, above })
     }
   }
 
@@ -82,6 +82,13 @@ fn Reference.innermost(self) -> read Run { @runs[@runs.size - 1] }
 fn Reference.has(self, level: Level) -> Bool { @runs.any(run => run.keyword.level() == level) }
 
 fn Run.ends_in_an_item_alone(self) -> Bool { @list[@list.size - 1].number.is_relative() }
+
+// Where its items alone end, if "above" follows them.
+fn Run.find_above(self, text: Str) -> Size? {
+  end = end_of(text, try @list.last_where(it => it.number.is_relative()))
+  next = first_word(text[end..].trim_prefix(",").trim_start())
+  if next.equals_no_case_ascii("above") { end } else { none }
+}
 
 fn Run.cuts(self) -> List<Cut> {
   [(@keyword.start, @keyword.end)] + @list.map(it => (it.start, it.end))
