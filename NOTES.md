@@ -51,6 +51,7 @@ None.
 - Only one word of a term changes its number at a time. A word such as "in" or "of" has to be in lower case in the definition, and only the first of each counts. An "(s)" may also come before one, as in "Statement(s) of Work". If both "Product" and "Product(s)" are defined, "Product" and "Products" use the first.
 - A capitalized phrase that was never defined isn't a broken reference.
 - A reference to 4.2(b) is good if "(b)" is written inside 4.2's text, other than joined to a word or a number as in "7(b)". It then relies on all of that text. The "(b)" of "clause 7(a) or (b)" only counts if words follow it and the text has an earlier item, whichever document that clause is in. Even then only a full reference finds it, and an item alone looks further up. The "(b)" of "paragraph (b)" or of "paragraph (a), or (b)" never counts, even if that reference is ignored.
+- A number in words is a cardinal in any case, or "dozen", and its figure needn't agree with it. An ordinal isn't one, so "shall first (1) give notice" has an item.
 - A number ends a list of references, and isn't part of it, if it's followed by a unit, a month, thousands or a code: "clause 4 to 30 days", "to 30 June", "to 2,500" or "and 11 U.S.C.". A list that begins in digits doesn't go on with "I", as in "under Section 4, I agree".
 - A number that may or may not go on with a list is cited, so that no lawyer misses a change. So "(a) sue under clause 4(a), or (b) leave" cites 4(b), "under clause 1, 4 copies" cites 4, and "clause 4 to clause 5 of the Escrow Agreement" cites our 4.
 - A list only goes on past a semicolon, an em dash, "above", "below" or "hereof" if its keyword is plural, and then only with a whole number.

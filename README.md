@@ -91,6 +91,7 @@ A notice runs from `NOTICE n kind contract version author` to `END`. Its kind is
 - **References:** clause, section, article, paragraph, §, or cl., Sec., Art. or para. with its full stop, in any case and singular or plural, and a number such as 4, 12A or 4.2(b)(iii), with lists and ranges: `clauses 3, 5 and 7 to 9` or `SECTION 3 THROUGH SECTION 5`. A reference covers sub-clauses. Its keyword isn't wording, so changing "clause 4" to "Section 4" changes no meaning.
 - **Roman numerals:** after Article, Section, Art. or Sec., a numeral in capitals from I to XXXIX is that number, so `Article IV.2` gives `cites 4.2`. A clause's own number is always put in digits.
 - **An item alone:** `paragraph (a) above` or `sub-clauses (b)(i) to (iii)`. In 4.2(b), "(a)" is the first there is of 4.2(b)(a), 4.2(a) and 4(a), as a clause or as an item inside one's text. If "above" follows it or its list, it passes over the citing clause's sub-clauses, and over the items that come later in its text. Lines name it as in `cites (a)`. It's ignored if "of" follows, other than "of this", so `paragraph (a) of clause 4` cites just 4. Its label is a number, one or two letters, a repeated letter or a Roman numeral, so `this clause (below)` and `clause(s)` cite nothing.
+- **Figures:** digits in parentheses directly after a number in words, as in "one (1)" or "twenty-one (21)", are never an item.
 - **Lead-ins:** a sub-clause relies on a clause above it that ends in a colon or a dash. If it begins with a lower-case letter, it also relies on its parent, however that ends. So "Sell the goods" or "30 days later" needs the colon.
 - **The order of labels:** (aa) to (zz) come after (z), and (aaa) after those, in either case. (ii), (iii), (xx) and (xxx) are listed among the Roman numerals. But a range takes (ii) for a doubled letter if the same list has (hh), and likewise the other three, unless both of its ends are Roman numerals. Other labels, such as (ab), are in alphabetical order.
 

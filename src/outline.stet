@@ -11,6 +11,16 @@ import ./tokens
 
 const max_dependencies = 1_000_000
 
+// The words that a number may end in.
+const number_words: List<Text> = [
+  "zero", "one", "two", "three", "four", "five", "six", "seven", "eight", "nine", "ten", "eleven",
+  "twelve", "thirteen", "fourteen", "fifteen", "sixteen", "seventeen", "eighteen", "nineteen",
+  "twenty", "thirty", "forty", "fifty", "sixty", "seventy", "eighty", "ninety", "dozen", "hundred",
+  "thousand", "million", "billion",
+]
+
+const max_number_word_size = 16  // with a space after it, and a character before
+
 // How a clause relies on others. It `continues` the lead-ins above it, such as "The Buyer shall:".
 pub type Reason = cites(Text) | uses_term(Text) | continues
 
@@ -204,14 +214,18 @@ pub fn wording_of_text(text: Str, is_in_schedule: Bool, kinds: [Kind]) -> Text {
 }
 
 // The labels such as "(b)" in a text, but not one that's joined to a word or a number, as those in
-// "day(s)" and "4(b)(i)" are, or that's only cited, as in "clause 4(a) and (b)".
+// "day(s)" and "4(b)(i)" are, that's only cited, as in "clause 4(a) and (b)", or that's the figure
+// in "one (1)".
 fn item_labels(text: Str) -> Map<Text, Label> {
   if not text.has('(') { return Map() }
   cited = citations.find_all(text)
   var found = Map<Text, Label>(), is_joined = false, start = 0
   for at, piece in text.split('(').list() {
     (label, rest) = piece.cut(')')
-    if at > 0 and rest is some(words) and not is_joined {
+    if at > 0
+        and rest is some(words)
+        and not is_joined
+        and not is_figure(label, text[..start - 1]) {
       if cited.get(cited.partition_point(it => it.end < start)) is some(it) and it.start < start {
         may_be_both =
           not it.number.is_relative() and not found.is_empty() and words.starts_with(" ")
@@ -230,6 +244,13 @@ fn item_labels(text: Str) -> Map<Text, Label> {
   }
 
   found
+}
+
+// Whether a label is digits, and the text before its parenthesis ends in a number in words.
+fn is_figure(label: Str, before: Str) -> Bool {
+  label.bytes.all(c => c.is_digit())
+    and tokens.split(before.last_bytes(max_number_word_size)).last() is some(word)
+    and number_words.has(word.text.lower_ascii())
 }
 
 fn is_lead_in(text: Str) -> Bool { text.chars.last() is some(':' | '-' | '–' | '—') }
