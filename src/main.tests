@@ -1020,6 +1020,54 @@ test "inserting a schedule repoints a reference that's left behind" {
   })
 }
 
+// ## Where a list ends
+
+const listed: List<Str> = [
+  "3 Term", "4 Fees", "5 Audit", "7 Law", "Schedule-2/3 Rates", "Schedule-2/4 Tax",
+  "Schedule-2/5 Costs",
+]
+
+test "a list goes on past an inclusive with commas" {
+  with_contract(listed + ["9 Sections 3 through 5, inclusive, and 7 survive."], ["9"], () => {
+    expect publish("nina", 1, ["PUT 7 Courts"]) == "OK 2 0"
+    expect chains_sent_to_ann() == ["CHAIN 7 > 9 cites 7"]
+  })
+}
+
+test "a range is a schedule's, past an inclusive with commas" {
+  with_contract(listed + ["9 Paragraphs 3 to 5, inclusive, of Schedule 2 apply."], ["9"], () => {
+    expect publish("nina", 1, ["PUT 4 Charges"]) == "OK 2 0"
+    expect receive("ann") == ""
+    expect publish("nina", 2, ["PUT Schedule-2/4 Duty"]) == "OK 3 0"
+    expect chains_sent_to_ann() == ["CHAIN Schedule-2/4 > 9 cites Schedule-2/3 to Schedule-2/5"]
+  })
+}
+
+test "a range is a statute's, past an inclusive with commas" {
+  expect_chains_from_4("Sections 170 to 177, inclusive, of the Companies Act apply.", [])
+}
+
+test "Schedules 1 and 2 per month are both cited" {
+  lines: List<Str> = [
+    "Schedule-2 Prices.",
+    "Schedule-1 Work.",
+    "9 Pay the fees in Schedules 1 and 2 per month.",
+  ]
+  expect_reliance(lines, "9", "cites Schedule-2")
+}
+
+test "an amount with per or working still isn't the end of a range" {
+  text = each(
+    "Raise the fee in clause 4 to 500 per month.",
+    "Raise the rates in clauses 3 and 4 to 10 per cent.",
+    "Extend the times in clauses 3 and 4 to 30 working days.",
+  )
+  with_contract(listed + ["9 {text}"], ["9"], () => {
+    expect publish("nina", 1, ["PUT 7 Courts"]) == "OK 2 0"
+    expect receive("ann") == ""
+  })
+}
+
 // ## Local definitions
 
 const periods: List<Str> = [
