@@ -508,3 +508,86 @@ test "in the body, a part of no schedule is only words" {
   expect briefly("clause 4 of Part B, and Part C, paragraph 5") == "4 5"
   expect find("clause 4 of Part B", in_body).wording != find("clause 4 of Part C", in_body).wording
 }
+
+// ## Where a list ends
+
+test "an inclusive changes nothing that's cited, or whose it is, with or without commas" {
+  ranges: List<Str> = [
+    "Sections 3 through 5",
+    "paragraphs 1 and 3(a) to (c) (Fees)",
+    "paragraphs (a) to (c)",
+    "Articles III to V",
+    "paragraph 3 to paragraph 5",
+    "Schedules 3 to 5",
+    "Schedule 2, Parts A to C",
+    "Parts A-C",
+  ]
+  endings = (other_documents + this_contract).map(it => " {it}")
+    + separators.flat_map(it => ["{it}7", "{it}VII", "{it}(e)"])
+    + [" to the Companies Act", " to this Agreement", ", paragraph 4", " to 30 days", ".", ""]
+  setting = each(Setting {}, in_body, Setting { ..in_body, is_in_schedule: true })
+  for range in ranges {
+    for ending in endings {
+      expected = cited(range + ending, setting)
+      closed = if ending.starts_with(" ") { ",{ending}" } else { copy ending }
+      for word in [" inclusive", ", inclusive", ", INCLUSIVE"] {
+        for text in [range + word + ending, range + word + closed] {
+          expect (text, cited(text, setting)) == (text, expected)
+        }
+      }
+    }
+  }
+}
+
+test "an inclusive is only part of a range" {
+  word = each(" inclusive", ", inclusive", ", inclusive,")
+  expect briefly("the fee in clause 5{word} of Schedule 2 costs") == "5 S2"
+  expect briefly("clause 3 and clause 5{word} of Schedule 2 costs") == "3 5 S2"
+  expect briefly("Annex 3 to clause 5{word} of Schedule 2 costs") == "Annex-3 5 S2"
+}
+
+test "per or working only ends a plural keyword's list if it's plainly an amount" {
+  (one, many, first, last) = each(
+    ("clause", "clauses", "4.1", "4.2"),
+    ("§", "§§", "3", "4"),
+    ("Article", "Articles", "III", "IV"),
+    ("para.", "paras.", "(a)", "(b)"),
+    ("Schedule", "Schedules", "1", "2"),
+    ("Appendix", "APPENDICES", "A", "B"),
+  )
+  others: List<Str> = [
+    " per month",
+    " per user",
+    " per centre",
+    " per",
+    " per day",
+    " working with us",
+    " working",
+    " working week",
+    " working daylight shifts",
+    " working, days later",
+  ]
+  amounts: List<Str> = [
+    " per cent",
+    " per cent.",
+    " per-cent",
+    " per cents",
+    " percent",
+    " working day",
+    " working days'",
+    " Working Hours",
+    " working hour",
+    "-working-day",
+    "\u{2011}working\u{2011}hours",
+    " days",
+  ]
+  for joiner in [" and ", ", ", " or ", " to "] {
+    list = first + joiner + last
+    for ending in (others + amounts).flat_map(it => [copy it, it.upper_ascii()]) {
+      is_amount = not others.has(ending.lower_ascii())
+      whole = "{many} {if is_amount { first } else { list }}"
+      expect (ending, briefly("{many} {list}{ending}")) == (ending, briefly(whole))
+      expect (ending, briefly("{one} {list}{ending}")) == (ending, briefly("{one} {first}"))
+    }
+  }
+}

@@ -153,6 +153,7 @@ test "items alone that are above are never below, in the citing clause or under 
     ("paragraph (a) (Fees)", "4(a)", "!(a)"),
     ("paragraphs (a) and (c)", "4(a) 4(c)", "!(a) !(c)"),
     ("paragraphs (a) to (c) inclusive", "4(a) 4(b) 4(c)", "!(a) !(c)"),
+    ("paragraphs (a) to (c), inclusive", "4(a) 4(b) 4(c)", "!(a) !(c)"),
     ("paragraph (a) to paragraph (c)", "4(a) 4(b) 4(c)", "!(a) !(c)"),
     ("paragraph (a)(i)", "4(a)", "!(a)(i)"),
     ("paragraph (j)(a)", "!(j)(a)", "!(j)(a)"),
