@@ -56,8 +56,15 @@ pub fn Citation.name(self) -> Text {
 }
 
 // `name` is in lower case and singular. `start` takes in a "sub-", and `end` is where a number may
-// begin.
-data Keyword { name: Text, kind: Kind?, is_plural: Bool, start: Size, end: Size }
+// begin. It `is_said_again` if it's the second in "clause 3 to clause 5".
+data Keyword {
+  name: Text,
+  kind: Kind?,
+  is_plural: Bool,
+  start: Size,
+  end: Size,
+  is_said_again: Bool = false,
+}
 
 fn Keyword.level(self) -> Level {
   if @kind is not none { :schedule } else if @name == "part" { :part } else { :clause }
@@ -107,11 +114,16 @@ pub fn find_all(text: Str) -> List<Citation> {
 fn sort_as_written(edit found: List<Citation>) { found.sort_by(citation => citation.start) }
 
 fn read_runs(text: Str) -> List<Run> {
-  var runs = List<Run>()
+  var runs = List<Run>(), open_ranges = Set<(Size, Level, Kind?)>()  // by where each would go on
   for token in tokens.split(text) {
-    keyword = read_keyword(text, token) else continue
+    var keyword = read_keyword(text, token) else continue
+    keyword.is_said_again = open_ranges.has((keyword.start, keyword.level(), keyword.kind))
     list = read_list(text, keyword)
-    end = end_of(text, list.last() else continue)
+    end = end_of(text, list.last() else continue, keyword)
+    if read_joiner(text[end..]) is some(joiner) and joiner.is_range and not joiner.is_loose {
+      open_ranges.add((end + joiner.size, keyword.level(), keyword.kind))
+    }
+
     runs.push(Run { keyword, list, end })
   }
 
@@ -202,7 +214,7 @@ fn read_list(text: Str, keyword: Keyword) -> List<Citation> {
   var list: List<Citation> = [first]
   loop {
     previous = list[list.size - 1]
-    at = end_of(text, previous)
+    at = end_of(text, previous, keyword)
     joiner = read_joiner(text[at..]) else return list
     from = at + joiner.size
     next = read_number(text, from, keyword)
@@ -218,11 +230,19 @@ fn read_list(text: Str, keyword: Keyword) -> List<Citation> {
 }
 
 // Where a citation ends, with its captions and a range's "inclusive".
-fn end_of(text: Str, citation: Citation) -> Size {
+fn end_of(text: Str, citation: Citation, keyword: Keyword) -> Size {
   end = skip_captions(text, citation.end)
-  word = " inclusive"
-  is_inclusive = text[end..].first_bytes(word.size).equals_no_case_ascii(word)
-  if is_inclusive and citation.range_start is not none { end + word.size } else { end }
+  ends_range =
+    citation.range_start is not none or (keyword.is_said_again and citation.start == keyword.end)
+  if not ends_range { return end }
+  rest = after_words(text[end..].trim_prefix(","), " inclusive") else return end
+
+  // A comma after it is left if it's all that joins the range to what follows, as in ", 7".
+  next = rest.trim_prefix(",")
+  goes_on = read_joiner(next) is not none
+    or after_words(next, " of ") is not none
+    or names_another_document(next)
+  text.size - if goes_on { next.size } else { rest.size }
 }
 
 // Whether the words after a number make it an amount or a date, as in "cut the time in clause 4 to

@@ -85,7 +85,7 @@ fn Run.ends_in_an_item_alone(self) -> Bool { @list[@list.size - 1].number.is_rel
 
 // Where its items alone end, if "above" follows them.
 fn Run.find_above(self, text: Str) -> Size? {
-  end = end_of(text, try @list.last_where(it => it.number.is_relative()))
+  end = end_of(text, try @list.last_where(it => it.number.is_relative()), @keyword)
   next = first_word(text[end..].trim_prefix(",").trim_start())
   if next.equals_no_case_ascii("above") { end } else { none }
 }
