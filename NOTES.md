@@ -52,7 +52,7 @@ None.
 - A capitalized phrase that was never defined isn't a broken reference.
 - A reference to 4.2(b) is good if "(b)" is written inside 4.2's text, other than joined to a word or a number as in "7(b)". It then relies on all of that text. The "(b)" of "clause 7(a) or (b)" only counts if words follow it and the text has an earlier item, whichever document that clause is in. Even then only a full reference finds it, and an item alone looks further up. The "(b)" of "paragraph (b)" or of "paragraph (a), or (b)" never counts, even if that reference is ignored.
 - A number in words is a cardinal in any case, or "dozen", and its figure needn't agree with it. An ordinal isn't one, so "shall first (1) give notice" has an item.
-- A number ends a list of references, and isn't part of it, if it's followed by a unit, a month, thousands or a code: "clause 4 to 30 days", "to 30 June", "to 2,500" or "and 11 U.S.C.". A list that begins in digits doesn't go on with "I", as in "under Section 4, I agree".
+- A number ends a list of references, and isn't part of it, if it's followed by a unit, a month, thousands or a code: "clause 4 to 30 days", "to 30 June", "to 2,500" or "and 11 U.S.C.". After a plural keyword, "per centum" and "working week" aren't units. A list that begins in digits doesn't go on with "I", as in "under Section 4, I agree".
 - A number that may or may not go on with a list is cited, so that no lawyer misses a change. So "(a) sue under clause 4(a), or (b) leave" cites 4(b), "under clause 1, 4 copies" cites 4, and "clause 4 to clause 5 of the Escrow Agreement" cites our 4.
 - A list only goes on past a semicolon, an em dash, "above", "below" or "hereof" if its keyword is plural, and then only with a whole number.
 - "Clause 3 to clause 5" is a range, even in "the reference in clause 3 to clause 5", so that no lawyer misses a change. An "inclusive" is part of its range, so "2 to 5 inclusive of Schedule 1" is the schedule's. So is "clauses 2 to 5, inclusive of Schedule 1", with just one comma. The commas are still wording.

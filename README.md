@@ -89,6 +89,7 @@ A notice runs from `NOTICE n kind contract version author` to `END`. Its kind is
 - **Uses of a term:** whole words in the same case, or its plural, singular, possessive or capitals. The longest term wins. Within a term, ' and ’ are the same mark, and so are -, U+2010 and U+2011. A chain names the term as its definition writes it. The text is kept as it was put, so swapping one mark for another is still a change of words.
 - **Plurals:** a term may be plural or singular on its last word, or on the word before "at", "by", "for", "in", "of", "on" or "to", as in "Changes in Law". A term that ends in "(s)", such as "Product(s)", is also used by its singular and its plural. The longest term still wins, and lines name it as its definition writes it. Irregular plurals, such as "Children", aren't found.
 - **References:** clause, section, article, paragraph, §, or cl., Sec., Art. or para. with its full stop, in any case and singular or plural, and a number such as 4, 12A or 4.2(b)(iii), with lists and ranges: `clauses 3, 5 and 7 to 9` or `SECTION 3 THROUGH SECTION 5`. Commas around a range's "inclusive" make no difference to what's cited, or to whose document it is. A reference covers sub-clauses. Its keyword isn't wording, so changing "clause 4" to "Section 4" changes no meaning.
+- **Amounts:** a number with a unit ends a list, and isn't cited, as in `clause 4 to 500 per month`. But if the list's keyword is plural, "per" or "working" doesn't cut off the number or label before it, except in "per cent", "working day" and "working hour", and their plurals. So `Schedules 1 and 2 per month` cites both.
 - **Roman numerals:** after Article, Section, Art. or Sec., a numeral in capitals from I to XXXIX is that number, so `Article IV.2` gives `cites 4.2`. A clause's own number is always put in digits.
 - **An item alone:** `paragraph (a) above` or `sub-clauses (b)(i) to (iii)`. In 4.2(b), "(a)" is the first there is of 4.2(b)(a), 4.2(a) and 4(a), as a clause or as an item inside one's text. If "above" follows it or its list, it passes over the citing clause's sub-clauses, and over the items that come later in its text. Lines name it as in `cites (a)`. It's ignored if "of" follows, other than "of this", so `paragraph (a) of clause 4` cites just 4. Its label is a number, one or two letters, a repeated letter or a Roman numeral, so `this clause (below)` and `clause(s)` cite nothing.
 - **Figures:** digits in parentheses directly after a number in words, as in "one (1)" or "twenty-one (21)", are never an item.

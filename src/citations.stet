@@ -16,7 +16,7 @@ const codes: List<Text> = ["C.F.R.", "U.S.C."]
 const statutes: List<Text> = ["Act", "Code", "Directive", "GDPR", "Regulation", "Regulations"]
 
 const units: List<Text> = [
-  "%", "percent", "per", "hour", "day", "week", "month", "year", "business", "calendar", "working",
+  "%", "percent", "hour", "day", "week", "month", "year", "business", "calendar",
 ]
 
 // May is left out, since in another case it's a verb.
@@ -31,6 +31,7 @@ const closing_marks = ascii_set(",.;:)")
 const title_marks = ascii_set(",()")
 
 const max_word_size = 16
+const max_unit_size = 32
 const max_joiner_size = 32
 const max_caption_size = 100
 const max_title_size = 200
@@ -221,7 +222,10 @@ fn read_list(text: Str, keyword: Keyword) -> List<Citation> {
       else read_sibling(text, from, previous.number)
       else return list
     if joiner.is_loose and (not keyword.is_plural or text[from] == '(') { return list }
-    if is_quantity(text[next.end..]) or begins_with_a_code(text[next.end..]) { return list }
+    if is_quantity(text[next.end..], keyword) or begins_with_a_code(text[next.end..]) {
+      return list
+    }
+
     if begins_thousands(text, next) { return list }
     if text[from..next.end] == "I" and text[keyword.end].is_digit() { return list }  // the pronoun
     list.push(next)
@@ -246,13 +250,20 @@ fn end_of(text: Str, citation: Citation, keyword: Keyword) -> Size {
 }
 
 // Whether the words after a number make it an amount or a date, as in "cut the time in clause 4 to
-// 30 days".
-fn is_quantity(rest: Str) -> Bool {
-  words = tokens.with_plain_marks(rest.first_bytes(max_word_size))
-  next = tokens.split(words.trim_prefix("-")).first()?.text else return false
-  word = next.lower_ascii()
-  units.has(word.trim_suffix("s")) or months.has(word) or next == "May"
+// 30 days". A plural keyword calls for a list, as in "Schedules 1 and 2 per month".
+fn is_quantity(rest: Str, keyword: Keyword) -> Bool {
+  typed = tokens.with_plain_marks(rest.first_bytes(max_unit_size))
+  words = tokens.split(typed.trim_prefix("-"))
+  first = words.first()?.text else return false
+  second = words[1..].first_where(it => it.text != "-")?.text else ""
+  match unit_name(first) {
+    "per" => not keyword.is_plural or unit_name(second) == "cent"
+    "working" => not keyword.is_plural or unit_name(second) is "day" | "hour"
+    name => units.has(name) or months.has(first.lower_ascii()) or first == "May"
+  }
 }
+
+fn unit_name(word: Str) -> Text { word.lower_ascii().trim_suffix("s") }
 
 // Whether this is the 2 of " 2,500". In a list such as "1,2,500", no space comes before it.
 fn begins_thousands(text: Str, citation: Citation) -> Bool {
