@@ -100,7 +100,7 @@ fn Comparison.find_changes(self) -> List<Change> {
   claim result.all(change => @has_cause(change))
   claim @are_all_listed(result)
 
-  has_scopes = @before.definitions.has_local_scopes() or @after.definitions.has_local_scopes()
+  has_scopes = @has_local_scopes()
   var found = List<Change>()
   for after, reading in @after.readings {
     invariant found.all(change => @has_cause(change))
@@ -128,6 +128,10 @@ fn Comparison.find_changes(self) -> List<Change> {
   }
 
   found
+}
+
+fn Comparison.has_local_scopes(self) -> Bool {
+  @before.definitions.has_local_scopes() or @after.definitions.has_local_scopes()
 }
 
 fn Comparison.repointings(self, before: Reading, after: Reading) -> List<Repointing> {
@@ -181,6 +185,8 @@ fn Comparison.repointings(self, before: Reading, after: Reading) -> List<Repoint
 // The terms that a clause has lost or gained because a definition stopped or started counting for
 // it. Only one version has a link for each, and no other change need lead to the clause.
 fn Comparison.rescopings(self, before: Size, after: Size) -> List<Repointing> {
+  proved require @has_local_scopes()
+
   claim result.is_empty() != @is_rescoped(before, after)
 
   old_reasons = @before.readings[before].reason_keys()

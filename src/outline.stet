@@ -79,7 +79,13 @@ spec fn are_links_to(positions: Map<Size, Size>, links: [Link]) -> Bool {
   every target, at in positions { at < links.size and links[at].targets.has(target) }
 }
 
-pub fn Reading.reason_keys(self) -> Set<Reason> { Set.of(@links.map(link => link.reason.key())) }
+pub fn Reading.reason_keys(self) -> Set<Reason> {
+  claim every key: Reason {
+    result.has(key) == @links.any(link => link.reason.key() == key)
+  }
+
+  Set.of(@links.map(link => link.reason.key()))
+}
 
 pub type Outline {
   pub readonly clauses: List<Clause>,

@@ -87,6 +87,7 @@ pub fn of(before: [Clause], after: [Clause], edited: Edited) -> Pairing {
     only_match_is_paired(pairing, groups, edited, before, was, after, now)
   }
 
+  proof others_keep_their_ids(pairing, groups, edited.named)
   pairing
 }
 
@@ -123,53 +124,52 @@ spec fn reads(version: [Clause], id: ClauseId, words: Str, kinds: [Kind]) -> Boo
 
 fn groups_in_question(before: [Clause], after: [Clause], edited: Edited) -> Groups {
   claim are_by_wording(result, before, after, kinds_in(before, after))
-  claim has_each(
-    result,
-    before,
-    after,
-    edited.written.difference(edited.named),
-    kinds_in(before, after),
-  )
-  claim every _, alike in result { alike.has_none_of(edited.named) }
+  claim has_each(result, before, after, edited.written, edited.named, kinds_in(before, after))
+  claim has_none_of(result, edited.named)
   claim if edited.written.is_empty() { result.is_empty() }
 
   var wordings = Wordings { kinds: kinds_in(before, after) }
-  written = edited.written
-  shifting =
-    group_by_wording(before, after, written, edit wordings).values().flat_map(it => it.shifting())
-  standing = left_standing(before, after, Set.of(shifting))
-  group_by_wording(before, after, written.union(standing).difference(edited.named), edit wordings)
+  rewritten = group_by_wording(before, after, edited.written, except: Set(), edit wordings)
+  standing = left_standing(before, after, Set.of(rewritten.values().flat_map(it => it.shifting())))
+  group_by_wording(
+    before,
+    after,
+    edited.written.union(standing),
+    except: edited.named,
+    edit wordings,
+  )
 }
 
 fn group_by_wording(
   before: [Clause],
   after: [Clause],
   among: Set<ClauseId>,
+  except: Set<ClauseId>,
   edit wordings: Wordings,
 ) -> Groups {
   claim wordings.kinds == old wordings.kinds
   claim are_by_wording(result, before, after, wordings.kinds)
-  claim has_each(result, before, after, among, wordings.kinds)
-  claim every _, alike in result { alike.is_among(among) }
+  claim has_each(result, before, after, among, except, wordings.kinds)
+  claim has_none_of(result, except)
   claim if among.is_empty() { result.is_empty() }
 
   spec kinds = wordings.kinds
   var groups = Groups()
   for at, place in places(before) {
     invariant are_by_wording(groups, before, after, kinds)
-      and has_each(groups, before[..at], [], among, kinds)
-    invariant every _, alike in groups { alike.is_among(among) }
+      and has_each(groups, before[..at], [], among, except, kinds)
+    invariant has_none_of(groups, except)
 
-    if not among.has(place.id) { continue }
+    if not among.has(place.id) or except.has(place.id) { continue }
     groups.get_or_insert(wordings.of(before[at]), Alike {}).before.push(place)
   }
 
   for at, place in places(after) {
     invariant are_by_wording(groups, before, after, kinds)
-      and has_each(groups, before, after[..at], among, kinds)
-    invariant every _, alike in groups { alike.is_among(among) }
+      and has_each(groups, before, after[..at], among, except, kinds)
+    invariant has_none_of(groups, except)
 
-    if not among.has(place.id) { continue }
+    if not among.has(place.id) or except.has(place.id) { continue }
     groups.get_or_insert(wordings.of(after[at]), Alike {}).after.push(place)
   }
 

@@ -14,16 +14,25 @@ spec fn has_each(
   before: [Clause],
   after: [Clause],
   among: Set<ClauseId>,
+  except: Set<ClauseId>,
   kinds: [Kind],
 ) -> Bool {
   every clause in before {
     not among.has(clause.id)
+      or except.has(clause.id)
       or (groups.get(outline.wording(clause, kinds)) is some(alike) and alike.before.size > 0)
   }
     and every clause in after {
       not among.has(clause.id)
+        or except.has(clause.id)
         or (groups.get(outline.wording(clause, kinds)) is some(alike) and alike.after.size > 0)
     }
+}
+
+spec fn has_none_of(groups: Groups, ids: Set<ClauseId>) -> Bool {
+  every _, alike in groups {
+    alike.before.all(it => not ids.has(it.id)) and alike.after.all(it => not ids.has(it.id))
+  }
 }
 
 spec fn is_within(pairing: Pairing, groups: Groups) -> Bool {
@@ -52,14 +61,6 @@ spec fn Alike.has_both(self, original: ClauseId, id: ClauseId) -> Bool {
   @before.any(it => it.id == original) and @after.any(it => it.id == id)
 }
 
-spec fn Alike.is_among(self, ids: Set<ClauseId>) -> Bool {
-  @before.all(it => ids.has(it.id)) and @after.all(it => ids.has(it.id))
-}
-
-spec fn Alike.has_none_of(self, ids: Set<ClauseId>) -> Bool {
-  @before.all(it => not ids.has(it.id)) and @after.all(it => not ids.has(it.id))
-}
-
 spec fn Alike.is_part_of(self, whole: Alike) -> Bool {
   @before.all(it => whole.before.has(it)) and @after.all(it => whole.after.has(it))
 }
@@ -83,13 +84,7 @@ proof fn only_match_is_paired(
   now: Clause,
 ) {
   require are_by_wording(groups, before, after, kinds_in(before, after))
-  require has_each(
-    groups,
-    before,
-    after,
-    edited.written.difference(edited.named),
-    kinds_in(before, after),
-  )
+  require has_each(groups, before, after, edited.written, edited.named, kinds_in(before, after))
   require is_within(pairing, groups) and has_settled_all(pairing, groups, edited.written)
   require before.has(was) and after.has(now)
   require edited.goes_by_wording(was.id) and edited.goes_by_wording(now.id)
@@ -103,4 +98,12 @@ proof fn only_match_is_paired(
   prove alike.before.all(it => it.id == was.id) and alike.after.all(it => it.id == now.id)
   prove pairing.has_settled(alike, edited.written)
   prove every id, original in pairing.originals { read_the_same(before, original, after, id) }
+}
+
+proof fn others_keep_their_ids(pairing: Pairing, groups: Groups, ids: Set<ClauseId>) {
+  require is_within(pairing, groups) and has_none_of(groups, ids)
+
+  claim every id in ids { pairing.id_for(id) == id }
+
+  prove every id, original in pairing.originals { not ids.has(id) and not ids.has(original) }
 }
