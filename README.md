@@ -159,7 +159,7 @@ In its schedule, a local term's plural or singular is a use of it even if the co
 So a move into or out of a schedule is more than renumbering if it gives a term another definition, or leaves it with none. The clause that uses the term is then `REPOINTED`, and in the second case `BROKEN` too.
 
 ## Limits
-A contract may have 5,000 clauses, 2 MiB of text and a million direct dependencies, and a clause 32 KiB. Where a number is looked for in several parts or schedules, each fruitless search after the first counts as a dependency. An edit may have 20,000 steps, 4 MiB of text and 48 MiB of notices. An edit to a full-sized contract with 100 watchers takes about a quarter of a second, and the densest text that we tried took about 7 seconds and up to 1 GB of memory. Other writes wait meanwhile. Contracts and watches are kept in memory as well as on disk, and when that's full, edits get `down`.
+A contract may have 5,000 clauses, 2 MiB of text and a million direct dependencies, and a clause 32 KiB. Where a number is looked for in several parts or schedules, each fruitless search after the first counts as a dependency. An edit may have 20,000 steps, 4 MiB of text and 48 MiB of notices. An edit to a full-sized contract with 100 watchers takes about a quarter of a second, and the densest text that we tried took about 10 seconds and up to 1 GB of memory. Other writes wait meanwhile. Contracts and watches are kept in memory as well as on disk, and when that's full, edits get `down`.
 
 Waiting notices are kept on disk, and only its size limits them. While an edit is being saved, its own notices take about four times their size in memory. So with `STET_MEMORY=256M`, an edit with over about 12 MB of notices may be cut off unsaved. The store also holds up to 350 MB of the disk in reserve.
 

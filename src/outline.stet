@@ -4,7 +4,7 @@ import unicode
 import ./citations { Citation, Found, Scope, Setting }
 import ./clauses { Clause, Span, are_in_order, span_of }
 import ./definitions { Definition, Reliance }
-import ./numbers { Kind, Number }
+import ./numbers { Kind, Number, no_schedule }
 import ./refusal { Refusal }
 import ./schedules
 import ./tokens
@@ -203,12 +203,18 @@ pub fn Outline.reason(self, at: Size, target: Size) -> Reason {
   reading = @readings[at]
   link = reading.links[reading.first_links[target]]
   :uses_term(term) = link.reason.key() else return link.reason
-  number = @clauses[target].number
-  all = @definitions_for(at, term)
-  definition = all[..all.partition_point(it => it.at <= target)].last_where(
-    it => @clauses[it.at].number.covers(number)
-  ) else panic("a term links to its definitions and their sub-clauses")
-  :uses_term(definition.name)
+  name = @name_over(target, term, @schedule(at))
+    else @name_over(target, term, no_schedule)
+    else panic("a term links to its definitions and their sub-clauses")
+  :uses_term(name)
+}
+
+// How a term is written by its nearest definition with this scope, at or above a clause.
+fn Outline.name_over(self, target: Size, term: Str, scope: Str) -> Text? {
+  all = @definitions.filed(term, scope)
+  all[..all.partition_point(it => it.at <= target)].last_where(
+    it => @clauses[it.at].number.covers(@clauses[target].number)
+  )?.name
 }
 
 pub fn wording(clause: Clause, kinds: [Kind]) -> Text {

@@ -282,13 +282,16 @@ const endings: List<(Text, Text)> = [
   ("y", "ies"),
 ]
 
+const ending_letters = ascii_set("eisyEISY")
+
 // If terms share a spelling, it goes to the one whose form is first here.
 type Form = as_defined | in_capitals | other
 
 // A way of writing a term. Its other number is its plural or its singular.
 data Spelling { term: Size, length: Size, form: Form, is_other_number: Bool }
 
-// The keys are tokens with a space after each.
+// The keys are tokens with a space after each. Those of `beginnings` are just stems, so that a
+// term's many plurals and singulars share them. They only say how far a search is worth going on.
 pub type Glossary {
   terms: List<Text> = [],
   spellings: Map<Text, Spelling> = Map(),
@@ -319,15 +322,22 @@ fn Glossary.add_spelling(
   form: Form,
   is_other_number: Bool = false,
 ) {
-  var key = ""
+  var key = "", beginning = ""
   for token in tokens.split(spelling) {
-    key.add("{token.text} ")
-    @beginnings.add(key)
+    add_token(edit key, edit beginning, token)
+    if not @beginnings.has(beginning) { @beginnings.add(beginning) }
   }
 
   if not @spellings.has(key) {
     @spellings[key] = Spelling { term, length: spelling.char_count(), form, is_other_number }
   }
+}
+
+fn add_token(edit key: Text, edit beginning: Text, token: Token) {
+  key.add(token.text)
+  key.push(' ')
+  beginning.add(token.text.trim_end_chars(ending_letters))
+  beginning.push(' ')
 }
 
 // A term's plural or singular, and how each is written to begin a sentence or in capitals.
@@ -376,13 +386,14 @@ pub data Rival { term: Text, is_other_number: Bool }
 pub fn used_in(text: Str, glossaries: [read Glossary], former: [read Glossary] = []) -> List<Use> {
   words = tokens.split(text)
   all = glossaries + former
-  var found = List<Match>(), names = List<Str>(), rivals = Map<Size, Entry>(), key = ""
+  var found = List<Match>(), names = List<Str>(), rivals = Map<Size, Entry>()
+  var key = "", beginning = ""
   for start in 0..words.size {
     key.clear()
+    beginning.clear()
     for end in start + 1..=words.size {
-      key.add(words[end - 1].text)
-      key.push(' ')
-      if not all.any(it => it.beginnings.has(key)) { break }
+      add_token(edit key, edit beginning, words[end - 1])
+      if not all.any(it => it.beginnings.has(beginning)) { break }
       if (look_up(glossaries, key) else look_up(former, key)) is some((best, rival)) {
         if rival is some(it) { rivals[names.size] = it }
         found.push(Match { term: names.size, start, end, length: best.spelling.length })
