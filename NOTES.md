@@ -31,7 +31,7 @@ None.
 - Everyone with a token may read and watch every contract, so parties that mustn't see each other's contracts need a broker each.
 - A clause is the unit of change. If one holds several definitions, an edit to any reaches the users of them all, so give each definition a sub-clause.
 - A term relies on each definition that counts where it's used, and on their sub-clauses. If they write it with different marks, a chain names it as the one that it comes from does, and other lines as the first does.
-- A term is defined with "means" or "mean" if that, "shall mean" or "will mean" follows it or its list, or if a later "means" or "shall mean" defines it. But a later one doesn't count across a parenthesis, or after a defining phrase such as "includes". So `(other than the "Fee") means` and `"Fee" includes tax paid by any means` count beside the contract's "Fee". One local definition with "means" is enough to take the contract's place.
+- A term is defined with "means" or "mean" if that, "shall mean" or "will mean" follows it or its list, or if a later "means" or "shall mean" defines it. But a later one doesn't count if just one of the two is in parentheses, or if it comes after a defining phrase such as "includes". So `(other than the "Fee") means` and `"Fee" includes tax paid by any means` count beside the contract's "Fee". One local definition with "means" is enough to take the contract's place.
 - A local opening is whole words, whatever follows them. So "In this Schedule 2" and "In this Schedule and Annex A" are local to their own schedule, and "In this Scheduled outage" isn't. A schedule's or a part's own clause may have the opening.
 - A sub-clause only relies on the opening above it if that's a lead-in. Rewriting "In this Schedule" as "In this Annex" is a change of words, and relabelling doesn't need it.
 - If a local "Fee" has "means" and the contract defines "Fees", then in that schedule "Fees" uses both and "Fee" just the local term. A local term without "means" takes no spelling from the contract's, so there "Fee" uses both too. If the schedule defines "Fees" itself, that's no use of its "Fee".
@@ -47,7 +47,7 @@ None.
 - A mention only loses the rule about parentheses, so `the definition of "Fee" in clause 3 means that …` is a definition.
 - A name that begins like an article loses it too, so `"An Post"` and `"the An Post"` both define "Post".
 - Either apostrophe may be a single quotation mark, but one that's joined to the word before it opens no quotation. Nor does a straight double mark, if a “ comes before its end.
-- Of two overlapping terms with as many characters, the one that starts first wins. A term as it's defined, or in capitals, beats another's plural, unless just one of them is local.
+- Of two overlapping terms with as many characters, the one that starts first wins. A term as it's defined, or in capitals, beats another's plural, other than as above for a local term.
 - Only one word of a term changes its number at a time. A word such as "in" or "of" has to be in lower case in the definition, and only the first of each counts. An "(s)" may also come before one, as in "Statement(s) of Work". If both "Product" and "Product(s)" are defined, "Product" and "Products" use the first.
 - A capitalized phrase that was never defined isn't a broken reference.
 - A reference to 4.2(b) is good if "(b)" is written inside 4.2's text, other than joined to a word or a number as in "7(b)". It then relies on all of that text. The "(b)" of "clause 7(a) or (b)" only counts if words follow it and the text has an earlier item, whichever document that clause is in. Even then only a full reference finds it, and an item alone looks further up. The "(b)" of "paragraph (b)" or of "paragraph (a), or (b)" never counts, even if that reference is ignored.

@@ -181,7 +181,7 @@ How numbers are ordered and nested is only tested too, and that's what keeps a s
 *Only tested:* that each step does what it says, keeping track of which clauses the steps wrote or named, and telling apart clauses that read the same.
 
 **What has changed.**
-- Plain renumbering changes nothing and breaks nothing, so nobody gets an `affected` notice. It's plain if no clause is added, removed or reworded, each reference points at the same text, and each clause has the same terms defined for it and finds the same ones in its words. A reference that was already broken has to stay as it's written.
+- Plain renumbering changes nothing and breaks nothing, so nobody gets an `affected` notice. It's plain if no clause is added, removed or reworded, each reference points at the same text, and each clause uses the same terms, and has the same ones defined for it. A reference that was already broken has to stay as it's written.
 - A clause counts as changed if it was added, removed or reworded, or if one of its references now takes in or leaves out a clause that's in both versions. It also does if it gains or loses a term because an unchanged definition starts or stops counting for it, or for a plural or singular that it has.
 - Otherwise, a clause never counts as changed if its wording, and what its references point at, are the same.
 - A cited number counts as broken when it first points at nothing, and not again while it's written the same and stays broken.

@@ -41,7 +41,7 @@ const max_title_size = 200
 pub type Scope = contract | this_schedule | this_part | nearest
 
 // `start` and `end` are where the number is written. If it's one end of a range, `range_start` or
-// `range_end` is the other. If its list has items alone and then "above", `above` is where that is.
+// `range_end` is the other. If "above" follows its list's items alone, `above` is where they end.
 pub data Citation {
   number: Number,
   start: Size,

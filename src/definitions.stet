@@ -55,7 +55,7 @@ pub fn Index.new(clauses: [Clause]) -> Index {
       edit known = by_term.get_or_insert(tokens.with_plain_marks(name), [])
       if known.last()?.at != at { known.push(Definition { at, name, manner }) }
 
-      // It may have other marks.
+      // A clause may define one term twice, with different marks.
       if manner is :with_means { known[known.size - 1].manner = manner }
     }
   }

@@ -102,7 +102,8 @@ pub spec fn Comparison.is_repointed_at(self, was: Reading, j: Int, link: Link) -
 // Whether a clause uses a term in just one version, though the other has a definition with the same
 // words. That's local to another schedule, or else the term has stopped sharing another's spelling.
 pub spec fn Comparison.is_rescoped(self, was: Int, at: Int) -> Bool {
-  @has_local_scopes()
+  (@before.definitions.scopes.any(it => it != no_schedule)
+      or @after.definitions.scopes.any(it => it != no_schedule))
     and (is_shut_out(@before, was, @after, at, @new_positions)
       or is_shut_out(@after, at, @before, was, @old_positions))
 }
