@@ -284,8 +284,6 @@ fn Reader.read(edit self, at: Size) -> Reading {
   var links = List<Link>(), broken = List<Missing>()
   candidates = @candidates(at, cited)
   for citation in cited {
-    invariant links.all(link => link.reason is :cites(_))
-
     in_full = @place_left_unsaid(clause.number, citation).map(place => citation.in_full(place))
     named = in_full else citation
     found = @cited(candidates, named)

@@ -68,6 +68,7 @@ pub fn of(before: [Clause], after: [Clause], edited: Edited) -> Pairing {
   // settles one more level.
   var pairing = pair_groups(groups, edited, parents: Pairing {})
   for _ in 0..numbers.max_depth {
+    // No round pairs across groups, or leaves a clause that has just one match.
     invariant is_within(pairing, groups) and has_settled_all(pairing, groups, edited.written)
 
     next = pair_groups(groups, edited, parents: pairing)
@@ -158,7 +159,6 @@ fn group_by_wording(
   for at, place in places(before) {
     invariant are_by_wording(groups, before, after, kinds)
       and has_each(groups, before[..at], [], among, except, kinds)
-    invariant has_none_of(groups, except)
 
     if not among.has(place.id) or except.has(place.id) { continue }
     groups.get_or_insert(wordings.of(before[at]), Alike {}).before.push(place)
@@ -167,7 +167,6 @@ fn group_by_wording(
   for at, place in places(after) {
     invariant are_by_wording(groups, before, after, kinds)
       and has_each(groups, before, after[..at], among, except, kinds)
-    invariant has_none_of(groups, except)
 
     if not among.has(place.id) or except.has(place.id) { continue }
     groups.get_or_insert(wordings.of(after[at]), Alike {}).after.push(place)

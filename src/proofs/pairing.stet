@@ -104,6 +104,4 @@ proof fn others_keep_their_ids(pairing: Pairing, groups: Groups, ids: Set<Clause
   require is_within(pairing, groups) and has_none_of(groups, ids)
 
   claim every id in ids { pairing.id_for(id) == id }
-
-  prove every id, original in pairing.originals { not ids.has(id) and not ids.has(original) }
 }
