@@ -226,4 +226,4 @@ Every save is refused unless:
 Each edit also checks that both versions' clauses are in order, which the proof about watches rests on.
 
 ### How it's tested
-Random edits are compared with a plain model, for what each notice shows, its chains and their reasons, and what's broken, renumbered or unwatched. Those contracts have terms, their plurals and mentions of them, articles inside quotation marks, ranges, items inside a clause, items cited alone and "above", Roman numerals, lead-ins, schedules with parts and local definitions, and references to other documents. Random contracts are also renumbered, are moved into schedules and have their marks retyped, and changed words are read back. Races and disk faults are simulated, test/largest.py runs the largest inputs through the built program, and test/backlog.py leaves more notices waiting than fit in its memory. test/upgrade.py opens folders that earlier brokers saved.
+Random edits are compared with a plain model, for what each notice shows, its chains and their reasons, and what's broken, renumbered or unwatched. Those contracts have terms, their plurals and mentions of them, articles inside quotation marks, ranges, items inside a clause, items cited alone and "above", Roman numerals, lead-ins, schedules with parts and local definitions, and references to other documents. Random contracts are also renumbered, are moved into schedules and have their marks retyped, and changed words are read back. Races and disk faults are simulated, test/largest.py and test/densest.py run the largest inputs through the built program, and test/backlog.py leaves more notices waiting than fit in its memory. test/upgrade.py opens folders that earlier brokers saved.

@@ -6,7 +6,6 @@ from broker import LAWYERS, Client, start
 
 CLAUSES = 5000
 FILLER = "The parties shall act in good faith and keep proper records of all that they do. "
-PLURALS = "".join(f" {word} as" for word in ["at", "by", "for", "in", "of", "on", "to"])
 
 
 def chained(first):
@@ -34,29 +33,6 @@ def longest_chain(nina):
     nina.edit("chain", 2, ["DELETE 1"] + [step.replace("weekday", "holiday") for step in chained(2)])
     for lawyer in lawyers:
         assert lawyer.notice() == ["NOTICE 2 renumbered chain 3 nina", "RENUMBERED 5000 5001"]
-
-
-def densest_texts(nina):
-    """Contracts of 2 MB in the largest clauses, made of nothing but terms or references."""
-    nested = " ".join(f'"{" ".join("A" * size)}" means x.' for size in range(1, 17))
-    for name, first, text in [
-        ("terms", nested, lambda i: "A " * 16000),
-        ("citations", "x", lambda i: "clauses " + "1," * 15000 + "1"),
-        ("items", "x", lambda i: "clauses 1" + ".1" * 10 + "(a)" + ",(b)" * 7900),
-        ("documents", "x", lambda i: "§9 (a) of the A A A A A A Agreement " * 860),
-        ("marks", '"A’s-B" means x.', lambda i: "A's\u2011B " * 4000),
-        ("articles", "x", lambda i: '("' + "The " * 7900 + f'T{i}")'),
-        ("lists", "x", lambda i: ", ".join(f'a "T{i}x{j}"' for j in range(2200)) + " mean x."),
-        ("plurals", "x", lambda i: "(" + " ".join(f'"T{i}x{j}s{PLURALS}"' for j in range(580)) + ")"),
-        ("inclusive", "x", lambda i: "§§1-1, inclusive, and 1 per " * 1050),
-        ("figures", "x", lambda i: "ten(1)ten (1)" * 2400),
-        ("definitions", "x", lambda i: "(" + " ".join(f'"T{i}x{j}"' for j in range(2900)) + ")"),
-    ]:
-        nina.edit(name, 0, [f"PUT 1 {first}"] + [f"PUT {i} {text(i)}" for i in range(2, 66)],
-                  "OK 1 128" if name == "items" else None)
-        lawyer = Client(LAWYERS[0])
-        assert lawyer.ask(f"WATCH {name} 2").startswith("OK")
-        nina.edit(name, 1, [f"PUT 1 {first} More."])
 
 
 def most_relative(nina):
@@ -111,28 +87,6 @@ def most_local(nina):
     nina.edit("scattered", 0, steps + [f"PUT Exhibit-A/2.{i} Bill T0x{i}." for i in range(count)])
     assert Client(LAWYERS[5]).ask("WATCH scattered Exhibit-A").startswith("OK")
     nina.edit("scattered", 1, [f"MOVE Exhibit-A/2.{i} Annex-{i}/1" for i in range(count)], f"OK 2 {count}")
-
-
-def most_shared(nina):
-    """60,000 local terms whose plurals the contract defines, and 500 definitions of one term that
-    count beside a local one, for 1,400 clauses that every lawyer watches."""
-    def terms(i, ending):
-        return " ".join(f'"T{i}x{j}{ending}"' for j in range(2400))
-
-    steps = ["PUT Annex-1 In this Annex these apply."]
-    for i in range(25):
-        steps += [f"PUT {i} ({terms(i, 's')})", f"PUT Annex-1/1.{i} ({terms(i, '')})",
-                  f"PUT Annex-1/2.{i} " + terms(i, "s").replace('"', "")]
-    nina.edit("shared", 0, steps)
-    assert Client(LAWYERS[5]).ask("WATCH shared Annex-1/2.7").startswith("OK")
-    nina.edit("shared", 1, ["MOVE Annex-1/2 99"])
-
-    steps = [f'PUT {i} "Fee" includes {i}.' for i in range(500)]
-    steps += ['PUT Annex-1/1 In this Annex, "Fee" includes tax.', "PUT Annex-1/2 All"]
-    nina.edit("beside", 0, steps + [f"PUT Annex-1/2.{i} Pay Fee {i}." for i in range(1400)])
-    for name in LAWYERS:
-        assert Client(name).ask("WATCH beside Annex-1/2").startswith("OK")
-    nina.edit("beside", 1, ['PUT 7 "Fee" includes rent.'])
 
 
 def most_named(nina):
@@ -218,9 +172,9 @@ def main():
     server = start()
     try:
         nina = Client("nina")
-        for check in [longest_chain, densest_texts, most_relative, densest_schedules, most_local,
+        for check in [longest_chain, most_relative, densest_schedules, most_local,
                       most_dependencies, longest_notice, largest_notices, most_repointed,
-                      busiest_clause, most_twins, most_shared, most_named]:
+                      busiest_clause, most_twins, most_named]:
             check(nina)
 
         server.kill()
