@@ -34,7 +34,7 @@ None.
 - A term is defined with "means" or "mean" if that, "shall mean" or "will mean" follows it or its list, or if a later "means" or "shall mean" defines it. But a later one doesn't count if just one of the two is in parentheses, or if it comes after a defining phrase such as "includes". So `(other than the "Fee") means` and `"Fee" includes tax paid by any means` count beside the contract's "Fee". One local definition with "means" is enough to take the contract's place.
 - A local opening is whole words, whatever follows them. So "In this Schedule 2" and "In this Schedule and Annex A" are local to their own schedule, and "In this Scheduled outage" isn't. A schedule's or a part's own clause may have the opening.
 - A sub-clause only relies on the opening above it if that's a lead-in. Rewriting "In this Schedule" as "In this Annex" is a change of words, and relabelling doesn't need it.
-- If a local "Fee" has "means" and the contract defines "Fees", then in that schedule "Fees" uses both and "Fee" just the local term. A local term without "means" takes no spelling from the contract's, so there "Fee" uses both too. If the schedule defines "Fees" itself, that's no use of its "Fee".
+- If a local "Fee" has "means" and the contract defines "Fees", then in that schedule "Fees" uses both and "Fee" just the local term. A local term without "means" takes no spelling from the contract's, so there "Fee" uses both too. If the schedule defines "Fees" itself, that's no use of its "Fee", unless that "Fees" has no "means" and the contract defines "Fee" too.
 - Words that use two terms are only broken once neither is defined.
 - Outside its schedule a local term is only words, so a local "Late Fee" doesn't hide "Fee" there, and is never broken there.
 - A clause outside a schedule may still rely on the text of a local definition: by citing it, through a paragraph that uses it, or as a sub-clause of a definition that isn't local.
@@ -55,7 +55,7 @@ None.
 - A number ends a list of references, and isn't part of it, if it's followed by a unit, a month, thousands or a code: "clause 4 to 30 days", "to 30 June", "to 2,500" or "and 11 U.S.C.". After a plural keyword, "per centum" and "working week" aren't units. A list that begins in digits doesn't go on with "I", as in "under Section 4, I agree".
 - A number that may or may not go on with a list is cited, so that no lawyer misses a change. So "(a) sue under clause 4(a), or (b) leave" cites 4(b), "under clause 1, 4 copies" cites 4, and "clause 4 to clause 5 of the Escrow Agreement" cites our 4.
 - A list only goes on past a semicolon, an em dash, "above", "below" or "hereof" if its keyword is plural, and then only with a whole number.
-- "Clause 3 to clause 5" is a range, even in "the reference in clause 3 to clause 5", so that no lawyer misses a change. An "inclusive" is part of its range, so "2 to 5 inclusive of Schedule 1" is the schedule's. So is "clauses 2 to 5, inclusive of Schedule 1", with just one comma. The commas are still wording.
+- "Clause 3 to clause 5" is a range, even in "the reference in clause 3 to clause 5", so that no lawyer misses a change. An "inclusive" is part of its range, so "2 to 5 inclusive of Schedule 1" is the schedule's. So is "clauses 2 to 5, inclusive of Schedule 1", with just one comma, and "paragraphs (a) to (c), inclusive of VAT" is ignored, though "paragraphs (a) to (c) above, inclusive of VAT" is followed. The commas are still wording.
 - A lone item in a list takes the place of the last one in its own style, so "4(a)(i) and (b)" cites 4(b), and "4(a)(i) and (ii)" cites 4(a)(ii).
 - A range's ends are looked up together. In 1(m)(ii), "paragraphs (i) to (k)" is 1(i) to 1(k), though "(i)" by itself would be 1(m)(i). If no level has both ends, each is looked up by itself.
 - "Above" may be in any case, and come after a caption, an "inclusive" or a comma. It also passes over 4(b)(i) for a "(b)(i) above" in 4(b), and the item is broken if there's no other. "Paragraph (a) and paragraph (b) above" is two references, so only the second is above.
