@@ -546,6 +546,12 @@ test "an inclusive is only part of a range" {
   expect briefly("Annex 3 to clause 5{word} of Schedule 2 costs") == "Annex-3 5 S2"
 }
 
+test "an inclusive of after a range says whose the range is, even after a comma" {
+  expect briefly("Paragraphs (a) to (c), inclusive of VAT") == ""
+  expect briefly("Paragraphs (a) to (c) above, inclusive of VAT") == "(a) ..(c)"
+  expect briefly("clauses 3 to 5, inclusive of Schedule 2") == "S2/3 ..S2/5"
+}
+
 test "per or working only ends a plural keyword's list if it's plainly an amount" {
   (one, many, first, last) = each(
     ("clause", "clauses", "4.1", "4.2"),

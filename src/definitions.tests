@@ -214,6 +214,21 @@ test "a local term without means takes no spelling from the contract's" {
   expect uses(lines + ["Annex-1/1 In this Annex, \"{local}\" means 7."], "Annex-1/9") == [own]
 }
 
+test "a schedule's own plural only uses its singular if it lacks means, and the contract has that" {
+  (verb, common, expected) = each(
+    ("includes", "Fee", `uses "Fees": Annex-1/2, uses "Fee": Annex-1/1`),
+    ("includes", "Rate", `uses "Fees": Annex-1/2`),
+    ("means", "Fee", `uses "Fees": Annex-1/2`),
+  )
+  lines: List<Str> = [
+    "1 \"{common}\" means 5.",
+    `Annex-1/1 In this Annex, "Fee" means 7.`,
+    "Annex-1/2 In this Annex, \"Fees\" {verb} tax.",
+    "Annex-1/9 Pay the Fees.",
+  ]
+  expect uses(lines, "Annex-1/9").join(", ") == expected
+}
+
 test "a longer term hides both of the terms that share a spelling" {
   lines: List<Str> = [
     `1 "Fees" means 5.`,

@@ -211,6 +211,39 @@ test "an edit to one contract leaves another's clauses, watches and lawyers alon
   })
 }
 
+test "a negotiator who watches is told of her own edits, until she unwatches" {
+  with_contract(["4 Pay 5.", "9 See clause 4."], [], () => {
+    expect send("nina", "WATCH msa 9\nLISTEN") == "OK 1 See clause 4.\nOK"
+    expect publish("nina", 1, ["PUT 4 Pay 6."]).lines() == [
+      "OK 2 0",
+      "NOTICE 1 affected msa 2 nina",
+      `CHANGED 4 Pay [-5-]{+6+}.`,
+      "CHAIN 4 > 9 cites 4",
+      "END",
+    ]
+
+    expect send("nina", "UNWATCH msa 9") == "OK"
+    expect publish("nina", 2, ["PUT 4 Pay 7."]) == "OK 3 0" and receive("nina") == ""
+  })
+}
+
+test "an emptied contract keeps its version, and putting its clause back brings no watch back" {
+  with_contract(["4 Pay 5."], ["4"], () => {
+    expect publish("nina", 1, ["DELETE 4"]) == "OK 2 0"
+    expect receive("ann").lines() == [
+      "NOTICE 1 affected msa 2 nina",
+      "REMOVED 4 [-Pay 5.-]",
+      "OLD-CHAIN 4",
+      "UNWATCHED 4",
+      "END",
+    ]
+
+    expect send("ann", "READ msa") == "OK 2 0"
+    expect publish("nina", 0, ["PUT 4 Pay 5."]) == "ERR stale msa is at version 2"
+    expect publish("nina", 2, ["PUT 4 Pay 5."]) == "OK 3 0" and receive("ann") == ""
+  })
+}
+
 test "a range and an item lead to a lawyer's clause, and reordering the range doesn't" {
   lines: List<Str> = [
     "1 Pay:(a) rent;(b) tax.",
@@ -311,6 +344,20 @@ test "a sub-clause in lower case relies on a lead-in with no colon" {
   with_contract(lines, ["9(a)", "9(b)"], () => {
     expect publish("nina", 1, ["PUT 9 The Supplier shall"]) == "OK 2 0"
     expect chains_sent_to_ann() == ["CHAIN 9 > 9(a) continues its lead-in"]
+  })
+}
+
+test "4.02 is 4.2, and each stays as it was first written" {
+  with_contract(["4.2 Pay 5.", "9 See Section 4.02."], ["9"], () => {
+    expect publish("nina", 1, ["PUT 4.02 Pay 6."]) == "OK 2 0"
+    expect receive("ann").lines() == [
+      "NOTICE 1 affected msa 2 nina",
+      `CHANGED 4.2 Pay [-5-]{+6+}.`,
+      "CHAIN 4.2 > 9 cites 4.02",
+      "END",
+    ]
+
+    expect send("ann", "READ msa") == "OK 2 2\n4.2 Pay 6.\n9 See Section 4.02."
   })
 }
 
@@ -418,6 +465,16 @@ test "paragraph (a) above is an item that comes earlier in its own clause" {
   })
 }
 
+test "in paragraph (a) and paragraph (b) above, only the second is above" {
+  own = "4(c) Subject to paragraph (a) and paragraph (b) above, the Buyer may (a) sue or (b) leave."
+  with_contract(["4(a) Pay 5.", "4(b) Pay 7.", own], ["4(c)"], () => {
+    expect publish("nina", 1, ["PUT 4(a) Pay 6."]) == "OK 2 0"
+    expect receive("ann") == ""
+    expect publish("nina", 2, ["PUT 4(b) Pay 8."]) == "OK 3 0"
+    expect chains_sent_to_ann() == ["CHAIN 4(b) > 4(c) cites (b)"]
+  })
+}
+
 test "the (1) of one (1) day isn't an item" {
   own = "4(2) Subject to subsection (1), give one (1) day's notice."
   expect_reliance(["4(1) Pay 5.", own], "4(2)", "cites (1)")
@@ -475,8 +532,26 @@ test "a watch follows a MOVE, though clauses that read like it are added and del
 
 // ## Clauses that are moved and reworded
 
+const fees: List<Str> = ["4 The fee is 100.", "5 The fee is 110."]
+const fee_rises = "PUT 4 The fee is 110.\nPUT 5 The fee is 150."
+
+test "with no MOVE, a watch follows its old words, though two clauses were reworded" {
+  with_contract(fees, ["5"], () => {
+    expect publish("nina", 1, [fee_rises]) == "OK 2 0"
+    expect receive("ann") == "NOTICE 1 renumbered msa 2 nina\nRENUMBERED 5 4\nEND"
+  })
+}
+
+test "a clause that's moved to its own number keeps its watch" {
+  with_contract(fees, ["5"], () => {
+    expect publish("nina", 1, ["MOVE 4 4", "MOVE 5 5", fee_rises]) == "OK 2 0"
+    expect receive("ann").lines()
+      == ["NOTICE 1 affected msa 2 nina", `CHANGED 5 The fee is [-110-]{+150+}.`, "CHAIN 5", "END"]
+  })
+}
+
 test "a moved clause keeps its watch, though another is given its old words" {
-  with_contract(["4 The fee is 100.", "5 The fee is 110."], ["5"], () => {
+  with_contract(fees, ["5"], () => {
     expect send("bob", "WATCH msa 4\nLISTEN") == "OK 1 The fee is 100.\nOK"
     rises = puts(["5 The fee is 110.", "6 The fee is 150."])
     expect publish("nina", 1, ["MOVE 5 6", "MOVE 4 5", rises]) == "OK 2 0"
@@ -678,6 +753,21 @@ test "Changes in Law and Products are uses of Change in Law and Product(s)" {
   })
 }
 
+test "if Product and Product(s) are both defined, Products uses the first" {
+  lines: List<Str> = [
+    `1 "Product" means pumps.`,
+    `2 "Product(s)" means valves.`,
+    "8 Ship the Products.",
+    "9 Insure the Product(s).",
+  ]
+  with_contract(lines, ["8", "9"], () => {
+    expect publish("nina", 1, [`PUT 1 "Product" means pipes.`]) == "OK 2 0"
+    expect chains_sent_to_ann() == [`CHAIN 1 > 8 uses "Product"`]
+    expect publish("nina", 2, [`PUT 2 "Product(s)" means taps.`]) == "OK 3 0"
+    expect chains_sent_to_ann() == [`CHAIN 2 > 9 uses "Product(s)"`]
+  })
+}
+
 test "a term may be defined in a list of terms, or with no quotation marks" {
   (term, definition) = each(
     ("Processor", `"Controller", "Processor", "Data" and "Breach" have the meanings in the GDPR.`),
@@ -700,6 +790,22 @@ test "a term is defined by what it's called, or by a later means" {
     expect chains_sent_to_ann() == [`CHAIN 1 > 9 uses "Supplier"`]
     expect publish("nina", 2, ["PUT {definitions[1].replace("subsidiary", "parent")}"]) == "OK 3 0"
     expect chains_sent_to_ann() == [`CHAIN 2 > 9 uses "Affiliate"`]
+  })
+}
+
+test "which forms of means define a term depends on how the term is marked out" {
+  lines: List<Str> = [
+    "1 Fee MEANS 5.",
+    "2 Rate will mean 6.",
+    "3 Tax shall mean 7.",
+    `4 "Cap" will mean 8.`,
+    `5 A "Levy" of a party will mean 9.`,
+    `6 A "Toll" of a party SHALL MEAN 9.`,
+  ]
+  with_contract(lines + ["9 Pay the Fee, Rate, Tax, Cap, Levy and Toll."], ["9"], () => {
+    expect publish("nina", 1, [puts(lines).replace(".", "0.")]) == "OK 2 0"
+    expect chains_sent_to_ann()
+      == [`CHAIN 3 > 9 uses "Tax"`, `CHAIN 4 > 9 uses "Cap"`, `CHAIN 6 > 9 uses "Toll"`]
   })
 }
 
@@ -904,6 +1010,16 @@ test "schedules are listed in order, and a range of them has just what's between
     expect chains_sent_to_ann() == ["CHAIN Schedule-3 > 99 cites Schedule-2 to Schedule-10"]
     expect publish("nina", 2, ["PUT Annex-V More.", "PUT Schedule-A Less."]) == "OK 3 0"
     expect receive("ann") == ""
+  })
+}
+
+test "schedules don't nest, so Annex 1 to Schedule 2 cites both" {
+  lines: List<Str> = ["Annex-1 Sites.", "Schedule-2 Prices.", "9 See Annex 1 to Schedule 2."]
+  with_contract(lines, ["9"], () => {
+    expect publish("nina", 1, ["PUT Annex-1 Places."]) == "OK 2 0"
+    expect chains_sent_to_ann() == ["CHAIN Annex-1 > 9 cites Annex-1"]
+    expect publish("nina", 2, ["PUT Schedule-2 Rates."]) == "OK 3 0"
+    expect chains_sent_to_ann() == ["CHAIN Schedule-2 > 9 cites Schedule-2"]
   })
 }
 
