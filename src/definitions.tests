@@ -1,12 +1,10 @@
-import ./outline
-import ./samples { contract }
+import ./samples { read_clause }
 
 // The terms that a clause uses, each with the clauses that it leads to.
 fn uses(lines: [Str], number: Str) -> List<Text> {
-  read = outline.of(contract(lines).clauses, Kind.all)
-  at = read.clauses.find_where(it => it.number.text() == number) else panic("it was put")
-  links = read.readings[at].links.filter(link => link.reason is :uses_term(_))
-  links.flat_map(link => link.targets.map(it => "{read.reason(at, it)}: {read.clauses[it].number}"))
+  user = read_clause(lines, number)
+  targets = user.links().filter(it => it.reason is :uses_term(_)).flat_map(it => it.targets)
+  targets.map(at => "{user.version.reason(user.at, at)}: {user.number_at(at)}")
 }
 
 // Whether a definition is local if its clause, or the one with this number, begins so.

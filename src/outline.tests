@@ -1,22 +1,7 @@
 import random
-import ./samples { contract }
-
-fn outline_of(lines: [Str]) -> Outline { of(contract(lines).clauses, Kind.all) }
+import ./samples { broken_in_last, contract, links_of_last, outline_of, read_clause }
 
 fn wording_of(text: Str) -> Text { wording(contract(["1 {text}"]).clauses[0], []) }
-
-// What the last of these clauses relies on, as "reason: numbers".
-fn links_of_last(lines: [Str]) -> List<Text> {
-  read = outline_of(lines)
-  links = read.readings[lines.size - 1].links.filter(link => not link.targets.is_empty())
-  links.map(link => {
-    "{link.reason}: {link.targets.map(at => "{read.clauses[at].number}").join(" ")}{link.item?.label else ""}"
-  })
-}
-
-fn broken_in_last(lines: [Str]) -> List<Text> {
-  outline_of(lines).readings[lines.size - 1].broken.map(number => copy number.name)
-}
 
 test "a citation covers a clause's sub-clauses, even if it has no heading" {
   expect links_of_last(["1 Fees", "1.1 Pay.", "2.1 Stay.", "10 See clause 1 and clause 2."])
@@ -139,12 +124,9 @@ test "a range of items alone keeps what's left of it, though its ends are missin
 
 // What 4(j) cites if it has this text, beside these clauses. A missing number has a "!".
 fn cited_from_4j(text: Str, others: [Str]) -> Text {
-  read = outline_of(others + ["4(j) {text}"])
-  at = read.clauses.find_where(it => it.number.text() == "4(j)") else panic("it was put")
-  reading = read.readings[at]
-  cited = reading.links.filter(it => it.reason is :cites(_)).flat_map(it => it.targets)
-  numbers = Set.of(cited).keys().map(it => read.clauses[it].number.text())
-  (numbers + reading.broken.map(it => "!{it.name}")).join(" ")
+  clause = read_clause(others + ["4(j) {text}"], "4(j)")
+  cited = Set.of(clause.citations().flat_map(it => it.targets)).keys()
+  (cited.map(at => clause.number_at(at)) + clause.broken().map(name => "!{name}")).join(" ")
 }
 
 test "items alone that are above are never below, in the citing clause or under it" {
@@ -327,9 +309,7 @@ test "the parts in which an item isn't found count towards the limit on dependen
 
 // The references of a paragraph that's put among those, as lines name them.
 fn names_from(citing: Str, text: Str) -> Text {
-  read = outline_of(parts + ["{citing} {text}"])
-  at = read.clauses.find_where(it => it.number.text() == citing) else panic("it was put")
-  names = read.readings[at].links.filter(it => it.reason is :cites(_)).map(it => "{it.reason}")
+  names = read_clause(parts + ["{citing} {text}"], citing).citations().map(it => "{it.reason}")
   names.join(", ").replace("cites ", "").replace("Schedule-", "S").replace("Part-", "P")
 }
 

@@ -1,9 +1,9 @@
-// Short ways for tests to write contracts and edits.
+// Short ways for tests to write contracts and edits, and to see what a clause relies on.
 import ./changes { Comparison }
 import ./clauses
 import ./edits { Contract, Step }
-import ./numbers { Number }
-import ./outline
+import ./numbers { Kind, Number }
+import ./outline { Link, Outline }
 
 pub fn number(text: Str) -> Number { numbers.parse(text) else panic("not a number") }
 
@@ -28,3 +28,43 @@ pub fn compare(before: Contract, steps: [Step]) -> Comparison {
 pub fn letters(count: Int) -> List<Text> {
   List.filled_by(count, i => "abcdefghijklmnopqrstuvwxyz"[i % 26..i % 26 + 1].repeat(i / 26 + 1))
 }
+
+// ## What a clause relies on
+
+pub fn outline_of(lines: [Str]) -> Outline { outline.of(contract(lines).clauses, Kind.all) }
+
+// One clause of a contract, as the broker reads it.
+pub data ReadClause { version: Outline, at: Size }
+
+pub fn read_clause(lines: [Str], wanted: Str) -> ReadClause {
+  version = outline_of(lines)
+  at = version.clauses.find_where(it => it.number.text() == wanted) else panic("it was put")
+  ReadClause { version, at }
+}
+
+pub fn ReadClause.links(self) -> [Link] { @version.readings[@at].links }
+
+pub fn ReadClause.citations(self) -> List<Link> { @links().filter(it => it.reason is :cites(_)) }
+
+pub fn ReadClause.broken(self) -> List<Text> {
+  @version.readings[@at].broken.map(it => copy it.name)
+}
+
+pub fn ReadClause.number_at(self, position: Size) -> Text {
+  @version.clauses[position].number.text()
+}
+
+fn read_last(lines: [Str]) -> ReadClause {
+  ReadClause { version: outline_of(lines), at: lines.size - 1 }
+}
+
+// What the last of these clauses relies on, as "reason: numbers".
+pub fn links_of_last(lines: [Str]) -> List<Text> {
+  last = read_last(lines)
+  last.links().filter(link => not link.targets.is_empty()).map(link => {
+    numbers = link.targets.map(at => last.number_at(at))
+    "{link.reason}: {numbers.join(" ")}{link.item?.label else ""}"
+  })
+}
+
+pub fn broken_in_last(lines: [Str]) -> List<Text> { read_last(lines).broken() }
