@@ -1,25 +1,16 @@
 // Works out what each clause of one version of a contract relies on. Clauses are named here by
 // their positions.
-import unicode
 import ./citations { Citation, Found, Scope, Setting }
 import ./clauses { Clause, Span, are_in_order, span_of }
 import ./definitions { Definition, Reliance }
+import ./items { Certainty }
+import ./lead_ins
 import ./numbers { Kind, Number, no_schedule }
 import ./refusal { Refusal }
 import ./schedules
 import ./tokens
 
 const max_dependencies = 1_000_000
-
-// The words that a number may end in.
-const number_words: List<Text> = [
-  "zero", "one", "two", "three", "four", "five", "six", "seven", "eight", "nine", "ten", "eleven",
-  "twelve", "thirteen", "fourteen", "fifteen", "sixteen", "seventeen", "eighteen", "nineteen",
-  "twenty", "thirty", "forty", "fifty", "sixty", "seventy", "eighty", "ninety", "dozen", "hundred",
-  "thousand", "million", "billion",
-]
-
-const max_number_word_size = 16  // with a space after it, and a character before
 
 // How a clause relies on others. It `continues` the lead-ins above it, such as "The Buyer shall:".
 pub type Reason = cites(Text) | uses_term(Text) | continues
@@ -115,12 +106,6 @@ spec fn leads_to(name: Text, targets: [Size], all: [read Definition], clauses: [
   }
 }
 
-// In "(a) sue under clause 4(a), or (b) leave", the (b) may go on with either list.
-type Certainty = certain | doubtful
-
-// An item's label in a clause's text, and where it's first written with that certainty.
-data Label { certainty: Certainty, start: Size }
-
 // What's needed to read a clause.
 data Reader {
   clauses: [Clause],
@@ -129,8 +114,8 @@ data Reader {
   lettered: List<(Text, Size)>,  // the clauses in the order that a range runs in, with their keys
   schedules: schedules.Index,
   definitions: definitions.Index,
-  items: Map<(Size, Text), Label>,  // each label, such as "(b)", that's inside a clause's text
-  room: Int,                        // for more dependencies
+  items: items.Index,
+  room: Int,  // for more dependencies
 }
 
 // A reference to a schedule is only followed if it's of one of these kinds.
@@ -143,11 +128,6 @@ pub fn of(clauses: [Clause], kinds: [Kind], limit: Int = max_dependencies) -> Ou
     every at, clause in clauses { result.readings[at].wording == wording(clause, kinds) }
   }
 
-  var items = Map<(Size, Text), Label>()
-  for at, clause in clauses {
-    for name, label in item_labels(clause.text) { items[(at, name)] = label }
-  }
-
   var reader = Reader {
     clauses,
     kinds,
@@ -157,7 +137,7 @@ pub fn of(clauses: [Clause], kinds: [Kind], limit: Int = max_dependencies) -> Ou
       .sorted(),
     schedules: schedules.Index(clauses),
     definitions: definitions.Index(clauses),
-    items,
+    items: items.Index(clauses),
     room: limit,
   }
 
@@ -225,48 +205,6 @@ pub fn wording_of_text(text: Str, is_in_schedule: Bool, kinds: [Kind]) -> Text {
   citations.find(text, Setting { kinds, is_in_schedule }).wording
 }
 
-// The labels such as "(b)" in a text, but not one that's joined to a word or a number, as those in
-// "day(s)" and "4(b)(i)" are, that's only cited, as in "clause 4(a) and (b)", or that's the figure
-// in "one (1)".
-fn item_labels(text: Str) -> Map<Text, Label> {
-  if not text.has('(') { return Map() }
-  cited = citations.find_all(text)
-  var found = Map<Text, Label>(), is_joined = false, start = 0
-  for at, piece in text.split('(').list() {
-    (label, rest) = piece.cut(')')
-    if at > 0
-        and rest is some(words)
-        and not is_joined
-        and not is_figure(label, text[..start - 1]) {
-      if cited.get(cited.partition_point(it => it.end < start)) is some(it) and it.start < start {
-        may_be_both =
-          not it.number.is_relative() and not found.is_empty() and words.starts_with(" ")
-        if may_be_both {
-          _ = found.get_or_insert("({label})", Label { certainty: :doubtful, start })
-        }
-      } else if found.get("({label})")?.certainty != :certain {
-        found["({label})"] = Label { certainty: :certain, start }
-      }
-    }
-
-    start += piece.size + 1
-    if rest != "" {
-      is_joined = piece.chars.last() is some(c) and tokens.is_word_char(c)
-    }
-  }
-
-  found
-}
-
-// Whether a label is digits, and the text before its parenthesis ends in a number in words.
-fn is_figure(label: Str, before: Str) -> Bool {
-  label.bytes.all(c => c.is_digit())
-    and tokens.split(before.last_bytes(max_number_word_size)).last() is some(word)
-    and number_words.has(word.text.lower_ascii())
-}
-
-fn is_lead_in(text: Str) -> Bool { text.chars.last() is some(':' | '-' | '–' | '—') }
-
 fn Reader.read(edit self, at: Size) -> Reading {
   claim @clauses == old @clauses and @kinds == old @kinds
   claim identical(@definitions, old @definitions)
@@ -308,7 +246,7 @@ fn Reader.read(edit self, at: Size) -> Reading {
     links.push(@term_link(at, used))
   }
 
-  links.push(@link(:continues, @lead_ins(clause)))
+  links.push(@link(:continues, lead_ins.of(clause, @above(clause.number), @clauses)))
   Reading { wording: words, first_links: first_links(links), links, broken }
 }
 
@@ -364,15 +302,6 @@ fn Reader.spend(edit self, dependencies: Int) {
   if @room < 0 {
     fail Refusal(:too_large, "a contract may have {max_dependencies} direct dependencies")
   }
-}
-
-// A clause that begins in lower case goes on from its parent, however that ends.
-fn Reader.lead_ins(self, clause: Clause) -> List<Span> {
-  above = @above(clause.number)
-  is_mid_sentence = clause.text.chars.first() is some(c) and unicode.is_lower(c)
-  leading =
-    above.filter(at => is_lead_in(@clauses[at].text) or (is_mid_sentence and at == above[0]))
-  leading.map(at => Span { start: at, end: at + 1 })
 }
 
 // The clauses that a number is a sub-clause of, from the nearest up.
@@ -511,7 +440,7 @@ fn Reader.locate_under(self, base: Number, cited: Citation, citing: Size) -> Ref
 
 // Looks for a number that's under a clause in just that clause's own text, up to `end`.
 fn Reader.locate_earlier(self, at: Size, number: Number, end: Size) -> Referent {
-  @item_in(at, number, it => it.certainty is :certain and it.start < end)
+  @item_in(at, number, :certain, before: end)
     else Referent { key: @clauses[at].number.key, span: Span { start: at, end: at } }
 }
 
@@ -520,14 +449,19 @@ fn Reader.locate(self, number: Number, needed: Certainty) -> Referent {
   span = span_of(@clauses, number)
   if not span.is_empty() { return Referent { key: number.key, span } }
   at = @above(number).first() else return Referent { key: number.key, span }
-  @item_in(at, number, it => it.certainty is :certain or it.certainty == needed)
-    else Referent { key: number.key, span }
+  @item_in(at, number, needed) else Referent { key: number.key, span }
 }
 
-// A number as an item inside the text of a clause above it, if each of its labels there `counts`.
-fn Reader.item_in(self, at: Size, number: Number, counts: fn(Label) -> Bool) -> Referent? {
+// A number as an item inside the text of a clause above it, if each of its labels is there.
+fn Reader.item_in(
+  self,
+  at: Size,
+  number: Number,
+  needed: Certainty,
+  before: Size? = none,
+) -> Referent? {
   labels = number.parts[@clauses[at].number.parts.size..]
-  if not labels.all(label => @items.get((at, label)) is some(it) and counts(it)) { return none }
+  if not labels.all(label => @items.has(at, label, needed, before)) { return none }
   Referent {
     key: @clauses[at].number.key,
     span: Span { start: at, end: at + 1 },

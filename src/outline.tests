@@ -1,5 +1,5 @@
 import random
-import ./samples { broken_in_last, contract, links_of_last, outline_of, read_clause }
+import ./samples { broken_in_last, cited_from_4j, contract, links_of_last, outline_of, read_clause }
 
 fn wording_of(text: Str) -> Text { wording(contract(["1 {text}"]).clauses[0], []) }
 
@@ -50,63 +50,6 @@ test "(ii) is only a letter to a range if the list has (hh), and an end isn't a 
     == "cites 1(i) to 1(iii): 1(i) 1(ii) 1(iii)"
 }
 
-test "a citation may name an item inside a clause's text" {
-  lines: List<Str> = ["1 Pay (a) fees and (b) tax.", "2 See clause 1(b), (c) or 1.1."]
-  expect links_of_last(lines) == ["cites 1(b): 1(b)"]
-  expect broken_in_last(lines) == ["1(c)", "1.1"]
-}
-
-test "an item's label counts wherever it's written, unless it's joined to a word or a number" {
-  label = each("(b)", "you—(b)", "pay:(a)(b)", "rent;(b) tax", "(b), or", "((b) tax)", "(b)tax")
-  expect links_of_last(["1 {label}", "2 See clause 1(b)."]) == ["cites 1(b): 1(b)"]
-  expect broken_in_last([
-    "1 {each("Plan(b)", "See 7(b)", "See 7(a)(b)", "b) or (b")}",
-    "2 See clause 1(b).",
-  ]) == ["1(b)"]
-}
-
-test "no reference gives a clause an item that it doesn't have" {
-  ending = each("", ".", ", in full", "; or", ") too")
-  for joiner in [", ", " and ", " or ", " to ", "-", ", (d) and "] {
-    for label in ["(c)", "(c)(i)"] {
-      cited = "clause 7(a){joiner}{label}"
-      for text in [
-        "Pay as {cited} say.",
-        "Under {cited} pay (a) rent and (b) tax.",
-        "Pay (a) rent and (b) tax under {cited}{ending}",
-      ] {
-        expect (text, broken_in_last(["1 {text}", "2 See clause 1(c) and clause 1(i)."]))
-          == (text, ["1(c)", "1(i)"])
-      }
-    }
-  }
-}
-
-test "a label that may go on with either a reference or the clause's own list is an item" {
-  expect broken_in_last([
-    "1 You may (a) sue under clause 7(a), or (b) leave.",
-    "2 See clause 1(b).",
-  ]) == []
-}
-
-test "a reference's own label is never an item that an item alone finds" {
-  text = each(
-    "Subject to paragraph (b) above.",
-    "Do (i) this, subject to paragraphs (a) and (b) above.",
-    "Do (i) this under paragraph (b) of the Lease, and paragraph (b) above.",
-    "Do (i) this under clause 1(a) or (b) as varied, and paragraph (b).",
-    "See clause 7(a) and (b) of the Escrow Agreement, and paragraph (b).",
-  )
-  expect links_of_last(["1(a) A", "1(b) B", "1(c) {text}"]).last() == "cites (b): 1(b)"
-  expect links_of_last(["1(b) B", "1(c) {text}", "1(c)(ii) See paragraph (b)."])
-    == ["cites (b): 1(b)"]
-}
-
-test "the label of an item alone isn't an item for a full reference either" {
-  text = each("See paragraph (b) above.", "Do (a) this, if paragraphs (a) and (b) of it apply.")
-  expect broken_in_last(["1 {text}", "2 See clause 1(b)."]) == ["1(b)"]
-}
-
 test "a range of items alone is under the nearest number that has both ends" {
   list: List<Str> = ["1(h) H", "1(i) I", "1(j) J", "1(k) K", "1(m)(i) One"]
   expect links_of_last(list + ["1(m)(ii) See paragraphs (i) to (k)."])
@@ -120,13 +63,6 @@ test "a range of items alone keeps what's left of it, though its ends are missin
   lines: List<Str> = ["1(b) B", "1(c) C", "1(e) E", "1(f)(i) See paragraphs {range}."]
   expect links_of_last(lines).last() == "cites {range}: 1(b) 1(c)"
   expect broken_in_last(lines).join(" ") == missing
-}
-
-// What 4(j) cites if it has this text, beside these clauses. A missing number has a "!".
-fn cited_from_4j(text: Str, others: [Str]) -> Text {
-  clause = read_clause(others + ["4(j) {text}"], "4(j)")
-  cited = Set.of(clause.citations().flat_map(it => it.targets)).keys()
-  (cited.map(at => clause.number_at(at)) + clause.broken().map(name => "!{name}")).join(" ")
 }
 
 test "items alone that are above are never below, in the citing clause or under it" {
@@ -174,43 +110,6 @@ test "one clause may cite a label both above and below, or before and after its 
     == "4(a) 4(b) 4(j) 5"
 }
 
-fn in_words(count: Int) -> Text {
-  ones = "zero one two three four five six seven eight nine ten eleven twelve thirteen fourteen"
-  small = "{ones} fifteen sixteen seventeen eighteen nineteen".words().map(it => copy it)
-  tens = "twenty thirty forty fifty sixty seventy eighty ninety".words().map(it => copy it)
-  for (size, name) in [(1_000, "thousand"), (100, "hundred")] {
-    if count < size { continue }
-    rest = if count % size == 0 { "" } else { " and {in_words(count % size)}" }
-    return "{in_words(count / size)} {name}{rest}"
-  }
-
-  if count < 20 { return small[count] }
-  tens[count / 10 - 2] + if count % 10 == 0 { "" } else { "-{small[count % 10]}" }
-}
-
-test "digits that repeat a number in words are never an item" {
-  for count in List.filled_by(125, i => i) + [365, 1_000, 90_000] {
-    words = in_words(count)
-    for typed in [words, words.upper_ascii(), words.replace("-", "\u{2011}")] {
-      text =
-        "Under subsection ({count}), give {typed} ({count}) days, as clause 4(j)({count}) says."
-      expect (text, cited_from_4j(text, ["4({count}) A"])) == (text, "4({count}) !4(j)({count})")
-    }
-  }
-}
-
-test "any other label is an item, though a number in words is near it" {
-  (text, label) = each(
-    ("Pay someone (1) now", "(1)"),
-    ("Pay one: (1) rent", "(1)"),
-    ("First (1) pay", "(1)"),
-    ("Pay one (a) now", "(a)"),
-    ("Give one (1) day to (1) pay", "(1)"),
-    ("(1) Give one (1) day", "(1)"),
-  )
-  expect cited_from_4j("{text}, under paragraph {label}.", ["4{label} A"]) == "4(j)"
-}
-
 test "an item alone may be cited from the deepest clause" {
   deep = "1" + ".1".repeat(10)
   expect links_of_last(["{deep}(a) A", "{deep}(b) See paragraph (a)."]) == ["cites (a): {deep}(a)"]
@@ -220,11 +119,6 @@ test "a term leads to each of its definitions, with their sub-clauses" {
   expect links_of_last([`1 "Fee" means:`, "1(a) rent.", `2 "Fee" includes tax.`, "3 Pay the Fee."])
     == [`uses "Fee": 1 1(a) 2`]
   expect links_of_last([`1 "Fee" means rent.`]) == []
-}
-
-test "a sub-clause relies on a lead-in, and not on a heading or its neighbors" {
-  expect links_of_last(["1 Duties", "1.1 You shall not:", "1.1(a) lie; or", "1.1(b) steal."])
-    == ["continues its lead-in: 1.1"]
 }
 
 test "wording leaves out the numbers that are cited, and no others" {

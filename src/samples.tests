@@ -68,3 +68,10 @@ pub fn links_of_last(lines: [Str]) -> List<Text> {
 }
 
 pub fn broken_in_last(lines: [Str]) -> List<Text> { read_last(lines).broken() }
+
+// What 4(j) cites if it has this text, beside these clauses. A missing number has a "!".
+pub fn cited_from_4j(text: Str, others: [Str]) -> Text {
+  clause = read_clause(others + ["4(j) {text}"], "4(j)")
+  cited = Set.of(clause.citations().flat_map(it => it.targets)).keys()
+  (cited.map(at => clause.number_at(at)) + clause.broken().map(name => "!{name}")).join(" ")
+}
