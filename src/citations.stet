@@ -40,8 +40,12 @@ const max_title_size = 200
 // part if it has the number, and else its schedule.
 pub type Scope = contract | this_schedule | this_part | nearest
 
+// Where an item alone may be. One that's cited as "above" isn't in a sub-clause of the citing
+// clause, or in the text that comes after its list.
+pub type Direction = anywhere | above(list_end: Size)
+
 // `start` and `end` are where the number is written. If it's one end of a range, `range_start` or
-// `range_end` is the other. If "above" follows its list's items alone, `above` is where they end.
+// `range_end` is the other.
 pub data Citation {
   number: Number,
   start: Size,
@@ -49,7 +53,7 @@ pub data Citation {
   range_start: Number? = none,
   range_end: Number? = none,
   scope: Scope = :contract,
-  above: Size? = none,
+  direction: Direction = :anywhere,
 }
 
 pub fn Citation.name(self) -> Text {

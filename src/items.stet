@@ -32,12 +32,14 @@ pub fn Index.new(clauses: [Clause]) -> Index {
   Index { labels }
 }
 
-// Whether a clause has an item that's at least as certain as `needed`, and is written before any
+// Whether a clause's text has each of these labels, at least as certain as `needed`, and before any
 // offset that's given.
-pub fn Index.has(self, at: Size, label: Text, needed: Certainty, before: Size?) -> Bool {
-  found = @labels.get((at, label)) else return false
-  (found.certainty is :certain or needed is :doubtful)
-    and (before is not some(end) or found.start < end)
+pub fn Index.has(self, at: Size, labels: [Text], needed: Certainty, before: Size? = none) -> Bool {
+  labels.all(label => {
+    @labels.get((at, label)) is some(it)
+      and (it.certainty is :certain or needed is :doubtful)
+      and (before is not some(end) or it.start < end)
+  })
 }
 
 // The labels such as "(b)" in a text, but not one that's joined to a word or a number, as those in

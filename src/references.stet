@@ -26,10 +26,10 @@ pub fn find(text: Str, setting: Setting = Setting {}) -> Found {
   for reference in take read_references(text, setting) {
     cuts.append(reference.cuts + reference.runs.flat_map(run => run.cuts()))
     scope = reference.scope(setting)
-    above = reference.innermost().find_above(text)
+    direction = reference.innermost().direction(text)
     for citation in take combined(take reference.runs) {
       own_scope: Scope = if citation.number.is_relative() { :contract } else { scope }
-      citations.push(Citation { ..citation, scope: own_scope, above })
+      citations.push(Citation { ..citation, scope: own_scope, direction })
     }
   }
 
@@ -83,11 +83,11 @@ fn Reference.has(self, level: Level) -> Bool { @runs.any(run => run.keyword.leve
 
 fn Run.ends_in_an_item_alone(self) -> Bool { @list[@list.size - 1].number.is_relative() }
 
-// Where its items alone end, if "above" follows them.
-fn Run.find_above(self, text: Str) -> Size? {
-  end = end_of(text, try @list.last_where(it => it.number.is_relative()), @keyword)
+fn Run.direction(self, text: Str) -> Direction {
+  last = @list.last_where(it => it.number.is_relative()) else return :anywhere
+  end = end_of(text, last, @keyword)
   next = first_word(text[end..].trim_prefix(",").trim_start())
-  if next.equals_no_case_ascii("above") { end } else { none }
+  if next.equals_no_case_ascii("above") { :above(end) } else { :anywhere }
 }
 
 fn Run.cuts(self) -> List<Cut> {

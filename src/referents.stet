@@ -1,6 +1,6 @@
 // Finds the clauses that a citation points at, in one version of a contract. Clauses are named here
 // by their positions.
-import ./citations { Citation }
+import ./citations { Citation, Direction }
 import ./clauses { Clause, Span, span_of }
 import ./items { Certainty }
 import ./numbers { Number }
@@ -63,11 +63,11 @@ pub fn Finder.resolve(self, citation: Citation, candidates: Candidates) -> Resol
   first = citation.range_start else last
   if first.is_in_schedule() and last.is_in_schedule() { return @resolve_in_schedules(first, last) }
   other_end = citation.range_start else citation.range_end
-  found = nearest_candidate(candidates, last, other_end, citation.above)
+  found = @nearest_candidate(last, other_end, citation.direction, candidates)
     else @clause_or_item(last, :doubtful)
   var spans: List<Span> = [found.span]
   if citation.range_start is not none {
-    start = nearest_candidate(candidates, first, last, citation.above)
+    start = @nearest_candidate(first, last, citation.direction, candidates)
       else @clause_or_item(first, :doubtful)
     spans = @range(start, found, is_roman: numbers.is_roman_range(first, last))
   }
@@ -117,20 +117,18 @@ data Referent { key: Text, span: Span, item: Item? = none }
 fn Finder.clause_or_item(self, number: Number, needed: Certainty) -> Referent {
   span = span_of(@clauses, number)
   if not span.is_empty() { return Referent { key: number.key, span } }
-  at = @ancestors(number).first() else return Referent { key: number.key, span }
-  @item_in(at, number, needed) else Referent { key: number.key, span }
+  parent = number.ancestor_keys().first_where(key => @positions.has(key))
+    else return Referent { key: number.key, span }
+  at = @positions[parent]
+  labels = number.parts[@clauses[at].number.parts.size..]
+  if @items.has(at, labels, needed) {
+    @item_in(at, labels)
+  } else {
+    Referent { key: number.key, span }
+  }
 }
 
-// A number as an item inside the text of a clause above it, if each of its labels is there.
-fn Finder.item_in(
-  self,
-  at: Size,
-  number: Number,
-  needed: Certainty,
-  before: Size? = none,
-) -> Referent? {
-  labels = number.parts[@clauses[at].number.parts.size..]
-  if not labels.all(label => @items.has(at, label, needed, before)) { return none }
+fn Finder.item_in(self, at: Size, labels: [Text]) -> Referent {
   Referent {
     key: @clauses[at].number.key,
     span: Span { start: at, end: at + 1 },
@@ -140,63 +138,92 @@ fn Finder.item_in(
 
 // ## Items alone, as in "paragraph (a)"
 
-// For each relative number that a clause cites, by its key and its `above`, what it would be under
-// that clause's own number, then under that less its last part, and so on.
-pub type Candidates = Map<(Text, Size?), List<Referent>>
+// What an item alone would be under one number. It `is_below` if that's under the citing clause.
+data Candidate { referent: Referent, is_below: Bool = false }
 
-pub fn Finder.candidates(self, at: Size, cited: [Citation]) -> Candidates {
-  var found = Candidates()
+// For each item alone that one clause cites, by its key, what it would be at each level: under that
+// clause's own number, then under that less its last part, and so on.
+pub type Candidates { citing: Size, by_key: Map<Text, List<Candidate>> = Map() }
+
+pub fn Finder.candidates(self, citing: Size, cited: [Citation]) -> Candidates {
+  var found = Candidates { citing }
   if not cited.any(it => it.number.is_relative()) { return found }
-  citing = @clauses[at].number
-  bases = [citing] + citing.ancestors()
+  own = @clauses[citing].number
+  bases = [own] + own.ancestors()
   for citation in cited {
-    number = citation.number
-    if not number.is_relative() or found.has((number.key, citation.above)) { continue }
-    found[(number.key, citation.above)] = bases.map(base => @candidate_under(base, citation, at))
+    alone = citation.number
+    if not alone.is_relative() or found.by_key.has(alone.key) { continue }
+    found.by_key[alone.key] = bases.map(base => @candidate_under(base, alone, own))
   }
 
   found
 }
 
-// Chooses among a number's candidates. It's none if the number isn't relative.
-fn nearest_candidate(
-  candidates: Candidates,
+// A doubtful item mustn't hide the one further up that an item alone may mean.
+fn Finder.candidate_under(self, base: Number, alone: Number, citing: Number) -> Candidate {
+  number = alone.under(base) else {
+    end = span_of(@clauses, base).end
+    return Candidate {
+      referent: Referent { key: base.key + alone.key, span: Span { start: end, end } },
+    }
+  }
+
+  Candidate {
+    referent: @clause_or_item(number, :certain),
+    is_below: number.parts.size > citing.parts.size and citing.covers(number),
+  }
+}
+
+// Chooses among a number's candidates. It's none if the number isn't an item alone.
+fn Finder.nearest_candidate(
+  self,
   number: Number,
   other_end: Number?,
-  above: Size?,
+  direction: Direction,
+  candidates: Candidates,
 ) -> Referent? {
-  own = try candidates.get((number.key, above))
-  other = candidates.get(((other_end else number).key, above)) else own
-  ends = List.filled_by(own.size, level => (own[level].span, other[level].span))
+  own = try candidates.by_key.get(number.key)
+  at = candidates.citing
+  spans = @spans_by_level(number, own, direction, at)
+  level = if other_end is some(end) and candidates.by_key.get(end.key) is some(other) {
+    level_of_range(spans, @spans_by_level(end, other, direction, at))
+  } else {
+    spans.find_where(it => not it.is_empty()) else 0
+  }
 
-  // A range stays within one list if it can, even if its ends are missing from that.
-  level = ends.find_where(((it, end)) => not it.is_empty() and not end.is_empty())
+  if direction is :anywhere or not own[level].is_below { return own[level].referent }
+  if spans[level].is_empty() {
+    return Referent { key: @clauses[at].number.key, span: spans[level] }
+  }
+
+  @item_in(at, number.parts[level..])
+}
+
+// With "above", all that counts of a candidate that's below is an earlier item in the citing text.
+fn Finder.spans_by_level(
+  self,
+  alone: Number,
+  all: [Candidate],
+  direction: Direction,
+  citing: Size,
+) -> List<Span> {
+  List.filled_by(all.size, level => match direction {
+    :above(list_end) if all[level].is_below => {
+      is_earlier = @items.has(citing, alone.parts[level..], :certain, before: list_end)
+      Span { start: citing, end: if is_earlier { citing + 1 } else { citing } }
+    }
+    else => all[level].referent.span
+  })
+}
+
+// A range stays within one list if it can, even if its ends are missing from that.
+fn level_of_range(own: [Span], other: [Span]) -> Size {
+  ends = List.filled_by(own.size, level => (own[level], other[level]))
+  ends.find_where(((it, end)) => not it.is_empty() and not end.is_empty())
     else ends.find_where(((it, _)) => not it.is_empty())
     else ends.find_where(((_, end)) => not end.is_empty())
     else ends.find_where(((it, end)) => not it.joined(end).is_empty())
     else 0
-  own[level]
-}
-
-// A doubtful item mustn't hide the one further up that a relative number may mean.
-fn Finder.candidate_under(self, base: Number, cited: Citation, citing: Size) -> Referent {
-  number = cited.number.under(base) else {
-    end = span_of(@clauses, base).end
-    return Referent { key: base.key + cited.number.key, span: Span { start: end, end } }
-  }
-
-  own = @clauses[citing].number
-  if cited.above is some(end) and own.covers(number) and number.key != own.key {
-    return @earlier_own_item(citing, number, end)
-  }
-
-  @clause_or_item(number, :certain)
-}
-
-// Looks for a number that's under a clause in just that clause's own text, up to `end`.
-fn Finder.earlier_own_item(self, at: Size, number: Number, end: Size) -> Referent {
-  @item_in(at, number, :certain, before: end)
-    else Referent { key: @clauses[at].number.key, span: Span { start: at, end: at } }
 }
 
 // ## Ranges
