@@ -2,7 +2,7 @@
 // their positions.
 import ./citations { Citation, Found, Scope, Setting }
 import ./clauses { Clause, Span, are_in_order, span_of }
-import ./definitions { Definition, Reliance }
+import ./scopes { Definition, Reliance }
 import ./lead_ins
 import ./numbers { Kind, no_schedule }
 import ./referents { Finder, Item }
@@ -76,17 +76,17 @@ pub fn Reading.reason_keys(self) -> Set<Reason> {
 pub type Outline {
   pub readonly clauses: List<Clause>,
   pub readonly readings: List<Reading>,
-  pub readonly definitions: definitions.Index,
+  pub readonly definitions: scopes.Index,
 }
   claim @readings.size == @clauses.size and are_in_order(@clauses)
-  claim definitions.are_scopes(@definitions.scopes, @clauses)
+  claim scopes.are_scopes(@definitions.scopes, @clauses)
   claim every at, reading in @readings {
     every link in reading.links { is_in_scope(link, at, @clauses, @definitions) }
   }
 
 // Whether a term only leads to definitions that count for the clause at `at`, and their
 // sub-clauses.
-spec fn is_in_scope(link: Link, at: Int, clauses: [Clause], index: definitions.Index) -> Bool {
+spec fn is_in_scope(link: Link, at: Int, clauses: [Clause], index: scopes.Index) -> Bool {
   :uses_term(name) = link.reason else return true
   clauses.get(at) is some(user) and any term: Text {
     leads_to(name, link.targets, index.of(term, user.number.schedule_key()), clauses)
@@ -106,7 +106,7 @@ data Reader {
   clauses: [Clause],
   kinds: [Kind],
   finder: Finder,
-  definitions: definitions.Index,
+  definitions: scopes.Index,
   room: Int,  // for more dependencies
 }
 
@@ -124,7 +124,7 @@ pub fn of(clauses: [Clause], kinds: [Kind], limit: Int = max_dependencies) -> Ou
     clauses,
     kinds,
     finder: Finder(clauses),
-    definitions: definitions.Index(clauses),
+    definitions: scopes.Index(clauses),
     room: limit,
   }
 
