@@ -2,8 +2,9 @@
 // named here with plain marks, and a schedule by its key.
 import ./citations { after_words, first_word }
 import ./clauses { Clause, are_in_order, span_of }
+import ./definitions { Manner }
 import ./numbers { Kind, no_schedule }
-import ./terms { Glossary, Manner, Rival }
+import ./terms { Glossary, Rival }
 import ./tokens
 
 const local_openings: List<Text> = ["in this ", "for the purposes of this "]  // and then a kind
@@ -50,7 +51,7 @@ pub fn Index.new(clauses: [Clause]) -> Index {
   scopes = scopes_of(clauses)
   var by_scope = Map<Text, ByTerm>()
   for at, clause in clauses {
-    for name, manner in terms.definitions_in(clause.text) {
+    for name, manner in definitions.find(clause.text) {
       edit by_term = by_scope.get_or_insert(scopes[at], Map())
       edit known = by_term.get_or_insert(tokens.with_plain_marks(name), [])
       if known.last()?.at != at { known.push(Definition { at, name, manner }) }
