@@ -6,7 +6,15 @@ const max_term_tokens = 16
 const max_phrase_tokens = 5
 const max_words_before_means = 12
 
-const phrases_with_means: List<Text> = ["means", "mean", "shall mean", "will mean"]
+// Where a "means" is. Directly after a quotation, any form of it defines a term. Elsewhere, "mean",
+// "will mean" and "means of" are too often ordinary words, so only "means" and "shall mean" do.
+// With no quotation marks, only capitals show where the term ends, so those have to be in lower
+// case.
+table Position    | takes_any_form: Bool | takes_any_case: Bool {
+  after_quotation | true                 | true
+  later_on        | false                | true
+  after_unquoted  | false                | false
+}
 
 const other_defining_phrases: List<Text> = [
   ":",
@@ -67,12 +75,29 @@ pub fn find(text: Str) -> Map<Text, Manner> {
 // How the words after a quotation define it, if they do.
 fn manner_after(words: [Token], quotation: Quotation) -> Manner? {
   rest = words[quotation.end..]
-  if begins_with_one_of(rest, phrases_with_means) { return :with_means }
+  if begins_with_means(rest, :after_quotation) { return :with_means }
   if later_means(words, quotation) is some(at) {
     return if leads_to_means(words[quotation.end..at]) { :with_means } else { :otherwise }
   }
 
   if begins_with_one_of(rest, other_defining_phrases) { :otherwise } else { none }
+}
+
+fn begins_with_means(words: [Token], position: Position) -> Bool {
+  first = words.first()?.text else return false
+  next = words.get(1)?.text else ""
+  if position.reads(first, "means") {
+    return position.takes_any_form or not position.reads(next, "of")
+  }
+
+  if position.reads(first, "mean") { return position.takes_any_form }
+  position.reads(next, "mean")
+    and (position.reads(first, "shall")
+      or (position.takes_any_form and position.reads(first, "will")))
+}
+
+fn Position.reads(self, typed: Str, word: Str) -> Bool {
+  if @takes_any_case { typed.equals_no_case_ascii(word) } else { typed == word }
 }
 
 // Whether a "means" is a quotation's own, given the tokens between them. It isn't in `(other than
@@ -150,7 +175,7 @@ fn later_means(words: [Token], quotation: Quotation) -> Size? {
   if has_full_stop or not tokens.is_capitalized(quotation.term) { return none }
   var count = 0, is_in_word = false
   for at in quotation.end..words.size {
-    if begins_with_means(words[at..]) { return at }
+    if begins_with_means(words[at..], :later_on) { return at }
     if is_full_stop(words[at..]) or words[at].text == ";" or is_quotation_mark(words, at) { break }
 
     // Only a space ends a word, so "third-party" and "4.2(b)" are one each.
@@ -164,12 +189,6 @@ fn later_means(words: [Token], quotation: Quotation) -> Size? {
   }
 
   none
-}
-
-fn begins_with_means(words: [Token]) -> Bool {
-  next = words.get(1)?.text else ""
-  (words[0].text.equals_no_case_ascii("means") and not next.equals_no_case_ascii("of"))
-    or (words[0].text.equals_no_case_ascii("shall") and next.equals_no_case_ascii("mean"))
 }
 
 // Whether these tokens begin with a full stop, and not the point of "4.2".
@@ -243,9 +262,7 @@ fn begins_with_one_of(words: [Token], phrases: [Text]) -> Bool {
 // The term in a clause that begins like `Business Day means`.
 fn unquoted_term(text: Str, words: [Token]) -> Text? {
   size = try words.first_items(max_term_tokens + 1).find_where(word => not is_in_title(word.text))
-  next = words.get(size + 1)?.text
-  is_defined = (words[size].text == "means" and next != "of")
-    or (words[size].text == "shall" and next == "mean")
+  is_defined = begins_with_means(words[size..], :after_unquoted)
   if not is_defined or not tokens.is_capitalized(words[0].text) or pronouns.has(words[0].text) {
     return none
   }

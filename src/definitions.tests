@@ -116,6 +116,22 @@ test "a full stop counts though it's inside the quotation marks" {
   expect defined_in(`It's marked "Fragile." That means glass.`) == []
 }
 
+test "the less that marks a term out, the fewer forms of means define it" {
+  (means, after_quotation, later_on, after_unquoted) = each(
+    ("means", true, true, true),
+    ("shall mean", true, true, true),
+    ("MEANS", true, true, false),
+    ("shall MEAN", true, true, false),
+    ("mean", true, false, false),
+    ("will mean", true, false, false),
+    ("means of", true, false, false),
+    ("shall", false, false, false),
+  )
+  expect defined_in("A “Fee” {means} this.").has("Fee") == after_quotation
+  expect defined_in("A “Fee” of a party {means} this.").has("Fee") == later_on
+  expect defined_in("Fee {means} this.").has("Fee") == after_unquoted
+}
+
 test "terms may share a later means" {
   expect defined_in(`A "Parent" or "Owner" of a party means this.`) == ["Parent", "Owner"]
 }
