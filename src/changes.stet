@@ -5,7 +5,7 @@ part meaning, proofs/changes
 import ./clauses { Clause }
 import ./numbers { no_schedule }
 import ./outline { Link, Outline, Reading, Reason }
-import ./terms
+import ./uses
 
 // A reference that no longer covers the clauses in `lost`, and now covers those in `gained`. These
 // are positions in the new version.
@@ -316,13 +316,13 @@ fn Comparison.broken_terms(self) -> List<Breakage> {
     }
 
     if not has_lost_common_terms and not was.has_local_terms(old_schedule) { continue }
-    former = was.glossaries_for(old_schedule)
-    for used in terms.used_in(clause.text, now.glossaries_for(schedule), former) {
+    vocabularies = [now.vocabulary(schedule), was.vocabulary(old_schedule)]
+    for term in uses.main_terms(clause.text, vocabularies) {
       invariant found.all(it => @is_lost_term(it))
 
-      if now.of(used.term, schedule).is_empty() {
-        name = was.of(used.term, old_schedule)[0].name
-        prove if @old_positions[at] is some(before) { @has_lost(before, at, used.term, name) }
+      if now.of(term, schedule).is_empty() {
+        name = was.of(term, old_schedule)[0].name
+        prove if @old_positions[at] is some(before) { @has_lost(before, at, term, name) }
         found.push(Breakage { at, reason: :uses_term(name) })
       }
     }

@@ -2,12 +2,13 @@
 // their positions.
 import ./citations { Citation, Found, Scope, Setting }
 import ./clauses { Clause, Span, are_in_order, span_of }
-import ./scopes { Definition, Reliance }
+import ./scopes { Definition }
 import ./lead_ins
 import ./numbers { Kind, no_schedule }
 import ./referents { Finder, Item }
 import ./refusal { Refusal }
 import ./tokens
+import ./uses { Use }
 
 const max_dependencies = 1_000_000
 
@@ -228,8 +229,8 @@ fn Reader.read(edit self, at: Size) -> Reading {
     })
   }
 
-  uses = @definitions.used_by(at, clause)
-  for used in uses {
+  terms = uses.of(clause, at, @definitions)
+  for used in terms {
     invariant if are_in_order(@clauses) {
       every link in links { is_in_scope(link, at, @clauses, @definitions) }
     }
@@ -248,15 +249,16 @@ table words_for(scope: Scope) -> Str {
   :this_part                 => "this part's "
 }
 
-fn Reader.term_link(edit self, at: Size, used: Reliance) -> Link {
+fn Reader.term_link(edit self, at: Size, used: Use) -> Link {
   claim if succeeds and are_in_order(@clauses) { is_in_scope(result, at, @clauses, @definitions) }
 
   schedule = @clauses[at].number.schedule_key()
   all = @definitions.of(used.term, schedule)
 
   // Naming the contract's term is no use of a local one, whose edits would then reach outside.
-  others =
-    all.filter(it => it.at != at and not (used.is_only_named and @definitions.is_local(it.at)))
+  others = all.filter(
+    it => it.at != at and not (used.basis is :only_named and @definitions.is_local(it.at))
+  )
   spans = others.map(it => span_of(@clauses, @clauses[it.at].number))
   prove if are_in_order(@clauses) {
     every span in spans {
@@ -268,7 +270,7 @@ fn Reader.term_link(edit self, at: Size, used: Reliance) -> Link {
     }
   }
 
-  Link { ..@link(:uses_term(all[0].name), spans), is_shared: used.is_shared }
+  Link { ..@link(:uses_term(all[0].name), spans), is_shared: used.basis is :shared }
 }
 
 fn first_links(links: [Link]) -> Map<Size, Size> {

@@ -4,7 +4,7 @@ import ./citations { after_words, first_word }
 import ./clauses { Clause, are_in_order, span_of }
 import ./definitions { Manner }
 import ./numbers { Kind, no_schedule }
-import ./terms { Glossary, Rival }
+import ./spellings { Glossary, Term, Vocabulary }
 import ./tokens
 
 const local_openings: List<Text> = ["in this ", "for the purposes of this "]  // and then a kind
@@ -62,7 +62,13 @@ pub fn Index.new(clauses: [Clause]) -> Index {
   }
 
   var glossaries = Map<Text, Glossary>()
-  for scope, by_term in by_scope { glossaries[scope] = Glossary(by_term.keys()) }
+  for scope, by_term in by_scope {
+    glossaries[scope] = Glossary(by_term.map((name, all) => Term {
+      name,
+      has_means: all.any(it => it.manner is :with_means),
+    }))
+  }
+
   Index { scopes, by_scope, glossaries }
 }
 
@@ -137,54 +143,21 @@ pub fn Index.filed(self, term: Str, scope: Str) -> [Definition] {
   @by_scope.get(scope)?.get(term) else []
 }
 
-// A term that a clause relies on. It `is_only_named` if the clause defines it for the whole
-// contract and doesn't have it again. It `is_shared` if the clause only has it as another term's
-// spelling.
-pub data Reliance { term: Text, is_only_named: Bool = false, is_shared: Bool = false }
-
-// The terms that the clause at this position relies on, each once.
-pub fn Index.used_by(self, at: Size, clause: Clause) -> List<Reliance> {
-  schedule = clause.number.schedule_key()
-  var found = List<Reliance>(), shared = Set<Text>()
-  for used in terms.used_in(clause.text, @glossaries_for(schedule)) {
-    is_only_named = used.times == 1 and @defines_throughout(at, used.term)
-    for rival in used.rivals {
-      if not is_only_named and @counts_beside(rival, used.term, schedule) { shared.add(rival.term) }
-    }
-
-    found.push(Reliance { term: used.term, is_only_named })
-  }
-
-  for edit it in found {
-    if shared.swap_remove(it.term) { it.is_only_named = false }
-  }
-
-  found + shared.keys().sorted().map(term => Reliance { term, is_shared: true })
-}
-
-// Of two terms that share a spelling, one is local and one the contract's. A local one keeps its
-// plural and its singular, and only shuts out the contract's if it has "means".
-fn Index.counts_beside(self, rival: Rival, winner: Str, schedule: Str) -> Bool {
-  own = @filed(winner, schedule)
-  if own.is_empty() { rival.is_other_number } else { own.all(it => it.manner is :otherwise) }
-}
-
 // Whether a clause defines a term for the whole contract.
-fn Index.defines_throughout(self, at: Size, term: Str) -> Bool {
+pub fn Index.defines_throughout(self, at: Size, term: Str) -> Bool {
   common = @filed(term, no_schedule)
   common.get(common.partition_point(it => it.at < at))?.at == at
 }
 
 pub fn Index.is_local(self, at: Size) -> Bool { @scopes[at] != no_schedule }
 
-// The terms that count in a schedule.
-pub fn Index.glossaries_for(self, schedule: Str) -> List<read Glossary> {
+pub fn Index.vocabulary(self, schedule: Str) -> Vocabulary {
   from self
 
-  var found = List<read Glossary>()
-  if @glossaries.get(no_schedule) is some(common) { found.push(common) }
-  if schedule != no_schedule and @glossaries.get(schedule) is some(local) { found.push(local) }
-  found
+  Vocabulary {
+    common: @glossaries.get(no_schedule),
+    local: if schedule == no_schedule { none } else { @glossaries.get(schedule) },
+  }
 }
 
 pub fn Index.has_local_scopes(self) -> Bool { @scopes.any(scope => scope != no_schedule) }
