@@ -115,7 +115,7 @@ fn Comparison.find_changes(self) -> List<Change> {
 
     is_reworded = reading.wording != @before.readings[before].wording
     var repointings = @repointings(@before.readings[before], reading)
-    if has_scopes and not is_reworded { repointings.append(@rescopings(before, after)) }
+    if has_scopes and not is_reworded { repointings.append(@terms_gained_or_lost(before, after)) }
     if is_reworded or not repointings.is_empty() {
       found.push(:altered(before, after, repointings))
     }
@@ -183,25 +183,26 @@ fn Comparison.repointings(self, before: Reading, after: Reading) -> List<Repoint
 }
 
 // The terms that a clause has lost or gained because a definition stopped or started counting for
-// it. Only one version has a link for each, and no other change need lead to the clause.
-fn Comparison.rescopings(self, before: Size, after: Size) -> List<Repointing> {
+// it, or for a spelling that it has. Only one version has a link for each, and no other change need
+// lead to the clause.
+fn Comparison.terms_gained_or_lost(self, before: Size, after: Size) -> List<Repointing> {
   proved require @has_local_scopes()
 
-  claim result.is_empty() != @is_rescoped(before, after)
+  claim result.is_empty() != @gains_or_loses_a_term(before, after)
 
   old_reasons = @before.readings[before].reason_keys()
   new_reasons = @after.readings[after].reason_keys()
   var found = List<Repointing>()
   for link in @before.readings[before].links {
     if not new_reasons.has(link.reason.key())
-        and @is_out_of_scope(link, is_old: true, before, after) {
+        and @is_out_of_scope_or_unshared(link, is_old: true, before, after) {
       found.push(Repointing { reason: link.reason, lost: @old_survivors(link.targets), gained: [] })
     }
   }
 
   for link in @after.readings[after].links {
     if not old_reasons.has(link.reason.key())
-        and @is_out_of_scope(link, is_old: false, after, before) {
+        and @is_out_of_scope_or_unshared(link, is_old: false, after, before) {
       found.push(Repointing { reason: link.reason, lost: [], gained: @new_survivors(link.targets) })
     }
   }
@@ -211,7 +212,13 @@ fn Comparison.rescopings(self, before: Size, after: Size) -> List<Repointing> {
 
 // Whether a term that a clause only uses `here` has its definition word for word `there`, in the
 // other version, where it doesn't count for the clause or no longer shares another's spelling.
-fn Comparison.is_out_of_scope(self, link: Link, is_old: Bool, here: Size, there: Size) -> Bool {
+fn Comparison.is_out_of_scope_or_unshared(
+  self,
+  link: Link,
+  is_old: Bool,
+  here: Size,
+  there: Size,
+) -> Bool {
   :uses_term(term) = link.reason.key() else return false
   version = @version(is_old)
   other = @version(not is_old)

@@ -21,7 +21,7 @@ pub spec fn Comparison.is_only_renumbering(self) -> Bool {
     and every at, now in @after.readings {
       @old_positions[at] is some(was)
         and @means_the_same(@before.readings[was], now)
-        and not @is_rescoped(was, at)
+        and not @gains_or_loses_a_term(was, at)
         and now.broken.all(number => @before.readings[was].broken.any(it => it.key == number.key))
     }
 }
@@ -101,14 +101,20 @@ pub spec fn Comparison.is_repointed_at(self, was: Reading, j: Int, link: Link) -
 
 // Whether a clause uses a term in just one version, though the other has a definition with the same
 // words. That's local to another schedule, or else the term has stopped sharing another's spelling.
-pub spec fn Comparison.is_rescoped(self, was: Int, at: Int) -> Bool {
+pub spec fn Comparison.gains_or_loses_a_term(self, was: Int, at: Int) -> Bool {
   (@before.definitions.scopes.any(it => it != no_schedule)
       or @after.definitions.scopes.any(it => it != no_schedule))
-    and (is_shut_out(@before, was, @after, at, @new_positions)
-      or is_shut_out(@after, at, @before, was, @old_positions))
+    and (is_shut_out_or_unshared(@before, was, @after, at, @new_positions)
+      or is_shut_out_or_unshared(@after, at, @before, was, @old_positions))
 }
 
-spec fn is_shut_out(one: Outline, here: Int, other: Outline, there: Int, twins: [Size?]) -> Bool {
+spec fn is_shut_out_or_unshared(
+  one: Outline,
+  here: Int,
+  other: Outline,
+  there: Int,
+  twins: [Size?],
+) -> Bool {
   0 <= here < one.clauses.size
     and 0 <= there < other.clauses.size
     and any link in one.readings[here].links {
@@ -135,7 +141,7 @@ pub spec fn Comparison.has_cause(self, change: Change) -> Bool {
     :altered(was, at, _) => {
       at < @old_positions.size
         and @old_positions[at] == was
-        and (@is_rescoped(was, at)
+        and (@gains_or_loses_a_term(was, at)
           or not @means_the_same(@before.readings[was], @after.readings[at]))
     }
   }
@@ -153,7 +159,7 @@ pub spec fn Comparison.has_new_meaning(self, at: Int) -> Bool {
   some(some(was)) = @old_positions.get(at) else return true
   @before.readings[was].wording != @after.readings[at].wording
     or @is_repointed(@before.readings[was], @after.readings[at])
-    or @is_rescoped(was, at)
+    or @gains_or_loses_a_term(was, at)
 }
 
 // ## Broken references
