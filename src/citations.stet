@@ -2,9 +2,8 @@
 // or "Sections 3, 5 and 7 to 9".
 part references
 
-import unicode
 import ./numbers { Kind, Level, Number }
-import ./tokens { Token }
+import ./tokens { Token, after_words, begins_with_word, first_word }
 
 const keywords: List<Text> = [
   "§", "article", "clause", "paragraph", "part", "section", "subclause", "subparagraph",
@@ -319,10 +318,6 @@ fn is_of_something_else(rest: Str) -> Bool {
   words = rest.first_bytes(max_word_size).lower_ascii()
   name = words.strip_prefix(" of ") else return false
   not begins_with_word(name, "this")
-}
-
-fn begins_with_word(text: Str, word: Str) -> Bool {
-  text.starts_with(word) and tokens.split(text.first_bytes(max_word_size)).first()?.text == word
 }
 
 // Whether they're like " of Schedule 1" or " of Part B of the Annex".

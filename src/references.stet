@@ -313,13 +313,6 @@ fn has_number(text: Str, keyword: Keyword) -> Bool {
 
 fn is_agreement(word: Str) -> Bool { word.lower_ascii() is "agreement" | "contract" }
 
-// What follows these words, if a text begins with them in any case.
-pub fn after_words(text: Str, words: Str) -> Str? {
-  if text.first_bytes(words.size).equals_no_case_ascii(words) { text[words.size..] } else { none }
-}
-
-pub fn first_word(text: Str) -> Str { unicode.split_prefix_where(text, tokens.is_word_char).0 }
-
 // ## Ranges that say their keyword again, as "clause 3 to clause 5" does
 
 // In the body a list of parts may too, since the "Part A" of "Part A and Part B of Schedule 2" can

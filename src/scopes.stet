@@ -1,11 +1,10 @@
 // Says which clauses of one version define each term, and where those definitions count. A term is
 // named here with plain marks, and a schedule by its key.
-import ./citations { after_words, first_word }
 import ./clauses { Clause, are_in_order, span_of }
 import ./definitions { Manner }
 import ./numbers { Kind, no_schedule }
 import ./spellings { Glossary, Term, Vocabulary }
-import ./tokens
+import ./tokens { after_words, first_word }
 
 const local_openings: List<Text> = ["in this ", "for the purposes of this "]  // and then a kind
 

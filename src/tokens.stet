@@ -1,4 +1,4 @@
-// Splits a clause's text into words and single marks.
+// Splits a clause's text into words and single marks, and reads the words that a text begins with.
 import unicode
 
 // `start` and `end` are byte offsets in the clause's text. In `text`, an apostrophe or a hyphen is
@@ -41,6 +41,17 @@ pub fn split(text: Str) -> List<Token> {
 pub fn is_word(token: Str) -> Bool { token.chars.first() is some(c) and is_word_char(c) }
 
 pub fn is_capitalized(word: Str) -> Bool { word.chars.first() is some(c) and unicode.is_upper(c) }
+
+// What follows these words, if a text begins with them in any case.
+pub fn after_words(text: Str, words: Str) -> Str? {
+  if text.first_bytes(words.size).equals_no_case_ascii(words) { text[words.size..] } else { none }
+}
+
+pub fn first_word(text: Str) -> Str { unicode.split_prefix_where(text, is_word_char).0 }
+
+pub fn begins_with_word(text: Str, word: Str) -> Bool {
+  text.starts_with(word) and not is_word(text[word.size..])
+}
 
 expect split("The Café’s fee: £1.50").map(token => token.text)
   == ["The", "Café", "'", "s", "fee", ":", "£", "1", ".", "50"]
