@@ -1,8 +1,9 @@
 // Finds numbered references in a clause's text, such as "clause 4.2", "paragraph (a)", "Schedule 2"
 // or "Sections 3, 5 and 7 to 9".
-part references
+part references, owners
 
 import ./numbers { Kind, Level, Number }
+import ./titles
 import ./tokens { Token, after_words, begins_with_word, first_word }
 
 const keywords: List<Text> = [
@@ -11,8 +12,6 @@ const keywords: List<Text> = [
 ]
 
 const abbreviations: List<Text> = ["art", "cl", "para", "sec"]  // which need a full stop
-const codes: List<Text> = ["C.F.R.", "U.S.C."]
-const statutes: List<Text> = ["Act", "Code", "Directive", "GDPR", "Regulation", "Regulations"]
 
 const units: List<Text> = [
   "%", "percent", "hour", "day", "week", "month", "year", "business", "calendar",
@@ -26,18 +25,10 @@ const months: List<Text> = [
 
 const digits = ascii_set_where(c => c.is_digit())
 const keyword_prefixes: List<Text> = ["§", "sub-", "sub\u{2010}", "sub\u{2011}"]
-const closing_marks = ascii_set(",.;:)")
-const title_marks = ascii_set(",()")
 
-const max_word_size = 16
 const max_unit_size = 32
 const max_joiner_size = 32
 const max_caption_size = 100
-const max_title_size = 200
-
-// Whose a number is, if it leaves that to the clause that cites it. The `nearest` is that clause's
-// part if it has the number, and else its schedule.
-pub type Scope = contract | this_schedule | this_part | nearest
 
 // Where an item alone may be. One that's cited as "above" isn't in a sub-clause of the citing
 // clause, or in the text that comes after its list.
@@ -292,94 +283,4 @@ fn caption_size(rest: Str) -> Size? {
   }
 
   none
-}
-
-// ## Other documents
-
-// Whether the words before a § or a "Sec." end like "11 U.S.C. ".
-fn ends_in_a_code(before: Str) -> Bool { codes.any(code => before.trim_end().ends_with(code)) }
-
-// Whether the words after a number make it the title of a code, as in "clause 4 and 11 U.S.C.".
-fn begins_with_a_code(rest: Str) -> Bool { codes.any(code => rest.trim_start().starts_with(code)) }
-
-// Whether the words after a list of numbers say that they're another document's.
-fn names_another_document(rest: Str) -> Bool {
-  begins_with_word(rest.trim_start().trim_prefix("UK "), "GDPR")
-    or (rest.strip_prefix(" of ") is some(name) and is_another_document(name))
-}
-
-// Whether a text begins with the name of a statute or another agreement.
-fn is_another_document(name: Str) -> Bool {
-  names_another_agreement(name) or names_a_statute(name) or names_an_act(name)
-}
-
-// Whether they're like " of the Lease" or " of clause 4", and not " of this Agreement".
-fn is_of_something_else(rest: Str) -> Bool {
-  words = rest.first_bytes(max_word_size).lower_ascii()
-  name = words.strip_prefix(" of ") else return false
-  not begins_with_word(name, "this")
-}
-
-// Whether they're like " of Schedule 1" or " of Part B of the Annex".
-fn names_an_attachment(rest: Str) -> Bool {
-  name = after_words(skip_part(rest), " of ") else return false
-  kind_named(first_word(after_words(name, "the ") else name)) is not none
-}
-
-fn skip_part(rest: Str) -> Str {
-  part = after_words(rest, " of part ") else return rest
-  part[skip_captions(part, part.bytes.find_or_end(' '))..]
-}
-
-// Whether a name is like "the Escrow Agreement", and not "the Agreement" or "the Total Contract
-// Price".
-fn names_another_agreement(name: Str) -> Bool {
-  title = name.strip_prefix("the ") else return false
-  words = title.first_bytes(max_title_size).split(' ').list()
-  for at, word in words {
-    is_closed = word.trim_end_chars(closing_marks) != word
-    is_last = is_closed or not tokens.is_capitalized(words.get(at + 1) else "")
-    if is_last and (begins_with_word(word, "Agreement") or begins_with_word(word, "Contract")) {
-      return at > 0 and tokens.is_capitalized(words[at - 1])
-    }
-
-    is_in_title = tokens.is_capitalized(word) or (at > 0 and word is "and" | "of" | "&")
-    if is_closed or not is_in_title { return false }
-  }
-
-  false
-}
-
-// Whether it's like "the Companies Act".
-fn names_a_statute(name: Str) -> Bool {
-  for token in tokens.split(name.trim_prefix("the ").first_bytes(max_title_size)) {
-    if statutes.has(token.text) { return true }
-    if token.text is "Agreement" | "Contract" { return false }
-    if not tokens.is_capitalized(token.text) and token.text is not "and" | "of" | "(" | ")" {
-      return false
-    }
-  }
-
-  false
-}
-
-// Whether it's like "the Copyright, Designs and Patents Act". Only an Act's title may have
-// so much in it, since "Code" also ends phrases such as "the Supplier's Source Code".
-fn names_an_act(rest: Str) -> Bool {
-  title = rest.strip_prefix("the ") else return false
-  words = title.first_bytes(max_title_size).split(' ').list()
-  for at, word in words {
-    next = words.get(at + 1) else ""
-    if begins_with_word(word, "Act") {
-      return not (next == "of" and begins_with_word(words.get(at + 2) else "", "God"))
-    }
-
-    if word is "and" | "at" | "of" | "with" | "&" | "etc." { continue }
-    name = word.trim_chars(title_marks)
-    is_ours = name == "Agreement" or (name == "Contract" and next != "Terms")
-    is_in_title = tokens.is_capitalized(name) or name.to_u64() is not none
-    if is_ours or not is_in_title or name.trim_end_chars(closing_marks) != name { return false }
-  }
-
-  false
 }

@@ -14,9 +14,6 @@ pub data Found { citations: List<Citation>, wording: Text }
 // The bytes of a text from one offset up to another.
 type Cut = (Size, Size)
 
-// Whose numbers they're said to be, as in "clause 4 of this Agreement".
-type Owner = unsaid | agreement | schedule | part
-
 // Its `runs` go from the schedule down. `cuts` are its words that aren't wording, other than
 // theirs.
 data Reference { runs: List<Run>, owner: Owner, start: Size, end: Size, cuts: List<Cut> }
@@ -92,21 +89,6 @@ fn Run.direction(self, text: Str) -> Direction {
 
 fn Run.cuts(self) -> List<Cut> {
   [(@keyword.start, @keyword.end)] + @list.map(it => (it.start, it.end))
-}
-
-fn Reference.is_ours(self, text: Str, setting: Setting) -> Bool {
-  rest = text[@end..]
-  if @runs[0].keyword.kind is some(kind) {
-    is_elsewhere = names_another_document(rest)
-      or (rest.strip_prefix(" to ") is some(name) and is_another_document(name))
-    return setting.kinds.has(kind) and not (@owner is :unsaid and is_elsewhere)
-  }
-
-  run = @innermost()
-  is_elsewhere = (run.keyword.name is "§" | "sec" and ends_in_a_code(text[..@start]))
-    or (run.ends_in_an_item_alone() and is_of_something_else(text[run.end..]))
-    or (@owner is :unsaid and (names_another_document(rest) or names_an_attachment(rest)))
-  not is_elsewhere
 }
 
 // The runs that are dropped stay in the wording.
@@ -249,69 +231,6 @@ pub fn Citation.in_full(self, place: Number) -> Citation {
 }
 
 pub fn Citation.only_starts_range(self) -> Bool { @range_end is not none and @range_start is none }
-
-// ## Whose they are
-
-fn Reference.scope(self, setting: Setting) -> Scope {
-  if @has(:schedule) or not setting.is_in_schedule { return :contract }
-  match @owner {
-    :agreement => :contract
-    _ if @has(:part) => :this_schedule
-    :schedule => :this_schedule
-    :part => :this_part
-    :unsaid => if @innermost().keyword.is_paragraph() { :nearest } else { :contract }
-  }
-}
-
-fn Reference.is_to_the_body(self, setting: Setting) -> Bool {
-  not @has(:schedule) and @scope(setting) is :contract
-}
-
-// Reads words such as " of this Agreement", and says how much text they took. A schedule may also
-// be "to" it.
-fn read_owner(rest: Str, level: Level) -> (Owner, Size)? {
-  name = try (after_words(rest, " of ")
-    else if level is :schedule { after_words(rest, " to ") } else { none })
-  if after_words(name, "this ") is some(title) {
-    (owner, size) = try (read_own_heading(title)
-      else agreement_title_size(title).map(it => (Owner.agreement, it)))
-    return (owner, rest.size - title.size + size)
-  }
-
-  title = try after_words(name, "the ")
-  word = first_word(title)
-  if not is_agreement(word) or is_another_document(name) { return none }
-  (:agreement, rest.size - title.size + word.size)
-}
-
-// Reads the "Schedule" of "this Schedule". That of "this Schedule 2" begins a run of its own.
-fn read_own_heading(text: Str) -> (Owner, Size)? {
-  word = first_word(text)
-  keyword = try read_keyword(text, Token { text: word, start: 0, end: word.size })
-  if keyword.is_plural or has_number(text, keyword) { return none }
-  match keyword.level() {
-    :schedule => (:schedule, word.size)
-    :part => (:part, word.size)
-    :clause => none
-  }
-}
-
-// How long the "Services Agreement" is that a text begins with.
-fn agreement_title_size(text: Str) -> Size? {
-  for token in tokens.split(text.first_bytes(max_title_size)) {
-    if is_agreement(token.text) { return token.end }
-    is_in_title = tokens.is_capitalized(token.text) or token.text == "-"
-    if not is_in_title or (read_keyword(text, token) is some(it) and has_number(text, it)) { break }
-  }
-
-  none
-}
-
-fn has_number(text: Str, keyword: Keyword) -> Bool {
-  read_number(text, keyword.end, keyword) is not none
-}
-
-fn is_agreement(word: Str) -> Bool { word.lower_ascii() is "agreement" | "contract" }
 
 // ## Ranges that say their keyword again, as "clause 3 to clause 5" does
 
