@@ -1,39 +1,11 @@
-// Puts runs of numbers together into whole references, and says which of a text's words those are.
+// Puts runs of numbers together into whole references, such as "paragraph 4 of Schedule 2".
 part of citations
 
 const max_combinations = 25  // of lists at several levels, as in "Parts A and B of Annexes 1 and 2"
 
-// What a text's references depend on, apart from its words. `kinds` are those of the contract's
-// schedules, and any other kind is another document.
-pub data Setting { kinds: List<Kind> = [], is_in_schedule: Bool = false }
-
-// A text's references to this contract, in the order that they're written. `wording` is the rest of
-// it, which renumbering leaves alone.
-pub data Found { citations: List<Citation>, wording: Text }
-
-// The bytes of a text from one offset up to another.
-type Cut = (Size, Size)
-
 // Its `runs` go from the schedule down. `cuts` are its words that aren't wording, other than
 // theirs.
 data Reference { runs: List<Run>, owner: Owner, start: Size, end: Size, cuts: List<Cut> }
-
-pub fn find(text: Str, setting: Setting = Setting {}) -> Found {
-  var citations = List<Citation>(), cuts = List<Cut>()
-  for reference in take read_references(text, setting) {
-    cuts.append(reference.cuts + reference.runs.flat_map(run => run.cuts()))
-    scope = reference.scope(setting)
-    direction = reference.innermost().direction(text)
-    for citation in take combined(take reference.runs) {
-      own_scope: Scope = if citation.number.is_relative() { :contract } else { scope }
-      citations.push(Citation { ..citation, scope: own_scope, direction })
-    }
-  }
-
-  sort_as_written(edit citations)
-  cuts.sort()
-  Found { wording: without(text, cuts, citations), citations }
-}
 
 fn read_references(text: Str, setting: Setting) -> List<Reference> {
   var all = List<Reference>()
@@ -50,22 +22,6 @@ fn read_references(text: Str, setting: Setting) -> List<Reference> {
   for edit reference in all { reference.drop_unfollowed_runs(setting) }
   all.retain(it => not it.runs.is_empty())
   all
-}
-
-// A clause's text can't have a control character, so one marks where each citation was. Texts with
-// the same wording thus have as many citations.
-fn without(text: Str, cuts: [Cut], citations: [Citation]) -> Text {
-  var kept = "", at = 0, marked = 0
-  for (start, end) in cuts {
-    kept.add(text[at..start])
-    at = end
-    while citations.get(marked) is some(next) and next.start < end {
-      kept.push('\n')
-      marked += 1
-    }
-  }
-
-  kept + text[at..]
 }
 
 fn Reference.new(text: Str, take run: Run) -> Reference {
@@ -217,71 +173,4 @@ fn Citation.inside(self, outer: Citation, is_list: Bool) -> Citation? {
       (@range_end else @number).inside(outer.range_end else outer.number)
     },
   }
-}
-
-// This citation with the schedule or the part that its scope stands for.
-pub fn Citation.in_full(self, place: Number) -> Citation {
-  Citation {
-    number: @number.inside(place),
-    start: @start,
-    end: @end,
-    range_start: @range_start.map(it => it.inside(place)),
-    range_end: @range_end.map(it => it.inside(place)),
-  }
-}
-
-pub fn Citation.only_starts_range(self) -> Bool { @range_end is not none and @range_start is none }
-
-// ## Ranges that say their keyword again, as "clause 3 to clause 5" does
-
-// In the body a list of parts may too, since the "Part A" of "Part A and Part B of Schedule 2" can
-// be nothing else.
-fn Reference.after_joiner(self, text: Str, setting: Setting) -> Size? {
-  joiner = try read_joiner(text[@end..])
-  may_go_on =
-    joiner.is_range or (@innermost().keyword.level() is :part and not setting.is_in_schedule)
-  if may_go_on and not joiner.is_loose { @end + joiner.size } else { none }
-}
-
-// Both ends have to be in one place. With the same keyword, it's enough if just one says where, as
-// in "Part A to Part C of Schedule 2" or "Schedule 2, Part A to Part C".
-fn Reference.runs_on_to(self, next: Reference, setting: Setting) -> Bool {
-  first = @innermost()
-  last = next.innermost()
-  if last.keyword.is_plural or first.keyword.kind != last.keyword.kind { return false }
-  if first.keyword.level() != last.keyword.level() { return false }
-  is_said_once =
-    (@is_bare() and next.start == last.keyword.start) or (next.is_bare() and @end == first.end)
-  may_share = first.keyword.name == last.keyword.name
-    or (@is_to_the_body(setting) and next.is_to_the_body(setting))
-  (is_said_once and may_share)
-    or (@scope(setting) == next.scope(setting) and @place() == next.place())
-}
-
-fn Reference.is_bare(self) -> Bool { @runs.size == 1 and @owner is :unsaid }
-
-// The keys of the schedules and parts that its innermost numbers are in.
-fn Reference.place(self) -> List<Text> {
-  @runs[..@runs.size - 1].flat_map(run => run.list.map(it => copy it.number.key))
-}
-
-fn Reference.extend(edit self, take next: Reference, text: Str) {
-  is_range = read_joiner(text[@end..])?.is_range == true
-  @take_in_words_of(next)
-  @end = next.end
-  var outer = take next.runs
-  last = outer.pop() else panic("a reference has a run")
-  if @runs.size == 1 {
-    swap(edit @runs, edit outer)
-    @runs.append(outer)
-  } else {
-    @cuts.append(outer.flat_map(run => run.cuts()))
-  }
-
-  @cuts.push((last.keyword.start, last.keyword.end))
-  edit run = @runs[@runs.size - 1]
-  first_added = run.list.size
-  run.end = last.end
-  run.list.append(take last.list)
-  if is_range { end_range(edit run.list, first_added) }
 }
