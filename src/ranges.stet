@@ -1,22 +1,44 @@
 // Joins the ends of a range that says its keyword again, as "clause 3 to clause 5" does.
 part of citations
 
-// In the body a list of parts may too, since the "Part A" of "Part A and Part B of Schedule 2" can
-// be nothing else.
-fn Reference.after_joiner(self, text: Str, setting: Setting) -> Size? {
-  joiner = try read_joiner(text[@end..])
-  may_go_on =
-    joiner.is_range or (@innermost().keyword.level() is :part and not setting.is_in_schedule)
-  if may_go_on and not joiner.is_loose { @end + joiner.size } else { none }
+// A keyword that's said again: where it starts, and what it numbers. A range says its keyword again
+// if the repeat that its first end awaits is the one that comes. That's asked of runs, since an
+// "inclusive" after the second is part of it, and then of whole references, to join them.
+data Repeat { start: Size, level: Level, kind: Kind? }
+
+fn Keyword.as_repeat(self, start: Size) -> Repeat { Repeat { start, level: @level(), kind: @kind } }
+
+// The repeat that would make a range of the numbers that end here, or a list if it `may_be_list`.
+fn Keyword.awaited_repeat(self, text: Str, end: Size, may_be_list: Bool = false) -> Repeat? {
+  joiner = try read_joiner(text[end..])
+  goes_on = (joiner.is_range or may_be_list) and not joiner.is_loose
+  if goes_on { @as_repeat(end + joiner.size) } else { none }
+}
+
+// In the body a list of parts may say its keyword again too, since the "Part A" of "Part A and Part
+// B of Schedule 2" can be nothing else.
+fn join_repeats(take all: List<Reference>, text: Str, setting: Setting) -> List<Reference> {
+  joined(
+    all,
+    awaits: it => {
+      keyword = it.innermost().keyword
+      keyword.awaited_repeat(
+        text,
+        it.end,
+        may_be_list: keyword.level() is :part and not setting.is_in_schedule,
+      )
+    },
+    arrives_as: it => it.innermost().keyword.as_repeat(it.start),
+    fits: (a, b) => not b.innermost().keyword.is_plural and a.shares_a_place_with(b, setting),
+    join: (a, b) => a.extend(b, text),
+  )
 }
 
 // Both ends have to be in one place. With the same keyword, it's enough if just one says where, as
 // in "Part A to Part C of Schedule 2" or "Schedule 2, Part A to Part C".
-fn Reference.runs_on_to(self, next: Reference, setting: Setting) -> Bool {
+fn Reference.shares_a_place_with(self, next: Reference, setting: Setting) -> Bool {
   first = @innermost()
   last = next.innermost()
-  if last.keyword.is_plural or first.keyword.kind != last.keyword.kind { return false }
-  if first.keyword.level() != last.keyword.level() { return false }
   is_said_once =
     (@is_bare() and next.start == last.keyword.start) or (next.is_bare() and @end == first.end)
   may_share = first.keyword.name == last.keyword.name

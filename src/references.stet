@@ -10,15 +10,10 @@ data Reference { runs: List<Run>, owner: Owner, start: Size, end: Size, cuts: Li
 fn read_references(text: Str, setting: Setting) -> List<Reference> {
   var all = List<Reference>()
   for run in take read_runs(text) { all.push(Reference(text, run)) }
-  all = joined(all, it => it.after_of(text, setting), (a, b) => a.is_of(b), (a, b) => a.nest(b))
-  all = joined(all, it => it.after_comma(text), (a, b) => a.leads_to(b), (a, b) => a.nest(b))
+  all = nested(all, it => it.after_of(text, setting), (a, b) => a.is_of(b))
+  all = nested(all, it => it.after_comma(text), (a, b) => a.leads_to(b))
   all.retain(it => it.is_ours(text, setting))
-  all = joined(
-    all,
-    it => it.after_joiner(text, setting),
-    (a, b) => a.runs_on_to(b, setting),
-    (a, b) => a.extend(b, text),
-  )
+  all = join_repeats(all, text, setting)
   for edit reference in all { reference.drop_unfollowed_runs(setting) }
   all.retain(it => not it.runs.is_empty())
   all
@@ -57,30 +52,40 @@ fn Reference.drop_unfollowed_runs(edit self, setting: Setting) {
   if count > max_combinations and @runs.count(run => run.list.size > 1) > 1 { @runs.truncate(1) }
 }
 
-// Gives each reference the one that's at `next_start`, for as long as that `fits`.
-fn joined(
+// Gives each reference the later one that arrives as it awaits, for as long as that `fits`.
+fn joined<K: Key + Copy + Owned>(
   take all: List<Reference>,
-  next_start: fn(Reference) -> Size?,
+  awaits: fn(Reference) -> K?,
+  arrives_as: fn(Reference) -> K,
   fits: fn(Reference, Reference) -> Bool,
   join: fn(edit Reference, take Reference),
 ) -> List<Reference> {
-  var kept = List<Reference>(), waiting = Map<Size, Size>()
+  var kept = List<Reference>(), waiting = Map<K, Size>()
   for next in take all {
     var at = kept.size
-    if waiting.get(next.start) is some(earlier) and fits(kept[earlier], next) {
+    if waiting.get(arrives_as(next)) is some(earlier) and fits(kept[earlier], next) {
       at = earlier
       join(edit kept[at], next)
     } else {
       kept.push(next)
     }
 
-    if next_start(kept[at]) is some(start) { waiting[start] = at }
+    if awaits(kept[at]) is some(key) { waiting[key] = at }
   }
 
   kept
 }
 
 // ## Parts and paragraphs
+
+// Nests each reference with the one that's at `next_start`, for as long as that `fits`.
+fn nested(
+  take all: List<Reference>,
+  next_start: fn(Reference) -> Size?,
+  fits: fn(Reference, Reference) -> Bool,
+) -> List<Reference> {
+  joined(all, next_start, it => it.start, fits, (a, b) => a.nest(b))
+}
 
 fn Reference.after_of(self, text: Str, setting: Setting) -> Size? {
   name = try after_words(text[@end..], " of ")

@@ -73,16 +73,13 @@ const range_joiners: List<Text> = [
 const asides: List<Text> = [" above", " below", " hereof"]
 
 fn read_runs(text: Str) -> List<Run> {
-  var runs = List<Run>(), open_ranges = Set<(Size, Level, Kind?)>()  // by where each would go on
+  var runs = List<Run>(), awaited = Set<Repeat>()
   for token in tokens.split(text) {
     var keyword = read_keyword(text, token) else continue
-    keyword.is_said_again = open_ranges.has((keyword.start, keyword.level(), keyword.kind))
+    keyword.is_said_again = awaited.has(keyword.as_repeat(keyword.start))
     list = read_list(text, keyword)
     end = end_of(text, list.last() else continue, keyword)
-    if read_joiner(text[end..]) is some(joiner) and joiner.is_range and not joiner.is_loose {
-      open_ranges.add((end + joiner.size, keyword.level(), keyword.kind))
-    }
-
+    if keyword.awaited_repeat(text, end) is some(repeat) { awaited.add(repeat) }
     runs.push(Run { keyword, list, end })
   }
 
