@@ -19,7 +19,7 @@ pub data Citation {
   end: Size,
   range_start: Number? = none,
   range_end: Number? = none,
-  scope: Scope = :contract,
+  owner: Owner = :contract,
   direction: Direction = :anywhere,
 }
 
@@ -27,7 +27,7 @@ pub fn Citation.name(self) -> Text {
   if @range_start is some(first) { "{first} to {@number}" } else { @number.text() }
 }
 
-// This citation with the schedule or the part that its scope stands for.
+// This citation with the schedule or the part that its owner stands for.
 pub fn Citation.in_full(self, place: Number) -> Citation {
   Citation {
     number: @number.inside(place),
@@ -55,11 +55,11 @@ pub fn find(text: Str, setting: Setting = Setting {}) -> Found {
   var citations = List<Citation>(), cuts = List<Cut>()
   for reference in take read_references(text, setting) {
     cuts.append(reference.cuts + reference.runs.flat_map(run => run.cuts()))
-    scope = reference.scope(setting)
+    list_owner = reference.owner(setting)
     direction = reference.innermost().direction(text)
     for citation in take combined(take reference.runs) {
-      own_scope: Scope = if citation.number.is_relative() { :contract } else { scope }
-      citations.push(Citation { ..citation, scope: own_scope, direction })
+      owner: Owner = if citation.number.is_relative() { :contract } else { list_owner }
+      citations.push(Citation { ..citation, owner, direction })
     }
   }
 

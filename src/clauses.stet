@@ -77,19 +77,19 @@ pub fn kinds_in(before: [Clause], after: [Clause]) -> List<Kind> {
 fn has_kind(version: [Clause], kind: Kind) -> Bool { version.any(it => it.number.kind() == kind) }
 
 // A clause's parent is the nearest of the clauses that it's a sub-clause of.
-pub data Place { id: ClauseId, parent: ClauseId? }
+pub data Parentage { id: ClauseId, parent: ClauseId? }
 
-pub fn places(version: [Clause]) -> List<Place> {
+pub fn parentages(version: [Clause]) -> List<Parentage> {
   claim result.size == version.size
     and every at in 0..version.size { result[at].id == version[at].id }
 
-  var found = List<Place>(), above = List<Size>()
+  var found = List<Parentage>(), above = List<Size>()
   for at, clause in version {
     while above.last() is some(it) and not version[it].number.covers(clause.number) {
       _ = above.pop()
     }
 
-    found.push(Place { id: clause.id, parent: above.last().map(it => version[it].id) })
+    found.push(Parentage { id: clause.id, parent: above.last().map(it => version[it].id) })
     above.push(at)
   }
 

@@ -6,7 +6,7 @@ import ./refusal { Refusal }
 
 const max_clauses = 5_000
 const max_contract_size = 2 << 20
-const max_clauses_moved = 100_000  // in one edit, which may move a clause many times
+const max_move_count = 100_000  // in one edit, which may move a clause many times
 
 // `delete` and `move` take a clause's sub-clauses with it.
 pub type Step = put(number: Number, text: Text) | delete(Number) | move(from: Number, to: Number)
@@ -41,7 +41,7 @@ pub fn apply(before: Contract, steps: [Step]) -> Contract fails Refusal {
   // MOVE alone loses no clause and changes no text, so it ends no watch.
   claim if succeeds and steps.all(step => step is :move(_, _)) { result.keeps_all_of(before) }
 
-  var contract = before, moved = 0, edited = Edited {}
+  var contract = before, move_count = 0, edited = Edited {}
   for step in steps {
     invariant if steps.all(it => it is :move(_, _)) {
       contract.keeps_all_of(before) and edited.written.is_empty()
@@ -51,13 +51,16 @@ pub fn apply(before: Contract, steps: [Step]) -> Contract fails Refusal {
       :put(number, text) => edited.written.add(contract.put(number, text))
       :delete(number) => edited.written.extend(contract.remove(number).map(clause => clause.id))
       :move(from, to) => {
-        if find(contract.clauses, from) is some(at) { edited.named.add(contract.clauses[at].id) }
-        moved += contract.move(from, to, edit edited.moved)
+        if find(contract.clauses, from) is some(at) {
+          edited.named_by_move.add(contract.clauses[at].id)
+        }
+
+        move_count += contract.move(from, to, edit edited.moved_without_parent)
       }
     }
 
-    if moved > max_clauses_moved {
-      fail Refusal(:too_large, "an edit may move clauses {max_clauses_moved} times")
+    if move_count > max_move_count {
+      fail Refusal(:too_large, "an edit may move clauses {max_move_count} times")
     }
   }
 
@@ -65,7 +68,8 @@ pub fn apply(before: Contract, steps: [Step]) -> Contract fails Refusal {
     fail Refusal(:too_large, "a contract may have {max_contract_size} bytes of text")
   }
 
-  edited.named = edited.named.intersection(before.ids()).intersection(contract.ids())
+  edited.named_by_move =
+    edited.named_by_move.intersection(before.ids()).intersection(contract.ids())
   contract.follow_texts(before, edited)
   contract
 }
@@ -81,7 +85,7 @@ fn Contract.follow_texts(edit self, before: Contract, edited: Edited) {
   claim @follows(before)
   claim if edited.written.is_empty() { @keeps_all_of(old self) }
   claim every at, clause in old @clauses {
-    not edited.named.has(clause.id) or @clauses.get(at) == clause
+    not edited.named_by_move.has(clause.id) or @clauses.get(at) == clause
   }
 
   paired = pairing.of(before.clauses, @clauses, edited)
@@ -139,22 +143,29 @@ fn Contract.remove(edit self, number: Number) -> List<Clause> {
   removed
 }
 
-// Returns how many clauses it moved, and adds those that didn't move with a parent to `tops`.
-fn Contract.move(edit self, from: Number, to: Number, edit tops: Set<ClauseId>) -> Size {
+// Returns how many clauses it moved, with their sub-clauses.
+fn Contract.move(
+  edit self,
+  from: Number,
+  to: Number,
+  edit moved_without_parent: Set<ClauseId>,
+) -> Size {
   claim if succeeds and (old self).has_sound_ids() { @has_sound_ids() }
   claim if succeeds { @follows(old self) and @keeps_all_of(old self) }
 
   var moving = @remove(from)
-  place = span_of(@clauses, to)
-  if not place.is_empty() { fail Refusal(:taken, "there's already a clause {to}") }
+  destination = span_of(@clauses, to)
+  if not destination.is_empty() { fail Refusal(:taken, "there's already a clause {to}") }
   for edit clause in moving {
     clause.number = clause.number.moved(from, to)
       else fail Refusal(:too_large, "clause {clause.number} would be nested too deeply")
   }
 
-  tops.extend(clauses.places(moving).filter(it => it.parent is none).map(it => it.id))
+  moved_without_parent.extend(
+    clauses.parentages(moving).filter(it => it.parent is none).map(it => it.id)
+  )
   count = moving.size
-  later = @clauses.split_off(place.start)
+  later = @clauses.split_off(destination.start)
   @clauses.append(moving)
   @clauses.append(later)
   count

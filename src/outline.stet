@@ -1,6 +1,6 @@
 // Works out what each clause of one version of a contract relies on. Clauses are named here by
 // their positions.
-import ./citations { Citation, Found, Scope, Setting }
+import ./citations { Citation, Found, Owner, Setting }
 import ./clauses { Clause, Span, are_in_order, span_of }
 import ./scopes { Definition }
 import ./lead_ins
@@ -217,7 +217,7 @@ fn Reader.read(edit self, at: Size) -> Reading {
 
     // Looking takes as long whether or not it finds a dependency.
     if found.misses > 1 { @spend(found.misses - 1) }
-    unsaid = words_for(citation.scope)
+    unsaid = words_for(citation.owner)
     if found.is_missing {
       broken.push(Missing { name: named.number.text(), key: "{unsaid}{citation.number.key}" })
     }
@@ -243,7 +243,7 @@ fn Reader.read(edit self, at: Size) -> Reading {
 }
 
 // The nearest number is the schedule's if it's missing.
-table words_for(scope: Scope) -> Str {
+table words_for(owner: Owner) -> Str {
   :contract                  => ""
   :this_schedule or :nearest => "this schedule's "
   :this_part                 => "this part's "

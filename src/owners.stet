@@ -6,10 +6,10 @@ const codes: List<Text> = ["C.F.R.", "U.S.C."]
 
 // Whose a number is, if it leaves that to the clause that cites it. The `nearest` is that clause's
 // part if it has the number, and else its schedule.
-pub type Scope = contract | this_schedule | this_part | nearest
+pub type Owner = contract | this_schedule | this_part | nearest
 
 // Whose numbers they're said to be, as in "clause 4 of this Agreement".
-type Owner = unsaid | agreement | schedule | part
+type StatedOwner = unsaid | agreement | schedule | part
 
 // ## Other documents
 
@@ -18,13 +18,13 @@ fn Reference.is_ours(self, text: Str, setting: Setting) -> Bool {
   if @runs[0].keyword.kind is some(kind) {
     is_elsewhere = names_another_document(rest)
       or (rest.strip_prefix(" to ") is some(name) and titles.is_another_document(name))
-    return setting.kinds.has(kind) and not (@owner is :unsaid and is_elsewhere)
+    return setting.kinds.has(kind) and not (@stated_owner is :unsaid and is_elsewhere)
   }
 
   run = @innermost()
   is_elsewhere = (run.keyword.name is "§" | "sec" and ends_in_a_code(text[..@start]))
     or (run.ends_in_an_item_alone() and is_of_something_else(text[run.end..]))
-    or (@owner is :unsaid and (names_another_document(rest) or names_an_attachment(rest)))
+    or (@stated_owner is :unsaid and (names_another_document(rest) or names_an_attachment(rest)))
   not is_elsewhere
 }
 
@@ -59,9 +59,9 @@ fn begins_with_a_code(rest: Str) -> Bool { codes.any(code => rest.trim_start().s
 
 // ## This contract
 
-fn Reference.scope(self, setting: Setting) -> Scope {
+fn Reference.owner(self, setting: Setting) -> Owner {
   if @has(:schedule) or not setting.is_in_schedule { return :contract }
-  match @owner {
+  match @stated_owner {
     :agreement => :contract
     _ if @has(:part) => :this_schedule
     :schedule => :this_schedule
@@ -71,12 +71,12 @@ fn Reference.scope(self, setting: Setting) -> Scope {
 }
 
 fn Reference.is_to_the_body(self, setting: Setting) -> Bool {
-  not @has(:schedule) and @scope(setting) is :contract
+  not @has(:schedule) and @owner(setting) is :contract
 }
 
 // Reads words such as " of this Agreement", and says how much text they took. A schedule may also
 // be "to" it.
-fn read_owner(rest: Str, level: Level) -> (Owner, Size)? {
+fn read_stated_owner(rest: Str, level: Level) -> (StatedOwner, Size)? {
   name = try (after_words(rest, " of ")
     else if level is :schedule { after_words(rest, " to ") } else { none })
   if after_words(name, "this ") is some(title) {
@@ -91,7 +91,7 @@ fn read_owner(rest: Str, level: Level) -> (Owner, Size)? {
 }
 
 // Reads the "Schedule" of "this Schedule". That of "this Schedule 2" begins a run of its own.
-fn read_own_heading(text: Str) -> (Owner, Size)? {
+fn read_own_heading(text: Str) -> (StatedOwner, Size)? {
   word = first_word(text)
   keyword = try read_keyword(text, Token { text: word, start: 0, end: word.size })
   if keyword.is_plural or has_number(text, keyword) { return none }
@@ -103,7 +103,7 @@ fn read_own_heading(text: Str) -> (Owner, Size)? {
 }
 
 // Reads the "Services Agreement" of "this Services Agreement".
-fn read_own_title(text: Str) -> (Owner, Size)? {
+fn read_own_title(text: Str) -> (StatedOwner, Size)? {
   size = try titles.own_title_size(
     text,
     token => read_keyword(text, token) is some(it) and has_number(text, it),

@@ -2,14 +2,16 @@
 // each text under its new number, and a clause's id then has to follow its wording.
 part proofs/pairing
 
-import ./clauses { Clause, ClauseId, Place, kinds_in, places }
+import ./clauses { Clause, ClauseId, Parentage, kinds_in, parentages }
 import ./numbers { Kind }
 import ./outline
 
+// What an edit's steps did to which clauses. `MOVE 4 5` names 4, and moves it without its parent.
+// If 4 has no clause of its own, it names none, and moves 4.1 and 4.2 without a parent.
 pub data Edited {
-  written: Set<ClauseId> = Set(),  // the clauses that an edit put or deleted
-  moved: Set<ClauseId> = Set(),    // those that it moved other than with their parent
-  named: Set<ClauseId> = Set(),    // the old ones that a MOVE named, and that are still there
+  written: Set<ClauseId> = Set(),  // put or deleted
+  moved_without_parent: Set<ClauseId> = Set(),
+  named_by_move: Set<ClauseId> = Set(),  // and in both versions
 }
 
 // `originals` takes the id that the edit's steps left on a clause to that of the old clause that it
@@ -38,7 +40,7 @@ pub proof fn is_one_to_one(pairing: Pairing, a: ClauseId, b: ClauseId) {
 }
 
 // The clauses that have one wording, such as "Not used.", in each version.
-data Alike { before: List<Place> = [], after: List<Place> = [] }
+data Alike { before: List<Parentage> = [], after: List<Parentage> = [] }
 type Groups = Map<Text, Alike>  // by wording
 
 pub fn of(before: [Clause], after: [Clause], edited: Edited) -> Pairing {
@@ -46,7 +48,7 @@ pub fn of(before: [Clause], after: [Clause], edited: Edited) -> Pairing {
   claim every id, original in result.originals { read_the_same(before, original, after, id) }
 
   // A clause that a MOVE named stays that clause, whatever words are put there or elsewhere.
-  claim every id in edited.named { result.id_for(id) == id }
+  claim every id in edited.named_by_move { result.id_for(id) == id }
 
   // Otherwise a text that's put under another number is the same clause, if no other reads like it.
   claim every was in before {
@@ -88,12 +90,12 @@ pub fn of(before: [Clause], after: [Clause], edited: Edited) -> Pairing {
     only_match_is_paired(pairing, groups, edited, before, was, after, now)
   }
 
-  proof others_keep_their_ids(pairing, groups, edited.named)
+  proof others_keep_their_ids(pairing, groups, edited.named_by_move)
   pairing
 }
 
 pub spec fn Edited.goes_by_wording(self, id: ClauseId) -> Bool {
-  @written.has(id) and not @named.has(id)
+  @written.has(id) and not @named_by_move.has(id)
 }
 
 // Whether the old clause and the new one have the same text, apart from their references.
@@ -125,8 +127,15 @@ spec fn reads(version: [Clause], id: ClauseId, words: Str, kinds: [Kind]) -> Boo
 
 fn groups_in_question(before: [Clause], after: [Clause], edited: Edited) -> Groups {
   claim are_by_wording(result, before, after, kinds_in(before, after))
-  claim has_each(result, before, after, edited.written, edited.named, kinds_in(before, after))
-  claim has_none_of(result, edited.named)
+  claim has_each(
+    result,
+    before,
+    after,
+    edited.written,
+    edited.named_by_move,
+    kinds_in(before, after),
+  )
+  claim has_none_of(result, edited.named_by_move)
   claim if edited.written.is_empty() { result.is_empty() }
 
   var wordings = Wordings { kinds: kinds_in(before, after) }
@@ -136,7 +145,7 @@ fn groups_in_question(before: [Clause], after: [Clause], edited: Edited) -> Grou
     before,
     after,
     edited.written.union(standing),
-    except: edited.named,
+    except: edited.named_by_move,
     edit wordings,
   )
 }
@@ -156,20 +165,20 @@ fn group_by_wording(
 
   spec kinds = wordings.kinds
   var groups = Groups()
-  for at, place in places(before) {
+  for at, member in parentages(before) {
     invariant are_by_wording(groups, before, after, kinds)
       and has_each(groups, before[..at], [], among, except, kinds)
 
-    if not among.has(place.id) or except.has(place.id) { continue }
-    groups.get_or_insert(wordings.of(before[at]), Alike {}).before.push(place)
+    if not among.has(member.id) or except.has(member.id) { continue }
+    groups.get_or_insert(wordings.of(before[at]), Alike {}).before.push(member)
   }
 
-  for at, place in places(after) {
+  for at, member in parentages(after) {
     invariant are_by_wording(groups, before, after, kinds)
       and has_each(groups, before, after[..at], among, except, kinds)
 
-    if not among.has(place.id) or except.has(place.id) { continue }
-    groups.get_or_insert(wordings.of(after[at]), Alike {}).after.push(place)
+    if not among.has(member.id) or except.has(member.id) { continue }
+    groups.get_or_insert(wordings.of(after[at]), Alike {}).after.push(member)
   }
 
   groups
@@ -201,10 +210,10 @@ fn left_standing(before: [Clause], after: [Clause], shifting: Set<ClauseId>) -> 
 
   texts = Set.of(before.filter(clause => shifting.has(clause.id)).map(clause => copy clause.text))
   var found = Set<ClauseId>()
-  for at, place in places(after) {
-    parent = place.parent else continue
+  for at, member in parentages(after) {
+    parent = member.parent else continue
     if shifting.has(parent) or found.has(parent) or texts.has(after[at].text) {
-      found.add(place.id)
+      found.add(member.id)
     }
   }
 
@@ -223,8 +232,8 @@ fn pair_groups(groups: Groups, edited: Edited, parents: Pairing) -> Pairing {
       _rest.has(words) or pairing.has_settled(it, edited.written)
     }
 
-    pairing.keep_moved(alike, edited.moved)
-    pairing.pair_by_parent(alike, edited.moved, parents)
+    pairing.keep_moved(alike, edited.moved_without_parent)
+    pairing.pair_by_parent(alike, edited.moved_without_parent, parents)
     pairing.pair_the_rest(alike, edited.written)
   }
 
@@ -232,33 +241,38 @@ fn pair_groups(groups: Groups, edited: Edited, parents: Pairing) -> Pairing {
 }
 
 // If a clause was moved and still has its wording, MOVE has already said which it is.
-fn Pairing.keep_moved(edit self, alike: Alike, moved: Set<ClauseId>) {
+fn Pairing.keep_moved(edit self, alike: Alike, moved_without_parent: Set<ClauseId>) {
   claim @adds_to(old self, alike)
 
   ids = Set.of(alike.before.map(it => it.id))
-  stayed = alike.after.map(it => it.id).filter(id => ids.has(id) and moved.has(id))
+  stayed = alike.after.map(it => it.id).filter(id => ids.has(id) and moved_without_parent.has(id))
   @pair(stayed, stayed)
 }
 
 // The clauses with none above them count as having the same parent.
-fn Pairing.pair_by_parent(edit self, alike: Alike, moved: Set<ClauseId>, parents: Pairing) {
+fn Pairing.pair_by_parent(
+  edit self,
+  alike: Alike,
+  moved_without_parent: Set<ClauseId>,
+  parents: Pairing,
+) {
   claim @adds_to(old self, alike)
 
   var families = Map<ClauseId?, Alike>()
-  for place in alike.before {
+  for member in alike.before {
     invariant every _, family in families { family.is_part_of(alike) }
 
-    if not moved.has(place.id) {
-      families.get_or_insert(place.parent, Alike {}).before.push(place)
+    if not moved_without_parent.has(member.id) {
+      families.get_or_insert(member.parent, Alike {}).before.push(member)
     }
   }
 
-  for place in alike.after {
+  for member in alike.after {
     invariant every _, family in families { family.is_part_of(alike) }
 
-    if moved.has(place.id) { continue }
-    parent = if place.parent is some(id) { some(parents.id_for(id) else continue) } else { none }
-    families.get_or_insert(parent, Alike {}).after.push(place)
+    if moved_without_parent.has(member.id) { continue }
+    parent = if member.parent is some(id) { some(parents.id_for(id) else continue) } else { none }
+    families.get_or_insert(parent, Alike {}).after.push(member)
   }
 
   for _, family in families {

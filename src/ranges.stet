@@ -44,10 +44,10 @@ fn Reference.shares_a_place_with(self, next: Reference, setting: Setting) -> Boo
   may_share = first.keyword.name == last.keyword.name
     or (@is_to_the_body(setting) and next.is_to_the_body(setting))
   (is_said_once and may_share)
-    or (@scope(setting) == next.scope(setting) and @place() == next.place())
+    or (@owner(setting) == next.owner(setting) and @place() == next.place())
 }
 
-fn Reference.is_bare(self) -> Bool { @runs.size == 1 and @owner is :unsaid }
+fn Reference.is_bare(self) -> Bool { @runs.size == 1 and @stated_owner is :unsaid }
 
 // The keys of the schedules and parts that its innermost numbers are in.
 fn Reference.place(self) -> List<Text> {

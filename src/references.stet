@@ -5,7 +5,13 @@ const max_combinations = 25  // of lists at several levels, as in "Parts A and B
 
 // Its `runs` go from the schedule down. `cuts` are its words that aren't wording, other than
 // theirs.
-data Reference { runs: List<Run>, owner: Owner, start: Size, end: Size, cuts: List<Cut> }
+data Reference {
+  runs: List<Run>,
+  stated_owner: StatedOwner,
+  start: Size,
+  end: Size,
+  cuts: List<Cut>,
+}
 
 fn read_references(text: Str, setting: Setting) -> List<Reference> {
   var all = List<Reference>()
@@ -20,9 +26,10 @@ fn read_references(text: Str, setting: Setting) -> List<Reference> {
 }
 
 fn Reference.new(text: Str, take run: Run) -> Reference {
-  (owner, size) = read_owner(text[run.end..], run.keyword.level()) else (Owner.unsaid, 0)
+  (stated_owner, size) =
+    read_stated_owner(text[run.end..], run.keyword.level()) else (StatedOwner.unsaid, 0)
   cuts: List<Cut> = if size > 0 { [(run.end, run.end + size)] } else { [] }
-  Reference { owner, start: run.keyword.start, end: run.end + size, cuts, runs: [run] }
+  Reference { stated_owner, start: run.keyword.start, end: run.end + size, cuts, runs: [run] }
 }
 
 fn Reference.innermost(self) -> read Run { @runs[@runs.size - 1] }
@@ -98,7 +105,7 @@ fn Reference.after_of(self, text: Str, setting: Setting) -> Size? {
 
 // Whether these read like "paragraph 4 of Part B".
 fn Reference.is_of(self, next: Reference) -> Bool {
-  @owner is :unsaid
+  @stated_owner is :unsaid
     and not @innermost().ends_in_an_item_alone()
     and Int(next.innermost().keyword.level()) < Int(@runs[0].keyword.level())
 }
@@ -116,8 +123,8 @@ fn Reference.leads_to(self, next: Reference) -> Bool {
     and (first.keyword.level() is :part or first.keyword.is_paragraph())
     and not first.ends_in_an_item_alone()
     and next.runs.all(run => not @has(run.keyword.level()))
-    and (@owner is :unsaid or next.runs.size == 1)
-    and match next.owner {
+    and (@stated_owner is :unsaid or next.runs.size == 1)
+    and match next.stated_owner {
       :unsaid => true
       :agreement => @has(:schedule)
       :schedule => not @has(:schedule)
@@ -135,7 +142,7 @@ fn Reference.nest(edit self, take next: Reference) {
 
 fn Reference.take_in_words_of(edit self, next: Reference) {
   @cuts.extend(next.cuts)
-  if @owner is :unsaid { @owner = next.owner }
+  if @stated_owner is :unsaid { @stated_owner = next.stated_owner }
 }
 
 // A citation for each number of the innermost run, inside each number of the others.

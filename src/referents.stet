@@ -39,12 +39,12 @@ pub fn Finder.ancestors(self, number: Number) -> List<Size> {
 
 // The schedule or the part that a citation is in, if it leaves that to the citing clause.
 pub fn Finder.place_left_unsaid(self, citing: Number, citation: Citation) -> Number? {
-  if citation.scope is :contract { return none }
+  if citation.owner is :contract { return none }
   levels = citing.levels()
   own = schedules.place_of(levels)
   ends = [citation.number, citation.range_start else citation.range_end else citation.number]
-  is_own = citation.scope is :this_part
-    or (citation.scope is :nearest
+  is_own = citation.owner is :this_part
+    or (citation.owner is :nearest
       and ends.all(it => not @clause_or_item(it.inside(own), :doubtful).span.is_empty()))
   if is_own { own } else { levels.schedule }
 }

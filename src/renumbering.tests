@@ -13,7 +13,7 @@ const all_sections = 6
 data Drawn { section: Int, path: List<Int>, words: Text, cites: Int? = none }
 
 // A section's number, and the number of the first sub-clause at each level of it.
-data Place { top: Int, first: Int }
+data Slot { top: Int, first: Int }
 
 // A negotiator may delete everything first, write over the old numbers, send only the numbers whose
 // text differs, or move whole sections and write over what's in them.
@@ -41,23 +41,23 @@ fn any_clauses(edit rng: Rng) -> List<Drawn> {
   drawn
 }
 
-fn any_places(edit rng: Rng) -> List<Place> {
-  var places = List<Place>()
-  for top in 1..=all_sections { places.push(Place { top, first: rng.between(1, 2) }) }
-  rng.shuffle(edit places)
-  places
+fn any_slots(edit rng: Rng) -> List<Slot> {
+  var slots = List<Slot>()
+  for top in 1..=all_sections { slots.push(Slot { top, first: rng.between(1, 2) }) }
+  rng.shuffle(edit slots)
+  slots
 }
 
-fn Drawn.number(self, places: [Place]) -> Text {
-  place = places[@section]
-  "{place.top}{@path.map(at => ".{place.first + at}").join("")}"
+fn Drawn.number(self, slots: [Slot]) -> Text {
+  slot = slots[@section]
+  "{slot.top}{@path.map(at => ".{slot.first + at}").join("")}"
 }
 
-fn Drawn.text(self, drawn: [Drawn], places: [Place]) -> Text {
-  if @cites is some(at) { "See clause {drawn[at].number(places)}." } else { @words }
+fn Drawn.text(self, drawn: [Drawn], slots: [Slot]) -> Text {
+  if @cites is some(at) { "See clause {drawn[at].number(slots)}." } else { @words }
 }
 
-fn renumbering(drawn: [Drawn], from: [Place], to: [Place], method: Method) -> List<Step> {
+fn renumbering(drawn: [Drawn], from: [Slot], to: [Slot], method: Method) -> List<Step> {
   var steps = List<Step>(), current = copy from
   for section in 0..old_sections {
     if method is :afresh { steps.push(delete("{from[section].top}")) }
@@ -93,8 +93,8 @@ test "renumbering keeps every watch and every meaning, though clauses read the s
 ) {
   var rng = random.new(seed)
   drawn = any_clauses(edit rng)
-  from = any_places(edit rng)
-  to = any_places(edit rng)
+  from = any_slots(edit rng)
+  to = any_slots(edit rng)
   kept = drawn.filter(it => it.section < old_sections)
   lines = kept.map(it => "{it.number(from)} {it.text(drawn, from)}")
   before = contract(lines.map(line => line[..]))

@@ -1,5 +1,5 @@
-// Says where a number in a schedule is looked for. That may be in many places, since a reference
-// needn't name a paragraph's part, and may name a range of parts or schedules.
+// Says where a number in a schedule is looked for. A place is a schedule or a part. There may be
+// many to look in, since a reference needn't name a paragraph's part, and may name a range of them.
 import ./clauses { Clause }
 import ./numbers { Levels, Number }
 

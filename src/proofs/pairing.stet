@@ -3,8 +3,8 @@ part of pairing
 
 spec fn are_by_wording(groups: Groups, before: [Clause], after: [Clause], kinds: [Kind]) -> Bool {
   every words, alike in groups {
-    every place in alike.before { reads(before, place.id, words, kinds) }
-      and every place in alike.after { reads(after, place.id, words, kinds) }
+    every member in alike.before { reads(before, member.id, words, kinds) }
+      and every member in alike.after { reads(after, member.id, words, kinds) }
   }
 }
 
@@ -84,7 +84,14 @@ proof fn only_match_is_paired(
   now: Clause,
 ) {
   require are_by_wording(groups, before, after, kinds_in(before, after))
-  require has_each(groups, before, after, edited.written, edited.named, kinds_in(before, after))
+  require has_each(
+    groups,
+    before,
+    after,
+    edited.written,
+    edited.named_by_move,
+    kinds_in(before, after),
+  )
   require is_within(pairing, groups) and has_settled_all(pairing, groups, edited.written)
   require before.has(was) and after.has(now)
   require edited.goes_by_wording(was.id) and edited.goes_by_wording(now.id)
