@@ -38,6 +38,40 @@ fn publish(connection: Str, version: Int, steps: [Str]) -> Text {
   send(connection, "EDIT msa {version}\n{steps.join("\n")}\nCOMMIT")
 }
 
+fn receive(connection: Str) -> Text { send(connection, "") }
+
+// Each line is a clause's number and its text.
+fn puts(lines: [Str]) -> Text { lines.map(line => "PUT {line}").join("\n") }
+
+// Publishes these clauses, and has Ann watch some of them and listen.
+fn with_contract(lines: [Str], watched: [Str], scenario: fn()) {
+  with_server(() => {
+    expect publish("nina", 0, [puts(lines)]) == "OK 1 0"
+    for number in watched {
+      expect send("ann", "WATCH msa {number}").starts_with("OK 1 ")
+    }
+
+    expect send("ann", "LISTEN") == "OK"
+    scenario()
+  })
+}
+
+fn chains_sent_to_ann() -> List<Text> {
+  receive("ann").lines().filter(line => line.contains("CHAIN ")).map(line => copy line)
+}
+
+// Adds words to a clause of version 1, and expects these to be all the chains that Ann is sent.
+fn expect_chains_on_rewording(line: Str, chains: [Text]) {
+  expect publish("nina", 1, ["PUT {line} And more."]) == "OK 2 0"
+  expect chains_sent_to_ann() == chains
+}
+
+// Deletes a clause of version 2, and expects Nina and Ann to be told that just this is broken.
+fn expect_broken_on_deleting(number: Str, reference: Str) {
+  expect publish("nina", 2, ["DELETE {number}"]) == "OK 3 1\nBROKEN {reference}"
+  expect receive("ann").ends_with("\nBROKEN {reference}\nEND")
+}
+
 test "a confirmed edit survives a power failure" {
   with_server(() => {
     expect publish("nina", 0, ["PUT 2 Pay now.", "PUT 1 Fees", "PUT 3 Law"]) == "OK 1 0"
@@ -112,8 +146,6 @@ test "a watch follows its clause through renumbering, and ends with it" {
 }
 
 // ## Notices
-
-fn receive(connection: Str) -> Text { send(connection, "") }
 
 // Ann watches clause 3, which relies on 1 by way of 2. Bob watches clause 4, which stands alone.
 fn with_watchers(scenario: fn()) {
@@ -270,29 +302,7 @@ test "a range and an item lead to a lawyer's clause, and reordering the range do
   })
 }
 
-// Each line is a clause's number and its text.
-fn puts(lines: [Str]) -> Text { lines.map(line => "PUT {line}").join("\n") }
-
-// Publishes these clauses, and has Ann watch some of them and listen.
-fn with_contract(lines: [Str], watched: [Str], scenario: fn()) {
-  with_server(() => {
-    expect publish("nina", 0, [puts(lines)]) == "OK 1 0"
-    for number in watched {
-      expect send("ann", "WATCH msa {number}").starts_with("OK 1 ")
-    }
-
-    expect send("ann", "LISTEN") == "OK"
-    scenario()
-  })
-}
-
-// Checks the chains that Ann is sent when clause 4 is reworded, if hers has this text.
-fn expect_chains_from_4(text: Str, chains: [Text]) {
-  with_contract(["3 Term", "4 Pay now.", "5 Law", "9 {text}"], ["9"], () => {
-    expect publish("nina", 1, ["PUT 4 Pay later."]) == "OK 2 0"
-    expect chains_sent_to_ann() == chains
-  })
-}
+const listed_in_body: List<Str> = ["3 Term", "4 Fees", "5 Audit"]
 
 test "all of a list or a range leads to a lawyer, in capitals too" {
   (text, reason) = each(
@@ -301,7 +311,9 @@ test "all of a list or a range leads to a lawyer, in capitals too" {
     ("Section 3 through Section 5 survive.", "3 to 5"),
     ("Clauses 3\u{2011}5 survive.", "3 to 5"),
   )
-  expect_chains_from_4(text, ["CHAIN 4 > 9 cites {reason}"])
+  with_contract(listed_in_body + ["9 {text}"], ["9"], () => {
+    expect_chains_on_rewording("4 Fees", ["CHAIN 4 > 9 cites {reason}"])
+  })
 }
 
 test "the (b) of 4(a)(i) and (b) is 4(b)" {
@@ -312,10 +324,10 @@ test "the (b) of 4(a)(i) and (b) is 4(b)" {
 }
 
 test "a date or an amount after a reference isn't the end of a range" {
-  expect_chains_from_4(
-    each("Extend clause 3 to 5 June.", "Raise the cap in clause 3 to 4,500."),
-    [],
-  )
+  text = each("Extend clause 3 to 5 June.", "Raise the cap in clause 3 to 4,500.")
+  with_contract(listed_in_body + ["9 {text}"], ["9"], () => {
+    expect_chains_on_rewording("4 Fees", [])
+  })
 }
 
 test "Article IV and cl. 4.1 lead to a lawyer, and keep their meaning when they're renumbered" {
@@ -399,8 +411,7 @@ test "paragraph (a) above leads to a lawyer, and breaks when it's deleted" {
       "END",
     ]
 
-    expect publish("nina", 2, ["DELETE 4.2(a)"]) == "OK 3 1\nBROKEN 4.2(b) cites (a)"
-    expect receive("ann").ends_with("\nBROKEN 4.2(b) cites (a)\nEND")
+    expect_broken_on_deleting("4.2(a)", "4.2(b) cites (a)")
   })
 }
 
@@ -440,20 +451,12 @@ test "an item alone is the nearest one, unless it's of something else" {
   })
 }
 
-// Rewords the first clause and then deletes it, and expects both to reach Ann's by this reference.
-fn expect_reliance(lines: [Str], watched: Str, reference: Str) {
-  first = lines[0].cut(' ').0
-  with_contract(lines, [watched], () => {
-    expect publish("nina", 1, ["PUT {lines[0]} And more."]) == "OK 2 0"
-    expect chains_sent_to_ann() == ["CHAIN {first} > {watched} {reference}"]
-    expect publish("nina", 2, ["DELETE {first}"]) == "OK 3 1\nBROKEN {watched} {reference}"
-    expect receive("ann").ends_with("\nBROKEN {watched} {reference}\nEND")
-  })
-}
-
 test "paragraph (a) above isn't an item that comes later in its own clause" {
   own = "4(b) Subject to paragraph (a) above, the Buyer may (a) sue or (b) leave."
-  expect_reliance(["4(a) Pay 5.", own], "4(b)", "cites (a)")
+  with_contract(["4(a) Pay 5.", own], ["4(b)"], () => {
+    expect_chains_on_rewording("4(a) Pay 5.", ["CHAIN 4(a) > 4(b) cites (a)"])
+    expect_broken_on_deleting("4(a)", "4(b) cites (a)")
+  })
 }
 
 test "paragraph (a) above is an item that comes earlier in its own clause" {
@@ -477,7 +480,10 @@ test "in paragraph (a) and paragraph (b) above, only the second is above" {
 
 test "the (1) of one (1) day isn't an item" {
   own = "4(2) Subject to subsection (1), give one (1) day's notice."
-  expect_reliance(["4(1) Pay 5.", own], "4(2)", "cites (1)")
+  with_contract(["4(1) Pay 5.", own], ["4(2)"], () => {
+    expect_chains_on_rewording("4(1) Pay 5.", ["CHAIN 4(1) > 4(2) cites (1)"])
+    expect_broken_on_deleting("4(1)", "4(2) cites (1)")
+  })
 }
 
 // ## Clauses that read the same
@@ -627,10 +633,6 @@ test "another agreement, the GDPR and the United States Code aren't this contrac
   })
 }
 
-fn chains_sent_to_ann() -> List<Text> {
-  receive("ann").lines().filter(line => line.contains("CHAIN ")).map(line => copy line)
-}
-
 test "a whole list may be to a schedule, while the reference before it is ours" {
   lines: List<Str> = [
     "2 The term is one year.",
@@ -666,7 +668,8 @@ test "a reference that's followed by any other words is still to this contract" 
 }
 
 test "a statute's section isn't our clause, though its title has a hyphen" {
-  expect_chains_from_4("Comply with section 4 of the Sarbanes-Oxley Act.", [])
+  own = "9 Comply with section 4 of the Sarbanes-Oxley Act."
+  with_contract(listed_in_body + [own], ["9"], () => { expect_chains_on_rewording("4 Fees", []) })
 }
 
 // ## Apostrophes and hyphens
@@ -709,27 +712,22 @@ test "the longest term wins, though it's typed with another hyphen" {
 
 // ## Other ways to write a term
 
-// Rewords the first clause, and expects it to reach Ann's clause 9 through this term.
-fn expect_use_of(term: Str, lines: [Str]) {
-  with_contract(lines, ["9"], () => {
-    expect publish("nina", 1, ["PUT {lines[0]} And more."]) == "OK 2 0"
-    expect chains_sent_to_ann() == ["CHAIN 1 > 9 uses \"{term}\""]
-  })
-}
-
 test "a term in capitals isn't taken for another's plural" {
-  expect_use_of("Services", [
+  lines: List<Str> = [
     `1 "Services" means all work.`,
     `2 "Service" means the site.`,
     "9 THE SERVICES ARE AS IS.",
-  ])
+  ]
+  with_contract(lines, ["9"], () => {
+    expect_chains_on_rewording(lines[0], [`CHAIN 1 > 9 uses "Services"`])
+  })
 }
 
 test "a term such as Events of Default may be singular" {
-  expect_use_of("Events of Default", [
-    `1 "Events of Default" means delays.`,
-    "9 Report an Event of Default.",
-  ])
+  lines: List<Str> = [`1 "Events of Default" means delays.`, "9 Report an Event of Default."]
+  with_contract(lines, ["9"], () => {
+    expect_chains_on_rewording(lines[0], [`CHAIN 1 > 9 uses "Events of Default"`])
+  })
 }
 
 test "Changes in Law and Products are uses of Change in Law and Product(s)" {
@@ -773,7 +771,9 @@ test "a term may be defined in a list of terms, or with no quotation marks" {
     ("Processor", `"Controller", "Processor", "Data" and "Breach" have the meanings in the GDPR.`),
     ("Employer's Requirements", "Employer's Requirements means the drawings."),
   )
-  expect_use_of(term, ["1 {definition}", "9 Obey the {term}."])
+  with_contract(["1 {definition}", "9 Obey the {term}."], ["9"], () => {
+    expect_chains_on_rewording("1 {definition}", ["CHAIN 1 > 9 uses \"{term}\""])
+  })
 }
 
 const definitions: List<Str> = [
@@ -835,9 +835,7 @@ test "the Supplier in quotation marks reaches a lawyer, and breaks when it's del
       "END",
     ]
 
-    broken = `BROKEN 9 uses "Supplier"`
-    expect publish("nina", 2, ["DELETE 1"]) == "OK 3 1\n{broken}"
-    expect receive("ann").ends_with("\n{broken}\nEND")
+    expect_broken_on_deleting("1", `9 uses "Supplier"`)
   })
 }
 
@@ -1160,7 +1158,8 @@ test "a range is a schedule's, past an inclusive with commas" {
 }
 
 test "a range is a statute's, past an inclusive with commas" {
-  expect_chains_from_4("Sections 170 to 177, inclusive, of the Companies Act apply.", [])
+  own = "9 Sections 170 to 177, inclusive, of the Companies Act apply."
+  with_contract(listed_in_body + [own], ["9"], () => { expect_chains_on_rewording("4 Fees", []) })
 }
 
 test "Schedules 1 and 2 per month are both cited" {
@@ -1169,7 +1168,10 @@ test "Schedules 1 and 2 per month are both cited" {
     "Schedule-1 Work.",
     "9 Pay the fees in Schedules 1 and 2 per month.",
   ]
-  expect_reliance(lines, "9", "cites Schedule-2")
+  with_contract(lines, ["9"], () => {
+    expect_chains_on_rewording(lines[0], ["CHAIN Schedule-2 > 9 cites Schedule-2"])
+    expect_broken_on_deleting("Schedule-2", "9 cites Schedule-2")
+  })
 }
 
 test "an amount with per or working still isn't the end of a range" {
