@@ -3,74 +3,12 @@ import tasks
 import server/scenarios {
   close, checkpoint, power_loss, send_sigterm, set_disk_fault, start, write_bytes,
 }
+import ./scenes/stage {
+  chains_sent_to_ann, expect_broken_on_deleting, expect_chains_on_rewording, log_in, publish, puts,
+  receive, send, with_contract, with_server,
+}
 
 with scenarios
-
-// Nina and Omar are negotiators, and Ann and Bob are lawyers.
-const everyone = ["nina", "omar", "ann", "bob"]
-
-fn token(name: Str) -> Text { "{name}-0123456789abcdef" }
-
-fn log_in(connection: Str, name: Str) {
-  expect send(connection, "LOGIN {token(name)}") == "OK {name}"
-}
-
-// Gives each person a connection under their own name.
-fn log_everyone_in() {
-  for name in everyone { log_in(name, name) }
-}
-
-fn with_server(scenario: fn()) {
-  tokens = "TOKENS={everyone.map(name => "{name}:{token(name)}").join(",")}"
-  settings: List<Str> = ["--listen", "127.0.0.1:8090", tokens, "NEGOTIATORS=nina,omar"]
-  scenarios.run(main, settings: settings, () => {
-    log_everyone_in()
-    scenario()
-  })
-}
-
-// Sends lines on the named connection, which stays open, and returns what arrives.
-fn send(connection: Str, lines: Str) -> Text {
-  write_bytes(connection, "{lines}\n", 10s).bytes().utf8_lossy().trim_end()
-}
-
-fn publish(connection: Str, version: Int, steps: [Str]) -> Text {
-  send(connection, "EDIT msa {version}\n{steps.join("\n")}\nCOMMIT")
-}
-
-fn receive(connection: Str) -> Text { send(connection, "") }
-
-// Each line is a clause's number and its text.
-fn puts(lines: [Str]) -> Text { lines.map(line => "PUT {line}").join("\n") }
-
-// Publishes these clauses, and has Ann watch some of them and listen.
-fn with_contract(lines: [Str], watched: [Str], scenario: fn()) {
-  with_server(() => {
-    expect publish("nina", 0, [puts(lines)]) == "OK 1 0"
-    for number in watched {
-      expect send("ann", "WATCH msa {number}").starts_with("OK 1 ")
-    }
-
-    expect send("ann", "LISTEN") == "OK"
-    scenario()
-  })
-}
-
-fn chains_sent_to_ann() -> List<Text> {
-  receive("ann").lines().filter(line => line.contains("CHAIN ")).map(line => copy line)
-}
-
-// Adds words to a clause of version 1, and expects these to be all the chains that Ann is sent.
-fn expect_chains_on_rewording(line: Str, chains: [Text]) {
-  expect publish("nina", 1, ["PUT {line} And more."]) == "OK 2 0"
-  expect chains_sent_to_ann() == chains
-}
-
-// Deletes a clause of version 2, and expects Nina and Ann to be told that just this is broken.
-fn expect_broken_on_deleting(number: Str, reference: Str) {
-  expect publish("nina", 2, ["DELETE {number}"]) == "OK 3 1\nBROKEN {reference}"
-  expect receive("ann").ends_with("\nBROKEN {reference}\nEND")
-}
 
 test "a confirmed edit survives a power failure" {
   with_server(() => {
