@@ -1,6 +1,6 @@
 #!/usr/bin/env python3
 """Lets notices pile up unread in a broker that has 256 MB of memory."""
-from broker import LAWYERS, Client, start
+from broker import LAWYERS, Broker, Client
 
 MEMORY = "256M"
 ITEMS = 4000
@@ -12,12 +12,6 @@ CONTRACTS = {
     "long": (LONG, [f"PUT 3 Pay the {LONG}."], "See clause 3 for item #.",
              f'CHAIN 1 > 3 uses "{LONG}" > 2.# cites 3'),
 }
-
-
-def restart(server):
-    server.kill()
-    server.wait()
-    return start(MEMORY)
 
 
 def pile_up(contract, lawyers, edits):
@@ -46,25 +40,22 @@ def read_back(contract, name, numbers):
 
 
 def main():
-    server = start(MEMORY)
-    try:
+    with Broker(MEMORY) as broker:
         pile_up("msa", LAWYERS[:4], 600)
-        server = restart(server)
+        broker.restart()
         read_back("msa", LAWYERS[0], range(1, 601))
 
         # One lawyer's notices come to 400 MB, so no request may hold them all.
         name = LAWYERS[4]
         pile_up("long", [name], 250)
-        server = restart(server)
+        broker.restart()
         read_back("long", name, range(1, 251))
         assert Client(name).ask("ACK 251").startswith("ERR missing")
         read_back("long", name, range(1, 251))
         assert Client(name).ask("ACK 240") == "OK"
-        server = restart(server)
+        broker.restart()
         read_back("long", name, range(241, 251))
         read_back("msa", LAWYERS[3], range(1, 601))
-    finally:
-        server.kill()
 
 
 main()

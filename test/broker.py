@@ -12,15 +12,40 @@ def token(name):
     return f"{name}-0123456789abcdef"
 
 
-def start(memory="2G"):
-    tokens = ",".join(f"{name}:{token(name)}" for name in ["nina"] + LAWYERS)
-    server = subprocess.Popen(
-        [os.environ["PROGRAM"], "--listen", f"127.0.0.1:{PORT}"],
-        env={**os.environ, "TOKENS": tokens, "NEGOTIATORS": "nina", "STET_MEMORY": memory},
-        stdout=subprocess.PIPE,
-    )
-    assert server.stdout.readline().startswith(b"listening"), "the broker didn't start"
-    return server
+class Broker:
+    """Runs the broker on ./data, for as long as a `with` block lasts."""
+
+    def __init__(self, memory="2G"):
+        self.memory = memory
+
+    def __enter__(self):
+        self.start()
+        return self
+
+    def __exit__(self, *_):
+        self.kill()
+
+    def start(self):
+        tokens = ",".join(f"{name}:{token(name)}" for name in ["nina"] + LAWYERS)
+        self.process = subprocess.Popen(
+            [os.environ["PROGRAM"], "--listen", f"127.0.0.1:{PORT}"],
+            env={**os.environ, "TOKENS": tokens, "NEGOTIATORS": "nina", "STET_MEMORY": self.memory},
+            stdout=subprocess.PIPE,
+        )
+        assert self.process.stdout.readline().startswith(b"listening"), "the broker didn't start"
+
+    def kill(self):
+        self.process.kill()
+        self.process.wait()
+
+    def restart(self):
+        """Starts it again after a crash."""
+        self.kill()
+        self.start()
+
+    def stop(self):
+        self.process.terminate()
+        assert self.process.wait(30) == 0, "the broker didn't stop cleanly"
 
 
 class Client:

@@ -1,6 +1,6 @@
 #!/usr/bin/env python3
 """Runs the built broker on full-sized contracts that are made of nothing but terms or references."""
-from broker import LAWYERS, Client, start
+from broker import LAWYERS, Broker, Client
 
 PLURALS = "".join(f" {word} as" for word in ["at", "by", "for", "in", "of", "on", "to"])
 
@@ -51,13 +51,10 @@ def most_shared(nina):
 
 
 def main():
-    server = start()
-    try:
+    with Broker():
         nina = Client("nina")
         densest_texts(nina)
         most_shared(nina)
-    finally:
-        server.kill()
 
 
 main()

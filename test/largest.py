@@ -2,7 +2,7 @@
 """Runs the built broker on the largest contracts that it allows, and kills it along the way."""
 import time
 
-from broker import LAWYERS, Client, start
+from broker import LAWYERS, Broker, Client
 
 CLAUSES = 5000
 FILLER = "The parties shall act in good faith and keep proper records of all that they do. "
@@ -169,27 +169,21 @@ def most_twins(nina):
 
 
 def main():
-    server = start()
-    try:
+    with Broker() as broker:
         nina = Client("nina")
         for check in [longest_chain, most_relative, densest_schedules, most_local,
                       most_dependencies, longest_notice, largest_notices, most_repointed,
                       busiest_clause, most_twins, most_named]:
             check(nina)
 
-        server.kill()
-        server.wait()
-        server = start()
+        broker.restart()
         lawyer = Client(LAWYERS[0])
         assert lawyer.ask("READ chain") == f"OK 3 {CLAUSES}"
         assert [lawyer.line() for _ in range(CLAUSES)][0] == '2 "Business Day" means a holiday.'
         assert lawyer.ask("LISTEN") == "OK"
         assert lawyer.notice()[0] == "NOTICE 2 renumbered chain 3 nina"
 
-        server.terminate()
-        assert server.wait(30) == 0, "the broker didn't stop cleanly"
-    finally:
-        server.kill()
+        broker.stop()
 
 
 main()

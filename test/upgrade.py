@@ -23,7 +23,7 @@ saved-before-schedules is from the last broker to have no schedules.
 import os
 import tarfile
 
-from broker import LAWYERS, Client, start
+from broker import LAWYERS, Broker, Client
 
 
 def listen(name):
@@ -106,29 +106,20 @@ def unpack(name):
 
 def main():
     unpack("saved-in-memory")
-    server = start()
-    try:
+    with Broker() as broker:
         keeps_notices()
-        server.kill()
-        server.wait()
-        server = start()
+        broker.restart()
         keeps_notices()
         reads_afresh(Client("nina"))
         mends_web(Client("nina"))
-        server.kill()
-        server.wait()
 
-        unpack("saved-with-article")
-        server = start()
+    unpack("saved-with-article")
+    with Broker():
         finds_supplier(Client("nina"))
-        server.kill()
-        server.wait()
 
-        unpack("saved-before-schedules")
-        server = start()
+    unpack("saved-before-schedules")
+    with Broker():
         follows_schedules(Client("nina"))
-    finally:
-        server.kill()
 
 
 main()
