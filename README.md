@@ -40,6 +40,20 @@ And Ann is sent:
     CHAIN 1.1 > 4.2 uses "Business Day" > 9.1 cites 4
     END
 
+## Known limits
+The broker follows set forms of words, and misreads some everyday drafting. The limits that can cost a lawyer a notice come first. [What it finds in the text](#what-it-finds-in-the-text) gives the forms that are followed, and a few more that aren't.
+
+1. **An amount can be read as a clause.** "Clause 4 to 30 Business Days" and "clause 4 to 5 million euros" are taken for ranges. That brings false chains and `BROKEN` lines, and a change to such an amount can pass for renumbering, with no notice.
+2. **Some definitions define nothing,** so their users aren't told. Examples are `"A" and "B" each have the meaning` or `shall have the respective meanings`, `Notice to Proceed means`, `U.S. Person means`, `Fee. Fee means`, `Business Day: a weekday`, `In this Schedule, Period means` or `"Period" is`, `«Fee»`, `"[Rate]"` and `“ Fee ”`.
+3. **Some uses of a term aren't found.** "Cargoes" and "Indices" aren't plurals, and a term that's defined in capitals misses "PARTIES" for "PARTY" and "Business Day" for "BUSINESS DAY". A ligature such as "ﬁ" hides a term, and `‘Sellers’ Solicitors’` only defines "Sellers".
+4. **A quoted term can be taken for a definition.** After `(other than the "Services")`, deleting the real definition gives no `BROKEN` line. A paragraph that begins `"Fee" is payable` doesn't rely on its schedule's local "Fee".
+5. **Some references aren't followed,** such as "Clause(s) 3", "clause [3]", "Schedule No. 2" and `Exhibit "A"`. Nor is the lead-in `[The Supplier shall not:]`, or "clause 3 of the Prohibited Act" where that's a defined term. "Paragraphs (a) to (c), inclusive of VAT" is ignored, though "paragraphs (a) to (c) above, inclusive of VAT" is followed.
+6. **Some lists end early.** Only the 3 is cited by "neither clause 3 nor 4", "clauses 3 [and 4]", "clauses 3 up to and including 5" and "Sections 3 “Fees”, 4". A caption of over 100 bytes also ends its list.
+7. **Some references point at the wrong text.** "Clauses 3 to 5, inclusive of Schedule 2" cites the schedule's paragraphs, and "Section 2 above" in an Exhibit cites the body. "Section 4 (a)" cites all of 4, so swapping its items goes unreported. "SECTION 4(B)" misses 4(b), "Sections 4.1-3" misses 4.2, and "Section 4.0" misses 4.1. A bare "(a) above" is taken for an item of its own clause, and hides the (a) that "paragraph (a)" means there.
+8. **Reordering a list is only renumbering,** even if it's an order of precedence.
+9. **Some notices are false alarms.** "Schedule 1 – 24/7 Support" and "Section 5-1401" are ranges, "shall schedule 2 meetings" and "Section 4 of ERISA" are references to this contract, and "Los Angeles" uses "Loss". Changing a sub-clause's first word from "clause" to "Section" can cut it from its lead-in, which is reported as a change. So is renumbering clauses that read the same and have no parent, if you only `PUT` the texts that differ.
+10. **Once memory is full,** `READ` or an edit of a large contract may lose its connection with no reply, even if the edit only deletes.
+
 ## Requests
 A request is a line of UTF-8, and gets `OK …` or `ERR code detail`.
 
@@ -62,7 +76,7 @@ You can also renumber by putting the old texts under their new numbers. Clauses 
 
 A clause that a `MOVE` names stays that clause, unless the edit then deletes it, whatever words are put there or elsewhere. The sub-clauses that it takes along are matched by their words, as above.
 
-**With no `MOVE`, a watch follows its old words, even if two clauses were really reworded at once.** If one edit raises a fee from 100 to 110, and another clause's from 110 to 150, the second clause's watch goes to the first, and its lawyer is only told of a renumbering. To prevent that, `MOVE` each clause to its own number, or make two edits.
+**With no `MOVE`, a watch follows its old words, even if two clauses were really reworded at once.** If one edit raises a fee from 100 to 110, and another clause's from 110 to 150, the second clause's watch goes to the first, and its lawyer is only told of a renumbering. The same happens if an edit rewords a clause and puts its old words in a new one. To prevent that, `MOVE` each clause to its own number, or make two edits.
 
 The codes are `bad`, `denied`, `missing`, `taken`, `stale` (the contract is at another version), `too-large`, `busy`, `down` (the save failed) and `unknown`. After `down` or no reply, it's safe to send an edit again: if it was saved, you get `stale`.
 
@@ -159,14 +173,14 @@ In its schedule, a local term's plural or singular is a use of it even if the co
 So a move into or out of a schedule is more than renumbering if it gives a term another definition, or leaves it with none. The clause that uses the term is then `REPOINTED`, and in the second case `BROKEN` too.
 
 ## Limits
-A contract may have 5,000 clauses, 2 MiB of text and a million direct dependencies, and a clause 32 KiB. Where a number is looked for in several parts or schedules, each fruitless search after the first counts as a dependency. An edit may have 20,000 steps, 4 MiB of text and 48 MiB of notices. An edit to a full-sized contract with 100 watchers takes about a quarter of a second, and the densest text that we tried took about 10 seconds and up to 1 GB of memory. Other writes wait meanwhile. Contracts and watches are kept in memory as well as on disk, and when that's full, edits get `down`.
+A contract may have 5,000 clauses, 2 MiB of text and a million direct dependencies, and a clause 32 KiB. Where a number is looked for in several parts or schedules, each fruitless search after the first counts as a dependency. An edit may have 20,000 steps, 4 MiB of text and 48 MiB of notices. An edit to a full-sized contract with 100 watchers takes about a quarter of a second, and the densest text that we tried took about 10 seconds and up to 1 GB of memory. Other writes wait meanwhile. Contracts and watches are kept in memory as well as on disk, and when that's full, edits get `down` or lose their connection.
 
 Waiting notices are kept on disk, and only its size limits them. While an edit is being saved, its own notices take about four times their size in memory. So with `STET_MEMORY=256M`, an edit with over about 12 MB of notices may be cut off unsaved. The store also holds up to 350 MB of the disk in reserve.
 
 The first start on data from a broker that kept notices in memory moves them to disk. That broker can't open the folder afterwards, so copy it first if you may want to go back. Nor can a broker from before schedules read a contract that has one.
 
 ## What's proved, and what's tested
-**Reading a clause's text is only tested, and every proof below starts from what was read.** That covers finding definitions, uses of terms, references, ranges, items and lead-ins, what each points at, which references are to other documents, and which marks are the same. It also covers a clause's *wording*, which is its text without its references. So if the broker misreads a clause, a lawyer can miss a change, and no proof rules that out. REVIEWS.md has examples.
+**Reading a clause's text is only tested, and every proof below starts from what was read.** That covers finding definitions, uses of terms, references, ranges, items and lead-ins, what each points at, which references are to other documents, and which marks are the same. It also covers a clause's *wording*, which is its text without its references. So if the broker misreads a clause, a lawyer can miss a change, and no proof rules that out. [Known limits](#known-limits) has examples.
 
 How numbers are ordered and nested is only tested too, and that's what keeps a schedule's paragraph apart from any other of its number. The proofs take the store's tables on trust, and don't rule out a panic. An edit that panics saves nothing.
 
