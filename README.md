@@ -1,44 +1,59 @@
 # Clauses Changed From Afar
 
-A contract broker. Negotiators publish edits over TCP, and lawyers watch the clauses that they're responsible for. The broker follows defined terms and numbered references through any number of steps, and sends each affected lawyer the changed words, the chain that leads to their clause, and any newly broken references.
+A one-word change to a definition can alter a clause forty pages away. This broker tells a lawyer when that happens to a clause of theirs.
 
-## Running it
+Negotiators publish edits to a contract over TCP, and lawyers watch the clauses that they're responsible for. The broker finds the defined terms and numbered references in the text, and follows them through any number of steps. It sends each affected lawyer one notice, with the changed words, the chain that leads to their clause, and any newly broken references. Renumbering that leaves every reference pointing at the same text isn't reported as a change of meaning.
+
+## Try it
+Build the broker, and start it with two people. Nina is a negotiator, and Ann is a lawyer.
 
     stet build
     TOKENS=nina:nina-0123456789abcdef,ann:ann-0123456789abcdef NEGOTIATORS=nina \
-      tmp/main --listen 127.0.0.1:7400
+      tmp/main --listen 127.0.0.1:7400 --data "$(mktemp -d)"
 
-TOKENS has a `name:token` for each person, and real tokens should be random. NEGOTIATORS names those who may edit. Everything is saved in ./data, or the folder that `--data` names. There's no encryption, so beyond one machine put it behind a TLS tunnel.
+Once it says that it's listening, run the rest in bash, in a second terminal. Any line client would do as well, such as `nc`. First Nina connects, and publishes a contract called msa:
 
-When a lawyer leaves, end their watches and acknowledge their notices before you withdraw their token. Sign in with it, `UNWATCH` what `WATCHES` lists in each contract, and then `ACK` the last notice that `LISTEN` brings. Otherwise their notices go on growing until the disk is full.
+    exec 3<>/dev/tcp/127.0.0.1/7400
+    printf '%s\n' 'LOGIN nina-0123456789abcdef' 'EDIT msa 0' \
+      'PUT 1.1 "Business Day" means any day but a Sunday.' \
+      'PUT 4.2 Invoices are due in 10 Business Days.' \
+      'PUT 9.1 The Supplier may terminate if clause 4 is breached.' \
+      'COMMIT' >&3
+    head -n 2 <&3
 
-Connect with any line client, such as `nc 127.0.0.1 7400`. Nina publishes a contract:
+Ann connects too, watches clause 9.1, and listens for notices:
 
-    LOGIN nina-0123456789abcdef
-    EDIT msa 0
-    PUT 1.1 "Business Day" means any day but a Sunday.
-    PUT 4.2 Invoices are due in 10 Business Days.
-    PUT 9.1 The Supplier may terminate if clause 4 is breached.
-    COMMIT
+    exec 4<>/dev/tcp/127.0.0.1/7400
+    printf '%s\n' 'LOGIN ann-0123456789abcdef' 'WATCH msa 9.1' 'LISTEN' >&4
+    head -n 3 <&4
 
-Ann, on another connection, watches her clause:
+Nina changes one word of the definition, in an edit to version 1, and Ann reads what arrives:
 
-    LOGIN ann-0123456789abcdef
-    WATCH msa 9.1
-    LISTEN
+    printf '%s\n' 'EDIT msa 1' 'PUT 1.1 "Business Day" means any day but a holiday.' 'COMMIT' >&3
+    head -n 4 <&4
 
-Nina changes one word:
-
-    EDIT msa 1
-    PUT 1.1 "Business Day" means any day but a holiday.
-    COMMIT
-
-And Ann is sent:
+Ann's clause doesn't mention a Business Day, but it cites a clause that does, so she is sent this:
 
     NOTICE 1 affected msa 2 nina
     CHANGED 1.1 "Business Day" means any day but a [-Sunday-]{+holiday+}.
     CHAIN 1.1 > 4.2 uses "Business Day" > 9.1 cites 4
     END
+
+The broker keeps that notice, and sends it again whenever she listens, until she replies `ACK 1`.
+
+## What's proved, and what's only tested
+**Reading a clause's text is only tested.** That's how the broker finds definitions, terms and references, and what each points at. If it misreads a clause, a lawyer can miss a change, and no proof rules that out.
+
+Starting from what was read, these are proved:
+- An edit is only saved along with a notice for each lawyer whose clause it affects, by any number of steps, even where references go in a circle.
+- That notice has a line for each such change, and for each reference that their clause relies on and that was found to be newly broken. Its chains follow references that were read from the text.
+- If an edit adds, removes and rewords no clause, and each reference and term still points at the same text, nobody is told of a change of meaning.
+- Where terms that were found overlap, one only loses to another that's at least as long.
+- Only a negotiator can edit, and only on top of the version that they name.
+
+Other things are only tested too. They include signing in, who counts as a negotiator, telling apart clauses that read the same, marking the changed words, sending the notices, and surviving a crash. [The proofs in full](#the-proofs-in-full) gives each rule's exact terms.
+
+To check the proofs and run all of the tests, run `stet prove --thorough` and then `stet test --thorough --scripts`.
 
 ## Known limits
 The broker follows set forms of words, and misreads some everyday drafting. The limits that can cost a lawyer a notice come first. [What it finds in the text](#what-it-finds-in-the-text) gives the forms that are followed, and a few more that aren't.
@@ -54,33 +69,35 @@ The broker follows set forms of words, and misreads some everyday drafting. The 
 9. **Some notices are false alarms.** "Schedule 1 – 24/7 Support" and "Section 5-1401" are ranges, "shall schedule 2 meetings" and "Section 4 of ERISA" are references to this contract, and "Los Angeles" uses "Loss". Changing a sub-clause's first word from "clause" to "Section" can cut it from its lead-in, which is reported as a change. So is renumbering clauses that read the same and have no parent, if you only `PUT` the texts that differ.
 10. **Once memory is full,** `READ` or an edit of a large contract may lose its connection with no reply, even if the edit only deletes.
 
-## Requests
+## Reference
+The rest of this page is for looking things up. NOTES.md has the rules that must always hold, and the finest points.
+
+- [Requests](#requests) and [Notices](#notices) give the protocol.
+- [Running a broker](#running-a-broker) and [Sizes](#sizes) are for whoever looks after one.
+- [What it finds in the text](#what-it-finds-in-the-text), [Schedules](#schedules) and [Which clause is which](#which-clause-is-which) say how a contract and its edits are read.
+- [The proofs in full](#the-proofs-in-full) says what is proved, checked and tested.
+
+### Requests
 A request is a line of UTF-8, and gets `OK …` or `ERR code detail`.
 
-| Request | Reply | |
+| Request | Reply | Notes |
 |-|-|-|
 | `LOGIN token` | `OK name` | It has to come first. |
-| `READ contract` | `OK version n`, and n clauses | |
+| `READ contract` | `OK version n`, and n clauses | It lists the contract's clauses. |
 | `EDIT contract version`, steps, `COMMIT` | `OK version n`, and n `BROKEN` lines | A new contract is at version 0. `ABORT` in place of `COMMIT` drops the edit. |
 | `WATCH contract number` | `OK version opening-words` | It covers sub-clauses, and follows the clause when it's renumbered. |
-| `UNWATCH contract number` | `OK` | |
-| `WATCHES contract` | `OK version n`, and n clauses | |
+| `UNWATCH contract number` | `OK` | It ends a watch. |
+| `WATCHES contract` | `OK version n`, and n clauses | It lists the clauses that you watch. |
 | `LISTEN` | `OK` | Unacknowledged notices follow, and then new ones, between replies. |
 | `ACK n` | `OK` | It forgets your notices up to n. Send it before `LISTEN` to skip those you've seen. |
 
 An edit's steps are `PUT number text`, `DELETE number` and `MOVE from to`, each on its own line. They run in order, all or none, and get one reply. `DELETE` and `MOVE` take sub-clauses along. The broker never rewrites a reference, so when you renumber, `PUT` the citing clauses in the same edit.
 
-Wherever a number goes, so may a schedule, a part or a paragraph: see [Schedules](#schedules).
-
-You can also renumber by putting the old texts under their new numbers. Clauses that read the same, apart from their references, are then told apart by their parent: those under the same parent as before, wherever it has gone, are the same clauses, in order, if it has as many of them as before. Any that are left are paired in order, if as many are left as before. That has a limit. If you reorder such clauses under one parent, change how many it has, or both renumber and reword the parent, the broker may not know which is which, and may report a change or end a watch. To be sure, `MOVE` each of them.
-
-A clause that a `MOVE` names stays that clause, unless the edit then deletes it, whatever words are put there or elsewhere. The sub-clauses that it takes along are matched by their words, as above.
-
-**With no `MOVE`, a watch follows its old words, even if two clauses were really reworded at once.** If one edit raises a fee from 100 to 110, and another clause's from 110 to 150, the second clause's watch goes to the first, and its lawyer is only told of a renumbering. The same happens if an edit rewords a clause and puts its old words in a new one. To prevent that, `MOVE` each clause to its own number, or make two edits.
+Wherever a number goes, so may [a schedule, a part or a paragraph](#schedules). To renumber and reword in one edit, `MOVE` each clause, so that the broker knows [which is which](#which-clause-is-which).
 
 The codes are `bad`, `denied`, `missing`, `taken`, `stale` (the contract is at another version), `too-large`, `busy`, `down` (the save failed) and `unknown`. After `down` or no reply, it's safe to send an edit again: if it was saved, you get `stale`.
 
-## Notices
+### Notices
 A notice runs from `NOTICE n kind contract version author` to `END`. Its kind is `affected`, or `renumbered` if no meaning has changed.
 
 | Line | Says |
@@ -93,7 +110,19 @@ A notice runs from `NOTICE n kind contract version author` to `END`. Its kind is
 | `RENUMBERED old new` | A clause of yours has a new number. |
 | `UNWATCHED number` | A clause that you watched was removed. |
 
-## What it finds in the text
+### Running a broker
+TOKENS has a `name:token` for each person, and real tokens should be random. NEGOTIATORS names those who may edit. Everything is saved in ./data, or the folder that `--data` names. There's no encryption, so beyond one machine put it behind a TLS tunnel.
+
+When a lawyer leaves, end their watches and acknowledge their notices before you withdraw their token. Sign in with it, `UNWATCH` what `WATCHES` lists in each contract, and then `ACK` the last notice that `LISTEN` brings. Otherwise their notices go on growing until the disk is full.
+
+The first start on data from a broker that kept notices in memory moves them to disk. That broker can't open the folder afterwards, so copy it first if you may want to go back. Nor can a broker from before schedules read a contract that has one.
+
+### Sizes
+A contract may have 5,000 clauses, 2 MiB of text and a million direct dependencies, and a clause 32 KiB. Where a number is looked for in several parts or schedules, each fruitless search after the first counts as a dependency. An edit may have 20,000 steps, 4 MiB of text and 48 MiB of notices. An edit to a full-sized contract with 100 watchers takes about a quarter of a second, and the densest text that we tried took about 10 seconds and up to 1 GB of memory. Other writes wait meanwhile. Contracts and watches are kept in memory as well as on disk, and when that's full, edits get `down` or lose their connection.
+
+Waiting notices are kept on disk, and only its size limits them. While an edit is being saved, its own notices take about four times their size in memory. So with `STET_MEMORY=256M`, an edit with over about 12 MB of notices may be cut off unsaved. The store also holds up to 350 MB of the disk in reserve.
+
+### What it finds in the text
 - **Definitions:** `"Fee" means …`, `"Fee", "Rate" and "Tax" have the meanings …` and the like, `(the "Supplier")`, and a clause that begins `"Fee" …` or `Fee means …`. A term has up to 16 words and marks. A capitalized term in quotation marks is also defined:
   - after "called", "known as" or "referred to as", perhaps with "the", "this", "a" or "an". Only the first term after those is, and "referred to herein as" doesn't count.
   - if "means" (but not "means of") or "shall mean" follows it, as in `An "Affiliate" of a party means`. There may be up to twelve words between, and no full stop, semicolon or other quotation. The point of "4.2" isn't a full stop, but that of "Ltd." or "cl." is.
@@ -122,7 +151,7 @@ A reference, with its whole list or range and any captions, is to **another docu
 
 Such a reference relies on no clause and is never broken. Its number is part of the wording, so changing it changes the clause. Every other reference is to this contract, unless it's an item alone that's ignored. So a contract has to call itself "this …" or "the Agreement": `clause 4 of this Services Agreement` is followed, and `clause 4 of the Services Agreement` isn't.
 
-## Schedules
+### Schedules
 A schedule is numbered `Schedule-2`, a part `Schedule-2/Part-B`, and their paragraphs `Schedule-2/4.1(a)` and `Schedule-2/Part-B/4`. Each is a clause like any other, and a sub-clause of what comes before its slash. To watch a whole schedule, it needs a clause of its own, such as `PUT Schedule-2 Prices.`
 
 The kinds are Annex, Appendix, Attachment, Exhibit and Schedule. A label is a whole number of up to six digits, a capital letter or a Roman numeral up to XXXIX. It's kept as written, so Annex-IV isn't Annex-4. `READ` lists the body, and then the kinds in that order. Numbers come before other labels, which are ordered as items are, and a schedule's own paragraphs come before its parts.
@@ -157,7 +186,7 @@ The forms have these limits:
 - `Schedule 2A`, `Schedule 2.1` and `Exhibit A-1` have no label that can be published, so they're other documents. `Sch. 2` and `Schedule-2` aren't followed in a text.
 - Schedules don't nest, so `Annex 1 to Schedule 2` cites Annex-1 and Schedule-2.
 
-### Local definitions
+#### Local definitions
 A definition in a schedule is local if its clause, or one that it's a sub-clause of, begins with either of these:
 - `In this Schedule`
 - `For the purposes of this Schedule`
@@ -172,19 +201,19 @@ In its schedule, a local term's plural or singular is a use of it even if the co
 
 So a move into or out of a schedule is more than renumbering if it gives a term another definition, or leaves it with none. The clause that uses the term is then `REPOINTED`, and in the second case `BROKEN` too.
 
-## Limits
-A contract may have 5,000 clauses, 2 MiB of text and a million direct dependencies, and a clause 32 KiB. Where a number is looked for in several parts or schedules, each fruitless search after the first counts as a dependency. An edit may have 20,000 steps, 4 MiB of text and 48 MiB of notices. An edit to a full-sized contract with 100 watchers takes about a quarter of a second, and the densest text that we tried took about 10 seconds and up to 1 GB of memory. Other writes wait meanwhile. Contracts and watches are kept in memory as well as on disk, and when that's full, edits get `down` or lose their connection.
+### Which clause is which
+Besides using `MOVE`, you can renumber by putting the old texts under their new numbers. Clauses that read the same, apart from their references, are then told apart by their parent: those under the same parent as before, wherever it has gone, are the same clauses, in order, if it has as many of them as before. Any that are left are paired in order, if as many are left as before. That has a limit. If you reorder such clauses under one parent, change how many it has, or both renumber and reword the parent, the broker may not know which is which, and may report a change or end a watch. To be sure, `MOVE` each of them.
 
-Waiting notices are kept on disk, and only its size limits them. While an edit is being saved, its own notices take about four times their size in memory. So with `STET_MEMORY=256M`, an edit with over about 12 MB of notices may be cut off unsaved. The store also holds up to 350 MB of the disk in reserve.
+A clause that a `MOVE` names stays that clause, unless the edit then deletes it, whatever words are put there or elsewhere. The sub-clauses that it takes along are matched by their words, as above.
 
-The first start on data from a broker that kept notices in memory moves them to disk. That broker can't open the folder afterwards, so copy it first if you may want to go back. Nor can a broker from before schedules read a contract that has one.
+**With no `MOVE`, a watch follows its old words, even if two clauses were really reworded at once.** If one edit raises a fee from 100 to 110, and another clause's from 110 to 150, the second clause's watch goes to the first, and its lawyer is only told of a renumbering. The same happens if an edit rewords a clause and puts its old words in a new one. To prevent that, `MOVE` each clause to its own number, or make two edits.
 
-## What's proved, and what's tested
+### The proofs in full
 **Reading a clause's text is only tested, and every proof below starts from what was read.** That covers finding definitions, uses of terms, references, ranges, items and lead-ins, what each points at, which references are to other documents, and which marks are the same. It also covers a clause's *wording*, which is its text without its references. So if the broker misreads a clause, a lawyer can miss a change, and no proof rules that out. [Known limits](#known-limits) has examples.
 
 How numbers are ordered and nested is only tested too, and that's what keeps a schedule's paragraph apart from any other of its number. The proofs take the store's tables on trust, and don't rule out a panic. An edit that panics saves nothing.
 
-### Proved
+#### Proved
 **Which clause is which.** A watch stays with its clause, so the broker has to match each old clause with a new one.
 - No two clauses are taken for the same old one, and a clause is only taken for another that has the same wording.
 - A clause that's on record as named by a `MOVE` stays that clause, whatever words are put there or elsewhere.
@@ -209,7 +238,7 @@ How numbers are ordered and nested is only tested too, and that's what keeps a s
 - A use of a term only leads to definitions that count throughout the contract or are local to its own schedule, and to their sub-clauses. Such a sub-clause may itself hold another schedule's local definition.
 - If its schedule has a local definition of the term with "means" or "mean", a use leads to none that isn't local. If it hasn't, every definition that was found for the whole contract counts there.
 
-*Only tested:* recognizing the openings, which definitions have "means" or "mean", which terms share a spelling, that a use leads to every definition that counts, and that a contract with no local definition gets the same answers as before.
+*Only tested:* recognizing the openings, which definitions have "means" or "mean", which terms share a spelling, and that a use leads to every definition that counts.
 
 **Who is told.** A lawyer's clauses are those that they watch, and their sub-clauses. An edit is only saved along with one notice for each lawyer who is owed any of these:
 - every change that leads to one of their clauses by any number of steps, in the old version or the new, and a chain to each of their clauses that's affected
@@ -231,7 +260,7 @@ If the edit breaks no reference, nobody else gets a notice. Each step of a chain
 
 *Only tested:* that a valid request isn't refused, sign-in and who counts as a negotiator, that `READ` gives the contract that the notices describe, sending the notices, that a large `ACK` goes on until all of its notices have gone, that waiting notices don't fill memory, and that edits and notices survive crashes together.
 
-### Checked at run time
+#### Checked at run time
 Every save is refused unless:
 - each lawyer gets at most one notice, and none is rewritten
 - a lawyer gets a notice if a clause that they watch was itself removed, renumbered or reworded. For the clauses that it relies on, that's proved and isn't checked again.
@@ -239,5 +268,5 @@ Every save is refused unless:
 
 Each edit also checks that both versions' clauses are in order, which the proof about watches rests on.
 
-### How it's tested
+#### How it's tested
 Random edits are compared with a plain model, for what each notice shows, its chains and their reasons, and what's broken, renumbered or unwatched. Those contracts have terms, their plurals and mentions of them, articles inside quotation marks, ranges, items inside a clause, items cited alone and "above", Roman numerals, lead-ins, schedules with parts and local definitions, and references to other documents. Random contracts are also renumbered, are moved into schedules and have their marks retyped, and changed words are read back. Races and disk faults are simulated, test/largest.py and test/densest.py run the largest inputs through the built program, and test/backlog.py leaves more notices waiting than fit in its memory. test/upgrade.py opens folders that earlier brokers saved.
