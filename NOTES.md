@@ -42,14 +42,14 @@ None.
 - **Quotation marks.** Either apostrophe may be a single quotation mark, but one that's joined to the word before it opens no quotation. Nor does a straight double mark, if a “ comes before its end.
 - **A mention** may be plural, have "the", "this", "a" or "an", and list several terms, as in `(see the definitions of "Fee" and "Rate")`. It only loses the rule about parentheses, so `the definition of "Fee" in clause 3 means that …` is a definition.
 - **Plurals.** Only one word of a term changes its number at a time. A word such as "in" or "of" has to be in lower case in the definition, and only the first of each counts. An "(s)" may also come before one, as in "Statement(s) of Work".
-- **Ties.** Of two overlapping terms with as many characters, the one that starts first wins. A term as it's defined, or in capitals, beats another's plural. If both "Product" and "Product(s)" are defined, "Product" and "Products" use the first.
+- **Ties.** Of two overlapping terms with as many characters, the one that starts first wins. A term as it's defined, or in capitals, beats another's plural, but for the shared spellings below. If both "Product" and "Product(s)" are defined, "Product" and "Products" use the first.
 - **A use relies on** each definition that counts where it's written, and on their sub-clauses. If they write the term with different marks, a chain names it as the one that it comes from does, and other lines as the first does.
 - **A use is broken** if its term had a definition that counted for that clause, and now has none, so a phrase that was never defined there isn't. Words that use two terms are only broken once neither is defined. A new clause is judged by what counted in its schedule, under the label that the schedule had, and a schedule that's put together from several others goes by the first clause that came.
 
 ### Local definitions
 - **An opening** is whole words, whatever follows them, and a schedule's or a part's own clause may have it. So "In this Schedule 2" and "In this Schedule and Annex A" are local to their own schedule, and "In this Scheduled outage" isn't. A sub-clause only relies on the opening above it if that's a lead-in. Rewriting "In this Schedule" as "In this Annex" is a change of words, and relabelling doesn't need it.
 - **A definition has "means"** if that, "mean", "shall mean" or "will mean" follows its term or its list, or if a later "means" or "shall mean" defines it. A later one doesn't count if just one of the two is in parentheses, or if it comes after a defining phrase, as in `(other than the "Fee") means` and `"Fee" includes tax paid by any means`.
-- **Shared spellings.** Where a schedule has a local "Fee" and the contract defines "Fees", "Fee" uses just the local term if that has "means", and both if it hasn't. If the schedule defines "Fees" itself, that's no use of its "Fee", unless that "Fees" has no "means" and the contract defines "Fee" too.
+- **Shared spellings.** A local term without "means" takes no spelling from the contract's. So if a schedule has a local "Fee" and the contract defines "Fees", then there "Fees" uses both, and so does "Fee" unless the local term has "means". If the schedule defines "Fees" itself, that's no use of its "Fee", unless that "Fees" has no "means" and the contract defines "Fee" too.
 - **Outside its schedule** a local term is only words, so a local "Late Fee" doesn't hide "Fee" there. A clause outside may still rely on a local definition's text: by citing it, through a paragraph that uses it, or as a sub-clause of a definition that isn't local. If a schedule also defines the term, or its plural, for the whole contract, that definition only relies on the local one if its clause has the term more than once.
 - **Gaining or losing a term** makes a clause `REPOINTED` if a definition with the same words starts or stops counting for it, by a move or because an opening is put above that. The term no longer points at the same text, so rule 4 doesn't apply. If the definition is itself reworded, that's the change.
 
