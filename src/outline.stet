@@ -2,11 +2,11 @@
 // their positions.
 import ./citations { Citation, Found, Owner, Setting }
 import ./clauses { Clause, Span, are_in_order, span_of }
-import ./scopes { Definition }
 import ./lead_ins
 import ./numbers { Kind, no_schedule }
 import ./referents { Finder, Item }
 import ./refusal { Refusal }
+import ./scopes { Definition }
 import ./tokens
 import ./uses { Use }
 

@@ -54,6 +54,13 @@ pub fn ReadClause.number_at(self, position: Size) -> Text {
   @version.clauses[position].number.text()
 }
 
+// The terms that a clause uses, each with the clauses that it leads to.
+pub fn term_links(lines: [Str], number: Str) -> List<Text> {
+  user = read_clause(lines, number)
+  targets = user.links().filter(it => it.reason is :uses_term(_)).flat_map(it => it.targets)
+  targets.map(at => "{user.version.reason(user.at, at)}: {user.number_at(at)}")
+}
+
 fn read_last(lines: [Str]) -> ReadClause {
   ReadClause { version: outline_of(lines), at: lines.size - 1 }
 }

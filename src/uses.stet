@@ -38,8 +38,8 @@ pub fn of(clause: Clause, at: Size, definitions: scopes.Index) -> List<Use> {
   found + seconds.keys().sorted().map(term => Use { term, basis: :shared })
 }
 
-// Whether all of a term's phrases in a clause are just the one that defines it for the whole
-// contract. That one uses no local term, whose edits would then reach outside its schedule.
+// Whether a term's only phrase in a clause is the one that defines it for the whole contract. That
+// uses no local term, whose edits would then reach outside its schedule.
 fn is_a_name(same: [Meaning], at: Size, definitions: scopes.Index) -> Bool {
   same.size == 1 and definitions.defines_throughout(at, same[0].term)
 }
