@@ -24,14 +24,16 @@ pub fn with_plain_marks(text: Str) -> Text {
 pub fn split(text: Str) -> List<Token> {
   var found = List<Token>(), start = 0
   while start < text.size {
+    if text[start] == ' ' {
+      start += 1
+      continue
+    }
+
     rest = text[start..]
     (word, _) = unicode.split_prefix_where(rest, is_word_char)
     first = rest.chars.first() else panic("some text is left")
     end = start + if word.is_empty() { first.utf8_size() } else { word.size }
-    if first != ' ' {
-      found.push(Token { text: plain_mark(text[start..end]), start, end })
-    }
-
+    found.push(Token { text: plain_mark(text[start..end]), start, end })
     start = end
   }
 
